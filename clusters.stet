@@ -1,0 +1,1 @@
+// Groups the catalog records that describe the same book.
