@@ -1,0 +1,160 @@
+// Compares titles.
+
+import ./words
+
+pub type TitleAgreement =
+  | same
+  // One title is the other without its subtitle.
+  | subtitle_omitted
+  // One word has a letter added or dropped, or two letters swapped.
+  | typo
+  // At least one of the titles has no words.
+  | unknown
+  | different
+  // They name different volumes or parts.
+  | other_volume
+
+pub type Title {
+  // The words, with a space between each two.
+  spaced: Text,
+  // The words with nothing between them, so that "data base" equals "database".
+  joined: Text,
+  // The part of `joined` before a subtitle that another library might have left out.
+  main: Text?,
+  // The numbers that follow words such as "volume".
+  volumes: List<Text>,
+}
+
+pub fn Title.new(written: Str) -> Title {
+  (start, rest) = split_at_subtitle(written)
+  (start_words, subtitle) = (title_words(start), title_words(rest))
+  main = without_leading_article(start_words)
+  all = main + subtitle
+
+  // A subtitle with a number in it may be all that tells two volumes or years apart.
+  is_optional =
+    not main.is_empty() and not subtitle.is_empty() and not subtitle.any(words.has_digit)
+  Title {
+    spaced: all.join(" "),
+    joined: all.join(""),
+    main: if is_optional { main.join("") } else { none },
+    volumes: volume_numbers(all),
+  }
+}
+
+pub fn compare(a: Title, b: Title) -> TitleAgreement {
+  if a.joined.is_empty() or b.joined.is_empty() { return :unknown }
+  if not a.volumes.is_empty() and not b.volumes.is_empty() and a.volumes != b.volumes {
+    return :other_volume
+  }
+
+  if a.joined == b.joined { return :same }
+  if a.main == b.joined or b.main == a.joined { return :subtitle_omitted }
+  if differ_by_typo(a.spaced, b.spaced) { :typo } else { :different }
+}
+
+const subtitle_marks = ascii_set(":;([")
+
+fn split_at_subtitle(written: Str) -> (Str, Str) {
+  at = written.find_in(subtitle_marks) else written.find_bytes(", or,") else written.size
+  (written[..at], written[at..])
+}
+
+fn title_words(written: Str) -> List<Text> {
+  var kept = List<Text>()
+  for word in words.split(written) {
+    if word == "the" { continue }
+
+    // "Vol. II", "v. 2" and "volume two" all become "volume 2".
+    if kept.last() is some(previous)
+        and volume_marker(previous) is some(marker)
+        and numeral(word) is some(number) {
+      kept[kept.size - 1] = marker
+      kept.push(number)
+    } else {
+      kept.push(word)
+    }
+  }
+
+  kept
+}
+
+fn without_leading_article(title: [Text]) -> [Text] {
+  if title.size > 1 and title[0] is "a" | "an" { title[1..] } else { title }
+}
+
+table volume_marker(word: Str) -> Text? {
+  "volume" or "vol" or "v" or "tome" or "band" or "bd" => "volume"
+  "part" or "pt"   => "part"
+  "book" or "bk"   => "book"
+  "number" or "no" => "number"
+  else             => none
+}
+
+const number_words: List<Text> = words.split("one two three four five six seven eight nine ten")
+const roman_ones: List<Text> = ["", "i", "ii", "iii", "iv", "v", "vi", "vii", "viii", "ix"]
+
+// Returns the word in digits, if it's a number. Roman numerals are read up to 39.
+fn numeral(word: Str) -> Text? {
+  if word.to_u64() is some(number) { return "{number}" }
+  if words.has_digit(word) { return word }
+  if number_words.find(word) is some(at) { return "{at + 1}" }
+
+  tens = word.skip(0, "x")
+  ones = try roman_ones.find(word[tens..])
+  if tens <= 3 { "{tens * 10 + ones}" } else { none }
+}
+
+fn volume_numbers(title: [Text]) -> List<Text> {
+  var numbers = List<Text>()
+  for at in 1..title.size {
+    if volume_marker(title[at - 1]) is not none and words.has_digit(title[at]) {
+      numbers.push(title[at])
+    }
+  }
+
+  numbers
+}
+
+fn differ_by_typo(a: Str, b: Str) -> Bool {
+  // A letter is at most two bytes, so most pairs are ruled out before they're split.
+  if (a.size - b.size).abs() > 2 { return false }
+
+  (a_words, b_words) = (a.split(' ').list(), b.split(' ').list())
+  if a_words.size != b_words.size { return false }
+
+  var typos = 0
+  for at, word in a_words {
+    if word == b_words[at] { continue }
+    if not is_typo(word, b_words[at]) { return false }
+    typos += 1
+  }
+
+  typos == 1
+}
+
+// A replaced letter isn't a typo here, since it too often makes another word, as it does in
+// Microeconomics and Macroeconomics. So does any change to a short word.
+fn is_typo(a: Str, b: Str) -> Bool {
+  if not may_be_mistyped(a) or not may_be_mistyped(b) { return false }
+
+  var short = a.char_list(), long = b.char_list()
+  if short.size > long.size { swap(edit short, edit long) }
+  if long.size < 5 { return false }
+
+  var at = 0
+  while at < short.size and short[at] == long[at] { at += 1 }
+  if long.size == short.size + 1 { return short[at..] == long[at + 1..] }
+
+  long.size == short.size
+    and at + 1 < short.size
+    and short[at] == long[at + 1]
+    and short[at + 1] == long[at]
+    and short[at + 2..] == long[at + 2..]
+}
+
+// Each character counts in a number, and in scripts other than Latin, Greek and Cyrillic.
+fn may_be_mistyped(word: Str) -> Bool {
+  is_roman_numeral = word.bytes.all(c => c is 'i' | 'v' | 'x' | 'l')
+  not is_roman_numeral and word.char_list().all(c => c is 'a'..='\u{52f}')
+}

@@ -1,0 +1,52 @@
+// Compares two titles, and checks that their order doesn't matter.
+fn agreement(a: Str, b: Str) -> TitleAgreement {
+  result = compare(Title(a), Title(b))
+  expect compare(Title(b), Title(a)) == result
+  result
+}
+
+test "case, accents, punctuation, spacing and articles don't count" {
+  expect agreement("The Hobbit", each("HOBBIT /", "Hobbit, The", "[The hobbit]")) == :same
+  expect agreement("Les Misérables", "Les miserables.") == :same
+  expect agreement("A tale of two cities", "Tale of Two Cities") == :same
+  expect agreement("Data base design", "Database design") == :same
+  expect agreement("Dune: a novel", "Dune, a novel") == :same
+}
+
+test "a subtitle may be left out, but not replaced" {
+  long = each("The hobbit : there and back again", "The hobbit, or, There and back again")
+  expect agreement("The Hobbit", long) == :subtitle_omitted
+  expect agreement("Star wars: a new hope", "Star wars: return of the Jedi") == :different
+}
+
+test "a subtitle with a number in it may not be left out" {
+  expect agreement("Diaries", each("Diaries: volume two", "Diaries (1914-1918)")) == :different
+}
+
+test "volumes are compared by their numbers" {
+  second = each("Diaries, vol. II", "Diaries. v. 02", "Diaries: volume two")
+  expect agreement(second, "Diaries, Volume 2") == :same
+  expect agreement(second, each("Diaries, vol. III", "Letters, part 1")) == :other_volume
+  expect agreement("Works, vol. XXIV", "Works, vol. 24") == :same
+}
+
+test "one added, dropped or swapped letter is a typo" {
+  expect agreement("The Hobbit", each("The Hobit", "The Hobbitt", "The Hobbti", "Ohbbit")) == :typo
+  expect agreement("The colour of magic", "The color of magic") == :typo
+  expect agreement("Война и мир", "Вонйа и мир") == :typo
+}
+
+test "a small change that makes another title isn't a typo" {
+  expect agreement("Microeconomics", "Macroeconomics") == :different
+  expect agreement("The cat", "The cart") == :different
+  expect agreement("Louis XVIII", "Louis XVII") == :different
+  expect agreement("10000 years", "100000 years") == :different
+  expect agreement("ノルウェイの森", "ノルウェイの森上") == :different
+  expect agreement("The colour of honour", "The color of honor") == :different
+}
+
+test "a title without words agrees with nothing" {
+  expect agreement(each("", "?", "The"), each("", "?", "Emma")) == :unknown
+}
+
+test "any two titles can be compared" (a: Text, b: Text) { _ = agreement(a, b) }
