@@ -1,0 +1,133 @@
+// Decides whether two records are a likely match, and how strong a one. The answer depends on those
+// two records alone, so nothing else that's loaded can change it.
+
+import ./authors { Author }
+import ./numbers { StandardNumber }
+import ./titles { Title, TitleAgreement }
+
+// One library's description of a book.
+pub data Record {
+  // The caller's name for the record, which is unique among all the libraries.
+  id: Text,
+  title: Text,
+  authors: List<Text> = [],
+  year: i32? = none,
+  numbers: List<StandardNumber> = [],
+}
+
+// `unknown` means that the two records have nothing to compare.
+pub type Agreement = shared | unknown | different
+
+pub type YearAgreement = same | adjacent | unknown | different
+
+// How two records agree, field by field.
+pub data Comparison {
+  numbers: Agreement,
+  title: TitleAgreement,
+  authors: Agreement,
+  year: YearAgreement,
+}
+
+// A record in the form in which it's compared.
+pub type Profile {
+  title: Title,
+  authors: List<Author>,
+  pub readonly year: i32?,
+  numbers: List<StandardNumber>,
+}
+
+pub fn Profile.new(record: Record) -> Profile {
+  Profile {
+    title: Title(record.title),
+    authors: record.authors.filter_map(name => authors.parse(name)),
+    year: record.year,
+    numbers: record.numbers.filter_map(number => number.normalized()),
+  }
+}
+
+pub fn compare(a: Profile, b: Profile) -> Comparison {
+  Comparison {
+    numbers: compare_numbers(a.numbers, b.numbers),
+    title: titles.compare(a.title, b.title),
+    authors: compare_authors(a.authors, b.authors),
+    year: compare_years(a.year, b.year),
+  }
+}
+
+pub const max_strength = 130
+const likely_strength = 65
+
+pub fn Comparison.strength(self) -> Int {
+  claim result <= max_strength
+
+  number_points(@numbers) + title_points(@title) + author_points(@authors) + year_points(@year)
+}
+
+pub fn Comparison.is_likely(self) -> Bool {
+  // Books aren't merged for a common title, for a misprinted number or for being in one set.
+  claim if result { @numbers is :shared or @authors is :shared }
+  claim if result and @numbers is not :shared {
+    @title is :same | :subtitle_omitted | :typo and @year is not :different
+  }
+
+  claim if result and @title is :unknown | :different { @authors is :shared or @year is :same }
+  claim if @title is :other_volume { not result }
+
+  // The plainest duplicates are never missed.
+  claim if @title is :same and @authors is :shared and @year is :same { result }
+  claim if @title is :same and @numbers is :shared and @authors is not :different { result }
+
+  @strength() >= likely_strength
+}
+
+table number_points(agreement: Agreement) -> Int {
+  :shared    => 50
+  :unknown   => 0
+  :different => -15
+}
+
+table title_points(agreement: TitleAgreement) -> Int {
+  :same             => 40
+  :subtitle_omitted => 30
+  :typo             => 25
+  :unknown          => 0
+  :different        => -10
+  :other_volume     => -50
+}
+
+table author_points(agreement: Agreement) -> Int {
+  :shared    => 25
+  :unknown   => 0
+  :different => -20
+}
+
+table year_points(agreement: YearAgreement) -> Int {
+  :same      => 15
+  :adjacent  => 5
+  :unknown   => 0
+  :different => -20
+}
+
+// Only ISBNs can count against a match, since one book often has several numbers of the other
+// kinds.
+fn compare_numbers(a: [StandardNumber], b: [StandardNumber]) -> Agreement {
+  if a.any(number => b.has(number)) { return :shared }
+  if has_isbn(a) and has_isbn(b) { :different } else { :unknown }
+}
+
+fn has_isbn(list: [StandardNumber]) -> Bool { list.any(number => number.kind is :isbn) }
+
+fn compare_authors(a: [Author], b: [Author]) -> Agreement {
+  if a.is_empty() or b.is_empty() { return :unknown }
+  if a.any(x => b.any(y => authors.could_be_same(x, y))) { :shared } else { :different }
+}
+
+fn compare_years(a: i32?, b: i32?) -> YearAgreement {
+  first = a else return :unknown
+  second = b else return :unknown
+  match (Int(first) - Int(second)).abs() {
+    0 => :same
+    1 => :adjacent
+    else => :different
+  }
+}
