@@ -1,0 +1,165 @@
+// Joins records into groups, strongest link first, and never across a ruling that two differ.
+// Records are numbered from 0 here, and lower numbers win ties.
+
+import ./matching { Comparison }
+
+// Why two records belong together.
+pub type Basis = ruled_same | matched(Comparison)
+
+pub data Edge { first: Size, second: Size, basis: Basis }
+
+pub data Pair { first: Size, second: Size }
+
+pub data Linking {
+  // Two records are in one group if they have the same label.
+  labels: List<Size>,
+  // The edges that joined two groups, strongest first.
+  links: List<Edge>,
+}
+
+// A ruling is stronger than any match.
+pub fn Basis.strength(self) -> Int {
+  match self {
+    :ruled_same => matching.max_strength + 1
+    :matched(comparison) => comparison.strength()
+  }
+}
+
+// `years` has each record's year, and `apart` has the pairs that were ruled different. The rulings
+// must not contradict each other.
+pub fn link(years: [i32?], take edges: List<Edge>, apart: [Pair]) -> Linking {
+  claim result.labels.size == years.size
+  claim every pair in apart { result.labels[pair.first] != result.labels[pair.second] }
+  claim every edge in old edges {
+    if edge.basis is :ruled_same { result.labels[edge.first] == result.labels[edge.second] }
+  }
+
+  count = years.size
+  edges.sort_by_int(edge => (-edge.basis.strength() * count + edge.first) * count + edge.second)
+
+  var groups = Partition(count), links = List<Edge>()
+  var avoided = opponents(count, apart), spans = years.map(span_of)
+  for at, edge in edges {
+    invariant groups.labels.size == count and avoided.size == count
+    invariant every pair in apart { is_kept_apart(groups.labels, avoided, pair) }
+    invariant every done in edges[..at] {
+      done.first < count
+        and done.second < count
+        and if done.basis is :ruled_same { groups.labels[done.first] == groups.labels[done.second] }
+    }
+
+    (kept, absorbed) = groups.larger_first(groups.labels[edge.first], groups.labels[edge.second])
+    if kept == absorbed { continue }
+
+    if is_ruled_out(groups.labels, avoided, kept, absorbed) {
+      if edge.basis is :ruled_same { panic("a ruling that contradicts the others is refused") }
+      continue
+    }
+
+    if is_circumstantial(edge.basis) and spreads_years(spans[kept], spans[absorbed]) { continue }
+
+    groups.merge(kept, absorbed)
+    moved = replace(edit avoided[absorbed], [])
+    avoided[kept].append(moved)
+    spans[kept] = joined(spans[kept], spans[absorbed])
+    links.push(edge)
+  }
+
+  Linking { labels: groups.labels, links }
+}
+
+// The two are in different groups, and each of those groups avoids the other record.
+spec fn is_kept_apart(labels: [Size], avoided: [List<Size>], pair: Pair) -> Bool {
+  pair.first < labels.size
+    and pair.second < labels.size
+    and labels[pair.first] != labels[pair.second]
+    and labels[pair.first] < avoided.size
+    and labels[pair.second] < avoided.size
+    and avoided[labels[pair.first]].has(pair.second)
+    and avoided[labels[pair.second]].has(pair.first)
+}
+
+// Returns, for each record, those that it was ruled different from.
+fn opponents(count: Size, apart: [Pair]) -> List<List<Size>> {
+  claim result.size == count
+  claim every pair in apart {
+    pair.first < count
+      and pair.second < count
+      and pair.first != pair.second
+      and result[pair.first].has(pair.second)
+      and result[pair.second].has(pair.first)
+  }
+
+  var lists = List.filled(count, List<Size>())
+  for pair in apart {
+    if pair.first == pair.second { panic("a ruling about one record is refused") }
+    lists[pair.first].push(pair.second)
+    lists[pair.second].push(pair.first)
+  }
+
+  lists
+}
+
+// `avoided` has, for each label, the records that its group must not take in. A ruling is listed on
+// both of its sides, so it's enough to search the shorter list.
+fn is_ruled_out(labels: [Size], avoided: [List<Size>], a: Size, b: Size) -> Bool {
+  if avoided[a].size <= avoided[b].size {
+    avoided[a].any(record => labels[record] == b)
+  } else {
+    avoided[b].any(record => labels[record] == a)
+  }
+}
+
+fn is_circumstantial(basis: Basis) -> Bool {
+  basis is :matched(comparison) and comparison.numbers is not :shared
+}
+
+// The earliest and latest years in a group.
+data Span { from: i32, to: i32 }
+
+fn span_of(year: i32?) -> Span? { year.map(known => Span { from: known, to: known }) }
+
+fn joined(a: Span?, b: Span?) -> Span? {
+  first = a else return b
+  second = b else return a
+  Span { from: min(first.from, second.from), to: max(first.to, second.to) }
+}
+
+fn width(span: Span?) -> Int {
+  if span is some(years) { Int(years.to) - years.from } else { 0 }
+}
+
+// Without this test, one undated record would join every edition of a book, and each volume of a
+// yearbook would join the next.
+fn spreads_years(a: Span?, b: Span?) -> Bool {
+  width(joined(a, b)) > max(1, max(width(a), width(b)))
+}
+
+// Each group's label is the number of one of its members.
+type Partition { labels: List<Size>, members: List<List<Size>> }
+  claim @members.size == @labels.size
+  claim every record, label in @labels { label < @members.size and @members[label].has(record) }
+  claim every label, group in @members {
+    every record in group { record < @labels.size and @labels[record] == label }
+  }
+
+fn Partition.new(count: Size) -> Partition {
+  Partition { labels: List.filled_by(count, at => at), members: List.filled_by(count, at => [at]) }
+}
+
+// Merging the smaller group into the larger relabels each record at most log n times.
+fn Partition.larger_first(self, a: Size, b: Size) -> (Size, Size) {
+  if @members[a].size >= @members[b].size { (a, b) } else { (b, a) }
+}
+
+fn Partition.merge(edit self, kept: Size, absorbed: Size) {
+  require kept != absorbed
+  claim @labels.size == (old @labels).size
+  claim every record, label in old @labels {
+    @labels[record] == if label == absorbed { kept } else { label }
+  }
+
+  moved = replace(edit @members[absorbed], [])
+  for record in moved { @labels[record] = kept }
+  @members[kept].append(moved)
+}
