@@ -1,5 +1,7 @@
 // Keeps the librarians' rulings, and refuses any that contradicts the others.
 
+part proofs/rulings
+
 pub type Verdict = same | different
 
 // A librarian's decision about two records, which are named by their ids in either order.
@@ -30,7 +32,40 @@ pub fn Rulings.about(self, record: Str) -> read Map<Text, Verdict> {
   @by_record.get(record) else no_rulings
 }
 
+// Each of `chain` is a ruling that was made, and together they lead from one record to the other.
+pub spec fn Rulings.has_chain(self, chain: [Ruling], from: Str, to: Str) -> Bool {
+  last = chain.last() else return from == to
+  last.second == to
+    and @verdict_on(last.first, last.second) == last.verdict
+    and @has_chain(chain[..chain.size - 1], from, last.first)
+}
+
+pub spec fn differences(chain: [Ruling]) -> Int { chain.count(each => each.verdict is :different) }
+
+// The chain and the ruling make a circle, in which all the records are the same and yet two differ.
+pub spec fn Rulings.contradict(self, ruling: Ruling, chain: [Ruling]) -> Bool {
+  @has_chain(chain, ruling.first, ruling.second)
+    and differences(chain) == if ruling.verdict is :different { 0 } else { 1 }
+}
+
 pub fn Rulings.add(edit self, ruling: Ruling) fails Conflict {
+  claim if fails Conflict { refused, earlier } {
+    refused == ruling and @contradict(ruling, earlier) and identical(self, old self)
+  }
+
+  claim if succeeds {
+    every chain: List<Ruling> { not (old self).contradict(ruling, chain) }
+  }
+
+  claim if succeeds { @verdict_on(ruling.first, ruling.second) == ruling.verdict }
+  claim every a: Text {
+    every b: Text {
+      (a == ruling.first and b == ruling.second)
+        or (a == ruling.second and b == ruling.first)
+        or @verdict_on(a, b) == (old self).verdict_on(a, b)
+    }
+  }
+
   if @contradiction(ruling) is some(earlier) { fail Conflict { refused: ruling, earlier } }
   @by_record.get_or_insert(ruling.first, Map())[ruling.second] = ruling.verdict
   @by_record.get_or_insert(ruling.second, Map())[ruling.first] = ruling.verdict
@@ -57,17 +92,38 @@ table combined(a: Verdict, b: Verdict) -> Verdict? {
 // Searches breadth first from the ruling's second record, for a chain that says the opposite of its
 // first.
 fn Rulings.contradiction(self, ruling: Ruling) -> List<Ruling>? {
+  claim if result is some(chain) { @contradict(ruling, chain) }
+  claim if result is none {
+    every chain: List<Ruling> { not @contradict(ruling, chain) }
+  }
+
   opposite: Verdict = if ruling.verdict is :same { :different } else { :same }
+  start = Finding { record: ruling.second, verdict: :same }
   goal = Finding { record: ruling.first, verdict: opposite }
 
   // Each finding follows from the one whose position is in `sources`.
   var found = Set<Finding>(), sources: List<Size> = [0], at: Size = 0
-  found.add(Finding { record: ruling.second, verdict: :same })
+  found.add(start)
   while at < found.size {
-    finding = copy found.key_at(at)
-    if finding == goal { return chain_from(at, found, sources) }
+    invariant @explain(found, sources, ruling.second)
+    invariant at <= found.size
+    invariant every done in 0..at {
+      found.key_at(done) != goal and @is_followed(found.key_at(done), found)
+    }
 
-    for record, step in @about(finding.record) {
+    finding = copy found.key_at(at)
+    if finding == goal { return @chain_from(at, found, sources) }
+
+    steps = @about(finding.record)
+    for record, step in steps {
+      invariant @explain(found, sources, ruling.second)
+      invariant at < found.size and found.key_at(at) == finding
+      invariant every done in 0..at {
+        found.key_at(done) != goal and @is_followed(found.key_at(done), found)
+      }
+
+      invariant every other: Text { _rest.has(other) or @is_followed_to(finding, other, found) }
+
       verdict = combined(finding.verdict, step) else continue
       if found.add(Finding { record, verdict }) { sources.push(at) }
     }
@@ -75,13 +131,26 @@ fn Rulings.contradiction(self, ruling: Ruling) -> List<Ruling>? {
     at += 1
   }
 
+  prove every chain: List<Ruling> { not @contradict(ruling, chain) } by {
+    if @contradict(ruling, chain) { chains_are_found(self, found, chain, ruling.first, start) }
+  }
+
   none
 }
 
 // Returns the rulings that lead from a finding back to where the search began.
-fn chain_from(start: Size, found: Set<Finding>, sources: [Size]) -> List<Ruling> {
+fn Rulings.chain_from(self, start: Size, found: Set<Finding>, sources: [Size]) -> List<Ruling> {
+  proved require start < found.size and @explain(found, sources, found.key_at(0).record)
+  claim @has_chain(result, found.key_at(start).record, found.key_at(0).record)
+  claim differences(result) == weight(found.key_at(start).verdict)
+
   var chain = List<Ruling>(), at = start
   while at > 0 {
+    invariant at < found.size
+      and @has_chain(chain, found.key_at(start).record, found.key_at(at).record)
+    invariant differences(chain) + weight(found.key_at(at).verdict)
+      == weight(found.key_at(start).verdict)
+
     (finding, source) = (found.key_at(at), found.key_at(sources[at]))
     verdict: Verdict = if finding.verdict == source.verdict { :same } else { :different }
     chain.push(Ruling { first: finding.record, second: source.record, verdict })
