@@ -1,6 +1,7 @@
 // Decides whether two records are a likely match, and how strong a one. The answer depends on those
 // two records alone, so nothing else that's loaded can change it.
 
+import fnv
 import ./authors { Author }
 import ./numbers { StandardNumber }
 import ./titles { Title, TitleAgreement }
@@ -52,6 +53,17 @@ pub fn compare(a: Profile, b: Profile) -> Comparison {
     authors: compare_authors(a.authors, b.authors),
     year: compare_years(a.year, b.year),
   }
+}
+
+// Two records that are a likely match have one of these keys in common, so only such records need
+// to be compared. A hash that collides only costs a comparison.
+pub fn Profile.keys(self) -> List<u64> {
+  var keys = Set.of(@numbers.map(number => fnv.hash_64(number.text)))
+  for fragment in @title.fragments() {
+    for author in @authors { keys.add(fnv.hash_64("{author.last_name} {fragment}")) }
+  }
+
+  keys.into_list()
 }
 
 pub const max_strength = 130

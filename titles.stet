@@ -53,6 +53,34 @@ pub fn compare(a: Title, b: Title) -> TitleAgreement {
   if differ_by_typo(a.spaced, b.spaced) { :typo } else { :different }
 }
 
+// Two titles that are the same, or differ by a subtitle or a typo, have one of these in common. A
+// typo can spoil a title's start or its end, but not both.
+pub fn Title.fragments(self) -> List<Text> {
+  var fragments = List<Text>()
+  letters = @joined.char_list()
+
+  // The other title may be a letter shorter, and so have shorter fragments.
+  for size in [fragment_size(letters.size), fragment_size(letters.size - 1)] {
+    fragments.push_unique(text_of(letters.first_items(size)))
+    fragments.push_unique(text_of(letters.last_items(size)))
+  }
+
+  if @main?.char_list() is some(main) {
+    fragments.push_unique(text_of(main.first_items(fragment_size(main.size))))
+  }
+
+  fragments
+}
+
+// A little under half. It grows in steps, so that most titles need only one size.
+fn fragment_size(letter_count: Int) -> Size { max(2, (letter_count - 2) / 8 * 4) }
+
+fn text_of(letters: [Char]) -> Text {
+  var text = ""
+  for letter in letters { text.push_char(letter) }
+  text
+}
+
 const subtitle_marks = ascii_set(":;([")
 
 fn split_at_subtitle(written: Str) -> (Str, Str) {

@@ -50,3 +50,23 @@ test "a title without words agrees with nothing" {
 }
 
 test "any two titles can be compared" (a: Text, b: Text) { _ = agreement(a, b) }
+
+fn share_a_fragment(a: Str, b: Str) -> Bool {
+  Set.of(Title(a).fragments()).has_any(Set.of(Title(b).fragments()))
+}
+
+test "a title of any length shares a fragment with each typo of it, and with a longer form" {
+  for size in 5..=36 {
+    title = "bcdefghijklmnopqrstuvwxyzbdfhjlnprtv"[..size]
+    var variants: List<Text> = ["{title}: a tale"]
+    for at in 0..size { variants.push("{title[..at]}{title[at + 1..]}") }
+    for at in 1..size {
+      variants.push("{title[..at - 1]}{title[at..at + 1]}{title[at - 1..at]}{title[at + 1..]}")
+    }
+
+    for variant in variants {
+      expect agreement(title, variant) is :typo | :subtitle_omitted
+      expect share_a_fragment(title, variant)
+    }
+  }
+}
