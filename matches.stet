@@ -23,9 +23,11 @@ pub fn MatchGraph.node_for(edit self, id: Str) -> Node {
   Node(@entries.position_or_insert(id, Entry {}))
 }
 
+pub fn MatchGraph.find(self, id: Str) -> Node? { Node(try @entries.position(id)) }
+
 // Returns the number of the record that has this id, if there is one now.
 pub fn MatchGraph.loaded_node(self, id: Str) -> Node? {
-  node = Node(try @entries.position(id))
+  node = try @find(id)
   if @is_loaded(node) { node } else { none }
 }
 
