@@ -1,1 +1,96 @@
 // Groups the catalog records that describe the same book.
+
+import ./groups { Directory, Group }
+import ./matches { MatchGraph, Node }
+import ./matching { Record }
+import ./numbers { StandardNumber }
+import ./regrouping
+import ./rulings { Rulings }
+
+// Why a call was refused. A call that's refused changes nothing.
+pub type Problem =
+  | empty_id
+  // One batch has two different records with this id, so their order would decide which was kept.
+  | repeated_id(Text)
+  | unknown_record(Text)
+
+Problem is Shown {
+  fn text(self) -> Text {
+    match self {
+      :empty_id => "a record's id is empty"
+      :repeated_id(id) => "two different records in the batch have the id {id}"
+      :unknown_record(id) => "no record has the id {id}"
+    }
+  }
+}
+
+// A standard number that's malformed, and so isn't used as evidence.
+pub data IgnoredNumber { record: Text, number: StandardNumber }
+
+// What a call did.
+pub data Changes {
+  // The groups that are new or have new evidence, in the order of their first members.
+  groups: List<Group>,
+  ignored_numbers: List<IgnoredNumber> = [],
+}
+
+// The records and rulings that have been passed in, and the groups that they make.
+pub type Catalog { graph: MatchGraph, rulings: Rulings, directory: Directory }
+
+export fn Catalog.new() -> Catalog {
+  Catalog { graph: MatchGraph(), rulings: Rulings(), directory: Directory() }
+}
+
+// Adds records, and replaces those that have the same ids.
+export fn Catalog.put(edit self, records: [Record]) -> Changes fails Problem {
+  claim if fails { identical(self, old self) }
+
+  check_ids(records)
+  var changed = List<Node>()
+  for record in records {
+    changed.append(@graph.put(record))
+    changed.push(@graph.node_for(record.id))
+  }
+
+  Changes { ..@regroup(changed), ignored_numbers: records.flat_map(ignored_numbers) }
+}
+
+// Removes records. The rulings about them still hold.
+export fn Catalog.remove(edit self, ids: [Text]) -> Changes fails Problem {
+  claim if fails { identical(self, old self) }
+
+  nodes = ids.map(id => @graph.loaded_node(id) else fail Problem.unknown_record(id))
+  var changed = copy nodes
+  for node in nodes { changed.append(@graph.remove(node)) }
+  @regroup(changed)
+}
+
+// Returns every group, in the order of their first members. A record that matches no other is a
+// group of one.
+export fn Catalog.groups(self) -> List<Group> { @directory.groups(@graph) }
+
+// Returns a record's group, or none if no record has that id.
+export fn Catalog.group_of(self, record: Str) -> Group? {
+  @directory.group_of(try @graph.find(record), @graph)
+}
+
+// `changed` has to have both ends of each match or ruling that's gone, since they may now be in
+// different neighborhoods.
+fn Catalog.regroup(edit self, changed: [Node]) -> Changes {
+  clusters = regrouping.clusters_near(changed, @graph, @rulings)
+  Changes { groups: @directory.update(changed, clusters, @graph) }
+}
+
+fn check_ids(records: [Record]) fails Problem {
+  var first_with_id = Map<Text, Size>()
+  for at, record in records {
+    if record.id.is_empty() { fail :empty_id }
+    first = first_with_id.get_or_insert(record.id, at)
+    if first != at and records[first] != record { fail :repeated_id(record.id) }
+  }
+}
+
+fn ignored_numbers(record: Record) -> List<IgnoredNumber> {
+  malformed = record.numbers.filter(number => number.normalized() is none)
+  malformed.map(number => IgnoredNumber { record: record.id, number })
+}

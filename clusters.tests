@@ -1,0 +1,67 @@
+import ./groups { Link }
+import ./matching { Comparison }
+
+const isbn = StandardNumber { kind: :isbn, text: "0-261-10221-4" }
+
+// The first two share a number. The third matches only the second, and more weakly.
+const hobbits: List<Record> = [
+  Record { id: "a", title: "There and back again", authors: ["Tolkien"], numbers: [isbn] },
+  Record { id: "b", title: "Hobbit", authors: ["Tolkien"], numbers: [isbn] },
+  Record { id: "c", title: "The Hobbit", authors: ["J.R.R. Tolkien"] },
+]
+
+fn emma(id: Str) -> Record { Record { id, title: "Emma", authors: ["Jane Austen"] } }
+
+fn catalog_of(records: [Record]) -> Catalog {
+  var catalog = Catalog()
+  _ = catalog.put(records)
+  catalog
+}
+
+// Runs each group's ids together.
+fn names(list: [Group]) -> List<Text> { list.map(group => group.members.join("")) }
+
+test "a group comes with its evidence, strongest first" {
+  catalog = catalog_of([emma("x")] + hobbits)
+  by_number = Comparison { numbers: :shared, title: :different, authors: :shared, year: :unknown }
+  by_title = Comparison { ..by_number, numbers: :unknown, title: :same }
+
+  expect names(catalog.groups()) == ["abc", "x"]
+  expect catalog.group_of("c")?.evidence == [
+    Link { first: "a", second: "b", basis: :matched(by_number), strength: 65 },
+    Link { first: "b", second: "c", basis: :matched(by_title), strength: 65 },
+  ]
+  expect catalog.group_of("nobody") is none
+}
+
+test "correcting or removing the record that joined a group splits it" {
+  var catalog = catalog_of(hobbits + [emma("x")])
+  expect names(catalog.put([emma("b")]).groups) == ["a", "bx", "c"]
+  expect names(catalog.put([hobbits[1]]).groups) == ["abc", "x"]
+  expect names(catalog.remove(["b", "b"]).groups) == ["a", "c"]
+  expect names(catalog.groups()) == ["a", "c", "x"] and catalog.group_of("b") is none
+}
+
+test "a group is reported again only if its evidence changed, and it keeps its id" {
+  var catalog = catalog_of(hobbits)
+  id = catalog.groups()[0].id
+  expect catalog.put(hobbits).groups.is_empty()
+  expect catalog.put([Record { ..hobbits[2], numbers: [isbn] }]).groups.map(each => each.id) == [id]
+}
+
+test "a malformed number is reported, and its record is still loaded" {
+  number = StandardNumber { kind: :isbn, text: "0-261-10221-5" }
+  var catalog = Catalog()
+  changes = catalog.put([Record { ..emma("x"), numbers: [isbn, number] }])
+  expect changes.ignored_numbers == [IgnoredNumber { record: "x", number }]
+  expect names(changes.groups) == ["x"]
+}
+
+test "a batch with a bad id is refused whole" {
+  var catalog = catalog_of(hobbits)
+  expect catalog.put([emma("x"), emma("")]) fails :empty_id
+  expect catalog.put([emma("a"), hobbits[0]]) fails :repeated_id("a")
+  expect catalog.remove(["a", "x"]) fails :unknown_record("x")
+  expect names(catalog.groups()) == ["abc"]
+  expect names(catalog.put([emma("x"), emma("x")]).groups) == ["x"]
+}
