@@ -5,7 +5,7 @@ import ./matches { MatchGraph, Node }
 import ./matching { Record }
 import ./numbers { StandardNumber }
 import ./regrouping
-import ./rulings { Rulings }
+import ./rulings { Conflict, Ruling, Rulings }
 
 // Why a call was refused. A call that's refused changes nothing.
 pub type Problem =
@@ -13,6 +13,10 @@ pub type Problem =
   // One batch has two different records with this id, so their order would decide which was kept.
   | repeated_id(Text)
   | unknown_record(Text)
+  // A ruling names one record twice.
+  | self_ruling(Text)
+  | conflict(Conflict)
+  | unknown_ruling
 
 Problem is Shown {
   fn text(self) -> Text {
@@ -20,6 +24,9 @@ Problem is Shown {
       :empty_id => "a record's id is empty"
       :repeated_id(id) => "two different records in the batch have the id {id}"
       :unknown_record(id) => "no record has the id {id}"
+      :self_ruling(id) => "a ruling needs two records, but names {id} twice"
+      :conflict(conflict) => "{conflict}"
+      :unknown_ruling => "there's no ruling on those two records"
     }
   }
 }
@@ -65,6 +72,39 @@ export fn Catalog.remove(edit self, ids: [Text]) -> Changes fails Problem {
   @regroup(changed)
 }
 
+// Adds a ruling, unless it contradicts earlier ones. Its records needn't have been loaded yet.
+export fn Catalog.rule(edit self, ruling: Ruling) -> Changes fails Problem {
+  claim if fails { identical(self, old self) }
+  claim if fails Problem.conflict(conflict) {
+    conflict.refused == ruling and @rulings.contradict(ruling, conflict.earlier)
+  }
+
+  claim if ruling.first != "" and ruling.second != "" and ruling.first != ruling.second {
+    succeeds or fails Problem.conflict(_)
+  }
+
+  claim if succeeds {
+    every chain: List<Ruling> { not (old @rulings).contradict(ruling, chain) }
+  }
+
+  claim if succeeds {
+    @rulings.verdict_on(ruling.first, ruling.second) == ruling.verdict
+  }
+
+  if ruling.first.is_empty() or ruling.second.is_empty() { fail :empty_id }
+  if ruling.first == ruling.second { fail :self_ruling(ruling.first) }
+  @rulings.add(ruling) catch conflict { fail :conflict(conflict) }
+  @regroup_pair(ruling.first, ruling.second)
+}
+
+// Takes back the ruling on two records, which may be named in either order.
+export fn Catalog.withdraw(edit self, first: Str, second: Str) -> Changes fails Problem {
+  claim if fails { identical(self, old self) }
+
+  if not @rulings.withdraw(first, second) { fail :unknown_ruling }
+  @regroup_pair(first, second)
+}
+
 // Returns every group, in the order of their first members. A record that matches no other is a
 // group of one.
 export fn Catalog.groups(self) -> List<Group> { @directory.groups(@graph) }
@@ -72,6 +112,11 @@ export fn Catalog.groups(self) -> List<Group> { @directory.groups(@graph) }
 // Returns a record's group, or none if no record has that id.
 export fn Catalog.group_of(self, record: Str) -> Group? {
   @directory.group_of(try @graph.find(record), @graph)
+}
+
+fn Catalog.regroup_pair(edit self, first: Str, second: Str) -> Changes {
+  nodes = [@graph.node_for(first), @graph.node_for(second)]
+  @regroup(nodes)
 }
 
 // `changed` has to have both ends of each match or ruling that's gone, since they may now be in

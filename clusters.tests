@@ -65,3 +65,53 @@ test "a batch with a bad id is refused whole" {
   expect names(catalog.groups()) == ["abc"]
   expect names(catalog.put([emma("x"), emma("x")]).groups) == ["x"]
 }
+
+fn same(first: Str, second: Str) -> Ruling { Ruling { first, second, verdict: :same } }
+
+fn different(first: Str, second: Str) -> Ruling { Ruling { first, second, verdict: :different } }
+
+test "records ruled different part, though only a chain joined them, until that's withdrawn" {
+  var catalog = catalog_of(hobbits)
+  expect names(catalog.rule(different("c", "a")).groups) == ["ab", "c"]
+  expect names(catalog.withdraw("a", "c").groups) == ["abc"]
+}
+
+test "records ruled the same join, with the ruling as evidence, until that's withdrawn" {
+  var catalog = catalog_of(hobbits + [emma("x")])
+  joined = catalog.rule(same("x", "c")).groups
+  expect names(joined) == ["abcx"]
+  expect joined[0].evidence[0]
+    == Link { first: "c", second: "x", basis: :ruled_same, strength: 131 }
+  expect names(catalog.withdraw("x", "c").groups) == ["abc", "x"]
+}
+
+test "a ruling waits for its records, and outlives them" {
+  var catalog = Catalog()
+  expect catalog.rule(different("x", "y")).groups.is_empty()
+  expect names(catalog.put([emma("x"), emma("y")]).groups) == ["x", "y"]
+  _ = catalog.remove(["y"])
+  expect names(catalog.put([emma("y")]).groups) == ["y"]
+}
+
+test "a contradiction is refused, and the message shows the conflict" {
+  var catalog = catalog_of(hobbits)
+  for ruling in [same("a", "b"), different("c", "b")] { _ = catalog.rule(ruling) }
+  message = {
+    _ = catalog.rule(same("a", "c"))
+    "accepted"
+  } catch problem {
+    "{problem}"
+  }
+
+  expect message
+    == "can't rule that a is the same as c: "
+      + "it was ruled that a is the same as b, and b is different from c"
+  expect names(catalog.groups()) == ["ab", "c"]
+}
+
+test "a ruling needs two ids, and has to be made before it's withdrawn" {
+  var catalog = catalog_of(hobbits)
+  expect catalog.rule(each(same("a", "a"), different("a", "a"))) fails :self_ruling("a")
+  expect catalog.rule(each(same("a", ""), same("", "a"))) fails :empty_id
+  expect catalog.withdraw("a", "b") fails :unknown_ruling
+}

@@ -15,6 +15,22 @@ pub data Conflict {
   earlier: List<Ruling>,
 }
 
+Ruling is Shown {
+  fn text(self) -> Text {
+    match @verdict {
+      :same => "{@first} is the same as {@second}"
+      :different => "{@first} is different from {@second}"
+    }
+  }
+}
+
+pub Conflict is Shown {
+  fn text(self) -> Text {
+    earlier = @earlier.map(ruling => "{ruling}").join(", and ")
+    "can't rule that {@refused}: it was ruled that {earlier}"
+  }
+}
+
 // Each ruling is stored under both of its records.
 pub type Rulings { by_record: Map<Text, Map<Text, Verdict>> }
   claim every a: Text {
