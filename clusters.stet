@@ -1,6 +1,6 @@
 // Groups the catalog records that describe the same book.
 
-import ./groups { Directory, Group }
+import ./groups { Directory, Group, Trace }
 import ./matches { MatchGraph, Node }
 import ./matching { Record }
 import ./numbers { StandardNumber }
@@ -38,6 +38,8 @@ pub data IgnoredNumber { record: Text, number: StandardNumber }
 pub data Changes {
   // The groups that are new or have new evidence, in the order of their first members.
   groups: List<Group>,
+  // The groups that no longer exist, in the order of their ids.
+  retired: List<Trace>,
   ignored_numbers: List<IgnoredNumber> = [],
 }
 
@@ -114,6 +116,10 @@ export fn Catalog.group_of(self, record: Str) -> Group? {
   @directory.group_of(try @graph.find(record), @graph)
 }
 
+// Says where a group's members are now, however long ago it was retired. Returns none for an id
+// that no group is known to have had.
+export fn Catalog.trace(self, group: Str) -> Trace? { @directory.trace(group, @graph) }
+
 fn Catalog.regroup_pair(edit self, first: Str, second: Str) -> Changes {
   nodes = [@graph.node_for(first), @graph.node_for(second)]
   @regroup(nodes)
@@ -123,7 +129,8 @@ fn Catalog.regroup_pair(edit self, first: Str, second: Str) -> Changes {
 // different neighborhoods.
 fn Catalog.regroup(edit self, changed: [Node]) -> Changes {
   clusters = regrouping.clusters_near(changed, @graph, @rulings)
-  Changes { groups: @directory.update(changed, clusters, @graph) }
+  (updated, retired) = @directory.update(changed, clusters, @graph)
+  Changes { groups: updated, retired }
 }
 
 fn check_ids(records: [Record]) fails Problem {

@@ -1,4 +1,4 @@
-import ./groups { Link }
+import ./groups { Link, Successor }
 import ./matching { Comparison }
 
 const isbn = StandardNumber { kind: :isbn, text: "0-261-10221-4" }
@@ -114,4 +114,44 @@ test "a ruling needs two ids, and has to be made before it's withdrawn" {
   expect catalog.rule(each(same("a", "a"), different("a", "a"))) fails :self_ruling("a")
   expect catalog.rule(each(same("a", ""), same("", "a"))) fails :empty_id
   expect catalog.withdraw("a", "b") fails :unknown_ruling
+}
+
+fn id_of(catalog: Catalog, record: Str) -> Text {
+  catalog.group_of(record)?.id else panic("the test loaded it")
+}
+
+fn successor(catalog: Catalog, members: [Text]) -> Successor {
+  Successor { group: id_of(catalog, members[0]), members }
+}
+
+test "a split says where each member went" {
+  var catalog = catalog_of(hobbits)
+  id = id_of(catalog, "a")
+  retired = catalog.rule(different("a", "c")).retired
+
+  successors: List<Successor> = [successor(catalog, ["a", "b"]), successor(catalog, ["c"])]
+  expect retired == [Trace { id, is_current: false, successors, removed: [] }]
+  expect catalog.trace(id) == retired[0]
+}
+
+test "an old id leads to today's groups, through a merge, a split and a removal" {
+  var catalog = catalog_of(hobbits + [emma("x")])
+  id = id_of(catalog, "a")
+  expect catalog.rule(same("c", "x")).retired.size == 2
+  _ = catalog.remove(["b"])
+
+  successors: List<Successor> = [successor(catalog, ["a"]), successor(catalog, ["c"])]
+  expect catalog.trace(id) == Trace { id, is_current: false, successors, removed: ["b"] }
+  expect catalog.trace("no such group") is none
+}
+
+test "a group that forms again has its old id" {
+  var catalog = catalog_of(hobbits)
+  id = id_of(catalog, "a")
+  _ = catalog.remove(["a", "b", "c"])
+  expect catalog.trace(id)?.removed == ["a", "b", "c"]
+
+  expect catalog.put(hobbits).groups.map(group => group.id) == [id]
+  successors: List<Successor> = [Successor { group: id, members: ["a", "b", "c"] }]
+  expect catalog.trace(id) == Trace { id, is_current: true, successors, removed: [] }
 }

@@ -1,4 +1,4 @@
-// Names the groups, and keeps track of which one each record is in.
+// Names the groups, and keeps track of each record's group and of every group that there has been.
 
 import codec
 import sha256
@@ -18,8 +18,22 @@ pub data Group {
   evidence: List<Link>,
 }
 
+// A current group, and those members of a traced group that are in it.
+pub data Successor { group: Text, members: List<Text> }
+
+// Where a group's members are now.
+pub data Trace {
+  id: Text,
+  // If this is true, the group is its own only successor.
+  is_current: Bool,
+  // In the order of their first members.
+  successors: List<Successor>,
+  // The members that are no longer in the catalog.
+  removed: List<Text>,
+}
+
 pub type Directory {
-  // Nothing is removed from this, so a group's position doesn't change.
+  // This has retired groups too, without their links. So a group's position never changes.
   by_id: Map<Text, Cluster>,
   // The position of each loaded record's group.
   positions: Map<Node, Size>,
@@ -47,14 +61,19 @@ pub fn Directory.group_of(self, node: Node, graph: MatchGraph) -> Group? {
   @group_at(try @positions.get(node), graph)
 }
 
+// Returns none for an id that no group is known to have had.
+pub fn Directory.trace(self, id: Str, graph: MatchGraph) -> Trace? {
+  @trace_at(try @by_id.position(id), graph)
+}
+
 // Puts `clusters` in place of the groups that their members and the `changed` records were in.
-// Returns the groups that are new or have new evidence.
+// Returns the groups that are new or have new evidence, and the ones that were retired.
 pub fn Directory.update(
   edit self,
   changed: [Node],
   take clusters: List<Cluster>,
   graph: MatchGraph,
-) -> List<Group> {
+) -> (List<Group>, List<Trace>) {
   var former = Set<Size>(), updated = List<Size>()
   for node in changed {
     if @positions.swap_remove(node) is some(position) { former.add(position) }
@@ -75,7 +94,27 @@ pub fn Directory.update(
     @by_id.value_at(position) = cluster
   }
 
-  @groups_at(updated, graph)
+  for position in former { @by_id.value_at(position).links = [] }
+  var retired = former.map(position => @trace_at(position, graph))
+  retired.sort_by(each => each.id[..])
+  (@groups_at(updated, graph), retired)
+}
+
+fn Directory.trace_at(self, position: Size, graph: MatchGraph) -> Trace {
+  var by_group = Map<Size, List<Text>>(), removed = List<Text>()
+  for node in @by_id.value_at(position).members {
+    match @positions.get(node) {
+      some(now) => by_group.get_or_insert(now, []).push(graph.id(node))
+      none => removed.push(graph.id(node))
+    }
+  }
+
+  Trace {
+    id: @by_id.key_at(position),
+    is_current: by_group.has(position),
+    successors: by_group.map((now, members) => Successor { group: @by_id.key_at(now), members }),
+    removed,
+  }
 }
 
 fn Directory.groups_at(self, positions: [Size], graph: MatchGraph) -> List<Group> {
