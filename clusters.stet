@@ -17,6 +17,8 @@ pub type Problem =
   | self_ruling(Text)
   | conflict(Conflict)
   | unknown_ruling
+  // A saved group's members aren't the ones that this id stands for.
+  | wrong_members(Text)
 
 Problem is Shown {
   fn text(self) -> Text {
@@ -27,6 +29,7 @@ Problem is Shown {
       :self_ruling(id) => "a ruling needs two records, but names {id} twice"
       :conflict(conflict) => "{conflict}"
       :unknown_ruling => "there's no ruling on those two records"
+      :wrong_members(id) => "the group {id} didn't have those members"
     }
   }
 }
@@ -42,6 +45,9 @@ pub data Changes {
   retired: List<Trace>,
   ignored_numbers: List<IgnoredNumber> = [],
 }
+
+// What the caller stores of a group, so that its id can be traced after a restart.
+pub data SavedGroup { id: Text, members: List<Text> }
 
 // The records and rulings that have been passed in, and the groups that they make.
 pub type Catalog { graph: MatchGraph, rulings: Rulings, directory: Directory }
@@ -119,6 +125,21 @@ export fn Catalog.group_of(self, record: Str) -> Group? {
 // Says where a group's members are now, however long ago it was retired. Returns none for an id
 // that no group is known to have had.
 export fn Catalog.trace(self, group: Str) -> Trace? { @directory.trace(group, @graph) }
+
+// Makes the groups of an earlier run traceable, whether or not they still exist. It changes no
+// group, and can come before or after the records.
+export fn Catalog.remember(edit self, saved: [SavedGroup]) fails Problem {
+  claim if fails { identical(self, old self) }
+
+  for group in saved {
+    id = groups.group_id(group.members.map(member => member[..]).sorted())
+    if id != group.id { fail :wrong_members(group.id) }
+  }
+
+  for group in saved {
+    @directory.remember(group.id, group.members.sorted().map(member => @graph.node_for(member)))
+  }
+}
 
 fn Catalog.regroup_pair(edit self, first: Str, second: Str) -> Changes {
   nodes = [@graph.node_for(first), @graph.node_for(second)]

@@ -155,3 +155,30 @@ test "a group that forms again has its old id" {
   successors: List<Successor> = [Successor { group: id, members: ["a", "b", "c"] }]
   expect catalog.trace(id) == Trace { id, is_current: true, successors, removed: [] }
 }
+
+test "a saved group is traceable after a restart, whether it's passed in first or last" {
+  var before = catalog_of(hobbits)
+  saved = SavedGroup { id: id_of(before, "a"), members: ["c", "a", "b"] }
+  _ = before.put([emma("b")])
+
+  var after = Catalog()
+  is_first = each(true, false)
+  if is_first { after.remember([saved]) }
+  _ = after.put([hobbits[0], emma("b"), hobbits[2]])
+  if not is_first { after.remember([saved]) }
+  expect after.trace(saved.id) == before.trace(saved.id) and after.groups() == before.groups()
+}
+
+test "remembering a current group leaves it as it is" {
+  var catalog = catalog_of(hobbits)
+  group = catalog.groups()[0]
+  catalog.remember([SavedGroup { id: group.id, members: group.members }])
+  expect catalog.groups() == [group] and catalog.trace(group.id)?.is_current == true
+}
+
+test "a saved group that has lost a member is refused" {
+  id = id_of(catalog_of(hobbits), "a")
+  var catalog = Catalog()
+  expect catalog.remember([SavedGroup { id, members: ["a", "b"] }]) fails :wrong_members(_)
+  expect catalog.trace(id) is none
+}

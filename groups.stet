@@ -66,6 +66,11 @@ pub fn Directory.trace(self, id: Str, graph: MatchGraph) -> Trace? {
   @trace_at(try @by_id.position(id), graph)
 }
 
+// Makes an id traceable. `members` are the ones that it was made from, in the same order.
+pub fn Directory.remember(edit self, id: Str, take members: List<Node>) {
+  if not @by_id.has(id) { @by_id[id] = Cluster { members, links: [] } }
+}
+
 // Puts `clusters` in place of the groups that their members and the `changed` records were in.
 // Returns the groups that are new or have new evidence, and the ones that were retired.
 pub fn Directory.update(
