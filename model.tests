@@ -1,0 +1,103 @@
+// A slow, plain version of the catalog. It compares every pair and starts from nothing each time.
+// All that it shares with the library is how one pair of records is scored.
+
+import ./groups { Link }
+import ./matching { Profile, Record }
+import ./rulings { Ruling }
+
+pub data Model { records: Map<Text, Record> = Map(), rulings: List<Ruling> = [] }
+
+pub data Grouping { members: List<Text>, evidence: List<Link> }
+
+pub fn is_about(ruling: Ruling, a: Str, b: Str) -> Bool {
+  (ruling.first == a and ruling.second == b) or (ruling.first == b and ruling.second == a)
+}
+
+// Whether some grouping honors all of the rulings, and this one too.
+pub fn Model.allows(self, ruling: Ruling) -> Bool {
+  all = @rulings + [ruling]
+  var parts = Model { rulings: all }.singletons()
+  for each in all {
+    if each.verdict is :same { parts = merged(parts, each.first, each.second) }
+  }
+
+  not breaks_a_ruling(parts, all)
+}
+
+pub fn Model.groupings(self) -> List<Grouping> {
+  var parts = @singletons(), used = List<Link>()
+  for link in @links().sorted_by(link => (-link.strength, link.first[..], link.second[..])) {
+    (a, b) = (part_with(parts, link.first), part_with(parts, link.second))
+    if a == b { continue }
+
+    is_certain = link.basis is not :matched(comparison) or comparison.numbers is :shared
+    spread = @year_spread(a + b)
+    spreads = spread > 1 and spread > @year_spread(a) and spread > @year_spread(b)
+    next = merged(parts, link.first, link.second)
+    if breaks_a_ruling(next, @rulings) or (spreads and not is_certain) { continue }
+
+    parts = next
+    used.push(link)
+  }
+
+  all = parts.map(part => Grouping {
+    members: part.filter(id => @records.has(id)).sorted(),
+    evidence: used.filter(link => part.has(link.first)),
+  })
+
+  all.filter(each => not each.members.is_empty()).sorted_by(each => each.members[0][..])
+}
+
+fn Model.singletons(self) -> List<List<Text>> {
+  var ids = @records.keys()
+  for ruling in @rulings {
+    ids.push_unique(ruling.first)
+    ids.push_unique(ruling.second)
+  }
+
+  ids.map(id => [id])
+}
+
+fn Model.links(self) -> List<Link> {
+  var links = List<Link>()
+  for ruling in @rulings.filter(each => each.verdict is :same) {
+    ids = [ruling.first, ruling.second].sorted()
+    links.push(Link { first: ids[0], second: ids[1], basis: :ruled_same, strength: 131 })
+  }
+
+  for first, a in @records {
+    for second, b in @records {
+      if first >= second { continue }
+      comparison = matching.compare(Profile(a), Profile(b))
+      if comparison.is_likely() {
+        links.push(Link {
+          first,
+          second,
+          basis: :matched(comparison),
+          strength: comparison.strength(),
+        })
+      }
+    }
+  }
+
+  links
+}
+
+fn Model.year_spread(self, ids: [Text]) -> Int {
+  years = ids.filter_map(id => (try @records.get(id)).year).sorted()
+  if years.is_empty() { 0 } else { years[years.size - 1] - years[0] }
+}
+
+fn part_with(parts: [List<Text>], id: Str) -> List<Text> {
+  parts.first_where(part => part.has(id)) else panic("every id is in a part")
+}
+
+fn merged(parts: [List<Text>], a: Str, b: Str) -> List<List<Text>> {
+  var result = parts.filter(part => not part.has(a) and not part.has(b))
+  result.push(Set.of(part_with(parts, a) + part_with(parts, b)).keys())
+  result
+}
+
+fn breaks_a_ruling(parts: [List<Text>], all: [Ruling]) -> Bool {
+  all.any(each => each.verdict is :different and part_with(parts, each.first).has(each.second))
+}
