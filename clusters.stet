@@ -34,6 +34,9 @@ Problem is Shown {
   }
 }
 
+// Says what the problem is, for a librarian or a log.
+export fn explain(problem: Problem) -> Text { "{problem}" }
+
 // A standard number that's malformed, and so isn't used as evidence.
 pub data IgnoredNumber { record: Text, number: StandardNumber }
 

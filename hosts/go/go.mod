@@ -1,0 +1,3 @@
+module catalog/clusters
+
+go 1.24
