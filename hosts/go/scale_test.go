@@ -1,0 +1,164 @@
+package clusters
+
+import (
+	"cmp"
+	"flag"
+	"fmt"
+	"math/rand/v2"
+	"slices"
+	"strings"
+	"sync"
+	"testing"
+	"time"
+)
+
+var recordCount = flag.Int("records", 200_000, "how many records the forty libraries have in all")
+
+func timed[T any](t *testing.T, name string, work func() T) T {
+	start := time.Now()
+	defer func() { t.Logf("%s: %v", name, time.Since(start)) }()
+	return work()
+}
+
+// word spells a number in syllables, so that no two words are one typo apart.
+func word(n int) string {
+	var text string
+	for range 4 {
+		text += string("bdfgklmnprstwzhj"[n%16]) + string("aeou"[n/16%4])
+		n /= 64
+	}
+	return text
+}
+
+func isbn13(book int) string {
+	digits, total := fmt.Sprintf("978%09d", book), 0
+	for i, digit := range digits {
+		total += int(digit-'0') * (1 + i%2*2)
+	}
+	return fmt.Sprint(digits, (10-total%10)%10)
+}
+
+// description gives each library its own habits. The first library's records are complete.
+func description(book, library int) Record {
+	// Some last names and title words are very common.
+	rng := rand.New(rand.NewPCG(uint64(book), 0))
+	lastName := word(rng.IntN(1 + rng.IntN(1+rng.IntN(20_000))))
+	title := word(rng.IntN(200)) + " of " + word(book)
+	record := Record{
+		ID:      fmt.Sprintf("lib%02d:%07d", library, book),
+		Title:   "The " + title + ": a study",
+		Authors: []string{lastName + ", Renée"},
+		Year:    int32(1950 + book%70),
+		Numbers: []Number{{ISBN, isbn13(book)}},
+	}
+	switch library % 6 {
+	case 1:
+		record.Title, record.Numbers = strings.ToUpper(title), nil
+	case 2:
+		record.Authors, record.Year = []string{"R. " + lastName}, 0
+	case 3:
+		record.Title, record.Numbers = title+"s : a study /", nil
+	case 4:
+		record.Year, record.Numbers = record.Year+1, nil
+	case 5:
+		record.Authors = nil
+	}
+	return record
+}
+
+// unionCatalog returns shuffled records, and each book's record IDs. One book in ten is in all
+// forty libraries, and the rest are in up to five.
+func unionCatalog(size int) (records []Record, books [][]string) {
+	for book := 0; len(records) < size; book++ {
+		holders := 1 + book%5
+		if book%10 == 0 {
+			holders = 40
+		}
+		var ids []string
+		for library := range holders {
+			records = append(records, description(book, library))
+			ids = append(ids, records[len(records)-1].ID)
+		}
+		books = append(books, ids)
+	}
+	rand.New(rand.NewPCG(1, 2)).Shuffle(len(records), func(i, j int) {
+		records[i], records[j] = records[j], records[i]
+	})
+	return records, books
+}
+
+func TestFortyLibraries(t *testing.T) {
+	records, books := unionCatalog(*recordCount)
+	catalog := catalogOf(t)
+	loaded := timed(t, "load", func() Changes { return must(catalog.Put(records...)) })
+	groups := timed(t, "list", func() []Group { return must(catalog.Groups()) })
+	expectEqual(t, len(groups), len(books))
+	saved := make([]SavedGroup, len(groups))
+	for i, group := range groups {
+		expectEqual(t, group.Members, books[i])
+		expectEqual(t, group, loaded.Groups[i])
+		saved[i] = SavedGroup{group.ID, group.Members}
+	}
+	expectEqual(t, timed(t, "remember", func() error { return catalog.Remember(saved...) }), nil)
+
+	timed(t, "1,000 rulings on groups of 40, each traced and withdrawn", func() any {
+		for i := range 1000 {
+			group := groups[i%(len(groups)/10)*10]
+			must(catalog.Rule(Ruling{group.Members[0], group.Members[39], Different}))
+			expectEqual(t, len(must(catalog.Trace(group.ID)).Successors) > 1, true)
+			expectEqual(t, must(catalog.Withdraw(group.Members[0], group.Members[39])).Groups, []Group{group})
+		}
+		return nil
+	})
+
+	everyID := slices.Concat(books...)
+	removed := timed(t, "remove all", func() Changes { return must(catalog.Remove(everyID...)) })
+	expectEqual(t, len(removed.Retired), len(groups))
+}
+
+// Every pair of these matches, which is the most work that a neighborhood can be.
+func TestManyRecordsOfOneBook(t *testing.T) {
+	records := make([]Record, *recordCount/200)
+	for i := range records {
+		records[i] = description(0, 0)
+		records[i].ID = fmt.Sprint(i)
+	}
+	catalog := catalogOf(t)
+	loaded := timed(t, "load", func() Changes { return must(catalog.Put(records...)) })
+	expectEqual(t, len(loaded.Groups), 1)
+	split := timed(t, "rule", func() Changes { return must(catalog.Rule(Ruling{"0", "1", Different})) })
+	expectEqual(t, len(split.Groups), 2)
+}
+
+func TestFortyLibrariesLoadAtOnce(t *testing.T) {
+	const books = 25
+	var all []Record
+	catalog := catalogOf(t)
+	var libraries sync.WaitGroup
+	for library := range 40 {
+		var records []Record
+		for book := range books {
+			records = append(records, description(book, library))
+		}
+		all = append(all, records...)
+		libraries.Add(1)
+		go func() {
+			defer libraries.Done()
+			for _, record := range records {
+				must(catalog.Put(record))
+				if trace := must(catalog.Trace(must(catalog.GroupOf(record.ID)).ID)); trace == nil {
+					t.Errorf("the group of %s can't be traced", record.ID)
+				}
+			}
+			must(catalog.Rule(Ruling{records[0].ID, description(0, (library+20)%40).ID, Different}))
+		}()
+	}
+	libraries.Wait()
+
+	slices.SortFunc(all, func(a, b Record) int { return cmp.Compare(b.ID, a.ID) })
+	alone := catalogOf(t, all...)
+	for library := range 20 {
+		must(alone.Rule(Ruling{description(0, library).ID, description(0, library+20).ID, Different}))
+	}
+	expectEqual(t, must(catalog.Groups()), must(alone.Groups()))
+}
