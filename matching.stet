@@ -59,8 +59,13 @@ pub fn compare(a: Profile, b: Profile) -> Comparison {
 // to be compared. A hash that collides only costs a comparison.
 pub fn Profile.keys(self) -> List<u64> {
   var keys = Set.of(@numbers.map(number => fnv.hash_64(number.text)))
-  for fragment in @title.fragments() {
-    for author in @authors { keys.add(fnv.hash_64("{author.last_name} {fragment}")) }
+  var titles_sought: List<Text> = [@title.joined]
+  if @year is some(year) {
+    titles_sought.append(@title.fragments().map(part => "{part} {year}"))
+  }
+
+  for title in titles_sought {
+    for author in @authors { keys.add(fnv.hash_64("{author.last_name} {title}")) }
   }
 
   keys.into_list()
@@ -84,6 +89,9 @@ pub fn Comparison.is_likely(self) -> Bool {
 
   claim if result and @title is :unknown | :different { @authors is :shared or @year is :same }
   claim if @title is :other_volume { not result }
+
+  // `Profile.keys` relies on this, and on the first two claims, to find every match.
+  claim if result and @numbers is not :shared and @title is not :same { @year is :same }
 
   // The plainest duplicates are never missed.
   claim if @title is :same and @authors is :shared and @year is :same { result }

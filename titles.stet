@@ -18,7 +18,7 @@ pub type Title {
   // The words, with a space between each two.
   spaced: Text,
   // The words with nothing between them, so that "data base" equals "database".
-  joined: Text,
+  pub readonly joined: Text,
   // The part of `joined` before a subtitle that another library might have left out.
   main: Text?,
   // The numbers that follow words such as "volume".
