@@ -15,6 +15,11 @@ pub fn parse(written: Str) -> Author? {
   var given = name_words((rest else "").cut(',').0)
   given.append(name_words(family))
 
+  // In "Tolkien J.R.R.", the initials come last with no comma to say so.
+  if given.find_last_where(word => word.char_count() > 1) is some(at) {
+    given = given[at + 1..] + given[..at + 1]
+  }
+
   last_name = try given.pop()
   if given.is_empty() and last_name is "anon" | "anonymous" | "unknown" | "various" { return none }
   Author { last_name, given }
@@ -25,9 +30,9 @@ pub fn could_be_same(a: Author, b: Author) -> Bool {
   a.last_name == b.last_name and (abbreviates(a.given, b.given) or abbreviates(b.given, a.given))
 }
 
-// Leaves out dates, honorifics and roles.
+// Leaves out dates, honorifics, roles and "et al."
 fn name_words(written: Str) -> List<Text> {
-  words.split(written).filter(word => {
+  words.split(written.cut_text(" et al").0).filter(word => {
     not words.has_digit(word)
       and word is not "jr" | "sr" | "dr" | "sir" | "author" | "editor" | "translator"
         | "illustrator"

@@ -11,6 +11,8 @@ test "a name may be inverted, shortened or dated" {
     "J.R.R. Tolkien",
     "John Tolkien",
     "TOLKIEN",
+    "Tolkien J.R.R.",
+    "J. Tolkien et al.",
     "Tolkien, J. R. R. (John Ronald Reuel), 1892-1973, author.",
   )
   expect agree(written, "Tolkien, John Ronald Reuel")
@@ -20,6 +22,7 @@ expect agree("Ursula K. Le Guin", "Le Guin, Ursula")
 expect agree("García Márquez, Gabriel", "Gabriel Garcia Marquez")
 expect agree("Martin Luther King, Jr.", "King, Martin Luther, Jr., 1929-1968")
 expect agree("Толстой, Л. Н.", "Лев Толстой")
+expect agree("Malcolm X", "X, Malcolm")
 expect agree("Homer, author", "Homer")
 
 test "a shared last name isn't enough" {
