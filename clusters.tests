@@ -182,3 +182,13 @@ test "a saved group that has lost a member is refused" {
   expect catalog.remember([SavedGroup { id, members: ["a", "b"] }]) fails :wrong_members(_)
   expect catalog.trace(id) is none
 }
+
+test "any records with ids can be loaded, in either order" (generated: List<Record>) {
+  records = Map
+    .of(generated, record => (record.id + "#", record))
+    .map((id, record) => Record { ..record, id })
+  found = catalog_of(records).groups()
+  expect found.flat_map(group => group.members).sorted()
+    == records.map(record => record.id).sorted()
+  expect catalog_of(records.reversed()).groups() == found
+}
