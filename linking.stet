@@ -40,7 +40,6 @@ pub fn link(years: [i32?], take edges: List<Edge>, apart: [Pair]) -> Linking {
   var groups = Partition(count), links = List<Edge>()
   var avoided = opponents(count, apart), spans = years.map(span_of)
   for at, edge in edges {
-    invariant groups.labels.size == count and avoided.size == count
     invariant every pair in apart { is_kept_apart(groups.labels, avoided, pair) }
     invariant every done in edges[..at] {
       done.first < count

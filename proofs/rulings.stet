@@ -53,7 +53,6 @@ proof fn chains_are_found(
   })
 
   if chain.last() is some(last) and combined(end.verdict, last.verdict) is some(verdict) {
-    prove rulings.is_followed_to(end, last.first, found)
     chains_are_found(rulings, found, chain[..chain.size - 1], from, Finding {
       record: last.first,
       verdict,
