@@ -14,3 +14,18 @@ The spec leaves these open. Each has the answer that the library gives today.
 4. The same records and rulings give the same groups, identifiers and evidence, whatever order they came in and whatever was corrected on the way.
 5. Every record is in exactly one group, and that group's evidence connects all of its members, strongest first.
 6. Every group identifier that was ever given out still says where each of its members is now.
+
+## Other rules
+- A ruling that's repeated is accepted, and changes nothing. To reverse one, withdraw it first.
+- A ruling that names one record twice is refused. So is withdrawing a ruling that wasn't made, or removing a record that isn't loaded.
+- A batch is refused whole if it has an empty ID, two different records with one ID, or text that isn't UTF-8.
+- IDs are compared and ordered byte by byte. Two records from one library can match.
+- A group that forms again with the same members has its old identifier, and is current again.
+- `Remember` refuses a group whose members don't fit its identifier.
+- A group's evidence has only the links that joined it, and not every match within it. It may include a ruling that names an absent record.
+- A malformed standard number, such as an ISBN with a wrong check digit, is reported and ignored, and its record is still loaded. ISSNs aren't taken, since a whole series shares one.
+- Titles are compared without case, accents, punctuation, spacing, "the", or a leading "a" or "an". Other languages' articles count as words.
+- A subtitle starts at `:`, `;`, `(`, `[` or `, or,`. One with a number in it can't be left out.
+- A typo is one letter added or dropped, or two swapped, in one word of five letters or more. A replaced letter isn't one, because of pairs such as Microeconomics and Macroeconomics.
+- Two volumes of a set never match each other, but both can match a record that has the set's ISBN and names no volume. It then takes a ruling to part them.
+- Authors agree if their last names are equal and their given names or initials fit. "Anonymous" and the like count as no author.
