@@ -1,11 +1,7 @@
 # Notes
 
 ## Open questions
-The spec leaves these open. Each has the answer that the library gives today.
-- **Is a book an edition or a work?** An edition. Without a shared standard number, records whose years are two or more apart stay apart. A hardback and a paperback with the same title, author and year are one book, though their ISBNs differ.
-- **How likely is a likely match?** The points in README.md were chosen by hand, with no real catalog to tune them on. They prefer a missed duplicate to a wrong merge.
-- **Should a group keep its identifier when it gains a record?** It doesn't. An identifier stands for one exact set of records, so that it too is the same in any loading order. The old one can be traced.
-- **Does a ruling outlive its records?** Yes, until it's withdrawn. It may also arrive before them. If A is ruled the same as B, and B as C, then A and C share a group even while B is absent.
+There are none.
 
 ## Rules that must always hold
 1. Two records that were ruled different never share a group, even through a chain of other matches.
@@ -16,6 +12,10 @@ The spec leaves these open. Each has the answer that the library gives today.
 6. Every group identifier that was ever given out still says where each of its members is now.
 
 ## Other rules
+- A book is an edition. Without a shared standard number, records whose years are two or more apart stay apart. A hardback and a paperback with the same title, author and year are one book, though their ISBNs differ.
+- The points in README.md prefer a missed duplicate to a wrong merge.
+- An identifier names one exact set of records, so a group that gains or loses a record gets another. The old one can be traced.
+- A ruling outlives its records, until it's withdrawn. It may also arrive before them. If A is ruled the same as B, and B as C, then A and C share a group even while B is absent.
 - A ruling that's repeated is accepted, and changes nothing. To reverse one, withdraw it first.
 - A ruling that names one record twice is refused. So is withdrawing a ruling that wasn't made, or removing a record that isn't loaded.
 - A batch is refused whole if it has an empty ID, two different records with one ID, or text that isn't UTF-8.
