@@ -192,3 +192,61 @@ test "any records with ids can be loaded, in either order" (generated: List<Reco
     == records.map(record => record.id).sorted()
   expect catalog_of(records.reversed()).groups() == found
 }
+
+fn strengths(group: Group) -> List<Int> { group.evidence.map(link => link.strength) }
+
+fn volume(id: Str, title: Str, isbns: [Text]) -> Record {
+  Record {
+    id,
+    title,
+    authors: ["Tolkien, J. R. R."],
+    year: 1994,
+    numbers: isbns.map(text => StandardNumber { kind: :isbn, text }),
+  }
+}
+
+const towers = volume("a", "The two towers", ["9780261102361", "9780261102385 (set)"])
+const king = volume("b", "The return of the king", ["9780261102378", "9780261102385 (set)"])
+
+test "two volumes with ISBNs of their own stay apart, though they share the set's" {
+  expect names(catalog_of([towers, king]).groups()) == ["a", "b"]
+
+  duplicate = Record { ..volume("e", "Two towers", ["0261102362"]), authors: ["J.R.R. Tolkien"] }
+  found = catalog_of([towers, king, duplicate]).groups()
+  expect names(found) == ["ae", "b"] and strengths(found[0]) == [130]
+}
+
+test "two volumes that share the set's title and LCCN are joined only by a ruling" {
+  lccn = StandardNumber { kind: :lccn, text: "94-1234" }
+  var catalog = catalog_of([towers, king].map(record => Record {
+    ..record,
+    title: "The lord of the rings : {record.title.lower_ascii()}",
+    numbers: record.numbers + [lccn],
+  }))
+
+  expect names(catalog.groups()) == ["a", "b"]
+  expect names(catalog.rule(same("a", "b")).groups) == ["ab"]
+  expect names(catalog.withdraw("a", "b").groups) == ["a", "b"]
+}
+
+test "a malformed ISBN doesn't make a record another volume" {
+  retitled = volume("f", "Lord of the rings, second part", ["9780261102361", "9780261102379"])
+  var catalog = Catalog()
+  changes = catalog.put([towers, retitled])
+  expect changes.ignored_numbers == [IgnoredNumber { record: "f", number: retitled.numbers[1] }]
+  expect names(changes.groups) == ["af"] and strengths(changes.groups[0]) == [80]
+}
+
+test "records with one title match, though each has an ISBN of its own" {
+  other = volume("g", "Two towers", ["9780261102378", "9780261102385"])
+  found = catalog_of([towers, other]).groups()
+  expect names(found) == ["ag"] and strengths(found[0]) == [130]
+}
+
+test "a record with only the set's ISBN, or every volume's, chains them until a ruling" {
+  own_isbns = each(List<Text>(), ["9780261102361", "9780261102378"])
+  set = volume("s", "The lord of the rings", own_isbns + ["9780261102385"])
+  var catalog = catalog_of([towers, king, set])
+  expect names(catalog.groups()) == ["abs"]
+  expect names(catalog.rule(different("a", "b")).groups) == ["as", "b"]
+}
