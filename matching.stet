@@ -47,6 +47,17 @@ pub fn Profile.new(record: Record) -> Profile {
 }
 
 pub fn compare(a: Profile, b: Profile) -> Comparison {
+  spec are_two_books = result.title is :different | :other_volume
+    and (any number in a.numbers { number.kind is :isbn and not b.numbers.has(number) })
+    and (any number in b.numbers { number.kind is :isbn and not a.numbers.has(number) })
+
+  // Two books never match, whatever they have in common. For any other pair, a shared number
+  // counts.
+  claim if are_two_books { not result.is_likely() }
+  claim if not are_two_books {
+    (result.numbers is :shared) == any number in a.numbers { b.numbers.has(number) }
+  }
+
   Comparison {
     numbers: compare_numbers(a.numbers, b.numbers),
     title: titles.compare(a.title, b.title),

@@ -54,6 +54,72 @@ test "the volumes of a set don't match, though they share its ISBN" {
   expect not match_up(first, Record { ..numbered, title: "Letters, vol. 2" })
 }
 
+type Spelling = short | long | both
+
+// What one library lists for a volume of a set, or for the set itself.
+data Listing {
+  first_volume: Spelling?,
+  second_volume: Spelling?,
+  set: Spelling?,
+  has_malformed_isbn: Bool,
+  has_own_oclc: Bool,
+}
+
+fn Listing.isbns(self) -> [Spelling?; 3] { [@first_volume, @second_volume, @set] }
+
+fn Listing.has_isbn_missing_from(self, other: Listing) -> Bool {
+  for at, spelling in @isbns() {
+    if spelling is not none and other.isbns()[at] is none { return true }
+  }
+
+  false
+}
+
+const short_isbns = ["0261102362", "0-261-10237-0", "0261102389 (set)"]
+const long_isbns = ["9780261102361", "978-0-261-10237-8 (pbk.)", "9780261102385 (set)"]
+
+// Every record has the set's LCCN. `serial` makes its own numbers differ from the other record's.
+fn Listing.record(self, title: Str, serial: Int) -> Record {
+  var listed: List<StandardNumber> = [StandardNumber { kind: :lccn, text: "94-1234" }]
+  for at, spelling in @isbns() {
+    if spelling is some(:short | :both) {
+      listed.push(StandardNumber { kind: :isbn, text: short_isbns[at] })
+    }
+
+    if spelling is some(:long | :both) {
+      listed.push(StandardNumber { kind: :isbn, text: long_isbns[at] })
+    }
+  }
+
+  if @has_malformed_isbn {
+    listed.push(StandardNumber { kind: :isbn, text: "978026110239{serial}" })
+  }
+
+  if @has_own_oclc {
+    listed.push(StandardNumber { kind: :oclc, text: "{serial}" })
+  }
+
+  Record { ..hobbit, title, numbers: listed }
+}
+
+test "a shared number counts unless the titles differ and each has an ISBN of its own" (
+  a: Listing,
+  b: Listing,
+) {
+  first = a.record("The two towers", 3)
+  for (title, strength) in [
+    ("Two towers", 130),
+    ("The two towers: a tale", 120),
+    ("The two towrs", 115),
+    ("", 90),
+  ] {
+    expect comparison(first, b.record(title, 4)).strength() == strength
+  }
+
+  are_two_books = a.has_isbn_missing_from(b) and b.has_isbn_missing_from(a)
+  expect match_up(first, b.record("The return of the king", 4)) == not are_two_books
+}
+
 test "numbers of two kinds, and malformed ones, aren't shared" {
   lccn = Record { ..hobbit, numbers: [StandardNumber { kind: :lccn, text: "79139101" }] }
   oclc = Record { ..hobbit, numbers: [StandardNumber { kind: :oclc, text: "79139101" }] }
