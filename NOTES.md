@@ -10,6 +10,7 @@ There are none.
 4. The same records and rulings give the same groups, identifiers and evidence, whatever order they came in and whatever was corrected on the way.
 5. Every record is in exactly one group, and that group's evidence connects all of its members, strongest first.
 6. Every group identifier that was ever given out still says where each of its members is now.
+7. Two records with different titles, each with an ISBN of its own, are never linked to each other except by a ruling.
 
 ## Other rules
 - A book is an edition. Without a shared standard number, records whose years are two or more apart stay apart. A hardback and a paperback with the same title, author and year are one book, though their ISBNs differ.
@@ -27,5 +28,5 @@ There are none.
 - Titles are compared without case, accents, punctuation, spacing, "the", or a leading "a" or "an". Other languages' articles count as words.
 - A subtitle starts at `:`, `;`, `(`, `[` or `, or,`. One with a number in it can't be left out.
 - A typo is one letter added or dropped, or two swapped, in one word of five letters or more. A replaced letter isn't one, because of pairs such as Microeconomics and Macroeconomics.
-- Two volumes of a set never match each other, but both can match a record that has the set's ISBN and names no volume. It then takes a ruling to part them.
+- Two records whose titles give different volume numbers never match each other. Both can match a record that has the set's ISBN and gives no volume number, and it then takes a ruling to part them.
 - Authors agree if their last names are equal and their given names or initials fit. "Anonymous" and the like count as no author.

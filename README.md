@@ -47,11 +47,13 @@ Two records are a likely match at 65 points or more.
 | | Agrees | Nearly | Missing | Differs |
 |-|-|-|-|-|
 | ISBN, LCCN or OCLC number | 50 | | 0 | -15, for ISBNs only |
-| Title | 40 | 30 if one lacks the subtitle, 25 for a typo | 0 | -10, or -50 for another volume |
+| Title | 40 | 30 if one lacks the subtitle, 25 for a typo | 0 | -10, or -50 for another volume number |
 | An author | 25 | | 0 | -20 |
 | Year | 15 | 5 if one year apart | 0 | -20 |
 
-Rulings that two records are the same are linked first. Matches follow, strongest first, with ties settled by the records' IDs. A match is passed over if:
+**Volumes of a set.** Two records whose titles differ aren't a match if each has a valid ISBN that the other lacks, whatever numbers they share. An ISBN's short and long spellings are one number. The rule doesn't apply to titles that agree, nearly agree or are missing. Nor can it settle a record that has only the set's ISBN, or lists every volume's. Such a record still matches the volumes, and may chain them into one group until a ruling parts them.
+
+**Linking.** Rulings that two records are the same are linked first. Matches follow, strongest first, with ties settled by the records' IDs. A match is passed over if:
 - it would bring together two records that were ruled different, or
 - it has no shared number, and the joined group's years would span more than one year and more than either group's did. So an undated record joins one edition, and doesn't merge them all.
 
@@ -61,7 +63,8 @@ A correction regroups only the records that it can reach through matches and rul
 - **Linking never joins two records that were ruled different,** through any chain of matches. It joins all that were ruled the same, and checks on every call that it can. Collecting the nearby rulings for it, and turning its answer into groups, are only tested.
 - **A ruling on two records is refused exactly when a chain of earlier rulings contradicts it,** and the conflict shown is such a chain. That it's a shortest one is only tested.
 - **A call that the Stet library refuses changes nothing.**
-- **Two records match directly only if they share a number or an author,** and never if their titles name different volumes. They always match if the title, an author and the year agree. Deciding whether each field agrees is only tested.
+- **Two records match directly only if they share a number or an author,** and never if their titles give different volume numbers. They always match if the title, an author and the year agree. Deciding whether titles, authors and years agree is only tested.
+- **Two records whose titles differ never match directly if each has an ISBN that the other lacks.** For any other pair, a shared number counts. Reading the numbers, deciding that the titles differ, and linking only the pairs that match are only tested.
 
 ## What's only tested
 - The same records and rulings give the same groups, IDs and evidence in any order. After each generated correction, rules.tests compares the catalog with a slow model that starts from nothing, and traces every ID that was ever given out.

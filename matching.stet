@@ -58,9 +58,10 @@ pub fn compare(a: Profile, b: Profile) -> Comparison {
     (result.numbers is :shared) == any number in a.numbers { b.numbers.has(number) }
   }
 
+  title = titles.compare(a.title, b.title)
   Comparison {
-    numbers: compare_numbers(a.numbers, b.numbers),
-    title: titles.compare(a.title, b.title),
+    numbers: compare_numbers(a.numbers, b.numbers, title),
+    title,
     authors: compare_authors(a.authors, b.authors),
     year: compare_years(a.year, b.year),
   }
@@ -141,12 +142,21 @@ table year_points(agreement: YearAgreement) -> Int {
 
 // Only ISBNs can count against a match, since one book often has several numbers of the other
 // kinds.
-fn compare_numbers(a: [StandardNumber], b: [StandardNumber]) -> Agreement {
+fn compare_numbers(a: [StandardNumber], b: [StandardNumber], title: TitleAgreement) -> Agreement {
+  // Any number that two such books share is their set's.
+  if title is :different | :other_volume and has_own_isbn(a, b) and has_own_isbn(b, a) {
+    return :different
+  }
+
   if a.any(number => b.has(number)) { return :shared }
   if has_isbn(a) and has_isbn(b) { :different } else { :unknown }
 }
 
 fn has_isbn(list: [StandardNumber]) -> Bool { list.any(number => number.kind is :isbn) }
+
+fn has_own_isbn(list: [StandardNumber], other: [StandardNumber]) -> Bool {
+  list.any(number => number.kind is :isbn and not other.has(number))
+}
 
 fn compare_authors(a: [Author], b: [Author]) -> Agreement {
   if a.is_empty() or b.is_empty() { return :unknown }

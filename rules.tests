@@ -3,6 +3,7 @@
 import random
 import ./clusters { Catalog, Changes, Problem }
 import ./groups { Group }
+import ./matching { Record }
 import ./model { Grouping, Model }
 import ./rulings { Ruling, Verdict }
 import ./samples { Id, Sample, SampleAuthor, SampleNumber, SampleTitle }
@@ -26,6 +27,7 @@ fn run(steps: [Step], edit rng: random.Rng) {
       == world.model.groupings()
     expect world.stored == Map.of(current, group => (group.id, group))
     world.expect_rulings_honored()
+    world.expect_volumes_unlinked()
     world.expect_ids_traceable()
   }
 
@@ -89,6 +91,21 @@ fn World.expect_rulings_honored(self) {
   }
 }
 
+// The model shares the library's scoring, so this rule is checked apart from it.
+fn World.expect_volumes_unlinked(self) {
+  for link in @stored.values().flat_map(group => group.evidence) {
+    :matched(comparison) = link.basis else continue
+    if comparison.title is not :different | :other_volume { continue }
+    (a, b) = (isbns(@model.records[link.first]), isbns(@model.records[link.second]))
+    expect a.has_all(b) or b.has_all(a)
+  }
+}
+
+fn isbns(record: Record) -> Set<Text> {
+  valid = record.numbers.filter_map(number => number.normalized())
+  Set.of(valid.filter(number => number.kind is :isbn).map(number => number.text))
+}
+
 fn World.expect_ids_traceable(self) {
   for id, members in @ever_seen {
     traced = @catalog.trace(id) else panic("an id that was given out is known")
@@ -146,7 +163,11 @@ fn similar_sample(id: Id, edit rng: random.Rng) -> Sample {
     title: if rng.chance(0.6) { :plain } else { pick(SampleTitle.all, edit rng) },
     author: pick(SampleAuthor.all, edit rng),
     year: if rng.chance(0.3) { none } else { i32(1995 + rng.below(4)) },
-    number: if rng.chance(0.6) { none } else { pick(SampleNumber.all, edit rng) },
+    numbers: if rng.chance(0.6) {
+      []
+    } else {
+      List.filled_by(1 + rng.below(3), _ => pick(SampleNumber.all, edit rng))
+    },
   }
 }
 

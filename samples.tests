@@ -27,6 +27,7 @@ pub table SampleNumber | kind: numbers.NumberKind | text: Str {
   short_isbn           | :isbn                    | "0261102214"
   long_isbn            | :isbn                    | "9780261102217"
   other_isbn           | :isbn                    | "080442957X"
+  set_isbn             | :isbn                    | "9780261102385 (set)"
   oclc                 | :oclc                    | "ocm01827184"
 }
 
@@ -37,13 +38,13 @@ pub data Sample {
   title: SampleTitle,
   author: SampleAuthor?,
   year: SampleYear?,
-  number: SampleNumber?,
+  numbers: List<SampleNumber>,
 }
 
 pub fn Sample.record(self) -> Record {
   var record = Record { id: @id.name, title: @title.text, year: @year }
   if @author is some(author) { record.authors.push(author.text) }
-  if @number is some(number) {
+  for number in @numbers {
     record.numbers.push(StandardNumber { kind: number.kind, text: number.text })
   }
 
