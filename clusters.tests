@@ -250,3 +250,68 @@ test "a record with only the set's ISBN, or every volume's, chains them until a 
   expect names(catalog.groups()) == ["abs"]
   expect names(catalog.rule(different("a", "b")).groups) == ["as", "b"]
 }
+
+fn report(id: Str, author: Str) -> Record {
+  Record { id, title: "Annual report", authors: [author], year: 2003 }
+}
+
+const ecology = report("c", "Washington (State). Department of Ecology")
+const fisheries = report("d", "Washington (State). Department of Fisheries")
+
+test "the reports of two agencies stay apart, and those of one agency join" {
+  expect names(catalog_of([ecology, fisheries]).groups()) == ["c", "d"]
+
+  duplicate = report("h", "WASHINGTON (State). Dept. of Ecology, issuing body.")
+  found = catalog_of([ecology, fisheries, duplicate]).groups()
+  expect names(found) == ["ch", "d"] and strengths(found[0]) == [80]
+}
+
+test "a state's agency, a city's agency and the state are three authors" {
+  catalog = catalog_of([
+    report("x", "New York (State). Department of Health"),
+    report("y", "New York (N.Y.). Department of Health"),
+    report("z", "New York (State)"),
+  ])
+  expect names(catalog.groups()) == ["x", "y", "z"]
+}
+
+test "a shared number joins two agencies' reports, and the evidence says that the authors differ" {
+  oclc = StandardNumber { kind: :oclc, text: "42" }
+  catalog = catalog_of([ecology, fisheries].map(record => Record { ..record, numbers: [oclc] }))
+  found = Comparison { numbers: :shared, title: :same, authors: :different, year: :same }
+  expect catalog.group_of("c")?.evidence
+    == [Link { first: "c", second: "d", basis: :matched(found), strength: 85 }]
+}
+
+test "dates and roles after a parenthesis don't part a person's books" {
+  written = [
+    "J.R.R. Tolkien",
+    "Tolkien, J. R. R. (John Ronald Reuel), 1892-1973, author.",
+    "Tolkien, J. R. R. (John Ronald Reuel) 1892-1973",
+    "John Tolkien (editor) et al.",
+  ]
+  records = List.filled_by(4, at => Record {
+    id: "{at}",
+    title: "The Hobbit",
+    authors: [written[at]],
+    year: 1995,
+  })
+
+  found = catalog_of(records).groups()
+  expect names(found) == ["0123"] and strengths(found[0]) == [80, 80, 80]
+}
+
+test "ten years of reports from thirty agencies, in four libraries, are three hundred books" {
+  var records = List<Record>()
+  for year in 2000..2010 {
+    for agency in 0..30 {
+      for library in 0..4 {
+        issued = report("{year}/{agency}/{library}", "Washington (State). District {agency}")
+        records.push(Record { ..issued, year: i32(year) })
+      }
+    }
+  }
+
+  expect Set.of(catalog_of(records).groups().map(group => group.members))
+    == Set.of(records.chunks(4).map(copies => copies.map(record => record.id)))
+}
