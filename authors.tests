@@ -36,4 +36,92 @@ test "some names are nobody's" {
   expect parse(each("", "[Anonymous]", "Various.", "1900-")) is none
 }
 
+// No two of these have the same words in the same order.
+fn bodies() -> List<Text> {
+  places = [
+    "Washington (State)",
+    "Washington (D.C.)",
+    "Québec (Province)",
+    "Congress (97th, 1st session : 1981)",
+    "Congress (97th, 2nd session : 1981)",
+    "Canada (Dominion), Ontario (Province)",
+  ]
+  units = [
+    "Department of Ecology",
+    "Department of E",
+    "Ecology Department",
+    "Department of Fish, Game",
+    "Department of Game, Fish",
+    "Department of Fish",
+    "Department of Fish (1921-1932)",
+    "Agriculture",
+    "Agriculture et alimentation",
+    "Author Services",
+    "Services",
+    "District 12",
+    "District 1-2",
+    "101st",
+    "B",
+  ]
+  places.flat_map(place => units.map(unit => "{place}. {unit}"))
+}
+
+table Closing  | text: Str {
+  bare         | ""
+  period       | "."
+  author       | ", author."
+  issuing_body | " [Issuing body]"
+  both_roles   | ", author, issuing body."
+}
+
+// The ways in which libraries write one body's name.
+data Habits { abbreviates: Bool, shouts: Bool, drops_marks: Bool, closing: Closing }
+
+fn Habits.write(self, body: Str) -> Text {
+  var written = "{body}{@closing.text}"
+  if @abbreviates { written = written.replace("Department", "Dept.") }
+  if @drops_marks { written = written.replace("é", "e").replace(".", " ") }
+  if @shouts { written.upper_ascii() } else { written }
+}
+
+test "a body agrees with itself, however it's written, and with nothing else" (
+  pick: u8,
+  ours: Habits,
+  theirs: Habits,
+) {
+  all = bodies()
+  body = all[pick % all.size]
+  for other in all {
+    expect agree(ours.write(body), theirs.write(other)) == (other == body)
+  }
+
+  // These have some or all of its words, but don't count whole.
+  for other in [body.cut('(').0, body.cut(')').0 + ")", body.replace(")", "),")] {
+    expect not agree(ours.write(body), theirs.write(other))
+  }
+}
+
+table Addition    | text: Str {
+  years           | " 1892-1973"
+  birth           | " b. 1892"
+  bracketed_years | " (1892?-)"
+  century         | " active 20th century"
+  era             | " ca. 384-322 B.C."
+  junior          | " Jr."
+  knight          | " Sir"
+  professor       | " Prof."
+  author          | ". Author"
+  editor          | " [ed.]"
+  two_roles       | " (compiler and translator)"
+  issuing_body    | " issuing body."
+  et_al           | " et al."
+  shouted_et_al   | " [ET AL.]"
+}
+
+test "no dates, honorifics or roles after a parenthesis change a name" (additions: List<Addition>) {
+  added = additions.map(addition => addition.text).join("")
+  expect parse("Tolkien, J. (John){added}") == parse("Tolkien, J.")
+  expect parse("Washington (State){added}") == parse("Washington")
+}
+
 test "any two names can be compared" (a: Text, b: Text) { _ = agree(a, b) }
