@@ -1,7 +1,10 @@
 # Notes
 
 ## Open questions
-There are none.
+Each has the answer that the library gives today.
+- **Is "N.Y." the same as "NY" in a name that counts whole?** No. Punctuation parts words, so "N.Y." is "N. Y.", and "Co-op" is "Co op" but not "Coop". Ignoring that would also make "District 1-2" agree with "District 12".
+- **Which words after a parenthesis are dates, honorifics or roles?** The common English ones, such as "b. 1892", "Prof." and "ed.", which authors.stet lists. Any other word makes the name count whole. A bare number is taken for a year, and "101st" isn't.
+- **Should one agency's reports for two years running be one book?** They are, since the same title and author one year apart score 70. Ten years of an agency's "Annual report" make five groups, unless the titles give the years.
 
 ## Rules that must always hold
 1. Two records that were ruled different never share a group, even through a chain of other matches.
@@ -11,6 +14,7 @@ There are none.
 5. Every record is in exactly one group, and that group's evidence connects all of its members, strongest first.
 6. Every group identifier that was ever given out still says where each of its members is now.
 7. Two records with different titles, each with an ISBN of its own, are never linked to each other except by a ruling.
+8. Two bodies whose names count whole, and differ in a word, never count as the same author.
 
 ## Other rules
 - A book is an edition. Without a shared standard number, records whose years are two or more apart stay apart. A hardback and a paperback with the same title, author and year are one book, though their ISBNs differ.
@@ -29,4 +33,5 @@ There are none.
 - A subtitle starts at `:`, `;`, `(`, `[` or `, or,`. One with a number in it can't be left out.
 - A typo is one letter added or dropped, or two swapped, in one word of five letters or more. A replaced letter isn't one, because of pairs such as Microeconomics and Macroeconomics.
 - Two records whose titles give different volume numbers never match each other. Both can match a record that has the set's ISBN and gives no volume number, and it then takes a ruling to part them.
-- Authors agree if their last names are equal and their given names or initials fit. "Anonymous" and the like count as no author.
+- A name that counts whole loses every "author" and "issuing body" at its end, as in "…, author, issuing body". It keeps any other role, date or "et al." In it, "&" is "and", and "+" and "#" are letters.
+- Other authors agree if their last names are equal and their given names or initials fit. "Anonymous" and the like count as no author.

@@ -53,6 +53,8 @@ Two records are a likely match at 65 points or more.
 
 **Volumes of a set.** Two records whose titles differ aren't a match if each has a valid ISBN that the other lacks, whatever numbers they share. An ISBN's short and long spellings are one number. The rule doesn't apply to titles that agree, nearly agree or are missing. Nor can it settle a record that has only the set's ISBN, or lists every volume's. Such a record still matches the volumes, and may chain them into one group until a ruling parts them.
 
+**Names of bodies.** A name counts whole when more of it follows a closing parenthesis with no comma between, as in "Washington (State). Department of Ecology". Dates, honorifics, roles and "et al." aren't more of a name. Such a name agrees only with another that counts whole and has the same words in the same order, including numbers and the words in parentheses. Case, accents and punctuation don't matter, "Dept." is "Department", and a closing "author" or "issuing body" is left out. Every other name is compared as a person's is, so "Ohio University" and "Ohio State University" still agree.
+
 **Linking.** Rulings that two records are the same are linked first. Matches follow, strongest first, with ties settled by the records' IDs. A match is passed over if:
 - it would bring together two records that were ruled different, or
 - it has no shared number, and the joined group's years would span more than one year and more than either group's did. So an undated record joins one edition, and doesn't merge them all.
@@ -65,6 +67,7 @@ A correction regroups only the records that it can reach through matches and rul
 - **A call that the Stet library refuses changes nothing.**
 - **Two records match directly only if they share a number or an author,** and never if their titles give different volume numbers. They always match if the title, an author and the year agree. Deciding whether titles, authors and years agree is only tested.
 - **Two records whose titles differ never match directly if each has an ISBN that the other lacks.** For any other pair, a shared number counts. Reading the numbers, deciding that the titles differ, and linking only the pairs that match are only tested.
+- **A name that counts whole agrees with an equal one, and with no other.** Deciding which names count whole, and reading their words, are only tested.
 
 ## What's only tested
 - The same records and rulings give the same groups, IDs and evidence in any order. After each generated correction, rules.tests compares the catalog with a slow model that starts from nothing, and traces every ID that was ever given out.

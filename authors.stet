@@ -2,15 +2,105 @@
 
 import ./words
 
-pub type Author {
-  pub readonly last_name: Text,
+pub type Author =
+  // A name of which some parts may be shortened or left out.
+  | personal(PersonalName)
+  // A name in which every word counts. It has a space between each two.
+  | whole(Text)
+
+// Any name that doesn't count whole is read as a person's, even "Ohio University".
+pub type PersonalName {
+  last_name: Text,
   // The words or initials that come before the last name when it's spoken.
   given: List<Text>,
 }
 
-// Reads "J.R.R. Tolkien" or "Tolkien, John Ronald Reuel, 1892-1973". Returns none if the text names
-// nobody in particular.
+// Returns none if the text names nobody in particular.
 pub fn parse(written: Str) -> Author? {
+  if counts_whole(written) {
+    :whole(whole_name(written))
+  } else {
+    :personal(try personal_name(written))
+  }
+}
+
+// Two names that could be one author have the same key.
+pub fn Author.key(self) -> Str {
+  match self {
+    :personal(name) => name.last_name
+    :whole(name) => name
+  }
+}
+
+// Whether the two could be one author. A person may have some names shortened to initials or left
+// out.
+pub fn could_be_same(a: Author, b: Author) -> Bool {
+  claim if a is :whole(_) or b is :whole(_) { result == (a == b) }
+
+  // `Profile.keys` relies on this to find every match.
+  claim if result { a.key() == b.key() }
+
+  match (a, b) {
+    (:whole(x), :whole(y)) => x == y
+    (:personal(x), :personal(y)) => x.last_name == y.last_name
+      and (abbreviates(x.given, y.given) or abbreviates(y.given, x.given))
+    else => false
+  }
+}
+
+// Whether more of the name follows a closing parenthesis with no comma between, as it does in
+// "Washington (State). Department of Ecology".
+fn counts_whole(written: Str) -> Bool {
+  rest = written.cut(')').1 else return false
+  rest.split(')').any(following => is_more_of_name(words.split(following.cut(',').0)))
+}
+
+// Dates, honorifics, roles and "et al." aren't more of a name.
+fn is_more_of_name(following: [Text]) -> Bool {
+  // The B of "B. 1892" is in a date, and so is the 12th of "12th century". Alone, they aren't.
+  has_number = following.any(words.has_digit)
+  has_century = following.any(word => word is "century" | "cent")
+  following.any(word => {
+    is_in_date = if words.has_digit(word) {
+      is_year(word) or has_century
+    } else {
+      has_number and date_words.has(word)
+    }
+
+    not is_in_date and not is_aside(word)
+  })
+}
+
+// This knows more honorifics and roles than `name_words` does, since any that it missed would make
+// a person's name count whole. Offices such as Governor and Printer are left out: they name bodies.
+fn is_aside(word: Str) -> Bool { is_honorific_or_role(word) or other_asides.has(word) }
+
+const other_asides: List<Text> = words.split("""
+  mr mrs ms miss prof professor rev dame lady lord saint esq phd
+  authors editors ed eds translators tr trans illustrators ill illus compiler compilers comp
+  joint contributor narrator photographer issuing body and others et al
+  """)
+
+const date_words: List<Text> = words.split("""
+  b born d died fl flourished active c ca circa approximately or a ad bc bce ce century cent
+  january february march april may june july august september october november december
+  """)
+
+// Reads "1892", "c1892" and "1890s".
+fn is_year(word: Str) -> Bool { word.trim_prefix("c").trim_suffix("s").to_u64() is not none }
+
+fn whole_name(written: Str) -> Text {
+  var name =
+    words.split(written).map(word => if word == "dept" { "department" } else { word }).join(" ")
+  while (name.strip_suffix(" author") else name.strip_suffix(" issuing body")) is some(rest) {
+    name.truncate(rest.size)
+  }
+
+  name
+}
+
+// Reads "J.R.R. Tolkien" or "Tolkien, John Ronald Reuel, 1892-1973".
+fn personal_name(written: Str) -> PersonalName? {
   (family, rest) = written.cut('(').0.cut(',')
   var given = name_words((rest else "").cut(',').0)
   given.append(name_words(family))
@@ -22,21 +112,17 @@ pub fn parse(written: Str) -> Author? {
 
   last_name = try given.pop()
   if given.is_empty() and last_name is "anon" | "anonymous" | "unknown" | "various" { return none }
-  Author { last_name, given }
-}
-
-// Whether the two could be one author, with some names shortened to initials or left out.
-pub fn could_be_same(a: Author, b: Author) -> Bool {
-  a.last_name == b.last_name and (abbreviates(a.given, b.given) or abbreviates(b.given, a.given))
+  PersonalName { last_name, given }
 }
 
 // Leaves out dates, honorifics, roles and "et al."
 fn name_words(written: Str) -> List<Text> {
-  words.split(written.cut_text(" et al").0).filter(word => {
-    not words.has_digit(word)
-      and word is not "jr" | "sr" | "dr" | "sir" | "author" | "editor" | "translator"
-        | "illustrator"
-  })
+  words.split(written.cut_text(" et al").0)
+    .filter(word => not words.has_digit(word) and not is_honorific_or_role(word))
+}
+
+fn is_honorific_or_role(word: Str) -> Bool {
+  word is "jr" | "sr" | "dr" | "sir" | "author" | "editor" | "translator" | "illustrator"
 }
 
 // Whether the two start with the same name, and the rest of `short` is in `long`, in order.

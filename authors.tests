@@ -32,6 +32,21 @@ test "a shared last name isn't enough" {
   expect not agree("University of Chicago Press", "University of Texas Press")
 }
 
+test "an organization whose name doesn't count whole is compared as a person is" {
+  expect agree("Ohio University", "Ohio State University")
+  expect agree("Ohio (State), Department of Health", "Ohio (State), Department of Mines")
+}
+
+test "a whole name loses no closing words but author and issuing body" {
+  added = each(", editor", ", 1970-", " et al.", ", issuing", ", author services")
+  expect not agree("Ohio (State). Senate", "Ohio (State). Senate{added}")
+}
+
+test "punctuation parts the words of a whole name" {
+  expect agree("Albany (N.Y.). Fish & Game", "Albany (N. Y.) -- Fish and Game")
+  expect not agree("Albany (N.Y.). Mayor", "Albany (NY). Mayor")
+}
+
 test "some names are nobody's" {
   expect parse(each("", "[Anonymous]", "Various.", "1900-")) is none
 }

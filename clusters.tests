@@ -301,10 +301,11 @@ test "dates and roles after a parenthesis don't part a person's books" {
   expect names(found) == ["0123"] and strengths(found[0]) == [80, 80, 80]
 }
 
-test "ten years of reports from thirty agencies, in four libraries, are three hundred books" {
+// Records that are one year apart still match, so each group has two years of one agency's reports.
+test "ten years of reports from thirty agencies, in four libraries, are grouped by agency" {
   var records = List<Record>()
-  for year in 2000..2010 {
-    for agency in 0..30 {
+  for agency in 0..30 {
+    for year in 2000..2010 {
       for library in 0..4 {
         issued = report("{year}/{agency}/{library}", "Washington (State). District {agency}")
         records.push(Record { ..issued, year: i32(year) })
@@ -313,5 +314,5 @@ test "ten years of reports from thirty agencies, in four libraries, are three hu
   }
 
   expect Set.of(catalog_of(records).groups().map(group => group.members))
-    == Set.of(records.chunks(4).map(copies => copies.map(record => record.id)))
+    == Set.of(records.chunks(8).map(copies => copies.map(record => record.id)))
 }

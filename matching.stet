@@ -77,7 +77,7 @@ pub fn Profile.keys(self) -> List<u64> {
   }
 
   for title in titles_sought {
-    for author in @authors { keys.add(fnv.hash_64("{author.last_name} {title}")) }
+    for author in @authors { keys.add(fnv.hash_64("{author.key()} {title}")) }
   }
 
   keys.into_list()

@@ -157,11 +157,13 @@ fn crowded_step(edit rng: random.Rng) -> Step {
   }
 }
 
+const people: List<SampleAuthor> = [:inverted, :initials, :surname, :son]
+
 fn similar_sample(id: Id, edit rng: random.Rng) -> Sample {
   Sample {
     id,
     title: if rng.chance(0.6) { :plain } else { pick(SampleTitle.all, edit rng) },
-    author: pick(SampleAuthor.all, edit rng),
+    author: pick(if rng.chance(0.7) { people[..] } else { SampleAuthor.all[..] }, edit rng),
     year: if rng.chance(0.3) { none } else { i32(1995 + rng.below(4)) },
     numbers: if rng.chance(0.6) {
       []

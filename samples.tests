@@ -21,6 +21,9 @@ pub table SampleAuthor | text: Str {
   initials             | "J.R.R. Tolkien"
   surname              | "Tolkien"
   son                  | "Christopher Tolkien"
+  body                 | "Tolkien (Estate). Department of Maps"
+  body_abbreviated     | "TOLKIEN (Estate) Dept. of Maps, author"
+  other_body           | "Tolkien (Estate). Department of Letters"
 }
 
 pub table SampleNumber | kind: numbers.NumberKind | text: Str {
