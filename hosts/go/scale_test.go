@@ -130,6 +130,35 @@ func TestManyRecordsOfOneBook(t *testing.T) {
 	expectEqual(t, len(split.Groups), 2)
 }
 
+// Each book is in four libraries. Half are volumes of sets of twenty, and half are agencies' reports.
+func TestSetsAndAgenciesStayApart(t *testing.T) {
+	var records []Record
+	var books [][]string
+	for book := range *recordCount / 8 {
+		record := Record{
+			Title:   "Annual report",
+			Authors: []string{"Washington (State). Department of " + word(book)},
+			Year:    2003,
+		}
+		if book%2 == 0 {
+			set := book / 40
+			record.Title, record.Authors = word(book), []string{word(set)}
+			record.Numbers = []Number{{ISBN, isbn13(book)}, {ISBN, isbn13(2*set+1) + " (set)"}}
+		}
+		var ids []string
+		for library := range 4 {
+			record.ID = fmt.Sprintf("%07d:%d", book, library)
+			records, ids = append(records, record), append(ids, record.ID)
+		}
+		books = append(books, ids)
+	}
+	loaded := timed(t, "load", func() Changes { return must(catalogOf(t).Put(records...)) })
+	expectEqual(t, len(loaded.Groups), len(books))
+	for i, group := range loaded.Groups {
+		expectEqual(t, group.Members, books[i])
+	}
+}
+
 func TestFortyLibrariesLoadAtOnce(t *testing.T) {
 	const books = 25
 	var all []Record
