@@ -26,7 +26,7 @@ Each has the answer that the library gives today.
 - A batch is refused whole if it has an empty ID, two different records with one ID, or text that isn't UTF-8.
 - IDs are compared and ordered byte by byte. Two records from one library can match.
 - A group that forms again with the same members has its old identifier, and is current again.
-- `Remember` refuses a group whose members don't fit its identifier.
+- `Remember` refuses a group whose members don't fit its identifier. It refuses in the same way one with no members, an empty ID among them, or one member twice.
 - A group's evidence has only the links that joined it, and not every match within it. It may include a ruling that names an absent record.
 - A malformed standard number, such as an ISBN with a wrong check digit, is reported and ignored, and its record is still loaded. ISSNs aren't taken, since a whole series shares one.
 - Titles are compared without case, accents, punctuation, spacing, "the", or a leading "a" or "an". Other languages' articles count as words.

@@ -17,7 +17,7 @@ pub type Problem =
   | self_ruling(Text)
   | conflict(Conflict)
   | unknown_ruling
-  // A saved group's members aren't the ones that this id stands for.
+  // A saved group's members aren't the ones that this id stands for, or couldn't be a group's.
   | wrong_members(Text)
 
 Problem is Shown {
@@ -135,8 +135,7 @@ export fn Catalog.remember(edit self, saved: [SavedGroup]) fails Problem {
   claim if fails { identical(self, old self) }
 
   for group in saved {
-    id = groups.group_id(group.members.map(member => member[..]).sorted())
-    if id != group.id { fail :wrong_members(group.id) }
+    if not group.is_genuine() { fail :wrong_members(group.id) }
   }
 
   for group in saved {
@@ -155,6 +154,15 @@ fn Catalog.regroup(edit self, changed: [Node]) -> Changes {
   clusters = regrouping.clusters_near(changed, @graph, @rulings)
   (updated, retired) = @directory.update(changed, clusters, @graph)
   Changes { groups: updated, retired }
+}
+
+// Whether a catalog could have given this group out. Anyone can hash a list, so that isn't enough.
+fn SavedGroup.is_genuine(self) -> Bool {
+  members = @members.map(member => member[..]).sorted()
+  not members.is_empty()
+    and not members[0].is_empty()
+    and (every at in 1..members.size { members[at - 1] != members[at] })
+    and groups.group_id(members) == @id
 }
 
 fn check_ids(records: [Record]) fails Problem {

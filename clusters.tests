@@ -183,6 +183,15 @@ test "a saved group that has lost a member is refused" {
   expect catalog.trace(id) is none
 }
 
+test "a saved group that no catalog could give out is refused, though its id is its members' hash" {
+  members = each(List<Text>(), ["a", "a"], ["a", "b", "a"], [""], ["a", ""])
+  id = groups.group_id(members.map(member => member[..]).sorted())
+  good = SavedGroup { id: groups.group_id(["x"]), members: ["x"] }
+  var catalog = catalog_of(hobbits)
+  expect catalog.remember([good, SavedGroup { id, members }]) fails :wrong_members(_)
+  expect catalog.trace(id) is none and catalog.trace(good.id) is none
+}
+
 test "any records with ids can be loaded, in either order" (generated: List<Record>) {
   records = Map
     .of(generated, record => (record.id + "#", record))

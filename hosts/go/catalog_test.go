@@ -115,6 +115,8 @@ func TestRefusalsLeaveTheCatalogAsItWas(t *testing.T) {
 	expectRefusal(t, errorOf(catalog.Rule(Ruling{"a", "a", Same})), SelfRuling)
 	expectRefusal(t, errorOf(catalog.Withdraw("a", "b")), UnknownRuling)
 	expectRefusal(t, catalog.Remember(SavedGroup{before[0].ID, []string{"a"}}), WrongMembers)
+	const hashOfNothing = "e3b0c44298fc1c149afbf4c8996fb924"
+	expectRefusal(t, catalog.Remember(SavedGroup{ID: hashOfNothing}), WrongMembers)
 
 	const latin1 = "Bront\xeb"
 	for _, err := range []error{

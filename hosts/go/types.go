@@ -121,6 +121,6 @@ const (
 	UnknownRecord   Reason = "unknown record"
 	SelfRuling      Reason = "self ruling" // A ruling names one record twice.
 	UnknownRuling   Reason = "unknown ruling"
-	WrongMembers    Reason = "wrong members"    // A SavedGroup's members don't fit its ID.
+	WrongMembers    Reason = "wrong members"    // A SavedGroup's members don't fit its ID, or couldn't be a group's.
 	InvalidArgument Reason = "invalid argument" // Text isn't UTF-8, or a kind or verdict is made up.
 )
