@@ -1,3 +1,5 @@
+import ./samples { Sample, SampleAuthor, SampleNumber, SampleTitle }
+
 const hobbit = Record { id: "a", title: "The Hobbit", authors: ["J.R.R. Tolkien"], year: 1995 }
 const paperback = StandardNumber { kind: :isbn, text: "0-261-10221-4" }
 const paperback_13 = StandardNumber { kind: :isbn, text: "9780261102217" }
@@ -130,4 +132,36 @@ test "numbers of two kinds, and malformed ones, aren't shared" {
 
 test "a comparison is the same in either order" (a: Record, b: Record) {
   expect comparison(a, b) == comparison(b, a)
+}
+
+fn expect_scored_by_hand(a: Sample, b: Sample) {
+  (found, expected) = (comparison(a.record(), b.record()), samples.agreement(a, b))
+  expect found == expected and found.strength() == samples.points(expected)
+  expect found.is_likely() == (samples.points(expected) >= samples.likely_points)
+}
+
+test "any two samples are scored as they were by hand" (a: Sample, b: Sample) {
+  expect_scored_by_hand(a, b)
+}
+
+test "each two sample titles, authors and numbers agree as they did by hand" {
+  blank = Sample { id: :a, title: :plain, authors: [], year: none, numbers: [] }
+  all = SampleTitle.all.map(title => Sample { ..blank, title })
+    + SampleAuthor.all.map(author => Sample { ..blank, authors: [author] })
+    + SampleNumber.all.map(number => Sample { ..blank, numbers: [number] })
+  for a in all {
+    for b in all { expect_scored_by_hand(a, b) }
+  }
+}
+
+test "each way of agreeing has the points in README.md" {
+  found = Comparison {
+    numbers: each(Agreement.all),
+    title: each(TitleAgreement.all),
+    authors: each(Agreement.all),
+    year: each(YearAgreement.all),
+  }
+
+  expect found.strength() == samples.points(found)
+  expect found.is_likely() == (samples.points(found) >= samples.likely_points)
 }

@@ -1,11 +1,11 @@
 // A slow, plain version of the catalog. It compares every pair and starts from nothing each time.
-// All that it shares with the library is how one pair of records is scored.
+// It calls none of the library's code, and takes its scores from samples.tests.
 
 import ./groups { Link }
-import ./matching { Profile, Record }
 import ./rulings { Ruling }
+import ./samples { Sample }
 
-pub data Model { records: Map<Text, Record> = Map(), rulings: List<Ruling> = [] }
+pub data Model { records: Map<Text, Sample> = Map(), rulings: List<Ruling> = [] }
 
 pub data Grouping { members: List<Text>, evidence: List<Link> }
 
@@ -68,14 +68,10 @@ fn Model.links(self) -> List<Link> {
   for first, a in @records {
     for second, b in @records {
       if first >= second { continue }
-      comparison = matching.compare(Profile(a), Profile(b))
-      if comparison.is_likely() {
-        links.push(Link {
-          first,
-          second,
-          basis: :matched(comparison),
-          strength: comparison.strength(),
-        })
+      comparison = samples.agreement(a, b)
+      strength = samples.points(comparison)
+      if strength >= samples.likely_points {
+        links.push(Link { first, second, basis: :matched(comparison), strength })
       }
     }
   }

@@ -3,7 +3,6 @@
 import random
 import ./clusters { Catalog, Changes, Problem }
 import ./groups { Group }
-import ./matching { Record }
 import ./model { Grouping, Model }
 import ./rulings { Ruling, Verdict }
 import ./samples { Id, Sample, SampleAuthor, SampleNumber, SampleTitle }
@@ -38,9 +37,9 @@ fn run(steps: [Step], edit rng: random.Rng) {
 fn World.take_step(edit self, step: Step) -> Changes? {
   match step {
     :put(batch) => {
-      records = Map.of(batch, sample => (copy sample.id.name, sample.record()))
+      records = Map.of(batch, sample => (copy sample.id.name, sample))
       for id, record in records { @model.records[id] = record }
-      @catalog.put(records.values())
+      @catalog.put(records.map((_, sample) => sample.record()))
     }
     :remove(id) => {
       if @model.records.swap_remove(id.name) is not none { return @catalog.remove([id.name]) }
@@ -91,19 +90,11 @@ fn World.expect_rulings_honored(self) {
   }
 }
 
-// The model shares the library's scoring, so this rule is checked apart from it.
 fn World.expect_volumes_unlinked(self) {
   for link in @stored.values().flat_map(group => group.evidence) {
-    :matched(comparison) = link.basis else continue
-    if comparison.title is not :different | :other_volume { continue }
-    (a, b) = (isbns(@model.records[link.first]), isbns(@model.records[link.second]))
-    expect a.has_all(b) or b.has_all(a)
+    if link.basis is :ruled_same { continue }
+    expect not samples.are_two_books(@model.records[link.first], @model.records[link.second])
   }
-}
-
-fn isbns(record: Record) -> Set<Text> {
-  valid = record.numbers.filter_map(number => number.normalized())
-  Set.of(valid.filter(number => number.kind is :isbn).map(number => number.text))
 }
 
 fn World.expect_ids_traceable(self) {
@@ -125,7 +116,7 @@ fn reloaded(known: Model, edit rng: random.Rng) -> Catalog {
   rng.shuffle(edit order)
   for at in order {
     if at < records.size {
-      _ = catalog.put([records[at]])
+      _ = catalog.put([records[at].record()])
     } else {
       _ = catalog.rule(known.rulings[at - records.size])
     }
@@ -163,7 +154,9 @@ fn similar_sample(id: Id, edit rng: random.Rng) -> Sample {
   Sample {
     id,
     title: if rng.chance(0.6) { :plain } else { pick(SampleTitle.all, edit rng) },
-    author: pick(if rng.chance(0.7) { people[..] } else { SampleAuthor.all[..] }, edit rng),
+    authors: List.filled_by(if rng.chance(0.2) { 2 } else { 1 }, _ => {
+      pick(if rng.chance(0.7) { people[..] } else { SampleAuthor.all[..] }, edit rng)
+    }),
     year: if rng.chance(0.3) { none } else { i32(1995 + rng.below(4)) },
     numbers: if rng.chance(0.6) {
       []

@@ -1,7 +1,10 @@
 // A small world of records, in which generated ones often match, nearly match and share ids.
+// How any two of them agree is written out here by hand, from README.md and NOTES.md, so that the
+// model needs none of the library's code to score them.
 
-import ./matching { Record }
-import ./numbers { StandardNumber }
+import ./matching { Agreement, Comparison, Record, YearAgreement }
+import ./numbers { NumberKind, StandardNumber }
+import ./titles { TitleAgreement }
 
 pub type Id = a | b | c | d | e | f
 
@@ -9,29 +12,56 @@ pub table SampleTitle | text: Str {
   plain               | "The Hobbit"
   shouted             | "HOBBIT /"
   subtitled           | "Hobbit: there and back again"
-  mistyped            | "The Ohbbit"
+  other_subtitle      | "A hobbit (the play)"
+  swapped             | "The Ohbbit"
+  shortened           | "Hobit"
+  replaced            | "The Habbit"
   volume_one          | "Hobbit, vol. 1"
+  volume_one_spelled  | "Hobbit: volume one"
   volume_two          | "Hobbit, v. II"
   unrelated           | "Emma"
   missing             | ""
 }
 
-pub table SampleAuthor | text: Str {
-  inverted             | "Tolkien, John Ronald Reuel"
-  initials             | "J.R.R. Tolkien"
-  surname              | "Tolkien"
-  son                  | "Christopher Tolkien"
-  body                 | "Tolkien (Estate). Department of Maps"
-  body_abbreviated     | "TOLKIEN (Estate) Dept. of Maps, author"
-  other_body           | "Tolkien (Estate). Department of Letters"
+// `a` is listed before `b`.
+table two_titles(a: SampleTitle, b: SampleTitle) -> TitleAgreement {
+  :plain                             | :shouted                      => :same
+  :plain or :shouted                 | :subtitled or :other_subtitle => :subtitle_omitted
+  :plain or :shouted                 | :swapped or :shortened        => :typo
+  :volume_one                        | :volume_one_spelled           => :same
+  :volume_one or :volume_one_spelled | :volume_two                   => :other_volume
+  _                                  | _                             => :different
 }
 
-pub table SampleNumber | kind: numbers.NumberKind | text: Str {
-  short_isbn           | :isbn                    | "0261102214"
-  long_isbn            | :isbn                    | "9780261102217"
-  other_isbn           | :isbn                    | "080442957X"
-  set_isbn             | :isbn                    | "9780261102385 (set)"
-  oclc                 | :oclc                    | "ocm01827184"
+fn title_agreement(a: SampleTitle, b: SampleTitle) -> TitleAgreement {
+  if a is :missing or b is :missing { return :unknown }
+  if a == b { return :same }
+  if Int(a) < Int(b) { two_titles(a, b) } else { two_titles(b, a) }
+}
+
+// `could_be` has a letter for each author that the name might stand for.
+pub table SampleAuthor | text: Str                                 | could_be: Str {
+  inverted             | "Tolkien, John Ronald Reuel"              | "R"
+  initials             | "J.R.R. Tolkien"                          | "RJ"
+  surname              | "Tolkien"                                 | "RJC"
+  son                  | "Christopher Tolkien"                     | "C"
+  namesake             | "Tolkien, Jane, 1872-1963"                | "J"
+  stranger             | "Jane Austen"                             | "A"
+  nobody               | "Anonymous"                               | ""
+  body                 | "Tolkien (Estate). Department of Maps"    | "M"
+  body_abbreviated     | "TOLKIEN (Estate) Dept. of Maps, author"  | "M"
+  other_body           | "Tolkien (Estate). Department of Letters" | "L"
+}
+
+// `value` is the same for two spellings of one number, and none for a malformed one.
+pub table SampleNumber | kind: NumberKind | text: Str             | value: Int? {
+  short_isbn           | :isbn            | "0261102214"          | 1
+  long_isbn            | :isbn            | "9780261102217"       | 1
+  other_isbn           | :isbn            | "080442957X"          | 2
+  set_isbn             | :isbn            | "9780261102385 (set)" | 3
+  malformed_isbn       | :isbn            | "0261102215"          | none
+  oclc                 | :oclc            | "ocm79139101"         | 4
+  lccn                 | :lccn            | "79-139101"           | 5
 }
 
 pub type SampleYear = i32 where 1995 <= it <= 1998
@@ -39,17 +69,65 @@ pub type SampleYear = i32 where 1995 <= it <= 1998
 pub data Sample {
   id: Id,
   title: SampleTitle,
-  author: SampleAuthor?,
+  authors: List<SampleAuthor>,
   year: SampleYear?,
   numbers: List<SampleNumber>,
 }
 
 pub fn Sample.record(self) -> Record {
-  var record = Record { id: @id.name, title: @title.text, year: @year }
-  if @author is some(author) { record.authors.push(author.text) }
-  for number in @numbers {
-    record.numbers.push(StandardNumber { kind: number.kind, text: number.text })
+  Record {
+    id: @id.name,
+    title: @title.text,
+    authors: @authors.map(author => copy author.text),
+    year: @year,
+    numbers: @numbers.map(number => StandardNumber { kind: number.kind, text: number.text }),
   }
-
-  record
 }
+
+pub fn agreement(a: Sample, b: Sample) -> Comparison {
+  Comparison {
+    numbers: number_agreement(a, b),
+    title: title_agreement(a.title, b.title),
+    authors: author_agreement(a, b),
+    year: year_agreement(a, b),
+  }
+}
+
+// Whether they have different titles, and each has an ISBN that the other lacks.
+pub fn are_two_books(a: Sample, b: Sample) -> Bool {
+  title_agreement(a.title, b.title) is :different | :other_volume
+    and not a.isbns().has_all(b.isbns())
+    and not b.isbns().has_all(a.isbns())
+}
+
+fn Sample.isbns(self) -> Set<Int> { values(@numbers.filter(number => number.kind is :isbn)) }
+
+fn values(list: [SampleNumber]) -> Set<Int> { Set.of(list.filter_map(number => number.value)) }
+
+fn number_agreement(a: Sample, b: Sample) -> Agreement {
+  if values(a.numbers).has_any(values(b.numbers)) and not are_two_books(a, b) { return :shared }
+  if a.isbns().is_empty() or b.isbns().is_empty() { :unknown } else { :different }
+}
+
+fn author_agreement(a: Sample, b: Sample) -> Agreement {
+  ours = a.authors.flat_map(author => author.could_be.char_list())
+  theirs = b.authors.flat_map(author => author.could_be.char_list())
+  if ours.is_empty() or theirs.is_empty() { return :unknown }
+  if ours.any(author => theirs.has(author)) { :shared } else { :different }
+}
+
+fn year_agreement(a: Sample, b: Sample) -> YearAgreement {
+  (some(ours), some(theirs)) = (a.year, b.year) else return :unknown
+  if ours == theirs { return :same }
+  if ours + 1 == theirs or theirs + 1 == ours { :adjacent } else { :different }
+}
+
+// The points in README.md, with each field's agreements in the order of their cases.
+pub fn points(comparison: Comparison) -> Int {
+  [50, 0, -15][Int(comparison.numbers)]
+    + [40, 30, 25, 0, -10, -50][Int(comparison.title)]
+    + [25, 0, -20][Int(comparison.authors)]
+    + [15, 5, 0, -20][Int(comparison.year)]
+}
+
+pub const likely_points = 65
