@@ -140,3 +140,42 @@ test "no dates, honorifics or roles after a parenthesis change a name" (addition
 }
 
 test "any two names can be compared" (a: Text, b: Text) { _ = agree(a, b) }
+
+// "J" could be either of the names, and they can't be each other.
+table Given | text: Str | could_be: Str {
+  john      | "John"    | "o"
+  jo        | "Jo"      | "j"
+  j         | "J."      | "oj"
+  ruth      | "Ruth"    | "r"
+  r         | "R."      | "r"
+}
+
+// Tries every way of leaving out some of the later names in `long`.
+fn could_be_shortened(long: [Given], short: [Given]) -> Bool {
+  if short.is_empty() { return true }
+  if long.size == short.size {
+    return every at, name in long { name.could_be.bytes.any(c => short[at].could_be.has(c)) }
+  }
+
+  any at in 1..long.size { could_be_shortened(long[..at] + long[at + 1..], short) }
+}
+
+fn given_names(count: Int) -> List<List<Given>> {
+  if count == 0 { return [[]] }
+  given_names(count - 1).flat_map(start => Given.all.map(name => start + [name]))
+}
+
+test "any two lists of up to three given names fit as they do by trying each shortening" {
+  all = [0, 1, 2, 3].flat_map(count => given_names(count))
+  for a in all {
+    spoken = "{a.map(name => name.text).join(" ")} Smith"
+    for b in all {
+      inverted = "Smith, {b.map(name => name.text).join(" ")}"
+      expect agree(spoken, inverted) == (could_be_shortened(a, b) or could_be_shortened(b, a))
+    }
+  }
+}
+
+test "a last name has to be equal, and isn't shortened or mistyped" {
+  expect not agree("John Smith", each("John Smyth", "John Smit", "John Smithe", "John S."))
+}

@@ -1,3 +1,4 @@
+import random
 import ./samples { Id, Sample }
 
 type Step = put(Sample) | remove(Id)
@@ -39,4 +40,40 @@ test "replacing a record reports what it used to match, and removing it leaves n
   expect graph.put(Record { ..emma, title: "Persuasion" }) == [1]
   expect graph.remove(0).is_empty() and graph.remove(1).is_empty()
   expect graph.by_key.is_empty()
+}
+
+type Letter = b | o | space
+type Edit = add(u8, Letter) | drop(u8) | swap(u8) | subtitle
+
+fn title_of(letters: [Letter]) -> Text {
+  letters.map(letter => if letter is :space { " " } else { letter.name }).join("")
+}
+
+fn edited(letters: [Letter], change: Edit) -> Text {
+  var title = copy letters
+  match change {
+    :add(at, letter) => title.insert(at % (title.size + 1), letter)
+    :drop(at) => title.remove(at % title.size)
+    :swap(at) => title.swap(at % title.size, (Int(at) + 1) % title.size)
+    :subtitle => return "{title_of(title)}: a tale"
+  }
+
+  title_of(title)
+}
+
+// The samples have only short titles, and the keys of a title depend on its length.
+test "the keys find a match between a title of any length and one near it" (
+  seed: u32,
+  change: Edit,
+) {
+  var rng = random.new(seed)
+  for size in 1..=40 {
+    letters = List.filled_by(size, _ => [Letter.b, :b, :b, :o, :o, :o, :space][rng.below(7)])
+    first = Record { id: "a", title: title_of(letters), authors: ["Jo Smith"], year: 1995 }
+    second = Record { ..first, id: "b", title: edited(letters, change), authors: ["Smith, J."] }
+    var graph = MatchGraph()
+    for record in [first, second] { _ = graph.put(record) }
+    is_likely = matching.compare(Profile(first), Profile(second)).is_likely()
+    expect graph.matches(0).size == if is_likely { 1 } else { 0 }
+  }
 }

@@ -41,3 +41,13 @@ test "an OCLC number loses its prefixes and leading zeros" {
 test "normalizing twice changes nothing" (number: StandardNumber) {
   if number.normalized() is some(once) { expect once.normalized() == once }
 }
+
+test "no ISBN with one wrong digit is a number" {
+  isbn = each("0261102214", "080442957X", "9780261102217", "9791090636071")
+  for at in 0..isbn.size {
+    for digit in 0..10 {
+      written = "{isbn[..at]}{digit}{isbn[at + 1..]}"
+      expect (usual(:isbn, written) is not none) == (written == isbn)
+    }
+  }
+}

@@ -70,3 +70,73 @@ test "a title of any length shares a fragment with each typo of it, and with a l
     }
   }
 }
+
+// Every word that's one typo from this one, by trying each edit.
+fn typos_of(word: Str, letters: Str) -> Set<Text> {
+  chars = word.char_list()
+  var typos = Set<Text>()
+  for at in 0..=chars.size {
+    for letter in letters.chars {
+      var added = copy chars
+      added.insert(at, letter)
+      typos.add(added.map(c => "{c}").join(""))
+    }
+  }
+
+  for at in 0..chars.size {
+    var dropped = copy chars, swapped = copy chars
+    dropped.remove(at)
+    swapped.swap(at, max(at - 1, 0))
+    for each in [dropped, swapped] { typos.add(each.map(c => "{c}").join("")) }
+  }
+
+  typos.swap_remove(word)
+  typos
+}
+
+fn words_of(letters: Str, size: Int) -> List<Text> {
+  if size == 0 { return [""] }
+  words_of(letters, size - 1).flat_map(start => letters.char_list().map(c => "{start}{c}"))
+}
+
+test "among all short words, the typos are the ones that trying each edit finds" {
+  letters = each("bo", "bж")
+  all = [3, 4, 5, 6].flat_map(size => words_of(letters, size))
+  for word in all {
+    typos = typos_of(word, letters)
+    for other in all {
+      is_near = typos.has(other) and max(word.char_count(), other.char_count()) >= 5
+      expected: TitleAgreement = if word == other {
+        :same
+      } else if is_near {
+        :typo
+      } else {
+        :different
+      }
+
+      expect agreement(word, other) == expected
+      expect agreement("Old {word} tales", "Old {other} tales") == expected
+      expect expected is :different or share_a_fragment(word, other)
+    }
+  }
+}
+
+test "volume numbers are read in digits, words and Roman numerals" {
+  romans = """
+    I II III IV V VI VII VIII IX X XI XII XIII XIV XV XVI XVII XVIII XIX XX XXI XXII XXIII XXIV XXV
+    XXVI XXVII XXVIII XXIX XXX XXXI XXXII XXXIII XXXIV XXXV XXXVI XXXVII XXXVIII XXXIX
+    """
+  spellings = each(romans, "One Two Three Four Five Six Seven Eight Nine Ten")
+  marker = each("volume", "vol.", "v.", "tome", "Band", "Bd.", "part", "pt.", "book", "bk.", "no.")
+  for at, spelling in spellings.words().list() {
+    expect agreement("Works, {marker} {spelling}", "Works, {marker} {at + 1}") == :same
+    expect agreement("Works, {marker} {spelling}", "Works, {marker} {at + 2}") == :other_volume
+  }
+}
+
+test "each mark starts a subtitle, and only a leading a or an is left out" {
+  expect agreement("Emma", "Emma{each(":", ";", " (", " [", ", or,")} a novel") == :subtitle_omitted
+  expect agreement("Emma", "Emma{each(",", ".", " -", " or")} a novel") == :different
+  expect agreement(each("An essay", "A essay", "The essay"), "Essay") == :same
+  expect agreement(each("Essay an", "Essay a", "Un essay"), "Essay") == :different
+}
