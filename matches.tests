@@ -1,15 +1,15 @@
 import random
 import ./samples { Id, Sample }
 
-type Step = put(Sample) | remove(Id)
+type Step = put(Id, Sample) | remove(Id)
 
 test "the graph has the matches that comparing every pair would find" (steps: List<Step>) {
   var graph = MatchGraph(), records = Map<Text, Record>()
   for step in steps {
     match step {
-      :put(sample) => {
-        _ = graph.put(sample.record())
-        records[sample.id.name] = sample.record()
+      :put(id, sample) => {
+        _ = graph.put(sample.record(id.name))
+        records[id.name] = sample.record(id.name)
       }
       :remove(id) => {
         _ = graph.remove(graph.node_for(id.name))

@@ -135,7 +135,7 @@ test "a comparison is the same in either order" (a: Record, b: Record) {
 }
 
 fn expect_scored_by_hand(a: Sample, b: Sample) {
-  (found, expected) = (comparison(a.record(), b.record()), samples.agreement(a, b))
+  (found, expected) = (comparison(a.record("a"), b.record("b")), samples.agreement(a, b))
   expect found == expected and found.strength() == samples.points(expected)
   expect found.is_likely() == (samples.points(expected) >= samples.likely_points)
 }
@@ -145,7 +145,7 @@ test "any two samples are scored as they were by hand" (a: Sample, b: Sample) {
 }
 
 test "each two sample titles, authors and numbers agree as they did by hand" {
-  blank = Sample { id: :a, title: :plain, authors: [], year: none, numbers: [] }
+  blank = Sample { title: :plain, authors: [], year: none, numbers: [] }
   all = SampleTitle.all.map(title => Sample { ..blank, title })
     + SampleAuthor.all.map(author => Sample { ..blank, authors: [author] })
     + SampleNumber.all.map(number => Sample { ..blank, numbers: [number] })

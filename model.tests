@@ -1,6 +1,8 @@
 // A slow, plain version of the catalog. It compares every pair and starts from nothing each time.
 // It calls none of the library's code, and takes its scores from samples.tests.
 
+import codec
+import sha256
 import ./groups { Link }
 import ./rulings { Ruling }
 import ./samples { Sample }
@@ -13,6 +15,17 @@ pub fn is_about(ruling: Ruling, a: Str, b: Str) -> Bool {
   (ruling.first == a and ruling.second == b) or (ruling.first == b and ruling.second == a)
 }
 
+// Callers store a group's id, so the way that it's made is a rule too.
+pub fn id_of(members: [Text]) -> Text {
+  var bytes = List<u8>()
+  for member in members.sorted() {
+    bytes.put_be64(u64(member.size))
+    bytes.extend(member)
+  }
+
+  codec.hex(sha256.sha256(bytes))[..32]
+}
+
 // Whether some grouping honors all of the rulings, and this one too.
 pub fn Model.allows(self, ruling: Ruling) -> Bool {
   all = @rulings + [ruling]
@@ -22,6 +35,27 @@ pub fn Model.allows(self, ruling: Ruling) -> Bool {
   }
 
   not breaks_a_ruling(parts, all)
+}
+
+// How many rulings there are in the shortest chain that contradicts this one, which one has to.
+pub fn Model.shortest_conflict(self, ruling: Ruling) -> Int {
+  // Where the chains of each length end, and how many of their rulings are differences.
+  var ends = Set.of([(copy ruling.first, 0)]), length = 0
+  while not ends.has((copy ruling.second, if ruling.verdict is :same { 1 } else { 0 })) {
+    var next = Set<(Text, Int)>()
+    for (end, differences) in ends {
+      for step in @rulings {
+        total = differences + if step.verdict is :different { 1 } else { 0 }
+        if step.first == end { next.add((copy step.second, total)) }
+        if step.second == end { next.add((copy step.first, total)) }
+      }
+    }
+
+    ends = next
+    length += 1
+  }
+
+  length
 }
 
 pub fn Model.groupings(self) -> List<Grouping> {

@@ -1,13 +1,22 @@
 // Takes the catalog through generated corrections, and checks the rules of NOTES.md after each.
 
 import random
-import ./clusters { Catalog, Changes, Problem }
+import ./clusters { Catalog, Changes, Problem, SavedGroup }
 import ./groups { Group }
+import ./matching { Record }
 import ./model { Grouping, Model }
 import ./rulings { Ruling, Verdict }
 import ./samples { Id, Sample, SampleAuthor, SampleNumber, SampleTitle }
 
-type Step = put(List<Sample>) | remove(Id) | rule(Id, Id, Verdict) | withdraw(Id, Id)
+// A record's id is what its `Name` prints as.
+type Step<Name> =
+  | put(List<(Name, Sample)>)
+  | remove(List<Name>)
+  | rule(Name, Name, Verdict)
+  | withdraw(Name, Name)
+  // A group from some earlier run, whose members may never have been loaded in this one.
+  | remember(List<Name>)
+  | restart
 
 type World {
   catalog: Catalog = Catalog(),
@@ -17,51 +26,71 @@ type World {
   ever_seen: Map<Text, List<Text>> = Map(),
 }
 
-fn run(steps: [Step], edit rng: random.Rng) {
+fn run<Name: Shown>(steps: [Step<Name>], edit rng: random.Rng) {
   var world = World {}
   for step in steps {
-    if world.take_step(step) is some(changes) { world.store(changes) }
-    current = world.catalog.groups()
-    expect current.map(group => Grouping { members: group.members, evidence: group.evidence })
-      == world.model.groupings()
-    expect world.stored == Map.of(current, group => (group.id, group))
-    world.expect_rulings_honored()
-    world.expect_volumes_unlinked()
-    world.expect_ids_traceable()
+    if world.take_step(step, edit rng) is some(changes) { world.store(changes) }
+    world.expect_rules()
   }
 
-  expect reloaded(world.model, edit rng).groups() == world.catalog.groups()
+  world.restart(edit rng)
+  world.expect_rules()
 }
 
-// Returns none if the step was rightly refused.
-fn World.take_step(edit self, step: Step) -> Changes? {
+fn World.expect_rules(self) {
+  current = @catalog.groups()
+  expect current.map(group => Grouping { members: group.members, evidence: group.evidence })
+    == @model.groupings()
+  expect @stored == Map.of(current, group => (group.id, group))
+  for group in current {
+    expect group.members.all(member => @catalog.group_of(member) == group)
+  }
+
+  @expect_rulings_honored()
+  @expect_evidence_connects()
+  @expect_volumes_unlinked()
+  @expect_ids_traceable()
+}
+
+// Returns none if the step was rightly refused, or changes no group.
+fn World.take_step<Name: Shown>(edit self, step: Step<Name>, edit rng: random.Rng) -> Changes? {
   match step {
-    :put(batch) => {
-      records = Map.of(batch, sample => (copy sample.id.name, sample))
-      for id, record in records { @model.records[id] = record }
-      @catalog.put(records.map((_, sample) => sample.record()))
-    }
-    :remove(id) => {
-      if @model.records.swap_remove(id.name) is not none { return @catalog.remove([id.name]) }
-      expect @catalog.remove([id.name]) fails :unknown_record(_)
+    :put(batch) => @put(Map.of(batch, ((name, sample)) => ("{name}", sample)))
+    :remove(names) => @remove(names.map(name => "{name}"))
+    :rule(first, second, verdict) => @rule(Ruling { first: "{first}", second: "{second}", verdict })
+    :withdraw(first, second) => @withdraw("{first}", "{second}")
+    :remember(names) => {
+      @remember(names.map(name => "{name}"))
       none
     }
-    :rule(first, second, verdict) =>
-      @rule(Ruling { first: first.name, second: second.name, verdict })
-    :withdraw(first, second) => {
-      count = @model.rulings.size
-      @model.rulings.retain(ruling => not model.is_about(ruling, first.name, second.name))
-      if @model.rulings.size < count { return @catalog.withdraw(first.name, second.name) }
-      expect @catalog.withdraw(first.name, second.name) fails :unknown_ruling
+    :restart => {
+      @restart(edit rng)
       none
     }
   }
+}
+
+fn World.put(edit self, batch: Map<Text, Sample>) -> Changes {
+  for id, sample in batch { @model.records[id] = sample }
+  @catalog.put(batch.map((id, sample) => sample.record(id)))
+}
+
+fn World.remove(edit self, ids: [Text]) -> Changes? {
+  if not ids.all(id => @model.records.has(id)) {
+    expect @catalog.remove(ids) fails :unknown_record(_)
+    return none
+  }
+
+  @model.records.retain((id, _) => not ids.has(id))
+  @catalog.remove(ids)
 }
 
 fn World.rule(edit self, ruling: Ruling) -> Changes? {
   if ruling.first == ruling.second {
     expect @catalog.rule(ruling) fails :self_ruling(_)
   } else if not @model.allows(ruling) {
+    length = @model.shortest_conflict(ruling)
+    expect conflict_size(@catalog, ruling) == length
     expect @catalog.rule(ruling) fails :conflict(_)
   } else {
     @model.rulings.push(ruling)
@@ -69,6 +98,59 @@ fn World.rule(edit self, ruling: Ruling) -> Changes? {
   }
 
   none
+}
+
+fn conflict_size(take catalog: Catalog, ruling: Ruling) -> Int? {
+  _ = catalog.rule(ruling) catch Problem.conflict(conflict) { return conflict.earlier.size }
+  none
+}
+
+fn World.withdraw(edit self, first: Str, second: Str) -> Changes? {
+  count = @model.rulings.size
+  @model.rulings.retain(ruling => not model.is_about(ruling, first, second))
+  if @model.rulings.size < count { return @catalog.withdraw(first, second) }
+  expect @catalog.withdraw(first, second) fails :unknown_ruling
+  none
+}
+
+fn World.remember(edit self, members: [Text]) {
+  saved = SavedGroup { id: model.id_of(members), members }
+  if members.is_empty() or Set.of(members).size < members.size {
+    expect @catalog.remember([saved]) fails :wrong_members(_)
+    expect @catalog.trace(saved.id) is none
+  } else {
+    @catalog.remember([saved])
+    @ever_seen[saved.id] = members.sorted()
+  }
+}
+
+// Passes all that's stored to a new catalog, one thing at a time, mixed together in a random order.
+fn World.restart(edit self, edit rng: random.Rng) {
+  var calls = @model.records.map((id, sample) => Stored.record(sample.record(id)))
+    + @model.rulings.map(ruling => Stored.ruling(ruling))
+  for id, members in @ever_seen {
+    var shuffled = copy members
+    rng.shuffle(edit shuffled)
+    calls.push(:group(SavedGroup { id, members: shuffled }))
+  }
+
+  rng.shuffle(edit calls)
+  @catalog = loaded(calls)
+}
+
+type Stored = record(Record) | ruling(Ruling) | group(SavedGroup)
+
+fn loaded(calls: [Stored]) -> Catalog {
+  var catalog = Catalog()
+  for call in calls {
+    match call {
+      :record(record) => _ = catalog.put([record])
+      :ruling(ruling) => _ = catalog.rule(ruling)
+      :group(group) => catalog.remember([group])
+    }
+  }
+
+  catalog
 }
 
 fn World.store(edit self, changes: Changes) {
@@ -79,7 +161,11 @@ fn World.store(edit self, changes: Changes) {
   for group in changes.groups {
     expect @stored.put(group.id, group) != group
     expect @ever_seen.get_or_insert(group.id, group.members) == group.members
+    expect group.id == model.id_of(group.members)
   }
+
+  expect changes.groups.map(group => group.members[0]).is_sorted()
+  expect changes.retired.map(each => each.id).is_sorted()
 }
 
 fn World.expect_rulings_honored(self) {
@@ -87,6 +173,23 @@ fn World.expect_rulings_honored(self) {
     first = @catalog.group_of(ruling.first) else continue
     if not @model.records.has(ruling.second) { continue }
     expect first.members.has(ruling.second) == (ruling.verdict is :same)
+  }
+}
+
+fn World.expect_evidence_connects(self) {
+  for _, group in @stored {
+    var reached = Set.of(group.members[..1])
+    for _ in group.evidence {
+      for link in group.evidence {
+        if reached.has(link.first) or reached.has(link.second) {
+          reached.extend([link.first, link.second])
+        }
+      }
+    }
+
+    expect reached.keys().filter(id => @model.records.has(id)).sorted() == group.members
+    expect reached.size == group.evidence.size + 1
+    expect group.evidence.map(link => -link.strength).is_sorted()
   }
 }
 
@@ -103,29 +206,14 @@ fn World.expect_ids_traceable(self) {
     expect traced.is_current == @stored.has(id)
     expect traced.removed == members.filter(member => not @model.records.has(member))
     expect (traced.successors.flat_map(each => each.members) + traced.removed).sorted() == members
+    expect traced.id == id and traced.successors.map(each => each.members[0]).is_sorted()
     for successor in traced.successors {
       expect successor.members == @stored[successor.group].members.filter(each => members.has(each))
     }
   }
 }
 
-// Loads the records and rulings one at a time, mixed together in a random order.
-fn reloaded(known: Model, edit rng: random.Rng) -> Catalog {
-  records = known.records.values()
-  var catalog = Catalog(), order = List.filled_by(records.size + known.rulings.size, at => at)
-  rng.shuffle(edit order)
-  for at in order {
-    if at < records.size {
-      _ = catalog.put([records[at].record()])
-    } else {
-      _ = catalog.rule(known.rulings[at - records.size])
-    }
-  }
-
-  catalog
-}
-
-test "the rules hold after any steps" (steps: List<Step>, seed: u32) {
+test "the rules hold after any steps" (steps: List<Step<Id>>, seed: u32) {
   var rng = random.new(seed)
   run(steps, edit rng)
 }
@@ -134,25 +222,54 @@ test "the rules hold after any steps" (steps: List<Step>, seed: u32) {
 test "the rules hold in long runs where most records match" {
   set_time_limit(120s)
   var rng = random.new(each(0..100))
-  steps = List.filled_by(50, _ => crowded_step(edit rng))
+  steps = List.filled_by(60, _ => crowded_step(Id.all, edit rng))
   run(steps, edit rng)
 }
 
-fn crowded_step(edit rng: random.Rng) -> Step {
-  (a, b) = (pick(Id.all, edit rng), pick(Id.all, edit rng))
-  match rng.below(12) {
-    0 => :remove(a)
-    1 | 2 => :rule(a, b, pick(Verdict.all, edit rng))
-    3..=7 => :withdraw(a, b)
-    else => :put([similar_sample(a, edit rng), similar_sample(b, edit rng)])
+// Some of these ids start with others, and their order by bytes isn't the one that people would
+// use.
+test "the rules hold among forty records, in several neighborhoods" {
+  set_time_limit(120s)
+  var rng = random.new(each(0..20))
+  ids = ["", "1", "10", "2", "a", "A", "ab", "é", "z", " "].flat_map(number => {
+    ["avon:{number}", "Avon:{number}", "avon{number}", "{number}ødense"]
+  })
+
+  var steps: List<Step<Text>> = [:put(ids.map(id => (id, varied_sample(edit rng))))]
+  for _ in 0..80 {
+    // A step keeps to a few ids, so that its rulings meet earlier ones.
+    start = rng.below(ids.size - 5)
+    steps.push(crowded_step(ids[start..start + 6], edit rng))
+  }
+
+  run(steps, edit rng)
+}
+
+fn crowded_step<Name: Copy + Owned>(names: [Name], edit rng: random.Rng) -> Step<Name> {
+  (a, b) = (pick(names, edit rng), pick(names, edit rng))
+  match rng.below(28) {
+    0 => :remove([a, b])
+    1 | 2 => :remove([a])
+    3..=7 => :rule(a, b, pick(Verdict.all, edit rng))
+    8..=17 => :withdraw(a, b)
+    18 => :remember([a, b, pick(names, edit rng)])
+    19 => :restart
+    else => :put([(a, similar_sample(edit rng)), (b, similar_sample(edit rng))])
+  }
+}
+
+fn varied_sample(edit rng: random.Rng) -> Sample {
+  Sample {
+    ..similar_sample(edit rng),
+    title: pick(SampleTitle.all, edit rng),
+    authors: [pick(SampleAuthor.all, edit rng)],
   }
 }
 
 const people: List<SampleAuthor> = [:inverted, :initials, :surname, :son]
 
-fn similar_sample(id: Id, edit rng: random.Rng) -> Sample {
+fn similar_sample(edit rng: random.Rng) -> Sample {
   Sample {
-    id,
     title: if rng.chance(0.6) { :plain } else { pick(SampleTitle.all, edit rng) },
     authors: List.filled_by(if rng.chance(0.2) { 2 } else { 1 }, _ => {
       pick(if rng.chance(0.7) { people[..] } else { SampleAuthor.all[..] }, edit rng)
@@ -167,3 +284,33 @@ fn similar_sample(id: Id, edit rng: random.Rng) -> Sample {
 }
 
 fn pick<T: Copy>(items: [T], edit rng: random.Rng) -> T { items[rng.below(items.size)] }
+
+fn orders<T: Copy + Owned>(items: [T]) -> List<List<T>> {
+  if items.is_empty() { return [[]] }
+  var all = List<List<T>>()
+  for at, item in items {
+    all.append(orders(items[..at] + items[at + 1..]).map(rest => [item] + rest))
+  }
+
+  all
+}
+
+// The matches tie, and one of them has to give way to the ruling that two differ.
+test "four records and two rulings give the same groups in each of their 720 orders" {
+  years: [i32?; 4] = each([none, none, none, none], [1995, none, 1997, 1996])
+  (first, second) = each(("c", "d"), ("a", "absent"), ("a", "b"))
+  var calls = List.filled_by(4, at => {
+    Stored.record(Record {
+      id: Id.all[at].name,
+      title: "Emma",
+      authors: ["Austen"],
+      year: years[at],
+    })
+  })
+
+  calls.push(:ruling(Ruling { first, second, verdict: :same }))
+  calls.push(:ruling(Ruling { first: "d", second: "b", verdict: :different }))
+  expected = loaded(calls).groups()
+  expect expected.size > 1
+  for order in orders(calls) { expect loaded(order).groups() == expected }
+}

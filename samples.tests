@@ -67,16 +67,15 @@ pub table SampleNumber | kind: NumberKind | text: Str             | value: Int? 
 pub type SampleYear = i32 where 1995 <= it <= 1998
 
 pub data Sample {
-  id: Id,
   title: SampleTitle,
   authors: List<SampleAuthor>,
   year: SampleYear?,
   numbers: List<SampleNumber>,
 }
 
-pub fn Sample.record(self) -> Record {
+pub fn Sample.record(self, id: Str) -> Record {
   Record {
-    id: @id.name,
+    id,
     title: @title.text,
     authors: @authors.map(author => copy author.text),
     year: @year,
