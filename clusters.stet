@@ -54,6 +54,7 @@ pub data SavedGroup { id: Text, members: List<Text> }
 
 // The records and rulings that have been passed in, and the groups that they make.
 pub type Catalog { graph: MatchGraph, rulings: Rulings, directory: Directory }
+  claim @rulings.are_consistent()
 
 export fn Catalog.new() -> Catalog {
   Catalog { graph: MatchGraph(), rulings: Rulings(), directory: Directory() }

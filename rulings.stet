@@ -1,8 +1,12 @@
 // Keeps the librarians' rulings, and refuses any that contradicts the others.
 
-part proofs/rulings
+part proofs/rulings, proofs/consistency
 
 pub type Verdict = same | different
+
+pub spec fn Verdict.opposite(self) -> Verdict {
+  if self is :same { :different } else { :same }
+}
 
 // A librarian's decision about two records, which are named by their ids in either order.
 pub data Ruling { first: Text, second: Text, verdict: Verdict }
@@ -36,8 +40,19 @@ pub type Rulings { by_record: Map<Text, Map<Text, Verdict>> }
   claim every a: Text {
     every b: Text { @verdict_on(a, b) == @verdict_on(b, a) }
   }
+  claim every pub method {
+    if (old self).are_consistent() { @are_consistent() }
+  }
 
-pub fn Rulings.new() -> Rulings { Rulings { by_record: Map() } }
+pub fn Rulings.new() -> Rulings {
+  claim every a: Text {
+    every b: Text { result.verdict_on(a, b) is none }
+  }
+
+  claim result.are_consistent()
+
+  Rulings { by_record: Map() }
+}
 
 pub fn Rulings.verdict_on(self, a: Str, b: Str) -> Verdict? { try (try @by_record.get(a)).get(b) }
 
@@ -58,6 +73,36 @@ pub spec fn Rulings.has_chain(self, chain: [Ruling], from: Str, to: Str) -> Bool
 
 pub spec fn differences(chain: [Ruling]) -> Int { chain.count(each => each.verdict is :different) }
 
+// A List in an `every` or an `any` has a greatest size, and this doesn't.
+pub spec data Chain { rulings: List<Ruling> }
+
+// Whether the verdict on two records follows from a chain of rulings.
+pub spec fn Rulings.imply(self, a: Str, b: Str, verdict: Verdict) -> Bool {
+  opaque
+  any chain: Chain {
+    @has_chain(chain.rulings, a, b)
+      and differences(chain.rulings) == if verdict is :different { 1 } else { 0 }
+  }
+}
+
+// No two records are both the same and different, by any chains of rulings.
+pub spec fn Rulings.are_consistent(self) -> Bool {
+  every a: Text {
+    every b: Text { not (@imply(a, b, :same) and @imply(a, b, :different)) }
+  }
+}
+
+// The two agree on every pair of records but this one.
+pub spec fn Rulings.agree_except_on(self, other: Rulings, first: Str, second: Str) -> Bool {
+  every a: Text {
+    every b: Text {
+      (a == first and b == second)
+        or (a == second and b == first)
+        or @verdict_on(a, b) == other.verdict_on(a, b)
+    }
+  }
+}
+
 // The chain and the ruling make a circle, in which all the records are the same and yet two differ.
 pub spec fn Rulings.contradict(self, ruling: Ruling, chain: [Ruling]) -> Bool {
   @has_chain(chain, ruling.first, ruling.second)
@@ -73,25 +118,28 @@ pub fn Rulings.add(edit self, ruling: Ruling) fails Conflict {
     every chain: List<Ruling> { not (old self).contradict(ruling, chain) }
   }
 
+  claim fails == (old self).imply(ruling.first, ruling.second, ruling.verdict.opposite())
   claim if succeeds { @verdict_on(ruling.first, ruling.second) == ruling.verdict }
-  claim every a: Text {
-    every b: Text {
-      (a == ruling.first and b == ruling.second)
-        or (a == ruling.second and b == ruling.first)
-        or @verdict_on(a, b) == (old self).verdict_on(a, b)
-    }
-  }
+  claim @agree_except_on(old self, ruling.first, ruling.second)
 
   if @contradiction(ruling) is some(earlier) { fail Conflict { refused: ruling, earlier } }
   @by_record.get_or_insert(ruling.first, Map())[ruling.second] = ruling.verdict
   @by_record.get_or_insert(ruling.second, Map())[ruling.first] = ruling.verdict
+  prove if (old self).are_consistent() { @are_consistent() } by {
+    addition_is_consistent(old self, self, ruling)
+  }
 }
 
 // Returns false if there was no ruling on the two records.
 pub fn Rulings.withdraw(edit self, a: Str, b: Str) -> Bool {
+  claim result == ((old self).verdict_on(a, b) is not none)
+  claim @verdict_on(a, b) is none and @agree_except_on(old self, a, b)
+  claim result or identical(self, old self)
+
   if @verdict_on(a, b) is none { return false }
   @by_record[a].swap_remove(b)
   @by_record[b].swap_remove(a)
+  proof fewer_imply_less(old self, self)
   true
 }
 
@@ -113,6 +161,8 @@ fn Rulings.contradiction(self, ruling: Ruling) -> List<Ruling>? {
     every chain: List<Ruling> { not @contradict(ruling, chain) }
   }
 
+  claim (result is not none) == @imply(ruling.first, ruling.second, ruling.verdict.opposite())
+
   opposite: Verdict = if ruling.verdict is :same { :different } else { :same }
   start = Finding { record: ruling.second, verdict: :same }
   goal = Finding { record: ruling.first, verdict: opposite }
@@ -128,7 +178,11 @@ fn Rulings.contradiction(self, ruling: Ruling) -> List<Ruling>? {
     }
 
     finding = copy found.key_at(at)
-    if finding == goal { return @chain_from(at, found, sources) }
+    if finding == goal {
+      chain = @chain_from(at, found, sources)
+      proof chain_implies(self, chain, ruling.first, ruling.second, opposite)
+      return chain
+    }
 
     steps = @about(finding.record)
     for record, step in steps {
@@ -145,6 +199,12 @@ fn Rulings.contradiction(self, ruling: Ruling) -> List<Ruling>? {
     }
 
     at += 1
+  }
+
+  prove every chain: Chain { not @contradict(ruling, chain.rulings) } by {
+    if @contradict(ruling, chain.rulings) {
+      chains_are_found(self, found, chain.rulings, ruling.first, start)
+    }
   }
 
   prove every chain: List<Ruling> { not @contradict(ruling, chain) } by {
