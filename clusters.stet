@@ -55,6 +55,9 @@ pub data SavedGroup { id: Text, members: List<Text> }
 // The records and rulings that have been passed in, and the groups that they make.
 pub type Catalog { graph: MatchGraph, rulings: Rulings, directory: Directory }
   claim @rulings.are_consistent()
+  claim every method except [rule, withdraw] { identical(@rulings, old @rulings) }
+
+pub spec fn Catalog.has_record(self, id: Str) -> Bool { @graph.loaded_node(id) is not none }
 
 export fn Catalog.new() -> Catalog {
   Catalog { graph: MatchGraph(), rulings: Rulings(), directory: Directory() }
@@ -63,6 +66,7 @@ export fn Catalog.new() -> Catalog {
 // Adds records, and replaces those that have the same ids.
 export fn Catalog.put(edit self, records: [Record]) -> Changes fails Problem {
   claim if fails { identical(self, old self) }
+  claim succeeds == have_good_ids(records)
 
   check_ids(records)
   var changed = List<Node>()
@@ -77,6 +81,7 @@ export fn Catalog.put(edit self, records: [Record]) -> Changes fails Problem {
 // Removes records. The rulings about them still hold.
 export fn Catalog.remove(edit self, ids: [Text]) -> Changes fails Problem {
   claim if fails { identical(self, old self) }
+  claim succeeds == every id in ids { (old self).has_record(id) }
 
   nodes = ids.map(id => @graph.loaded_node(id) else fail Problem.unknown_record(id))
   var changed = copy nodes
@@ -103,6 +108,8 @@ export fn Catalog.rule(edit self, ruling: Ruling) -> Changes fails Problem {
     @rulings.verdict_on(ruling.first, ruling.second) == ruling.verdict
   }
 
+  claim @rulings.agree_except_on(old @rulings, ruling.first, ruling.second)
+
   if ruling.first.is_empty() or ruling.second.is_empty() { fail :empty_id }
   if ruling.first == ruling.second { fail :self_ruling(ruling.first) }
   @rulings.add(ruling) catch conflict { fail :conflict(conflict) }
@@ -112,6 +119,9 @@ export fn Catalog.rule(edit self, ruling: Ruling) -> Changes fails Problem {
 // Takes back the ruling on two records, which may be named in either order.
 export fn Catalog.withdraw(edit self, first: Str, second: Str) -> Changes fails Problem {
   claim if fails { identical(self, old self) }
+  claim succeeds == ((old @rulings).verdict_on(first, second) is not none)
+  claim @rulings.verdict_on(first, second) is none
+  claim @rulings.agree_except_on(old @rulings, first, second)
 
   if not @rulings.withdraw(first, second) { fail :unknown_ruling }
   @regroup_pair(first, second)
@@ -166,9 +176,23 @@ fn SavedGroup.is_genuine(self) -> Bool {
     and groups.group_id(members) == @id
 }
 
+// None is empty, and no two different records share one.
+pub spec fn have_good_ids(records: [Record]) -> Bool {
+  every a in records {
+    a.id != "" and every b in records { a.id != b.id or a == b }
+  }
+}
+
 fn check_ids(records: [Record]) fails Problem {
+  claim succeeds == have_good_ids(records)
+
   var first_with_id = Map<Text, Size>()
   for at, record in records {
+    invariant every id, first in first_with_id { first < at and records[first].id == id }
+    invariant every done in records[..at] {
+      done.id != "" and first_with_id.get(done.id) is some(first) and records[first] == done
+    }
+
     if record.id.is_empty() { fail :empty_id }
     first = first_with_id.get_or_insert(record.id, at)
     if first != at and records[first] != record { fail :repeated_id(record.id) }
