@@ -1,5 +1,7 @@
 // Keeps every likely match among the loaded records, as they come, change and go.
 
+part proofs/matches
+
 import ./matching { Comparison, Profile, Record }
 
 // A record's number. An id keeps its number for good, even while no record has that id.
@@ -15,11 +17,68 @@ pub type MatchGraph {
   entries: Map<Text, Entry>,
   by_key: Map<u64, List<Node>>,
 }
+  // Each match is listed on both sides, and is never left over from a record that has changed.
+  claim every a: Node {
+    every b: Node {
+      every comparison: Comparison {
+        if @has_match(a, b, comparison) {
+          @has_match(b, a, comparison) and @is_likely_pair(a, b, comparison)
+        }
+      }
+    }
+  }
 
-pub fn MatchGraph.new() -> MatchGraph { MatchGraph { entries: Map(), by_key: Map() } }
+pub spec fn MatchGraph.size(self) -> Int { @entries.size }
+
+pub spec fn MatchGraph.profile(self, node: Node) -> Profile? {
+  if node < @entries.size { @entries.value_at(node).profile } else { none }
+}
+
+pub spec fn MatchGraph.has_match(self, a: Node, b: Node, comparison: Comparison) -> Bool {
+  lists(@entries, a, b, comparison)
+}
+
+pub spec fn MatchGraph.is_likely_pair(self, a: Node, b: Node, comparison: Comparison) -> Bool {
+  @profile(a) is some(first)
+    and @profile(b) is some(second)
+    and (matching.is_match(first, second, comparison)
+      or matching.is_match(second, first, comparison))
+}
+
+// Each id that `earlier` had still has the same number.
+pub spec fn MatchGraph.keeps_ids(self, earlier: MatchGraph) -> Bool {
+  earlier.entries.size <= @entries.size
+    and every at in 0..earlier.entries.size { @entries.key_at(at) == earlier.entries.key_at(at) }
+}
+
+// Only `changed` records differ from what `earlier` had, and a match is gone only if both of its
+// records are among them.
+pub spec fn MatchGraph.follows(self, earlier: MatchGraph, changed: [Node]) -> Bool {
+  @keeps_ids(earlier)
+    and (every node: Node {
+      changed.has(node) or identical(@profile(node), earlier.profile(node))
+    })
+    and every a: Node {
+      every b: Node {
+        every comparison: Comparison {
+          if earlier.has_match(a, b, comparison) {
+            @has_match(a, b, comparison) or (changed.has(a) and changed.has(b))
+          }
+        }
+      }
+    }
+}
+
+pub fn MatchGraph.new() -> MatchGraph {
+  claim result.size() == 0
+
+  MatchGraph { entries: Map(), by_key: Map() }
+}
 
 // Returns the id's number, and gives it one if it's new.
 pub fn MatchGraph.node_for(edit self, id: Str) -> Node {
+  claim @find(id) == result and @follows(old self, [])
+
   Node(@entries.position_or_insert(id, Entry {}))
 }
 
@@ -43,45 +102,86 @@ pub fn MatchGraph.matches(self, node: Node) -> [Match] { @entries.value_at(node)
 
 // Adds a record or replaces the one with its id. Returns the records that the old one matched.
 pub fn MatchGraph.put(edit self, record: Record) -> List<Node> {
-  node = @node_for(record.id)
-  former_matches = @remove(node)
-  profile = Profile(record)
-
-  var candidates = List<Node>()
-  for key in profile.keys() {
-    edit nodes = @by_key.get_or_insert(key, [])
-    candidates.extend(nodes)
-    nodes.push(node)
+  claim @find(record.id) is some(node)
+    and identical(@profile(node), Profile(record))
+    and @follows(old self, result + [node])
+  claim every other: Node {
+    @find(record.id) == other or identical(@profile(other), (old self).profile(other))
   }
 
-  candidates.sort()
-  candidates.dedup()
-  for other in candidates {
+  node = @node_for(record.id)
+  spec numbered = self
+  former_matches = @remove(node)
+  spec emptied = self
+  @insert(node, Profile(record))
+  spec changed = former_matches + [node]
+  proof follow_in_turn(old self, numbered, emptied, [], changed, changed)
+  proof follow_in_turn(old self, emptied, self, changed, [node], changed)
+  former_matches
+}
+
+// Gives the node a record, and finds its matches.
+fn MatchGraph.insert(edit self, node: Node, take profile: Profile) {
+  proved require @profile(node) is none
+  claim identical(@profile(node), old profile) and @follows(old self, [node])
+
+  spec before = @entries
+  for other in add_keys(edit @by_key, profile.keys(), node) {
+    invariant differ_only_in_matches(@entries, before)
+    invariant adds_only_matches_of(node, profile, @entries, before)
+
     other_profile = @entries.value_at(other).profile else panic("only a loaded record has keys")
     comparison = matching.compare(profile, other_profile)
     if comparison.is_likely() {
+      prove is_match_with(profile, before, other, comparison)
       @entries.value_at(node).matches.push(Match { other, comparison })
       @entries.value_at(other).matches.push(Match { other: node, comparison })
     }
   }
 
   @entries.value_at(node).profile = profile
-  former_matches
 }
 
 // Returns the records that it matched.
 pub fn MatchGraph.remove(edit self, node: Node) -> List<Node> {
-  entry = replace(edit @entries.value_at(node), Entry {})
-  profile = entry.profile else return []
-  for key in profile.keys() {
-    @by_key[key].retain(other => other != node)
-    if @by_key[key].is_empty() { @by_key.swap_remove(key) }
+  claim @profile(node) is none and @follows(old self, result + [node])
+  claim every other: Node {
+    other == node or identical(@profile(other), (old self).profile(other))
   }
 
+  entry = replace(edit @entries.value_at(node), Entry {})
+  profile = entry.profile else return []
+  remove_keys(edit @by_key, profile.keys(), node)
+
   others = entry.matches.map(found => found.other)
-  for other in others {
+  spec before = @entries
+  for at, other in others {
+    invariant differ_only_in_matches(@entries, before)
+    invariant drops_only_matches_of(node, others[..at], @entries, before)
+
     @entries.value_at(other).matches.retain(found => found.other != node)
   }
 
   others
+}
+
+// Returns the records that already had one of the keys, in order.
+fn add_keys(edit by_key: Map<u64, List<Node>>, keys: [u64], node: Node) -> List<Node> {
+  var candidates = List<Node>()
+  for key in keys {
+    edit nodes = by_key.get_or_insert(key, [])
+    candidates.extend(nodes)
+    nodes.push(node)
+  }
+
+  candidates.sort()
+  candidates.dedup()
+  candidates
+}
+
+fn remove_keys(edit by_key: Map<u64, List<Node>>, keys: [u64], node: Node) {
+  for key in keys {
+    by_key[key].retain(other => other != node)
+    if by_key[key].is_empty() { by_key.swap_remove(key) }
+  }
 }

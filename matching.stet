@@ -67,6 +67,12 @@ pub fn compare(a: Profile, b: Profile) -> Comparison {
   }
 }
 
+// The two are a likely match, and agree in this way.
+pub spec fn is_match(a: Profile, b: Profile, comparison: Comparison) -> Bool {
+  opaque
+  compare(a, b) == comparison and comparison.is_likely()
+}
+
 // Two records that are a likely match have one of these keys in common, so only such records need
 // to be compared. A hash that collides only costs a comparison.
 pub fn Profile.keys(self) -> List<u64> {
