@@ -1,6 +1,8 @@
 // Joins records into groups, strongest link first, and never across a ruling that two differ.
 // Records are numbered from 0 here, and lower numbers win ties.
 
+part proofs/linking
+
 import ./matching { Comparison }
 
 // Why two records belong together.
@@ -25,17 +27,48 @@ pub fn Basis.strength(self) -> Int {
   }
 }
 
+// Whether some of the links lead from one record to the other.
+pub spec fn connects(links: [Edge], a: Int, b: Int) -> Bool {
+  last = links.last() else return a == b
+  rest = links[..links.size - 1]
+  connects(rest, a, b)
+    or (connects(rest, a, last.first) and connects(rest, last.second, b))
+    or (connects(rest, a, last.second) and connects(rest, last.first, b))
+}
+
+// Two records have the same label exactly when the links connect them.
+pub spec fn are_labels_of(links: [Edge], labels: [Size]) -> Bool {
+  every a in 0..labels.size {
+    every b in 0..labels.size { (labels[a] == labels[b]) == connects(links, a, b) }
+  }
+}
+
+pub spec fn are_strongest_first(links: [Edge]) -> Bool {
+  every later in 0..links.size {
+    every at in 0..later { links[at].basis.strength() >= links[later].basis.strength() }
+  }
+}
+
+// With many more records than this, the key that edges are sorted by wouldn't fit in an Int.
+const max_count = 250_000_000
+
 // `years` has each record's year, and `apart` has the pairs that were ruled different. The rulings
 // must not contradict each other.
 pub fn link(years: [i32?], take edges: List<Edge>, apart: [Pair]) -> Linking {
+  require years.size <= max_count
+  proved require every edge in edges { edge.first < years.size and edge.second < years.size }
   claim result.labels.size == years.size
   claim every pair in apart { result.labels[pair.first] != result.labels[pair.second] }
   claim every edge in old edges {
     if edge.basis is :ruled_same { result.labels[edge.first] == result.labels[edge.second] }
   }
 
+  claim are_strongest_first(result.links)
+  claim every used in result.links { (old edges).has(used) }
+  claim are_labels_of(result.links, result.labels)
+
   count = years.size
-  edges.sort_by_int(edge => (-edge.basis.strength() * count + edge.first) * count + edge.second)
+  sort_strongest_first(edit edges, count)
 
   var groups = Partition(count), links = List<Edge>()
   var avoided = opponents(count, apart), spans = years.map(span_of)
@@ -47,6 +80,9 @@ pub fn link(years: [i32?], take edges: List<Edge>, apart: [Pair]) -> Linking {
         and if done.basis is :ruled_same { groups.labels[done.first] == groups.labels[done.second] }
     }
 
+    invariant are_strongest_first(links) and are_labels_of(links, groups.labels)
+    invariant every used in links { edges[..at].has(used) }
+
     (kept, absorbed) = groups.larger_first(groups.labels[edge.first], groups.labels[edge.second])
     if kept == absorbed { continue }
 
@@ -57,7 +93,9 @@ pub fn link(years: [i32?], take edges: List<Edge>, apart: [Pair]) -> Linking {
 
     if is_circumstantial(edge.basis) and spreads_years(spans[kept], spans[absorbed]) { continue }
 
+    spec before = groups.labels
     groups.merge(kept, absorbed)
+    proof merge_follows_link(links, edge, before, groups.labels, kept, absorbed)
     moved = replace(edit avoided[absorbed], [])
     avoided[kept].append(moved)
     spans[kept] = joined(spans[kept], spans[absorbed])
@@ -65,6 +103,20 @@ pub fn link(years: [i32?], take edges: List<Edge>, apart: [Pair]) -> Linking {
   }
 
   Linking { labels: groups.labels, links }
+}
+
+// Among equals, the lower numbers come first.
+fn sort_strongest_first(edit edges: List<Edge>, count: Size) {
+  proved require count <= max_count
+    and every edge in edges { edge.first < count and edge.second < count }
+  claim is_permutation(edges, old edges) and are_strongest_first(edges)
+
+  edges.sort_by_int(edge => (-edge.basis.strength() * count + edge.first) * count + edge.second)
+  prove every later in 0..edges.size {
+    every at in 0..later { edges[at].basis.strength() >= edges[later].basis.strength() }
+  } by {
+    key_orders_by_strength(edges[at], edges[later], count)
+  }
 }
 
 // The two are in different groups, and each of those groups avoids the other record.

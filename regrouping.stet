@@ -73,6 +73,8 @@ fn clusters_in(nodes: [Node], graph: MatchGraph, rulings: Rulings) -> List<Clust
 
 // Lists each match and ruling once, with the records numbered by their positions in `nodes`.
 fn evidence_among(nodes: [Node], graph: MatchGraph, rulings: Rulings) -> (List<Edge>, List<Pair>) {
+  claim every edge in result.0 { edge.first < nodes.size and edge.second < nodes.size }
+
   positions = Set.of(nodes)
   var edges = List<Edge>(), apart = List<Pair>()
   for first, node in nodes {

@@ -1,0 +1,31 @@
+// Why the links come strongest first, and connect just the records that share a label.
+
+part of linking
+
+spec fn sort_key(edge: Edge, count: Int) -> Int {
+  (-edge.basis.strength() * count + edge.first) * count + edge.second
+}
+
+proof fn key_orders_by_strength(a: Edge, b: Edge, count: Size) {
+  require b.first < count and b.second < count
+  claim if sort_key(a, count) <= sort_key(b, count) { a.basis.strength() >= b.basis.strength() }
+}
+
+proof fn merge_follows_link(
+  links: [Edge],
+  edge: Edge,
+  before: [Size],
+  after: [Size],
+  kept: Size,
+  absorbed: Size,
+) {
+  require are_labels_of(links, before) and after.size == before.size
+  require edge.first < before.size and edge.second < before.size
+  require (before[edge.first] == kept and before[edge.second] == absorbed)
+    or (before[edge.first] == absorbed and before[edge.second] == kept)
+  require every record, label in before {
+    after[record] == if label == absorbed { kept } else { label }
+  }
+
+  claim are_labels_of(links + [edge], after)
+}
