@@ -162,7 +162,7 @@ fn Catalog.regroup_pair(edit self, first: Str, second: Str) -> Changes {
 // `changed` has to have both ends of each match or ruling that's gone, since they may now be in
 // different neighborhoods.
 fn Catalog.regroup(edit self, changed: [Node]) -> Changes {
-  clusters = regrouping.clusters_near(changed, @graph, @rulings)
+  clusters = regrouping.clusters_near(changed, @graph, @rulings).clusters
   (updated, retired) = @directory.update(changed, clusters, @graph)
   Changes { groups: updated, retired }
 }

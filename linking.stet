@@ -64,7 +64,10 @@ pub fn link(years: [i32?], take edges: List<Edge>, apart: [Pair]) -> Linking {
   }
 
   claim are_strongest_first(result.links)
-  claim every used in result.links { (old edges).has(used) }
+  claim every used in result.links {
+    (old edges).has(used) and result.labels[used.first] == result.labels[used.second]
+  }
+
   claim are_labels_of(result.links, result.labels)
 
   count = years.size
@@ -81,7 +84,9 @@ pub fn link(years: [i32?], take edges: List<Edge>, apart: [Pair]) -> Linking {
     }
 
     invariant are_strongest_first(links) and are_labels_of(links, groups.labels)
-    invariant every used in links { edges[..at].has(used) }
+    invariant every used in links {
+      edges[..at].has(used) and groups.labels[used.first] == groups.labels[used.second]
+    }
 
     (kept, absorbed) = groups.larger_first(groups.labels[edge.first], groups.labels[edge.second])
     if kept == absorbed { continue }

@@ -22,7 +22,7 @@ fn groups_near(start: Str, ruled: [(Str, Str, Verdict)]) -> List<Text> {
   }
 
   node = graph.node_for(start)
-  clusters = clusters_near([node, node], graph, rulings)
+  clusters = clusters_near([node, node], graph, rulings).clusters
   clusters.map(cluster => cluster.members.map(member => graph.id(member)).join(""))
 }
 

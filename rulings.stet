@@ -1,6 +1,6 @@
 // Keeps the librarians' rulings, and refuses any that contradicts the others.
 
-part proofs/rulings, proofs/consistency
+part proofs/rulings, proofs/consistency, proofs/chains
 
 pub type Verdict = same | different
 

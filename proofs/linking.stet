@@ -29,3 +29,18 @@ proof fn merge_follows_link(
 
   claim are_labels_of(links + [edge], after)
 }
+
+// Whatever is the same at both ends of each link is the same for any two records that they connect.
+pub proof fn connected_agree(links: [Edge], a: Int, b: Int, value: fn(Int) -> Int) {
+  require every link in links { value(link.first) == value(link.second) }
+  claim if connects(links, a, b) { value(a) == value(b) }
+
+  if links.last() is some(last) {
+    spec rest = links[..links.size - 1]
+    connected_agree(rest, a, b, value)
+    connected_agree(rest, a, last.first, value)
+    connected_agree(rest, a, last.second, value)
+    connected_agree(rest, last.first, b, value)
+    connected_agree(rest, last.second, b, value)
+  }
+}
