@@ -54,7 +54,7 @@ pub data SavedGroup { id: Text, members: List<Text> }
 
 // The records and rulings that have been passed in, and the groups that they make.
 pub type Catalog { graph: MatchGraph, rulings: Rulings, directory: Directory }
-  claim @rulings.are_consistent()
+  claim @rulings.are_consistent() and @directory.is_sound(@graph, @rulings)
   claim every method except [rule, withdraw] { identical(@rulings, old @rulings) }
 
 pub spec fn Catalog.has_record(self, id: Str) -> Bool { @graph.loaded_node(id) is not none }
@@ -69,13 +69,10 @@ export fn Catalog.put(edit self, records: [Record]) -> Changes fails Problem {
   claim succeeds == have_good_ids(records)
 
   check_ids(records)
-  var changed = List<Node>()
-  for record in records {
-    changed.append(@graph.put(record))
-    changed.push(@graph.node_for(record.id))
-  }
-
-  Changes { ..@regroup(changed), ignored_numbers: records.flat_map(ignored_numbers) }
+  changed = @graph.put_all(records)
+  proof groups.change_stays_near(@directory, old @graph, @rulings, @graph, @rulings, changed)
+  changes = regroup(edit @directory, changed, @graph, @rulings)
+  Changes { ..changes, ignored_numbers: records.flat_map(ignored_numbers) }
 }
 
 // Removes records. The rulings about them still hold.
@@ -84,9 +81,9 @@ export fn Catalog.remove(edit self, ids: [Text]) -> Changes fails Problem {
   claim succeeds == every id in ids { (old self).has_record(id) }
 
   nodes = ids.map(id => @graph.loaded_node(id) else fail Problem.unknown_record(id))
-  var changed = copy nodes
-  for node in nodes { changed.append(@graph.remove(node)) }
-  @regroup(changed)
+  changed = @graph.remove_all(nodes)
+  proof groups.change_stays_near(@directory, old @graph, @rulings, @graph, @rulings, changed)
+  regroup(edit @directory, changed, @graph, @rulings)
 }
 
 // Adds a ruling, unless it contradicts earlier ones. Its records needn't have been loaded yet.
@@ -113,7 +110,9 @@ export fn Catalog.rule(edit self, ruling: Ruling) -> Changes fails Problem {
   if ruling.first.is_empty() or ruling.second.is_empty() { fail :empty_id }
   if ruling.first == ruling.second { fail :self_ruling(ruling.first) }
   @rulings.add(ruling) catch conflict { fail :conflict(conflict) }
-  @regroup_pair(ruling.first, ruling.second)
+  changed = @graph.nodes_for([ruling.first, ruling.second])
+  proof groups.change_stays_near(@directory, old @graph, old @rulings, @graph, @rulings, changed)
+  regroup(edit @directory, changed, @graph, @rulings)
 }
 
 // Takes back the ruling on two records, which may be named in either order.
@@ -124,7 +123,9 @@ export fn Catalog.withdraw(edit self, first: Str, second: Str) -> Changes fails 
   claim @rulings.agree_except_on(old @rulings, first, second)
 
   if not @rulings.withdraw(first, second) { fail :unknown_ruling }
-  @regroup_pair(first, second)
+  changed = @graph.nodes_for([first, second])
+  proof groups.change_stays_near(@directory, old @graph, old @rulings, @graph, @rulings, changed)
+  regroup(edit @directory, changed, @graph, @rulings)
 }
 
 // Returns every group, in the order of their first members. A record that matches no other is a
@@ -150,30 +151,44 @@ export fn Catalog.remember(edit self, saved: [SavedGroup]) fails Problem {
   }
 
   for group in saved {
-    @directory.remember(group.id, group.members.sorted().map(member => @graph.node_for(member)))
-  }
-}
+    invariant @directory.is_sound(@graph, @rulings)
 
-fn Catalog.regroup_pair(edit self, first: Str, second: Str) -> Changes {
-  nodes = [@graph.node_for(first), @graph.node_for(second)]
-  @regroup(nodes)
+    spec before = @graph
+    members = @graph.nodes_for(group.members.sorted())
+    proof groups.new_ids_change_nothing(@directory, before, @graph, @rulings)
+    prove regrouping.are_in_order(members, @graph)
+    @directory.remember(group.id, members)
+  }
 }
 
 // `changed` has to have both ends of each match or ruling that's gone, since they may now be in
 // different neighborhoods.
-fn Catalog.regroup(edit self, changed: [Node]) -> Changes {
-  clusters = regrouping.clusters_near(changed, @graph, @rulings).clusters
-  (updated, retired) = @directory.update(changed, clusters, @graph)
+fn regroup(
+  edit directory: Directory,
+  changed: [Node],
+  graph: MatchGraph,
+  rulings: Rulings,
+) -> Changes {
+  proved require directory.is_stale_only_near(changed, graph, rulings)
+  claim directory.is_sound(graph, rulings)
+
+  regrouped = regrouping.clusters_near(changed, graph, rulings)
+  prove directory.is_sound_outside(regrouped.near, graph, rulings)
+  (updated, retired) = directory.update(regrouped, graph)
   Changes { groups: updated, retired }
 }
 
 // Whether a catalog could have given this group out. Anyone can hash a list, so that isn't enough.
 fn SavedGroup.is_genuine(self) -> Bool {
-  members = @members.map(member => member[..]).sorted()
+  claim if result {
+    not @members.is_empty() and @members.sorted().all_distinct(member => member)
+  }
+
+  members = @members.sorted()
   not members.is_empty()
     and not members[0].is_empty()
     and (every at in 1..members.size { members[at - 1] != members[at] })
-    and groups.group_id(members) == @id
+    and groups.group_id(members.map(member => member[..])) == @id
 }
 
 // None is empty, and no two different records share one.

@@ -1,10 +1,13 @@
 // Names the groups, and keeps track of each record's group and of every group that there has been.
 
+part proofs/groups
+
 import codec
 import sha256
 import ./linking { Basis, Edge }
 import ./matches { MatchGraph, Node }
-import ./regrouping { Cluster }
+import ./regrouping { Cluster, Regrouping }
+import ./rulings { Rulings, Verdict, chains_stay_outside }
 
 // One piece of evidence that two records are the same book.
 pub data Link { first: Text, second: Text, basis: Basis, strength: Int }
@@ -38,8 +41,114 @@ pub type Directory {
   // The position of each loaded record's group.
   positions: Map<Node, Size>,
 }
+  claim is_partition(@by_id, @positions)
+  claim every method { @keeps_history(old self) }
 
-pub fn Directory.new() -> Directory { Directory { by_id: Map(), positions: Map() } }
+// Each record is a member of its group, and so is in the same group as all the other members.
+spec fn is_partition(by_id: Map<Text, Cluster>, positions: Map<Node, Size>) -> Bool {
+  every node, position in positions {
+    position < by_id.size
+      and by_id.value_at(position).members.has(node)
+      and every member in by_id.value_at(position).members { positions.get(member) == position }
+  }
+}
+
+// The group that a record is in now.
+pub spec fn Directory.cluster_of(self, node: Node) -> Cluster? {
+  position = try @positions.get(node)
+  if position < @by_id.size { @by_id.value_at(position) } else { none }
+}
+
+// The members that a past or present group's id stands for.
+pub spec fn Directory.members_of(self, id: Str) -> List<Node>? { @by_id.get(id)?.members }
+
+// No id is forgotten, or comes to stand for other members.
+pub spec fn Directory.keeps_history(self, earlier: Directory) -> Bool {
+  earlier.by_id.size <= @by_id.size and every at in 0..earlier.by_id.size {
+    @by_id.key_at(at) == earlier.by_id.key_at(at)
+      and @by_id.value_at(at).members == earlier.by_id.value_at(at).members
+  }
+}
+
+// Each past or present group has members, in order and with none twice.
+pub spec fn Directory.is_tidy(self, graph: MatchGraph) -> Bool {
+  every _, cluster in @by_id {
+    not cluster.members.is_empty() and regrouping.are_in_order(cluster.members, graph)
+  }
+}
+
+// No current group has members both among the nodes and outside them.
+pub spec fn Directory.is_unsplit_by(self, nodes: [Node]) -> Bool {
+  every node in nodes {
+    if @cluster_of(node) is some(cluster) {
+      every member in cluster.members { nodes.has(member) }
+    }
+  }
+}
+
+// Each loaded record is in a sound group, and no other id is in any.
+pub spec fn Directory.is_sound(self, graph: MatchGraph, rulings: Rulings) -> Bool {
+  @is_tidy(graph) and every node: Node { @is_sound_at(node, graph, rulings) }
+}
+
+pub spec fn Directory.is_sound_at(self, node: Node, graph: MatchGraph, rulings: Rulings) -> Bool {
+  match @cluster_of(node) {
+    some(cluster) => cluster.is_sound(graph, rulings)
+    none => graph.profile(node) is none
+  }
+}
+
+pub spec fn Directory.is_sound_outside(
+  self,
+  near: [Node],
+  graph: MatchGraph,
+  rulings: Rulings,
+) -> Bool {
+  @is_tidy(graph)
+    and @is_unsplit_by(near)
+    and every node: Node { near.has(node) or @is_sound_at(node, graph, rulings) }
+}
+
+// It's enough to regroup the neighborhoods of the `changed` records.
+pub spec fn Directory.is_stale_only_near(
+  self,
+  changed: [Node],
+  graph: MatchGraph,
+  rulings: Rulings,
+) -> Bool {
+  opaque
+  every near: List<Node> {
+    if regrouping.are_closed(near, graph, rulings) and (every node in changed { near.has(node) }) {
+      @is_sound_outside(near, graph, rulings)
+    }
+  }
+}
+
+// It has the new groups in place of those nearby, and has `earlier`'s everywhere else.
+pub spec fn Directory.is_updated(
+  self,
+  earlier: Directory,
+  near: [Node],
+  clusters: [Cluster],
+) -> Bool {
+  (every cluster in clusters {
+    every member in cluster.members { @cluster_of(member) == cluster }
+  })
+    and every node: Node {
+      if near.has(node) {
+        @cluster_of(node) is none or any cluster in clusters { cluster.members.has(node) }
+      } else {
+        @cluster_of(node) == earlier.cluster_of(node)
+      }
+    }
+}
+
+pub fn Directory.new() -> Directory {
+  claim every node: Node { result.cluster_of(node) is none }
+  claim every graph: MatchGraph { result.is_tidy(graph) }
+
+  Directory { by_id: Map(), positions: Map() }
+}
 
 // `members` has to be in order. Each id's size is hashed too, so no two lists give the same bytes.
 pub fn group_id(members: [Str]) -> Text {
@@ -67,42 +176,143 @@ pub fn Directory.trace(self, id: Str, graph: MatchGraph) -> Trace? {
 }
 
 // Makes an id traceable. `members` are the ones that it was made from, in the same order.
-pub fn Directory.remember(edit self, id: Str, take members: List<Node>) {
-  if not @by_id.has(id) { @by_id[id] = Cluster { members, links: [] } }
-}
-
-// Puts `clusters` in place of the groups that their members and the `changed` records were in.
-// Returns the groups that are new or have new evidence, and the ones that were retired.
-pub fn Directory.update(
-  edit self,
-  changed: [Node],
-  take clusters: List<Cluster>,
-  graph: MatchGraph,
-) -> (List<Group>, List<Trace>) {
-  var former = Set<Size>(), updated = List<Size>()
-  for node in changed {
-    if @positions.swap_remove(node) is some(position) { former.add(position) }
+pub fn Directory.remember(edit self, id: Str, members: [Node]) {
+  claim @members_of(id) == members
+  claim every node: Node { @cluster_of(node) == (old self).cluster_of(node) }
+  claim every other: Text {
+    other == id or @members_of(other) == (old self).members_of(other)
   }
 
-  for cluster in take clusters {
-    id = group_id(cluster.members.map(node => graph.id(node)))
-    position = @by_id.position_or_insert(id, Cluster { members: [], links: [] })
-    for node in cluster.members {
-      if @positions.put(node, position) is some(earlier) { former.add(earlier) }
-    }
+  _ = @position_for(id, members)
+}
 
+// Puts the new groups in place of the ones that the records nearby were in. Returns the groups that
+// are new or have new evidence, and the ones that were retired.
+pub fn Directory.update(
+  edit self,
+  take regrouped: Regrouping,
+  graph: MatchGraph,
+) -> (List<Group>, List<Trace>) {
+  spec near = (old regrouped).near
+  spec all = (old regrouped).clusters
+  proved require @is_unsplit_by(regrouped.near)
+    and regrouping.divide(regrouped.clusters, regrouped.near, graph)
+  proved require @is_tidy(graph)
+  proved require every cluster in regrouped.clusters {
+    not cluster.members.is_empty() and regrouping.are_in_order(cluster.members, graph)
+  }
+
+  claim @is_updated(old self, near, all) and @is_tidy(graph)
+
+  var former = @dissolve(regrouped.near), updated = List<Size>()
+  clusters = take regrouped.clusters
+  for at, cluster in clusters {
+    invariant @keeps_history(old self) and @is_tidy(graph)
+    invariant @is_updated(old self, near, all[..at])
+    invariant every position in former { @is_retired(position) }
+
+    position = @position_for(group_id(cluster.members.map(node => graph.id(node))), cluster.members)
     was_current = former.swap_remove(position)
     if not was_current or @by_id.value_at(position).links != cluster.links {
       updated.push(position)
     }
 
-    @by_id.value_at(position) = cluster
+    @install(position, cluster.links)
   }
 
-  for position in former { @by_id.value_at(position).links = [] }
+  @drop_links(former)
   var retired = former.map(position => @trace_at(position, graph))
   retired.sort_by(each => each.id[..])
   (@groups_at(updated, graph), retired)
+}
+
+spec fn Directory.is_retired(self, position: Size) -> Bool {
+  position < @by_id.size and every _, current in @positions { current != position }
+}
+
+// Returns the position of the group with this id, and adds it as a retired one if it's new.
+fn Directory.position_for(edit self, id: Str, members: [Node]) -> Size {
+  claim result < @by_id.size
+    and @by_id.key_at(result) == id
+    and @by_id.value_at(result).members == members
+  claim identical(@positions, old @positions) and @by_id.size == max(old @by_id.size, result + 1)
+  claim result <= old @by_id.size
+  claim every at in 0..old @by_id.size { @by_id.value_at(at) == (old @by_id).value_at(at) }
+
+  position = @by_id.position_or_insert(id, Cluster { members, links: [] })
+  if @by_id.value_at(position).members != members { panic("no two groups have the same hash") }
+  position
+}
+
+// Takes the records out of their groups, and returns the positions of those.
+fn Directory.dissolve(edit self, nodes: [Node]) -> Set<Size> {
+  proved require @is_unsplit_by(nodes)
+  claim identical(@by_id, old @by_id) and every position in result { @is_retired(position) }
+  claim every node: Node {
+    @positions.get(node) == if nodes.has(node) { none } else { (old @positions).get(node) }
+  }
+
+  var former = Set<Size>()
+  for at, node in nodes {
+    invariant every other: Node {
+      @positions.get(other)
+        == if nodes[..at].has(other) { none } else { (old @positions).get(other) }
+    }
+
+    invariant every position in former {
+      any done in nodes { (old @positions).get(done) == position }
+    }
+
+    if @positions.swap_remove(node) is some(position) { former.add(position) }
+  }
+
+  former
+}
+
+// Makes a group current. None of its members may be in one.
+fn Directory.install(edit self, position: Size, take links: List<Edge>) {
+  proved require position < @by_id.size
+    and every member in @by_id.value_at(position).members { not @positions.has(member) }
+  claim @by_id.size == old @by_id.size and @by_id.value_at(position).links == old links
+  claim every at in 0..@by_id.size {
+    at == position or @by_id.value_at(at) == (old @by_id).value_at(at)
+  }
+
+  claim every node: Node {
+    @positions.get(node)
+      == if @by_id.value_at(position).members.has(node) {
+        position
+      } else {
+        (old @positions).get(node)
+      }
+  }
+
+  @by_id.value_at(position).links = links
+  members = @by_id.value_at(position).members
+  for at, member in members {
+    invariant every node: Node {
+      @positions.get(node)
+        == if members[..at].has(node) { position } else { (old @positions).get(node) }
+    }
+
+    @positions[member] = position
+  }
+}
+
+fn Directory.drop_links(edit self, retired: Set<Size>) {
+  proved require every position in retired { @is_retired(position) }
+  claim identical(@positions, old @positions) and @by_id.size == old @by_id.size
+  claim every node: Node { @cluster_of(node) == (old self).cluster_of(node) }
+
+  for position in retired {
+    invariant @by_id.size == old @by_id.size and every at in 0..@by_id.size {
+      @by_id.key_at(at) == (old @by_id).key_at(at)
+        and @by_id.value_at(at).members == (old @by_id).value_at(at).members
+        and (retired.has(at) or @by_id.value_at(at) == (old @by_id).value_at(at))
+    }
+
+    @by_id.value_at(position).links = []
+  }
 }
 
 fn Directory.trace_at(self, position: Size, graph: MatchGraph) -> Trace {

@@ -82,6 +82,23 @@ pub fn MatchGraph.node_for(edit self, id: Str) -> Node {
   Node(@entries.position_or_insert(id, Entry {}))
 }
 
+pub fn MatchGraph.nodes_for(edit self, ids: [Text]) -> List<Node> {
+  claim @follows(old self, [])
+  claim result.size == ids.size and every at, id in ids { @find(id) == result[at] }
+
+  var nodes = List<Node>()
+  for at, id in ids {
+    invariant @follows(old self, [])
+    invariant nodes.size == at and every done in 0..at { @find(ids[done]) == nodes[done] }
+
+    spec before = self
+    nodes.push(@node_for(id))
+    proof follow_in_turn(old self, before, self, [], [], [])
+  }
+
+  nodes
+}
+
 pub fn MatchGraph.find(self, id: Str) -> Node? { Node(try @entries.position(id)) }
 
 // Returns the number of the record that has this id, if there is one now.
@@ -99,6 +116,41 @@ pub fn MatchGraph.is_loaded(self, node: Node) -> Bool {
 pub fn MatchGraph.year(self, node: Node) -> i32? { (try @entries.value_at(node).profile).year }
 
 pub fn MatchGraph.matches(self, node: Node) -> [Match] { @entries.value_at(node).matches }
+
+// Returns the records, and those that the ones they replace matched.
+pub fn MatchGraph.put_all(edit self, records: [Record]) -> List<Node> {
+  claim @follows(old self, result)
+
+  var changed = List<Node>()
+  for record in records {
+    invariant @follows(old self, changed)
+
+    spec before = self
+    spec earlier = changed
+    changed.append(@put(record))
+    changed.push(@find(record.id) else panic("it was just put"))
+    proof follow_in_turn(old self, before, self, earlier, changed, changed)
+  }
+
+  changed
+}
+
+// Returns the records, and those that they matched.
+pub fn MatchGraph.remove_all(edit self, nodes: [Node]) -> List<Node> {
+  claim @follows(old self, result)
+
+  var changed = copy nodes
+  for node in nodes {
+    invariant @follows(old self, changed) and every each in nodes { changed.has(each) }
+
+    spec before = self
+    spec earlier = changed
+    changed.append(@remove(node))
+    proof follow_in_turn(old self, before, self, earlier, changed, changed)
+  }
+
+  changed
+}
 
 // Adds a record or replaces the one with its id. Returns the records that the old one matched.
 pub fn MatchGraph.put(edit self, record: Record) -> List<Node> {

@@ -1,0 +1,184 @@
+// Why a change leaves the groups outside its neighborhoods sound.
+
+part of groups
+
+// Any ruling that was made or withdrawn is on two of the nodes.
+spec fn differ_only_among(
+  nodes: [Node],
+  graph: MatchGraph,
+  before: Rulings,
+  after: Rulings,
+) -> Bool {
+  every a: Text {
+    every b: Text {
+      before.verdict_on(a, b) == after.verdict_on(a, b)
+        or (regrouping.is_among(a, nodes, graph) and regrouping.is_among(b, nodes, graph))
+    }
+  }
+}
+
+pub proof fn change_stays_near(
+  directory: Directory,
+  old_graph: MatchGraph,
+  old_rulings: Rulings,
+  graph: MatchGraph,
+  rulings: Rulings,
+  changed: [Node],
+) {
+  require directory.is_sound(old_graph, old_rulings)
+  require graph.follows(old_graph, changed)
+    and differ_only_among(changed, graph, old_rulings, rulings)
+  claim directory.is_stale_only_near(changed, graph, rulings)
+
+  prove every near: List<Node> {
+    if regrouping.are_closed(near, graph, rulings) and (every node in changed { near.has(node) }) {
+      directory.is_sound_outside(near, graph, rulings)
+    }
+  } by {
+    rest_stays_sound(directory, old_graph, old_rulings, graph, rulings, near)
+  }
+}
+
+pub proof fn new_ids_change_nothing(
+  directory: Directory,
+  old_graph: MatchGraph,
+  graph: MatchGraph,
+  rulings: Rulings,
+) {
+  require directory.is_sound(old_graph, rulings) and graph.follows(old_graph, [])
+  claim directory.is_sound(graph, rulings)
+
+  rest_stays_sound(directory, old_graph, rulings, graph, rulings, [])
+}
+
+proof fn rest_stays_sound(
+  directory: Directory,
+  old_graph: MatchGraph,
+  old_rulings: Rulings,
+  graph: MatchGraph,
+  rulings: Rulings,
+  near: [Node],
+) {
+  require directory.is_sound(old_graph, old_rulings) and regrouping.are_closed(near, graph, rulings)
+  require graph.follows(old_graph, near) and differ_only_among(near, graph, old_rulings, rulings)
+  claim directory.is_sound_outside(near, graph, rulings)
+
+  prove every _, cluster in directory.by_id { regrouping.are_in_order(cluster.members, graph) } by {
+    order_is_kept(cluster.members, old_graph, graph)
+  }
+
+  prove every node: Node {
+    if directory.cluster_of(node) is some(cluster) {
+      (every member in cluster.members { near.has(member) == near.has(node) })
+        and (near.has(node) or cluster.is_sound(graph, rulings))
+    }
+  } by {
+    if directory.cluster_of(node) is some(cluster) {
+      prove directory.is_sound_at(node, old_graph, old_rulings) and cluster.members.has(node)
+      group_is_on_one_side(cluster, old_graph, old_rulings, graph, rulings, near)
+      if not near.has(node) {
+        group_stays_sound(cluster, old_graph, old_rulings, graph, rulings, near)
+      }
+    }
+  }
+}
+
+proof fn order_is_kept(nodes: [Node], old_graph: MatchGraph, graph: MatchGraph) {
+  require regrouping.are_in_order(nodes, old_graph) and graph.keeps_ids(old_graph)
+  claim regrouping.are_in_order(nodes, graph)
+}
+
+spec fn side(node: Int, near: [Node]) -> Int {
+  if Node.of(node) is some(known) and near.has(known) { 1 } else { 0 }
+}
+
+spec fn is_all_on(wanted: Int, cluster: Cluster, near: [Node]) -> Bool {
+  (every member in cluster.members { side(member, near) == wanted })
+    and every link in cluster.links {
+      side(link.first, near) == wanted and side(link.second, near) == wanted
+    }
+}
+
+// Each of its links either still holds or has both ends nearby, so none crosses the boundary.
+proof fn group_is_on_one_side(
+  cluster: Cluster,
+  old_graph: MatchGraph,
+  old_rulings: Rulings,
+  graph: MatchGraph,
+  rulings: Rulings,
+  near: [Node],
+) {
+  require cluster.is_sound(old_graph, old_rulings) and regrouping.are_closed(near, graph, rulings)
+  require graph.follows(old_graph, near) and differ_only_among(near, graph, old_rulings, rulings)
+  claim is_all_on(0, cluster, near) or is_all_on(1, cluster, near)
+
+  unfold cluster.is_sound(old_graph, old_rulings)
+  prove every link in cluster.links { side(link.first, near) == side(link.second, near) } by {
+    link_is_on_one_side(link, old_graph, old_rulings, graph, rulings, near)
+  }
+
+  spec first = cluster.members[0]
+  prove every member in cluster.members { side(member, near) == side(first, near) } by {
+    linking.connected_agree(cluster.links, first, member, node => side(node, near))
+  }
+
+  prove every link in cluster.links { side(link.first, near) == side(first, near) } by {
+    linking.connected_agree(cluster.links, first, link.first, node => side(node, near))
+  }
+}
+
+proof fn link_is_on_one_side(
+  link: Edge,
+  old_graph: MatchGraph,
+  old_rulings: Rulings,
+  graph: MatchGraph,
+  rulings: Rulings,
+  near: [Node],
+) {
+  require regrouping.is_evidence(link, old_graph, old_rulings)
+    and regrouping.are_closed(near, graph, rulings)
+  require graph.follows(old_graph, near) and differ_only_among(near, graph, old_rulings, rulings)
+  claim side(link.first, near) == side(link.second, near)
+  claim side(link.first, near) == 1 or regrouping.is_evidence(link, graph, rulings)
+}
+
+proof fn group_stays_sound(
+  cluster: Cluster,
+  old_graph: MatchGraph,
+  old_rulings: Rulings,
+  graph: MatchGraph,
+  rulings: Rulings,
+  near: [Node],
+) {
+  require cluster.is_sound(old_graph, old_rulings) and regrouping.are_closed(near, graph, rulings)
+  require graph.follows(old_graph, near) and differ_only_among(near, graph, old_rulings, rulings)
+  require is_all_on(0, cluster, near)
+  claim cluster.is_sound(graph, rulings)
+
+  unfold cluster.is_sound(old_graph, old_rulings)
+  order_is_kept(cluster.members, old_graph, graph)
+  prove every link in cluster.links { regrouping.is_evidence(link, graph, rulings) } by {
+    link_is_on_one_side(link, old_graph, old_rulings, graph, rulings, near)
+  }
+
+  prove rulings.never_lead_out(id => regrouping.is_among(id, near, graph))
+  prove every member in cluster.members {
+    every other: Node {
+      every verdict: Verdict {
+        if graph.profile(other) is not none
+            and rulings.imply(graph.id(member), graph.id(other), verdict) {
+          cluster.members.has(other) == (verdict is :same)
+        }
+      }
+    }
+  } by {
+    chains_stay_outside(
+      old_rulings,
+      rulings,
+      id => regrouping.is_among(id, near, graph),
+      graph.id(member),
+      graph.id(other),
+      verdict,
+    )
+  }
+}
