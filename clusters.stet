@@ -1,11 +1,14 @@
 // Groups the catalog records that describe the same book.
 
-import ./groups { Directory, Group, Trace }
+part laws
+
+import ./groups { Directory, Group, Link, Trace }
+import ./linking
 import ./matches { MatchGraph, Node }
-import ./matching { Record }
+import ./matching { Profile, Record }
 import ./numbers { StandardNumber }
 import ./regrouping
-import ./rulings { Conflict, Ruling, Rulings }
+import ./rulings { Conflict, Ruling, Rulings, Verdict }
 
 // Why a call was refused. A call that's refused changes nothing.
 pub type Problem =
@@ -59,13 +62,27 @@ pub type Catalog { graph: MatchGraph, rulings: Rulings, directory: Directory }
 
 pub spec fn Catalog.has_record(self, id: Str) -> Bool { @graph.loaded_node(id) is not none }
 
+// The record with this id, in the form in which it's compared.
+pub spec fn Catalog.profile_of(self, id: Str) -> Profile? { @graph.profile_of(id) }
+
+pub spec fn Catalog.group_id_of(self, record: Str) -> Text? {
+  @directory.id_of(try @graph.find(record))
+}
+
+// This is one of the current groups. laws.stet says what follows from that.
+pub spec fn Catalog.has_group(self, group: Group) -> Bool { @directory.has_group(group, @graph) }
+
+pub spec fn Catalog.bears_out(self, changes: Changes) -> Bool {
+  every group in changes.groups { @has_group(group) }
+}
+
 export fn Catalog.new() -> Catalog {
   Catalog { graph: MatchGraph(), rulings: Rulings(), directory: Directory() }
 }
 
 // Adds records, and replaces those that have the same ids.
 export fn Catalog.put(edit self, records: [Record]) -> Changes fails Problem {
-  claim if fails { identical(self, old self) }
+  claim if succeeds { @bears_out(result) } else { identical(self, old self) }
   claim succeeds == have_good_ids(records)
 
   check_ids(records)
@@ -77,7 +94,7 @@ export fn Catalog.put(edit self, records: [Record]) -> Changes fails Problem {
 
 // Removes records. The rulings about them still hold.
 export fn Catalog.remove(edit self, ids: [Text]) -> Changes fails Problem {
-  claim if fails { identical(self, old self) }
+  claim if succeeds { @bears_out(result) } else { identical(self, old self) }
   claim succeeds == every id in ids { (old self).has_record(id) }
 
   nodes = ids.map(id => @graph.loaded_node(id) else fail Problem.unknown_record(id))
@@ -88,7 +105,7 @@ export fn Catalog.remove(edit self, ids: [Text]) -> Changes fails Problem {
 
 // Adds a ruling, unless it contradicts earlier ones. Its records needn't have been loaded yet.
 export fn Catalog.rule(edit self, ruling: Ruling) -> Changes fails Problem {
-  claim if fails { identical(self, old self) }
+  claim if succeeds { @bears_out(result) } else { identical(self, old self) }
   claim if fails Problem.conflict(conflict) {
     conflict.refused == ruling and @rulings.contradict(ruling, conflict.earlier)
   }
@@ -117,7 +134,7 @@ export fn Catalog.rule(edit self, ruling: Ruling) -> Changes fails Problem {
 
 // Takes back the ruling on two records, which may be named in either order.
 export fn Catalog.withdraw(edit self, first: Str, second: Str) -> Changes fails Problem {
-  claim if fails { identical(self, old self) }
+  claim if succeeds { @bears_out(result) } else { identical(self, old self) }
   claim succeeds == ((old @rulings).verdict_on(first, second) is not none)
   claim @rulings.verdict_on(first, second) is none
   claim @rulings.agree_except_on(old @rulings, first, second)
@@ -130,10 +147,31 @@ export fn Catalog.withdraw(edit self, first: Str, second: Str) -> Changes fails 
 
 // Returns every group, in the order of their first members. A record that matches no other is a
 // group of one.
-export fn Catalog.groups(self) -> List<Group> { @directory.groups(@graph) }
+export fn Catalog.groups(self) -> List<Group> {
+  claim (every group in result { @has_group(group) }) and result.all_distinct(group => group.id)
+  claim every record: Text {
+    if @has_record(record) {
+      any group in result { group.members.has(record) }
+    }
+  }
+
+  all = @directory.groups(@graph)
+  prove every group in all {
+    every record: Text {
+      group.members.has(record) == (@group_id_of(record) == group.id)
+    }
+  } by {
+    members_are_its_records(self, group, record)
+  }
+
+  all
+}
 
 // Returns a record's group, or none if no record has that id.
 export fn Catalog.group_of(self, record: Str) -> Group? {
+  claim (result is not none) == @has_record(record) and result?.id == @group_id_of(record)
+  claim if result is some(group) { @has_group(group) and group.members.has(record) }
+
   @directory.group_of(try @graph.find(record), @graph)
 }
 
@@ -171,6 +209,7 @@ fn regroup(
 ) -> Changes {
   proved require directory.is_stale_only_near(changed, graph, rulings)
   claim directory.is_sound(graph, rulings)
+  claim every group in result.groups { directory.has_group(group, graph) }
 
   regrouped = regrouping.clusters_near(changed, graph, rulings)
   prove directory.is_sound_outside(regrouped.near, graph, rulings)

@@ -59,6 +59,12 @@ pub spec fn Directory.cluster_of(self, node: Node) -> Cluster? {
   if position < @by_id.size { @by_id.value_at(position) } else { none }
 }
 
+// The id of that group.
+pub spec fn Directory.id_of(self, node: Node) -> Text? {
+  position = try @positions.get(node)
+  if position < @by_id.size { @by_id.key_at(position) } else { none }
+}
+
 // The members that a past or present group's id stands for.
 pub spec fn Directory.members_of(self, id: Str) -> List<Node>? { @by_id.get(id)?.members }
 
@@ -143,6 +149,30 @@ pub spec fn Directory.is_updated(
     }
 }
 
+// This is a current group, with its own id, members and evidence.
+pub spec fn Directory.has_group(self, group: Group, graph: MatchGraph) -> Bool {
+  opaque
+  @by_id.position(group.id) is some(position)
+    and @is_current(position)
+    and group.shows(@by_id.value_at(position), graph)
+}
+
+pub spec fn Group.shows(self, cluster: Cluster, graph: MatchGraph) -> Bool {
+  @members.size == cluster.members.size
+    and @evidence.size == cluster.links.size
+    and (every at, member in @members { graph.find(member) == cluster.members[at] })
+    and every at, link in @evidence { link.shows(cluster.links[at], graph) }
+}
+
+pub spec fn Link.shows(self, edge: Edge, graph: MatchGraph) -> Bool {
+  graph.find(@first) is some(first)
+    and first == edge.first
+    and graph.find(@second) is some(second)
+    and second == edge.second
+    and @basis == edge.basis
+    and @strength == edge.basis.strength()
+}
+
 pub fn Directory.new() -> Directory {
   claim every node: Node { result.cluster_of(node) is none }
   claim every graph: MatchGraph { result.is_tidy(graph) }
@@ -163,10 +193,25 @@ pub fn group_id(members: [Str]) -> Text {
 
 // Returns the current groups, in the order of their first members.
 pub fn Directory.groups(self, graph: MatchGraph) -> List<Group> {
-  @groups_at(Set.of(@positions.values()).into_list(), graph)
+  claim every group in result { @has_group(group, graph) }
+  claim result.all_distinct(group => group.id)
+  claim every node: Node {
+    if @id_of(node) is some(id) {
+      any group in result { group.id == id }
+    }
+  }
+
+  current = Set.of(@positions.values()).into_list()
+  prove every _, position in @positions { current.has(position) }
+  @groups_at(current, graph)
 }
 
 pub fn Directory.group_of(self, node: Node, graph: MatchGraph) -> Group? {
+  claim result?.id == @id_of(node)
+  claim if result is some(group) {
+    @has_group(group, graph) and group.members.has(graph.id(node))
+  }
+
   @group_at(try @positions.get(node), graph)
 }
 
@@ -203,6 +248,7 @@ pub fn Directory.update(
   }
 
   claim @is_updated(old self, near, all) and @is_tidy(graph)
+  claim every group in result.0 { @has_group(group, graph) }
 
   var former = @dissolve(regrouped.near), updated = List<Size>()
   clusters = take regrouped.clusters
@@ -210,6 +256,7 @@ pub fn Directory.update(
     invariant @keeps_history(old self) and @is_tidy(graph)
     invariant @is_updated(old self, near, all[..at])
     invariant every position in former { @is_retired(position) }
+    invariant every position in updated { @is_current(position) }
 
     position = @position_for(group_id(cluster.members.map(node => graph.id(node))), cluster.members)
     was_current = former.swap_remove(position)
@@ -224,6 +271,12 @@ pub fn Directory.update(
   var retired = former.map(position => @trace_at(position, graph))
   retired.sort_by(each => each.id[..])
   (@groups_at(updated, graph), retired)
+}
+
+spec fn Directory.is_current(self, position: Size) -> Bool {
+  position < @by_id.size
+    and @by_id.value_at(position).members.first() is some(first)
+    and @positions.get(first) == position
 }
 
 spec fn Directory.is_retired(self, position: Size) -> Bool {
@@ -333,12 +386,24 @@ fn Directory.trace_at(self, position: Size, graph: MatchGraph) -> Trace {
 }
 
 fn Directory.groups_at(self, positions: [Size], graph: MatchGraph) -> List<Group> {
+  proved require every position in positions { @is_current(position) }
+  claim every group in result { @has_group(group, graph) }
+  claim every position in positions {
+    any group in result { group.id == @by_id.key_at(position) }
+  }
+
+  claim if positions.all_distinct(position => position) { result.all_distinct(group => group.id) }
+
   var groups = positions.map(position => @group_at(position, graph))
   groups.sort_by(group => group.members[0][..])
   groups
 }
 
 fn Directory.group_at(self, position: Size, graph: MatchGraph) -> Group {
+  proved require @is_current(position)
+  claim result.id == @by_id.key_at(position) and result.shows(@by_id.value_at(position), graph)
+  claim @has_group(result, graph)
+
   cluster = @by_id.value_at(position)
   Group {
     id: @by_id.key_at(position),
@@ -348,6 +413,8 @@ fn Directory.group_at(self, position: Size, graph: MatchGraph) -> Group {
 }
 
 fn link_for(edge: Edge, graph: MatchGraph) -> Link {
+  claim result.shows(edge, graph)
+
   Link {
     first: graph.id(Node(edge.first)),
     second: graph.id(Node(edge.second)),

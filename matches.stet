@@ -34,6 +34,8 @@ pub spec fn MatchGraph.profile(self, node: Node) -> Profile? {
   if node < @entries.size { @entries.value_at(node).profile } else { none }
 }
 
+pub spec fn MatchGraph.profile_of(self, id: Str) -> Profile? { @profile(try @find(id)) }
+
 pub spec fn MatchGraph.has_match(self, a: Node, b: Node, comparison: Comparison) -> Bool {
   lists(@entries, a, b, comparison)
 }

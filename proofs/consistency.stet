@@ -25,7 +25,7 @@ proof fn imply_itself(rulings: Rulings, a: Text) {
   chain_implies(rulings, [], a, a, :same)
 }
 
-proof fn imply_directly(rulings: Rulings, a: Text, b: Text, verdict: Verdict) {
+pub proof fn imply_directly(rulings: Rulings, a: Text, b: Text, verdict: Verdict) {
   require rulings.verdict_on(a, b) == verdict
   claim rulings.imply(a, b, verdict)
 

@@ -182,3 +182,62 @@ proof fn group_stays_sound(
     )
   }
 }
+
+// What's kept under a group's id.
+pub spec fn Directory.cluster_for(self, group: Group) -> Cluster {
+  @by_id.get(group.id) else Cluster { members: [], links: [] }
+}
+
+pub proof fn group_is_sound(
+  directory: Directory,
+  group: Group,
+  graph: MatchGraph,
+  rulings: Rulings,
+) {
+  require directory.is_sound(graph, rulings) and directory.has_group(group, graph)
+
+  spec cluster = directory.cluster_for(group)
+  claim group.shows(cluster, graph) and cluster.is_sound(graph, rulings)
+  claim every node: Node {
+    cluster.members.has(node) == (directory.id_of(node) == group.id)
+  }
+
+  claim every id: Text {
+    group.members.has(id) == regrouping.is_among(id, cluster.members, graph)
+  }
+
+  unfold directory.has_group(group, graph)
+  prove directory.is_sound_at(cluster.members[0], graph, rulings)
+}
+
+spec fn side_by_id(node: Int, ids: [Text], graph: MatchGraph) -> Int {
+  if 0 <= node < graph.size() and ids.has(graph.id(Node(node))) { 1 } else { 0 }
+}
+
+// If no evidence leads out of `ids`, each member is on the same side as the first.
+pub proof fn linked_ids_agree(
+  group: Group,
+  cluster: Cluster,
+  graph: MatchGraph,
+  ids: [Text],
+  member: Text,
+) {
+  require group.shows(cluster, graph) and cluster.is_connected() and group.members.has(member)
+  require every link in group.evidence { ids.has(link.first) == ids.has(link.second) }
+  claim ids.has(member) == ids.has(group.members[0])
+
+  prove every at, edge in cluster.links {
+    side_by_id(edge.first, ids, graph) == side_by_id(edge.second, ids, graph)
+  } by {
+    prove group.evidence[at].shows(edge, graph)
+  }
+
+  if group.members.find(member) is some(at) {
+    linking.connected_agree(
+      cluster.links,
+      cluster.members[0],
+      cluster.members[at],
+      node => side_by_id(node, ids, graph),
+    )
+  }
+}

@@ -1,0 +1,98 @@
+// What holds of every group that a caller is given, in the caller's own terms. Each call that
+// returns a group claims `has_group` of it. The rules' numbers are those of NOTES.md.
+
+part of clusters
+
+// Rules 1 and 2, for a single ruling and for a chain of them.
+pub proof fn rulings_are_honored(
+  catalog: Catalog,
+  group: Group,
+  a: Text,
+  b: Text,
+  verdict: Verdict,
+) {
+  require catalog.has_group(group) and group.members.has(a) and catalog.has_record(b)
+  require catalog.rulings.verdict_on(a, b) == verdict or catalog.rulings.imply(a, b, verdict)
+  claim group.members.has(b) == (verdict is :same)
+
+  groups.group_is_sound(catalog.directory, group, catalog.graph, catalog.rulings)
+  if catalog.rulings.verdict_on(a, b) == verdict {
+    rulings.imply_directly(catalog.rulings, a, b, verdict)
+  }
+
+  prove catalog.directory.cluster_for(group).honors(catalog.graph, catalog.rulings)
+}
+
+// Rule 5. `group_of` claims that each record has a group.
+pub proof fn no_record_is_in_two_groups(catalog: Catalog, a: Group, b: Group, record: Text) {
+  require catalog.has_group(a) and catalog.has_group(b)
+  require a.members.has(record) and b.members.has(record)
+  claim a == b
+
+  groups.group_is_sound(catalog.directory, a, catalog.graph, catalog.rulings)
+  groups.group_is_sound(catalog.directory, b, catalog.graph, catalog.rulings)
+  prove a.id == b.id
+  prove a.members == b.members
+  prove every at in 0..a.evidence.size { a.evidence[at] == b.evidence[at] }
+}
+
+pub proof fn members_are_its_records(catalog: Catalog, group: Group, record: Text) {
+  require catalog.has_group(group)
+  claim group.members.has(record) == (catalog.group_id_of(record) == group.id)
+  claim if group.members.has(record) { catalog.has_record(record) }
+
+  groups.group_is_sound(catalog.directory, group, catalog.graph, catalog.rulings)
+}
+
+pub proof fn members_are_in_order(catalog: Catalog, group: Group) {
+  require catalog.has_group(group)
+  claim not group.members.is_empty()
+  claim every at in 1..group.members.size { group.members[at - 1] < group.members[at] }
+
+  groups.group_is_sound(catalog.directory, group, catalog.graph, catalog.rulings)
+  prove regrouping.are_in_order(catalog.directory.cluster_for(group).members, catalog.graph)
+}
+
+// Rule 5. Wherever a line is drawn between two members, some evidence crosses it.
+pub proof fn evidence_connects(catalog: Catalog, group: Group, a: Text, b: Text, one_side: [Text]) {
+  require catalog.has_group(group) and group.members.has(a) and group.members.has(b)
+  require one_side.has(a) and not one_side.has(b)
+  claim any link in group.evidence { one_side.has(link.first) != one_side.has(link.second) }
+
+  groups.group_is_sound(catalog.directory, group, catalog.graph, catalog.rulings)
+  if every link in group.evidence { one_side.has(link.first) == one_side.has(link.second) } {
+    groups.linked_ids_agree(group, catalog.directory.cluster_for(group), catalog.graph, one_side, a)
+    groups.linked_ids_agree(group, catalog.directory.cluster_for(group), catalog.graph, one_side, b)
+  }
+}
+
+// Rule 5.
+pub proof fn evidence_is_strongest_first(catalog: Catalog, group: Group) {
+  require catalog.has_group(group)
+  claim every at in 1..group.evidence.size {
+    group.evidence[at - 1].strength >= group.evidence[at].strength
+  }
+
+  groups.group_is_sound(catalog.directory, group, catalog.graph, catalog.rulings)
+  prove linking.are_strongest_first(catalog.directory.cluster_for(group).links)
+}
+
+// Each link is a ruling that stands, or a likely match between two records as they are now. With
+// the claims of `matching.compare`, that gives rule 7.
+pub proof fn evidence_is_true(catalog: Catalog, group: Group, link: Link) {
+  require catalog.has_group(group) and group.evidence.has(link)
+  claim link.strength == link.basis.strength()
+  claim match link.basis {
+    :ruled_same => catalog.rulings.verdict_on(link.first, link.second) == :same
+    :matched(comparison) => catalog.profile_of(link.first) is some(a)
+      and catalog.profile_of(link.second) is some(b)
+      and (matching.is_match(a, b, comparison) or matching.is_match(b, a, comparison))
+  }
+
+  groups.group_is_sound(catalog.directory, group, catalog.graph, catalog.rulings)
+  if group.evidence.find(link) is some(at) {
+    spec edge = catalog.directory.cluster_for(group).links[at]
+    prove link.shows(edge, catalog.graph)
+      and regrouping.is_evidence(edge, catalog.graph, catalog.rulings)
+  }
+}
