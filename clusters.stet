@@ -1,6 +1,6 @@
 // Groups the catalog records that describe the same book.
 
-part laws
+part laws, proofs/clusters
 
 import ./groups { Directory, Group, Link, Trace }
 import ./linking
@@ -59,6 +59,7 @@ pub data SavedGroup { id: Text, members: List<Text> }
 pub type Catalog { graph: MatchGraph, rulings: Rulings, directory: Directory }
   claim @rulings.are_consistent() and @directory.is_sound(@graph, @rulings)
   claim every method except [rule, withdraw] { identical(@rulings, old @rulings) }
+  claim every method { @keeps_ids_of(old self) }
 
 pub spec fn Catalog.has_record(self, id: Str) -> Bool { @graph.loaded_node(id) is not none }
 
@@ -66,14 +67,33 @@ pub spec fn Catalog.has_record(self, id: Str) -> Bool { @graph.loaded_node(id) i
 pub spec fn Catalog.profile_of(self, id: Str) -> Profile? { @graph.profile_of(id) }
 
 pub spec fn Catalog.group_id_of(self, record: Str) -> Text? {
-  @directory.id_of(try @graph.find(record))
+  @directory.group_id_of(record, @graph)
 }
 
 // This is one of the current groups. laws.stet says what follows from that.
 pub spec fn Catalog.has_group(self, group: Group) -> Bool { @directory.has_group(group, @graph) }
 
 pub spec fn Catalog.bears_out(self, changes: Changes) -> Bool {
-  every group in changes.groups { @has_group(group) }
+  (every group in changes.groups { @has_group(group) }) and every traced in changes.retired {
+    @directory.bears_out(traced, @graph) and not traced.is_current
+  }
+}
+
+pub spec fn Catalog.knows(self, group: Str) -> Bool { @directory.members_of(group) is not none }
+
+pub spec fn Catalog.had_member(self, group: Str, record: Str) -> Bool {
+  @directory.had_member(group, record, @graph)
+}
+
+// Each group id that `earlier` knew is still known, and stands for the same records.
+pub spec fn Catalog.keeps_ids_of(self, earlier: Catalog) -> Bool {
+  every group: Text {
+    if earlier.knows(group) {
+      @knows(group) and every record: Text {
+        @had_member(group, record) == earlier.had_member(group, record)
+      }
+    }
+  }
 }
 
 export fn Catalog.new() -> Catalog {
@@ -177,26 +197,50 @@ export fn Catalog.group_of(self, record: Str) -> Group? {
 
 // Says where a group's members are now, however long ago it was retired. Returns none for an id
 // that no group is known to have had.
-export fn Catalog.trace(self, group: Str) -> Trace? { @directory.trace(group, @graph) }
+export fn Catalog.trace(self, group: Str) -> Trace? {
+  claim (result is not none) == @knows(group)
+  claim if result is some(traced) { traced.id == group and @directory.bears_out(traced, @graph) }
+
+  @directory.trace(group, @graph)
+}
 
 // Makes the groups of an earlier run traceable, whether or not they still exist. It changes no
 // group, and can come before or after the records.
 export fn Catalog.remember(edit self, saved: [SavedGroup]) fails Problem {
   claim if fails { identical(self, old self) }
+  claim succeeds == every group in saved { group.is_genuine() }
+  claim if succeeds {
+    every group in saved { group.is_in(@directory, @graph) }
+  }
 
   for group in saved {
     if not group.is_genuine() { fail :wrong_members(group.id) }
   }
 
-  for group in saved {
+  for at, group in saved {
     invariant @directory.is_sound(@graph, @rulings)
+    invariant @directory.keeps_history(old @directory) and @graph.follows(old @graph, [])
+    invariant every done in saved[..at] { done.is_in(@directory, @graph) }
 
-    spec before = @graph
-    members = @graph.nodes_for(group.members.sorted())
-    proof groups.new_ids_change_nothing(@directory, before, @graph, @rulings)
-    prove regrouping.are_in_order(members, @graph)
-    @directory.remember(group.id, members)
+    spec (directory, graph) = (@directory, @graph)
+    group.add_to(edit @directory, edit @graph, @rulings)
+    proof matches.follow_in_turn(old @graph, graph, @graph, [], [], [])
+    prove every done in saved[..at] { done.is_in(@directory, @graph) } by {
+      stays_in(done, directory, graph, @directory, @graph)
+    }
   }
+}
+
+fn SavedGroup.add_to(self, edit directory: Directory, edit graph: MatchGraph, rulings: Rulings) {
+  proved require @is_genuine() and directory.is_sound(graph, rulings)
+  claim @is_in(directory, graph) and directory.is_sound(graph, rulings)
+  claim directory.keeps_history(old directory) and graph.follows(old graph, [])
+
+  ids = @members.sorted()
+  nodes = graph.nodes_for(ids)
+  proof groups.new_ids_change_nothing(directory, old graph, graph, rulings)
+  proof nodes_follow_ids(ids, nodes, graph)
+  directory.remember(@id, nodes)
 }
 
 // `changed` has to have both ends of each match or ruling that's gone, since they may now be in
@@ -208,13 +252,25 @@ fn regroup(
   rulings: Rulings,
 ) -> Changes {
   proved require directory.is_stale_only_near(changed, graph, rulings)
-  claim directory.is_sound(graph, rulings)
+  claim directory.is_sound(graph, rulings) and directory.keeps_history(old directory)
+  claim every traced in result.retired {
+    directory.bears_out(traced, graph) and not traced.is_current
+  }
+
   claim every group in result.groups { directory.has_group(group, graph) }
 
   regrouped = regrouping.clusters_near(changed, graph, rulings)
   prove directory.is_sound_outside(regrouped.near, graph, rulings)
   (updated, retired) = directory.update(regrouped, graph)
   Changes { groups: updated, retired }
+}
+
+// Its id is known, and stands for just its members.
+pub spec fn SavedGroup.is_in(self, directory: Directory, graph: MatchGraph) -> Bool {
+  opaque
+  directory.members_of(@id) is not none and every record: Text {
+    directory.had_member(@id, record, graph) == @members.has(record)
+  }
 }
 
 // Whether a catalog could have given this group out. Anyone can hash a list, so that isn't enough.

@@ -173,6 +173,44 @@ pub spec fn Link.shows(self, edge: Edge, graph: MatchGraph) -> Bool {
     and @strength == edge.basis.strength()
 }
 
+// The record is one of those that a past or present group's id stands for.
+pub spec fn Directory.had_member(self, group: Str, record: Str, graph: MatchGraph) -> Bool {
+  @members_of(group) is some(members) and regrouping.is_among(record, members, graph)
+}
+
+pub spec fn Directory.group_id_of(self, record: Str, graph: MatchGraph) -> Text? {
+  @id_of(try graph.find(record))
+}
+
+// The trace lists each of its group's members where that record is now, and lists no others.
+pub spec fn Directory.bears_out(self, trace: Trace, graph: MatchGraph) -> Bool {
+  @members_of(trace.id) is some(members)
+    and trace.is_current == (any node in members { @id_of(node) == trace.id })
+    and @are_now_in(none, trace.removed, members, graph)
+    and (every each in trace.successors {
+      not each.members.is_empty() and @are_now_in(each.group, each.members, members, graph)
+    })
+    and every node in members {
+      if @id_of(node) is some(id) {
+        any each in trace.successors { each.group == id }
+      }
+    }
+}
+
+// `listed` has just those of `members` that are now in `group`, or that are in none if that's none.
+pub spec fn Directory.are_now_in(
+  self,
+  group: Text?,
+  listed: [Text],
+  members: [Node],
+  graph: MatchGraph,
+) -> Bool {
+  every record: Text {
+    listed.has(record)
+      == (regrouping.is_among(record, members, graph) and @group_id_of(record, graph) == group)
+  }
+}
+
 pub fn Directory.new() -> Directory {
   claim every node: Node { result.cluster_of(node) is none }
   claim every graph: MatchGraph { result.is_tidy(graph) }
@@ -217,6 +255,9 @@ pub fn Directory.group_of(self, node: Node, graph: MatchGraph) -> Group? {
 
 // Returns none for an id that no group is known to have had.
 pub fn Directory.trace(self, id: Str, graph: MatchGraph) -> Trace? {
+  claim (result is none) == (@members_of(id) is none)
+  claim if result is some(traced) { traced.id == id and @bears_out(traced, graph) }
+
   @trace_at(try @by_id.position(id), graph)
 }
 
@@ -249,6 +290,7 @@ pub fn Directory.update(
 
   claim @is_updated(old self, near, all) and @is_tidy(graph)
   claim every group in result.0 { @has_group(group, graph) }
+  claim every traced in result.1 { @bears_out(traced, graph) and not traced.is_current }
 
   var former = @dissolve(regrouped.near), updated = List<Size>()
   clusters = take regrouped.clusters
@@ -369,20 +411,36 @@ fn Directory.drop_links(edit self, retired: Set<Size>) {
 }
 
 fn Directory.trace_at(self, position: Size, graph: MatchGraph) -> Trace {
+  claim result.id == @by_id.key_at(position) and @bears_out(result, graph)
+  claim if @is_retired(position) { not result.is_current }
+
+  members = @by_id.value_at(position).members
+  (by_group, removed) = @locate(members, graph)
+  successors =
+    by_group.map((now, listed) => Successor { group: @by_id.key_at(now), members: listed })
+  prove every now, _ in by_group {
+    any each in successors { each.group == @by_id.key_at(now) }
+  }
+
+  prove @members_of(@by_id.key_at(position)) == members
+  Trace { id: @by_id.key_at(position), is_current: by_group.has(position), successors, removed }
+}
+
+// Returns the ids of the records that are in each group, by its position, and of those in none.
+fn Directory.locate(self, nodes: [Node], graph: MatchGraph) -> (Map<Size, List<Text>>, List<Text>) {
+  claim @are_located(nodes, result.0, result.1, graph)
+
   var by_group = Map<Size, List<Text>>(), removed = List<Text>()
-  for node in @by_id.value_at(position).members {
+  for at, node in nodes {
+    invariant @are_located(nodes[..at], by_group, removed, graph)
+
     match @positions.get(node) {
       some(now) => by_group.get_or_insert(now, []).push(graph.id(node))
       none => removed.push(graph.id(node))
     }
   }
 
-  Trace {
-    id: @by_id.key_at(position),
-    is_current: by_group.has(position),
-    successors: by_group.map((now, members) => Successor { group: @by_id.key_at(now), members }),
-    removed,
-  }
+  (by_group, removed)
 }
 
 fn Directory.groups_at(self, positions: [Size], graph: MatchGraph) -> List<Group> {

@@ -96,3 +96,34 @@ pub proof fn evidence_is_true(catalog: Catalog, group: Group, link: Link) {
       and regrouping.is_evidence(edge, catalog.graph, catalog.rulings)
   }
 }
+
+// Rule 6. A group's id is known once it's given out, and every method claims `keeps_ids_of`.
+pub proof fn id_stands_for_its_members(catalog: Catalog, group: Group, record: Text) {
+  require catalog.has_group(group)
+  claim catalog.knows(group.id)
+    and catalog.had_member(group.id, record) == group.members.has(record)
+
+  groups.group_is_sound(catalog.directory, group, catalog.graph, catalog.rulings)
+}
+
+// Rule 6. A trace puts each member where `group_of` finds it, and lists no other record.
+pub proof fn trace_says_where_members_are(
+  catalog: Catalog,
+  group: Text,
+  traced: Trace,
+  record: Text,
+) {
+  require catalog.trace(group) == traced
+
+  spec was_member = catalog.had_member(group, record)
+  claim traced.removed.has(record) == (was_member and not catalog.has_record(record))
+  claim (any each in traced.successors { each.members.has(record) })
+    == (was_member and catalog.has_record(record))
+  claim every each in traced.successors {
+    if each.members.has(record) { catalog.group_id_of(record) == each.group }
+  }
+
+  if catalog.graph.find(record) is some(node) {
+    prove catalog.directory.is_sound_at(node, catalog.graph, catalog.rulings)
+  }
+}

@@ -198,6 +198,7 @@ pub proof fn group_is_sound(
 
   spec cluster = directory.cluster_for(group)
   claim group.shows(cluster, graph) and cluster.is_sound(graph, rulings)
+  claim directory.members_of(group.id) == cluster.members
   claim every node: Node {
     cluster.members.has(node) == (directory.id_of(node) == group.id)
   }
@@ -239,5 +240,43 @@ pub proof fn linked_ids_agree(
       cluster.members[at],
       node => side_by_id(node, ids, graph),
     )
+  }
+}
+
+spec fn Directory.are_at(
+  self,
+  position: Size?,
+  listed: [Text],
+  nodes: [Node],
+  graph: MatchGraph,
+) -> Bool {
+  every record: Text {
+    listed.has(record)
+      == (graph.find(record) is some(node) and nodes.has(node) and @positions.get(node) == position)
+  }
+}
+
+spec fn Directory.are_located(
+  self,
+  nodes: [Node],
+  by_group: Map<Size, List<Text>>,
+  removed: [Text],
+  graph: MatchGraph,
+) -> Bool {
+  @are_at(none, removed, nodes, graph)
+    and (every now, listed in by_group {
+      not listed.is_empty()
+        and @are_at(now, listed, nodes, graph)
+        and any node in nodes { @positions.get(node) == now }
+    })
+    and every node in nodes {
+      if @positions.get(node) is some(now) { by_group.has(now) }
+    }
+}
+
+pub proof fn ids_keep_their_members(before: Directory, after: Directory, id: Text) {
+  about after.keeps_history(before), before.members_of(id)
+  claim if after.keeps_history(before) and before.members_of(id) is some(members) {
+    after.members_of(id) == members
   }
 }
