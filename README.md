@@ -67,6 +67,7 @@ These hold of the Stet library after any series of calls that return. The claims
 - **Two records that were ruled different never share a group, and two that were ruled the same always do.** That holds of every group that a call returns, and for what follows from a chain of rulings, even through absent records.
 - **A ruling on two records is refused exactly when a chain of earlier rulings contradicts it,** and the conflict shown is such a chain. So the stored rulings never contradict each other. That the chain is a shortest one is only tested.
 - **Only `Rule` and `Withdraw` change the rulings,** and each changes just the one on the two records that it names.
+- **Only `Put` and `Remove` change the records.** Each changes all of those in its batch, and no others.
 - **A call that the Stet library refuses changes nothing.** It refuses a `Put` only for an empty ID or two different records with one ID, a `Remove` only for a record that isn't loaded, and a `Withdraw` only for a ruling that doesn't stand.
 - **Every loaded record is in exactly one group,** which `GroupOf` returns and `Groups` lists once. A group's members are loaded records, in order and with none twice.
 - **A group's evidence connects all of its members, strongest first.** Each link is a ruling that stands, or a likely match between two records as they are now. That no match is missed, and which ones are passed over, are only tested.
@@ -78,7 +79,6 @@ These hold of the Stet library after any series of calls that return. The claims
 
 ## What's only tested
 - **The same records and rulings give the same groups, IDs and evidence in any order.** After each generated correction, on up to forty IDs, rules.tests compares the catalog with a slow model that starts from nothing. The model shares no code with the library, and its scores are written out by hand. Each run also restarts from the stored records, rulings and groups in a random order, and traces every ID that was ever given out. Small catalogs are loaded in every order.
-- That a `Put` or a `Remove` changes all the records in its batch, and no others.
 - How a group's ID is made from its members, and so which saved groups `Remember` accepts.
 - The Go package, including its use by forty goroutines at once.
 - Matching is tested on made-up records, and not on a real catalog.

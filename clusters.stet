@@ -59,6 +59,7 @@ pub data SavedGroup { id: Text, members: List<Text> }
 pub type Catalog { graph: MatchGraph, rulings: Rulings, directory: Directory }
   claim @rulings.are_consistent() and @directory.is_sound(@graph, @rulings)
   claim every method except [rule, withdraw] { identical(@rulings, old @rulings) }
+  claim every method except [put, remove] { @graph.follows(old @graph, []) }
   claim every method { @keeps_ids_of(old self) }
 
 pub spec fn Catalog.has_record(self, id: Str) -> Bool { @graph.loaded_node(id) is not none }
@@ -104,6 +105,7 @@ export fn Catalog.new() -> Catalog {
 export fn Catalog.put(edit self, records: [Record]) -> Changes fails Problem {
   claim if succeeds { @bears_out(result) } else { identical(self, old self) }
   claim succeeds == have_good_ids(records)
+  claim if succeeds { @graph.is_with(records, old @graph) }
 
   check_ids(records)
   changed = @graph.put_all(records)
@@ -116,6 +118,15 @@ export fn Catalog.put(edit self, records: [Record]) -> Changes fails Problem {
 export fn Catalog.remove(edit self, ids: [Text]) -> Changes fails Problem {
   claim if succeeds { @bears_out(result) } else { identical(self, old self) }
   claim succeeds == every id in ids { (old self).has_record(id) }
+  claim if succeeds {
+    every id: Text {
+      if ids.has(id) {
+        @profile_of(id) is none
+      } else {
+        identical(@profile_of(id), (old self).profile_of(id))
+      }
+    }
+  }
 
   nodes = ids.map(id => @graph.loaded_node(id) else fail Problem.unknown_record(id))
   changed = @graph.remove_all(nodes)

@@ -71,6 +71,33 @@ pub spec fn MatchGraph.follows(self, earlier: MatchGraph, changed: [Node]) -> Bo
     }
 }
 
+// It has these records, and what `earlier` had under every other id.
+pub spec fn MatchGraph.is_with(self, records: [Record], earlier: MatchGraph) -> Bool {
+  every id: Text {
+    if any record in records { record.id == id } {
+      any record in records { record.id == id and is_profile_of(record, @profile_of(id)) }
+    } else {
+      identical(@profile_of(id), earlier.profile_of(id))
+    }
+  }
+}
+
+pub spec fn is_profile_of(record: Record, profile: Profile?) -> Bool {
+  opaque
+  identical(profile, Profile(record))
+}
+
+// These nodes have no records, and the others have what they had in `earlier`.
+pub spec fn MatchGraph.is_without(self, nodes: [Node], earlier: MatchGraph) -> Bool {
+  every node: Node {
+    if nodes.has(node) {
+      @profile(node) is none
+    } else {
+      identical(@profile(node), earlier.profile(node))
+    }
+  }
+}
+
 pub fn MatchGraph.new() -> MatchGraph {
   claim result.size() == 0
 
@@ -121,15 +148,20 @@ pub fn MatchGraph.matches(self, node: Node) -> [Match] { @entries.value_at(node)
 
 // Returns the records, and those that the ones they replace matched.
 pub fn MatchGraph.put_all(edit self, records: [Record]) -> List<Node> {
-  claim @follows(old self, result)
+  claim @follows(old self, result) and @is_with(records, old self)
 
   var changed = List<Node>()
-  for record in records {
-    invariant @follows(old self, changed)
+  for at, record in records {
+    invariant @follows(old self, changed) and @is_with(records[..at], old self)
 
     spec before = self
     spec earlier = changed
     changed.append(@put(record))
+    prove is_profile_of(record, @profile_of(record.id))
+    prove every id: Text {
+      id == record.id or identical(@profile_of(id), before.profile_of(id))
+    }
+
     changed.push(@find(record.id) else panic("it was just put"))
     proof follow_in_turn(old self, before, self, earlier, changed, changed)
   }
@@ -139,10 +171,11 @@ pub fn MatchGraph.put_all(edit self, records: [Record]) -> List<Node> {
 
 // Returns the records, and those that they matched.
 pub fn MatchGraph.remove_all(edit self, nodes: [Node]) -> List<Node> {
-  claim @follows(old self, result)
+  claim @follows(old self, result) and @is_without(nodes, old self)
 
   var changed = copy nodes
-  for node in nodes {
+  for at, node in nodes {
+    invariant @is_without(nodes[..at], old self)
     invariant @follows(old self, changed) and every each in nodes { changed.has(each) }
 
     spec before = self
