@@ -1,7 +1,7 @@
 // Joins records into groups, strongest link first, and never across a ruling that two differ.
 // Records are numbered from 0 here, and lower numbers win ties.
 
-part proofs/linking
+part choosing, proofs/choosing, proofs/linking
 
 import ./matching { Comparison }
 
@@ -69,6 +69,7 @@ pub fn link(years: [i32?], take edges: List<Edge>, apart: [Pair]) -> Linking {
   }
 
   claim are_labels_of(result.links, result.labels)
+  claim are_chosen(result.links, old edges, years, apart)
 
   count = years.size
   sort_strongest_first(edit edges, count)
@@ -88,6 +89,12 @@ pub fn link(years: [i32?], take edges: List<Edge>, apart: [Pair]) -> Linking {
       edges[..at].has(used) and groups.labels[used.first] == groups.labels[used.second]
     }
 
+    invariant avoids_only_opponents(avoided, groups.labels, apart)
+    invariant are_spans_of(spans, groups.labels, years)
+    invariant are_taken_in_turn(links, edges, years, apart)
+    invariant every done in edges[..at] { not is_open(links, done, years, apart) }
+
+    proof joins_by_labels(links, edge, groups.labels, avoided, spans, years, apart)
     (kept, absorbed) = groups.larger_first(groups.labels[edge.first], groups.labels[edge.second])
     if kept == absorbed { continue }
 
@@ -98,15 +105,21 @@ pub fn link(years: [i32?], take edges: List<Edge>, apart: [Pair]) -> Linking {
 
     if is_circumstantial(edge.basis) and spreads_years(spans[kept], spans[absorbed]) { continue }
 
-    spec before = groups.labels
+    proof next_is_taken(links, edges, at, groups.labels, years, apart)
+    spec (before, avoided_before, spans_before) = (groups.labels, avoided, spans)
     groups.merge(kept, absorbed)
     proof merge_follows_link(links, edge, before, groups.labels, kept, absorbed)
     moved = replace(edit avoided[absorbed], [])
     avoided[kept].append(moved)
     spans[kept] = joined(spans[kept], spans[absorbed])
+    proof merge_joins_spans(spans_before, spans, before, groups.labels, kept, absorbed, years)
+    proof merge_joins_opponents(
+      avoided_before, avoided, before, groups.labels, kept, absorbed, apart,
+    )
     links.push(edge)
   }
 
+  proof only_members_count(links, edges, old edges, years, apart, apart)
   Linking { labels: groups.labels, links }
 }
 
@@ -114,13 +127,13 @@ pub fn link(years: [i32?], take edges: List<Edge>, apart: [Pair]) -> Linking {
 fn sort_strongest_first(edit edges: List<Edge>, count: Size) {
   proved require count <= max_count
     and every edge in edges { edge.first < count and edge.second < count }
-  claim is_permutation(edges, old edges) and are_strongest_first(edges)
+  claim is_permutation(edges, old edges) and are_strongest_first(edges) and are_in_turn(edges)
 
   edges.sort_by_int(edge => (-edge.basis.strength() * count + edge.first) * count + edge.second)
   prove every later in 0..edges.size {
-    every at in 0..later { edges[at].basis.strength() >= edges[later].basis.strength() }
+    every at in 0..later { not comes_before(edges[later], edges[at]) }
   } by {
-    key_orders_by_strength(edges[at], edges[later], count)
+    key_keeps_order(edges[at], edges[later], count)
   }
 }
 
@@ -146,8 +159,16 @@ fn opponents(count: Size, apart: [Pair]) -> List<List<Size>> {
       and result[pair.second].has(pair.first)
   }
 
+  claim every record, others in result {
+    every other in others { are_opponents(record, other, apart) }
+  }
+
   var lists = List.filled(count, List<Size>())
   for pair in apart {
+    invariant every record, others in lists {
+      every other in others { are_opponents(record, other, apart) }
+    }
+
     if pair.first == pair.second { panic("a ruling about one record is refused") }
     lists[pair.first].push(pair.second)
     lists[pair.second].push(pair.first)

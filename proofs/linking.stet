@@ -6,9 +6,9 @@ spec fn sort_key(edge: Edge, count: Int) -> Int {
   (-edge.basis.strength() * count + edge.first) * count + edge.second
 }
 
-proof fn key_orders_by_strength(a: Edge, b: Edge, count: Size) {
+proof fn key_keeps_order(a: Edge, b: Edge, count: Size) {
   require b.first < count and b.second < count
-  claim if sort_key(a, count) <= sort_key(b, count) { a.basis.strength() >= b.basis.strength() }
+  claim if sort_key(a, count) <= sort_key(b, count) { not comes_before(b, a) }
 }
 
 proof fn merge_follows_link(

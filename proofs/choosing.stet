@@ -1,0 +1,302 @@
+// Why `link` chooses the links that it should, and why no others would do.
+
+part of linking
+
+spec fn are_in_turn(edges: [Edge]) -> Bool {
+  every later in 0..edges.size {
+    every at in 0..later { not comes_before(edges[later], edges[at]) }
+  }
+}
+
+spec fn are_opponents(a: Int, b: Int, apart: [Pair]) -> Bool {
+  any pair in apart {
+    (pair.first == a and pair.second == b) or (pair.first == b and pair.second == a)
+  }
+}
+
+spec fn avoids_only_opponents(avoided: [List<Size>], labels: [Size], apart: [Pair]) -> Bool {
+  avoided.size == labels.size and every label, others in avoided {
+    every other in others {
+      any member in 0..labels.size {
+        labels[member] == label and are_opponents(member, other, apart)
+      }
+    }
+  }
+}
+
+spec fn has_year(label: Int, year: i32, labels: [Size], years: [i32?]) -> Bool {
+  any member in 0..min(labels.size, years.size) {
+    labels[member] == label and years[member] == year
+  }
+}
+
+spec fn is_span_of(span: Span?, label: Int, labels: [Size], years: [i32?]) -> Bool {
+  (every member in 0..min(labels.size, years.size) {
+    if labels[member] == label and years[member] is some(year) {
+      span is some(known) and known.from <= year <= known.to
+    }
+  })
+    and if span is some(known) {
+      has_year(label, known.from, labels, years) and has_year(label, known.to, labels, years)
+    }
+}
+
+spec fn are_spans_of(spans: [Span?], labels: [Size], years: [i32?]) -> Bool {
+  labels.size == years.size and spans.size == years.size and every label in labels {
+    label < spans.size and is_span_of(spans[label], label, labels, years)
+  }
+}
+
+spec fn is_merged(before: [Size], after: [Size], kept: Size, absorbed: Size) -> Bool {
+  kept != absorbed
+    and before.has(kept)
+    and before.has(absorbed)
+    and after.size == before.size
+    and every record, label in before {
+      after[record] == if label == absorbed { kept } else { label }
+    }
+}
+
+proof fn merge_joins_spans(
+  old_spans: [Span?],
+  spans: [Span?],
+  old_labels: [Size],
+  labels: [Size],
+  kept: Size,
+  absorbed: Size,
+  years: [i32?],
+) {
+  require are_spans_of(old_spans, old_labels, years)
+    and is_merged(old_labels, labels, kept, absorbed)
+  require spans == old_spans.with_item_at(kept, joined(old_spans[kept], old_spans[absorbed]))
+  claim are_spans_of(spans, labels, years)
+}
+
+proof fn merge_joins_opponents(
+  old_avoided: [List<Size>],
+  avoided: [List<Size>],
+  old_labels: [Size],
+  labels: [Size],
+  kept: Size,
+  absorbed: Size,
+  apart: [Pair],
+) {
+  require avoids_only_opponents(old_avoided, old_labels, apart)
+    and is_merged(old_labels, labels, kept, absorbed)
+  require kept < avoided.size and absorbed < avoided.size and avoided.size == old_avoided.size
+  require every label, others in avoided {
+    every other in others {
+      label != absorbed
+        and (old_avoided[label].has(other) or (label == kept and old_avoided[absorbed].has(other)))
+    }
+  }
+
+  claim avoids_only_opponents(avoided, labels, apart)
+}
+
+proof fn span_bounds_years(
+  limit: Int,
+  links: [Edge],
+  record: Size,
+  labels: [Size],
+  span: Span?,
+  years: [i32?],
+) {
+  require are_labels_of(links, labels) and labels.size == years.size and record < labels.size
+  require is_span_of(span, labels[record], labels, years) and limit > 0
+  claim spans_less_than(limit, links, record, years) == (width(span) < limit)
+
+  if span is some(known) {
+    prove every a in 0..years.size {
+      every b in 0..years.size {
+        if years[a] == known.from and years[b] == known.to {
+          years_between(a, b, years) == width(span)
+        }
+      }
+    }
+  }
+}
+
+proof fn spans_show_spread(
+  links: [Edge],
+  edge: Edge,
+  labels: [Size],
+  a: Span?,
+  b: Span?,
+  years: [i32?],
+) {
+  require are_labels_of(links, labels) and labels.size == years.size
+  require edge.first < labels.size and edge.second < labels.size
+  require is_span_of(a, labels[edge.first], labels, years)
+    and is_span_of(b, labels[edge.second], labels, years)
+  claim would_spread_years(links, edge, years) == spreads_years(a, b)
+
+  unfold would_spread_years(links, edge, years)
+  prove every x in 0..years.size {
+    every y in 0..years.size {
+      if years_between(x, y, years) > 1 {
+        spans_less_than(years_between(x, y, years), links, edge.first, years)
+            == (width(a) < years_between(x, y, years))
+          and spans_less_than(years_between(x, y, years), links, edge.second, years)
+            == (width(b) < years_between(x, y, years))
+      }
+    }
+  } by {
+    span_bounds_years(years_between(x, y, years), links, edge.first, labels, a, years)
+    span_bounds_years(years_between(x, y, years), links, edge.second, labels, b, years)
+  }
+
+  prove if spreads_years(a, b) {
+    any x in 0..years.size {
+      any y in 0..years.size {
+        labels[x] == labels[edge.first]
+          and labels[y] == labels[edge.second]
+          and years_between(x, y, years) == width(joined(a, b))
+      }
+    }
+  }
+}
+
+// What the loop keeps for each label is enough to tell whether an edge can join its groups.
+proof fn joins_by_labels(
+  links: [Edge],
+  edge: Edge,
+  labels: [Size],
+  avoided: [List<Size>],
+  spans: [Span?],
+  years: [i32?],
+  apart: [Pair],
+) {
+  require are_labels_of(links, labels) and edge.first < labels.size and edge.second < labels.size
+  require every pair in apart { is_kept_apart(labels, avoided, pair) }
+  require avoids_only_opponents(avoided, labels, apart) and are_spans_of(spans, labels, years)
+
+  spec (a, b) = (labels[edge.first], labels[edge.second])
+  claim can_join(links, edge, years, apart)
+    == (a != b
+      and not are_apart(a, b, labels, apart)
+      and not (is_circumstantial(edge.basis) and spreads_years(spans[a], spans[b])))
+
+  unfold can_join(links, edge, years, apart)
+  spans_show_spread(links, edge, labels, spans[a], spans[b], years)
+}
+
+spec fn are_apart(a: Size, b: Size, labels: [Size], apart: [Pair]) -> Bool {
+  any pair in apart {
+    (labels.get(pair.first) == a and labels.get(pair.second) == b)
+      or (labels.get(pair.first) == b and labels.get(pair.second) == a)
+  }
+}
+
+proof fn next_is_taken(
+  links: [Edge],
+  edges: [Edge],
+  at: Size,
+  labels: [Size],
+  years: [i32?],
+  apart: [Pair],
+) {
+  require at < edges.size and are_in_turn(edges) and are_taken_in_turn(links, edges, years, apart)
+  require every done in edges[..at] { not is_open(links, done, years, apart) }
+  require can_join(links, edges[at], years, apart)
+  require labels.get(edges[at].first) != labels.get(edges[at].second)
+  require every used in links {
+    edges[..at].has(used) and labels.get(used.first) == labels.get(used.second)
+  }
+
+  claim are_taken_in_turn(links + [edges[at]], edges, years, apart)
+  claim every done in edges[..at + 1] { not is_open(links + [edges[at]], done, years, apart) }
+}
+
+// The order of the edges and of the pairs makes no difference, and nor do repeats.
+pub proof fn only_members_count(
+  links: [Edge],
+  edges: [Edge],
+  other_edges: [Edge],
+  years: [i32?],
+  apart: [Pair],
+  other_apart: [Pair],
+) {
+  require are_chosen(links, edges, years, apart)
+  require every edge: Edge { edges.has(edge) == other_edges.has(edge) }
+  require every pair: Pair { apart.has(pair) == other_apart.has(pair) }
+  claim are_chosen(links, other_edges, years, other_apart)
+
+  unfold are_chosen(links, edges, years, apart)
+  turns_ignore_order(links, edges, other_edges, years, apart, other_apart)
+  prove every edge in other_edges { not is_open(links, edge, years, other_apart) } by {
+    joining_ignores_order(links, edge, years, apart, other_apart)
+  }
+}
+
+proof fn joining_ignores_order(
+  links: [Edge],
+  edge: Edge,
+  years: [i32?],
+  apart: [Pair],
+  other_apart: [Pair],
+) {
+  require every pair: Pair { apart.has(pair) == other_apart.has(pair) }
+  claim can_join(links, edge, years, apart) == can_join(links, edge, years, other_apart)
+}
+
+proof fn turns_ignore_order(
+  links: [Edge],
+  edges: [Edge],
+  other_edges: [Edge],
+  years: [i32?],
+  apart: [Pair],
+  other_apart: [Pair],
+) {
+  require are_taken_in_turn(links, edges, years, apart)
+  require every edge: Edge { edges.has(edge) == other_edges.has(edge) }
+  require every pair: Pair { apart.has(pair) == other_apart.has(pair) }
+  claim are_taken_in_turn(links, other_edges, years, other_apart)
+
+  if not links.is_empty() {
+    spec rest = links[..links.size - 1]
+    turns_ignore_order(rest, edges, other_edges, years, apart, other_apart)
+    prove every edge in edges {
+      can_join(rest, edge, years, apart) == can_join(rest, edge, years, other_apart)
+    } by {
+      joining_ignores_order(rest, edge, years, apart, other_apart)
+    }
+  }
+}
+
+// If no two edges tie, there's only one right choice of links.
+pub proof fn choice_is_unique(a: [Edge], b: [Edge], edges: [Edge], years: [i32?], apart: [Pair]) {
+  require are_chosen(a, edges, years, apart)
+    and are_chosen(b, edges, years, apart)
+    and have_no_ties(edges)
+  claim a == b
+
+  unfold are_chosen(a, edges, years, apart)
+  unfold are_chosen(b, edges, years, apart)
+  if a.size <= b.size {
+    shorter_goes_on(a, b, edges, years, apart)
+  } else {
+    shorter_goes_on(b, a, edges, years, apart)
+  }
+}
+
+pub spec fn have_no_ties(edges: [Edge]) -> Bool {
+  every a in edges {
+    every b in edges { a == b or comes_before(a, b) or comes_before(b, a) }
+  }
+}
+
+proof fn shorter_goes_on(short: [Edge], long: [Edge], edges: [Edge], years: [i32?], apart: [Pair]) {
+  require are_taken_in_turn(short, edges, years, apart)
+    and are_taken_in_turn(long, edges, years, apart)
+  require have_no_ties(edges) and short.size <= long.size
+  claim short == long or any edge in edges { is_open(short, edge, years, apart) }
+  claim if short.size == long.size { short == long }
+  decreases long.size
+
+  if short.size < long.size {
+    shorter_goes_on(short, long[..long.size - 1], edges, years, apart)
+  } else if not long.is_empty() {
+    shorter_goes_on(short[..short.size - 1], long[..long.size - 1], edges, years, apart)
+  }
+}
