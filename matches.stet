@@ -17,14 +17,17 @@ pub type MatchGraph {
   entries: Map<Text, Entry>,
   by_key: Map<u64, List<Node>>,
 }
-  // Each match is listed on both sides, and is never left over from a record that has changed.
+  // Each match is listed on both sides, and depends only on the two records as they are now.
   claim every a: Node {
     every b: Node {
       every comparison: Comparison {
-        if @has_match(a, b, comparison) {
-          @has_match(b, a, comparison) and @is_likely_pair(a, b, comparison)
-        }
+        @has_match(a, b, comparison) == @is_likely_pair(a, b, comparison)
       }
+    }
+  }
+  claim every key: u64 {
+    every node: Node {
+      is_under(@by_key, key, node) == (@profile(node) is some(profile) and profile.has_key(key))
     }
   }
 
@@ -43,8 +46,20 @@ pub spec fn MatchGraph.has_match(self, a: Node, b: Node, comparison: Comparison)
 pub spec fn MatchGraph.is_likely_pair(self, a: Node, b: Node, comparison: Comparison) -> Bool {
   @profile(a) is some(first)
     and @profile(b) is some(second)
-    and (matching.is_match(first, second, comparison)
-      or matching.is_match(second, first, comparison))
+    and are_matched(@id(a), first, @id(b), second, comparison)
+}
+
+// The two records have a key in common, and are a likely match.
+pub spec fn are_matched(
+  a_id: Str,
+  a: Profile,
+  b_id: Str,
+  b: Profile,
+  comparison: Comparison,
+) -> Bool {
+  matching.share_a_key(a, b)
+    and ((a_id < b_id and matching.is_match(a, b, comparison))
+      or (b_id < a_id and matching.is_match(b, a, comparison)))
 }
 
 // Each id that `earlier` had still has the same number.
@@ -213,17 +228,30 @@ fn MatchGraph.insert(edit self, node: Node, take profile: Profile) {
   claim identical(@profile(node), old profile) and @follows(old self, [node])
 
   spec before = @entries
-  for other in add_keys(edit @by_key, profile.keys(), node) {
+  candidates = add_keys(edit @by_key, profile, node)
+  prove every other: Node {
+    other == node
+      or candidates.has(other)
+        == ((old self).profile(other) is some(theirs) and matching.share_a_key(profile, theirs))
+  }
+
+  for at, other in candidates {
     invariant differ_only_in_matches(@entries, before)
-    invariant adds_only_matches_of(node, profile, @entries, before)
+    invariant adds_matches_of(node, profile, candidates[..at], @entries, before)
 
     other_profile = @entries.value_at(other).profile else panic("only a loaded record has keys")
-    comparison = matching.compare(profile, other_profile)
-    if comparison.is_likely() {
-      prove is_match_with(profile, before, other, comparison)
-      @entries.value_at(node).matches.push(Match { other, comparison })
-      @entries.value_at(other).matches.push(Match { other: node, comparison })
+    comparison = compare(@entries.key_at(node), profile, @entries.key_at(other), other_profile)
+    prove other != node
+      and before.value_at(other).profile is some(theirs)
+      and identical(theirs, other_profile)
+    prove @entries.key_at(node) != @entries.key_at(other)
+      and matching.share_a_key(profile, other_profile)
+    prove every each: Comparison {
+      is_match_with(node, profile, before, other, each)
+        == (each == comparison and comparison.is_likely())
     }
+
+    if comparison.is_likely() { add_match(edit @entries, node, other, comparison) }
   }
 
   @entries.value_at(node).profile = profile
@@ -238,7 +266,7 @@ pub fn MatchGraph.remove(edit self, node: Node) -> List<Node> {
 
   entry = replace(edit @entries.value_at(node), Entry {})
   profile = entry.profile else return []
-  remove_keys(edit @by_key, profile.keys(), node)
+  remove_keys(edit @by_key, profile, node)
 
   others = entry.matches.map(found => found.other)
   spec before = @entries
@@ -252,10 +280,53 @@ pub fn MatchGraph.remove(edit self, node: Node) -> List<Node> {
   others
 }
 
-// Returns the records that already had one of the keys, in order.
-fn add_keys(edit by_key: Map<u64, List<Node>>, keys: [u64], node: Node) -> List<Node> {
+fn add_match(edit entries: Map<Text, Entry>, first: Node, second: Node, comparison: Comparison) {
+  claim differ_only_in_matches(entries, old entries)
+  claim every a: Node {
+    every b: Node {
+      every each: Comparison {
+        lists(entries, a, b, each)
+          == (lists(old entries, a, b, each)
+            or (each == comparison
+              and ((a == first and b == second) or (a == second and b == first))))
+      }
+    }
+  }
+
+  entries.value_at(first).matches.push(Match { other: second, comparison })
+  entries.value_at(second).matches.push(Match { other: first, comparison })
+}
+
+// The record with the lower id goes first, so the answer can't depend on which was loaded first.
+fn compare(a_id: Str, a: Profile, b_id: Str, b: Profile) -> Comparison {
+  claim if a_id != b_id and matching.share_a_key(a, b) {
+    every each: Comparison {
+      are_matched(a_id, a, b_id, b, each) == (each == result and result.is_likely())
+    }
+  }
+
+  if a_id < b_id { matching.compare(a, b) } else { matching.compare(b, a) }
+}
+
+// Returns the records that already had one of the profile's keys, in order.
+fn add_keys(edit by_key: Map<u64, List<Node>>, profile: Profile, node: Node) -> List<Node> {
+  claim have_node_under(by_key, old by_key, key => profile.has_key(key), node)
+  claim every other: Node {
+    other == node
+      or result.has(other)
+        == any key: u64 { profile.has_key(key) and is_under(old by_key, key, other) }
+  }
+
+  keys = profile.keys()
+  prove every key: u64 { profile.has_key(key) == keys.has(key) }
   var candidates = List<Node>()
-  for key in keys {
+  for at, key in keys {
+    invariant have_node_under(by_key, old by_key, done => keys[..at].has(done), node)
+    invariant every other: Node {
+      other == node
+        or candidates.has(other) == any done in keys[..at] { is_under(old by_key, done, other) }
+    }
+
     edit nodes = by_key.get_or_insert(key, [])
     candidates.extend(nodes)
     nodes.push(node)
@@ -266,8 +337,14 @@ fn add_keys(edit by_key: Map<u64, List<Node>>, keys: [u64], node: Node) -> List<
   candidates
 }
 
-fn remove_keys(edit by_key: Map<u64, List<Node>>, keys: [u64], node: Node) {
-  for key in keys {
+fn remove_keys(edit by_key: Map<u64, List<Node>>, profile: Profile, node: Node) {
+  claim lack_node_under(by_key, old by_key, key => profile.has_key(key), node)
+
+  keys = profile.keys()
+  prove every key: u64 { profile.has_key(key) == keys.has(key) }
+  for at, key in keys {
+    invariant lack_node_under(by_key, old by_key, done => keys[..at].has(done), node)
+
     by_key[key].retain(other => other != node)
     if by_key[key].is_empty() { by_key.swap_remove(key) }
   }

@@ -73,6 +73,15 @@ pub spec fn is_match(a: Profile, b: Profile, comparison: Comparison) -> Bool {
   compare(a, b) == comparison and comparison.is_likely()
 }
 
+pub spec fn Profile.has_key(self, key: u64) -> Bool {
+  opaque
+  @keys().has(key)
+}
+
+pub spec fn share_a_key(a: Profile, b: Profile) -> Bool {
+  any key: u64 { a.has_key(key) and b.has_key(key) }
+}
+
 // Two records that are a likely match have one of these keys in common, so only such records need
 // to be compared. A hash that collides only costs a comparison.
 pub fn Profile.keys(self) -> List<u64> {

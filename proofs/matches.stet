@@ -3,18 +3,54 @@
 part of matches
 
 spec fn lists(entries: Map<Text, Entry>, a: Node, b: Node, comparison: Comparison) -> Bool {
+  opaque
   a < entries.size and entries.value_at(a).matches.has(Match { other: b, comparison })
 }
 
+spec fn is_under(by_key: Map<u64, List<Node>>, key: u64, node: Node) -> Bool {
+  by_key.get(key) is some(nodes) and nodes.has(node)
+}
+
+// The node is now under each of these keys, and nothing else has changed.
+spec fn have_node_under(
+  by_key: Map<u64, List<Node>>,
+  before: Map<u64, List<Node>>,
+  is_key: fn(u64) -> Bool,
+  node: Node,
+) -> Bool {
+  every key: u64 {
+    every each: Node {
+      is_under(by_key, key, each) == (is_under(before, key, each) or (each == node and is_key(key)))
+    }
+  }
+}
+
+// The node is now under none of these keys, and nothing else has changed.
+spec fn lack_node_under(
+  by_key: Map<u64, List<Node>>,
+  before: Map<u64, List<Node>>,
+  is_key: fn(u64) -> Bool,
+  node: Node,
+) -> Bool {
+  every key: u64 {
+    every each: Node {
+      is_under(by_key, key, each)
+        == (is_under(before, key, each) and not (each == node and is_key(key)))
+    }
+  }
+}
+
 spec fn is_match_with(
+  node: Node,
   profile: Profile,
   entries: Map<Text, Entry>,
-  node: Node,
+  other: Node,
   comparison: Comparison,
 ) -> Bool {
   node < entries.size
-    and entries.value_at(node).profile is some(other)
-    and matching.is_match(profile, other, comparison)
+    and other < entries.size
+    and entries.value_at(other).profile is some(theirs)
+    and are_matched(entries.key_at(node), profile, entries.key_at(other), theirs, comparison)
 }
 
 spec fn differ_only_in_matches(a: Map<Text, Entry>, b: Map<Text, Entry>) -> Bool {
@@ -23,25 +59,21 @@ spec fn differ_only_in_matches(a: Map<Text, Entry>, b: Map<Text, Entry>) -> Bool
   }
 }
 
-// `entries` has the matches that `before` did, and maybe some of the node's, on both of their
-// sides.
-spec fn adds_only_matches_of(
+// `entries` has the matches that `before` did, and the node's with those in `done`, on both sides.
+spec fn adds_matches_of(
   node: Node,
   profile: Profile,
+  done: [Node],
   entries: Map<Text, Entry>,
   before: Map<Text, Entry>,
 ) -> Bool {
   every a: Node {
     every b: Node {
       every comparison: Comparison {
-        if lists(entries, a, b, comparison) {
-          lists(entries, b, a, comparison)
-            and (lists(before, a, b, comparison)
-              or (a == node and is_match_with(profile, before, b, comparison))
-              or (b == node and is_match_with(profile, before, a, comparison)))
-        } else {
-          not lists(before, a, b, comparison)
-        }
+        lists(entries, a, b, comparison)
+          == (lists(before, a, b, comparison)
+            or (a == node and done.has(b) and is_match_with(node, profile, before, b, comparison))
+            or (b == node and done.has(a) and is_match_with(node, profile, before, a, comparison)))
       }
     }
   }
