@@ -4,7 +4,7 @@
 // the same. Nothing outside it can affect its groups, so linking it alone gives the groups that
 // linking the whole catalog would.
 
-part proofs/regrouping, soundness
+part proofs/regrouping, proofs/routes, soundness
 
 import ./linking { Edge, Linking, Pair }
 import ./matches { MatchGraph, Node }
@@ -37,6 +37,7 @@ pub fn clusters_near(starts: [Node], graph: MatchGraph, rulings: Rulings) -> Reg
     if done.has(start) { continue }
     nodes = neighborhood(start, graph, rulings)
     spec before = done.keys()
+    proof are_on_one_side(nodes, before, graph, rulings)
     done.extend(nodes)
     proof closed_together(before, nodes, done.keys(), graph, rulings)
     clusters.append(clusters_in(nodes, graph, rulings))
@@ -48,19 +49,19 @@ pub fn clusters_near(starts: [Node], graph: MatchGraph, rulings: Rulings) -> Reg
 // The result is in the order of the ids, so that no tie is settled by the order of loading.
 fn neighborhood(start: Node, graph: MatchGraph, rulings: Rulings) -> List<Node> {
   claim result.has(start) and are_in_order(result, graph) and are_closed(result, graph, rulings)
-  claim every others: Set<Node> { is_all_or_none(result, start, others, graph, rulings) }
+  claim hang_together(result, graph, rulings)
 
   var found = Set<Node>(), at = 0
   found.add(start)
   while at < found.size {
     invariant found.has(start) and 0 <= at <= found.size
     invariant every done in 0..at { leads_into(found.keys(), found.key_at(done), graph, rulings) }
-    invariant every others: Set<Node> {
-      is_all_or_none(found.keys(), start, others, graph, rulings)
-    }
+    invariant is_route(found.keys(), (a, b) => are_neighbors(a, b, graph, rulings))
 
     node = found.key_at(at)
+    spec before = found
     add_neighbors(edit found, node, graph, rulings)
+    proof route_grows(found, before, at, graph, rulings)
     at += 1
   }
 
@@ -69,6 +70,7 @@ fn neighborhood(start: Node, graph: MatchGraph, rulings: Rulings) -> List<Node> 
   nodes.sort_by(node => graph.id(node))
   prove every node: Node { nodes.has(node) == unsorted.has(node) }
   proof closed_together(unsorted, [], nodes, graph, rulings)
+  proof route_holds_together(unsorted, nodes, graph, rulings)
   nodes
 }
 
@@ -156,6 +158,7 @@ fn clusters_by_label(nodes: [Node], linked: Linking, graph: MatchGraph) -> Map<S
 fn evidence_among(nodes: [Node], graph: MatchGraph, rulings: Rulings) -> (List<Edge>, List<Pair>) {
   proved require are_in_order(nodes, graph)
   claim lists_evidence(result.0, result.1, nodes.size, nodes, graph, rulings)
+  claim lists_matches(result.0, nodes.size, nodes, graph)
 
   positions = Set.of(nodes)
   prove nodes.all_distinct(node => node)
@@ -163,9 +166,17 @@ fn evidence_among(nodes: [Node], graph: MatchGraph, rulings: Rulings) -> (List<E
   var edges = List<Edge>(), apart = List<Pair>()
   for first, node in nodes {
     invariant lists_evidence(edges, apart, first, nodes, graph, rulings)
+    invariant lists_matches(edges, first, nodes, graph)
 
-    for each in graph.matches(node) {
+    matches = graph.matches(node)
+    for at, each in matches {
       invariant lists_evidence(edges, apart, first, nodes, graph, rulings)
+      invariant lists_matches(edges, first, nodes, graph)
+      invariant every done in matches[..at] {
+        every second in first + 1..nodes.size {
+          nodes[second] != done.other or lists_match(edges, first, second, done.comparison)
+        }
+      }
 
       second = positions.position(each.other) else panic("a neighborhood has all of its matches")
       if first < second {
@@ -176,7 +187,7 @@ fn evidence_among(nodes: [Node], graph: MatchGraph, rulings: Rulings) -> (List<E
     verdicts = rulings.about(graph.id(node))
     for id, verdict in verdicts {
       invariant lists_evidence(edges, apart, first, nodes, graph, rulings)
-
+      invariant lists_matches(edges, first + 1, nodes, graph)
       invariant every second in first..nodes.size {
         _rest.has(graph.id(nodes[second]))
           or lists_ruling(edges, apart, first, second, nodes, graph, rulings)

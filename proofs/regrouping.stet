@@ -33,19 +33,6 @@ proof fn closed_together(
   claim are_closed(all, graph, rulings)
 }
 
-// If `others` are closed and lack `start`, they have none of the nodes.
-spec fn is_all_or_none(
-  nodes: [Node],
-  start: Node,
-  others: Set<Node>,
-  graph: MatchGraph,
-  rulings: Rulings,
-) -> Bool {
-  if are_closed(others.keys(), graph, rulings) and not others.has(start) {
-    every node in nodes { not others.has(node) }
-  }
-}
-
 spec fn renumbered(edge: Edge, nodes: [Node]) -> Edge {
   Edge { ..edge, first: nodes.get(edge.first) else 0, second: nodes.get(edge.second) else 0 }
 }
@@ -89,7 +76,27 @@ spec fn lists_ruling(
   }
 }
 
-// Each edge is real, and no ruling is missing whose first record is among the first `count`.
+spec fn lists_match(edges: [Edge], first: Int, second: Int, comparison: Comparison) -> Bool {
+  any edge in edges {
+    edge.first == first and edge.second == second and edge.basis == :matched(comparison)
+  }
+}
+
+// No match is missing whose first record is among the first `count`.
+spec fn lists_matches(edges: [Edge], count: Int, nodes: [Node], graph: MatchGraph) -> Bool {
+  every first in 0..min(count, nodes.size) {
+    every second in first + 1..nodes.size {
+      every comparison: Comparison {
+        if graph.has_match(nodes[first], nodes[second], comparison) {
+          lists_match(edges, first, second, comparison)
+        }
+      }
+    }
+  }
+}
+
+// Each edge and each pair is real, and no ruling is missing whose first record is among the first
+// `count`.
 spec fn lists_evidence(
   edges: [Edge],
   apart: [Pair],
@@ -98,7 +105,13 @@ spec fn lists_evidence(
   graph: MatchGraph,
   rulings: Rulings,
 ) -> Bool {
-  (every edge in edges { is_evidence_among(edge, nodes, graph, rulings) })
+  (every edge in edges {
+    edge.first <= edge.second and is_evidence_among(edge, nodes, graph, rulings)
+  })
+    and (every pair in apart {
+      pair.first <= pair.second
+        and verdict_among(pair.first, pair.second, nodes, graph, rulings) == :different
+    })
     and every first in 0..min(count, nodes.size) {
       every second in first..nodes.size {
         lists_ruling(edges, apart, first, second, nodes, graph, rulings)
