@@ -4,9 +4,9 @@
 // the same. Nothing outside it can affect its groups, so linking it alone gives the groups that
 // linking the whole catalog would.
 
-part proofs/regrouping, proofs/routes, soundness
+part derivation, proofs/derivation, proofs/regrouping, proofs/routes, soundness
 
-import ./linking { Edge, Linking, Pair }
+import ./linking { Basis, Edge, Linking, Pair }
 import ./matches { MatchGraph, Node }
 import ./matching { Comparison }
 import ./rulings { Rulings, Verdict, labels_honor_chains }
@@ -109,15 +109,23 @@ fn ruled_node(graph: MatchGraph, id: Str) -> Node {
 
 fn clusters_in(nodes: [Node], graph: MatchGraph, rulings: Rulings) -> List<Cluster> {
   proved require are_in_order(nodes, graph) and are_closed(nodes, graph, rulings)
+  proved require hang_together(nodes, graph, rulings)
   claim divide(result, nodes, graph)
   claim every cluster in result { cluster.is_sound(graph, rulings) }
+  claim every cluster in result { cluster.is_derived(graph, rulings) }
 
   (edges, apart) = evidence_among(nodes, graph, rulings)
-  linked = linking.link(nodes.map(node => graph.year(node)), edges, apart)
+  years = nodes.map(node => graph.year(node))
+  spec all_edges = edges
+  linked = linking.link(years, edges, apart)
   prove labels_honor(linked.labels, nodes, graph, rulings)
   by_label = clusters_by_label(nodes, linked, graph)
   prove every label, cluster in by_label { cluster.is_sound(graph, rulings) } by {
     cluster_is_sound(cluster, label, nodes, linked, graph, rulings)
+  }
+
+  prove every label, cluster in by_label { cluster.is_derived(graph, rulings) } by {
+    cluster_is_derived(cluster, label, nodes, years, all_edges, apart, linked, graph, rulings)
   }
 
   by_label.values()

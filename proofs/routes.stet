@@ -29,7 +29,7 @@ proof fn route_stays_on_one_side<T: Exact>(
   }
 }
 
-spec data Route { nodes: List<Node> }
+data Route { nodes: List<Node> }
 
 // Some route has just these nodes.
 spec fn hang_together(nodes: [Node], graph: MatchGraph, rulings: Rulings) -> Bool {
