@@ -4,7 +4,7 @@
 // the same. Nothing outside it can affect its groups, so linking it alone gives the groups that
 // linking the whole catalog would.
 
-part derivation, proofs/derivation, proofs/regrouping, proofs/routes, soundness
+part derivation, proofs/derivation, proofs/locality, proofs/regrouping, proofs/routes, soundness
 
 import ./linking { Basis, Edge, Linking, Pair }
 import ./matches { MatchGraph, Node }
@@ -112,7 +112,6 @@ fn clusters_in(nodes: [Node], graph: MatchGraph, rulings: Rulings) -> List<Clust
   proved require hang_together(nodes, graph, rulings)
   claim divide(result, nodes, graph)
   claim every cluster in result { cluster.is_sound(graph, rulings) }
-  claim every cluster in result { cluster.is_derived(graph, rulings) }
 
   (edges, apart) = evidence_among(nodes, graph, rulings)
   years = nodes.map(node => graph.year(node))
@@ -121,11 +120,8 @@ fn clusters_in(nodes: [Node], graph: MatchGraph, rulings: Rulings) -> List<Clust
   prove labels_honor(linked.labels, nodes, graph, rulings)
   by_label = clusters_by_label(nodes, linked, graph)
   prove every label, cluster in by_label { cluster.is_sound(graph, rulings) } by {
-    cluster_is_sound(cluster, label, nodes, linked, graph, rulings)
-  }
-
-  prove every label, cluster in by_label { cluster.is_derived(graph, rulings) } by {
     cluster_is_derived(cluster, label, nodes, years, all_edges, apart, linked, graph, rulings)
+    cluster_is_sound(cluster, label, nodes, linked, graph, rulings)
   }
 
   by_label.values()

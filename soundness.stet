@@ -9,6 +9,7 @@ pub spec fn Cluster.is_sound(self, graph: MatchGraph, rulings: Rulings) -> Bool 
     and (every member in @members { graph.profile(member) is not none })
     and @honors(graph, rulings)
     and @is_connected()
+    and @is_derived(graph, rulings)
     and linking.are_strongest_first(@links)
     and every link in @links { is_evidence(link, graph, rulings) }
 }

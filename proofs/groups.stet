@@ -2,21 +2,6 @@
 
 part of groups
 
-// Any ruling that was made or withdrawn is on two of the nodes.
-spec fn differ_only_among(
-  nodes: [Node],
-  graph: MatchGraph,
-  before: Rulings,
-  after: Rulings,
-) -> Bool {
-  every a: Text {
-    every b: Text {
-      before.verdict_on(a, b) == after.verdict_on(a, b)
-        or (regrouping.is_among(a, nodes, graph) and regrouping.is_among(b, nodes, graph))
-    }
-  }
-}
-
 pub proof fn change_stays_near(
   directory: Directory,
   old_graph: MatchGraph,
@@ -27,7 +12,7 @@ pub proof fn change_stays_near(
 ) {
   require directory.is_sound(old_graph, old_rulings)
   require graph.follows(old_graph, changed)
-    and differ_only_among(changed, graph, old_rulings, rulings)
+    and regrouping.differ_only_among(changed, graph, old_rulings, rulings)
   claim directory.is_stale_only_near(changed, graph, rulings)
 
   prove every near: List<Node> {
@@ -60,7 +45,8 @@ proof fn rest_stays_sound(
   near: [Node],
 ) {
   require directory.is_sound(old_graph, old_rulings) and regrouping.are_closed(near, graph, rulings)
-  require graph.follows(old_graph, near) and differ_only_among(near, graph, old_rulings, rulings)
+  require graph.follows(old_graph, near)
+    and regrouping.differ_only_among(near, graph, old_rulings, rulings)
   claim directory.is_sound_outside(near, graph, rulings)
 
   prove every _, cluster in directory.by_id { regrouping.are_in_order(cluster.members, graph) } by {
@@ -109,7 +95,8 @@ proof fn group_is_on_one_side(
   near: [Node],
 ) {
   require cluster.is_sound(old_graph, old_rulings) and regrouping.are_closed(near, graph, rulings)
-  require graph.follows(old_graph, near) and differ_only_among(near, graph, old_rulings, rulings)
+  require graph.follows(old_graph, near)
+    and regrouping.differ_only_among(near, graph, old_rulings, rulings)
   claim is_all_on(0, cluster, near) or is_all_on(1, cluster, near)
 
   unfold cluster.is_sound(old_graph, old_rulings)
@@ -137,7 +124,8 @@ proof fn link_is_on_one_side(
 ) {
   require regrouping.is_evidence(link, old_graph, old_rulings)
     and regrouping.are_closed(near, graph, rulings)
-  require graph.follows(old_graph, near) and differ_only_among(near, graph, old_rulings, rulings)
+  require graph.follows(old_graph, near)
+    and regrouping.differ_only_among(near, graph, old_rulings, rulings)
   claim side(link.first, near) == side(link.second, near)
   claim side(link.first, near) == 1 or regrouping.is_evidence(link, graph, rulings)
 }
@@ -151,12 +139,14 @@ proof fn group_stays_sound(
   near: [Node],
 ) {
   require cluster.is_sound(old_graph, old_rulings) and regrouping.are_closed(near, graph, rulings)
-  require graph.follows(old_graph, near) and differ_only_among(near, graph, old_rulings, rulings)
+  require graph.follows(old_graph, near)
+    and regrouping.differ_only_among(near, graph, old_rulings, rulings)
   require is_all_on(0, cluster, near)
   claim cluster.is_sound(graph, rulings)
 
   unfold cluster.is_sound(old_graph, old_rulings)
   order_is_kept(cluster.members, old_graph, graph)
+  regrouping.cluster_stays_derived(cluster, old_graph, old_rulings, graph, rulings, near)
   prove every link in cluster.links { regrouping.is_evidence(link, graph, rulings) } by {
     link_is_on_one_side(link, old_graph, old_rulings, graph, rulings, near)
   }

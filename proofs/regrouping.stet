@@ -294,6 +294,7 @@ proof fn cluster_is_sound(
   require every link in linked.links { is_evidence_among(link, nodes, graph, rulings) }
   require has_members(cluster, label, nodes, linked.labels, graph)
   require cluster.links == links_with(label, linked.links, linked.labels, nodes)
+  require cluster.is_derived(graph, rulings)
   claim cluster.is_sound(graph, rulings)
 
   links_are_picked(label, linked.links, linked.labels, nodes)
