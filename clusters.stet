@@ -251,6 +251,7 @@ fn SavedGroup.add_to(self, edit directory: Directory, edit graph: MatchGraph, ru
   nodes = graph.nodes_for(ids)
   proof groups.new_ids_change_nothing(directory, old graph, graph, rulings)
   proof nodes_follow_ids(ids, nodes, graph)
+  prove regrouping.are_ids_of(ids, nodes, graph) and groups.is_id_for(@id, nodes, graph)
   directory.remember(@id, nodes)
 }
 
@@ -287,7 +288,9 @@ pub spec fn SavedGroup.is_in(self, directory: Directory, graph: MatchGraph) -> B
 // Whether a catalog could have given this group out. Anyone can hash a list, so that isn't enough.
 fn SavedGroup.is_genuine(self) -> Bool {
   claim if result {
-    not @members.is_empty() and @members.sorted().all_distinct(member => member)
+    not @members.is_empty()
+      and @members.sorted().all_distinct(member => member)
+      and groups.is_id_of(@id, @members.sorted())
   }
 
   members = @members.sorted()

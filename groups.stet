@@ -76,11 +76,25 @@ pub spec fn Directory.keeps_history(self, earlier: Directory) -> Bool {
   }
 }
 
-// Each past or present group has members, in order and with none twice.
+// Each past or present group has members, in order and with none twice, and the id that they give.
 pub spec fn Directory.is_tidy(self, graph: MatchGraph) -> Bool {
-  every _, cluster in @by_id {
-    not cluster.members.is_empty() and regrouping.are_in_order(cluster.members, graph)
+  every id, cluster in @by_id {
+    not cluster.members.is_empty()
+      and regrouping.are_in_order(cluster.members, graph)
+      and is_id_for(id, cluster.members, graph)
   }
+}
+
+pub spec fn is_id_for(id: Str, members: [Node], graph: MatchGraph) -> Bool {
+  opaque
+  any ids: List<Text> {
+    regrouping.are_ids_of(ids, members, graph) and is_id_of(id, ids)
+  }
+}
+
+pub spec fn is_id_of(id: Str, members: [Text]) -> Bool {
+  opaque
+  group_id(members.map(member => member[..])) == id
 }
 
 // No current group has members both among the nodes and outside them.
@@ -300,7 +314,7 @@ pub fn Directory.update(
     invariant every position in former { @is_retired(position) }
     invariant every position in updated { @is_current(position) }
 
-    position = @position_for(group_id(cluster.members.map(node => graph.id(node))), cluster.members)
+    position = @position_for(id_for(cluster.members, graph), cluster.members)
     was_current = former.swap_remove(position)
     if not was_current or @by_id.value_at(position).links != cluster.links {
       updated.push(position)
@@ -468,6 +482,17 @@ fn Directory.group_at(self, position: Size, graph: MatchGraph) -> Group {
     members: cluster.members.map(node => copy graph.id(node)),
     evidence: cluster.links.map(edge => link_for(edge, graph)),
   }
+}
+
+fn id_for(members: [Node], graph: MatchGraph) -> Text {
+  claim is_id_for(result, members, graph)
+
+  ids = members.map(node => graph.id(node))
+  id = group_id(ids)
+  spec texts = ids.map(each => copy each)
+  prove texts.map(member => member[..]) == ids
+  prove regrouping.are_ids_of(texts, members, graph) and is_id_of(id, texts)
+  id
 }
 
 fn link_for(edge: Edge, graph: MatchGraph) -> Link {

@@ -53,6 +53,18 @@ pub proof fn members_are_in_order(catalog: Catalog, group: Group) {
   prove regrouping.are_in_order(catalog.directory.cluster_for(group).members, catalog.graph)
 }
 
+pub proof fn id_is_made_from_members(catalog: Catalog, group: Group) {
+  require catalog.has_group(group)
+  claim groups.is_id_of(group.id, group.members)
+
+  groups.group_is_sound(catalog.directory, group, catalog.graph, catalog.rulings)
+  spec nodes = catalog.directory.cluster_for(group).members
+  unfold groups.is_id_for(group.id, nodes, catalog.graph)
+  prove every ids: List<Text> {
+    if regrouping.are_ids_of(ids, nodes, catalog.graph) { ids == group.members }
+  }
+}
+
 // Rule 5. Wherever a line is drawn between two members, some evidence crosses it.
 pub proof fn evidence_connects(catalog: Catalog, group: Group, a: Text, b: Text, one_side: [Text]) {
   require catalog.has_group(group) and group.members.has(a) and group.members.has(b)

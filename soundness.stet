@@ -52,6 +52,10 @@ pub spec fn are_in_order(nodes: [Node], graph: MatchGraph) -> Bool {
   }
 }
 
+pub spec fn are_ids_of(ids: [Text], nodes: [Node], graph: MatchGraph) -> Bool {
+  ids.size == nodes.size and every at, node in nodes { graph.find(ids[at]) == node }
+}
+
 // No match leads out of them, and no ruling that two are the same.
 pub spec fn are_closed(nodes: [Node], graph: MatchGraph, rulings: Rulings) -> Bool {
   every node in nodes { leads_into(nodes, node, graph, rulings) }

@@ -7,10 +7,6 @@ spec fn ids_of(nodes: [Node], graph: MatchGraph) -> [Text] {
   nodes.map(node => if node < graph.size() { copy graph.id(node) } else { "" })
 }
 
-spec fn are_ids_of(ids: [Text], nodes: [Node], graph: MatchGraph) -> Bool {
-  ids.size == nodes.size and every at, node in nodes { graph.find(ids[at]) == node }
-}
-
 pub proof fn support_is_mutual(
   basis: Basis,
   a: Text,

@@ -53,6 +53,10 @@ proof fn rest_stays_sound(
     order_is_kept(cluster.members, old_graph, graph)
   }
 
+  prove every id, cluster in directory.by_id { is_id_for(id, cluster.members, graph) } by {
+    id_is_kept(id, cluster.members, old_graph, graph)
+  }
+
   prove every node: Node {
     if directory.cluster_of(node) is some(cluster) {
       (every member in cluster.members { near.has(member) == near.has(node) })
@@ -72,6 +76,15 @@ proof fn rest_stays_sound(
 proof fn order_is_kept(nodes: [Node], old_graph: MatchGraph, graph: MatchGraph) {
   require regrouping.are_in_order(nodes, old_graph) and graph.keeps_ids(old_graph)
   claim regrouping.are_in_order(nodes, graph)
+}
+
+proof fn id_is_kept(id: Text, nodes: [Node], old_graph: MatchGraph, graph: MatchGraph) {
+  require is_id_for(id, nodes, old_graph) and graph.keeps_ids(old_graph)
+  claim is_id_for(id, nodes, graph)
+
+  prove every ids: List<Text> {
+    if regrouping.are_ids_of(ids, nodes, old_graph) { regrouping.are_ids_of(ids, nodes, graph) }
+  }
 }
 
 spec fn side(node: Int, near: [Node]) -> Int {
@@ -189,6 +202,7 @@ pub proof fn group_is_sound(
   spec cluster = directory.cluster_for(group)
   claim group.shows(cluster, graph) and cluster.is_sound(graph, rulings)
   claim directory.members_of(group.id) == cluster.members
+    and is_id_for(group.id, cluster.members, graph)
   claim every node: Node {
     cluster.members.has(node) == (directory.id_of(node) == group.id)
   }
