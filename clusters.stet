@@ -74,6 +74,18 @@ pub spec fn Catalog.group_id_of(self, record: Str) -> Text? {
 // This is one of the current groups. laws.stet says what follows from that.
 pub spec fn Catalog.has_group(self, group: Group) -> Bool { @directory.has_group(group, @graph) }
 
+// These are all of the current groups, once each, in the order of their first members.
+pub spec fn Catalog.has_just(self, listed: [Group]) -> Bool {
+  (every group in listed { @has_group(group) })
+    and listed.all_distinct(group => group.id)
+    and groups.are_by_first_member(listed)
+    and every record: Text {
+      if @has_record(record) {
+        any group in listed { group.members.has(record) }
+      }
+    }
+}
+
 pub spec fn Catalog.bears_out(self, changes: Changes) -> Bool {
   (every group in changes.groups { @has_group(group) }) and every traced in changes.retired {
     @directory.bears_out(traced, @graph) and not traced.is_current
@@ -179,12 +191,7 @@ export fn Catalog.withdraw(edit self, first: Str, second: Str) -> Changes fails 
 // Returns every group, in the order of their first members. A record that matches no other is a
 // group of one.
 export fn Catalog.groups(self) -> List<Group> {
-  claim (every group in result { @has_group(group) }) and result.all_distinct(group => group.id)
-  claim every record: Text {
-    if @has_record(record) {
-      any group in result { group.members.has(record) }
-    }
-  }
+  claim @has_just(result)
 
   all = @directory.groups(@graph)
   prove every group in all {

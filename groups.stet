@@ -178,6 +178,16 @@ pub spec fn Group.shows(self, cluster: Cluster, graph: MatchGraph) -> Bool {
     and every at, link in @evidence { link.shows(cluster.links[at], graph) }
 }
 
+pub spec fn are_by_first_member(groups: [Group]) -> Bool {
+  every later in 0..groups.size {
+    every at in 0..later { not starts_before(groups[later], groups[at]) }
+  }
+}
+
+pub spec fn starts_before(a: Group, b: Group) -> Bool {
+  a.members.first() is some(ours) and b.members.first() is some(theirs) and ours < theirs
+}
+
 pub spec fn Link.shows(self, edge: Edge, graph: MatchGraph) -> Bool {
   graph.find(@first) is some(first)
     and first == edge.first
@@ -246,7 +256,7 @@ pub fn group_id(members: [Str]) -> Text {
 // Returns the current groups, in the order of their first members.
 pub fn Directory.groups(self, graph: MatchGraph) -> List<Group> {
   claim every group in result { @has_group(group, graph) }
-  claim result.all_distinct(group => group.id)
+  claim result.all_distinct(group => group.id) and are_by_first_member(result)
   claim every node: Node {
     if @id_of(node) is some(id) {
       any group in result { group.id == id }
@@ -460,6 +470,7 @@ fn Directory.locate(self, nodes: [Node], graph: MatchGraph) -> (Map<Size, List<T
 fn Directory.groups_at(self, positions: [Size], graph: MatchGraph) -> List<Group> {
   proved require every position in positions { @is_current(position) }
   claim every group in result { @has_group(group, graph) }
+  claim are_by_first_member(result)
   claim every position in positions {
     any group in result { group.id == @by_id.key_at(position) }
   }

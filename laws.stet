@@ -23,6 +23,43 @@ pub proof fn rulings_are_honored(
   prove catalog.directory.cluster_for(group).honors(catalog.graph, catalog.rulings)
 }
 
+// They have the same records and the same rulings, however each came by them.
+pub spec fn Catalog.has_same_facts_as(self, other: Catalog) -> Bool {
+  every id: Text {
+    identical(@profile_of(id), other.profile_of(id)) and every second: Text {
+      @rulings.verdict_on(id, second) == other.rulings.verdict_on(id, second)
+    }
+  }
+}
+
+// Rule 4. Two groups are equal only if their ids, their members and their evidence are.
+pub proof fn same_facts_give_same_groups(
+  a: Catalog,
+  b: Catalog,
+  ours: List<Group>,
+  theirs: List<Group>,
+) {
+  require a.has_same_facts_as(b) and a.groups() == ours and b.groups() == theirs
+  claim ours == theirs
+
+  listings_agree(a, ours, b, theirs)
+}
+
+pub proof fn same_facts_give_a_record_one_group(
+  a: Catalog,
+  b: Catalog,
+  record: Text,
+  ours: Group?,
+  theirs: Group?,
+) {
+  require a.has_same_facts_as(b) and a.group_of(record) == ours and b.group_of(record) == theirs
+  claim ours == theirs
+
+  if ours is some(a_group) and theirs is some(b_group) {
+    groups_agree(a, a_group, b, b_group, record)
+  }
+}
+
 // Rule 5. `group_of` claims that each record has a group.
 pub proof fn no_record_is_in_two_groups(catalog: Catalog, a: Group, b: Group, record: Text) {
   require catalog.has_group(a) and catalog.has_group(b)

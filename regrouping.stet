@@ -4,7 +4,13 @@
 // the same. Nothing outside it can affect its groups, so linking it alone gives the groups that
 // linking the whole catalog would.
 
-part derivation, proofs/derivation, proofs/locality, proofs/regrouping, proofs/routes, soundness
+part derivation
+part proofs/derivation
+part proofs/locality
+part proofs/regrouping
+part proofs/routes
+part proofs/uniqueness
+part soundness
 
 import ./linking { Basis, Edge, Linking, Pair }
 import ./matches { MatchGraph, Node }

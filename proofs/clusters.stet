@@ -1,4 +1,5 @@
-// Why a saved group that's been remembered stays traceable.
+// Why a saved group that's been remembered stays traceable, and why two catalogs with the same
+// records and rulings list the same groups.
 
 part of clusters
 
@@ -23,4 +24,82 @@ proof fn stays_in(
   claim saved.is_in(directory, graph)
 
   groups.ids_keep_their_members(old_directory, directory, saved.id)
+}
+
+proof fn members_are_strictly_sorted(catalog: Catalog, group: Group) {
+  require catalog.has_group(group)
+  claim group.members.strictly_sorted((a, b) => a < b)
+
+  members_are_in_order(catalog, group)
+}
+
+proof fn groups_agree(a: Catalog, a_group: Group, b: Catalog, b_group: Group, record: Text) {
+  require a.has_same_facts_as(b) and a.has_group(a_group) and b.has_group(b_group)
+  require a_group.members.has(record) and b_group.members.has(record)
+  claim a_group == b_group
+
+  groups.group_is_sound(a.directory, a_group, a.graph, a.rulings)
+  groups.group_is_sound(b.directory, b_group, b.graph, b.rulings)
+  regrouping.derived_groups_agree(
+    a.directory.cluster_for(a_group),
+    a.graph,
+    a.rulings,
+    b.directory.cluster_for(b_group),
+    b.graph,
+    b.rulings,
+    record,
+  )
+  members_are_strictly_sorted(a, a_group)
+  members_are_strictly_sorted(b, b_group)
+  same_members_sorted(a_group.members, b_group.members, (x, y) => x < y)
+  id_is_made_from_members(a, a_group)
+  id_is_made_from_members(b, b_group)
+  prove a_group.id == b_group.id
+  prove every at in 0..a_group.evidence.size { a_group.evidence[at] == b_group.evidence[at] }
+}
+
+proof fn group_is_listed(a: Catalog, group: Group, b: Catalog, listed: [Group]) {
+  require a.has_same_facts_as(b) and a.has_group(group) and b.has_just(listed)
+  claim listed.has(group)
+
+  members_are_in_order(a, group)
+  members_are_its_records(a, group, group.members[0])
+  prove b.has_record(group.members[0])
+  if listed.first_where(other => other.members.has(group.members[0])) is some(other) {
+    groups_agree(a, group, b, other, group.members[0])
+  }
+}
+
+proof fn listing_is_strictly_sorted(catalog: Catalog, listed: [Group]) {
+  require catalog.has_just(listed)
+  claim listed.strictly_sorted((a, b) => groups.starts_before(a, b))
+
+  prove every group in listed { not group.members.is_empty() } by {
+    members_are_in_order(catalog, group)
+  }
+
+  prove every later in 0..listed.size {
+    every at in 0..later { listed[at].members[0] != listed[later].members[0] }
+  } by {
+    if listed[at].members[0] == listed[later].members[0] {
+      no_record_is_in_two_groups(catalog, listed[at], listed[later], listed[at].members[0])
+    }
+  }
+}
+
+proof fn listings_agree(a: Catalog, a_groups: [Group], b: Catalog, b_groups: [Group]) {
+  require a.has_same_facts_as(b) and a.has_just(a_groups) and b.has_just(b_groups)
+  claim a_groups == b_groups
+
+  prove every group in a_groups { b_groups.has(group) } by {
+    group_is_listed(a, group, b, b_groups)
+  }
+
+  prove every group in b_groups { a_groups.has(group) } by {
+    group_is_listed(b, group, a, a_groups)
+  }
+
+  listing_is_strictly_sorted(a, a_groups)
+  listing_is_strictly_sorted(b, b_groups)
+  same_members_sorted(a_groups, b_groups, (x, y) => groups.starts_before(x, y))
 }
