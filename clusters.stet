@@ -5,7 +5,7 @@ part laws, proofs/clusters
 import ./groups { Directory, Group, Link, Trace }
 import ./linking
 import ./matches { MatchGraph, Node }
-import ./matching { Profile, Record }
+import ./matching { Comparison, Profile, Record }
 import ./numbers { StandardNumber }
 import ./regrouping
 import ./rulings { Conflict, Ruling, Rulings, Verdict }

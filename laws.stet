@@ -146,6 +146,25 @@ pub proof fn evidence_is_true(catalog: Catalog, group: Group, link: Link) {
   }
 }
 
+// Linking is offered each likely match that shares a number or has the same title.
+pub proof fn plain_matches_are_found(
+  catalog: Catalog,
+  a: Text,
+  b: Text,
+  first: Profile,
+  second: Profile,
+  comparison: Comparison,
+) {
+  require a < b
+    and identical(catalog.profile_of(a), first)
+    and identical(catalog.profile_of(b), second)
+  require matching.compare(first, second) == comparison and comparison.is_likely()
+  require comparison.numbers is :shared or comparison.title is :same
+  claim regrouping.supports(:matched(comparison), a, b, catalog.graph, catalog.rulings)
+
+  matching.plain_matches_share_a_key(first, second, comparison)
+}
+
 // Rule 6. A group's id is known once it's given out, and every method claims `keeps_ids_of`.
 pub proof fn id_stands_for_its_members(catalog: Catalog, group: Group, record: Text) {
   require catalog.has_group(group)

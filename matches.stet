@@ -25,6 +25,9 @@ pub type MatchGraph {
       }
     }
   }
+  claim every node: Node {
+    if @profile(node) is some(profile) { profile.has_plain_keys() }
+  }
   claim every key: u64 {
     every node: Node {
       is_under(@by_key, key, node) == (@profile(node) is some(profile) and profile.has_key(key))
@@ -244,8 +247,8 @@ fn MatchGraph.insert(edit self, node: Node, take profile: Profile) {
     prove other != node
       and before.value_at(other).profile is some(theirs)
       and identical(theirs, other_profile)
-    prove @entries.key_at(node) != @entries.key_at(other)
-      and matching.share_a_key(profile, other_profile)
+    proof ids_differ(@entries, node, other)
+    prove matching.share_a_key(profile, other_profile)
     prove every each: Comparison {
       is_match_with(node, profile, before, other, each)
         == (each == comparison and comparison.is_likely())
@@ -311,6 +314,7 @@ fn compare(a_id: Str, a: Profile, b_id: Str, b: Profile) -> Comparison {
 // Returns the records that already had one of the profile's keys, in order.
 fn add_keys(edit by_key: Map<u64, List<Node>>, profile: Profile, node: Node) -> List<Node> {
   claim have_node_under(by_key, old by_key, key => profile.has_key(key), node)
+  claim profile.has_plain_keys()
   claim every other: Node {
     other == node
       or result.has(other)

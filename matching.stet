@@ -58,6 +58,18 @@ pub fn compare(a: Profile, b: Profile) -> Comparison {
     (result.numbers is :shared) == any number in a.numbers { b.numbers.has(number) }
   }
 
+  // `Profile.keys` relies on these.
+  claim if result.numbers is :shared {
+    any number in a.numbers { b.numbers.has(number) }
+  }
+
+  claim if result.title is :same { a.title.joined == b.title.joined }
+  claim if result.authors is :shared {
+    any ours in a.authors {
+      any theirs in b.authors { ours.key() == theirs.key() }
+    }
+  }
+
   title = titles.compare(a.title, b.title)
   Comparison {
     numbers: compare_numbers(a.numbers, b.numbers, title),
@@ -82,21 +94,55 @@ pub spec fn share_a_key(a: Profile, b: Profile) -> Bool {
   any key: u64 { a.has_key(key) and b.has_key(key) }
 }
 
+// The keys are at least those of its numbers, and of its whole title with each author.
+pub spec fn Profile.is_keyed_by(self, is_key: fn(u64) -> Bool) -> Bool {
+  (every number in @numbers { is_key(fnv.hash_64(number.text)) })
+    and every author in @authors { is_key(title_key(author.key(), @title.joined)) }
+}
+
+pub spec fn Profile.has_plain_keys(self) -> Bool {
+  opaque
+  @is_keyed_by(key => @has_key(key))
+}
+
+pub proof fn plain_matches_share_a_key(a: Profile, b: Profile, comparison: Comparison) {
+  require a.has_plain_keys() and b.has_plain_keys()
+  require compare(a, b) == comparison and comparison.is_likely()
+  require comparison.numbers is :shared or comparison.title is :same
+  claim share_a_key(a, b)
+
+  unfold a.has_plain_keys()
+  unfold b.has_plain_keys()
+}
+
 // Two records that are a likely match have one of these keys in common, so only such records need
 // to be compared. A hash that collides only costs a comparison.
 pub fn Profile.keys(self) -> List<u64> {
+  claim @is_keyed_by(key => result.has(key))
+
   var keys = Set.of(@numbers.map(number => fnv.hash_64(number.text)))
   var titles_sought: List<Text> = [@title.joined]
   if @year is some(year) {
     titles_sought.append(@title.fragments().map(part => "{part} {year}"))
   }
 
-  for title in titles_sought {
-    for author in @authors { keys.add(fnv.hash_64("{author.key()} {title}")) }
+  for at, title in titles_sought {
+    invariant every number in @numbers { keys.has(fnv.hash_64(number.text)) }
+    invariant at == 0 or @is_keyed_by(key => keys.has(key))
+
+    for count, author in @authors {
+      invariant every number in @numbers { keys.has(fnv.hash_64(number.text)) }
+      invariant at == 0 or @is_keyed_by(key => keys.has(key))
+      invariant every done in @authors[..count] { keys.has(title_key(done.key(), title)) }
+
+      keys.add(title_key(author.key(), title))
+    }
   }
 
   keys.into_list()
 }
+
+fn title_key(author: Str, title: Str) -> u64 { fnv.hash_64("{author} {title}") }
 
 pub const max_strength = 130
 const likely_strength = 65

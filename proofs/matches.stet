@@ -53,6 +53,13 @@ spec fn is_match_with(
     and are_matched(entries.key_at(node), profile, entries.key_at(other), theirs, comparison)
 }
 
+proof fn ids_differ(entries: Map<Text, Entry>, a: Node, b: Node) {
+  require a != b and a < entries.size and b < entries.size
+  claim entries.key_at(a) != entries.key_at(b)
+
+  prove entries.position(entries.key_at(a)) == a and entries.position(entries.key_at(b)) == b
+}
+
 spec fn differ_only_in_matches(a: Map<Text, Entry>, b: Map<Text, Entry>) -> Bool {
   a.size == b.size and every at in 0..a.size {
     a.key_at(at) == b.key_at(at) and identical(a.value_at(at).profile, b.value_at(at).profile)
