@@ -279,7 +279,6 @@ fn regroup(
   claim every group in result.groups { directory.has_group(group, graph) }
 
   regrouped = regrouping.clusters_near(changed, graph, rulings)
-  prove directory.is_sound_outside(regrouped.near, graph, rulings)
   (updated, retired) = directory.update(regrouped, graph)
   Changes { groups: updated, retired }
 }

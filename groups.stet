@@ -264,7 +264,6 @@ pub fn Directory.groups(self, graph: MatchGraph) -> List<Group> {
   }
 
   current = Set.of(@positions.values()).into_list()
-  prove every _, position in @positions { current.has(position) }
   @groups_at(current, graph)
 }
 
@@ -442,11 +441,6 @@ fn Directory.trace_at(self, position: Size, graph: MatchGraph) -> Trace {
   (by_group, removed) = @locate(members, graph)
   successors =
     by_group.map((now, listed) => Successor { group: @by_id.key_at(now), members: listed })
-  prove every now, _ in by_group {
-    any each in successors { each.group == @by_id.key_at(now) }
-  }
-
-  prove @members_of(@by_id.key_at(position)) == members
   Trace { id: @by_id.key_at(position), is_current: by_group.has(position), successors, removed }
 }
 

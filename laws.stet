@@ -19,8 +19,6 @@ pub proof fn rulings_are_honored(
   if catalog.rulings.verdict_on(a, b) == verdict {
     rulings.imply_directly(catalog.rulings, a, b, verdict)
   }
-
-  prove catalog.directory.cluster_for(group).honors(catalog.graph, catalog.rulings)
 }
 
 // They have the same records and the same rulings, however each came by them.
@@ -68,26 +66,18 @@ pub proof fn no_record_is_in_two_groups(catalog: Catalog, a: Group, b: Group, re
 
   groups.group_is_sound(catalog.directory, a, catalog.graph, catalog.rulings)
   groups.group_is_sound(catalog.directory, b, catalog.graph, catalog.rulings)
-  prove a.id == b.id
-  prove a.members == b.members
-  prove every at in 0..a.evidence.size { a.evidence[at] == b.evidence[at] }
 }
 
 pub proof fn members_are_its_records(catalog: Catalog, group: Group, record: Text) {
   require catalog.has_group(group)
   claim group.members.has(record) == (catalog.group_id_of(record) == group.id)
   claim if group.members.has(record) { catalog.has_record(record) }
-
-  groups.group_is_sound(catalog.directory, group, catalog.graph, catalog.rulings)
 }
 
 pub proof fn members_are_in_order(catalog: Catalog, group: Group) {
   require catalog.has_group(group)
   claim not group.members.is_empty()
   claim every at in 1..group.members.size { group.members[at - 1] < group.members[at] }
-
-  groups.group_is_sound(catalog.directory, group, catalog.graph, catalog.rulings)
-  prove regrouping.are_in_order(catalog.directory.cluster_for(group).members, catalog.graph)
 }
 
 pub proof fn id_is_made_from_members(catalog: Catalog, group: Group) {
@@ -97,9 +87,6 @@ pub proof fn id_is_made_from_members(catalog: Catalog, group: Group) {
   groups.group_is_sound(catalog.directory, group, catalog.graph, catalog.rulings)
   spec nodes = catalog.directory.cluster_for(group).members
   unfold groups.is_id_for(group.id, nodes, catalog.graph)
-  prove every ids: List<Text> {
-    if regrouping.are_ids_of(ids, nodes, catalog.graph) { ids == group.members }
-  }
 }
 
 // Rule 5. Wherever a line is drawn between two members, some evidence crosses it.
@@ -108,9 +95,10 @@ pub proof fn evidence_connects(catalog: Catalog, group: Group, a: Text, b: Text,
   require one_side.has(a) and not one_side.has(b)
   claim any link in group.evidence { one_side.has(link.first) != one_side.has(link.second) }
 
-  groups.group_is_sound(catalog.directory, group, catalog.graph, catalog.rulings)
   if every link in group.evidence { one_side.has(link.first) == one_side.has(link.second) } {
     groups.linked_ids_agree(group, catalog.directory.cluster_for(group), catalog.graph, one_side, a)
+
+    // Both would then be on the same side as the first member.
     groups.linked_ids_agree(group, catalog.directory.cluster_for(group), catalog.graph, one_side, b)
   }
 }
@@ -123,7 +111,6 @@ pub proof fn evidence_is_strongest_first(catalog: Catalog, group: Group) {
   }
 
   groups.group_is_sound(catalog.directory, group, catalog.graph, catalog.rulings)
-  prove linking.are_strongest_first(catalog.directory.cluster_for(group).links)
 }
 
 // Each link is a ruling that stands, or a likely match between two records as they are now. With
@@ -138,7 +125,6 @@ pub proof fn evidence_is_true(catalog: Catalog, group: Group, link: Link) {
       and (matching.is_match(a, b, comparison) or matching.is_match(b, a, comparison))
   }
 
-  groups.group_is_sound(catalog.directory, group, catalog.graph, catalog.rulings)
   if group.evidence.find(link) is some(at) {
     spec edge = catalog.directory.cluster_for(group).links[at]
     prove link.shows(edge, catalog.graph)
@@ -170,8 +156,6 @@ pub proof fn id_stands_for_its_members(catalog: Catalog, group: Group, record: T
   require catalog.has_group(group)
   claim catalog.knows(group.id)
     and catalog.had_member(group.id, record) == group.members.has(record)
-
-  groups.group_is_sound(catalog.directory, group, catalog.graph, catalog.rulings)
 }
 
 // Rule 6. A trace puts each member where `group_of` finds it, and lists no other record.

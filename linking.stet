@@ -165,10 +165,6 @@ fn opponents(count: Size, apart: [Pair]) -> List<List<Size>> {
 
   var lists = List.filled(count, List<Size>())
   for pair in apart {
-    invariant every record, others in lists {
-      every other in others { are_opponents(record, other, apart) }
-    }
-
     if pair.first == pair.second { panic("a ruling about one record is refused") }
     lists[pair.first].push(pair.second)
     lists[pair.second].push(pair.first)

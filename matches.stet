@@ -176,10 +176,6 @@ pub fn MatchGraph.put_all(edit self, records: [Record]) -> List<Node> {
     spec earlier = changed
     changed.append(@put(record))
     prove is_profile_of(record, @profile_of(record.id))
-    prove every id: Text {
-      id == record.id or identical(@profile_of(id), before.profile_of(id))
-    }
-
     changed.push(@find(record.id) else panic("it was just put"))
     proof follow_in_turn(old self, before, self, earlier, changed, changed)
   }
@@ -192,8 +188,7 @@ pub fn MatchGraph.remove_all(edit self, nodes: [Node]) -> List<Node> {
   claim @follows(old self, result) and @is_without(nodes, old self)
 
   var changed = copy nodes
-  for at, node in nodes {
-    invariant @is_without(nodes[..at], old self)
+  for node in nodes {
     invariant @follows(old self, changed) and every each in nodes { changed.has(each) }
 
     spec before = self
@@ -345,7 +340,6 @@ fn remove_keys(edit by_key: Map<u64, List<Node>>, profile: Profile, node: Node) 
   claim lack_node_under(by_key, old by_key, key => profile.has_key(key), node)
 
   keys = profile.keys()
-  prove every key: u64 { profile.has_key(key) == keys.has(key) }
   for at, key in keys {
     invariant lack_node_under(by_key, old by_key, done => keys[..at].has(done), node)
 

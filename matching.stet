@@ -110,9 +110,6 @@ pub proof fn plain_matches_share_a_key(a: Profile, b: Profile, comparison: Compa
   require compare(a, b) == comparison and comparison.is_likely()
   require comparison.numbers is :shared or comparison.title is :same
   claim share_a_key(a, b)
-
-  unfold a.has_plain_keys()
-  unfold b.has_plain_keys()
 }
 
 // Two records that are a likely match have one of these keys in common, so only such records need
@@ -131,7 +128,6 @@ pub fn Profile.keys(self) -> List<u64> {
     invariant at == 0 or @is_keyed_by(key => keys.has(key))
 
     for count, author in @authors {
-      invariant every number in @numbers { keys.has(fnv.hash_64(number.text)) }
       invariant at == 0 or @is_keyed_by(key => keys.has(key))
       invariant every done in @authors[..count] { keys.has(title_key(done.key(), title)) }
 

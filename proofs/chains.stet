@@ -45,7 +45,6 @@ proof fn labels_honor_chain(
 
   if chain.last() is some(last) {
     labels_honor_chain(rulings, label, chain[..chain.size - 1], a, last.first)
-    prove rulings.verdict_on(b, last.first) == last.verdict
   }
 }
 
@@ -107,6 +106,5 @@ proof fn chain_stays_outside(
 
   if chain.last() is some(last) {
     chain_stays_outside(before, after, is_inside, chain[..chain.size - 1], a, last.first)
-    prove after.verdict_on(b, last.first) == last.verdict
   }
 }

@@ -94,29 +94,6 @@ proof fn merge_joins_opponents(
   claim avoids_only_opponents(avoided, labels, apart)
 }
 
-proof fn span_bounds_years(
-  limit: Int,
-  links: [Edge],
-  record: Size,
-  labels: [Size],
-  span: Span?,
-  years: [i32?],
-) {
-  require are_labels_of(links, labels) and labels.size == years.size and record < labels.size
-  require is_span_of(span, labels[record], labels, years) and limit > 0
-  claim spans_less_than(limit, links, record, years) == (width(span) < limit)
-
-  if span is some(known) {
-    prove every a in 0..years.size {
-      every b in 0..years.size {
-        if years[a] == known.from and years[b] == known.to {
-          years_between(a, b, years) == width(span)
-        }
-      }
-    }
-  }
-}
-
 proof fn spans_show_spread(
   links: [Edge],
   edge: Edge,
@@ -130,31 +107,6 @@ proof fn spans_show_spread(
   require is_span_of(a, labels[edge.first], labels, years)
     and is_span_of(b, labels[edge.second], labels, years)
   claim would_spread_years(links, edge, years) == spreads_years(a, b)
-
-  unfold would_spread_years(links, edge, years)
-  prove every x in 0..years.size {
-    every y in 0..years.size {
-      if years_between(x, y, years) > 1 {
-        spans_less_than(years_between(x, y, years), links, edge.first, years)
-            == (width(a) < years_between(x, y, years))
-          and spans_less_than(years_between(x, y, years), links, edge.second, years)
-            == (width(b) < years_between(x, y, years))
-      }
-    }
-  } by {
-    span_bounds_years(years_between(x, y, years), links, edge.first, labels, a, years)
-    span_bounds_years(years_between(x, y, years), links, edge.second, labels, b, years)
-  }
-
-  prove if spreads_years(a, b) {
-    any x in 0..years.size {
-      any y in 0..years.size {
-        labels[x] == labels[edge.first]
-          and labels[y] == labels[edge.second]
-          and years_between(x, y, years) == width(joined(a, b))
-      }
-    }
-  }
 }
 
 // What the loop keeps for each label is enough to tell whether an edge can join its groups.
@@ -177,7 +129,6 @@ proof fn joins_by_labels(
       and not are_apart(a, b, labels, apart)
       and not (is_circumstantial(edge.basis) and spreads_years(spans[a], spans[b])))
 
-  unfold can_join(links, edge, years, apart)
   spans_show_spread(links, edge, labels, spans[a], spans[b], years)
 }
 
@@ -222,22 +173,7 @@ pub proof fn only_members_count(
   require every pair: Pair { apart.has(pair) == other_apart.has(pair) }
   claim are_chosen(links, other_edges, years, other_apart)
 
-  unfold are_chosen(links, edges, years, apart)
   turns_ignore_order(links, edges, other_edges, years, apart, other_apart)
-  prove every edge in other_edges { not is_open(links, edge, years, other_apart) } by {
-    joining_ignores_order(links, edge, years, apart, other_apart)
-  }
-}
-
-proof fn joining_ignores_order(
-  links: [Edge],
-  edge: Edge,
-  years: [i32?],
-  apart: [Pair],
-  other_apart: [Pair],
-) {
-  require every pair: Pair { apart.has(pair) == other_apart.has(pair) }
-  claim can_join(links, edge, years, apart) == can_join(links, edge, years, other_apart)
 }
 
 proof fn turns_ignore_order(
@@ -258,8 +194,6 @@ proof fn turns_ignore_order(
     turns_ignore_order(rest, edges, other_edges, years, apart, other_apart)
     prove every edge in edges {
       can_join(rest, edge, years, apart) == can_join(rest, edge, years, other_apart)
-    } by {
-      joining_ignores_order(rest, edge, years, apart, other_apart)
     }
   }
 }
@@ -271,8 +205,6 @@ pub proof fn choice_is_unique(a: [Edge], b: [Edge], edges: [Edge], years: [i32?]
     and have_no_ties(edges)
   claim a == b
 
-  unfold are_chosen(a, edges, years, apart)
-  unfold are_chosen(b, edges, years, apart)
   if a.size <= b.size {
     shorter_goes_on(a, b, edges, years, apart)
   } else {

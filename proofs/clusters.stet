@@ -8,8 +8,6 @@ proof fn nodes_follow_ids(ids: [Text], nodes: [Node], graph: MatchGraph) {
   require nodes.size == ids.size and every at, id in ids { graph.find(id) == nodes[at] }
   claim regrouping.are_in_order(nodes, graph)
   claim every id: Text { regrouping.is_among(id, nodes, graph) == ids.has(id) }
-
-  prove every at, node in nodes { node < graph.size() and graph.id(node) == ids[at] }
 }
 
 proof fn stays_in(
@@ -22,15 +20,11 @@ proof fn stays_in(
   require saved.is_in(old_directory, old_graph) and old_directory.is_tidy(old_graph)
   require directory.keeps_history(old_directory) and graph.keeps_ids(old_graph)
   claim saved.is_in(directory, graph)
-
-  groups.ids_keep_their_members(old_directory, directory, saved.id)
 }
 
 proof fn members_are_strictly_sorted(catalog: Catalog, group: Group) {
   require catalog.has_group(group)
   claim group.members.strictly_sorted((a, b) => a < b)
-
-  members_are_in_order(catalog, group)
 }
 
 proof fn groups_agree(a: Catalog, a_group: Group, b: Catalog, b_group: Group, record: Text) {
@@ -54,17 +48,13 @@ proof fn groups_agree(a: Catalog, a_group: Group, b: Catalog, b_group: Group, re
   same_members_sorted(a_group.members, b_group.members, (x, y) => x < y)
   id_is_made_from_members(a, a_group)
   id_is_made_from_members(b, b_group)
-  prove a_group.id == b_group.id
-  prove every at in 0..a_group.evidence.size { a_group.evidence[at] == b_group.evidence[at] }
 }
 
 proof fn group_is_listed(a: Catalog, group: Group, b: Catalog, listed: [Group]) {
   require a.has_same_facts_as(b) and a.has_group(group) and b.has_just(listed)
   claim listed.has(group)
 
-  members_are_in_order(a, group)
   members_are_its_records(a, group, group.members[0])
-  prove b.has_record(group.members[0])
   if listed.first_where(other => other.members.has(group.members[0])) is some(other) {
     groups_agree(a, group, b, other, group.members[0])
   }
@@ -73,24 +63,13 @@ proof fn group_is_listed(a: Catalog, group: Group, b: Catalog, listed: [Group]) 
 proof fn listing_is_strictly_sorted(catalog: Catalog, listed: [Group]) {
   require catalog.has_just(listed)
   claim listed.strictly_sorted((a, b) => groups.starts_before(a, b))
-
-  prove every group in listed { not group.members.is_empty() } by {
-    members_are_in_order(catalog, group)
-  }
-
-  prove every later in 0..listed.size {
-    every at in 0..later { listed[at].members[0] != listed[later].members[0] }
-  } by {
-    if listed[at].members[0] == listed[later].members[0] {
-      no_record_is_in_two_groups(catalog, listed[at], listed[later], listed[at].members[0])
-    }
-  }
 }
 
 proof fn listings_agree(a: Catalog, a_groups: [Group], b: Catalog, b_groups: [Group]) {
   require a.has_same_facts_as(b) and a.has_just(a_groups) and b.has_just(b_groups)
   claim a_groups == b_groups
 
+  // Each list has all of the other's groups.
   prove every group in a_groups { b_groups.has(group) } by {
     group_is_listed(a, group, b, b_groups)
   }
@@ -99,7 +78,9 @@ proof fn listings_agree(a: Catalog, a_groups: [Group], b: Catalog, b_groups: [Gr
     group_is_listed(b, group, a, a_groups)
   }
 
+  // No two groups start with the same record, so there's only one order for them.
   listing_is_strictly_sorted(a, a_groups)
+
+  // The same goes for the other list.
   listing_is_strictly_sorted(b, b_groups)
-  same_members_sorted(a_groups, b_groups, (x, y) => groups.starts_before(x, y))
 }

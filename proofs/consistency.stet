@@ -5,8 +5,6 @@ part of rulings
 proof fn chain_implies(rulings: Rulings, chain: [Ruling], a: Text, b: Text, verdict: Verdict) {
   require rulings.has_chain(chain, a, b) and differences(chain) == weight(verdict)
   claim rulings.imply(a, b, verdict)
-
-  prove rulings.has_chain(Chain { rulings: chain }.rulings, a, b)
 }
 
 proof fn chains_join(rulings: Rulings, start: [Ruling], rest: [Ruling], a: Text, b: Text, c: Text) {
@@ -19,11 +17,7 @@ proof fn chains_join(rulings: Rulings, start: [Ruling], rest: [Ruling], a: Text,
   }
 }
 
-proof fn imply_itself(rulings: Rulings, a: Text) {
-  claim rulings.imply(a, a, :same)
-
-  chain_implies(rulings, [], a, a, :same)
-}
+proof fn imply_itself(rulings: Rulings, a: Text) { claim rulings.imply(a, a, :same) }
 
 pub proof fn imply_directly(rulings: Rulings, a: Text, b: Text, verdict: Verdict) {
   require rulings.verdict_on(a, b) == verdict
@@ -59,7 +53,6 @@ proof fn imply_in_turn(
       }
     } by {
       chains_join(rulings, start.rulings, rest.rulings, a, b, c)
-      chain_implies(rulings, start.rulings + rest.rulings, a, c, verdict)
     }
   }
 }
@@ -72,11 +65,12 @@ proof fn chain_implies_backward(rulings: Rulings, chain: [Ruling], a: Text, b: T
   require rulings.has_chain(chain, a, b) and differences(chain) <= 1
   claim rulings.imply(b, a, verdict_of(chain))
 
-  imply_itself(rulings, a)
   if chain.last() is some(last) {
     spec start = chain[..chain.size - 1]
     chain_implies_backward(rulings, start, a, last.first)
     imply_directly(rulings, b, last.first, last.verdict)
+
+    // Going backward, the last ruling comes first.
     imply_in_turn(rulings, b, last.first, a, last.verdict, verdict_of(start))
   }
 }
@@ -141,13 +135,10 @@ proof fn addition_is_used_once(
     spec start = chain[..chain.size - 1]
     addition_is_used_once(before, after, added, start, a, last.first)
     imply_itself(before, last.first)
-    prove combined(verdict_of(start), last.verdict) == verdict_of(chain)
     if before.verdict_on(last.first, b) == last.verdict {
       imply_directly(before, last.first, b, last.verdict)
-      prove before.imply_with(added, a, b, verdict_of(chain))
     } else {
       prove last.verdict == added.verdict
-      prove before.imply_with(added, a, b, verdict_of(chain))
     }
   }
 }
@@ -167,8 +158,6 @@ proof fn addition_is_consistent(before: Rulings, after: Rulings, added: Ruling) 
       imply_itself(before, a)
     }
   }
-
-  prove every a: Text { not after.imply(a, a, :different) }
 }
 
 proof fn fewer_imply_less(more: Rulings, fewer: Rulings) {

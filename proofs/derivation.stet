@@ -7,6 +7,11 @@ spec fn ids_of(nodes: [Node], graph: MatchGraph) -> [Text] {
   nodes.map(node => if node < graph.size() { copy graph.id(node) } else { "" })
 }
 
+proof fn ids_fit_nodes(nodes: [Node], graph: MatchGraph) {
+  require every node in nodes { node < graph.size() }
+  claim are_ids_of(ids_of(nodes, graph), nodes, graph)
+}
+
 pub proof fn support_is_mutual(
   basis: Basis,
   a: Text,
@@ -47,16 +52,6 @@ pub proof fn next_stays_among(
 ) {
   require are_closed(nodes, graph, rulings) and are_next(a, b, graph, rulings)
   claim is_among(a, nodes, graph) == is_among(b, nodes, graph)
-
-  prove every basis: Basis {
-    if supports(basis, a, b, graph, rulings) {
-      is_among(a, nodes, graph) == is_among(b, nodes, graph)
-    }
-  } by {
-    support_is_mutual(basis, a, b, graph, rulings)
-    support_by_nodes(basis, a, b, graph, rulings)
-    support_by_nodes(basis, b, a, graph, rulings)
-  }
 }
 
 proof fn is_a_neighborhood(
@@ -74,7 +69,6 @@ proof fn is_a_neighborhood(
   claim derivation.is_neighborhood(graph, rulings)
 
   prove every id: Text { derivation.ids.has(id) == is_among(id, nodes, graph) }
-  prove every id: Text { derivation.route.has(id) == is_among(id, route.nodes, graph) }
   prove every later in 0..route.nodes.size {
     every at in 0..later {
       if are_neighbors(route.nodes[at], route.nodes[later], graph, rulings) {
@@ -217,6 +211,13 @@ proof fn cluster_is_derived(
       edges,
       apart,
       links: linked.links,
+    }
+
+    // The search is slow to find these by itself.
+    prove are_ids_of(derivation.ids, nodes, graph)
+        and are_ids_of(derivation.route, route.nodes, graph) by {
+      ids_fit_nodes(nodes, graph)
+      ids_fit_nodes(route.nodes, graph)
     }
 
     is_a_neighborhood(derivation, nodes, route, graph, rulings)

@@ -49,10 +49,6 @@ proof fn rest_stays_sound(
     and regrouping.differ_only_among(near, graph, old_rulings, rulings)
   claim directory.is_sound_outside(near, graph, rulings)
 
-  prove every _, cluster in directory.by_id { regrouping.are_in_order(cluster.members, graph) } by {
-    order_is_kept(cluster.members, old_graph, graph)
-  }
-
   prove every id, cluster in directory.by_id { is_id_for(id, cluster.members, graph) } by {
     id_is_kept(id, cluster.members, old_graph, graph)
   }
@@ -112,7 +108,6 @@ proof fn group_is_on_one_side(
     and regrouping.differ_only_among(near, graph, old_rulings, rulings)
   claim is_all_on(0, cluster, near) or is_all_on(1, cluster, near)
 
-  unfold cluster.is_sound(old_graph, old_rulings)
   prove every link in cluster.links { side(link.first, near) == side(link.second, near) } by {
     link_is_on_one_side(link, old_graph, old_rulings, graph, rulings, near)
   }
@@ -120,10 +115,6 @@ proof fn group_is_on_one_side(
   spec first = cluster.members[0]
   prove every member in cluster.members { side(member, near) == side(first, near) } by {
     linking.connected_agree(cluster.links, first, member, node => side(node, near))
-  }
-
-  prove every link in cluster.links { side(link.first, near) == side(first, near) } by {
-    linking.connected_agree(cluster.links, first, link.first, node => side(node, near))
   }
 }
 
@@ -161,6 +152,7 @@ proof fn group_stays_sound(
   order_is_kept(cluster.members, old_graph, graph)
   regrouping.cluster_stays_derived(cluster, old_graph, old_rulings, graph, rulings, near)
   prove every link in cluster.links { regrouping.is_evidence(link, graph, rulings) } by {
+    // A link can only have gone if both of its records are nearby.
     link_is_on_one_side(link, old_graph, old_rulings, graph, rulings, near)
   }
 
@@ -210,9 +202,6 @@ pub proof fn group_is_sound(
   claim every id: Text {
     group.members.has(id) == regrouping.is_among(id, cluster.members, graph)
   }
-
-  unfold directory.has_group(group, graph)
-  prove directory.is_sound_at(cluster.members[0], graph, rulings)
 }
 
 spec fn side_by_id(node: Int, ids: [Text], graph: MatchGraph) -> Int {
@@ -230,12 +219,6 @@ pub proof fn linked_ids_agree(
   require group.shows(cluster, graph) and cluster.is_connected() and group.members.has(member)
   require every link in group.evidence { ids.has(link.first) == ids.has(link.second) }
   claim ids.has(member) == ids.has(group.members[0])
-
-  prove every at, edge in cluster.links {
-    side_by_id(edge.first, ids, graph) == side_by_id(edge.second, ids, graph)
-  } by {
-    prove group.evidence[at].shows(edge, graph)
-  }
 
   if group.members.find(member) is some(at) {
     linking.connected_agree(

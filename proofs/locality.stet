@@ -73,13 +73,7 @@ proof fn old_support_stays_among(
   }
 
   support_by_nodes(basis, a, b, old_graph, old_rulings)
-  support_by_nodes(basis, a, b, graph, rulings)
   if supports(basis, a, b, graph, rulings) { next_stays_among(near, a, b, graph, rulings) }
-}
-
-proof fn record_outside_is_kept(id: Text, old_graph: MatchGraph, graph: MatchGraph, near: [Node]) {
-  require graph.follows(old_graph, near)
-  claim is_among(id, near, graph) or identical(old_graph.profile_of(id), graph.profile_of(id))
 }
 
 proof fn outside_is_alike(
@@ -94,7 +88,6 @@ proof fn outside_is_alike(
   require differ_only_among(near, graph, old_rulings, rulings) and not is_among(id, near, graph)
   claim is_alike(id, old_graph, old_rulings, graph, rulings)
 
-  record_outside_is_kept(id, old_graph, graph, near)
   prove every other: Text {
     every basis: Basis {
       supports(basis, id, other, old_graph, old_rulings)
@@ -102,9 +95,6 @@ proof fn outside_is_alike(
     }
   } by {
     old_support_stays_among(basis, id, other, old_graph, old_rulings, graph, rulings, near)
-    record_outside_is_kept(other, old_graph, graph, near)
-    unfold supports(basis, id, other, old_graph, old_rulings)
-    unfold supports(basis, id, other, graph, rulings)
   }
 }
 
@@ -122,7 +112,6 @@ proof fn neighborhood_stays_outside(
   require any id in derivation.ids { not is_among(id, near, graph) }
   claim every id in derivation.ids { not is_among(id, near, graph) }
 
-  unfold derivation.is_neighborhood(old_graph, old_rulings)
   prove every a in derivation.route {
     every b in derivation.route {
       every basis: Basis {
@@ -152,11 +141,6 @@ proof fn cluster_stays_given(
   require every id in derivation.ids { identical(old_graph.profile_of(id), graph.profile_of(id)) }
   claim derivation.gives(cluster, graph)
 
-  unfold derivation.gives(cluster, old_graph)
-  prove every id: Text {
-    is_among(id, cluster.members, graph) == is_among(id, cluster.members, old_graph)
-  }
-
   prove every id: Text {
     if old_graph.find(id) is some(node) { graph.find(id) == node }
   }
@@ -176,14 +160,11 @@ pub proof fn cluster_stays_derived(
   require cluster.members.first() is some(first) and not near.has(first)
   claim cluster.is_derived(graph, rulings)
 
-  unfold cluster.is_derived(old_graph, old_rulings)
   prove every derivation: Derivation {
     if derivation.fits(old_graph, old_rulings) and derivation.gives(cluster, old_graph) {
       derivation.fits(graph, rulings) and derivation.gives(cluster, graph)
     }
   } by {
-    unfold derivation.gives(cluster, old_graph)
-    prove not is_among(old_graph.id(cluster.members[0]), near, graph)
     neighborhood_stays_outside(derivation, old_graph, old_rulings, graph, rulings, near)
     prove every id in derivation.ids { is_alike(id, old_graph, old_rulings, graph, rulings) } by {
       outside_is_alike(id, old_graph, old_rulings, graph, rulings, near)

@@ -56,8 +56,6 @@ spec fn is_match_with(
 proof fn ids_differ(entries: Map<Text, Entry>, a: Node, b: Node) {
   require a != b and a < entries.size and b < entries.size
   claim entries.key_at(a) != entries.key_at(b)
-
-  prove entries.position(entries.key_at(a)) == a and entries.position(entries.key_at(b)) == b
 }
 
 spec fn differ_only_in_matches(a: Map<Text, Entry>, b: Map<Text, Entry>) -> Bool {

@@ -233,7 +233,6 @@ proof fn cluster_is_connected(
 
   links_are_picked(label, linked.links, linked.labels, nodes)
   if nodes.find(cluster.members[0]) is some(first) {
-    prove linked.labels[first] == label
     prove every at in 0..nodes.size {
       if linked.labels[at] == label { linking.connects(cluster.links, nodes[first], nodes[at]) }
     } by {

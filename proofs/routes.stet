@@ -53,10 +53,6 @@ proof fn route_grows(
     and grows_by_neighbors(found, before, before.key_at(at), graph, rulings)
   require is_route(before.keys(), (a, b) => are_neighbors(a, b, graph, rulings))
   claim is_route(found.keys(), (a, b) => are_neighbors(a, b, graph, rulings))
-
-  prove every later in before.size..found.size {
-    are_neighbors(found.keys()[at], found.keys()[later], graph, rulings)
-  }
 }
 
 proof fn route_holds_together(route: [Node], nodes: [Node], graph: MatchGraph, rulings: Rulings) {

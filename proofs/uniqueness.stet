@@ -48,8 +48,6 @@ proof fn neighborhood_is_within(
   require a.ids.has(record) and b.ids.has(record)
   claim every id in a.ids { b.ids.has(id) }
 
-  unfold a.is_neighborhood(graph, rulings)
-  unfold b.is_neighborhood(graph, rulings)
   prove every x in a.route {
     every y in a.route {
       every basis: Basis {
@@ -63,39 +61,9 @@ proof fn neighborhood_is_within(
   route_stays_on_one_side(a.route, (x, y) => are_next(x, y, graph, rulings), id => b.ids.has(id))
 }
 
-proof fn equal_strengths_have_one_basis(
-  x: Basis,
-  y: Basis,
-  a: Text,
-  b: Text,
-  graph: MatchGraph,
-  rulings: Rulings,
-) {
-  require supports(x, a, b, graph, rulings) and supports(y, a, b, graph, rulings)
-  claim if x.strength() == y.strength() { x == y }
-}
-
 proof fn edges_never_tie(derivation: Derivation, graph: MatchGraph, rulings: Rulings) {
   require derivation.has_the_facts(graph, rulings)
   claim linking.have_no_ties(derivation.edges)
-
-  unfold derivation.has_the_facts(graph, rulings)
-  prove every x in derivation.edges {
-    every y in derivation.edges {
-      if x.first == y.first and x.second == y.second and x.basis.strength() == y.basis.strength() {
-        x == y
-      }
-    }
-  } by {
-    equal_strengths_have_one_basis(
-      x.basis,
-      y.basis,
-      derivation.ids[x.first],
-      derivation.ids[x.second],
-      graph,
-      rulings,
-    )
-  }
 }
 
 proof fn derivations_agree(
@@ -113,16 +81,9 @@ proof fn derivations_agree(
 
   neighborhood_is_within(a, b, record, graph, rulings)
   neighborhood_is_within(b, a, record, graph, rulings)
-  prove a.ids == b.ids by {
-    unfold a.is_neighborhood(graph, rulings)
-    unfold b.is_neighborhood(graph, rulings)
-    same_members_sorted(a.ids, b.ids, (x, y) => x < y)
-  }
+  prove a.ids == b.ids by { same_members_sorted(a.ids, b.ids, (x, y) => x < y) }
 
   edges_never_tie(b, graph, rulings)
-  unfold a.has_the_facts(graph, rulings)
-  unfold b.has_the_facts(graph, rulings)
-  prove a.years == b.years
   linking.only_members_count(a.links, a.edges, b.edges, a.years, a.apart, b.apart)
   linking.choice_is_unique(a.links, b.links, b.edges, b.years, b.apart)
 }
@@ -142,35 +103,11 @@ proof fn one_derivation_gives_one_group(
   require every id: Text { identical(a_graph.profile_of(id), b_graph.profile_of(id)) }
   claim are_one_group(a, a_graph, b, b_graph)
 
-  unfold first.gives(a, a_graph)
   unfold second.gives(b, b_graph)
   prove first.ids.has(record)
   if first.ids.find(record) is some(root) {
-    prove first.links_around(root) == second.links_around(root)
     prove are_renamed(a.links, first.links_around(root), first.ids, a_graph)
-    prove are_renamed(b.links, first.links_around(root), first.ids, b_graph)
   }
-}
-
-proof fn member_is_in_derivation(
-  derivation: Derivation,
-  cluster: Cluster,
-  graph: MatchGraph,
-  record: Text,
-) {
-  require derivation.gives(cluster, graph) and is_among(record, cluster.members, graph)
-  claim derivation.ids.has(record)
-}
-
-proof fn same_facts_are_alike(
-  id: Text,
-  a: MatchGraph,
-  a_rulings: Rulings,
-  b: MatchGraph,
-  b_rulings: Rulings,
-) {
-  require have_same_facts(a, a_rulings, b, b_rulings)
-  claim is_alike(id, a, a_rulings, b, b_rulings)
 }
 
 pub proof fn derived_groups_agree(
@@ -197,19 +134,9 @@ pub proof fn derived_groups_agree(
       }
     }
   } by {
-    prove every id in first.ids { is_alike(id, a_graph, a_rulings, b_graph, b_rulings) } by {
-      same_facts_are_alike(id, a_graph, a_rulings, b_graph, b_rulings)
-    }
-
+    // So both derivations fit the second catalog, where only one can have the record.
     fit_carries_over(first, a_graph, a_rulings, b_graph, b_rulings)
-    member_is_in_derivation(first, a, a_graph, record)
-    member_is_in_derivation(second, b, b_graph, record)
     derivations_agree(first, second, record, b_graph, b_rulings)
     one_derivation_gives_one_group(first, a, a_graph, second, b, b_graph, record)
   }
-
-  prove a.is_derived(a_graph, a_rulings) and b.is_derived(b_graph, b_rulings)
-
-  unfold a.is_derived(a_graph, a_rulings)
-  unfold b.is_derived(b_graph, b_rulings)
 }
