@@ -47,8 +47,14 @@ test "punctuation parts the words of a whole name" {
   expect not agree("Albany (N.Y.). Mayor", "Albany (NY). Mayor")
 }
 
+test "an honorific or a role isn't part of a person's name" {
+  word = each("Jr.", "Sr.", "Dr.", "Sir", "author", "editor", "translator", "illustrator")
+  expect agree(each("{word} John Smith", "John Smith {word}"), "Smith, John")
+}
+
 test "some names are nobody's" {
-  expect parse(each("", "[Anonymous]", "Various.", "1900-")) is none
+  expect parse(each("", "[Anonymous]", "Various.", "1900-", "Anon.", "Unknown")) is none
+  expect agree("Anon, Maria", "M. Anon")
 }
 
 // No two of these have the same words in the same order.

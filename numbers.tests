@@ -5,6 +5,7 @@ test "an ISBN is the same in its short and long forms" {
     "0261102214",
     "0-261-10221-4 (pbk.)",
     " ISBN 0 261 10221 4",
+    "ISBN-10: 0261102214",
     "ISBN-13: 978-0-261-10221-7",
     "978\u{2010}0261102217 : £5.99",
   )
@@ -31,10 +32,12 @@ test "an LCCN is normalized as in the Library of Congress's examples" {
 
 test "a malformed LCCN isn't a number" {
   expect usual(:lccn, each("", "85-", "85-1234567", "1234567", "none", "abcd12345678")) is none
+  expect usual(:lccn, each("123456789", "12345678901")) is none
 }
 
 test "an OCLC number loses its prefixes and leading zeros" {
   expect usual(:oclc, each("1827184", "ocm01827184", "(OCoLC)ocn001827184")) == "1827184"
+  expect usual(:oclc, "(OCoLC)on1004392071") == "1004392071"
   expect usual(:oclc, each("", "000", "(DLC)1827184", "18-27")) is none
 }
 

@@ -28,6 +28,9 @@ test "volumes are compared by their numbers" {
   expect agreement(second, "Diaries, Volume 2") == :same
   expect agreement(second, each("Diaries, vol. III", "Letters, part 1")) == :other_volume
   expect agreement("Works, vol. XXIV", "Works, vol. 24") == :same
+  expect agreement("Works, vol. 2A", "Works, v. 2a") == :same
+  expect agreement("Works, vol. 2a", each("Works, vol. 2b", "Works, vol. 2")) == :other_volume
+  expect agreement("Works, vol. XXXX", "Works, vol. 40") == :different
 }
 
 test "one added, dropped or swapped letter is a typo" {
@@ -41,13 +44,15 @@ test "a small change that makes another title isn't a typo" {
   expect agreement("The cat", "The cart") == :different
   expect agreement("Louis XVIII", "Louis XVII") == :different
   expect agreement("10000 years", "100000 years") == :different
-  expect agreement("ノルウェイの森", "ノルウェイの森上") == :different
+  expect agreement("ノルウェイの森", each("ノルウェイの森上", "ノルウェイ森の")) == :different
   expect agreement("The colour of honour", "The color of honor") == :different
 }
 
 test "a title without words agrees with nothing" {
   expect agreement(each("", "?", "The"), each("", "?", "Emma")) == :unknown
 }
+
+test "a title that's just the letter A keeps it" { expect agreement("A", "a.") == :same }
 
 test "any two titles can be compared" (a: Text, b: Text) { _ = agreement(a, b) }
 

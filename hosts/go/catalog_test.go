@@ -60,6 +60,20 @@ func TestGroupComesWithItsEvidence(t *testing.T) {
 	expectEqual(t, must(catalog.GroupOf("nobody")), nil)
 }
 
+func TestEachAgreementReachesGo(t *testing.T) {
+	tolkien, numbers := []string{"Tolkien"}, []Number{isbn}
+	first := Record{"a", "The Hobbit: a tale", tolkien, 1995, numbers}
+	for want, second := range map[Comparison]Record{
+		{Differs, Agrees, Agrees, Agrees}:           {"b", first.Title, tolkien, 1995, []Number{{ISBN, "080442957X"}}},
+		{Agrees, Unknown, Agrees, Adjacent}:         {"b", "", tolkien, 1996, numbers},
+		{Agrees, SubtitleOmitted, Unknown, Unknown}: {"b", "The Hobbit", nil, 0, numbers},
+		{Agrees, Typo, Differs, Agrees}:             {"b", "The Hobit: a tale", []string{"Austen"}, 1995, numbers},
+		{Agrees, Agrees, Agrees, Differs}:           {"b", first.Title, tolkien, 1937, numbers},
+	} {
+		expectEqual(t, *must(catalogOf(t, first, second).GroupOf("a")).Evidence[0].Match, want)
+	}
+}
+
 func TestRulingSplitsAGroupUntilItIsWithdrawn(t *testing.T) {
 	catalog := catalogOf(t, hobbits...)
 	whole := must(catalog.Groups())
