@@ -31,7 +31,7 @@ Each has the answer that the library gives today.
 - A malformed standard number, such as an ISBN with a wrong check digit, is reported and ignored, and its record is still loaded. ISSNs aren't taken, since a whole series shares one.
 - Titles are compared without case, accents, punctuation, spacing, "the", or a leading "a" or "an". Other languages' articles count as words.
 - A subtitle starts at `:`, `;`, `(`, `[` or `, or,`. One with a number in it can't be left out.
-- A typo is one letter added or dropped, or two swapped, in one word of five letters or more. A replaced letter isn't one, because of pairs such as Microeconomics and Macroeconomics.
+- A typo is one letter added or dropped, or two swapped, in one word of five letters or more. A replaced letter isn't one, because of pairs such as Microeconomics and Macroeconomics. Numbers, Roman numerals and words in scripts other than Latin, Greek and Cyrillic have no typos.
 - Two records whose titles give different volume numbers never match each other. Both can match a record that has the set's ISBN and gives no volume number, and it then takes a ruling to part them.
 - A name that counts whole loses every "author" and "issuing body" at its end, as in "…, author, issuing body". It keeps any other role, date or "et al." In it, "&" is "and", and "+" and "#" are letters.
 - Other authors agree if their last names are equal and their given names or initials fit. "Anonymous" and the like count as no author.

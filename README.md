@@ -62,15 +62,18 @@ Two records are a likely match at 65 points or more.
 A correction regroups only the records that it can reach through matches and rulings.
 
 ## What's proved
-These hold of the Stet library after any series of calls that return. The claims are in [clusters.stet](clusters.stet) and [laws.stet](laws.stet), apart from those on matching.
+These hold of the Stet library after any series of calls that return. The claims are in [clusters.stet](clusters.stet) and [laws.stet](laws.stet), apart from those on matching. [derivation.stet](derivation.stet) and [choosing.stet](choosing.stet) spell out the rule for linking.
 
 - **Two records that were ruled different never share a group, and two that were ruled the same always do.** That holds of every group that a call returns, and for what follows from a chain of rulings, even through absent records.
+- **The same records and rulings give the same groups, IDs and evidence,** whatever order they came in and whatever was corrected on the way. `Groups` and `GroupOf` return equal answers for any two such catalogs.
 - **A ruling on two records is refused exactly when a chain of earlier rulings contradicts it,** and the conflict shown is such a chain. So the stored rulings never contradict each other. That the chain is a shortest one is only tested.
 - **Only `Rule` and `Withdraw` change the rulings,** and each changes just the one on the two records that it names.
 - **Only `Put` and `Remove` change the records.** Each changes all of those in its batch, and no others.
 - **A call that the Stet library refuses changes nothing.** It refuses a `Put` only for an empty ID or two different records with one ID, a `Remove` only for a record that isn't loaded, and a `Withdraw` only for a ruling that doesn't stand.
 - **Every loaded record is in exactly one group,** which `GroupOf` returns and `Groups` lists once. A group's members are loaded records, in order and with none twice.
-- **A group's evidence connects all of its members, strongest first.** Each link is a ruling that stands, or a likely match between two records as they are now. That no match is missed, and which ones are passed over, are only tested.
+- **A group's evidence connects all of its members, strongest first.** Each link is a ruling that stands, or a likely match between two records as they are now. The points that make up a match's strength are only tested.
+- **The matches that are found are linked as "Linking" says,** and none is passed over for another reason.
+- **Each likely match that shares a number or has the same title is found.** That one with a typo or a missing subtitle is found without a shared number is only tested.
 - **A group ID that was given out or remembered always stands for the same records.** `Trace` puts each of them in the group that it's in now, or among the removed, and lists no other record. The order of its lists, and that they repeat nothing, are only tested.
 - **Each group that a correction returns is current, and none that it calls retired is.** That it reports all that changed, and no more, is only tested.
 - **Two records match directly only if they share a number or an author,** and never if their titles give different volume numbers. They always match if the title, an author and the year agree. Deciding whether titles, authors and years agree is only tested.
@@ -78,12 +81,12 @@ These hold of the Stet library after any series of calls that return. The claims
 - **A name that counts whole agrees with an equal one, and with no other.** Deciding which names count whole, and reading their words, are only tested.
 
 ## What's only tested
-- **The same records and rulings give the same groups, IDs and evidence in any order.** After each generated correction, on up to forty IDs, rules.tests compares the catalog with a slow model that starts from nothing. The model shares no code with the library, and its scores are written out by hand. Each run also restarts from the stored records, rulings and groups in a random order, and traces every ID that was ever given out. Small catalogs are loaded in every order.
-- How a group's ID is made from its members, and so which saved groups `Remember` accepts.
+- The parts that are named above. After each generated correction, on up to forty IDs, rules.tests compares the catalog with a slow model that starts from nothing. The model shares no code with the library, and its scores are written out by hand. Each run also restarts from the stored records, rulings and groups in a random order, and traces every ID that was ever given out. Small catalogs are loaded in every order.
+- The hash that makes a group's ID from its members, and which saved groups `Remember` accepts.
 - The Go package, including its use by forty goroutines at once.
 - Matching is tested on made-up records, and not on a real catalog.
 
-Indexes and arithmetic are checked at run time. So is it that no two groups have the same hash, and that linking is able to join all that were ruled the same. If a bug trips one of those checks, or memory runs out, the call returns `ErrStopped`. If it was changing the catalog, that has to be loaded again.
+Indexes and arithmetic are checked at run time. So is it that no two groups have the same hash, that linking is able to join all that were ruled the same, and that matches and rulings connect at most 250 million records. If a bug trips one of those checks, or memory runs out, the call returns `ErrStopped`. If it was changing the catalog, that has to be loaded again.
 
 ## Size
 On one core, a million records from forty libraries load in about 17 s, and a ruling on a group of forty takes 0.1 ms. That test's memory peaks at about 2.4 GB, including Go's copies. Work grows with the square of the number of records that all match each other: among 5,000 records of one book, a ruling takes 2 s. To measure it, run `go test -v -records 1000000` in hosts/go.
