@@ -177,6 +177,16 @@ proof fn cluster_is_given(
   }
 }
 
+proof fn is_derived_by(
+  derivation: Derivation,
+  cluster: Cluster,
+  graph: MatchGraph,
+  rulings: Rulings,
+) {
+  require derivation.fits(graph, rulings) and derivation.gives(cluster, graph)
+  claim cluster.is_derived(graph, rulings)
+}
+
 proof fn cluster_is_derived(
   cluster: Cluster,
   label: Size,
@@ -223,6 +233,8 @@ proof fn cluster_is_derived(
     is_a_neighborhood(derivation, nodes, route, graph, rulings)
     facts_are_listed(derivation, nodes, graph, rulings)
     cluster_is_given(derivation, cluster, label, nodes, linked, graph)
-    prove derivation.fits(graph, rulings)
+
+    // This names the derivation for the prover, which is slow to find it.
+    is_derived_by(derivation, cluster, graph, rulings)
   }
 }
