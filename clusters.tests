@@ -325,3 +325,16 @@ test "ten years of reports from thirty agencies, in four libraries, are grouped 
   expect Set.of(catalog_of(records).groups().map(group => group.members))
     == Set.of(records.chunks(8).map(copies => copies.map(record => record.id)))
 }
+
+fn poems(id: Str, authors: [Text]) -> Record { Record { id, title: "Poems", authors, year: 2003 } }
+
+test "two books aren't merged because each lists et al. or various authors" {
+  filler = each("et al.", "[et al.]", "Various authors", "N/A")
+  catalog = catalog_of([poems("a", ["Smith, John", filler]), poems("b", ["Jones, Mary", filler])])
+  expect names(catalog.groups()) == ["a", "b"]
+}
+
+test "an et al. in brackets or capitals doesn't part a person's books" {
+  written = each("John Smith ... [et al.]", "JOHN SMITH ET AL.")
+  expect names(catalog_of([poems("a", [written]), poems("b", ["Smith, John"])]).groups()) == ["ab"]
+}
