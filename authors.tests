@@ -185,3 +185,53 @@ test "any two lists of up to three given names fit as they do by trying each sho
 test "a last name has to be equal, and isn't shortened or mistyped" {
   expect not agree("John Smith", each("John Smyth", "John Smit", "John Smithe", "John S."))
 }
+
+// What may come before, between and after some words, without changing them.
+table Marks | opening: Str | between: Str | closing: Str {
+  plain     | ""           | " "          | ""
+  stopped   | ""           | ". "         | "."
+  tight     | ""           | "."          | "."
+  bracketed | "["          | " "          | ".]"
+  elided    | "... ["      | "\u{a0}"     | "]"
+}
+
+fn Marks.write(self, phrase: Str, shouts: Bool) -> Text {
+  written = "{@opening}{phrase.replace(" ", @between)}{@closing}"
+  if shouts { written.upper_ascii() } else { written }
+}
+
+test "words that stand in for a name are nobody, however they're written" {
+  phrase = each(
+    "et al",
+    "et alii",
+    "and others",
+    "others",
+    "eds",
+    "anonymous",
+    "various authors",
+    "author unknown",
+    "no author",
+    "not known",
+    "n a",
+    "s n",
+    "none",
+  )
+  for marks in Marks.all { expect parse(marks.write(phrase, each(false, true))) is none }
+}
+
+test "a name is the same with any way of saying that there are more authors" (
+  marks: Marks,
+  shouts: Bool,
+) {
+  for name in ["John Smith", "Smith, John", "Smith J.", "Homer", "Al Lord"] {
+    for more in ["et al", "et alii", "and others"] {
+      for gap in [" ", ",", ", "] {
+        expect parse("{name}{gap}{marks.write(more, shouts)}") == parse(name)
+      }
+    }
+  }
+}
+
+test "words that only look like et al. are part of a name" {
+  expect not agree("Québec. Agriculture et alimentation", "Québec. Agriculture")
+}
