@@ -34,4 +34,4 @@ Each has the answer that the library gives today.
 - A typo is one letter added or dropped, or two swapped, in one word of five letters or more. A replaced letter isn't one, because of pairs such as Microeconomics and Macroeconomics. Numbers, Roman numerals and words in scripts other than Latin, Greek and Cyrillic have no typos.
 - Two records whose titles give different volume numbers never match each other. Both can match a record that has the set's ISBN and gives no volume number, and it then takes a ruling to part them.
 - A name that counts whole loses every "author" and "issuing body" at its end, as in "…, author, issuing body". It keeps any other role, date or "et al." In it, "&" is "and", and "+" and "#" are letters.
-- Other authors agree if their last names are equal and their given names or initials fit. "Anonymous" and the like count as no author.
+- Other authors agree if their last names are equal and their given names or initials fit. "Et al." and "and others" end a name, in any case or punctuation. Alone they count as no author, as do "Anonymous", "Various authors", "N/A" and the others that authors.stet lists.

@@ -104,6 +104,7 @@ fn personal_name(written: Str) -> PersonalName? {
   (family, rest) = written.cut('(').0.cut(',')
   var given = name_words((rest else "").cut(',').0)
   given.append(name_words(family))
+  if names_nobody(given.join(" ")) { return none }
 
   // In "Tolkien J.R.R.", the initials come last with no comma to say so.
   if given.find_last_where(word => word.char_count() > 1) is some(at) {
@@ -111,14 +112,32 @@ fn personal_name(written: Str) -> PersonalName? {
   }
 
   last_name = try given.pop()
-  if given.is_empty() and last_name is "anon" | "anonymous" | "unknown" | "various" { return none }
   PersonalName { last_name, given }
+}
+
+// "No" is what's left of "No author".
+table names_nobody(name: Str) -> Bool {
+  "anon" or "anonym" or "anonyme" or "anonymous" => true
+  "unknown" or "not known" or "not available" or "n a" or "s n" => true
+  "various" or "various authors" or "various artists" or "others" => true
+  "no" or "none" or "ed" or "eds" or "editors" => true
+  else                                         => false
 }
 
 // Leaves out dates, honorifics, roles and "et al."
 fn name_words(written: Str) -> List<Text> {
-  words.split(written.cut_text(" et al").0)
+  before_et_al(words.split(written))
     .filter(word => not words.has_digit(word) and not is_honorific_or_role(word))
+}
+
+fn before_et_al(name: [Text]) -> [Text] {
+  for at in 0..name.size {
+    if name[at..] is ["et", "al" | "alii" | "alia", ..] | ["and", "others", ..] {
+      return name[..at]
+    }
+  }
+
+  name
 }
 
 fn is_honorific_or_role(word: Str) -> Bool {
