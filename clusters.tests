@@ -338,3 +338,8 @@ test "an et al. in brackets or capitals doesn't part a person's books" {
   written = each("John Smith ... [et al.]", "JOHN SMITH ET AL.")
   expect names(catalog_of([poems("a", [written]), poems("b", ["Smith, John"])]).groups()) == ["ab"]
 }
+
+test "a Jr. before the given name doesn't make one Smith agree with another" {
+  catalog = catalog_of([poems("a", ["Smith, Jr., John"]), poems("b", ["Smith, Mary"])])
+  expect names(catalog.groups()) == ["a", "b"]
+}
