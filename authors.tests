@@ -235,3 +235,20 @@ test "a name is the same with any way of saying that there are more authors" (
 test "words that only look like et al. are part of a name" {
   expect not agree("Québec. Agriculture et alimentation", "Québec. Agriculture")
 }
+
+test "wherever an honorific or a role stands, the given name still counts" {
+  word = each("Jr.", "Sr.", "Dr.", "Sir", "editor")
+  forms: List<Text> = [
+    "{word} John Smith, author",
+    "John Smith, {word}",
+    "Smith {word}, John",
+    "Smith, {word} John",
+    "Smith, {word}, John",
+    "Smith, John, {word}",
+  ]
+  for form in forms {
+    for ending in ["", ", 1892-1973", ", b. 1892, compiler"] {
+      expect parse("{form}{ending}") == parse("John Smith")
+    }
+  }
+}
