@@ -102,8 +102,10 @@ fn whole_name(written: Str) -> Text {
 // Reads "J.R.R. Tolkien" or "Tolkien, John Ronald Reuel, 1892-1973".
 fn personal_name(written: Str) -> PersonalName? {
   (family, rest) = written.cut('(').0.cut(',')
-  var given = name_words((rest else "").cut(',').0)
-  given.append(name_words(family))
+  family_words = name_words(family)
+  after_comma = rest else ""
+  given_part = if family_words.size == 1 { without_aside(after_comma) } else { after_comma }
+  var given = name_words(given_part.cut(',').0) + family_words
   if names_nobody(given.join(" ")) { return none }
 
   // In "Tolkien J.R.R.", the initials come last with no comma to say so.
@@ -113,6 +115,15 @@ fn personal_name(written: Str) -> PersonalName? {
 
   last_name = try given.pop()
   PersonalName { last_name, given }
+}
+
+// Skips the "Jr.," of "Smith, Jr., John".
+fn without_aside(written: Str) -> Str {
+  (first, some(rest)) = written.cut(',') else return written
+  is_skipped = words.split(first) is [word]
+    and is_honorific_or_role(word)
+    and is_more_of_name(words.split(rest.cut(',').0))
+  if is_skipped { rest } else { written }
 }
 
 // "No" is what's left of "No author".

@@ -252,3 +252,5 @@ test "wherever an honorific or a role stands, the given name still counts" {
     }
   }
 }
+
+expect agree("John Smith, Jr., M.D.", "Smith, John")
