@@ -343,3 +343,21 @@ test "a Jr. before the given name doesn't make one Smith agree with another" {
   catalog = catalog_of([poems("a", ["Smith, Jr., John"]), poems("b", ["Smith, Mary"])])
   expect names(catalog.groups()) == ["a", "b"]
 }
+
+test "a placeholder for a number is reported, and joins no books" {
+  number = each(
+    StandardNumber { kind: :isbn, text: "9780000000002" },
+    StandardNumber { kind: :lccn, text: "00000000" },
+  )
+  var catalog = Catalog()
+  changes = catalog.put([
+    Record { ..emma("a"), numbers: [number] },
+    Record { ..emma("b"), title: "Persuasion", numbers: [number] },
+  ])
+  expect names(changes.groups) == ["a", "b"] and changes.ignored_numbers.size == 2
+}
+
+test "a volume's own ISBN counts, though its note starts with a digit" {
+  noted = volume("a", towers.title, ["9780261102361 1st ed.", "9780261102385 (set)"])
+  expect names(catalog_of([noted, king]).groups()) == ["a", "b"]
+}
