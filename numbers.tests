@@ -54,3 +54,39 @@ test "no ISBN with one wrong digit is a number" {
     }
   }
 }
+
+// Adds the one check digit that makes the weighted sum a multiple of the modulus.
+fn with_check(body: Str, weights: [Int], modulus: Int) -> Text {
+  var total = 0
+  for at, c in body.bytes { total += weights[at] * Int(c - '0') }
+  check = (-total).floor_mod(modulus)
+  if check == 10 { "{body}X" } else { "{body}{check}" }
+}
+
+fn expect_spellings_read_as(body: Str, is_real: Bool) {
+  short = with_check(body, [10, 9, 8, 7, 6, 5, 4, 3, 2], 11)
+  long = with_check("978{body}", [1, 3, 1, 3, 1, 3, 1, 3, 1, 3, 1, 3], 10)
+  for spelling in [short, long] {
+    for gap in ["", "-", " "] {
+      for note in ["", " (pbk.)", " 1st ed.", " 2 v.", " 12.95", " : 5.99"] {
+        // An ISBN-10 that starts as an ISBN-13 does could be a spaced one with a wrong digit.
+        if spelling == short and short[..3] is "978" | "979" and note.get(1) is some('0'..='9') {
+          continue
+        }
+
+        written = spelling.char_list().map(c => "{c}").join(gap) + note
+        expect usual(:isbn, written) == if is_real { long } else { none }
+      }
+    }
+  }
+}
+
+test "any ISBN is read alike in each spelling, with any note" (serial: u32) {
+  body = (Int(serial) * 7919 % 1_000_000_000).zero_pad(9)
+  expect_spellings_read_as(body, body != body[..1].repeat(9))
+}
+
+test "one digit repeated is a placeholder, in each spelling" {
+  expect_spellings_read_as("{each(0..10)}".repeat(9), false)
+  expect usual(:lccn, each("00000000", "0000000000", "00-0", "sn 00000000")) is none
+}
