@@ -28,7 +28,7 @@ Each has the answer that the library gives today.
 - A group that forms again with the same members has its old identifier, and is current again.
 - `Remember` refuses a group whose members don't fit its identifier. It refuses in the same way one with no members, an empty ID among them, or one member twice.
 - A group's evidence has only the links that joined it, and not every match within it. It may include a ruling that names an absent record.
-- A malformed standard number, such as an ISBN with a wrong check digit, is reported and ignored, and its record is still loaded. ISSNs aren't taken, since a whole series shares one.
+- A malformed standard number, such as an ISBN with a wrong check digit, is reported and ignored, and its record is still loaded. So is a placeholder: an ISBN of one repeated digit, in either spelling, or another number that's all zeros. ISSNs aren't taken, since a whole series shares one.
 - Titles are compared without case, accents, punctuation, spacing, "the", or a leading "a" or "an". Other languages' articles count as words.
 - A subtitle starts at `:`, `;`, `(`, `[` or `, or,`. One with a number in it can't be left out.
 - A typo is one letter added or dropped, or two swapped, in one word of five letters or more. A replaced letter isn't one, because of pairs such as Microeconomics and Macroeconomics. Numbers, Roman numerals and words in scripts other than Latin, Greek and Cyrillic have no typos.

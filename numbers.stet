@@ -23,11 +23,13 @@ const digits = ascii_set_where(c => c is '0'..='9')
 
 fn isbn_13(written: Str) -> Text? {
   unlabeled = written.trim_prefix("isbn-10").trim_prefix("isbn-13").trim_prefix("isbn")
-  isbn = isbn_characters(unlabeled.trim_prefix(":"))
+  isbn = try long_spelling(isbn_characters(unlabeled.trim_prefix(":")))
 
   // A placeholder such as 0000000000 has a good check digit, but stands for no book.
-  if isbn.bytes.all(c => c == isbn[0]) { return none }
+  if isbn.bytes[3..12].all(c => c == isbn[3]) { none } else { isbn }
+}
 
+fn long_spelling(isbn: Str) -> Text? {
   if isbn.size == 10 and has_isbn_10_check(isbn) {
     body = "978{isbn[..9]}"
     return "{body}{isbn_13_check(body)}"
@@ -35,10 +37,12 @@ fn isbn_13(written: Str) -> Text? {
 
   is_valid = isbn.size == 13
     and is_number(isbn)
-    and (isbn.starts_with("978") or isbn.starts_with("979"))
+    and starts_as_isbn_13(isbn)
     and isbn[12] - '0' == isbn_13_check(isbn[..12])
   if is_valid { isbn } else { none }
 }
+
+fn starts_as_isbn_13(isbn: Str) -> Bool { isbn.starts_with("978") or isbn.starts_with("979") }
 
 // Leaves out separators, and any note that follows the number.
 fn isbn_characters(written: Str) -> Text {
@@ -47,6 +51,7 @@ fn isbn_characters(written: Str) -> Text {
     match c {
       '0'..='9' => isbn.push_char(c)
       'x' if isbn.size == 9 => return isbn + "x"
+      ' ' if isbn.size == 13 or (isbn.size == 10 and not starts_as_isbn_13(isbn)) => break
       ' ' | '-' | '\u{2010}'..='\u{2015}' => {}
       else => break
     }
@@ -84,7 +89,8 @@ fn lccn(written: Str) -> Text? {
   prefix_size = text.skip(0, letters)
   number = text.bytes[prefix_size..]
   is_valid = prefix_size <= 3 and is_number(number) and number.size is 8 | 10
-  if is_valid { text } else { none }
+  is_placeholder = number.all(c => c == '0')
+  if is_valid and not is_placeholder { text } else { none }
 }
 
 fn oclc_number(written: Str) -> Text? {

@@ -30,8 +30,9 @@ func word(n int) string {
 	return text
 }
 
+// isbn13 counts from 1, since an ISBN of zeros is a placeholder.
 func isbn13(book int) string {
-	digits, total := fmt.Sprintf("978%09d", book), 0
+	digits, total := fmt.Sprintf("978%09d", book+1), 0
 	for i, digit := range digits {
 		total += int(digit-'0') * (1 + i%2*2)
 	}
