@@ -361,3 +361,14 @@ test "a volume's own ISBN counts, though its note starts with a digit" {
   noted = volume("a", towers.title, ["9780261102361 1st ed.", "9780261102385 (set)"])
   expect names(catalog_of([noted, king]).groups()) == ["a", "b"]
 }
+
+test "brackets and capitals don't part the records of one book" {
+  (ours, theirs) = each(
+    ("[A tale of two cities]", "A tale of two cities"),
+    ("Works, vol. [2]", "Works, vol. 2"),
+    ("[Emma] : a novel", "Emma"),
+    ("Frankenstein, Or, The Modern Prometheus", "Frankenstein"),
+  )
+  catalog = catalog_of([volume("a", ours, []), volume("b", theirs, [])])
+  expect names(catalog.groups()) == ["ab"]
+}
