@@ -145,3 +145,37 @@ test "each mark starts a subtitle, and only a leading a or an is left out" {
   expect agreement(each("An essay", "A essay", "The essay"), "Essay") == :same
   expect agreement(each("Essay an", "Essay a", "Un essay"), "Essay") == :different
 }
+
+table Gap     | text: Str {
+  space       | " "
+  comma       | ", "
+  period      | ". "
+  colon       | " : "
+  semicolon   | "; "
+  parenthesis | " ("
+  bracket     | " ["
+  closed      | "] "
+}
+
+// Puts one of the gaps, in turn, before each word.
+fn punctuated(title: Str, gaps: [Gap], shouts: Bool) -> Text {
+  var written = ""
+  for at, word in title.words().list() { written.add("{(gaps.get(at) else Gap.space).text}{word}") }
+
+  if shouts { written.upper_ascii() } else { written }
+}
+
+test "a title is the same with any punctuation between its words, in any case" (
+  gaps: List<Gap>,
+  shouts: Bool,
+) {
+  for title in ["A very short history", "An essay", "Works vol II", "The letters part two", "A"] {
+    expect agreement(punctuated(title, gaps, shouts), title) == :same
+  }
+}
+
+test "a subtitle may be left out in any case, and after brackets" {
+  main = each("A hard case", "[A hard case]", "(A) hard case", "[Hard] case")
+  long = "{main}{each(" :", ";", ", or,", ", Or,", ", OR,")} an old story"
+  expect agreement(long, "Hard case") == :subtitle_omitted
+}
