@@ -26,14 +26,12 @@ pub type Title {
 }
 
 pub fn Title.new(written: Str) -> Title {
-  (start, rest) = split_at_subtitle(written)
-  (start_words, subtitle) = (title_words(start), title_words(rest))
-  main = without_leading_article(start_words)
-  all = main + subtitle
+  (all, main) = (title_words(written), title_words(before_subtitle(written)))
 
   // A subtitle with a number in it may be all that tells two volumes or years apart.
-  is_optional =
-    not main.is_empty() and not subtitle.is_empty() and not subtitle.any(words.has_digit)
+  is_optional = 0 < main.size < all.size
+    and all[..main.size] == main
+    and not all[main.size..].any(words.has_digit)
   Title {
     spaced: all.join(" "),
     joined: all.join(""),
@@ -83,9 +81,14 @@ fn text_of(letters: [Char]) -> Text {
 
 const subtitle_marks = ascii_set(":;([")
 
-fn split_at_subtitle(written: Str) -> (Str, Str) {
-  at = written.find_in(subtitle_marks) else written.find_bytes(", or,") else written.size
-  (written[..at], written[at..])
+const openings = ascii_set(" ([")
+
+// A title that a cataloger supplied starts with a bracket, which isn't a subtitle's.
+fn before_subtitle(written: Str) -> Str {
+  title = written[written.skip(0, openings)..]
+  title[
+    ..title.find_in(subtitle_marks) else title.lower_ascii().find_bytes(", or,") else title.size
+  ]
 }
 
 fn title_words(written: Str) -> List<Text> {
@@ -104,11 +107,8 @@ fn title_words(written: Str) -> List<Text> {
     }
   }
 
+  if kept.size > 1 and kept[0] is "a" | "an" { _ = kept.remove(0) }
   kept
-}
-
-fn without_leading_article(title: [Text]) -> [Text] {
-  if title.size > 1 and title[0] is "a" | "an" { title[1..] } else { title }
 }
 
 table volume_marker(word: Str) -> Text? {
