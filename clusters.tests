@@ -372,3 +372,24 @@ test "brackets and capitals don't part the records of one book" {
   catalog = catalog_of([volume("a", ours, []), volume("b", theirs, [])])
   expect names(catalog.groups()) == ["ab"]
 }
+
+test "two volumes that share the set's ISBN stay apart, however their numbers are written" {
+  (ours, theirs) = each(
+    ("Works, vol. XL", "Works, vol. XLI"),
+    ("Works, volume eleven", "Works, volume twelve"),
+    ("Works, first part", "Works, second part"),
+  )
+  set: List<Text> = ["9780261102385 (set)"]
+  expect names(catalog_of([volume("a", ours, set), volume("b", theirs, set)]).groups())
+    == ["a", "b"]
+}
+
+test "the next Roman numeral isn't a typo" {
+  records = [volume("a", "Sermons on Psalm CXVII", []), volume("b", "Sermons on Psalm CXVIII", [])]
+  expect names(catalog_of(records).groups()) == ["a", "b"]
+}
+
+test "book #1 is book 1" {
+  records = ["Saga, book #1", "Saga, book 1"].map(title => volume(title, title, ["9780261102361"]))
+  expect catalog_of(records).groups().size == 1
+}
