@@ -179,3 +179,96 @@ test "a subtitle may be left out in any case, and after brackets" {
   long = "{main}{each(" :", ";", ", or,", ", Or,", ", OR,")} an old story"
   expect agreement(long, "Hard case") == :subtitle_omitted
 }
+
+fn roman(number: Int) -> Text {
+  shapes: List<Text> = ["", "a", "aa", "aaa", "ab", "b", "ba", "baa", "baaa", "ac"]
+  var written = "M".repeat(number / 1000)
+  for (place, letters) in [(100, "CDM"), (10, "XLC"), (1, "IVX")] {
+    for c in shapes[number / place % 10].bytes { written.push(letters[c - 'a']) }
+  }
+
+  written
+}
+
+const ones: List<Text> = words.split("""
+  one two three four five six seven eight nine ten eleven twelve thirteen fourteen fifteen sixteen
+  seventeen eighteen nineteen
+  """)
+
+const tens: List<Text> = words.split("twenty thirty forty fifty sixty seventy eighty ninety")
+
+fn cardinal(number: Int) -> Text {
+  if number < 20 { return ones[number - 1] }
+  if number % 10 == 0 { return tens[number / 10 - 2] }
+  "{tens[number / 10 - 2]}-{ones[number % 10 - 1]}"
+}
+
+fn ordinal(number: Int) -> Text {
+  word = cardinal(number)
+  for (ending, changed) in [
+    ("one", "first"),
+    ("two", "second"),
+    ("three", "third"),
+    ("ve", "fth"),
+    ("eight", "eighth"),
+    ("nine", "ninth"),
+    ("y", "ieth"),
+  ] {
+    if word.strip_suffix(ending) is some(start) { return "{start}{changed}" }
+  }
+
+  "{word}th"
+}
+
+fn volume_spellings(number: Int) -> List<Text> {
+  var written: List<Text> = [
+    "vol. {number}",
+    "vol. #{number}",
+    "vols. {number}",
+    "v. {roman(number)}",
+  ]
+  if number < 100 {
+    long = ordinal(number)
+    short = "{number}{long[long.size - 2..]}"
+    written.append([
+      "volume {cardinal(number)}",
+      "volume the {long}",
+      "{long} volume",
+      "{short} vol.",
+    ])
+  }
+
+  written
+}
+
+test "each spelling of a volume's number is that volume, and isn't the next or the whole set" {
+  // In the second, "Fourth" and "volume" mustn't be read together.
+  work = each("Works", "Henry the Fourth")
+  for number in 1..400 {
+    for spelling in volume_spellings(number) {
+      title = "{work}: {spelling}"
+      expect agreement(title, "{work}, volume {number}") == :same
+      expect agreement(title, "{work}, volume {number + 1}") == :other_volume
+      expect agreement(title, work) == :different
+    }
+  }
+}
+
+test "no number is a typo of another" {
+  all = List.filled_by(2100, at => roman(at + 1))
+    + List.filled_by(99, at => cardinal(at + 1))
+    + List.filled_by(99, at => ordinal(at + 1))
+  known = Set.of(all.map(number => number.lower_ascii()))
+  for number in known {
+    for other in typos_of(number, "ivxlcdmhty") {
+      if known.has(other) {
+        expect agreement("Psalm {number}", "Psalm {other}") == :different
+      }
+    }
+  }
+}
+
+test "a word that's only made of a numeral's letters isn't a number" {
+  expect agreement("The civil war", "The civl war") == :typo
+  expect agreement("Guitar, book 1", "Guitar, book 1 (book/CD)") == :subtitle_omitted
+}
