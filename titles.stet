@@ -1,5 +1,6 @@
 // Compares titles.
 
+import ./numerals
 import ./words
 
 pub type TitleAgreement =
@@ -92,18 +93,15 @@ fn before_subtitle(written: Str) -> Str {
 }
 
 fn title_words(written: Str) -> List<Text> {
-  var kept = List<Text>()
-  for word in words.split(written) {
-    if word == "the" { continue }
-
-    // "Vol. II", "v. 2" and "volume two" all become "volume 2".
-    if kept.last() is some(previous)
-        and volume_marker(previous) is some(marker)
-        and numeral(word) is some(number) {
-      kept[kept.size - 1] = marker
-      kept.push(number)
+  all = words.split(written).filter(word => word != "the")
+  var kept = List<Text>(), at = 0
+  while at < all.size {
+    if (marker_first(all[at..]) else ordinal_first(all[at..])) is some(volume) {
+      kept.append([volume.marker, volume.number])
+      at += volume.word_count
     } else {
-      kept.push(word)
+      kept.push(all[at])
+      at += 1
     }
   }
 
@@ -111,37 +109,53 @@ fn title_words(written: Str) -> List<Text> {
   kept
 }
 
+// "Vol. II", "v. 2", "volume two" and "second volume" all become "volume 2".
+data Volume { marker: Text, number: Text, word_count: Size }
+
 table volume_marker(word: Str) -> Text? {
-  "volume" or "vol" or "v" or "tome" or "band" or "bd" => "volume"
-  "part" or "pt"   => "part"
-  "book" or "bk"   => "book"
-  "number" or "no" => "number"
-  else             => none
+  "volume" or "volumes" or "vol" or "vols" or "v" => "volume"
+  "tome" or "band" or "bd"           => "volume"
+  "part" or "parts" or "pt" or "pts" => "part"
+  "book" or "books" or "bk"          => "book"
+  "number" or "no"                   => "number"
+  else                               => none
 }
 
-const number_words: List<Text> = words.split("one two three four five six seven eight nine ten")
-const roman_ones: List<Text> = ["", "i", "ii", "iii", "iv", "v", "vi", "vii", "viii", "ix"]
+// From CD on, a Roman numeral is likelier to be a word, as in "book/CD".
+const max_roman_volume = 399
 
-// Returns the word in digits, if it's a number. Roman numerals are read up to 39.
-fn numeral(word: Str) -> Text? {
-  if word.to_u64() is some(number) { return "{number}" }
-  if words.has_digit(word) { return word }
-  if number_words.find(word) is some(at) { return "{at + 1}" }
+fn marker_first(title: [Text]) -> Volume? {
+  [word, next, ..] = title else return none
+  marker = try volume_marker(word)
+  if numerals.read(title[1..]) is some(numeral)
+      and (words.has_digit(next) or numeral.value <= max_roman_volume) {
+    return Volume { marker, number: "{numeral.value}", word_count: 1 + numeral.word_count }
+  }
 
-  tens = word.skip(0, "x")
-  ones = try roman_ones.find(word[tens..])
-  if tens <= 3 { "{tens * 10 + ones}" } else { none }
+  // This is a number such as "2a".
+  if words.has_digit(next) { Volume { marker, number: next, word_count: 2 } } else { none }
 }
 
+fn ordinal_first(title: [Text]) -> Volume? {
+  numeral = try numerals.read(title)
+  rest = title[numeral.word_count..]
+  marker = try volume_marker(try rest.first())
+
+  // "My first number book" isn't a volume, and "Henry the Fourth, part 1" isn't a fourth part.
+  if not numeral.is_ordinal or marker == "number" or marker_first(rest) is not none { return none }
+  Volume { marker, number: "{numeral.value}", word_count: numeral.word_count + 1 }
+}
+
+// A title may name its volume twice, as "The first book of swords (Swords, book 1)" does.
 fn volume_numbers(title: [Text]) -> List<Text> {
-  var numbers = List<Text>()
+  var named = Set<(Text, Text)>()
   for at in 1..title.size {
     if volume_marker(title[at - 1]) is not none and words.has_digit(title[at]) {
-      numbers.push(title[at])
+      named.add((copy title[at - 1], copy title[at]))
     }
   }
 
-  numbers
+  named.map(((_, number)) => number)
 }
 
 fn differ_by_typo(a: Str, b: Str) -> Bool {
@@ -183,6 +197,6 @@ fn is_typo(a: Str, b: Str) -> Bool {
 
 // Each character counts in a number, and in scripts other than Latin, Greek and Cyrillic.
 fn may_be_mistyped(word: Str) -> Bool {
-  is_roman_numeral = word.bytes.all(c => c is 'i' | 'v' | 'x' | 'l')
-  not is_roman_numeral and word.char_list().all(c => c is 'a'..='\u{52f}')
+  is_number = numerals.read([word]) is not none or word.bytes.all(c => c is 'i' | 'v' | 'x' | 'l')
+  not is_number and word.char_list().all(c => c is 'a'..='\u{52f}')
 }

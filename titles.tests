@@ -30,7 +30,7 @@ test "volumes are compared by their numbers" {
   expect agreement("Works, vol. XXIV", "Works, vol. 24") == :same
   expect agreement("Works, vol. 2A", "Works, v. 2a") == :same
   expect agreement("Works, vol. 2a", each("Works, vol. 2b", "Works, vol. 2")) == :other_volume
-  expect agreement("Works, vol. XXXX", "Works, vol. 40") == :different
+  expect agreement("Works, vol. XXXX", "Works, vol. 40") == :same
 }
 
 test "one added, dropped or swapped letter is a typo" {
@@ -271,4 +271,10 @@ test "no number is a typo of another" {
 test "a word that's only made of a numeral's letters isn't a number" {
   expect agreement("The civil war", "The civl war") == :typo
   expect agreement("Guitar, book 1", "Guitar, book 1 (book/CD)") == :subtitle_omitted
+}
+
+test "a volume that's named twice isn't another volume, but a part of one is" {
+  swords = "The first book of swords"
+  expect agreement(swords, "{swords} (Swords, book 1)") == :different
+  expect agreement("Works, vol. 1", "Works, vol. 1, part 1") == :other_volume
 }
