@@ -192,3 +192,34 @@ func TestFortyLibrariesLoadAtOnce(t *testing.T) {
 	}
 	expectEqual(t, must(catalog.Groups()), must(alone.Groups()))
 }
+
+// expectWithin fails if the work takes much longer than other work that's just as large.
+func expectWithin(t *testing.T, name string, usual time.Duration, work func()) {
+	t.Helper()
+	taken := duration(work)
+	t.Logf("%s: %v, against %v", name, taken, usual)
+	if taken > 5*usual+2*time.Second {
+		t.Errorf("%s took too long", name)
+	}
+}
+
+func duration(work func()) time.Duration {
+	start := time.Now()
+	work()
+	return time.Since(start)
+}
+
+// An agency publishes thousands of books in a year, whose titles differ only in a place's name.
+func TestSeriesLoadsAsFastAsOtherBooks(t *testing.T) {
+	others, _ := unionCatalog(*recordCount / 20)
+	usual := duration(func() { must(catalogOf(t).Put(others...)) })
+	for _, title := range []string{"Soil survey of %s County, Ohio", "Flood insurance study : city of %s"} {
+		records := make([]Record, *recordCount/80*4)
+		for i := range records {
+			records[i] = Record{fmt.Sprint(i), fmt.Sprintf(title, word(i/4)), []string{"Geological Survey"}, 2003, nil}
+		}
+		expectWithin(t, title, usual, func() {
+			expectEqual(t, len(must(catalogOf(t).Put(records...)).Groups), len(records)/4)
+		})
+	}
+}
