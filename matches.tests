@@ -77,3 +77,29 @@ test "the keys find a match between a title of any length and one near it" (
     expect graph.matches(0).size == if is_likely { 1 } else { 0 }
   }
 }
+
+fn made_up_word(edit rng: random.Rng) -> Text {
+  var word = ""
+  for _ in 0..5 + rng.below(5) { word.push("abcdefghijklmnopqrstuvwxyz"[rng.below(26)]) }
+  word
+}
+
+// Comparing each two of them would be 79,800 comparisons.
+test "one author's books of one year are seldom compared, whichever word tells them apart" (
+  seed: u32,
+  place: u8,
+  subtitle_start: u8,
+  is_numbered: Bool,
+) {
+  var rng = random.new(seed), by_key = MatchGraph().by_key, comparisons = 0
+  var title = List.filled_by(1 + rng.below(8), _ => made_up_word(edit rng))
+  for node in 0..400 {
+    title[place % title.size] = if is_numbered { "{node}" } else { made_up_word(edit rng) }
+    at = subtitle_start % (title.size + 1)
+    written = "{title[..at].join(" ")} : {title[at..].join(" ")}"
+    record = Record { id: "{node}", title: written, authors: ["Jo Smith"], year: 1995 }
+    comparisons += add_keys(edit by_key, Profile(record), Node(node)).size
+  }
+
+  expect comparisons < 400
+}
