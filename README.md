@@ -73,7 +73,7 @@ These hold of the Stet library after any series of calls that return. The claims
 - **Every loaded record is in exactly one group,** which `GroupOf` returns and `Groups` lists once. A group's members are loaded records, in order and with none twice.
 - **A group's evidence connects all of its members, strongest first.** Each link is a ruling that stands, or a likely match between two records as they are now. The points that make up a match's strength are only tested.
 - **The matches that are found are linked as "Linking" says,** and none is passed over for another reason.
-- **Each likely match that shares a number or has the same title is found.** That one with a typo or a missing subtitle is found without a shared number is only tested.
+- **Each likely match is found,** unless it has a typo in its title and no shared number. Finding those is only tested.
 - **A group ID that was given out or remembered always stands for the same records.** `Trace` puts each of them in the group that it's in now, or among the removed, and lists no other record. The order of its lists, and that they repeat nothing, are only tested.
 - **Each group that a correction returns is current, and none that it calls retired is.** That it reports all that changed, and no more, is only tested.
 - **Two records match directly only if they share a number or an author,** and never if their titles give different volume numbers. They always match if the title, an author and the year agree. Deciding whether titles, authors and years agree is only tested.

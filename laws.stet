@@ -132,7 +132,7 @@ pub proof fn evidence_is_true(catalog: Catalog, group: Group, link: Link) {
   }
 }
 
-// Linking is offered each likely match that shares a number or has the same title.
+// Linking is offered each likely match, but for one that rests on a typo.
 pub proof fn plain_matches_are_found(
   catalog: Catalog,
   a: Text,
@@ -145,10 +145,10 @@ pub proof fn plain_matches_are_found(
     and identical(catalog.profile_of(a), first)
     and identical(catalog.profile_of(b), second)
   require matching.compare(first, second) == comparison and comparison.is_likely()
-  require comparison.numbers is :shared or comparison.title is :same
+  require comparison.numbers is :shared or comparison.title is not :typo
   claim regrouping.supports(:matched(comparison), a, b, catalog.graph, catalog.rulings)
 
-  matching.plain_matches_share_a_key(first, second, comparison)
+  matching.plain_matches_are_sought(first, second, comparison)
 }
 
 // Rule 6. A group's id is known once it's given out, and every method claims `keeps_ids_of`.

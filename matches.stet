@@ -2,7 +2,7 @@
 
 part proofs/matches
 
-import ./matching { Comparison, Profile, Record }
+import ./matching { Comparison, Profile, Record, SearchKey }
 
 // A record's number. An id keeps its number for good, even while no record has that id.
 pub type Node = u32
@@ -15,7 +15,7 @@ type Entry { profile: Profile? = none, matches: List<Match> = [] }
 pub type MatchGraph {
   // Nothing is removed from this, so an entry's position is its Node.
   entries: Map<Text, Entry>,
-  by_key: Map<u64, List<Node>>,
+  by_key: Map<SearchKey, List<Node>>,
 }
   // Each match is listed on both sides, and depends only on the two records as they are now.
   claim every a: Node {
@@ -28,7 +28,7 @@ pub type MatchGraph {
   claim every node: Node {
     if @profile(node) is some(profile) { profile.has_plain_keys() }
   }
-  claim every key: u64 {
+  claim every key: SearchKey {
     every node: Node {
       is_under(@by_key, key, node) == (@profile(node) is some(profile) and profile.has_key(key))
     }
@@ -52,7 +52,7 @@ pub spec fn MatchGraph.is_likely_pair(self, a: Node, b: Node, comparison: Compar
     and are_matched(@id(a), first, @id(b), second, comparison)
 }
 
-// The two records have a key in common, and are a likely match.
+// The two records find each other by their keys, and are a likely match.
 pub spec fn are_matched(
   a_id: Str,
   a: Profile,
@@ -60,7 +60,7 @@ pub spec fn are_matched(
   b: Profile,
   comparison: Comparison,
 ) -> Bool {
-  matching.share_a_key(a, b)
+  matching.find_each_other(a, b)
     and ((a_id < b_id and matching.is_match(a, b, comparison))
       or (b_id < a_id and matching.is_match(b, a, comparison)))
 }
@@ -230,7 +230,7 @@ fn MatchGraph.insert(edit self, node: Node, take profile: Profile) {
   prove every other: Node {
     other == node
       or candidates.has(other)
-        == ((old self).profile(other) is some(theirs) and matching.share_a_key(profile, theirs))
+        == ((old self).profile(other) is some(theirs) and matching.find_each_other(profile, theirs))
   }
 
   for at, other in candidates {
@@ -243,7 +243,7 @@ fn MatchGraph.insert(edit self, node: Node, take profile: Profile) {
       and before.value_at(other).profile is some(theirs)
       and identical(theirs, other_profile)
     proof ids_differ(@entries, node, other)
-    prove matching.share_a_key(profile, other_profile)
+    prove matching.find_each_other(profile, other_profile)
     prove every each: Comparison {
       is_match_with(node, profile, before, other, each)
         == (each == comparison and comparison.is_likely())
@@ -297,38 +297,41 @@ fn add_match(edit entries: Map<Text, Entry>, first: Node, second: Node, comparis
 
 // The record with the lower id goes first, so the answer can't depend on which was loaded first.
 fn compare(a_id: Str, a: Profile, b_id: Str, b: Profile) -> Comparison {
-  claim if a_id != b_id and matching.share_a_key(a, b) {
+  claim if a_id != b_id and matching.find_each_other(a, b) {
     every each: Comparison {
       are_matched(a_id, a, b_id, b, each) == (each == result and result.is_likely())
     }
   }
 
+  proof matching.finding_is_mutual(a, b)
   if a_id < b_id { matching.compare(a, b) } else { matching.compare(b, a) }
 }
 
-// Returns the records that already had one of the profile's keys, in order.
-fn add_keys(edit by_key: Map<u64, List<Node>>, profile: Profile, node: Node) -> List<Node> {
+// Returns the records that were already under a key that the profile seeks, in order.
+fn add_keys(edit by_key: Map<SearchKey, List<Node>>, profile: Profile, node: Node) -> List<Node> {
   claim have_node_under(by_key, old by_key, key => profile.has_key(key), node)
   claim profile.has_plain_keys()
   claim every other: Node {
-    other == node
-      or result.has(other)
-        == any key: u64 { profile.has_key(key) and is_under(old by_key, key, other) }
+    result.has(other) == any key: SearchKey {
+      profile.has_key(key) and is_under(old by_key, key.sought(), other)
+    }
   }
 
   keys = profile.keys()
-  prove every key: u64 { profile.has_key(key) == keys.has(key) }
+  prove every key: SearchKey { profile.has_key(key) == keys.has(key) }
   var candidates = List<Node>()
   for at, key in keys {
-    invariant have_node_under(by_key, old by_key, done => keys[..at].has(done), node)
     invariant every other: Node {
-      other == node
-        or candidates.has(other) == any done in keys[..at] { is_under(old by_key, done, other) }
+      candidates.has(other) == any done in keys[..at] { is_under(by_key, done.sought(), other) }
     }
 
-    edit nodes = by_key.get_or_insert(key, [])
-    candidates.extend(nodes)
-    nodes.push(node)
+    if by_key.get(key.sought()) is some(nodes) { candidates.extend(nodes) }
+  }
+
+  for at, key in keys {
+    invariant have_node_under(by_key, old by_key, done => keys[..at].has(done), node)
+
+    by_key.get_or_insert(key, []).push(node)
   }
 
   candidates.sort()
@@ -336,7 +339,7 @@ fn add_keys(edit by_key: Map<u64, List<Node>>, profile: Profile, node: Node) -> 
   candidates
 }
 
-fn remove_keys(edit by_key: Map<u64, List<Node>>, profile: Profile, node: Node) {
+fn remove_keys(edit by_key: Map<SearchKey, List<Node>>, profile: Profile, node: Node) {
   claim lack_node_under(by_key, old by_key, key => profile.has_key(key), node)
 
   keys = profile.keys()

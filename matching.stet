@@ -64,6 +64,11 @@ pub fn compare(a: Profile, b: Profile) -> Comparison {
   }
 
   claim if result.title is :same { a.title.joined == b.title.joined }
+  claim if result.title is :subtitle_omitted {
+    a.title.main == b.title.joined or b.title.main == a.title.joined
+  }
+
+  claim if result.year is :same { a.year is not none and a.year == b.year }
   claim if result.authors is :shared {
     any ours in a.authors {
       any theirs in b.authors { ours.key() == theirs.key() }
@@ -85,19 +90,51 @@ pub spec fn is_match(a: Profile, b: Profile, comparison: Comparison) -> Bool {
   compare(a, b) == comparison and comparison.is_likely()
 }
 
-pub spec fn Profile.has_key(self, key: u64) -> Bool {
+// A hash that a record is filed under. One that collides only costs a comparison.
+pub type SearchKey =
+  | mutual(u64)
+  // A title without its subtitle. It seeks whole titles, since two subtitles never stand in for
+  // each other, and a series may have thousands.
+  | main_title(u64)
+  | whole_title(u64)
+
+// The key that a match would be filed under.
+pub fn SearchKey.sought(self) -> SearchKey {
+  match self {
+    :mutual(hash) => :mutual(hash)
+    :main_title(hash) => :whole_title(hash)
+    :whole_title(hash) => :main_title(hash)
+  }
+}
+
+pub spec fn Profile.has_key(self, key: SearchKey) -> Bool {
   opaque
   @keys().has(key)
 }
 
-pub spec fn share_a_key(a: Profile, b: Profile) -> Bool {
-  any key: u64 { a.has_key(key) and b.has_key(key) }
+// Each of the two is filed under a key that the other seeks.
+pub spec fn find_each_other(a: Profile, b: Profile) -> Bool {
+  any key: SearchKey { a.has_key(key) and b.has_key(key.sought()) }
 }
 
-// The keys are at least those of its numbers, and of its whole title with each author.
-pub spec fn Profile.is_keyed_by(self, is_key: fn(u64) -> Bool) -> Bool {
-  (every number in @numbers { is_key(fnv.hash_64(number.text)) })
-    and every author in @authors { is_key(title_key(author.key(), @title.joined)) }
+pub proof fn finding_is_mutual(a: Profile, b: Profile) {
+  claim find_each_other(a, b) == find_each_other(b, a)
+
+  prove every key: SearchKey { key.sought().sought() == key }
+}
+
+// The keys are at least those of its numbers, and those of its title with each author.
+pub spec fn Profile.is_keyed_by(self, is_key: fn(SearchKey) -> Bool) -> Bool {
+  (every number in @numbers { is_key(number_key(number)) })
+    and every author in @authors { @is_keyed_with(author.key(), is_key) }
+}
+
+pub spec fn Profile.is_keyed_with(self, author: Str, is_key: fn(SearchKey) -> Bool) -> Bool {
+  is_key(title_key(author, @title.joined))
+    and if @year is some(year) {
+      is_key(:whole_title(dated_hash(author, @title.joined, year)))
+        and if @title.main is some(main) { is_key(:main_title(dated_hash(author, main, year))) }
+    }
 }
 
 pub spec fn Profile.has_plain_keys(self) -> Bool {
@@ -105,40 +142,50 @@ pub spec fn Profile.has_plain_keys(self) -> Bool {
   @is_keyed_by(key => @has_key(key))
 }
 
-pub proof fn plain_matches_share_a_key(a: Profile, b: Profile, comparison: Comparison) {
+pub proof fn plain_matches_are_sought(a: Profile, b: Profile, comparison: Comparison) {
   require a.has_plain_keys() and b.has_plain_keys()
   require compare(a, b) == comparison and comparison.is_likely()
-  require comparison.numbers is :shared or comparison.title is :same
-  claim share_a_key(a, b)
+  require comparison.numbers is :shared or comparison.title is not :typo
+  claim find_each_other(a, b)
 }
 
-// Two records that are a likely match have one of these keys in common, so only such records need
-// to be compared. A hash that collides only costs a comparison.
-pub fn Profile.keys(self) -> List<u64> {
+// Of two records that are a likely match, each seeks one of the other's keys. So only such records
+// need to be compared.
+pub fn Profile.keys(self) -> List<SearchKey> {
   claim @is_keyed_by(key => result.has(key))
 
-  var keys = Set.of(@numbers.map(number => fnv.hash_64(number.text)))
-  var titles_sought: List<Text> = [@title.joined]
-  if @year is some(year) {
-    titles_sought.append(@title.fragments().map(part => "{part} {year}"))
-  }
+  var keys = Set.of(@numbers.map(number_key))
+  for at, author in @authors {
+    invariant every number in @numbers { keys.has(number_key(number)) }
+    invariant every done in @authors[..at] { @is_keyed_with(done.key(), key => keys.has(key)) }
 
-  for at, title in titles_sought {
-    invariant every number in @numbers { keys.has(fnv.hash_64(number.text)) }
-    invariant at == 0 or @is_keyed_by(key => keys.has(key))
-
-    for count, author in @authors {
-      invariant at == 0 or @is_keyed_by(key => keys.has(key))
-      invariant every done in @authors[..count] { keys.has(title_key(done.key(), title)) }
-
-      keys.add(title_key(author.key(), title))
-    }
+    keys.extend(@keys_with(author.key()))
   }
 
   keys.into_list()
 }
 
-fn title_key(author: Str, title: Str) -> u64 { fnv.hash_64("{author} {title}") }
+fn Profile.keys_with(self, author: Str) -> List<SearchKey> {
+  claim @is_keyed_with(author, key => result.has(key))
+
+  var keys: List<SearchKey> = [title_key(author, @title.joined)]
+
+  // Titles that only nearly agree need the same year too.
+  year = @year else return keys
+  keys.push(:whole_title(dated_hash(author, @title.joined, year)))
+  if @title.main is some(main) { keys.push(:main_title(dated_hash(author, main, year))) }
+  keys + @title.outlines().map(outline => SearchKey.mutual(dated_hash(author, outline, year)))
+}
+
+fn number_key(number: StandardNumber) -> SearchKey { :mutual(fnv.hash_64(number.text)) }
+
+fn title_key(author: Str, title: Str) -> SearchKey { :mutual(title_hash(author, title)) }
+
+fn title_hash(author: Str, title: Str) -> u64 { fnv.hash_64(title, fnv.hash_64(author)) }
+
+fn dated_hash(author: Str, title: Str, year: i32) -> u64 {
+  fnv.hash_64(u32.wrap(year).be_bytes(), title_hash(author, title))
+}
 
 pub const max_strength = 130
 const likely_strength = 65

@@ -21,7 +21,7 @@ pub type Title {
   // The words with nothing between them, so that "data base" equals "database".
   pub readonly joined: Text,
   // The part of `joined` before a subtitle that another library might have left out.
-  main: Text?,
+  pub readonly main: Text?,
   // The numbers that follow words such as "volume".
   volumes: List<Text>,
 }
@@ -42,6 +42,10 @@ pub fn Title.new(written: Str) -> Title {
 }
 
 pub fn compare(a: Title, b: Title) -> TitleAgreement {
+  // `Profile.keys` relies on these.
+  claim if result is :same { a.joined == b.joined }
+  claim if result is :subtitle_omitted { a.main == b.joined or b.main == a.joined }
+
   if a.joined.is_empty() or b.joined.is_empty() { return :unknown }
   if not a.volumes.is_empty() and not b.volumes.is_empty() and a.volumes != b.volumes {
     return :other_volume
@@ -52,32 +56,19 @@ pub fn compare(a: Title, b: Title) -> TitleAgreement {
   if differ_by_typo(a.spaced, b.spaced) { :typo } else { :different }
 }
 
-// Two titles that are the same, or differ by a subtitle or a typo, have one of these in common. A
-// typo can spoil a title's start or its end, but not both.
-pub fn Title.fragments(self) -> List<Text> {
-  var fragments = List<Text>()
-  letters = @joined.char_list()
+const letter_classes = 3
 
-  // The other title may be a letter shorter, and so have shorter fragments.
-  for size in [fragment_size(letters.size), fragment_size(letters.size - 1)] {
-    fragments.push_unique(text_of(letters.first_items(size)))
-    fragments.push_unique(text_of(letters.last_items(size)))
-  }
+// Two titles that differ by a typo have one of these in common, and others seldom do. Each outline
+// leaves out a third of the alphabet, and so the one without the mistyped letter is unchanged.
+pub fn Title.outlines(self) -> List<Text> {
+  List.filled_by(letter_classes, class => {
+    var outline = ""
+    for c in @joined.chars {
+      if not is_mistypable_letter(c) or Int(c) % letter_classes != class { outline.push_char(c) }
+    }
 
-  if @main?.char_list() is some(main) {
-    fragments.push_unique(text_of(main.first_items(fragment_size(main.size))))
-  }
-
-  fragments
-}
-
-// A little under half. It grows in steps, so that most titles need only one size.
-fn fragment_size(letter_count: Int) -> Size { max(2, (letter_count - 2) / 8 * 4) }
-
-fn text_of(letters: [Char]) -> Text {
-  var text = ""
-  for letter in letters { text.push_char(letter) }
-  text
+    outline
+  })
 }
 
 const subtitle_marks = ascii_set(":;([")
@@ -198,5 +189,7 @@ fn is_typo(a: Str, b: Str) -> Bool {
 // Each character counts in a number, and in scripts other than Latin, Greek and Cyrillic.
 fn may_be_mistyped(word: Str) -> Bool {
   is_number = numerals.read([word]) is not none or word.bytes.all(c => c is 'i' | 'v' | 'x' | 'l')
-  not is_number and word.char_list().all(c => c is 'a'..='\u{52f}')
+  not is_number and word.char_list().all(is_mistypable_letter)
 }
+
+fn is_mistypable_letter(c: Char) -> Bool { c is 'a'..='\u{52f}' }

@@ -56,22 +56,25 @@ test "a title that's just the letter A keeps it" { expect agreement("A", "a.") =
 
 test "any two titles can be compared" (a: Text, b: Text) { _ = agreement(a, b) }
 
-fn share_a_fragment(a: Str, b: Str) -> Bool {
-  Set.of(Title(a).fragments()).has_any(Set.of(Title(b).fragments()))
+fn share_an_outline(a: Str, b: Str) -> Bool {
+  Set.of(Title(a).outlines()).has_any(Set.of(Title(b).outlines()))
 }
 
-test "a title of any length shares a fragment with each typo of it, and with a longer form" {
+test "a title of any length shares an outline with each typo of it, and starts a longer form" {
   for size in 5..=36 {
     title = "bcdefghijklmnopqrstuvwxyzbdfhjlnprtv"[..size]
-    var variants: List<Text> = ["{title}: a tale"]
+    expect agreement(title, "{title}: a tale") == :subtitle_omitted
+    expect Title("{title}: a tale").main == Title(title).joined
+
+    var variants = List<Text>()
     for at in 0..size { variants.push("{title[..at]}{title[at + 1..]}") }
     for at in 1..size {
       variants.push("{title[..at - 1]}{title[at..at + 1]}{title[at - 1..at]}{title[at + 1..]}")
     }
 
     for variant in variants {
-      expect agreement(title, variant) is :typo | :subtitle_omitted
-      expect share_a_fragment(title, variant)
+      expect agreement(title, variant) == :typo
+      expect share_an_outline(title, variant)
     }
   }
 }
@@ -121,7 +124,7 @@ test "among all short words, the typos are the ones that trying each edit finds"
 
       expect agreement(word, other) == expected
       expect agreement("Old {word} tales", "Old {other} tales") == expected
-      expect expected is :different or share_a_fragment(word, other)
+      expect expected is :different or share_an_outline(word, other)
     }
   }
 }

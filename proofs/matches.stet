@@ -7,18 +7,18 @@ spec fn lists(entries: Map<Text, Entry>, a: Node, b: Node, comparison: Compariso
   a < entries.size and entries.value_at(a).matches.has(Match { other: b, comparison })
 }
 
-spec fn is_under(by_key: Map<u64, List<Node>>, key: u64, node: Node) -> Bool {
+spec fn is_under(by_key: Map<SearchKey, List<Node>>, key: SearchKey, node: Node) -> Bool {
   by_key.get(key) is some(nodes) and nodes.has(node)
 }
 
 // The node is now under each of these keys, and nothing else has changed.
 spec fn have_node_under(
-  by_key: Map<u64, List<Node>>,
-  before: Map<u64, List<Node>>,
-  is_key: fn(u64) -> Bool,
+  by_key: Map<SearchKey, List<Node>>,
+  before: Map<SearchKey, List<Node>>,
+  is_key: fn(SearchKey) -> Bool,
   node: Node,
 ) -> Bool {
-  every key: u64 {
+  every key: SearchKey {
     every each: Node {
       is_under(by_key, key, each) == (is_under(before, key, each) or (each == node and is_key(key)))
     }
@@ -27,12 +27,12 @@ spec fn have_node_under(
 
 // The node is now under none of these keys, and nothing else has changed.
 spec fn lack_node_under(
-  by_key: Map<u64, List<Node>>,
-  before: Map<u64, List<Node>>,
-  is_key: fn(u64) -> Bool,
+  by_key: Map<SearchKey, List<Node>>,
+  before: Map<SearchKey, List<Node>>,
+  is_key: fn(SearchKey) -> Bool,
   node: Node,
 ) -> Bool {
-  every key: u64 {
+  every key: SearchKey {
     every each: Node {
       is_under(by_key, key, each)
         == (is_under(before, key, each) and not (each == node and is_key(key)))
