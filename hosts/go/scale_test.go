@@ -223,3 +223,16 @@ func TestSeriesLoadsAsFastAsOtherBooks(t *testing.T) {
 		})
 	}
 }
+
+// A service sends its records again after each harvest.
+func TestRecordsOfOneBookAreReplacedAsFastAsTheyLoad(t *testing.T) {
+	records, ids := make([]Record, 2500), make([]string, 2500)
+	for i := range records {
+		ids[i] = fmt.Sprint(i)
+		records[i] = Record{ids[i], "Emma", []string{"Austen, Jane"}, 2003, nil}
+	}
+	catalog := catalogOf(t)
+	usual := duration(func() { must(catalog.Put(records...)) })
+	expectWithin(t, "replace", usual, func() { expectEqual(t, must(catalog.Put(records...)), Changes{}) })
+	expectWithin(t, "remove", usual, func() { expectEqual(t, len(must(catalog.Remove(ids...)).Retired), 1) })
+}
