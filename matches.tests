@@ -103,3 +103,26 @@ test "one author's books of one year are seldom compared, whichever word tells t
 
   expect comparisons < 400
 }
+
+// Whatever is listed gets worked on, so to list a record for each of its matches is to do so often.
+test "a batch lists each record that it touches once, however many of its records that one matched" (
+  loaded: List<(Id, Sample)>,
+  batch: List<Id>,
+) {
+  records =
+    Map.of(loaded, ((id, sample)) => (id, sample)).map((id, sample) => sample.record(id.name))
+  emmas = Id.all.map(id => Record { id: id.name, title: "Emma", authors: ["Austen"] })
+  var graph = MatchGraph()
+  _ = graph.put_all(emmas)
+  _ = graph.put_all(records)
+
+  nodes = graph.nodes_for(batch.map(id => copy id.name))
+  touched = Set.of(nodes + nodes.flat_map(node => graph.matches(node).map(each => each.other)))
+  changed = if each(true, false) {
+    graph.put_all(batch.map(id => emmas[Int(id)]))
+  } else {
+    graph.remove_all(nodes)
+  }
+
+  expect changed.sorted() == touched.keys().sorted()
+}
