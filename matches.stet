@@ -164,60 +164,43 @@ pub fn MatchGraph.year(self, node: Node) -> i32? { (try @entries.value_at(node).
 
 pub fn MatchGraph.matches(self, node: Node) -> [Match] { @entries.value_at(node).matches }
 
-// Returns the records, and those that the ones they replace matched.
+// Adds records, or replaces those that have their ids. Returns them, and those that the ones they
+// replace matched.
 pub fn MatchGraph.put_all(edit self, records: [Record]) -> List<Node> {
   claim @follows(old self, result) and @is_with(records, old self)
 
-  var changed = List<Node>()
+  nodes = @nodes_for(records.map(record => copy record.id))
+  spec numbered = self
+  changed = @remove_all(nodes)
+  proof follow_in_turn(old self, numbered, self, [], changed, changed)
+  spec emptied = self
   for at, record in records {
-    invariant @follows(old self, changed) and @is_with(records[..at], old self)
+    invariant @follows(old self, changed) and @keeps_ids(emptied) and @size() == emptied.size()
+    invariant @is_with(records[..at], emptied)
 
+    // A batch may have one record twice.
+    if @is_loaded(nodes[at]) { continue }
     spec before = self
-    spec earlier = changed
-    changed.append(@put(record))
+    @insert(nodes[at], Profile(record))
     prove is_profile_of(record, @profile_of(record.id))
-    changed.push(@find(record.id) else panic("it was just put"))
-    proof follow_in_turn(old self, before, self, earlier, changed, changed)
+    proof follow_in_turn(old self, before, self, changed, [nodes[at]], changed)
   }
 
   changed
 }
 
-// Returns the records, and those that they matched.
+// Returns the records, and those that they matched. It goes through each list once, however many of
+// the records are in it.
 pub fn MatchGraph.remove_all(edit self, nodes: [Node]) -> List<Node> {
   claim @follows(old self, result) and @is_without(nodes, old self)
+  claim every node in nodes { result.has(node) }
 
-  var changed = copy nodes
-  for node in nodes {
-    invariant @follows(old self, changed) and every each in nodes { changed.has(each) }
-
-    spec before = self
-    spec earlier = changed
-    changed.append(@remove(node))
-    proof follow_in_turn(old self, before, self, earlier, changed, changed)
-  }
-
+  gone = Set.of(nodes)
+  changed = with_their_matches(nodes, @entries)
+  drop_keys(edit @by_key, keys_of(nodes, @entries), gone)
+  clear_entries(edit @entries, nodes)
+  drop_matches(edit @entries, changed, gone)
   changed
-}
-
-// Adds a record or replaces the one with its id. Returns the records that the old one matched.
-pub fn MatchGraph.put(edit self, record: Record) -> List<Node> {
-  claim @find(record.id) is some(node)
-    and identical(@profile(node), Profile(record))
-    and @follows(old self, result + [node])
-  claim every other: Node {
-    @find(record.id) == other or identical(@profile(other), (old self).profile(other))
-  }
-
-  node = @node_for(record.id)
-  spec numbered = self
-  former_matches = @remove(node)
-  spec emptied = self
-  @insert(node, Profile(record))
-  spec changed = former_matches + [node]
-  proof follow_in_turn(old self, numbered, emptied, [], changed, changed)
-  proof follow_in_turn(old self, emptied, self, changed, [node], changed)
-  former_matches
 }
 
 // Gives the node a record, and finds its matches.
@@ -255,27 +238,58 @@ fn MatchGraph.insert(edit self, node: Node, take profile: Profile) {
   @entries.value_at(node).profile = profile
 }
 
-// Returns the records that it matched.
-pub fn MatchGraph.remove(edit self, node: Node) -> List<Node> {
-  claim @profile(node) is none and @follows(old self, result + [node])
-  claim every other: Node {
-    other == node or identical(@profile(other), (old self).profile(other))
+// Returns the records and those that they match, once each.
+fn with_their_matches(nodes: [Node], entries: Map<Text, Entry>) -> List<Node> {
+  claim every node in nodes { result.has(node) and has_matches_of(node, entries, result) }
+
+  var touched = Set.of(nodes)
+  for at, node in nodes {
+    invariant every each in nodes { touched.has(each) }
+    invariant every done in nodes[..at] { has_matches_of(done, entries, touched.keys()) }
+
+    touched.extend(entries.value_at(node).matches.map(found => found.other))
   }
 
-  entry = replace(edit @entries.value_at(node), Entry {})
-  profile = entry.profile else return []
-  remove_keys(edit @by_key, profile, node)
+  touched.into_list()
+}
 
-  others = entry.matches.map(found => found.other)
-  spec before = @entries
-  for at, other in others {
-    invariant differ_only_in_matches(@entries, before)
-    invariant drops_only_matches_of(node, others[..at], @entries, before)
+// Returns the keys that the records are under, once each.
+fn keys_of(nodes: [Node], entries: Map<Text, Entry>) -> List<SearchKey> {
+  claim every node in nodes { has_keys_of(node, entries, result) }
 
-    @entries.value_at(other).matches.retain(found => found.other != node)
+  var keys = Set<SearchKey>()
+  for at, node in nodes {
+    invariant every done in nodes[..at] { has_keys_of(done, entries, keys.keys()) }
+
+    profile = entries.value_at(node).profile else continue
+    own = profile.keys()
+    prove every key: SearchKey { profile.has_key(key) == own.has(key) }
+    keys.extend(own)
   }
 
-  others
+  keys.into_list()
+}
+
+fn clear_entries(edit entries: Map<Text, Entry>, nodes: [Node]) {
+  claim are_cleared(nodes, entries, old entries)
+
+  for at, node in nodes {
+    invariant are_cleared(nodes[..at], entries, old entries)
+
+    entries.value_at(node) = Entry {}
+  }
+}
+
+fn drop_matches(edit entries: Map<Text, Entry>, holders: [Node], gone: Set<Node>) {
+  claim differ_only_in_matches(entries, old entries)
+  claim drops_only_matches_of(gone, holders, entries, old entries)
+
+  for at, holder in holders {
+    invariant differ_only_in_matches(entries, old entries)
+    invariant drops_only_matches_of(gone, holders[..at], entries, old entries)
+
+    entries.value_at(holder).matches.retain(found => not gone.has(found.other))
+  }
 }
 
 fn add_match(edit entries: Map<Text, Entry>, first: Node, second: Node, comparison: Comparison) {
@@ -339,14 +353,13 @@ fn add_keys(edit by_key: Map<SearchKey, List<Node>>, profile: Profile, node: Nod
   candidates
 }
 
-fn remove_keys(edit by_key: Map<SearchKey, List<Node>>, profile: Profile, node: Node) {
-  claim lack_node_under(by_key, old by_key, key => profile.has_key(key), node)
+fn drop_keys(edit by_key: Map<SearchKey, List<Node>>, keys: [SearchKey], gone: Set<Node>) {
+  claim lack_nodes_under(by_key, old by_key, keys, gone)
 
-  keys = profile.keys()
   for at, key in keys {
-    invariant lack_node_under(by_key, old by_key, done => keys[..at].has(done), node)
+    invariant lack_nodes_under(by_key, old by_key, keys[..at], gone)
 
-    by_key[key].retain(other => other != node)
+    by_key[key].retain(node => not gone.has(node))
     if by_key[key].is_empty() { by_key.swap_remove(key) }
   }
 }

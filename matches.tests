@@ -8,11 +8,11 @@ test "the graph has the matches that comparing every pair would find" (steps: Li
   for step in steps {
     match step {
       :put(id, sample) => {
-        _ = graph.put(sample.record(id.name))
+        _ = graph.put_all([sample.record(id.name)])
         records[id.name] = sample.record(id.name)
       }
       :remove(id) => {
-        _ = graph.remove(graph.node_for(id.name))
+        _ = graph.remove_all([graph.node_for(id.name)])
         records.swap_remove(id.name)
       }
     }
@@ -36,9 +36,9 @@ test "the graph has the matches that comparing every pair would find" (steps: Li
 test "replacing a record reports what it used to match, and removing it leaves no keys" {
   emma = Record { id: "a", title: "Emma", authors: ["Jane Austen"] }
   var graph = MatchGraph()
-  expect graph.put(emma).is_empty() and graph.put(Record { ..emma, id: "b" }).is_empty()
-  expect graph.put(Record { ..emma, title: "Persuasion" }) == [1]
-  expect graph.remove(0).is_empty() and graph.remove(1).is_empty()
+  expect graph.put_all([emma]) == [0] and graph.put_all([Record { ..emma, id: "b" }]) == [1]
+  expect graph.put_all([Record { ..emma, title: "Persuasion" }]) == [0, 1]
+  expect graph.remove_all([0]) == [0] and graph.remove_all([1]) == [1]
   expect graph.by_key.is_empty()
 }
 
@@ -72,7 +72,7 @@ test "the keys find a match between a title of any length and one near it" (
     first = Record { id: "a", title: title_of(letters), authors: ["Jo Smith"], year: 1995 }
     second = Record { ..first, id: "b", title: edited(letters, change), authors: ["Smith, J."] }
     var graph = MatchGraph()
-    for record in [first, second] { _ = graph.put(record) }
+    for record in [first, second] { _ = graph.put_all([record]) }
     is_likely = matching.compare(Profile(first), Profile(second)).is_likely()
     expect graph.matches(0).size == if is_likely { 1 } else { 0 }
   }

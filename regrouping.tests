@@ -5,10 +5,10 @@ import ./rulings { Ruling, Verdict }
 fn two_books() -> MatchGraph {
   var graph = MatchGraph()
   for id in ["b", "a", "c"] {
-    _ = graph.put(Record { id, title: "Emma", authors: ["Austen"] })
+    _ = graph.put_all([Record { id, title: "Emma", authors: ["Austen"] }])
   }
 
-  _ = graph.put(Record { id: "x", title: "Dune", authors: ["Herbert"] })
+  _ = graph.put_all([Record { id: "x", title: "Dune", authors: ["Herbert"] }])
   graph
 }
 

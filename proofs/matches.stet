@@ -25,19 +25,46 @@ spec fn have_node_under(
   }
 }
 
-// The node is now under none of these keys, and nothing else has changed.
-spec fn lack_node_under(
+// Those that are gone are now under none of these keys, and nothing else has changed.
+spec fn lack_nodes_under(
   by_key: Map<SearchKey, List<Node>>,
   before: Map<SearchKey, List<Node>>,
-  is_key: fn(SearchKey) -> Bool,
-  node: Node,
+  keys: [SearchKey],
+  gone: Set<Node>,
 ) -> Bool {
   every key: SearchKey {
     every each: Node {
       is_under(by_key, key, each)
-        == (is_under(before, key, each) and not (each == node and is_key(key)))
+        == (is_under(before, key, each) and not (gone.has(each) and keys.has(key)))
     }
   }
+}
+
+// These nodes have no records and list no matches, and the others are as they were.
+spec fn are_cleared(nodes: [Node], entries: Map<Text, Entry>, before: Map<Text, Entry>) -> Bool {
+  entries.size == before.size
+    and (every node in nodes { node < entries.size })
+    and every at in 0..entries.size {
+      entries.key_at(at) == before.key_at(at)
+        and if any node in nodes { node == at } {
+          entries.value_at(at).profile is none and entries.value_at(at).matches.is_empty()
+        } else {
+          identical(entries.value_at(at), before.value_at(at))
+        }
+    }
+}
+
+spec fn has_matches_of(node: Node, entries: Map<Text, Entry>, listed: [Node]) -> Bool {
+  node < entries.size and every found in entries.value_at(node).matches { listed.has(found.other) }
+}
+
+spec fn has_keys_of(node: Node, entries: Map<Text, Entry>, listed: [SearchKey]) -> Bool {
+  node < entries.size
+    and if entries.value_at(node).profile is some(profile) {
+      every key: SearchKey {
+        if profile.has_key(key) { listed.has(key) }
+      }
+    }
 }
 
 spec fn is_match_with(
@@ -84,9 +111,9 @@ spec fn adds_matches_of(
   }
 }
 
-// `entries` has the matches that `before` did, except that those in `done` no longer list the node.
+// `entries` has the matches that `before` did, except that those in `done` list none that are gone.
 spec fn drops_only_matches_of(
-  node: Node,
+  gone: Set<Node>,
   done: [Node],
   entries: Map<Text, Entry>,
   before: Map<Text, Entry>,
@@ -95,7 +122,7 @@ spec fn drops_only_matches_of(
     every b: Node {
       every comparison: Comparison {
         lists(entries, a, b, comparison)
-          == (lists(before, a, b, comparison) and not (b == node and done.has(a)))
+          == (lists(before, a, b, comparison) and not (gone.has(b) and done.has(a)))
       }
     }
   }
