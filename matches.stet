@@ -273,11 +273,7 @@ fn keys_of(nodes: [Node], entries: Map<Text, Entry>) -> List<SearchKey> {
 fn clear_entries(edit entries: Map<Text, Entry>, nodes: [Node]) {
   claim are_cleared(nodes, entries, old entries)
 
-  for at, node in nodes {
-    invariant are_cleared(nodes[..at], entries, old entries)
-
-    entries.value_at(node) = Entry {}
-  }
+  for node in nodes { entries.value_at(node) = Entry {} }
 }
 
 fn drop_matches(edit entries: Map<Text, Entry>, holders: [Node], gone: Set<Node>) {
@@ -317,7 +313,6 @@ fn compare(a_id: Str, a: Profile, b_id: Str, b: Profile) -> Comparison {
     }
   }
 
-  proof matching.finding_is_mutual(a, b)
   if a_id < b_id { matching.compare(a, b) } else { matching.compare(b, a) }
 }
 

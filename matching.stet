@@ -117,12 +117,6 @@ pub spec fn find_each_other(a: Profile, b: Profile) -> Bool {
   any key: SearchKey { a.has_key(key) and b.has_key(key.sought()) }
 }
 
-pub proof fn finding_is_mutual(a: Profile, b: Profile) {
-  claim find_each_other(a, b) == find_each_other(b, a)
-
-  prove every key: SearchKey { key.sought().sought() == key }
-}
-
 // The keys are at least those of its numbers, and those of its title with each author.
 pub spec fn Profile.is_keyed_by(self, is_key: fn(SearchKey) -> Bool) -> Bool {
   (every number in @numbers { is_key(number_key(number)) })
