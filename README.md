@@ -51,7 +51,7 @@ Two records are a likely match at 65 points or more.
 | An author | 25 | | 0 | -20 |
 | Year | 15 | 5 if one year apart | 0 | -20 |
 
-**Volumes of a set.** Two records whose titles differ aren't a match if each has a valid ISBN that the other lacks, whatever numbers they share. An ISBN's short and long spellings are one number. The rule doesn't apply to titles that agree, nearly agree or are missing. Nor can it settle a record that has only the set's ISBN, or lists every volume's. Such a record still matches the volumes, and may chain them into one group until a ruling parts them.
+**Volumes of a set.** Two records whose titles differ aren't a match if each has a valid ISBN that the other lacks, whatever numbers they share. An ISBN's short and long spellings are one number. The rule doesn't apply to titles that agree, nearly agree or are missing. Nor can it settle a record that has only the set's ISBN, or lists every volume's. Such a record still matches the volumes, and may chain them into one group until a ruling parts them. So may a record with no ISBN, if it shares another of their numbers or has their title without its subtitle.
 
 **Names of bodies.** A name counts whole when more of it follows a closing parenthesis with no comma between, as in "Washington (State). Department of Ecology". Dates, honorifics, roles and "et al." aren't more of a name. Such a name agrees only with another that counts whole and has the same words in the same order, including numbers and the words in parentheses. Case, accents and punctuation don't matter, "Dept." is "Department", and a closing "author" or "issuing body" is left out. Every other name is compared as a person's is, so "Ohio University" and "Ohio State University" still agree.
 
@@ -76,17 +76,22 @@ These hold of the Stet library after any series of calls that return. The claims
 - **Each likely match is found,** unless it has a typo in its title and no shared number. Finding those is only tested.
 - **A group ID that was given out or remembered always stands for the same records.** `Trace` puts each of them in the group that it's in now, or among the removed, and lists no other record. The order of its lists, and that they repeat nothing, are only tested.
 - **Each group that a correction returns is current, and none that it calls retired is.** That it reports all that changed, and no more, is only tested.
-- **Two records match directly only if they share a number or an author,** and never if their titles give different volume numbers. They always match if the title, an author and the year agree. Deciding whether titles, authors and years agree is only tested.
+- **Two records match directly only if they share a number or an author,** and never if their titles give different volume numbers. They always match if the title, an author and the year agree. Reading volume numbers, and deciding whether titles, authors and years agree, are only tested.
 - **Two records whose titles differ never match directly if each has an ISBN that the other lacks.** For any other pair, a shared number counts. Reading the numbers and deciding that the titles differ are only tested.
 - **A name that counts whole agrees with an equal one, and with no other.** Deciding which names count whole, and reading their words, are only tested.
 
 ## What's only tested
 - The parts that are named above. After each generated correction, on up to forty IDs, rules.tests compares the catalog with a slow model that starts from nothing. The model shares no code with the library, and its scores are written out by hand. Each run also restarts from the stored records, rulings and groups in a random order, and traces every ID that was ever given out. Small catalogs are loaded in every order.
 - The hash that makes a group's ID from its members, and which saved groups `Remember` accepts.
+- The work that loading and replacing take.
 - The Go package, including its use by forty goroutines at once.
 - Matching is tested on made-up records, and not on a real catalog.
 
 Indexes and arithmetic are checked at run time. So is it that no two groups have the same hash, that linking is able to join all that were ruled the same, and that matches and rulings connect at most 250 million records. If a bug trips one of those checks, or memory runs out, the call returns `ErrStopped`. If it was changing the catalog, that has to be loaded again.
 
 ## Size
-On one core, a million records from forty libraries load in about 17 s, and a ruling on a group of forty takes 0.1 ms. That test's memory peaks at about 2.4 GB, including Go's copies. Work grows with the square of the number of records that all match each other: among 5,000 records of one book, a ruling takes 2 s. To measure it, run `go test -v -records 1000000` in hosts/go.
+On one core, a million records from forty libraries load in about 17 s, and a ruling on a group of forty takes 0.1 ms. That test's memory peaks at about 2.2 GB, including Go's copies. To measure it, run `go test -v -records 1000000` in hosts/go.
+
+A call's work grows with the square of the number of records that all match each other: among 5,000 records of one book, a ruling takes 2 s. So send records in batches, and after a restart send the rulings first. A thousand records of one book load in 0.2 s together, and in 27 s one at a time.
+
+Records are also compared pair by pair if they share a number, or a title and an author's last name. Ten thousand annual reports whose authors all end in "Company" load in 3 s.
