@@ -72,15 +72,13 @@ pub fn Title.outlines(self) -> List<Text> {
 }
 
 const subtitle_marks = ascii_set(":;([")
-
 const openings = ascii_set(" ([")
 
 // A title that a cataloger supplied starts with a bracket, which isn't a subtitle's.
 fn before_subtitle(written: Str) -> Str {
   title = written[written.skip(0, openings)..]
-  title[
-    ..title.find_in(subtitle_marks) else title.lower_ascii().find_bytes(", or,") else title.size
-  ]
+  end = title.find_in(subtitle_marks) else title.lower_ascii().find_bytes(", or,") else title.size
+  title[..end]
 }
 
 fn title_words(written: Str) -> List<Text> {
