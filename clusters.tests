@@ -393,3 +393,55 @@ test "book #1 is book 1" {
   records = ["Saga, book #1", "Saga, book 1"].map(title => volume(title, title, ["9780261102361"]))
   expect catalog_of(records).groups().size == 1
 }
+
+const rings = "The lord of the rings"
+const rings_towers = volume("a", "{rings} : the two towers", ["9780261102361"])
+const rings_king = volume("b", "{rings} : the return of the king", ["9780261102378"])
+const rings_bare = volume("c", rings, [])
+
+// Gives each group's links, as in "ac 70", or its one member if it has none.
+fn linked(catalog: Catalog) -> List<Text> {
+  catalog.groups().map(group => {
+    links = group.evidence.map(link => "{link.first}{link.second} {link.strength}")
+    if links.is_empty() { group.members.join("") } else { links.join(", ") }
+  })
+}
+
+test "a title with no subtitle joins one volume, and doesn't chain them" {
+  var catalog = Catalog(), waiting: List<Record> = [rings_towers, rings_king, rings_bare]
+  while not waiting.is_empty() { _ = catalog.put([waiting.remove(each(0..waiting.size))]) }
+  expect linked(catalog) == ["ac 70", "b"]
+
+  first = catalog.groups()
+  _ = catalog.remove(["a"])
+  expect linked(catalog) == ["bc 70"]
+  expect catalog.put([rings_towers]).groups == first
+  expect first.all(group => catalog.trace(group.id)?.is_current == true)
+}
+
+test "volumes stay apart, though the match that would chain them is between bare titles" {
+  bare = [volume("d", rings, ["9780261102361"]), volume("e", rings, ["9780261102378"])]
+  catalog = catalog_of([rings_towers, rings_king, rings_bare] + bare)
+  expect linked(catalog) == ["ad 120, cd 80", "be 120"]
+}
+
+test "a ruling chooses a bare title's volume, or joins the volumes" {
+  var catalog = catalog_of([rings_towers, rings_king, rings_bare])
+  _ = catalog.rule(same("b", "c"))
+  expect linked(catalog) == ["a", "bc 131"]
+
+  _ = catalog.withdraw("b", "c")
+  _ = catalog.put([Record { ..rings_king, id: "f" }])
+  _ = catalog.rule(same("a", "b"))
+  expect linked(catalog) == ["ab 131, bf 130, ac 70"]
+}
+
+test "a bare title still chains volumes through the set's ISBN, or if they have no ISBNs" {
+  records = [rings_towers, rings_king, rings_bare]
+  set = StandardNumber { kind: :isbn, text: "9780261102385" }
+  var catalog = catalog_of(records.map(each => Record { ..each, numbers: each.numbers + [set] }))
+  expect linked(catalog) == ["ac 120, bc 120"]
+
+  _ = catalog.put(records.map(each => Record { ..each, numbers: [] }))
+  expect linked(catalog) == ["ac 70, bc 70"]
+}
