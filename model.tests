@@ -68,7 +68,8 @@ pub fn Model.groupings(self) -> List<Grouping> {
     spread = @year_spread(a + b)
     spreads = spread > 1 and spread > @year_spread(a) and spread > @year_spread(b)
     next = merged(parts, link.first, link.second)
-    if breaks_a_ruling(next, @rulings) or (spreads and not is_certain) { continue }
+    if breaks_a_ruling(next, @rulings) { continue }
+    if not is_certain and (spreads or @has_two_books(a, b)) { continue }
 
     parts = next
     used.push(link)
@@ -116,6 +117,12 @@ fn Model.links(self) -> List<Link> {
 fn Model.year_spread(self, ids: [Text]) -> Int {
   years = ids.filter_map(id => (try @records.get(id)).year).sorted()
   if years.is_empty() { 0 } else { years[years.size - 1] - years[0] }
+}
+
+// Whether one of our records and one of theirs are plainly two books.
+pub fn Model.has_two_books(self, ours: [Text], theirs: [Text]) -> Bool {
+  others = theirs.filter_map(id => @records.get(id))
+  ours.filter_map(id => @records.get(id)).any(a => others.any(b => samples.are_two_books(a, b)))
 }
 
 fn part_with(parts: [List<Text>], id: Str) -> List<Text> {

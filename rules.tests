@@ -49,6 +49,7 @@ fn World.expect_rules(self) {
   @expect_rulings_honored()
   @expect_evidence_connects()
   @expect_volumes_unlinked()
+  @expect_volumes_unchained()
   @expect_ids_traceable()
 }
 
@@ -200,6 +201,20 @@ fn World.expect_volumes_unlinked(self) {
   }
 }
 
+// Goes through the evidence in order, and looks at the records that each link brings together.
+fn World.expect_volumes_unchained(self) {
+  var together = Map<Text, List<Text>>()
+  for link in @stored.values().flat_map(group => group.evidence) {
+    ours: List<Text> = together.get(link.first) else [link.first]
+    theirs: List<Text> = together.get(link.second) else [link.second]
+    if link.basis is :matched(comparison) and comparison.numbers is not :shared {
+      expect not @model.has_two_books(ours, theirs)
+    }
+
+    for id in ours + theirs { together[id] = ours + theirs }
+  }
+}
+
 fn World.expect_ids_traceable(self) {
   for id, members in @ever_seen {
     traced = @catalog.trace(id) else panic("an id that was given out is known")
@@ -243,6 +258,35 @@ test "the rules hold among forty records, in several neighborhoods" {
   }
 
   run(steps, edit rng)
+}
+
+// Few of these records share a number, so it's mostly titles that would chain them.
+test "the rules hold among a set's volumes and their bare titles" {
+  set_time_limit(120s)
+  var rng = random.new(each(0..100))
+  ids = List.filled_by(10, at => "{at}")
+  var steps: List<Step<Text>> = [:put(ids.map(id => (id, volume_sample(edit rng))))]
+  for _ in 0..20 {
+    steps.push(match crowded_step(ids, edit rng) {
+      :put(batch) => :put(batch.map(((id, _)) => (id, volume_sample(edit rng))))
+      other => other
+    })
+  }
+
+  run(steps, edit rng)
+}
+
+fn volume_sample(edit rng: random.Rng) -> Sample {
+  titles: List<SampleTitle> = [:plain, :subtitled, :other_subtitle, :swapped, :shortened]
+  Sample {
+    title: pick(if rng.chance(0.8) { titles[..] } else { SampleTitle.all[..] }, edit rng),
+    authors: [pick(people, edit rng)],
+    year: if rng.chance(0.8) { 1995 } else { none },
+    numbers: List.filled_by(
+      pick([0, 0, 1, 1, 1, 2], edit rng),
+      _ => pick(SampleNumber.all, edit rng),
+    ),
+  }
 }
 
 fn crowded_step<Name: Copy + Owned>(names: [Name], edit rng: random.Rng) -> Step<Name> {
