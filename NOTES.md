@@ -5,7 +5,6 @@ Each has the answer that the library gives today.
 - **Is "N.Y." the same as "NY" in a name that counts whole?** No. Punctuation parts words, so "N.Y." is "N. Y.", and "Co-op" is "Co op" but not "Coop". Ignoring that would also make "District 1-2" agree with "District 12".
 - **Which words after a parenthesis are dates, honorifics or roles?** The common English ones, such as "b. 1892", "Prof." and "ed.", which authors.stet lists. Any other word makes the name count whole. A bare number is taken for a year, and "101st" isn't.
 - **Should one agency's reports for two years running be one book?** They are, since the same title and author one year apart score 70. Ten years of an agency's "Annual report" make five groups, unless the titles give the years.
-- **Should a title with no subtitle join books whose subtitles differ?** It does. With one author and year, "The lord of the rings" joins "… : the two towers" and "… : the return of the king", though it has no number and they have ISBNs of their own. "Rocky" joins "Rocky: II" too. Linking could pass over a match that brings two such books together.
 - **Should more ways of naming a volume count?** "Tomo 2", "Teil 2", "том 2", "part B", "v2" and a bare "#2" aren't volume numbers, and "vol. 1-2" is volume 1. Two such volumes merge if they share the set's number and don't each have an ISBN. Reading more would add to the misses in the next question.
 - **Is a number in a series a volume number?** It is. So "Henry IV, part 1" never matches "Henry IV, part 1 (Arden Shakespeare, vol. 12)", even with one ISBN. To allow that would also let "vol. 1" match "vol. 1, part 2".
 - **Should punctuation count in a title's numbers and initials?** It doesn't. So "Sonatas 1-2" is "Sonatas 12". And "The A.B.C. murders" isn't "The ABC murders", since its A is taken for an article.
@@ -19,11 +18,13 @@ Each has the answer that the library gives today.
 4. The same records and rulings give the same groups, identifiers and evidence, whatever order they came in and whatever was corrected on the way.
 5. Every record is in exactly one group, and that group's evidence connects all of its members, strongest first.
 6. Every group identifier that was ever given out still says where each of its members is now.
-7. Two records with different titles, each with an ISBN of its own, are never linked to each other except by a ruling.
+7. Two records with different titles, each with an ISBN of its own, are plainly two books, and are never linked to each other except by a ruling.
 8. Two bodies whose names count whole, and differ in a word, never count as the same author.
+9. A match with no shared number never brings two records that are plainly two books into one group, however long the chain between them.
+10. A match is passed over only for one of the three reasons that README.md gives.
 
 ## Other rules
-- A book is an edition. Without a shared standard number, records whose years are two or more apart stay apart. A hardback and a paperback with the same title, author and year are one book, though their ISBNs differ.
+- A book is an edition. Without a shared standard number, records whose years are two or more apart stay apart. A hardback and a paperback with the same title, author and year are one book, though their ISBNs differ, unless a record of one and a record of the other are plainly two books.
 - The points in README.md prefer a missed duplicate to a wrong merge.
 - An identifier names one exact set of records, so a group that gains or loses a record gets another. The old one can be traced.
 - A ruling outlives its records, until it's withdrawn. It may also arrive before them. If A is ruled the same as B, and B as C, then A and C share a group even while B is absent.

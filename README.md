@@ -51,13 +51,17 @@ Two records are a likely match at 65 points or more.
 | An author | 25 | | 0 | -20 |
 | Year | 15 | 5 if one year apart | 0 | -20 |
 
-**Volumes of a set.** Two records whose titles differ aren't a match if each has a valid ISBN that the other lacks, whatever numbers they share. An ISBN's short and long spellings are one number. The rule doesn't apply to titles that agree, nearly agree or are missing. Nor can it settle a record that has only the set's ISBN, or lists every volume's. Such a record still matches the volumes, and may chain them into one group until a ruling parts them. So may a record with no ISBN, if it shares another of their numbers or has their title without its subtitle.
+**Volumes of a set.** Two records whose titles differ aren't a match if each has a valid ISBN that the other lacks, whatever numbers they share. An ISBN's short and long spellings are one number. The rule doesn't apply to titles that agree, nearly agree or are missing. Two records that it covers are *plainly two books*, and a match with no shared number never brings them into one group. So a record with the set's bare title and no number joins one volume: the one that it matches most strongly, or the first by ID. The rule has these limits, each of which a ruling mends:
+- A record with the set's number, or with every volume's, can still chain the volumes into one group.
+- A bare title can still chain volumes that lack ISBNs.
+- A hardback and a paperback may stay apart when some of their records' titles differ.
 
 **Names of bodies.** A name counts whole when more of it follows a closing parenthesis with no comma between, as in "Washington (State). Department of Ecology". Dates, honorifics, roles and "et al." aren't more of a name. Such a name agrees only with another that counts whole and has the same words in the same order, including numbers and the words in parentheses. Case, accents and punctuation don't matter, "Dept." is "Department", and a closing "author" or "issuing body" is left out. Every other name is compared as a person's is, so "Ohio University" and "Ohio State University" still agree.
 
-**Linking.** Rulings that two records are the same are linked first. Matches follow, strongest first, with ties settled by the records' IDs. A match is passed over if:
-- it would bring together two records that were ruled different, or
-- it has no shared number, and the joined group's years would span more than one year and more than either group's did. So an undated record joins one edition, and doesn't merge them all.
+**Linking.** Rulings that two records are the same are linked first. Matches follow, strongest first, with ties settled by the records' IDs. A match is passed over for any of three reasons:
+- It would bring together two records that were ruled different.
+- It has no shared number, and the joined group's years would span more than one year and more than either group's did. So an undated record joins one edition, and doesn't merge them all.
+- It has no shared number, and a record in one of the two groups and a record in the other are plainly two books.
 
 A correction regroups only the records that it can reach through matches and rulings.
 

@@ -9,7 +9,7 @@ pub data Derivation {
   ids: List<Text>,
   // The same ids, with each after the first next to an earlier one.
   route: List<Text>,
-  years: List<i32?>,
+  profiles: List<Profile?>,
   edges: List<Edge>,
   apart: List<Pair>,
   links: List<Edge>,
@@ -26,7 +26,7 @@ pub spec fn Cluster.is_derived(self, graph: MatchGraph, rulings: Rulings) -> Boo
 pub spec fn Derivation.fits(self, graph: MatchGraph, rulings: Rulings) -> Bool {
   @is_neighborhood(graph, rulings)
     and @has_the_facts(graph, rulings)
-    and linking.are_chosen(@links, @edges, @years, @apart)
+    and linking.are_chosen(@links, @edges, @profiles, @apart)
 }
 
 pub spec fn supports(basis: Basis, a: Str, b: Str, graph: MatchGraph, rulings: Rulings) -> Bool {
@@ -57,8 +57,8 @@ spec fn Derivation.is_neighborhood(self, graph: MatchGraph, rulings: Rulings) ->
 
 spec fn Derivation.has_the_facts(self, graph: MatchGraph, rulings: Rulings) -> Bool {
   opaque
-  @years.size == @ids.size
-    and (every at, id in @ids { @years[at] == year_of(id, graph) })
+  @profiles.size == @ids.size
+    and (every at, id in @ids { identical(@profiles[at], graph.profile_of(id)) })
     and (every edge: Edge {
       @edges.has(edge)
         == (edge.first <= edge.second < @ids.size
@@ -70,8 +70,6 @@ spec fn Derivation.has_the_facts(self, graph: MatchGraph, rulings: Rulings) -> B
           and rulings.verdict_on(@ids[pair.first], @ids[pair.second]) == :different)
     }
 }
-
-spec fn year_of(id: Str, graph: MatchGraph) -> i32? { (try graph.profile_of(id)).year }
 
 // The cluster has the loaded records that the links connect to any one of its members, and has
 // those links.

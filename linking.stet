@@ -3,7 +3,8 @@
 
 part choosing, proofs/choosing, proofs/linking
 
-import ./matching { Comparison }
+import ./matching { Comparison, Profile }
+import ./volumes { Volumes }
 
 // Why two records belong together.
 pub type Basis = ruled_same | matched(Comparison)
@@ -52,12 +53,12 @@ pub spec fn are_strongest_first(links: [Edge]) -> Bool {
 // With many more records than this, the key that edges are sorted by wouldn't fit in an Int.
 const max_count = 250_000_000
 
-// `years` has each record's year, and `apart` has the pairs that were ruled different. The rulings
-// must not contradict each other.
-pub fn link(years: [i32?], take edges: List<Edge>, apart: [Pair]) -> Linking {
-  require years.size <= max_count
-  proved require every edge in edges { edge.first < years.size and edge.second < years.size }
-  claim result.labels.size == years.size
+// `profiles` has each record, or none if it isn't loaded, and `apart` has the pairs that were ruled
+// different. The rulings must not contradict each other.
+pub fn link(profiles: [read Profile?], take edges: List<Edge>, apart: [Pair]) -> Linking {
+  require profiles.size <= max_count
+  proved require every edge in edges { edge.first < profiles.size and edge.second < profiles.size }
+  claim result.labels.size == profiles.size
   claim every pair in apart { result.labels[pair.first] != result.labels[pair.second] }
   claim every edge in old edges {
     if edge.basis is :ruled_same { result.labels[edge.first] == result.labels[edge.second] }
@@ -69,13 +70,14 @@ pub fn link(years: [i32?], take edges: List<Edge>, apart: [Pair]) -> Linking {
   }
 
   claim are_labels_of(result.links, result.labels)
-  claim are_chosen(result.links, old edges, years, apart)
+  claim are_chosen(result.links, old edges, profiles, apart)
 
-  count = years.size
+  count = profiles.size
   sort_strongest_first(edit edges, count)
 
   var groups = Partition(count), links = List<Edge>()
-  var avoided = opponents(count, apart), spans = years.map(span_of)
+  var avoided = opponents(count, apart), spans = profiles.map(profile => span_of(profile?.year))
+  var books = Volumes(profiles)
   for at, edge in edges {
     invariant every pair in apart { is_kept_apart(groups.labels, avoided, pair) }
     invariant every done in edges[..at] {
@@ -90,11 +92,11 @@ pub fn link(years: [i32?], take edges: List<Edge>, apart: [Pair]) -> Linking {
     }
 
     invariant avoids_only_opponents(avoided, groups.labels, apart)
-    invariant are_spans_of(spans, groups.labels, years)
-    invariant are_taken_in_turn(links, edges, years, apart)
-    invariant every done in edges[..at] { not is_open(links, done, years, apart) }
+    invariant are_spans_of(spans, groups.labels, profiles)
+    invariant are_taken_in_turn(links, edges, profiles, apart)
+    invariant every done in edges[..at] { not is_open(links, done, profiles, apart) }
 
-    proof joins_by_labels(links, edge, groups.labels, avoided, spans, years, apart)
+    proof joins_by_labels(links, edge, groups.labels, avoided, spans, profiles, apart)
     (kept, absorbed) = groups.larger_first(groups.labels[edge.first], groups.labels[edge.second])
     if kept == absorbed { continue }
 
@@ -103,23 +105,26 @@ pub fn link(years: [i32?], take edges: List<Edge>, apart: [Pair]) -> Linking {
       continue
     }
 
-    if is_circumstantial(edge.basis) and spreads_years(spans[kept], spans[absorbed]) { continue }
+    if is_circumstantial(edge.basis) {
+      if spreads_years(spans[kept], spans[absorbed]) or books.clash(kept, absorbed) { continue }
+    }
 
-    proof next_is_taken(links, edges, at, groups.labels, years, apart)
+    proof next_is_taken(links, edges, at, groups.labels, profiles, apart)
     spec (before, avoided_before, spans_before) = (groups.labels, avoided, spans)
     groups.merge(kept, absorbed)
     proof merge_follows_link(links, edge, before, groups.labels, kept, absorbed)
     moved = replace(edit avoided[absorbed], [])
     avoided[kept].append(moved)
     spans[kept] = joined(spans[kept], spans[absorbed])
-    proof merge_joins_spans(spans_before, spans, before, groups.labels, kept, absorbed, years)
+    books.merge(kept, absorbed)
+    proof merge_joins_spans(spans_before, spans, before, groups.labels, kept, absorbed, profiles)
     proof merge_joins_opponents(
       avoided_before, avoided, before, groups.labels, kept, absorbed, apart,
     )
     links.push(edge)
   }
 
-  proof only_members_count(links, edges, old edges, years, apart, apart)
+  proof only_members_count(links, edges, old edges, profiles, apart, apart)
   Linking { labels: groups.labels, links }
 }
 

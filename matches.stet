@@ -160,7 +160,9 @@ pub fn MatchGraph.is_loaded(self, node: Node) -> Bool {
   @entries.value_at(node).profile is not none
 }
 
-pub fn MatchGraph.year(self, node: Node) -> i32? { (try @entries.value_at(node).profile).year }
+pub fn MatchGraph.loaded_profile(self, node: Node) -> read Profile? {
+  @entries.value_at(node).profile
+}
 
 pub fn MatchGraph.matches(self, node: Node) -> [Match] { @entries.value_at(node).matches }
 

@@ -46,15 +46,29 @@ pub fn Profile.new(record: Record) -> Profile {
   }
 }
 
-pub fn compare(a: Profile, b: Profile) -> Comparison {
-  spec are_two_books = result.title is :different | :other_volume
+pub fn Profile.has_isbn(self) -> Bool { has_isbn(@numbers) }
+
+// They're plainly two books, such as two volumes of a set.
+pub spec fn are_two_books(a: Profile, b: Profile) -> Bool {
+  opaque
+  titles.compare(a.title, b.title) is :different | :other_volume
     and (any number in a.numbers { number.kind is :isbn and not b.numbers.has(number) })
     and (any number in b.numbers { number.kind is :isbn and not a.numbers.has(number) })
+}
+
+pub fn tell_apart(a: Profile, b: Profile) -> Bool {
+  claim result == are_two_books(a, b)
+
+  are_other_volumes(a.numbers, b.numbers, titles.compare(a.title, b.title))
+}
+
+pub fn compare(a: Profile, b: Profile) -> Comparison {
+  claim result.title == titles.compare(a.title, b.title)
 
   // Two books never match, whatever they have in common. For any other pair, a shared number
   // counts.
-  claim if are_two_books { not result.is_likely() }
-  claim if not are_two_books {
+  claim if are_two_books(a, b) { not result.is_likely() }
+  claim if not are_two_books(a, b) {
     (result.numbers is :shared) == any number in a.numbers { b.numbers.has(number) }
   }
 
@@ -242,12 +256,13 @@ table year_points(agreement: YearAgreement) -> Int {
 // kinds.
 fn compare_numbers(a: [StandardNumber], b: [StandardNumber], title: TitleAgreement) -> Agreement {
   // Any number that two such books share is their set's.
-  if title is :different | :other_volume and has_own_isbn(a, b) and has_own_isbn(b, a) {
-    return :different
-  }
-
+  if are_other_volumes(a, b, title) { return :different }
   if a.any(number => b.has(number)) { return :shared }
   if has_isbn(a) and has_isbn(b) { :different } else { :unknown }
+}
+
+fn are_other_volumes(a: [StandardNumber], b: [StandardNumber], title: TitleAgreement) -> Bool {
+  title is :different | :other_volume and has_own_isbn(a, b) and has_own_isbn(b, a)
 }
 
 fn has_isbn(list: [StandardNumber]) -> Bool { list.any(number => number.kind is :isbn) }

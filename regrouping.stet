@@ -14,7 +14,7 @@ part soundness
 
 import ./linking { Basis, Edge, Linking, Pair }
 import ./matches { MatchGraph, Node }
-import ./matching { Comparison }
+import ./matching { Comparison, Profile }
 import ./rulings { Rulings, Verdict, labels_honor_chains }
 
 // A group, before it has an identifier.
@@ -120,13 +120,13 @@ fn clusters_in(nodes: [Node], graph: MatchGraph, rulings: Rulings) -> List<Clust
   claim every cluster in result { cluster.is_sound(graph, rulings) }
 
   (edges, apart) = evidence_among(nodes, graph, rulings)
-  years = nodes.map(node => graph.year(node))
+  profiles = nodes.map(node => graph.loaded_profile(node))
   spec all_edges = edges
-  linked = linking.link(years, edges, apart)
+  linked = linking.link(profiles, edges, apart)
   prove labels_honor(linked.labels, nodes, graph, rulings)
   by_label = clusters_by_label(nodes, linked, graph)
   prove every label, cluster in by_label { cluster.is_sound(graph, rulings) } by {
-    cluster_is_derived(cluster, label, nodes, years, all_edges, apart, linked, graph, rulings)
+    cluster_is_derived(cluster, label, nodes, profiles, all_edges, apart, linked, graph, rulings)
     cluster_is_sound(cluster, label, nodes, linked, graph, rulings)
   }
 

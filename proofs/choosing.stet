@@ -24,26 +24,26 @@ spec fn avoids_only_opponents(avoided: [List<Size>], labels: [Size], apart: [Pai
   }
 }
 
-spec fn has_year(label: Int, year: i32, labels: [Size], years: [i32?]) -> Bool {
-  any member in 0..min(labels.size, years.size) {
-    labels[member] == label and years[member] == year
+spec fn has_year(label: Int, year: i32, labels: [Size], profiles: [Profile?]) -> Bool {
+  any member in 0..min(labels.size, profiles.size) {
+    labels[member] == label and profiles[member]?.year == year
   }
 }
 
-spec fn is_span_of(span: Span?, label: Int, labels: [Size], years: [i32?]) -> Bool {
-  (every member in 0..min(labels.size, years.size) {
-    if labels[member] == label and years[member] is some(year) {
+spec fn is_span_of(span: Span?, label: Int, labels: [Size], profiles: [Profile?]) -> Bool {
+  (every member in 0..min(labels.size, profiles.size) {
+    if labels[member] == label and profiles[member]?.year is some(year) {
       span is some(known) and known.from <= year <= known.to
     }
   })
     and if span is some(known) {
-      has_year(label, known.from, labels, years) and has_year(label, known.to, labels, years)
+      has_year(label, known.from, labels, profiles) and has_year(label, known.to, labels, profiles)
     }
 }
 
-spec fn are_spans_of(spans: [Span?], labels: [Size], years: [i32?]) -> Bool {
-  labels.size == years.size and spans.size == years.size and every label in labels {
-    label < spans.size and is_span_of(spans[label], label, labels, years)
+spec fn are_spans_of(spans: [Span?], labels: [Size], profiles: [Profile?]) -> Bool {
+  labels.size == profiles.size and spans.size == profiles.size and every label in labels {
+    label < spans.size and is_span_of(spans[label], label, labels, profiles)
   }
 }
 
@@ -64,12 +64,12 @@ proof fn merge_joins_spans(
   labels: [Size],
   kept: Size,
   absorbed: Size,
-  years: [i32?],
+  profiles: [Profile?],
 ) {
-  require are_spans_of(old_spans, old_labels, years)
+  require are_spans_of(old_spans, old_labels, profiles)
     and is_merged(old_labels, labels, kept, absorbed)
   require spans == old_spans.with_item_at(kept, joined(old_spans[kept], old_spans[absorbed]))
-  claim are_spans_of(spans, labels, years)
+  claim are_spans_of(spans, labels, profiles)
 }
 
 proof fn merge_joins_opponents(
@@ -100,13 +100,13 @@ proof fn spans_show_spread(
   labels: [Size],
   a: Span?,
   b: Span?,
-  years: [i32?],
+  profiles: [Profile?],
 ) {
-  require are_labels_of(links, labels) and labels.size == years.size
+  require are_labels_of(links, labels) and labels.size == profiles.size
   require edge.first < labels.size and edge.second < labels.size
-  require is_span_of(a, labels[edge.first], labels, years)
-    and is_span_of(b, labels[edge.second], labels, years)
-  claim would_spread_years(links, edge, years) == spreads_years(a, b)
+  require is_span_of(a, labels[edge.first], labels, profiles)
+    and is_span_of(b, labels[edge.second], labels, profiles)
+  claim would_spread_years(links, edge, profiles) == spreads_years(a, b)
 }
 
 // What the loop keeps for each label is enough to tell whether an edge can join its groups.
@@ -116,20 +116,20 @@ proof fn joins_by_labels(
   labels: [Size],
   avoided: [List<Size>],
   spans: [Span?],
-  years: [i32?],
+  profiles: [Profile?],
   apart: [Pair],
 ) {
   require are_labels_of(links, labels) and edge.first < labels.size and edge.second < labels.size
   require every pair in apart { is_kept_apart(labels, avoided, pair) }
-  require avoids_only_opponents(avoided, labels, apart) and are_spans_of(spans, labels, years)
+  require avoids_only_opponents(avoided, labels, apart) and are_spans_of(spans, labels, profiles)
 
   spec (a, b) = (labels[edge.first], labels[edge.second])
-  claim can_join(links, edge, years, apart)
+  claim can_join(links, edge, profiles, apart)
     == (a != b
       and not are_apart(a, b, labels, apart)
       and not (is_circumstantial(edge.basis) and spreads_years(spans[a], spans[b])))
 
-  spans_show_spread(links, edge, labels, spans[a], spans[b], years)
+  spans_show_spread(links, edge, labels, spans[a], spans[b], profiles)
 }
 
 spec fn are_apart(a: Size, b: Size, labels: [Size], apart: [Pair]) -> Bool {
@@ -144,19 +144,21 @@ proof fn next_is_taken(
   edges: [Edge],
   at: Size,
   labels: [Size],
-  years: [i32?],
+  profiles: [Profile?],
   apart: [Pair],
 ) {
-  require at < edges.size and are_in_turn(edges) and are_taken_in_turn(links, edges, years, apart)
-  require every done in edges[..at] { not is_open(links, done, years, apart) }
-  require can_join(links, edges[at], years, apart)
+  require at < edges.size
+    and are_in_turn(edges)
+    and are_taken_in_turn(links, edges, profiles, apart)
+  require every done in edges[..at] { not is_open(links, done, profiles, apart) }
+  require can_join(links, edges[at], profiles, apart)
   require labels.get(edges[at].first) != labels.get(edges[at].second)
   require every used in links {
     edges[..at].has(used) and labels.get(used.first) == labels.get(used.second)
   }
 
-  claim are_taken_in_turn(links + [edges[at]], edges, years, apart)
-  claim every done in edges[..at + 1] { not is_open(links + [edges[at]], done, years, apart) }
+  claim are_taken_in_turn(links + [edges[at]], edges, profiles, apart)
+  claim every done in edges[..at + 1] { not is_open(links + [edges[at]], done, profiles, apart) }
 }
 
 // The order of the edges and of the pairs makes no difference, and nor do repeats.
@@ -164,51 +166,57 @@ pub proof fn only_members_count(
   links: [Edge],
   edges: [Edge],
   other_edges: [Edge],
-  years: [i32?],
+  profiles: [Profile?],
   apart: [Pair],
   other_apart: [Pair],
 ) {
-  require are_chosen(links, edges, years, apart)
+  require are_chosen(links, edges, profiles, apart)
   require every edge: Edge { edges.has(edge) == other_edges.has(edge) }
   require every pair: Pair { apart.has(pair) == other_apart.has(pair) }
-  claim are_chosen(links, other_edges, years, other_apart)
+  claim are_chosen(links, other_edges, profiles, other_apart)
 
-  turns_ignore_order(links, edges, other_edges, years, apart, other_apart)
+  turns_ignore_order(links, edges, other_edges, profiles, apart, other_apart)
 }
 
 proof fn turns_ignore_order(
   links: [Edge],
   edges: [Edge],
   other_edges: [Edge],
-  years: [i32?],
+  profiles: [Profile?],
   apart: [Pair],
   other_apart: [Pair],
 ) {
-  require are_taken_in_turn(links, edges, years, apart)
+  require are_taken_in_turn(links, edges, profiles, apart)
   require every edge: Edge { edges.has(edge) == other_edges.has(edge) }
   require every pair: Pair { apart.has(pair) == other_apart.has(pair) }
-  claim are_taken_in_turn(links, other_edges, years, other_apart)
+  claim are_taken_in_turn(links, other_edges, profiles, other_apart)
 
   if not links.is_empty() {
     spec rest = links[..links.size - 1]
-    turns_ignore_order(rest, edges, other_edges, years, apart, other_apart)
+    turns_ignore_order(rest, edges, other_edges, profiles, apart, other_apart)
     prove every edge in edges {
-      can_join(rest, edge, years, apart) == can_join(rest, edge, years, other_apart)
+      can_join(rest, edge, profiles, apart) == can_join(rest, edge, profiles, other_apart)
     }
   }
 }
 
 // If no two edges tie, there's only one right choice of links.
-pub proof fn choice_is_unique(a: [Edge], b: [Edge], edges: [Edge], years: [i32?], apart: [Pair]) {
-  require are_chosen(a, edges, years, apart)
-    and are_chosen(b, edges, years, apart)
+pub proof fn choice_is_unique(
+  a: [Edge],
+  b: [Edge],
+  edges: [Edge],
+  profiles: [Profile?],
+  apart: [Pair],
+) {
+  require are_chosen(a, edges, profiles, apart)
+    and are_chosen(b, edges, profiles, apart)
     and have_no_ties(edges)
   claim a == b
 
   if a.size <= b.size {
-    shorter_goes_on(a, b, edges, years, apart)
+    shorter_goes_on(a, b, edges, profiles, apart)
   } else {
-    shorter_goes_on(b, a, edges, years, apart)
+    shorter_goes_on(b, a, edges, profiles, apart)
   }
 }
 
@@ -218,17 +226,23 @@ pub spec fn have_no_ties(edges: [Edge]) -> Bool {
   }
 }
 
-proof fn shorter_goes_on(short: [Edge], long: [Edge], edges: [Edge], years: [i32?], apart: [Pair]) {
-  require are_taken_in_turn(short, edges, years, apart)
-    and are_taken_in_turn(long, edges, years, apart)
+proof fn shorter_goes_on(
+  short: [Edge],
+  long: [Edge],
+  edges: [Edge],
+  profiles: [Profile?],
+  apart: [Pair],
+) {
+  require are_taken_in_turn(short, edges, profiles, apart)
+    and are_taken_in_turn(long, edges, profiles, apart)
   require have_no_ties(edges) and short.size <= long.size
-  claim short == long or any edge in edges { is_open(short, edge, years, apart) }
+  claim short == long or any edge in edges { is_open(short, edge, profiles, apart) }
   claim if short.size == long.size { short == long }
   decreases long.size
 
   if short.size < long.size {
-    shorter_goes_on(short, long[..long.size - 1], edges, years, apart)
+    shorter_goes_on(short, long[..long.size - 1], edges, profiles, apart)
   } else if not long.is_empty() {
-    shorter_goes_on(short[..short.size - 1], long[..long.size - 1], edges, years, apart)
+    shorter_goes_on(short[..short.size - 1], long[..long.size - 1], edges, profiles, apart)
   }
 }

@@ -94,7 +94,8 @@ proof fn facts_are_listed(
   graph: MatchGraph,
   rulings: Rulings,
 ) {
-  require are_ids_of(derivation.ids, nodes, graph) and are_years_of(derivation.years, nodes, graph)
+  require are_ids_of(derivation.ids, nodes, graph)
+    and are_profiles_of(derivation.profiles, nodes, graph)
   require lists_evidence(derivation.edges, derivation.apart, nodes.size, nodes, graph, rulings)
   require lists_matches(derivation.edges, nodes.size, nodes, graph)
   claim derivation.has_the_facts(graph, rulings)
@@ -124,10 +125,9 @@ proof fn facts_are_listed(
   }
 }
 
-spec fn are_years_of(years: [i32?], nodes: [Node], graph: MatchGraph) -> Bool {
-  years.size == nodes.size and every at, node in nodes {
-    years[at] == if graph.profile(node) is some(profile) { profile.year } else { none }
-  }
+spec fn are_profiles_of(profiles: [Profile?], nodes: [Node], graph: MatchGraph) -> Bool {
+  profiles.size == nodes.size
+    and every at, node in nodes { identical(profiles[at], graph.profile(node)) }
 }
 
 proof fn links_are_renamed(
@@ -191,7 +191,7 @@ proof fn cluster_is_derived(
   cluster: Cluster,
   label: Size,
   nodes: [Node],
-  years: [i32?],
+  profiles: [Profile?],
   edges: [Edge],
   apart: [Pair],
   linked: Linking,
@@ -201,9 +201,9 @@ proof fn cluster_is_derived(
   require are_in_order(nodes, graph)
     and are_closed(nodes, graph, rulings)
     and hang_together(nodes, graph, rulings)
-  require are_years_of(years, nodes, graph) and lists_matches(edges, nodes.size, nodes, graph)
+  require are_profiles_of(profiles, nodes, graph) and lists_matches(edges, nodes.size, nodes, graph)
   require lists_evidence(edges, apart, nodes.size, nodes, graph, rulings)
-  require linking.are_chosen(linked.links, edges, years, apart)
+  require linking.are_chosen(linked.links, edges, profiles, apart)
   require linked.labels.size == nodes.size and keep_labels(linked.links, linked.labels)
   require linking.are_labels_of(linked.links, linked.labels)
   require has_members(cluster, label, nodes, linked.labels, graph)
@@ -217,7 +217,7 @@ proof fn cluster_is_derived(
     spec derivation = Derivation {
       ids: ids_of(nodes, graph),
       route: ids_of(route.nodes, graph),
-      years,
+      profiles,
       edges,
       apart,
       links: linked.links,

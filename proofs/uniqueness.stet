@@ -84,8 +84,8 @@ proof fn derivations_agree(
   prove a.ids == b.ids by { same_members_sorted(a.ids, b.ids, (x, y) => x < y) }
 
   edges_never_tie(b, graph, rulings)
-  linking.only_members_count(a.links, a.edges, b.edges, a.years, a.apart, b.apart)
-  linking.choice_is_unique(a.links, b.links, b.edges, b.years, b.apart)
+  linking.only_members_count(a.links, a.edges, b.edges, a.profiles, a.apart, b.apart)
+  linking.choice_is_unique(a.links, b.links, b.edges, b.profiles, b.apart)
 }
 
 proof fn one_derivation_gives_one_group(

@@ -224,6 +224,57 @@ func TestSeriesLoadsAsFastAsOtherBooks(t *testing.T) {
 	}
 }
 
+// Each record of one printing matches each of the other, and all of those matches are passed over.
+func TestTwoBooksWithOneBareTitleLoadAsFastAsOneBook(t *testing.T) {
+	dune := func(id, title, isbn string) Record {
+		return Record{id, title, []string{"Tolkien, J. R. R."}, 1994, []Number{{ISBN, isbn}}}
+	}
+	var bare []Record
+	for i := range 1000 {
+		bare = append(bare, dune(fmt.Sprint("a", i), "Dune", "9780261102361"), dune(fmt.Sprint("b", i), "Dune", "9780261102378"))
+	}
+	usual := duration(func() { expectEqual(t, len(must(catalogOf(t).Put(bare...)).Groups), 1) })
+
+	// In the second lot no two records are alike, since each has an OCLC number of its own.
+	varied := slices.Clone(bare)
+	for i := range varied {
+		varied[i].Numbers = append([]Number{{OCLC, fmt.Sprint(i + 1)}}, varied[i].Numbers...)
+	}
+	subtitled := []Record{dune("y", "Dune : a novel", "9780261102361"), dune("z", "Dune : the classic", "9780261102378")}
+	for _, records := range [][]Record{bare, varied} {
+		catalog := catalogOf(t)
+		expectWithin(t, "load", usual, func() {
+			expectEqual(t, sizes(must(catalog.Put(slices.Concat(records, subtitled)...)).Groups), []int{1001, 1001})
+		})
+		expectWithin(t, "remove", usual, func() {
+			expectEqual(t, sizes(must(catalog.Remove("y", "z")).Groups), []int{2000})
+		})
+	}
+}
+
+func sizes(groups []Group) (counts []int) {
+	for _, group := range groups {
+		counts = append(counts, len(group.Members))
+	}
+	return counts
+}
+
+// The bare title takes in the half that have no ISBNs, and then only the first of the rest.
+func TestSeriesWithABareTitleLoadsAsFastAsOneWithout(t *testing.T) {
+	records := make([]Record, *recordCount/4)
+	for i := range records {
+		records[i] = Record{fmt.Sprintf("%07d", i), "Flood insurance study : " + word(i), []string{"Geological Survey"}, 2003, nil}
+		if i >= len(records)/2 {
+			records[i].Numbers = []Number{{ISBN, isbn13(i)}}
+		}
+	}
+	usual := duration(func() { must(catalogOf(t).Put(records...)) })
+	bare := Record{"bare", "Flood insurance study", []string{"Geological Survey"}, 2003, nil}
+	expectWithin(t, "load", usual, func() {
+		expectEqual(t, len(must(catalogOf(t).Put(append(records, bare)...)).Groups), len(records)/2)
+	})
+}
+
 // A service sends its records again after each harvest.
 func TestRecordsOfOneBookAreReplacedAsFastAsTheyLoad(t *testing.T) {
 	records, ids := make([]Record, 2500), make([]string, 2500)

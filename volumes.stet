@@ -1,0 +1,51 @@
+// Tells whether joining two groups would bring together records that are plainly two books.
+// Records and groups are numbered as they are in linking.
+
+import ./matching { Profile }
+
+pub type Volumes {
+  // None stands for a record that isn't loaded.
+  pub readonly profiles: [read Profile?],
+  // For each group, its records that have an ISBN. No others can be plainly two books.
+  pub readonly with_isbn: List<List<Size>>,
+  // The groups that were found to have two books. Every record of one may match every record of the
+  // other, and without this each of those matches would compare them all again.
+  clashes: Set<(Size, Size)>,
+}
+
+// Each record starts in a group of its own.
+pub fn Volumes.new(profiles: [read Profile?]) -> Volumes {
+  with_isbn = List.filled_by(profiles.size, at => {
+    if profiles[at] is some(profile) and profile.has_isbn() { [at] } else { List<Size>() }
+  })
+
+  Volumes { profiles, with_isbn, clashes: Set() }
+}
+
+pub fn Volumes.clash(edit self, a: Size, b: Size) -> Bool {
+  if @clashes.has((a, b)) { return true }
+  found =
+    @with_isbn[a].any(ours => @with_isbn[b].any(theirs => tell_apart(ours, theirs, @profiles)))
+  if found { @clashes.add((a, b)) }
+  found
+}
+
+// A group only grows, so a clash that was found still holds.
+pub fn Volumes.merge(edit self, kept: Size, absorbed: Size) {
+  @with_isbn[kept].extend(@with_isbn[absorbed])
+}
+
+// The lower number goes first, as it does in a match.
+pub spec fn are_two_books(a: Int, b: Int, profiles: [Profile?]) -> Bool {
+  profiles.get(min(a, b)) is some(some(first))
+    and profiles.get(max(a, b)) is some(some(second))
+    and matching.are_two_books(first, second)
+}
+
+fn tell_apart(a: Size, b: Size, profiles: [read Profile?]) -> Bool {
+  claim result == are_two_books(a, b, profiles)
+
+  profiles[min(a, b)] is some(first)
+    and profiles[max(a, b)] is some(second)
+    and matching.tell_apart(first, second)
+}
