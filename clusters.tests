@@ -445,3 +445,26 @@ test "a bare title still chains volumes through the set's ISBN, or if they have 
   _ = catalog.put(records.map(each => Record { ..each, numbers: [] }))
   expect linked(catalog) == ["ac 70, bc 70"]
 }
+
+test "a subtitle may be left out, though it makes a volume number with the word before it" {
+  (ours, theirs) = each(
+    ("Henry V", "Henry V : three essays"),
+    ("The jungle book", "The jungle book : two stories"),
+    ("Safety first", "Safety first : part of the job"),
+  )
+  expect linked(catalog_of([volume("a", ours, []), volume("b", theirs, [])])) == ["ab 70"]
+
+  isbns: List<Text> = ["9780261102361"]
+  expect linked(catalog_of([volume("a", ours, isbns), volume("b", theirs, isbns)])) == ["ab 120"]
+}
+
+test "a whole title is still read across its marks, and a subtitle's own volume still counts" {
+  (ours, theirs) = each(
+    ("Works, vol. [2]", "Works, v. II"),
+    ("The jungle book : two stories", "The jungle book, two stories"),
+  )
+  expect linked(catalog_of([volume("a", ours, []), volume("b", theirs, [])])) == ["ab 80"]
+
+  records = [volume("a", "Poems", []), volume("b", "Poems : second book", [])]
+  expect linked(catalog_of(records)) == ["a", "b"]
+}
