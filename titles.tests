@@ -281,3 +281,47 @@ test "a volume that's named twice isn't another volume, but a part of one is" {
   expect agreement(swords, "{swords} (Swords, book 1)") == :different
   expect agreement("Works, vol. 1", "Works, vol. 1, part 1") == :other_volume
 }
+
+// These end in each kind of word that a volume number can start with, or in none.
+const main_titles: List<Text> = [
+  "Emma",
+  "A",
+  "Henry V",
+  "The jungle book",
+  "Just say no",
+  "The better part",
+  "Safety first",
+  "Friday the 13th",
+  "The twenty",
+  "Chapter twenty-first",
+  "1984",
+]
+
+// These start with each kind of word that can end a volume number, but have no number of their own.
+const plain_subtitles: List<Text> = [
+  "a novel", "new poems", "three essays", "twenty-one tales", "the second coming", "I remember",
+  "part of the job", "book reviews", "volume and mass", "no regrets",
+]
+
+const numbered_subtitles: List<Text> = [
+  "2", "3 essays", "essays, 1914-1918", "second book", "the first part", "part two",
+  "essays, v. II",
+]
+
+test "whether a subtitle may be left out depends on its own words alone" {
+  mark = each(" :", ";", " (", " [", ", or,")
+  for main in main_titles {
+    for subtitle in plain_subtitles {
+      expect agreement(main, "{main}{mark} {subtitle}") == :subtitle_omitted
+    }
+
+    for subtitle in numbered_subtitles {
+      expect agreement(main, "{main}{mark} {subtitle}") == :different
+    }
+  }
+}
+
+test "titles that give different volume numbers never agree, even if a subtitle gives one of them" {
+  expect agreement("Henry V : three essays", "Henry V : four essays") == :other_volume
+  expect agreement("Works, vol. twenty", "Works, vol. twenty : one story") == :other_volume
+}
