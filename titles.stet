@@ -20,23 +20,18 @@ pub type Title {
   spaced: Text,
   // The words with nothing between them, so that "data base" equals "database".
   pub readonly joined: Text,
-  // The part of `joined` before a subtitle that another library might have left out.
+  // The words before a subtitle, joined in the same way, if it's one that may be left out.
   pub readonly main: Text?,
   // The numbers that follow words such as "volume".
   volumes: List<Text>,
 }
 
 pub fn Title.new(written: Str) -> Title {
-  (all, main) = (title_words(written), title_words(before_subtitle(written)))
-
-  // A subtitle with a number in it may be all that tells two volumes or years apart.
-  is_optional = 0 < main.size < all.size
-    and all[..main.size] == main
-    and not all[main.size..].any(words.has_digit)
+  all = title_words(written)
   Title {
     spaced: all.join(" "),
     joined: all.join(""),
-    main: if is_optional { main.join("") } else { none },
+    main: without_subtitle(written),
     volumes: volume_numbers(all),
   }
 }
@@ -74,11 +69,23 @@ pub fn Title.outlines(self) -> List<Text> {
 const subtitle_marks = ascii_set(":;([")
 const openings = ascii_set(" ([")
 
+// Returns none unless there's a subtitle that may be left out. Each part is read by itself, since
+// "Henry V : three essays" would otherwise have a volume 3 that belongs to neither.
+fn without_subtitle(written: Str) -> Text? {
+  (before, after) = cut_at_subtitle(written)
+  subtitle = title_words(after)
+
+  // A subtitle with a number in it may be all that tells two volumes or years apart.
+  if subtitle.is_empty() or subtitle.any(words.has_digit) { return none }
+  main = title_words(before)
+  if main.is_empty() { none } else { main.join("") }
+}
+
 // A title that a cataloger supplied starts with a bracket, which isn't a subtitle's.
-fn before_subtitle(written: Str) -> Str {
+fn cut_at_subtitle(written: Str) -> (Str, Str) {
   title = written[written.skip(0, openings)..]
   end = title.find_in(subtitle_marks) else title.lower_ascii().find_bytes(", or,") else title.size
-  title[..end]
+  (title[..end], title[end..])
 }
 
 fn title_words(written: Str) -> List<Text> {
