@@ -468,3 +468,18 @@ test "a whole title is still read across its marks, and a subtitle's own volume 
   records = [volume("a", "Poems", []), volume("b", "Poems : second book", [])]
   expect linked(catalog_of(records)) == ["a", "b"]
 }
+
+// Loads the titles as a, b and so on, all with one OCLC number.
+fn with_one_oclc(written: [Text]) -> Catalog {
+  catalog_of(List.filled_by(written.size, at => Record {
+    ..volume("abc"[at..at + 1], written[at], []),
+    numbers: [StandardNumber { kind: :oclc, text: "42" }],
+  }))
+}
+
+test "Spanish, German and Russian volumes stay apart, though they share the set's number" {
+  expect linked(with_one_oclc(["Obras. Tomo 1", "Obras. Tomo II", "Obras, vol. 2"]))
+    == ["a", "bc 130"]
+  expect linked(with_one_oclc(["Werke. Teil 1", "Werke. Teil 2"])) == ["a", "b"]
+  expect linked(with_one_oclc(["Сочинения. Том 1", "Сочинения. Том 2"])) == ["a", "b"]
+}
