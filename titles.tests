@@ -325,3 +325,37 @@ test "titles that give different volume numbers never agree, even if a subtitle 
   expect agreement("Henry V : three essays", "Henry V : four essays") == :other_volume
   expect agreement("Works, vol. twenty", "Works, vol. twenty : one story") == :other_volume
 }
+
+test "another language's word is read as the English one is, with each spelling of each number" {
+  (foreign, english) = each(
+    ("tomo", "volume"),
+    ("TOMO", "volume"),
+    ("том", "volume"),
+    ("ТОМ", "volume"),
+    ("tome", "volume"),
+    ("Band", "volume"),
+    ("Teil", "part"),
+  )
+  for number in 1..100 {
+    for spelling in [
+      "{foreign} {number}",
+      "{foreign} [{number}]",
+      "{foreign} {roman(number)}",
+      "{foreign} {cardinal(number)}",
+      "{ordinal(number)} {foreign}",
+    ] {
+      title = "Works : {spelling}"
+      expect agreement(title, "Works, {english} {number}") == :same
+      expect agreement(title, "Works, {foreign} {number + 1}") == :other_volume
+      expect agreement(title, "Works") == :different
+    }
+  }
+}
+
+test "no other word or form names a volume" {
+  (ours, theirs) = each(("part A", "part B"), ("v1", "v2"), ("#1", "#2"))
+  expect agreement("Works, {ours}", "Works, {theirs}") == :different
+
+  word = each("tomos", "t.", "тома", "т.", "tom", "Teile", "Tl.", "parte", "часть")
+  expect agreement("Works, {word} 1", "Works, {word} 2") == :different
+}
