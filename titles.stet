@@ -110,11 +110,11 @@ data Volume { marker: Text, number: Text, word_count: Size }
 
 table volume_marker(word: Str) -> Text? {
   "volume" or "volumes" or "vol" or "vols" or "v" => "volume"
-  "tome" or "band" or "bd"           => "volume"
-  "part" or "parts" or "pt" or "pts" => "part"
-  "book" or "books" or "bk"          => "book"
-  "number" or "no"                   => "number"
-  else                               => none
+  "tome" or "tomo" or "том" or "band" or "bd"  => "volume"
+  "part" or "parts" or "pt" or "pts" or "teil" => "part"
+  "book" or "books" or "bk"                    => "book"
+  "number" or "no"                             => "number"
+  else                                         => none
 }
 
 // From CD on, a Roman numeral is likelier to be a word, as in "book/CD".
