@@ -93,10 +93,11 @@ pub fn link(profiles: [read Profile?], take edges: List<Edge>, apart: [Pair]) ->
 
     invariant avoids_only_opponents(avoided, groups.labels, apart)
     invariant are_spans_of(spans, groups.labels, profiles)
+    invariant identical(books.profiles, profiles) and books.fit(groups.labels)
     invariant are_taken_in_turn(links, edges, profiles, apart)
     invariant every done in edges[..at] { not is_open(links, done, profiles, apart) }
 
-    proof joins_by_labels(links, edge, groups.labels, avoided, spans, profiles, apart)
+    proof joins_by_labels(links, edge, groups.labels, avoided, spans, books, profiles, apart)
     (kept, absorbed) = groups.larger_first(groups.labels[edge.first], groups.labels[edge.second])
     if kept == absorbed { continue }
 
@@ -116,7 +117,9 @@ pub fn link(profiles: [read Profile?], take edges: List<Edge>, apart: [Pair]) ->
     moved = replace(edit avoided[absorbed], [])
     avoided[kept].append(moved)
     spans[kept] = joined(spans[kept], spans[absorbed])
+    spec books_before = books
     books.merge(kept, absorbed)
+    proof merge_joins_volumes(books_before, books, before, groups.labels, kept, absorbed)
     proof merge_joins_spans(spans_before, spans, before, groups.labels, kept, absorbed, profiles)
     proof merge_joins_opponents(
       avoided_before, avoided, before, groups.labels, kept, absorbed, apart,

@@ -12,9 +12,36 @@ pub type Volumes {
   // other, and without this each of those matches would compare them all again.
   clashes: Set<(Size, Size)>,
 }
+  claim every (a, b) in @clashes { have_two_books(a, b, @with_isbn, @profiles) }
+
+pub spec fn have_two_books(a: Size, b: Size, lists: [List<Size>], profiles: [Profile?]) -> Bool {
+  a < lists.size and b < lists.size and any ours in lists[a] {
+    any theirs in lists[b] { are_two_books(ours, theirs, profiles) }
+  }
+}
+
+// It has the groups that these labels give.
+pub spec fn Volumes.fit(self, labels: [Size]) -> Bool {
+  labels.size == @profiles.size
+    and @with_isbn.size == labels.size
+    and every record, label in labels {
+      label < labels.size
+        and (every listed in @with_isbn[label] { labels.get(listed) == label })
+        and if @profiles[record] is some(profile) and profile.has_isbn() {
+          @with_isbn[label].has(record)
+        }
+    }
+}
 
 // Each record starts in a group of its own.
 pub fn Volumes.new(profiles: [read Profile?]) -> Volumes {
+  claim identical(result.profiles, profiles)
+  claim every labels: List<Size> {
+    if labels.size == profiles.size and (every record, label in labels { label == record }) {
+      result.fit(labels)
+    }
+  }
+
   with_isbn = List.filled_by(profiles.size, at => {
     if profiles[at] is some(profile) and profile.has_isbn() { [at] } else { List<Size>() }
   })
@@ -23,6 +50,9 @@ pub fn Volumes.new(profiles: [read Profile?]) -> Volumes {
 }
 
 pub fn Volumes.clash(edit self, a: Size, b: Size) -> Bool {
+  claim result == have_two_books(a, b, @with_isbn, @profiles)
+  claim identical(@with_isbn, old @with_isbn) and identical(@profiles, old @profiles)
+
   if @clashes.has((a, b)) { return true }
   found =
     @with_isbn[a].any(ours => @with_isbn[b].any(theirs => tell_apart(ours, theirs, @profiles)))
@@ -32,6 +62,11 @@ pub fn Volumes.clash(edit self, a: Size, b: Size) -> Bool {
 
 // A group only grows, so a clash that was found still holds.
 pub fn Volumes.merge(edit self, kept: Size, absorbed: Size) {
+  claim identical(@profiles, old @profiles) and @with_isbn.size == old @with_isbn.size
+  claim every label, listed in old @with_isbn {
+    @with_isbn[label] == if label == kept { listed + (old @with_isbn)[absorbed] } else { listed }
+  }
+
   @with_isbn[kept].extend(@with_isbn[absorbed])
 }
 

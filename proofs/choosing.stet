@@ -109,6 +109,38 @@ proof fn spans_show_spread(
   claim would_spread_years(links, edge, profiles) == spreads_years(a, b)
 }
 
+proof fn merge_joins_volumes(
+  before: Volumes,
+  after: Volumes,
+  old_labels: [Size],
+  labels: [Size],
+  kept: Size,
+  absorbed: Size,
+) {
+  require before.fit(old_labels) and is_merged(old_labels, labels, kept, absorbed)
+  require identical(after.profiles, before.profiles)
+    and after.with_isbn.size == before.with_isbn.size
+  require every label, listed in before.with_isbn {
+    after.with_isbn[label]
+      == if label == kept { listed + before.with_isbn[absorbed] } else { listed }
+  }
+
+  claim after.fit(labels)
+}
+
+proof fn volumes_show_clash(
+  links: [Edge],
+  edge: Edge,
+  labels: [Size],
+  books: Volumes,
+  profiles: [Profile?],
+) {
+  require are_labels_of(links, labels) and edge.first < labels.size and edge.second < labels.size
+  require identical(books.profiles, profiles) and books.fit(labels)
+  claim would_join_books(links, edge, profiles)
+    == volumes.have_two_books(labels[edge.first], labels[edge.second], books.with_isbn, profiles)
+}
+
 // What the loop keeps for each label is enough to tell whether an edge can join its groups.
 proof fn joins_by_labels(
   links: [Edge],
@@ -116,20 +148,25 @@ proof fn joins_by_labels(
   labels: [Size],
   avoided: [List<Size>],
   spans: [Span?],
+  books: Volumes,
   profiles: [Profile?],
   apart: [Pair],
 ) {
   require are_labels_of(links, labels) and edge.first < labels.size and edge.second < labels.size
   require every pair in apart { is_kept_apart(labels, avoided, pair) }
   require avoids_only_opponents(avoided, labels, apart) and are_spans_of(spans, labels, profiles)
+  require identical(books.profiles, profiles) and books.fit(labels)
 
   spec (a, b) = (labels[edge.first], labels[edge.second])
+  spec clash = volumes.have_two_books(a, b, books.with_isbn, profiles)
+  claim clash == volumes.have_two_books(b, a, books.with_isbn, profiles)
   claim can_join(links, edge, profiles, apart)
     == (a != b
       and not are_apart(a, b, labels, apart)
-      and not (is_circumstantial(edge.basis) and spreads_years(spans[a], spans[b])))
+      and not (is_circumstantial(edge.basis) and (spreads_years(spans[a], spans[b]) or clash)))
 
   spans_show_spread(links, edge, labels, spans[a], spans[b], profiles)
+  volumes_show_clash(links, edge, labels, books, profiles)
 }
 
 spec fn are_apart(a: Size, b: Size, labels: [Size], apart: [Pair]) -> Bool {
