@@ -82,6 +82,7 @@ These hold of the Stet library after any series of calls that return. The claims
 - **Each group that a correction returns is current, and none that it calls retired is.** That it reports all that changed, and no more, is only tested.
 - **Two records match directly only if they share a number or an author,** and never if their titles give different volume numbers. They always match if the title, an author and the year agree. Reading volume numbers, and deciding whether titles, authors and years agree, are only tested.
 - **Two records whose titles differ never match directly if each has an ISBN that the other lacks.** For any other pair, a shared number counts. Reading the numbers and deciding that the titles differ are only tested.
+- **A match with no shared number is never the link that brings two such records together,** however long the chain between them in a group's evidence.
 - **A name that counts whole agrees with an equal one, and with no other.** Deciding which names count whole, and reading their words, are only tested.
 
 ## What's only tested

@@ -1,13 +1,13 @@
 // Groups the catalog records that describe the same book.
 
-part laws, proofs/clusters
+part laws, proofs/clusters, proofs/evidence
 
 import ./groups { Directory, Group, Link, Trace }
-import ./linking
+import ./linking { Edge }
 import ./matches { MatchGraph, Node }
 import ./matching { Comparison, Profile, Record }
 import ./numbers { StandardNumber }
-import ./regrouping
+import ./regrouping { Derivation }
 import ./rulings { Conflict, Ruling, Rulings, Verdict }
 
 // Why a call was refused. A call that's refused changes nothing.

@@ -132,6 +132,43 @@ pub proof fn evidence_is_true(catalog: Catalog, group: Group, link: Link) {
   }
 }
 
+// Whether some of the evidence leads from one record to the other.
+pub spec fn are_linked(evidence: [Link], a: Str, b: Str) -> Bool {
+  last = evidence.last() else return a == b
+  rest = evidence[..evidence.size - 1]
+  are_linked(rest, a, b)
+    or (are_linked(rest, a, last.first) and are_linked(rest, last.second, b))
+    or (are_linked(rest, a, last.second) and are_linked(rest, last.first, b))
+}
+
+// Both records are loaded, and they're plainly two books.
+pub spec fn Catalog.has_two_books(self, a: Str, b: Str) -> Bool {
+  @profile_of(a) is some(first)
+    and @profile_of(b) is some(second)
+    and matching.are_two_books(first, second)
+}
+
+// Rule 9. A match with no shared number is never the link that brings two books together.
+pub proof fn no_chain_joins_two_books(catalog: Catalog, group: Group, at: Size, a: Text, b: Text) {
+  require catalog.has_group(group) and a < b and catalog.has_two_books(a, b)
+  require at < group.evidence.size
+    and group.evidence[at].basis is :matched(comparison)
+    and comparison.numbers is not :shared
+  claim are_linked(group.evidence[..at + 1], a, b) == are_linked(group.evidence[..at], a, b)
+
+  groups.group_is_sound(catalog.directory, group, catalog.graph, catalog.rulings)
+  spec cluster = catalog.directory.cluster_for(group)
+  prove cluster.is_derived(catalog.graph, catalog.rulings) and not cluster.members.is_empty()
+  prove every derivation: Derivation {
+    if derivation.fits(catalog.graph, catalog.rulings)
+        and derivation.gives(cluster, catalog.graph) {
+      are_linked(group.evidence[..at + 1], a, b) == are_linked(group.evidence[..at], a, b)
+    }
+  } by {
+    derived_evidence_leaves_books_apart(derivation, catalog, group, at, a, b)
+  }
+}
+
 // Linking is offered each likely match, but for one that rests on a typo.
 pub proof fn plain_matches_are_found(
   catalog: Catalog,

@@ -1,7 +1,7 @@
 // Joins records into groups, strongest link first, and never across a ruling that two differ.
 // Records are numbered from 0 here, and lower numbers win ties.
 
-part choosing, proofs/choosing, proofs/linking
+part choosing, proofs/books, proofs/choosing, proofs/linking
 
 import ./matching { Comparison, Profile }
 import ./volumes { Volumes }
@@ -191,7 +191,7 @@ fn is_ruled_out(labels: [Size], avoided: [List<Size>], a: Size, b: Size) -> Bool
   }
 }
 
-fn is_circumstantial(basis: Basis) -> Bool {
+pub fn is_circumstantial(basis: Basis) -> Bool {
   basis is :matched(comparison) and comparison.numbers is not :shared
 }
 

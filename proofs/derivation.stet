@@ -238,3 +238,24 @@ proof fn cluster_is_derived(
     is_derived_by(derivation, cluster, graph, rulings)
   }
 }
+
+pub proof fn derived_books_stay_apart(
+  derivation: Derivation,
+  root: Size,
+  graph: MatchGraph,
+  rulings: Rulings,
+) {
+  require derivation.fits(graph, rulings)
+  claim linking.keep_books_apart(derivation.links_around(root), derivation.profiles)
+  claim derivation.ids.strictly_sorted((a, b) => a < b)
+  claim derivation.profiles.size == derivation.ids.size
+    and every at, id in derivation.ids { identical(derivation.profiles[at], graph.profile_of(id)) }
+
+  linking.chosen_keep_books_apart(
+    derivation.links,
+    derivation.edges,
+    derivation.profiles,
+    derivation.apart,
+    link => linking.connects(derivation.links, root, link.first),
+  )
+}

@@ -1,0 +1,64 @@
+// Why what holds of the links that were chosen holds of the evidence that a caller is given.
+
+part of clusters
+
+// These are the same links, between ids and between positions in `ids`.
+spec fn names_links(evidence: [Link], links: [Edge], ids: [Text]) -> Bool {
+  evidence.size == links.size and every at, link in links {
+    evidence[at].basis == link.basis
+      and ids.get(link.first) == evidence[at].first
+      and ids.get(link.second) == evidence[at].second
+  }
+}
+
+proof fn linked_by_position(evidence: [Link], links: [Edge], ids: [Text]) {
+  require names_links(evidence, links, ids) and ids.strictly_sorted((a, b) => a < b)
+  claim every a in 0..ids.size {
+    every b in 0..ids.size {
+      are_linked(evidence, ids[a], ids[b]) == linking.connects(links, a, b)
+    }
+  }
+
+  claim every a: Text {
+    every b: Text {
+      if are_linked(evidence, a, b) { a == b or (ids.has(a) and ids.has(b)) }
+    }
+  }
+
+  if not links.is_empty() {
+    linked_by_position(evidence[..evidence.size - 1], links[..links.size - 1], ids)
+  }
+}
+
+proof fn derived_evidence_leaves_books_apart(
+  derivation: Derivation,
+  catalog: Catalog,
+  group: Group,
+  at: Size,
+  a: Text,
+  b: Text,
+) {
+  spec cluster = catalog.directory.cluster_for(group)
+
+  require group.shows(cluster, catalog.graph) and not cluster.members.is_empty()
+  require derivation.fits(catalog.graph, catalog.rulings)
+    and derivation.gives(cluster, catalog.graph)
+  require a < b and catalog.has_two_books(a, b)
+  require at < group.evidence.size and linking.is_circumstantial(group.evidence[at].basis)
+
+  claim are_linked(group.evidence[..at + 1], a, b) == are_linked(group.evidence[..at], a, b)
+
+  spec ids = derivation.ids
+  unfold derivation.gives(cluster, catalog.graph)
+  if ids.find(group.members[0]) is some(root) {
+    spec links = derivation.links_around(root)
+    regrouping.derived_books_stay_apart(derivation, root, catalog.graph, catalog.rulings)
+    prove regrouping.are_renamed(cluster.links, links, ids, catalog.graph)
+    prove names_links(group.evidence, links, ids)
+    linked_by_position(group.evidence[..at], links[..at], ids)
+    linked_by_position(group.evidence[..at + 1], links[..at + 1], ids)
+    if ids.find(a) is some(first) and ids.find(b) is some(second) {
+      linking.link_leaves_books_apart(links, at, first, second, derivation.profiles)
+    }
+  }
+}
