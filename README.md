@@ -52,7 +52,7 @@ Two records are a likely match at 65 points or more.
 | Year | 15 | 5 if one year apart | 0 | -20 |
 
 **Volumes of a set.** Two records whose titles differ aren't a match if each has a valid ISBN that the other lacks, whatever numbers they share. An ISBN's short and long spellings are one number. The rule doesn't apply to titles that agree, nearly agree or are missing. Two records that it covers are *plainly two books*, and a match with no shared number never brings them into one group. So a record with the set's bare title and no number joins one volume: the one that it matches most strongly, or the first by ID. The rule has these limits, each of which a ruling mends:
-- A record with the set's number, or with every volume's, can still chain the volumes into one group.
+- A record with the set's ISBN, LCCN or OCLC number, or with every volume's, can still chain the volumes into one group.
 - A bare title can still chain volumes that lack ISBNs.
 - A hardback and a paperback may stay apart when some of their records' titles differ.
 
@@ -64,6 +64,18 @@ Two records are a likely match at 65 points or more.
 - It has no shared number, and a record in one of the two groups and a record in the other are plainly two books.
 
 A correction regroups only the records that it can reach through matches and rulings.
+
+**Other wrong merges** that take a ruling to part:
+- An agency's reports for two years running are one book, unless their titles give the years.
+- "Part B", "v2" and a bare "#2" aren't volume numbers, so such volumes can merge through their set's number.
+- Punctuation doesn't count in a title's numbers, so "Sonatas 1-2" is "Sonatas 12".
+- Dates, fuller names and numbers tell authors apart only in a name that counts whole. "Smith, John, 1900-1950" agrees with "Smith, John, 1960-", "Smith, J. (John)" with "Smith, J. (Jane)", and "101st Airborne Division" with "82nd Airborne Division".
+
+**Other missed duplicates** that take a ruling to join:
+- "N.Y." isn't "NY" in a name that counts whole.
+- Only the listed dates, honorifics and roles are left out of a name, so "John Smith, ed." and "Prof. John Smith" aren't "John Smith".
+- A number in a series is a volume number. So "Henry IV, part 1" never matches "Henry IV, part 1 (Arden Shakespeare, vol. 12)", even with one ISBN.
+- "The A.B.C. murders" isn't "The ABC murders", since its A is taken for an article.
 
 ## What's proved
 These hold of the Stet library after any series of calls that return. The claims are in [clusters.stet](clusters.stet) and [laws.stet](laws.stet), apart from those on matching. [derivation.stet](derivation.stet) and [choosing.stet](choosing.stet) spell out the rule for linking.

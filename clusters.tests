@@ -483,3 +483,46 @@ test "Spanish, German and Russian volumes stay apart, though they share the set'
   expect linked(with_one_oclc(["Werke. Teil 1", "Werke. Teil 2"])) == ["a", "b"]
   expect linked(with_one_oclc(["Сочинения. Том 1", "Сочинения. Том 2"])) == ["a", "b"]
 }
+
+// README.md gives these as limits, and the owner has accepted each.
+test "the known wrong merges and missed duplicates are as README.md says" {
+  for (ours, theirs, count) in [
+    ("Smith, John, 1900-1950", "Smith, John, 1960-", 1),
+    ("Smith, J. (John)", "Smith, J. (Jane)", 1),
+    ("101st Airborne Division", "82nd Airborne Division", 1),
+    ("New York (N.Y.). Department of Health", "New York (NY). Department of Health", 2),
+    ("John Smith, ed.", "John Smith", 2),
+    ("Prof. John Smith", "John Smith", 2),
+  ] {
+    expect catalog_of([report("a", ours), report("b", theirs)]).groups().size == count
+  }
+
+  for (ours, theirs, count) in [
+    ("Works, part A", "Works, part B", 1),
+    ("Works v1", "Works v2", 1),
+    ("Works #1", "Works #2", 1),
+    ("Henry IV, part 1", "Henry IV, part 1 (Arden Shakespeare, vol. 12)", 2),
+  ] {
+    expect with_one_oclc([ours, theirs]).groups().size == count
+  }
+
+  for (ours, theirs, count) in [
+    ("Sonatas 1-2", "Sonatas 12", 1),
+    ("The A.B.C. murders", "The ABC murders", 2),
+  ] {
+    expect catalog_of([volume("a", ours, []), volume("b", theirs, [])]).groups().size == count
+  }
+}
+
+test "a hardback and a paperback stay apart if their subtitles differ, until a ruling" {
+  (hardback, paperback) = ("9780261102361", "9780261102378")
+  var catalog = catalog_of([volume("a", "Dune", [hardback]), volume("b", "Dune", [paperback])])
+  expect linked(catalog) == ["ab 65"]
+
+  _ = catalog.put([
+    volume("c", "Dune : a novel", [hardback]),
+    volume("d", "Dune : the classic", [paperback]),
+  ])
+  expect linked(catalog) == ["ac 120", "bd 120"]
+  expect names(catalog.rule(same("a", "b")).groups) == ["abcd"]
+}
