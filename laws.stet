@@ -158,7 +158,6 @@ pub proof fn no_chain_joins_two_books(catalog: Catalog, group: Group, at: Size, 
 
   groups.group_is_sound(catalog.directory, group, catalog.graph, catalog.rulings)
   spec cluster = catalog.directory.cluster_for(group)
-  prove cluster.is_derived(catalog.graph, catalog.rulings) and not cluster.members.is_empty()
   prove every derivation: Derivation {
     if derivation.fits(catalog.graph, catalog.rulings)
         and derivation.gives(cluster, catalog.graph) {

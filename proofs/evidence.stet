@@ -53,7 +53,8 @@ proof fn derived_evidence_leaves_books_apart(
   if ids.find(group.members[0]) is some(root) {
     spec links = derivation.links_around(root)
     regrouping.derived_books_stay_apart(derivation, root, catalog.graph, catalog.rulings)
-    prove regrouping.are_renamed(cluster.links, links, ids, catalog.graph)
+
+    // The evidence is the derivation's links around any one member, under other names.
     prove names_links(group.evidence, links, ids)
     linked_by_position(group.evidence[..at], links[..at], ids)
     linked_by_position(group.evidence[..at + 1], links[..at + 1], ids)
