@@ -27,11 +27,13 @@ pub type Title {
 }
 
 pub fn Title.new(written: Str) -> Title {
-  all = title_words(written)
+  (before, after) = cut_at_subtitle(written)
+  (main, subtitle) = (significant_words(before), significant_words(after))
+  all = title_words(main + subtitle)
   Title {
     spaced: all.join(" "),
     joined: all.join(""),
-    main: without_subtitle(written),
+    main: without_subtitle(main, subtitle),
     volumes: volume_numbers(all),
   }
 }
@@ -71,14 +73,11 @@ const openings = ascii_set(" ([")
 
 // Returns none unless there's a subtitle that may be left out. Each part is read by itself, since
 // "Henry V : three essays" would otherwise have a volume 3 that belongs to neither.
-fn without_subtitle(written: Str) -> Text? {
-  (before, after) = cut_at_subtitle(written)
-  subtitle = title_words(after)
+fn without_subtitle(main: [Text], subtitle: [Text]) -> Text? {
+  if main.is_empty() or subtitle.is_empty() { return none }
 
   // A subtitle with a number in it may be all that tells two volumes or years apart.
-  if subtitle.is_empty() or subtitle.any(words.has_digit) { return none }
-  main = title_words(before)
-  if main.is_empty() { none } else { main.join("") }
+  if title_words(subtitle).any(words.has_digit) { none } else { title_words(main).join("") }
 }
 
 // A title that a cataloger supplied starts with a bracket, which isn't a subtitle's.
@@ -88,8 +87,14 @@ fn cut_at_subtitle(written: Str) -> (Str, Str) {
   (title[..end], title[end..])
 }
 
-fn title_words(written: Str) -> List<Text> {
-  all = words.split(written).filter(word => word != "the")
+fn significant_words(written: Str) -> List<Text> {
+  var all = words.split(written)
+  all.retain(word => word != "the")
+  all
+}
+
+// Spells each volume in one way, and leaves out a leading "a" or "an".
+fn title_words(all: [Text]) -> List<Text> {
   var kept = List<Text>(), at = 0
   while at < all.size {
     if (marker_first(all[at..]) else ordinal_first(all[at..])) is some(volume) {

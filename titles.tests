@@ -359,3 +359,20 @@ test "no other word or form names a volume" {
   word = each("tomos", "t.", "тома", "т.", "tom", "Teile", "Tl.", "parte", "часть")
   expect agreement("Works, {word} 1", "Works, {word} 2") == :different
 }
+
+fn expect_no_word_is_cut(written: Str) {
+  (before, after) = cut_at_subtitle(written)
+  expect words.split(before) + words.split(after) == words.split(written)
+}
+
+test "a title has the same words whole as it has in its two parts" (main: Text, subtitle: Text) {
+  for mark in ["", ":", ";", "(", "[", ", or,"] { expect_no_word_is_cut("{main}{mark}{subtitle}") }
+}
+
+// A part that's all ASCII is split in a faster way than the whole title would be.
+test "no character beside a subtitle's mark changes a title's words" {
+  for code in 0..0x3000 {
+    c = Char.of(u32(code)) else panic("the surrogates come later")
+    for written in ["a{c}b{c}:é", "é:{c}a{c}b", "[{c}Σ({c}Σ"] { expect_no_word_is_cut(written) }
+  }
+}
