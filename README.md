@@ -94,7 +94,7 @@ These hold of the Stet library after any series of calls that return. The claims
 - **Each group that a correction returns is current, and none that it calls retired is.** That it reports all that changed, and no more, is only tested.
 - **Two records match directly only if they share a number or an author,** and never if their titles give different volume numbers. They always match if the title, an author and the year agree. Reading volume numbers, and deciding whether titles, authors and years agree, are only tested.
 - **Two records whose titles differ never match directly if each has an ISBN that the other lacks.** For any other pair, a shared number counts. Reading the numbers and deciding that the titles differ are only tested.
-- **A match with no shared number is never the link that brings two such records together,** however long the chain between them in a group's evidence.
+- **A match with no shared number is never the link that brings two such records together,** however long the chain between them in a group's evidence. This too takes the reading of titles and numbers as given.
 - **A name that counts whole agrees with an equal one, and with no other.** Deciding which names count whole, and reading their words, are only tested.
 
 ## What's only tested
@@ -111,4 +111,4 @@ On one core, a million records from forty libraries load in about 17 s, and a ru
 
 A call's work grows with the square of the number of records that all match each other: among 5,000 records of one book, a ruling takes 2 s. So send records in batches, and after a restart send the rulings first. A thousand records of one book load in 0.2 s together, and in 27 s one at a time.
 
-Records are also compared pair by pair if they share a number, or a title and an author's last name. Ten thousand annual reports whose authors all end in "Company" load in 3 s.
+Records are also compared pair by pair if they share a number, or a title and an author's last name. Ten thousand annual reports whose authors all end in "Company" load in 3 s. And before a match with no shared number joins two groups, their records that have ISBNs are compared pair by pair. Two groups of a thousand that share a bare title load in about 1 s.
