@@ -14,6 +14,9 @@ None.
 8. Two bodies whose names count whole, and differ in a word, never count as the same author.
 9. A match with no shared number never brings two records that are plainly two books into one group, however long the chain between them.
 10. A match is passed over only for one of the three reasons that README.md gives.
+11. Either answer to a listed question is accepted, and that pair isn't asked about again while the ruling stands.
+12. The same records and rulings give the same questions and explanations in any order, and asking changes nothing.
+13. An explanation shows only links, matches and rulings that are true of the catalog now.
 
 ## Other rules
 - A book is an edition. Without a shared standard number, records whose years are two or more apart stay apart. A hardback and a paperback with the same title, author and year are one book, though their ISBNs differ, unless a record of one and a record of the other are plainly two books.
@@ -37,3 +40,7 @@ None.
 - After a parenthesis, the dates, honorifics and roles are the common English ones that authors.stet lists, such as "b. 1892", "Prof." and "ed." Any other word makes the name count whole. A bare number is taken for a year, and "101st" isn't.
 - Only Jr., Sr., Dr., Sir, author, editor, translator and illustrator are left out of a person's name.
 - Other authors agree if their last names are equal and their given names or initials fit. "Et al." and "and others" end a name, in any case or punctuation. Alone they count as no author, as do "Anonymous", "Various authors", "N/A" and the others that authors.stet lists.
+- The links in an explanation come in order from the first record given to the second, but each is written as it is in the group's evidence, with its lower ID first. A ruling in an explanation has its lower ID first too, however it was made.
+- An explanation of an ID that isn't loaded is refused for that reason, even if the ID is given twice.
+- A split is the best of the pairs that could be one. A pair with more points that clashes, or that only nearly agrees, doesn't hide it.
+- A missing title or year neither differs nor nearly agrees, so it never makes a link weak. Nor do authors or ISBNs that differ.
