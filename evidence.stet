@@ -1,0 +1,47 @@
+// Follows the links of one group's evidence. Each of them joined two groups, so there's only one
+// way from a record to another.
+
+import ./groups { Link }
+
+// Returns the links that lead from one record to the other, in that order. Some have to.
+pub fn path(links: [Link], from: Str, to: Str) -> List<Link> {
+  toward = steps_toward(to, links)
+  var found = List<Link>(), record = from
+  while record != to {
+    link = links[toward.get(record) else panic("a group's evidence connects all of its members")]
+    found.push(link)
+    record = other_end(link, record)
+  }
+
+  found
+}
+
+fn other_end(link: Link, record: Str) -> Str {
+  if link.first == record { link.second } else { link.first }
+}
+
+// Returns, for each record that's linked to the goal, the position of its first link on the way.
+fn steps_toward(goal: Str, links: [Link]) -> Map<Text, Size> {
+  by_record = links_by_record(links)
+  var steps = Map<Text, Size>(), waiting: List<Text> = [goal]
+  while waiting.pop() is some(record) {
+    for at in by_record.get(record) else continue {
+      next = other_end(links[at], record)
+      if next == goal or steps.has(next) { continue }
+      steps[next] = at
+      waiting.push(next)
+    }
+  }
+
+  steps
+}
+
+fn links_by_record(links: [Link]) -> Map<Text, List<Size>> {
+  var by_record = Map<Text, List<Size>>()
+  for at, link in links {
+    by_record.get_or_insert(link.first, []).push(at)
+    by_record.get_or_insert(link.second, []).push(at)
+  }
+
+  by_record
+}
