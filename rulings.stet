@@ -143,6 +143,41 @@ pub fn Rulings.withdraw(edit self, a: Str, b: Str) -> Bool {
   true
 }
 
+// Returns the first ruling, by its two ids, that parts two groups with these members. It has its
+// lower id first, and may name absent records.
+pub fn Rulings.first_parting(self, ours: [Text], theirs: [Text]) -> Ruling? {
+  others = @tied_to(theirs)
+  var parting = List<Ruling>()
+  for record in @tied_to(ours) {
+    for other in @ruled(:different, record) {
+      if not others.has(other) { continue }
+      parting.push(Ruling {
+        first: min(record, other),
+        second: max(record, other),
+        verdict: :different,
+      })
+    }
+  }
+
+  parting.min_by(ruling => (ruling.first[..], ruling.second[..]))
+}
+
+// Returns the records, and all that a chain of rulings makes the same as one of them.
+fn Rulings.tied_to(self, records: [Text]) -> Set<Text> {
+  var found = Set.of(records), at: Size = 0
+  while at < found.size {
+    found.extend(@ruled(:same, found.key_at(at)))
+    at += 1
+  }
+
+  found
+}
+
+// Returns the records that have this verdict against the given one.
+fn Rulings.ruled(self, wanted: Verdict, record: Str) -> List<Text> {
+  @about(record).filter_map((other, verdict) => if verdict == wanted { copy other } else { none })
+}
+
 // What a chain of rulings says about a record, against the record where the search began.
 data Finding { record: Text, verdict: Verdict }
 

@@ -56,3 +56,22 @@ test "a ruling that's withdrawn can be reversed" {
   rulings.add(different("a", "b"))
   expect rulings.verdict_on("b", "a") == :different
 }
+
+test "the first ruling that parts two groups has its lower id first" {
+  rulings =
+    rulings_of([different("d", "b"), different("c", "d"), different("e", "a"), different("a", "x")])
+  expect rulings.first_parting(["b", "c", "e"], ["a", "d"]) == different("a", "e")
+  expect rulings.first_parting(["d"], ["b", "c", "e"]) == different("b", "d")
+  expect rulings.first_parting(["b", "c"], ["a"]) is none
+}
+
+test "a ruling parts two groups through records that are tied to them" {
+  rulings = rulings_of([same("a", "x"), same("x", "y"), different("z", "y"), same("z", "b")])
+  expect rulings.first_parting(["a"], ["b"]) == different("y", "z")
+  expect rulings.first_parting(["b"], ["a"]) == different("y", "z")
+}
+
+test "two groups aren't parted by each being different from a third" {
+  rulings = rulings_of([different("a", "x"), different("x", "b")])
+  expect rulings.first_parting(["a"], ["b"]) is none
+}
