@@ -2,6 +2,7 @@
 
 part laws, proofs/clusters, proofs/evidence
 
+import ./explanations { Explanation }
 import ./groups { Directory, Group, Link, Trace }
 import ./linking { Edge }
 import ./matches { MatchGraph, Node }
@@ -22,6 +23,8 @@ pub type Problem =
   | unknown_ruling
   // A saved group's members aren't the ones that this id stands for, or couldn't be a group's.
   | wrong_members(Text)
+  // An explanation was asked for with one record twice.
+  | self_comparison(Text)
 
 Problem is Shown {
   fn text(self) -> Text {
@@ -33,6 +36,7 @@ Problem is Shown {
       :conflict(conflict) => "{conflict}"
       :unknown_ruling => "there's no ruling on those two records"
       :wrong_members(id) => "the group {id} didn't have those members"
+      :self_comparison(id) => "an explanation needs two records, but was given {id} twice"
     }
   }
 }
@@ -220,6 +224,14 @@ export fn Catalog.trace(self, group: Str) -> Trace? {
   claim if result is some(traced) { traced.id == group and @directory.bears_out(traced, @graph) }
 
   @directory.trace(group, @graph)
+}
+
+// Says why two loaded records are together or apart.
+export fn Catalog.explain(self, first: Str, second: Str) -> Explanation fails Problem {
+  ours = @group_of(first) else fail :unknown_record(first)
+  theirs = @group_of(second) else fail :unknown_record(second)
+  if first == second { fail :self_comparison(first) }
+  explanations.explain(first, ours, second, theirs, @graph, @rulings)
 }
 
 // Makes the groups of an earlier run traceable, whether or not they still exist. It changes no

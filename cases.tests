@@ -1,0 +1,61 @@
+// Small catalogs with something to ask or explain, which the tests of both share.
+
+import ./clusters { Catalog }
+import ./matching { Record }
+import ./numbers { StandardNumber }
+import ./rulings { Ruling }
+
+pub fn book(id: Str, title: Str, numbers: [StandardNumber] = [], year: i32? = 1994) -> Record {
+  Record { id, title, authors: ["Lee, Ann"], year, numbers }
+}
+
+pub fn isbn(text: Str) -> StandardNumber { StandardNumber { kind: :isbn, text } }
+
+pub fn oclc(text: Str) -> StandardNumber { StandardNumber { kind: :oclc, text } }
+
+pub const rings: List<Record> = [
+  book("a", "The lord of the rings : the two towers", [isbn("9780261102361")]),
+  book("b", "The lord of the rings : the return of the king", [isbn("9780261102378")]),
+  book("c", "The lord of the rings"),
+]
+
+pub const works: List<Record> = [
+  book("s", "Works", [oclc("42")]),
+  book("v1", "Works, vol. 1", [oclc("42")]),
+  book("w1", "Works, vol. 1", [oclc("42")]),
+  book("v2", "Works, vol. 2", [oclc("42")]),
+  book("w2", "Works, vol. 2", [oclc("42")]),
+]
+
+pub const wars: List<Record> = [
+  book("p", "War and peace", [isbn("9780140447934")]),
+  book("r", "War and peace", [isbn("9780140447934")]),
+  book("q", "Vojna i mir", [isbn("9780140447934")], 1996),
+]
+
+pub const dunes: List<Record> = [
+  book("d", "Dune", [isbn("9780441172719")]),
+  book("f", "Dune : a novel", [isbn("9780441172719")]),
+  book("e", "Dune", [isbn("9780801950773")]),
+  book("g", "Dune : the classic", [isbn("9780801950773")]),
+]
+
+pub const reports: List<Record> = [
+  book("h", "Annual report"),
+  book("i", "Annual report", year: 1995),
+  book("j", "Annual report", year: 1996),
+  book("k", "Annual report", year: none),
+]
+
+pub fn same(first: Str, second: Str) -> Ruling { Ruling { first, second, verdict: :same } }
+
+pub fn different(first: Str, second: Str) -> Ruling {
+  Ruling { first, second, verdict: :different }
+}
+
+pub fn catalog_of(records: [Record], ruled: [Ruling] = []) -> Catalog {
+  var catalog = Catalog()
+  _ = catalog.put(records)
+  for ruling in ruled { _ = catalog.rule(ruling) }
+  catalog
+}
