@@ -1,6 +1,7 @@
 // Takes the catalog through generated corrections, and checks the rules of NOTES.md after each.
 
 import random
+import ./advice { Advisor }
 import ./clusters { Catalog, Changes, Problem, SavedGroup }
 import ./groups { Group }
 import ./matching { Record }
@@ -51,6 +52,7 @@ fn World.expect_rules(self) {
   @expect_volumes_unlinked()
   @expect_volumes_unchained()
   @expect_ids_traceable()
+  @expect_explanations(Advisor(@model))
 }
 
 // Returns none if the step was rightly refused, or changes no group.
@@ -224,6 +226,16 @@ fn World.expect_ids_traceable(self) {
     expect traced.id == id and traced.successors.map(each => each.members[0]).is_sorted()
     for successor in traced.successors {
       expect successor.members == @stored[successor.group].members.filter(each => members.has(each))
+    }
+  }
+}
+
+// Explains each record against the next few, in the order in which they were loaded.
+fn World.expect_explanations(self, advisor: Advisor) {
+  ids = @model.records.keys()
+  for at, first in ids {
+    for second in ids[at + 1..].first_items(5) {
+      expect @catalog.explain(first, second) == advisor.explain(first, second)
     }
   }
 }
