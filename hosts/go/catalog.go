@@ -7,6 +7,7 @@ package clusters
 import "C"
 
 import (
+	"cmp"
 	_ "embed"
 	"errors"
 	"fmt"
@@ -159,6 +160,26 @@ func (c *Catalog) Trace(groupID string) (trace *Trace, err error) {
 	return trace, err
 }
 
+// Explain says why two records are together or apart. It refuses a record that isn't loaded, or one
+// record given twice.
+func (c *Catalog) Explain(first, second string) (explanation Explanation, err error) {
+	var args arguments
+	defer args.free()
+	a, b := args.str(first), args.str(second)
+	var result C.clusters_ExplanationOrProblem
+	var refused error
+	err = c.read(args.err, func(heap *C.clusters_Heap) status {
+		return C.clusters_try_Catalog_explain(heap, c.handle, a, b, &result)
+	}, func() {
+		if result.kind == C.clusters_ExplanationOrProblem_failed {
+			refused = readRefusal((*C.clusters_Problem)(unsafe.Pointer(&result.anon0)))
+		} else {
+			explanation = fromExplanation((*C.clusters_Explanation)(unsafe.Pointer(&result.anon0)))
+		}
+	})
+	return explanation, cmp.Or(err, refused)
+}
+
 type status = C.clusters_TryStatus
 
 // try makes one call of the library.
@@ -240,6 +261,18 @@ func (c *Catalog) refusal(problem *C.clusters_Problem) error {
 		return err
 	}
 	return refused
+}
+
+// readRefusal turns a read's problem into an error. Reads run side by side, so it can't use the
+// catalog's heap.
+func readRefusal(problem *C.clusters_Problem) error {
+	heap := newHeap()
+	defer freeHeap(heap)
+	var message C.clusters_Text
+	if err := try(func() status { return C.clusters_try_explain(heap, problem, &message) }); err != nil {
+		return err
+	}
+	return fromProblem(problem, message)
 }
 
 func (c *Catalog) release() {

@@ -141,6 +141,7 @@ func TestRefusalsLeaveTheCatalogAsItWas(t *testing.T) {
 		errorOf(catalog.Withdraw("a", latin1)),
 		errorOf(catalog.GroupOf(latin1)),
 		errorOf(catalog.Trace(latin1)),
+		errorOf(catalog.Explain("a", latin1)),
 		catalog.Remember(SavedGroup{ID: latin1}),
 	} {
 		expectRefusal(t, err, InvalidArgument)
@@ -153,6 +154,7 @@ func TestClosedCatalog(t *testing.T) {
 	catalog.Close()
 	expectEqual(t, errorOf(catalog.Groups()), ErrClosed)
 	expectEqual(t, errorOf(catalog.Put(hobbits...)), ErrClosed)
+	expectEqual(t, errorOf(catalog.Explain("a", "b")), ErrClosed)
 }
 
 func TestRunningOutOfMemoryClosesTheCatalog(t *testing.T) {

@@ -27,13 +27,21 @@ var (
 		C.clusters_YearAgreement_different: Differs,
 	}
 	reasons = []Reason{
-		C.clusters_Problem_empty_id:       EmptyID,
-		C.clusters_Problem_repeated_id:    RepeatedID,
-		C.clusters_Problem_unknown_record: UnknownRecord,
-		C.clusters_Problem_self_ruling:    SelfRuling,
-		C.clusters_Problem_conflict:       Contradiction,
-		C.clusters_Problem_unknown_ruling: UnknownRuling,
-		C.clusters_Problem_wrong_members:  WrongMembers,
+		C.clusters_Problem_empty_id:        EmptyID,
+		C.clusters_Problem_repeated_id:     RepeatedID,
+		C.clusters_Problem_unknown_record:  UnknownRecord,
+		C.clusters_Problem_self_ruling:     SelfRuling,
+		C.clusters_Problem_conflict:        Contradiction,
+		C.clusters_Problem_unknown_ruling:  UnknownRuling,
+		C.clusters_Problem_wrong_members:   WrongMembers,
+		C.clusters_Problem_self_comparison: SelfComparison,
+	}
+	findings = []Finding{
+		C.clusters_Reason_together:    Together,
+		C.clusters_Reason_ruled_apart: RuledApart,
+		C.clusters_Reason_no_match:    NoMatch,
+		C.clusters_Reason_two_books:   TwoBooks,
+		C.clusters_Reason_years:       Years,
 	}
 )
 
@@ -56,16 +64,20 @@ func fromText(t C.clusters_Text) string {
 
 func fromTexts(list C.clusters_TextList) []string { return fromList(list.data, list.size, fromText) }
 
+func fromComparison(c C.clusters_Comparison) Comparison {
+	return Comparison{
+		Numbers: agreements[c.numbers],
+		Title:   titleAgreements[c.title],
+		Authors: agreements[c.authors],
+		Year:    yearAgreements[c.year],
+	}
+}
+
 func fromLink(l C.clusters_Link) Link {
 	link := Link{First: fromText(l.first), Second: fromText(l.second), Strength: int(l.strength)}
 	if l.basis.kind == C.clusters_Basis_matched {
-		c := (*C.clusters_Comparison)(unsafe.Pointer(&l.basis.anon0))
-		link.Match = &Comparison{
-			Numbers: agreements[c.numbers],
-			Title:   titleAgreements[c.title],
-			Authors: agreements[c.authors],
-			Year:    yearAgreements[c.year],
-		}
+		match := fromComparison(*(*C.clusters_Comparison)(unsafe.Pointer(&l.basis.anon0)))
+		link.Match = &match
 	}
 	return link
 }
@@ -103,6 +115,32 @@ func fromChanges(c *C.clusters_Changes) Changes {
 
 func fromRuling(r C.clusters_Ruling) Ruling {
 	return Ruling{First: fromText(r.first), Second: fromText(r.second), Verdict: verdicts[r.verdict]}
+}
+
+func fromExplanation(e *C.clusters_Explanation) Explanation {
+	explanation := Explanation{
+		Points:     int(e.points),
+		Comparison: fromComparison(e.comparison),
+		Finding:    findings[e.reason.kind],
+	}
+	details := unsafe.Pointer(&e.reason.anon0)
+	switch explanation.Finding {
+	case Together:
+		links := (*C.clusters_LinkList)(details)
+		explanation.Links = fromList(links.data, links.size, fromLink)
+	case RuledApart:
+		ruling := fromRuling(*(*C.clusters_Ruling)(details))
+		explanation.Ruling = &ruling
+	case TwoBooks:
+		found := (*C.clusters_TwoBooks)(details)
+		strongest := fromLink(found.strongest)
+		explanation.Books = &Pair{fromText(found.books.first), fromText(found.books.second)}
+		explanation.Strongest = &strongest
+	case Years:
+		strongest := fromLink(*(*C.clusters_Link)(details))
+		explanation.Strongest = &strongest
+	}
+	return explanation
 }
 
 func fromProblem(p *C.clusters_Problem, message C.clusters_Text) *RefusedError {

@@ -68,6 +68,33 @@ const (
 	Adjacent        Agreement = "adjacent"         // Only of years.
 )
 
+// An Explanation says why two records are together or apart.
+type Explanation struct {
+	Points     int // From comparing the two directly, even if they're no match.
+	Comparison Comparison
+	Finding    Finding
+	Links      []Link  // For Together, the evidence that leads from the first record to the second.
+	Ruling     *Ruling // For RuledApart, the first ruling that parts their groups.
+	Books      *Pair   // For TwoBooks, the first such pair from their groups.
+	Strongest  *Link   // For TwoBooks and Years, the strongest match between their groups.
+}
+
+// An explanation's Finding is the earliest of these that applies.
+type Finding string
+
+const (
+	Together   Finding = "together"
+	RuledApart Finding = "ruled apart"
+	NoMatch    Finding = "no match"  // No record of one group is a likely match for one of the other.
+	TwoBooks   Finding = "two books" // A record of one group and one of the other are plainly two books.
+	Years      Finding = "years"     // Joining the groups would spread their years too far.
+)
+
+// A Pair is two records' IDs, with the lower first.
+type Pair struct {
+	First, Second string
+}
+
 // A Trace says where a group's members are now.
 type Trace struct {
 	ID         string
@@ -122,5 +149,6 @@ const (
 	SelfRuling      Reason = "self ruling" // A ruling names one record twice.
 	UnknownRuling   Reason = "unknown ruling"
 	WrongMembers    Reason = "wrong members"    // A SavedGroup's members don't fit its ID, or couldn't be a group's.
+	SelfComparison  Reason = "self comparison"  // Explain was given one record twice.
 	InvalidArgument Reason = "invalid argument" // Text isn't UTF-8, or a kind or verdict is made up.
 )
