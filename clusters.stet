@@ -8,6 +8,7 @@ import ./linking { Edge }
 import ./matches { MatchGraph, Node }
 import ./matching { Comparison, Profile, Record }
 import ./numbers { StandardNumber }
+import ./questions { Question }
 import ./regrouping { Derivation }
 import ./rulings { Conflict, Ruling, Rulings, Verdict }
 
@@ -232,6 +233,15 @@ export fn Catalog.explain(self, first: Str, second: Str) -> Explanation fails Pr
   theirs = @group_of(second) else fail :unknown_record(second)
   if first == second { fail :self_comparison(first) }
   explanations.explain(first, ours, second, theirs, @graph, @rulings)
+}
+
+// Returns what librarians should rule on, by kind and then by pair.
+export fn Catalog.questions(self) -> List<Question> { questions.all(@groups()) }
+
+// Returns those of the questions that name a member of a loaded record's group.
+export fn Catalog.questions_for(self, record: Str) -> List<Question> fails Problem {
+  group = @group_of(record) else fail :unknown_record(record)
+  questions.about(group)
 }
 
 // Makes the groups of an earlier run traceable, whether or not they still exist. It changes no
