@@ -1,7 +1,8 @@
 // Follows the links of one group's evidence. Each of them joined two groups, so there's only one
 // way from a record to another.
 
-import ./groups { Link }
+import ./groups { Group, Link }
+import ./linking { Edge }
 
 // Returns the links that lead from one record to the other, in that order. Some have to.
 pub fn path(links: [Link], from: Str, to: Str) -> List<Link> {
@@ -44,4 +45,23 @@ fn links_by_record(links: [Link]) -> Map<Text, List<Size>> {
   }
 
   by_record
+}
+
+// Divides a group's members, so that two are in one piece if the evidence that leads from one to
+// the other includes no ruling. Each piece is in order.
+pub fn pieces(group: Group) -> List<List<Text>> {
+  members = Set.of(group.members)
+  matches = group.evidence.filter(link => link.basis is :matched(_))
+  edges = matches.map(link => Edge {
+    first: position_of(link.first, members),
+    second: position_of(link.second, members),
+    basis: link.basis,
+  })
+
+  labels = linking.labels_for(edges, members.size)
+  group.members.group_by(member => labels[position_of(member, members)]).values()
+}
+
+fn position_of(member: Str, members: Set<Text>) -> Size {
+  members.position(member) else panic("a match in a group's evidence is between two of its members")
 }

@@ -131,6 +131,17 @@ pub fn link(profiles: [read Profile?], take edges: List<Edge>, apart: [Pair]) ->
   Linking { labels: groups.labels, links }
 }
 
+// Labels the records so that two have the same label exactly when the links connect them.
+pub fn labels_for(links: [Edge], count: Size) -> List<Size> {
+  var groups = Partition(count)
+  for edge in links {
+    (kept, absorbed) = groups.larger_first(groups.labels[edge.first], groups.labels[edge.second])
+    if kept != absorbed { groups.merge(kept, absorbed) }
+  }
+
+  groups.labels
+}
+
 // Among equals, the lower numbers come first.
 fn sort_strongest_first(edit edges: List<Edge>, count: Size) {
   proved require count <= max_count

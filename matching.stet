@@ -48,6 +48,8 @@ pub fn Profile.new(record: Record) -> Profile {
 
 pub fn Profile.has_isbn(self) -> Bool { has_isbn(@numbers) }
 
+pub fn Profile.has_volume(self) -> Bool { @title.has_volume() }
+
 // They're plainly two books, such as two volumes of a set.
 pub spec fn are_two_books(a: Profile, b: Profile) -> Bool {
   opaque

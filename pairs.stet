@@ -50,11 +50,30 @@ pub fn first_two_books(ours: [Node], theirs: [Node], graph: MatchGraph) -> Recor
   for node in with_isbn(ours, graph) {
     // Their records are in order, so no later one makes a lower pair with this one.
     other = others.first_where(each => are_two_books(node, each, graph)) else continue
-    found = pair_of(node, other, graph)
-    if first is not some(lowest) or found < lowest { first = found }
+    first = earlier(first, pair_of(node, other, graph))
   }
 
   first
+}
+
+// Returns the first pair of the records that are plainly two books, or whose titles give different
+// volume numbers. The records have to be in order.
+pub fn first_clash(nodes: [Node], graph: MatchGraph) -> RecordPair? {
+  earlier(first_two_books(nodes, nodes, graph), first_two_volumes(nodes, graph))
+}
+
+// If any two volume numbers differ, the first differs from one of them.
+fn first_two_volumes(nodes: [Node], graph: MatchGraph) -> RecordPair? {
+  numbered = nodes.filter(node => profile_at(node, graph).has_volume())
+  first = try numbered.first()
+  other =
+    try numbered.first_where(each => compare(first, each, graph).comparison.title is :other_volume)
+  pair_of(first, other, graph)
+}
+
+// Returns the first of two pairs, either of which may be missing.
+pub fn earlier(take a: RecordPair?, take b: RecordPair?) -> RecordPair? {
+  if a is some(ours) and b is some(theirs) and theirs < ours { b } else { a else b }
 }
 
 // No other records can be plainly two books, and a group may have thousands of others.

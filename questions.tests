@@ -1,5 +1,6 @@
 import ./cases { book, catalog_of, different, isbn, oclc, same }
 import ./clusters { Catalog }
+import ./matching { Record }
 
 fn described(list: [Question]) -> List<Text> {
   list.map(each => "{each.kind.name} {each.first} {each.second} {each.points}")
@@ -66,4 +67,25 @@ test "a record's questions are those of its whole group" {
 
   id = each("x", "absent", "")
   expect catalog.questions_for(id) fails :unknown_record(refused) and refused == id
+}
+
+test "a group's first clash is asked about, and either answer settles the rest of it" {
+  var catalog = catalog_of(cases.works)
+  expect asked(catalog) == ["clash v1 v2 40", "weak_link s v1 80", "weak_link s v2 80"]
+  _ = catalog.rule(each(same("v1", "v2"), different("v1", "v2")))
+  expect asked(catalog) == ["weak_link s v1 80"]
+}
+
+test "two books clash when a set's number chains them, with or without volume numbers" {
+  records = cases.rings.map(each => Record { ..each, numbers: each.numbers + [oclc("42")] })
+  expect asked(catalog_of(records)) == ["clash a b 15"]
+  expect asked(catalog_of(records + cases.works))[0] == "clash a b 15"
+  expect asked(catalog_of(records + cases.works + [book("A", "Works, vol. 2", [oclc("42")])]))[0]
+    == "clash A v1 40"
+}
+
+test "a ruling hides a clash only if it's on the way between the two" {
+  off_the_way = catalog_of(cases.works + [book("a", "Emma, vol. 3")], [same("a", "w1")])
+  expect asked(off_the_way)[0] == "clash v1 v2 40"
+  expect asked(catalog_of(cases.works, [same("s", "v1")])) == ["weak_link s v2 80"]
 }

@@ -53,6 +53,8 @@ pub fn compare(a: Title, b: Title) -> TitleAgreement {
   if differ_by_typo(a.spaced, b.spaced) { :typo } else { :different }
 }
 
+pub fn Title.has_volume(self) -> Bool { not @volumes.is_empty() }
+
 const letter_classes = 3
 
 // Two titles that differ by a typo have one of these in common, and others seldom do. Each outline
