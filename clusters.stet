@@ -236,12 +236,12 @@ export fn Catalog.explain(self, first: Str, second: Str) -> Explanation fails Pr
 }
 
 // Returns what librarians should rule on, by kind and then by pair.
-export fn Catalog.questions(self) -> List<Question> { questions.all(@groups(), @graph) }
+export fn Catalog.questions(self) -> List<Question> { questions.all(@directory, @graph, @rulings) }
 
 // Returns those of the questions that name a member of a loaded record's group.
 export fn Catalog.questions_for(self, record: Str) -> List<Question> fails Problem {
   group = @group_of(record) else fail :unknown_record(record)
-  questions.about(group, @graph)
+  questions.about(group, @directory, @graph, @rulings)
 }
 
 // Makes the groups of an earlier run traceable, whether or not they still exist. It changes no

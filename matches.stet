@@ -166,6 +166,24 @@ pub fn MatchGraph.loaded_profile(self, node: Node) -> read Profile? {
 
 pub fn MatchGraph.matches(self, node: Node) -> [Match] { @entries.value_at(node).matches }
 
+// Returns each record that shares a number with this one, whether or not they match, and each that
+// agrees with it in title, an author and year. It may return others too, and some more than once.
+pub fn MatchGraph.lookalikes(self, node: Node) -> List<Node> {
+  profile = @loaded_profile(node) else return []
+  var found = List<Node>()
+  for key in profile.number_keys() {
+    if @by_key.get(key) is some(nodes) { found.extend(nodes) }
+  }
+
+  for each in @matches(node) {
+    if each.comparison.numbers is not :shared and each.comparison.describes_one_book() {
+      found.push(each.other)
+    }
+  }
+
+  found
+}
+
 // Adds records, or replaces those that have their ids. Returns them, and those that the ones they
 // replace matched.
 pub fn MatchGraph.put_all(edit self, records: [Record]) -> List<Node> {

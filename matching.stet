@@ -164,7 +164,7 @@ pub proof fn plain_matches_are_sought(a: Profile, b: Profile, comparison: Compar
 pub fn Profile.keys(self) -> List<SearchKey> {
   claim @is_keyed_by(key => result.has(key))
 
-  var keys = Set.of(@numbers.map(number_key))
+  var keys = Set.of(@number_keys())
   for at, author in @authors {
     invariant every number in @numbers { keys.has(number_key(number)) }
     invariant every done in @authors[..at] { @is_keyed_with(done.key(), key => keys.has(key)) }
@@ -186,6 +186,8 @@ fn Profile.keys_with(self, author: Str) -> List<SearchKey> {
   if @title.main is some(main) { keys.push(:main_title(dated_hash(author, main, year))) }
   keys + @title.outlines().map(outline => SearchKey.mutual(dated_hash(author, outline, year)))
 }
+
+pub fn Profile.number_keys(self) -> List<SearchKey> { @numbers.map(number_key) }
 
 fn number_key(number: StandardNumber) -> SearchKey { :mutual(fnv.hash_64(number.text)) }
 
@@ -224,6 +226,11 @@ pub fn Comparison.is_likely(self) -> Bool {
   claim if @title is :same and @numbers is :shared and @authors is not :different { result }
 
   @strength() >= likely_strength
+}
+
+// The title, an author and the year all agree, and none just nearly.
+pub fn Comparison.describes_one_book(self) -> Bool {
+  @title is :same and @authors is :shared and @year is :same
 }
 
 table number_points(agreement: Agreement) -> Int {

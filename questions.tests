@@ -1,6 +1,8 @@
+import random
 import ./cases { book, catalog_of, different, isbn, oclc, same }
 import ./clusters { Catalog }
 import ./matching { Record }
+import ./numbers { StandardNumber }
 
 fn described(list: [Question]) -> List<Text> {
   list.map(each => "{each.kind.name} {each.first} {each.second} {each.points}")
@@ -88,4 +90,82 @@ test "a ruling hides a clash only if it's on the way between the two" {
   off_the_way = catalog_of(cases.works + [book("a", "Emma, vol. 3")], [same("a", "w1")])
   expect asked(off_the_way)[0] == "clash v1 v2 40"
   expect asked(catalog_of(cases.works, [same("s", "v1")])) == ["weak_link s v2 80"]
+}
+
+test "records that share a number without matching are a split, until it's answered" {
+  var catalog = catalog_of(cases.wars)
+  expect catalog.questions() == [
+    Question {
+      kind: :split,
+      first: "p",
+      second: "q",
+      first_group: catalog.groups()[0].id,
+      second_group: catalog.groups()[1].id,
+      points: 45,
+      comparison: Comparison {
+        numbers: :shared,
+        title: :different,
+        authors: :shared,
+        year: :different,
+      },
+    },
+  ]
+
+  _ = catalog.rule(each(same("p", "q"), different("p", "q")))
+  expect asked(catalog).is_empty()
+}
+
+test "a ruling on an absent record settles a split while that record is tied to its group" {
+  var catalog = catalog_of(cases.wars, [same("p", "x"), different("q", "x")])
+  expect asked(catalog).is_empty() and catalog.questions_for(each("p", "q")).is_empty()
+  _ = catalog.withdraw("p", "x")
+  expect asked(catalog) == ["split p q 45"]
+}
+
+test "a hardback and a paperback are a split while their subtitles keep them apart" {
+  var catalog = catalog_of(cases.dunes)
+  expect asked(catalog) == ["split d e 65"]
+  _ = catalog.remove(["f", "g"])
+  expect catalog.groups().size == 1 and asked(catalog).is_empty()
+}
+
+test "a split is the pair with the most points" {
+  catalog = catalog_of(cases.wars + [book("z", "War and peace", [isbn("9780140447934")], 1992)])
+  expect asked(catalog) == ["split p q 45"]
+
+  // This has no author, so its year doesn't quite make it a match for q.
+  closer = Record { ..book("z", "War and peace", [isbn("9780140447934")], 1996), authors: [] }
+  expect asked(catalog_of(cases.wars + [closer])) == ["split q z 55"]
+}
+
+test "records that clash, or whose numbers only look alike, aren't a split" {
+  volumes = cases.rings[..2].map(each => Record { ..each, numbers: each.numbers + [oclc("42")] })
+  expect asked(catalog_of(volumes)).is_empty()
+  expect asked(catalog_of(cases.works[1..])).is_empty()
+
+  lccn = StandardNumber { kind: :lccn, text: "79139101" }
+  expect asked(catalog_of([book("a", "Emma", [lccn]), book("b", "Dune", [oclc("79139101")])]))
+    .is_empty()
+}
+
+test "questions come by kind and then by pair, whatever order the records came in" {
+  var records = cases.rings + cases.works + cases.wars + cases.dunes + cases.reports
+  var rng = random.new(each(0..20)), catalog = Catalog()
+  rng.shuffle(edit records)
+  for record in records { _ = catalog.put([record]) }
+
+  expect asked(catalog) == [
+    "clash v1 v2 40",
+    "split d e 65",
+    "split p q 45",
+    "weak_link a c 70",
+    "weak_link h i 70",
+    "weak_link s v1 80",
+    "weak_link s v2 80",
+  ]
+  expect described(catalog.questions_for("g")) == ["split d e 65"]
+  expect catalog.questions_for("b").is_empty()
+  expect catalog.questions_for("x") fails :unknown_record("x")
+  expect catalog.explain("a", "a") fails :self_comparison("a")
+  expect catalog.explain("a", "x") fails :unknown_record("x")
 }

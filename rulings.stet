@@ -162,6 +162,11 @@ pub fn Rulings.first_parting(self, ours: [Text], theirs: [Text]) -> Ruling? {
   parting.min_by(ruling => (ruling.first[..], ruling.second[..]))
 }
 
+// Returns all that a chain of rulings makes different from one of the records.
+pub fn Rulings.opposed_to(self, records: [Text]) -> Set<Text> {
+  @tied_to(@tied_to(records).into_list().flat_map(record => @ruled(:different, record)))
+}
+
 // Returns the records, and all that a chain of rulings makes the same as one of them.
 fn Rulings.tied_to(self, records: [Text]) -> Set<Text> {
   var found = Set.of(records), at: Size = 0
