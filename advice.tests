@@ -1,11 +1,12 @@
-// A slow, plain version of the explanations, which looks at every pair of records. Like the model
-// that it builds on, it calls none of the library's code.
+// A slow, plain version of the explanations and questions, which looks at every pair of records.
+// Like the model that it builds on, it calls none of the library's code.
 
 import ./explanations { Explanation, Reason, TwoBooks }
 import ./groups { Link }
 import ./matching { Comparison }
 import ./model { Grouping, Model }
 import ./pairs { RecordPair }
+import ./questions { Question, QuestionKind }
 import ./rulings { Ruling }
 import ./samples
 
@@ -40,6 +41,59 @@ fn Advisor.reason(self, first: Str, second: Str) -> Reason {
     some(books) => :two_books(TwoBooks { books, strongest })
     none => :years(strongest)
   }
+}
+
+pub fn Advisor.questions(self) -> List<Question> {
+  var clashes = List<RecordPair>(), splits = List<RecordPair>(), weak = List<RecordPair>()
+  for at, ours in @groups {
+    if @first_clash(ours) is some(pair) { clashes.push(pair) }
+    splits.append(@groups[at + 1..].filter_map(theirs => @split(ours, theirs)))
+    weak.append(ours.evidence.filter(is_weak).map(link => pair_of(link.first, link.second)))
+  }
+
+  @ask(:clash, clashes) + @ask(:split, splits) + @ask(:weak_link, weak)
+}
+
+fn Advisor.ask(self, kind: QuestionKind, list: [RecordPair]) -> List<Question> {
+  in_order(list).map(pair => Question {
+    kind,
+    first: pair.first,
+    second: pair.second,
+    first_group: model.id_of(@group_of(pair.first).members),
+    second_group: model.id_of(@group_of(pair.second).members),
+    points: @points(pair),
+    comparison: @compare(pair),
+  })
+}
+
+fn Advisor.first_clash(self, group: Grouping) -> RecordPair? {
+  pairs_of(group.members, group.members).first_where(pair => {
+    @clash(pair)
+      and route(group.evidence, pair.first, pair.second) is some(links)
+      and links.all(link => link.basis is not :ruled_same)
+  })
+}
+
+fn Advisor.split(self, ours: Grouping, theirs: Grouping) -> RecordPair? {
+  best = try @best_of(pairs_of(ours.members, theirs.members).filter(pair => {
+    found = @compare(pair)
+    agree = found.title is :same and found.authors is :shared and found.year is :same
+    share = samples.share_a_number(@model.records[pair.first], @model.records[pair.second])
+    not @clash(pair) and (share or agree)
+  }))
+
+  if @partings(ours, theirs).is_empty() { best } else { none }
+}
+
+fn Advisor.clash(self, pair: RecordPair) -> Bool {
+  @are_two_books(pair) or @compare(pair).title is :other_volume
+}
+
+fn is_weak(link: Link) -> Bool {
+  :matched(found) = link.basis else return false
+  if found.title is :different | :other_volume { return true }
+  if found.numbers is :shared { return false }
+  found.title is :subtitle_omitted or found.title is :typo or found.year is :adjacent
 }
 
 fn Advisor.group_of(self, id: Str) -> read Grouping {
@@ -80,9 +134,11 @@ fn pair_of(a: Str, b: Str) -> RecordPair {
 
 // Each pair of one of ours and one of theirs, in order.
 fn pairs_of(ours: [Text], theirs: [Text]) -> List<RecordPair> {
-  ours
-    .flat_map(a => theirs.map(b => pair_of(a, b)))
-    .sorted_by(pair => (pair.first[..], pair.second[..]))
+  in_order(ours.flat_map(a => theirs.map(b => pair_of(a, b))))
+}
+
+fn in_order(list: [RecordPair]) -> List<RecordPair> {
+  list.sorted_by(pair => (pair.first[..], pair.second[..]))
 }
 
 // Tries each link that leaves `from`.

@@ -6,6 +6,7 @@ import ./clusters { Catalog, Changes, Problem, SavedGroup }
 import ./groups { Group }
 import ./matching { Record }
 import ./model { Grouping, Model }
+import ./questions { Question }
 import ./rulings { Ruling, Verdict }
 import ./samples { Id, Sample, SampleAuthor, SampleNumber, SampleTitle }
 
@@ -52,7 +53,10 @@ fn World.expect_rules(self) {
   @expect_volumes_unlinked()
   @expect_volumes_unchained()
   @expect_ids_traceable()
-  @expect_explanations(Advisor(@model))
+
+  advisor = Advisor(@model)
+  @expect_explanations(advisor)
+  @expect_questions(advisor)
 }
 
 // Returns none if the step was rightly refused, or changes no group.
@@ -240,6 +244,21 @@ fn World.expect_explanations(self, advisor: Advisor) {
   }
 }
 
+fn World.expect_questions(self, advisor: Advisor) {
+  expected = advisor.questions()
+  expect @catalog.questions() == expected
+  for _, group in @stored {
+    expect @catalog.questions_for(group.members[group.members.size / 2])
+      == expected.filter(each => group.members.has(each.first) or group.members.has(each.second))
+  }
+
+  for question in expected {
+    for verdict in Verdict.all {
+      expect @model.allows(Ruling { first: question.first, second: question.second, verdict })
+    }
+  }
+}
+
 test "the rules hold after any steps" (steps: List<Step<Id>>, seed: u32) {
   var rng = random.new(seed)
   run(steps, edit rng)
@@ -286,6 +305,44 @@ test "the rules hold among a set's volumes and their bare titles" {
   }
 
   run(steps, edit rng)
+}
+
+// These records are mostly joined by their numbers, so there are many clashes and splits.
+test "a librarian who answers at random is never refused or asked twice, and gets to the end" {
+  set_time_limit(120s)
+  var rng = random.new(each(0..100)), world = World {}
+  ids = List.filled_by(12, at => "{at}")
+
+  // The last two ids are absent, and rulings may tie them to a group.
+  world.store(world.put(Map.of(ids[..10], id => (id, numbered_sample(edit rng)))))
+  for _ in 0..rng.below(6) {
+    ruling = Ruling {
+      first: pick(ids, edit rng),
+      second: pick(ids[8..], edit rng),
+      verdict: pick(Verdict.all, edit rng),
+    }
+
+    if world.rule(ruling) is some(changes) { world.store(changes) }
+  }
+
+  loop {
+    world.expect_rules()
+    open = world.catalog.questions()
+    if open.is_empty() { break }
+
+    Question { first, second, .. } = pick(open, edit rng)
+    expect not world.model.rulings.any(ruling => model.is_about(ruling, first, second))
+    answer = Ruling { first, second, verdict: pick(Verdict.all, edit rng) }
+    world.store(world.rule(answer) else panic("either answer is accepted"))
+  }
+}
+
+fn numbered_sample(edit rng: random.Rng) -> Sample {
+  Sample {
+    ..varied_sample(edit rng),
+    authors: [pick(people, edit rng)],
+    numbers: List.filled_by(rng.below(3), _ => pick(SampleNumber.all, edit rng)),
+  }
 }
 
 fn volume_sample(edit rng: random.Rng) -> Sample {

@@ -103,8 +103,10 @@ fn Sample.isbns(self) -> Set<Int> { values(@numbers.filter(number => number.kind
 
 fn values(list: [SampleNumber]) -> Set<Int> { Set.of(list.filter_map(number => number.value)) }
 
+pub fn share_a_number(a: Sample, b: Sample) -> Bool { values(a.numbers).has_any(values(b.numbers)) }
+
 fn number_agreement(a: Sample, b: Sample) -> Agreement {
-  if values(a.numbers).has_any(values(b.numbers)) and not are_two_books(a, b) { return :shared }
+  if share_a_number(a, b) and not are_two_books(a, b) { return :shared }
   if a.isbns().is_empty() or b.isbns().is_empty() { :unknown } else { :different }
 }
 
