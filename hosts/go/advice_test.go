@@ -2,6 +2,7 @@ package clusters
 
 import (
 	"slices"
+	"sync"
 	"testing"
 )
 
@@ -15,6 +16,11 @@ var (
 		byLee("e", "Dune", 1994, Number{ISBN, "9780801950773"}),
 		byLee("f", "Dune : a novel", 1994, Number{ISBN, "9780441172719"}),
 		byLee("g", "Dune : the classic", 1994, Number{ISBN, "9780801950773"}),
+	}
+	works = []Record{
+		byLee("s", "Works", 1994, Number{OCLC, "42"}),
+		byLee("v1", "Works, vol. 1", 1994, Number{OCLC, "42"}),
+		byLee("v2", "Works, vol. 2", 1994, Number{OCLC, "42"}),
 	}
 	reports = []Record{
 		byLee("h", "Annual report", 1994),
@@ -59,4 +65,50 @@ func TestExplanationNeedsTwoLoadedRecords(t *testing.T) {
 	expectEqual(t, twice.Message, "an explanation needs two records, but was given d twice")
 	absent := expectRefusal(t, errorOf(catalog.Explain("d", "x")), UnknownRecord)
 	expectEqual(t, absent.Message, "no record has the id x")
+}
+
+func TestEachKindOfQuestionReachesGo(t *testing.T) {
+	catalog := catalogOf(t, slices.Concat(dunes, works)...)
+	d, e, s := must(catalog.GroupOf("d")).ID, must(catalog.GroupOf("e")).ID, must(catalog.GroupOf("s")).ID
+	split := Question{Split, "d", "e", d, e, 65, otherPrinting}
+	otherTitle := Comparison{Agrees, Differs, Agrees, Agrees}
+
+	expectEqual(t, must(catalog.Questions()), []Question{
+		{Clash, "v1", "v2", s, s, 40, Comparison{Agrees, OtherVolume, Agrees, Agrees}},
+		split,
+		{WeakLink, "s", "v1", s, s, 80, otherTitle},
+		{WeakLink, "s", "v2", s, s, 80, otherTitle},
+	})
+	expectEqual(t, must(catalog.QuestionsFor("g")), []Question{split})
+	expectRefusal(t, errorOf(catalog.QuestionsFor("x")), UnknownRecord)
+
+	must(catalog.Rule(Ruling{"d", "e", Same}))
+	expectEqual(t, must(catalog.QuestionsFor("g")), nil)
+}
+
+// Each librarian answers the questions of one book, and meanwhile reads everyone's.
+func TestLibrariansAskAndAnswerAtOnce(t *testing.T) {
+	catalog := catalogOf(t)
+	var librarians sync.WaitGroup
+	for book := range 40 {
+		title := word(book)
+		must(catalog.Put(byLee(title+"1", title, 1994), byLee(title+"2", title, 1995)))
+		librarians.Add(1)
+		go func() {
+			defer librarians.Done()
+			for range 50 {
+				question := must(catalog.QuestionsFor(title + "1"))[0]
+				must(catalog.Rule(Ruling{question.First, question.Second, Different}))
+				isAsked := slices.Contains(must(catalog.Questions()), question)
+				finding := must(catalog.Explain(question.First, question.Second)).Finding
+				refusal := errorOf(catalog.Explain(question.First, title))
+				if isAsked || finding != RuledApart || refusal.Error() != "no record has the id "+title {
+					t.Errorf("%s is asked: %v, explained as %q, and refused as %q", title, isAsked, finding, refusal)
+				}
+				must(catalog.Withdraw(question.First, question.Second))
+			}
+		}()
+	}
+	librarians.Wait()
+	expectEqual(t, len(must(catalog.Questions())), 40)
 }

@@ -180,6 +180,37 @@ func (c *Catalog) Explain(first, second string) (explanation Explanation, err er
 	return explanation, cmp.Or(err, refused)
 }
 
+// Questions returns what librarians should rule on: the clashes, then the splits and then the weak
+// links, each in the order of their pairs.
+func (c *Catalog) Questions() (questions []Question, err error) {
+	var result C.clusters_QuestionList
+	err = c.read(nil, func(heap *C.clusters_Heap) status {
+		return C.clusters_try_Catalog_questions(heap, c.handle, &result)
+	}, func() { questions = fromList(result.data, result.size, fromQuestion) })
+	return questions, err
+}
+
+// QuestionsFor returns those of the questions that name a member of a record's group. It refuses a
+// record that isn't loaded.
+func (c *Catalog) QuestionsFor(recordID string) (questions []Question, err error) {
+	var args arguments
+	defer args.free()
+	id := args.str(recordID)
+	var result C.clusters_QuestionListOrProblem
+	var refused error
+	err = c.read(args.err, func(heap *C.clusters_Heap) status {
+		return C.clusters_try_Catalog_questions_for(heap, c.handle, id, &result)
+	}, func() {
+		if result.kind == C.clusters_QuestionListOrProblem_failed {
+			refused = readRefusal((*C.clusters_Problem)(unsafe.Pointer(&result.anon0)))
+		} else {
+			list := (*C.clusters_QuestionList)(unsafe.Pointer(&result.anon0))
+			questions = fromList(list.data, list.size, fromQuestion)
+		}
+	})
+	return questions, cmp.Or(err, refused)
+}
+
 type status = C.clusters_TryStatus
 
 // try makes one call of the library.

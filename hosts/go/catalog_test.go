@@ -141,6 +141,7 @@ func TestRefusalsLeaveTheCatalogAsItWas(t *testing.T) {
 		errorOf(catalog.Withdraw("a", latin1)),
 		errorOf(catalog.GroupOf(latin1)),
 		errorOf(catalog.Trace(latin1)),
+		errorOf(catalog.QuestionsFor(latin1)),
 		errorOf(catalog.Explain("a", latin1)),
 		catalog.Remember(SavedGroup{ID: latin1}),
 	} {
@@ -155,6 +156,8 @@ func TestClosedCatalog(t *testing.T) {
 	expectEqual(t, errorOf(catalog.Groups()), ErrClosed)
 	expectEqual(t, errorOf(catalog.Put(hobbits...)), ErrClosed)
 	expectEqual(t, errorOf(catalog.Explain("a", "b")), ErrClosed)
+	expectEqual(t, errorOf(catalog.Questions()), ErrClosed)
+	expectEqual(t, errorOf(catalog.QuestionsFor("a")), ErrClosed)
 }
 
 func TestRunningOutOfMemoryClosesTheCatalog(t *testing.T) {

@@ -43,6 +43,11 @@ var (
 		C.clusters_Reason_two_books:   TwoBooks,
 		C.clusters_Reason_years:       Years,
 	}
+	questionKinds = []QuestionKind{
+		C.clusters_QuestionKind_clash:     Clash,
+		C.clusters_QuestionKind_split:     Split,
+		C.clusters_QuestionKind_weak_link: WeakLink,
+	}
 )
 
 // The functions here copy the library's results into Go's memory. An empty list becomes nil.
@@ -141,6 +146,18 @@ func fromExplanation(e *C.clusters_Explanation) Explanation {
 		explanation.Strongest = &strongest
 	}
 	return explanation
+}
+
+func fromQuestion(q C.clusters_Question) Question {
+	return Question{
+		Kind:        questionKinds[q.kind],
+		First:       fromText(q.first),
+		Second:      fromText(q.second),
+		FirstGroup:  fromText(q.first_group),
+		SecondGroup: fromText(q.second_group),
+		Points:      int(q.points),
+		Comparison:  fromComparison(q.comparison),
+	}
 }
 
 func fromProblem(p *C.clusters_Problem, message C.clusters_Text) *RefusedError {

@@ -95,6 +95,23 @@ type Pair struct {
 	First, Second string
 }
 
+// A Question asks whether two loaded records are the same. A Ruling on them answers it.
+type Question struct {
+	Kind                    QuestionKind
+	First, Second           string // Record IDs, with the lower first.
+	FirstGroup, SecondGroup string // Their groups' IDs, which differ only for a Split.
+	Points                  int
+	Comparison              Comparison
+}
+
+type QuestionKind string
+
+const (
+	Clash    QuestionKind = "clash"     // Matches alone joined two books or two volumes.
+	Split    QuestionKind = "split"     // Two groups look like one book.
+	WeakLink QuestionKind = "weak link" // A match in a group's evidence rests on little.
+)
+
 // A Trace says where a group's members are now.
 type Trace struct {
 	ID         string
