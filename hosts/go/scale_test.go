@@ -287,3 +287,72 @@ func TestRecordsOfOneBookAreReplacedAsFastAsTheyLoad(t *testing.T) {
 	expectWithin(t, "replace", usual, func() { expectEqual(t, must(catalog.Put(records...)), Changes{}) })
 	expectWithin(t, "remove", usual, func() { expectEqual(t, len(must(catalog.Remove(ids...)).Retired), 1) })
 }
+
+// In each book, the second library's record lacks the subtitle and the fourth's has a typo.
+func TestQuestionsAreListedFasterThanRecordsLoad(t *testing.T) {
+	records, books := unionCatalog(*recordCount)
+	catalog := catalogOf(t)
+	load := duration(func() { must(catalog.Put(records...)) })
+	var questions []Question
+	listing := duration(func() { questions = must(catalog.Questions()) })
+	t.Logf("%d questions: %v, against %v for the load", len(questions), listing, load)
+	if listing > load {
+		t.Error("listing took too long")
+	}
+
+	byGroup := map[string][]Question{}
+	for _, question := range questions {
+		expectEqual(t, question.Kind, WeakLink)
+		byGroup[question.FirstGroup] = append(byGroup[question.FirstGroup], question)
+	}
+	expectWithin(t, "1,000 pages of groups of 40", load/100, func() {
+		for i := range 1000 {
+			book := i % (len(books) / 10) * 10
+			ours, theirs := books[book], books[book+1]
+			asked := must(catalog.QuestionsFor(ours[39]))
+			expectEqual(t, asked, byGroup[asked[0].FirstGroup])
+			expectEqual(t, must(catalog.Explain(ours[0], ours[39])).Finding, Together)
+			expectEqual(t, must(catalog.Explain(ours[0], theirs[0])).Finding, NoMatch)
+		}
+	})
+}
+
+// A million pairs could be the split, and each is also a match between the two groups.
+func TestTwoLargeGroupsMakeOneQuestion(t *testing.T) {
+	records := slices.Clone(dunes[2:])
+	for i := range 1000 {
+		for _, record := range dunes[:2] {
+			record.ID = fmt.Sprintf("%s%03d", record.ID, i)
+			records = append(records, record)
+		}
+	}
+	catalog := catalogOf(t)
+	load := duration(func() { must(catalog.Put(records...)) })
+	groups := must(catalog.Groups())
+	split := []Question{{Split, "d000", "e000", groups[0].ID, groups[1].ID, 65, otherPrinting}}
+
+	expectWithin(t, "list", load/5, func() { expectEqual(t, must(catalog.Questions()), split) })
+	expectWithin(t, "one group", load/5, func() { expectEqual(t, must(catalog.QuestionsFor("g")), split) })
+	expectWithin(t, "explain", load/5, func() {
+		expectEqual(t, must(catalog.Explain("f", "g")), Explanation{
+			Points: 15, Comparison: Comparison{Differs, Differs, Agrees, Agrees}, Finding: TwoBooks,
+			Books: &Pair{"f", "g"}, Strongest: &Link{"d000", "e000", 65, &otherPrinting},
+		})
+	})
+}
+
+// A bare title makes one huge group with few matches, whose members mustn't all be compared.
+func TestSeriesWithABareTitleIsAskedAboutAsFastAsItLoads(t *testing.T) {
+	for _, series := range []string{"Flood insurance study", "Flood insurance study, vol. 1"} {
+		records := []Record{byLee("bare", series, 2003)}
+		for i := range *recordCount / 4 {
+			records = append(records, byLee(fmt.Sprint(i), series+" : "+word(i), 2003))
+		}
+		catalog := catalogOf(t)
+		load := duration(func() { must(catalog.Put(records...)) })
+		expectWithin(t, series, load, func() {
+			expectEqual(t, len(must(catalog.Questions())), len(records)-1)
+			expectEqual(t, len(must(catalog.Explain("0", "1")).Links), 2)
+		})
+	}
+}
