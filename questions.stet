@@ -139,17 +139,29 @@ fn best_by_group(
   var best = Map<Text, Compared>()
   for member in group.members {
     node = pairs.node_of(member, graph)
-    for other in graph.lookalikes(node) {
-      theirs = group_of(other, directory)
-      if not is_wanted(theirs) { continue }
-
+    for other in wanted_lookalikes(node, is_wanted, directory, graph) {
       pair = pairs.compare(node, other, graph)
       if not suggests_duplicate(pair.comparison) { continue }
+
+      theirs = group_of(other, directory)
       if best.get(theirs) is not some(so_far) or pair.outranks(so_far) { best[theirs] = pair }
     }
   }
 
   best
+}
+
+// Each comes once, since a set's volumes may share several numbers and comparing them is slow.
+fn wanted_lookalikes(
+  node: Node,
+  is_wanted: fn(Str) -> Bool,
+  directory: Directory,
+  graph: MatchGraph,
+) -> List<Node> {
+  var others = graph.lookalikes(node).filter(other => is_wanted(group_of(other, directory)))
+  others.sort()
+  others.dedup()
+  others
 }
 
 // This is false of records that are plainly two books, since their titles differ and the numbers
