@@ -1,4 +1,5 @@
-// The demo loads five records, corrects a wrong match, and follows the old group's ID.
+// The demo loads five records, corrects a wrong match, explains a pair, answers a question, and
+// follows the old group's ID.
 package main
 
 import (
@@ -58,6 +59,13 @@ func run() error {
 		}
 	}
 
+	if err := explain(catalog, "avon:17", "derry:3"); err != nil {
+		return err
+	}
+	if err := answerQuestion(catalog); err != nil {
+		return err
+	}
+
 	fmt.Println("A record is removed, and someone follows a link to the very first group.")
 	if _, err := catalog.Remove("avon:17"); err != nil {
 		return err
@@ -67,6 +75,47 @@ func run() error {
 		return err
 	}
 	showRetired(*trace)
+	return nil
+}
+
+func explain(catalog *clusters.Catalog, first, second string) error {
+	fmt.Printf("A librarian asks about %s and %s.\n", first, second)
+	explanation, err := catalog.Explain(first, second)
+	if err != nil {
+		return err
+	}
+	fmt.Printf("  %d points: %+v\n", explanation.Points, explanation.Comparison)
+	fmt.Printf("  %s\n", explanation.Finding)
+	if ruling := explanation.Ruling; ruling != nil {
+		fmt.Printf("    by the ruling on %s and %s\n", ruling.First, ruling.Second)
+	}
+	return nil
+}
+
+func answerQuestion(catalog *clusters.Catalog) error {
+	fmt.Println("Another Emma arrives, and a librarian looks for something to rule on.")
+	emma := clusters.Record{ID: "fife:61", Title: "Emma", Authors: []string{"Jane Austen"}, Year: 2004}
+	if _, err := catalog.Put(emma); err != nil {
+		return err
+	}
+	questions, err := catalog.Questions()
+	if err != nil {
+		return err
+	}
+	for _, question := range questions {
+		fmt.Printf("  %s: is %s the same as %s? %d points: %+v\n",
+			question.Kind, question.First, question.Second, question.Points, question.Comparison)
+	}
+
+	fmt.Println("The librarian answers that they're the same.")
+	answer := clusters.Ruling{First: questions[0].First, Second: questions[0].Second, Verdict: clusters.Same}
+	if _, err := catalog.Rule(answer); err != nil {
+		return err
+	}
+	if questions, err = catalog.Questions(); err != nil {
+		return err
+	}
+	fmt.Printf("  %d questions are left\n", len(questions))
 	return nil
 }
 

@@ -23,6 +23,14 @@ func Example() {
 	//     avon:17 = bath:52, 120: {Numbers:agrees Title:subtitle omitted Authors:agrees Year:agrees}
 	// A librarian rules on cork:08 and derry:3: same.
 	//   refused: contradiction, given [{cork:08 bath:52 same} {bath:52 derry:3 different}]
+	// A librarian asks about avon:17 and derry:3.
+	//   70 points: {Numbers:unknown Title:subtitle omitted Authors:agrees Year:agrees}
+	//   ruled apart
+	//     by the ruling on bath:52 and derry:3
+	// Another Emma arrives, and a librarian looks for something to rule on.
+	//   weak link: is ely:940 the same as fife:61? 70 points: {Numbers:unknown Title:agrees Authors:agrees Year:adjacent}
+	// The librarian answers that they're the same.
+	//   0 questions are left
 	// A record is removed, and someone follows a link to the very first group.
 	//   group 3c3b11 is retired
 	//     now in 3a1234: bath:52, cork:08
