@@ -1,5 +1,5 @@
 # Catalog duplicate clusters
-A library for a Go catalog service that groups the records which describe the same book. The service passes in records and librarians' rulings. It gets back each group, the evidence that holds it together, and where a retired group's members went. The library is written in Stet, keeps everything in memory, and is called through cgo.
+A library for a Go catalog service that groups the records which describe the same book. The service passes in records and librarians' rulings. It gets back each group, the evidence that holds it together, and where a retired group's members went. It can also ask why two records are together or apart, and what librarians should rule on. The library is written in Stet, keeps everything in memory, and is called through cgo.
 
 ## Build and run
 You need Stet, Go 1.24 or later and a C compiler.
@@ -36,6 +36,8 @@ fmt.Println(err) // can't rule that avon:1 is the same as bath:7: it was ruled t
 | `Groups`, `GroupOf` | Return every group, or one record's, with the evidence. |
 | `Trace` | Says where any past or present group's members are now. |
 | `Remember` | Takes back the groups of an earlier run, so that they can be traced. |
+| `Explain` | Says why two records are together or apart. |
+| `Questions`, `QuestionsFor` | List what librarians should rule on, in the whole catalog or for one record's group. |
 
 The first four return the groups that they made, changed and retired. A refused call returns a `*RefusedError` and changes nothing. For a contradiction, that error lists the earlier rulings. Goroutines may share a catalog.
 
@@ -76,6 +78,34 @@ A correction regroups only the records that it can reach through matches and rul
 - Only the listed dates, honorifics and roles are left out of a name, so "John Smith, ed." and "Prof. John Smith" aren't "John Smith".
 - A number in a series is a volume number. So "Henry IV, part 1" never matches "Henry IV, part 1 (Arden Shakespeare, vol. 12)", even with one ISBN.
 - "The A.B.C. murders" isn't "The ABC murders", since its A is taken for an article.
+
+## Explanations and questions
+Both follow from the records and rulings as they are now, so the service stores nothing for them, and a correction or a withdrawal can bring a question back. A pair has its lower ID first, and the *first* of several pairs or rulings is the lowest by those two IDs. A pair's *points* come from comparing its records directly, even below 65. A ruling *parts* two groups if it says that a record of one is different from a record of the other, including absent records that rulings tie to a group.
+
+**`Explain`** returns two records' points, their comparison field by field, and the earliest of these findings that applies. It refuses a record that isn't loaded, or one record given twice.
+
+| Finding | When | What comes with it |
+|-|-|-|
+| `Together` | They share a group. | The links of its evidence that lead from the first record given to the second |
+| `RuledApart` | A ruling parts their groups. | The first such ruling |
+| `NoMatch` | No record of one group is a likely match for a record of the other. | |
+| `TwoBooks` | A record of one group and a record of the other are plainly two books. | The first such pair, and the strongest match between the groups, or the first of equals |
+| `Years` | Otherwise. | That strongest match |
+
+**A question** asks whether two loaded records are the same, and an ordinary ruling answers it. It gives its kind, the pair, their groups' IDs, their points and their comparison. Two records *clash* if they're plainly two books, or their titles give different volume numbers.
+1. **Clash.** Two members of a group clash, and the evidence that leads from one to the other includes no ruling. The first such pair in each group is asked about.
+2. **Split.** Two records in different groups don't clash, and they either share a number or agree in title, an author and year. Nearly agreeing isn't enough. For any two groups, only the pair with the most points is asked about, or the first of equals, and none is if a ruling parts the groups.
+3. **Weak link.** A match in a group's evidence has titles that differ, or it has no shared number and its titles or its years only nearly agree. Each such link is asked about.
+
+`Questions` lists them by kind in that order, and then by pair. `QuestionsFor` lists those that name a member of a record's group, and refuses a record that isn't loaded. An answer can settle other questions or raise new ones, so list them again after each ruling.
+
+**Mistakes that no question finds.** A librarian still has to stumble on these:
+- A duplicate with no shared number and another title, such as a translated one, or "The ABC murders" beside "The A.B.C. murders".
+- A duplicate with no shared number that stays apart, and whose title or year only nearly agrees, or whose authors or year are missing or differ. "John Smith, ed." beside "John Smith" is one.
+- A duplicate that clashes, even with a shared number. "Henry IV, part 1" and its Arden edition are one, and so are a hardback and a paperback whose only records have different subtitles.
+- A wrong merge of records that agree in title and an author, and whose years are the same or missing, such as two John Smiths' "Poems", or "Sonatas 1-2" and "Sonatas 12".
+- A wrong merge through a shared number, if the titles agree, nearly agree or are missing, and no two members clash.
+- A wrong ruling. It also hides any split between the groups that it parts, and any clash whose evidence leads through it.
 
 ## What's proved
 These hold of the Stet library after any series of calls that return. The claims are in [clusters.stet](clusters.stet) and [laws.stet](laws.stet), apart from those on matching. [derivation.stet](derivation.stet) and [choosing.stet](choosing.stet) spell out the rule for linking.
