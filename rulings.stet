@@ -1,6 +1,6 @@
 // Keeps the librarians' rulings, and refuses any that contradicts the others.
 
-part proofs/rulings, proofs/consistency, proofs/chains
+part proofs/rulings, proofs/consistency, proofs/chains, proofs/parting
 
 pub type Verdict = same | different
 
@@ -143,43 +143,114 @@ pub fn Rulings.withdraw(edit self, a: Str, b: Str) -> Bool {
   true
 }
 
+// A chain of rulings gives the record this verdict against one of the members.
+pub spec fn Rulings.reach(self, members: [Text], record: Str, verdict: Verdict) -> Bool {
+  any member in members { @imply(member, record, verdict) }
+}
+
+// The ruling stands, has its lower id first, and parts two groups with these members.
+pub spec fn Rulings.is_parting(self, ruling: Ruling, ours: [Text], theirs: [Text]) -> Bool {
+  ruling.first <= ruling.second
+    and ruling.verdict is :different
+    and @verdict_on(ruling.first, ruling.second) == :different
+    and ((@reach(ours, ruling.first, :same) and @reach(theirs, ruling.second, :same))
+      or (@reach(theirs, ruling.first, :same) and @reach(ours, ruling.second, :same)))
+}
+
+pub spec fn Rulings.is_first_parting(self, found: Ruling?, ours: [Text], theirs: [Text]) -> Bool {
+  (if found is some(first) { @is_parting(first, ours, theirs) }) and every ruling: Ruling {
+    if @is_parting(ruling, ours, theirs) {
+      found is some(first) and (first.first, first.second) <= (ruling.first, ruling.second)
+    }
+  }
+}
+
 // Returns the first ruling, by its two ids, that parts two groups with these members. It has its
 // lower id first, and may name absent records.
 pub fn Rulings.first_parting(self, ours: [Text], theirs: [Text]) -> Ruling? {
-  others = @tied_to(theirs)
+  claim @is_first_parting(result, ours, theirs)
+
+  (tied, others) = (@tied_to(ours).into_list(), @tied_to(theirs))
   var parting = List<Ruling>()
-  for record in @tied_to(ours) {
-    for other in @ruled(:different, record) {
-      if not others.has(other) { continue }
-      parting.push(Ruling {
-        first: min(record, other),
-        second: max(record, other),
-        verdict: :different,
-      })
+  for at, record in tied {
+    invariant every ruling: Ruling {
+      parting.has(ruling) == any done in tied[..at] { @is_against(ruling, done, others) }
     }
+
+    parting.append(@against(record, others))
   }
 
+  prove every id: Text { tied.has(id) == @reach(ours, id, :same) }
+  prove every ruling: Ruling { @is_parting(ruling, ours, theirs) == parting.has(ruling) }
   parting.min_by(ruling => (ruling.first[..], ruling.second[..]))
+}
+
+// Returns the rulings that the record is different from one of the others.
+fn Rulings.against(self, record: Str, others: Set<Text>) -> List<Ruling> {
+  claim every ruling: Ruling { result.has(ruling) == @is_against(ruling, record, others) }
+
+  @ruled(:different, record).filter(other => others.has(other)).map(other => Ruling {
+    first: min(record, other),
+    second: max(record, other),
+    verdict: :different,
+  })
 }
 
 // Returns all that a chain of rulings makes different from one of the records.
 pub fn Rulings.opposed_to(self, records: [Text]) -> Set<Text> {
-  @tied_to(@tied_to(records).into_list().flat_map(record => @ruled(:different, record)))
+  claim every id: Text { result.has(id) == @reach(records, id, :different) }
+
+  tied = @tied_to(records).into_list()
+  var opponents = List<Text>()
+  for at, record in tied {
+    invariant every other: Text {
+      opponents.has(other) == any done in tied[..at] { @verdict_on(done, other) == :different }
+    }
+
+    opponents.append(@ruled(:different, record))
+  }
+
+  prove every id: Text { tied.has(id) == @reach(records, id, :same) }
+  prove every id: Text {
+    @reach(opponents, id, :same) == @reach(records, id, :different)
+  } by {
+    difference_has_one_step(self, records, opponents, id)
+  }
+
+  @tied_to(opponents)
 }
 
 // Returns the records, and all that a chain of rulings makes the same as one of them.
 fn Rulings.tied_to(self, records: [Text]) -> Set<Text> {
+  claim every id: Text { result.has(id) == @reach(records, id, :same) }
+
   var found = Set.of(records), at: Size = 0
+  prove every id in records { @imply(id, id, :same) } by { imply_itself(self, id) }
   while at < found.size {
+    invariant at <= found.size and every id in records { found.has(id) }
+    invariant every id: Text {
+      if found.has(id) { @reach(records, id, :same) }
+    }
+
+    invariant every done in 0..at {
+      every id: Text {
+        if @verdict_on(found.key_at(done), id) == :same { found.has(id) }
+      }
+    }
+
+    proof reach_goes_on(self, records, found.key_at(at))
     found.extend(@ruled(:same, found.key_at(at)))
     at += 1
   }
 
+  proof sameness_stays_inside(self, id => found.has(id))
   found
 }
 
 // Returns the records that have this verdict against the given one.
 fn Rulings.ruled(self, wanted: Verdict, record: Str) -> List<Text> {
+  claim every other: Text { result.has(other) == (@verdict_on(record, other) == wanted) }
+
   @about(record).filter_map((other, verdict) => if verdict == wanted { copy other } else { none })
 }
 
