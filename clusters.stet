@@ -97,6 +97,23 @@ pub spec fn Catalog.bears_out(self, changes: Changes) -> Bool {
   }
 }
 
+pub spec fn Catalog.is_explained_by(
+  self,
+  explanation: Explanation,
+  first: Text,
+  second: Text,
+) -> Bool {
+  any ours: Group {
+    any theirs: Group {
+      @has_group(ours)
+        and ours.members.has(first)
+        and @has_group(theirs)
+        and theirs.members.has(second)
+        and explanation.fits(first, ours, second, theirs, @graph, @rulings)
+    }
+  }
+}
+
 pub spec fn Catalog.knows(self, group: Str) -> Bool { @directory.members_of(group) is not none }
 
 pub spec fn Catalog.had_member(self, group: Str, record: Str) -> Bool {
@@ -229,9 +246,13 @@ export fn Catalog.trace(self, group: Str) -> Trace? {
 
 // Says why two loaded records are together or apart.
 export fn Catalog.explain(self, first: Str, second: Str) -> Explanation fails Problem {
+  claim succeeds == (@has_record(first) and @has_record(second) and first != second)
+  claim if succeeds { @is_explained_by(result, first, second) }
+
   ours = @group_of(first) else fail :unknown_record(first)
   theirs = @group_of(second) else fail :unknown_record(second)
   if first == second { fail :self_comparison(first) }
+  proof members_are_strictly_sorted(self, theirs)
   explanations.explain(first, ours, second, theirs, @graph, @rulings)
 }
 
@@ -241,6 +262,7 @@ export fn Catalog.questions(self) -> List<Question> { questions.all(@directory, 
 // Returns those of the questions that name a member of a loaded record's group.
 export fn Catalog.questions_for(self, record: Str) -> List<Question> fails Problem {
   group = @group_of(record) else fail :unknown_record(record)
+  proof members_are_strictly_sorted(self, group)
   questions.about(group, @directory, @graph, @rulings)
 }
 

@@ -4,11 +4,29 @@
 import ./groups { Group, Link }
 import ./linking { Edge }
 
+// Each link starts where the one before it ends, whichever of its records is written first.
+pub spec fn lead(links: [Link], from: Str, to: Str) -> Bool {
+  last = links.last() else return from == to
+  rest = links[..links.size - 1]
+  (last.second == to and lead(rest, from, last.first))
+    or (last.first == to and lead(rest, from, last.second))
+}
+
+// `path` returns these, so nothing but the links decides them.
+pub spec fn is_path(found: [Link], links: [Link], from: Str, to: Str) -> Bool {
+  opaque
+  path(links, from, to) == found
+}
+
 // Returns the links that lead from one record to the other, in that order. Some have to.
 pub fn path(links: [Link], from: Str, to: Str) -> List<Link> {
+  claim lead(result, from, to) and every link in result { links.has(link) }
+
   toward = steps_toward(to, links)
   var found = List<Link>(), record = from
   while record != to {
+    invariant lead(found, from, record) and every link in found { links.has(link) }
+
     link = links[toward.get(record) else panic("a group's evidence connects all of its members")]
     found.push(link)
     record = other_end(link, record)
@@ -17,12 +35,18 @@ pub fn path(links: [Link], from: Str, to: Str) -> List<Link> {
   found
 }
 
+spec fn touches(links: [Link], at: Size, record: Str) -> Bool {
+  links.get(at) is some(link) and (link.first == record or link.second == record)
+}
+
 fn other_end(link: Link, record: Str) -> Str {
   if link.first == record { link.second } else { link.first }
 }
 
 // Returns, for each record that's linked to the goal, the position of its first link on the way.
 fn steps_toward(goal: Str, links: [Link]) -> Map<Text, Size> {
+  claim every record, at in result { touches(links, at, record) }
+
   by_record = links_by_record(links)
   var steps = Map<Text, Size>(), waiting: List<Text> = [goal]
   while waiting.pop() is some(record) {
@@ -38,6 +62,10 @@ fn steps_toward(goal: Str, links: [Link]) -> Map<Text, Size> {
 }
 
 fn links_by_record(links: [Link]) -> Map<Text, List<Size>> {
+  claim every record, listed in result {
+    every at in listed { touches(links, at, record) }
+  }
+
   var by_record = Map<Text, List<Size>>()
   for at, link in links {
     by_record.get_or_insert(link.first, []).push(at)
@@ -50,6 +78,9 @@ fn links_by_record(links: [Link]) -> Map<Text, List<Size>> {
 // Divides a group's members, so that two are in one piece if the evidence that leads from one to
 // the other includes no ruling. Each piece is in order.
 pub fn pieces(group: Group) -> List<List<Text>> {
+  proved require group.members.strictly_sorted((a, b) => a < b)
+  claim every piece in result { piece.strictly_sorted((a, b) => a < b) }
+
   members = Set.of(group.members)
   matches = group.evidence.filter(link => link.basis is :matched(_))
   edges = matches.map(link => Edge {

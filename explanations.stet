@@ -1,11 +1,14 @@
 // Says why two records are together or apart.
 
+part proofs/explanations
+
 import ./evidence
 import ./groups { Group, Link }
 import ./matches { MatchGraph }
 import ./matching { Comparison }
 import ./pairs { RecordPair }
-import ./rulings { Ruling, Rulings }
+import ./regrouping
+import ./rulings { Ruling, Rulings, same_rulings_imply_the_same }
 
 // The points and the comparison are those of the two records themselves, even if they're no match.
 pub data Explanation { points: Int, comparison: Comparison, reason: Reason }
@@ -25,6 +28,60 @@ pub type Reason =
 // The first pair from the two groups that are plainly two books, and the groups' strongest match.
 pub data TwoBooks { books: RecordPair, strongest: Link }
 
+// It's what README.md says of two records in these groups.
+pub spec fn Explanation.fits(
+  self,
+  first: Str,
+  ours: Group,
+  second: Str,
+  theirs: Group,
+  graph: MatchGraph,
+  rulings: Rulings,
+) -> Bool {
+  pairs.agree_as(min(first, second), max(first, second), @comparison, graph)
+    and @points == @comparison.strength()
+    and if ours.id == theirs.id {
+      @reason is :together(links)
+        and evidence.is_path(links, ours.evidence, first, second)
+        and evidence.lead(links, first, second)
+        and every link in links { ours.evidence.has(link) }
+    } else {
+      @reason.keeps_apart(ours.members, theirs.members, graph, rulings)
+    }
+}
+
+pub spec fn Reason.keeps_apart(
+  self,
+  ours: [Text],
+  theirs: [Text],
+  graph: MatchGraph,
+  rulings: Rulings,
+) -> Bool {
+  is_unruled = rulings.is_first_parting(none, ours, theirs)
+  match self {
+    :together(_) => false
+    :ruled_apart(ruling) => rulings.is_first_parting(ruling, ours, theirs)
+    :no_match => is_unruled and pairs.have_no_match(ours, theirs, graph)
+    :two_books(found) => is_unruled
+      and is_strongest(found.strongest, ours, theirs, graph)
+      and pairs.are_first_two_books(found.books, ours, theirs, graph)
+    :years(strongest) => is_unruled
+      and is_strongest(strongest, ours, theirs, graph)
+      and pairs.are_first_two_books(none, ours, theirs, graph)
+  }
+}
+
+pub spec fn is_strongest(link: Link, ours: [Text], theirs: [Text], graph: MatchGraph) -> Bool {
+  link.basis is :matched(comparison)
+    and link.strength == comparison.strength()
+    and pairs.is_best(
+      link.first,
+      link.second,
+      comparison,
+      (a, b, each) => pairs.is_match_between(a, b, each, ours, theirs, graph),
+    )
+}
+
 // Explains two different records, each of which comes with its group.
 pub fn explain(
   first: Str,
@@ -34,6 +91,9 @@ pub fn explain(
   graph: MatchGraph,
   rulings: Rulings,
 ) -> Explanation {
+  proved require first != second and theirs.members.strictly_sorted((a, b) => a < b)
+  claim result.fits(first, ours, second, theirs, graph, rulings)
+
   comparison =
     pairs.compare(pairs.node_of(first, graph), pairs.node_of(second, graph), graph).comparison
   reason: Reason = if ours.id == theirs.id {
@@ -46,11 +106,12 @@ pub fn explain(
 }
 
 fn why_apart(ours: [Text], theirs: [Text], graph: MatchGraph, rulings: Rulings) -> Reason {
+  proved require theirs.strictly_sorted((a, b) => a < b)
+  claim result.keeps_apart(ours, theirs, graph, rulings)
+
   if rulings.first_parting(ours, theirs) is some(ruling) { return :ruled_apart(ruling) }
 
-  our_nodes = ours.map(id => pairs.node_of(id, graph))
-  their_nodes = theirs.map(id => pairs.node_of(id, graph))
-  best = pairs.strongest_match(our_nodes, their_nodes, graph) else return :no_match
+  best = pairs.strongest_match(ours, theirs, graph) else return :no_match
   strongest = Link {
     first: best.first,
     second: best.second,
@@ -59,6 +120,6 @@ fn why_apart(ours: [Text], theirs: [Text], graph: MatchGraph, rulings: Rulings) 
   }
 
   // Linking has only one other reason to pass over a match.
-  books = pairs.first_two_books(our_nodes, their_nodes, graph) else return :years(strongest)
+  books = pairs.first_two_books(ours, theirs, graph) else return :years(strongest)
   :two_books(TwoBooks { books, strongest })
 }

@@ -113,17 +113,20 @@ pub proof fn evidence_is_strongest_first(catalog: Catalog, group: Group) {
   groups.group_is_sound(catalog.directory, group, catalog.graph, catalog.rulings)
 }
 
-// Each link is a ruling that stands, or a likely match between two records as they are now. With
-// the claims of `matching.compare`, that gives rule 7.
-pub proof fn evidence_is_true(catalog: Catalog, group: Group, link: Link) {
-  require catalog.has_group(group) and group.evidence.has(link)
-  claim link.strength == link.basis.strength()
-  claim match link.basis {
-    :ruled_same => catalog.rulings.verdict_on(link.first, link.second) == :same
-    :matched(comparison) => catalog.profile_of(link.first) is some(a)
-      and catalog.profile_of(link.second) is some(b)
+// It's a ruling that stands, or a likely match between two records as they are now.
+pub spec fn Catalog.has_link(self, link: Link) -> Bool {
+  link.strength == link.basis.strength() and match link.basis {
+    :ruled_same => @rulings.verdict_on(link.first, link.second) == :same
+    :matched(comparison) => @profile_of(link.first) is some(a)
+      and @profile_of(link.second) is some(b)
       and (matching.is_match(a, b, comparison) or matching.is_match(b, a, comparison))
   }
+}
+
+// With the claims of `matching.compare`, this gives rule 7.
+pub proof fn evidence_is_true(catalog: Catalog, group: Group, link: Link) {
+  require catalog.has_group(group) and group.evidence.has(link)
+  claim catalog.has_link(link)
 
   if group.evidence.find(link) is some(at) {
     spec edge = catalog.directory.cluster_for(group).links[at]
@@ -213,5 +216,63 @@ pub proof fn trace_says_where_members_are(
 
   if catalog.graph.find(record) is some(node) {
     prove catalog.directory.is_sound_at(node, catalog.graph, catalog.rulings)
+  }
+}
+
+// Rule 12, for explanations.
+pub proof fn same_facts_give_same_explanation(
+  a: Catalog,
+  b: Catalog,
+  first: Text,
+  second: Text,
+  ours: Explanation,
+  theirs: Explanation,
+) {
+  require a.has_same_facts_as(b)
+  require a.is_explained_by(ours, first, second) and b.is_explained_by(theirs, first, second)
+  claim ours == theirs
+
+  prove every one: Group {
+    every other: Group {
+      if a.has_group(one)
+          and one.members.has(first)
+          and a.has_group(other)
+          and other.members.has(second)
+          and ours.fits(first, one, second, other, a.graph, a.rulings) {
+        ours == theirs
+      }
+    }
+  } by {
+    explanation_is_of_groups(a, b, theirs, first, one, second, other)
+    explanations.only_one_fits(
+      ours, a.graph, a.rulings, theirs, b.graph, b.rulings, first, one, second, other,
+    )
+  }
+}
+
+// Rule 13.
+pub proof fn explanation_is_true(
+  catalog: Catalog,
+  first: Text,
+  second: Text,
+  explanation: Explanation,
+) {
+  require catalog.is_explained_by(explanation, first, second)
+  claim match explanation.reason {
+    :together(links) => every link in links { catalog.has_link(link) }
+    :ruled_apart(ruling) =>
+      catalog.rulings.verdict_on(ruling.first, ruling.second) == ruling.verdict
+    :no_match => true
+    :two_books(found) => catalog.has_link(found.strongest)
+      and catalog.has_two_books(found.books.first, found.books.second)
+    :years(strongest) => catalog.has_link(strongest)
+  }
+
+  prove every group: Group {
+    every link in group.evidence {
+      if catalog.has_group(group) { catalog.has_link(link) }
+    }
+  } by {
+    evidence_is_true(catalog, group, link)
   }
 }

@@ -100,6 +100,11 @@ pub fn compare(a: Profile, b: Profile) -> Comparison {
   }
 }
 
+pub spec fn compares_as(a: Profile, b: Profile, comparison: Comparison) -> Bool {
+  opaque
+  compare(a, b) == comparison
+}
+
 // The two are a likely match, and agree in this way.
 pub spec fn is_match(a: Profile, b: Profile, comparison: Comparison) -> Bool {
   opaque

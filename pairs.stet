@@ -1,7 +1,8 @@
 // Compares loaded records directly, and picks out the pairs that a librarian is told about.
 
-import ./matches { MatchGraph, Node }
+import ./matches { Match, MatchGraph, Node }
 import ./matching { Comparison, Profile }
+import ./regrouping
 
 // Two records, with the lower id first. The first of several pairs is the lowest.
 pub data RecordPair { first: Text, second: Text }
@@ -21,35 +22,213 @@ pub fn Compared.outranks(self, other: Compared) -> Bool {
     < (-other.comparison.strength(), other.first, other.second)
 }
 
+// Both records are loaded, the lower id is first, and they agree in this way.
+pub spec fn agree_as(first: Str, second: Str, comparison: Comparison, graph: MatchGraph) -> Bool {
+  first < second
+    and graph.profile_of(first) is some(a)
+    and graph.profile_of(second) is some(b)
+    and matching.compares_as(a, b, comparison)
+}
+
+// The same, of a likely match that linking is offered.
+pub spec fn match_as(first: Str, second: Str, comparison: Comparison, graph: MatchGraph) -> Bool {
+  first < second
+    and graph.profile_of(first) is some(a)
+    and graph.profile_of(second) is some(b)
+    and matches.are_matched(first, a, second, b, comparison)
+}
+
+// Both records are loaded, the lower id is first, and they're plainly two books.
+pub spec fn are_two_books(first: Str, second: Str, graph: MatchGraph) -> Bool {
+  first < second
+    and graph.profile_of(first) is some(a)
+    and graph.profile_of(second) is some(b)
+    and matching.are_two_books(a, b)
+}
+
+// One of the records is ours, and the other is theirs.
+pub spec fn straddle(a: Text, b: Text, ours: [Text], theirs: [Text]) -> Bool {
+  (ours.has(a) and theirs.has(b)) or (theirs.has(a) and ours.has(b))
+}
+
+// It's the first of the pairs that qualify, or none if none does.
+pub spec fn is_first(found: RecordPair?, qualifies: fn(Text, Text) -> Bool) -> Bool {
+  (if found is some(pair) { qualifies(pair.first, pair.second) }) and every a: Text {
+    every b: Text {
+      if qualifies(a, b) { found is some(pair) and (pair.first, pair.second) <= (a, b) }
+    }
+  }
+}
+
+// Of the pairs that qualify, it has the most points or is the first of equals.
+pub spec fn is_best(
+  first: Text,
+  second: Text,
+  comparison: Comparison,
+  qualifies: fn(Text, Text, Comparison) -> Bool,
+) -> Bool {
+  qualifies(first, second, comparison) and every a: Text {
+    every b: Text {
+      every other: Comparison {
+        if qualifies(a, b, other) {
+          (-comparison.strength(), first, second) <= (-other.strength(), a, b)
+        }
+      }
+    }
+  }
+}
+
+pub spec fn is_match_between(
+  a: Text,
+  b: Text,
+  comparison: Comparison,
+  ours: [Text],
+  theirs: [Text],
+  graph: MatchGraph,
+) -> Bool {
+  straddle(a, b, ours, theirs) and match_as(a, b, comparison, graph)
+}
+
+pub spec fn have_no_match(ours: [Text], theirs: [Text], graph: MatchGraph) -> Bool {
+  every a: Text {
+    every b: Text {
+      every comparison: Comparison { not is_match_between(a, b, comparison, ours, theirs, graph) }
+    }
+  }
+}
+
+pub spec fn are_first_two_books(
+  found: RecordPair?,
+  ours: [Text],
+  theirs: [Text],
+  graph: MatchGraph,
+) -> Bool {
+  is_first(found, (a, b) => straddle(a, b, ours, theirs) and are_two_books(a, b, graph))
+}
+
 // The lower id goes first, as it does in a match.
 pub fn compare(a: Node, b: Node, graph: MatchGraph) -> Compared {
+  claim result.first == min(graph.id(a), graph.id(b))
+    and result.second == max(graph.id(a), graph.id(b))
+  claim if a != b {
+    agree_as(result.first, result.second, result.comparison, graph)
+  }
+
   (first, second) = if graph.id(a) < graph.id(b) { (a, b) } else { (b, a) }
   comparison = matching.compare(profile_at(first, graph), profile_at(second, graph))
   Compared { first: graph.id(first), second: graph.id(second), comparison }
 }
 
 // Returns the strongest likely match between one of our records and one of theirs.
-pub fn strongest_match(ours: [Node], theirs: [Node], graph: MatchGraph) -> Compared? {
-  others = Set.of(theirs)
+pub fn strongest_match(ours: [Text], theirs: [Text], graph: MatchGraph) -> Compared? {
+  claim match result {
+    some(best) => is_best(
+      best.first,
+      best.second,
+      best.comparison,
+      (a, b, each) => is_match_between(a, b, each, ours, theirs, graph),
+    )
+    none => have_no_match(ours, theirs, graph)
+  }
+
+  (nodes, others) = (nodes_of(ours, graph), Set.of(nodes_of(theirs, graph)))
   var strongest: Compared? = none
-  for node in ours {
-    for each in graph.matches(node) {
+  for at, node in nodes {
+    invariant if strongest is some(best) {
+      is_match_between(best.first, best.second, best.comparison, ours, theirs, graph)
+    }
+
+    invariant every done in nodes[..at] {
+      beats_matches(strongest, done, graph.matches(done), others, graph)
+    }
+
+    listed = graph.matches(node)
+    for step, each in listed {
+      invariant if strongest is some(best) {
+        is_match_between(best.first, best.second, best.comparison, ours, theirs, graph)
+      }
+
+      invariant every done in nodes[..at] {
+        beats_matches(strongest, done, graph.matches(done), others, graph)
+      }
+
+      invariant beats_matches(strongest, node, listed[..step], others, graph)
+
       if not others.has(each.other) { continue }
+      prove graph.has_match(node, each.other, each.comparison)
       found = Compared(graph.id(node), graph.id(each.other), each.comparison)
       if strongest is not some(best) or found.outranks(best) { strongest = found }
+    }
+  }
+
+  prove every a: Text {
+    every b: Text {
+      every each: Comparison {
+        if is_match_between(a, b, each, ours, theirs, graph) { beats(strongest, a, b, each) }
+      }
+    }
+  } by {
+    if graph.find(a) is some(first) and graph.find(b) is some(second) {
+      prove graph.has_match(first, second, each) and graph.has_match(second, first, each)
+      prove graph.matches(first).has(Match { other: second, comparison: each })
+      prove graph.matches(second).has(Match { other: first, comparison: each })
     }
   }
 
   strongest
 }
 
+spec fn beats(best: Compared?, a: Str, b: Str, comparison: Comparison) -> Bool {
+  best is some(pair)
+    and (-pair.comparison.strength(), pair.first, pair.second)
+      <= (-comparison.strength(), min(a, b), max(a, b))
+}
+
+spec fn beats_matches(
+  best: Compared?,
+  node: Node,
+  listed: [Match],
+  others: Set<Node>,
+  graph: MatchGraph,
+) -> Bool {
+  every each in listed {
+    if others.has(each.other) {
+      node < graph.size()
+        and each.other < graph.size()
+        and beats(best, graph.id(node), graph.id(each.other), each.comparison)
+    }
+  }
+}
+
 // Returns the first pair of one of our records and one of theirs that are plainly two books.
-pub fn first_two_books(ours: [Node], theirs: [Node], graph: MatchGraph) -> RecordPair? {
-  others = with_isbn(theirs, graph)
+pub fn first_two_books(ours: [Text], theirs: [Text], graph: MatchGraph) -> RecordPair? {
+  proved require theirs.strictly_sorted((a, b) => a < b)
+  claim are_first_two_books(result, ours, theirs, graph)
+
+  (nodes, others) = (with_isbn(ours, graph), with_isbn(theirs, graph))
   var first: RecordPair? = none
-  for node in with_isbn(ours, graph) {
+  for at, node in nodes {
+    invariant if first is some(pair) {
+      straddle(pair.first, pair.second, ours, theirs)
+        and are_two_books(pair.first, pair.second, graph)
+    }
+
+    invariant every done in nodes[..at] {
+      every other in others {
+        if are_two_books(
+          min(graph.id(done), graph.id(other)),
+          max(graph.id(done), graph.id(other)),
+          graph,
+        ) {
+          first is some(pair)
+            and (pair.first, pair.second)
+              <= (min(graph.id(done), graph.id(other)), max(graph.id(done), graph.id(other)))
+        }
+      }
+    }
+
     // Their records are in order, so no later one makes a lower pair with this one.
-    other = others.first_where(each => are_two_books(node, each, graph)) else continue
+    other = others.first_where(each => tell_apart(node, each, graph)) else continue
     first = earlier(first, pair_of(node, other, graph))
   }
 
@@ -58,13 +237,15 @@ pub fn first_two_books(ours: [Node], theirs: [Node], graph: MatchGraph) -> Recor
 
 // Returns the first pair of the records that are plainly two books, or whose titles give different
 // volume numbers. The records have to be in order.
-pub fn first_clash(nodes: [Node], graph: MatchGraph) -> RecordPair? {
-  earlier(first_two_books(nodes, nodes, graph), first_two_volumes(nodes, graph))
+pub fn first_clash(ids: [Text], graph: MatchGraph) -> RecordPair? {
+  proved require ids.strictly_sorted((a, b) => a < b)
+
+  earlier(first_two_books(ids, ids, graph), first_two_volumes(ids, graph))
 }
 
 // If any two volume numbers differ, the first differs from one of them.
-fn first_two_volumes(nodes: [Node], graph: MatchGraph) -> RecordPair? {
-  numbered = nodes.filter(node => profile_at(node, graph).has_volume())
+fn first_two_volumes(ids: [Text], graph: MatchGraph) -> RecordPair? {
+  numbered = nodes_of(ids, graph).filter(node => profile_at(node, graph).has_volume())
   first = try numbered.first()
   other =
     try numbered.first_where(each => compare(first, each, graph).comparison.title is :other_volume)
@@ -77,17 +258,36 @@ pub fn earlier(take a: RecordPair?, take b: RecordPair?) -> RecordPair? {
 }
 
 // No other records can be plainly two books, and a group may have thousands of others.
-fn with_isbn(nodes: [Node], graph: MatchGraph) -> List<Node> {
-  nodes.filter(node => profile_at(node, graph).has_isbn())
+fn with_isbn(ids: [Text], graph: MatchGraph) -> List<Node> {
+  claim every node in result { node < graph.size() and ids.has(graph.id(node)) }
+  claim every id in ids {
+    if graph.profile_of(id) is some(profile) and profile.has_isbn() {
+      regrouping.is_among(id, result, graph)
+    }
+  }
+
+  claim if ids.strictly_sorted((a, b) => a < b) { regrouping.are_in_order(result, graph) }
+
+  nodes_of(ids, graph).filter(node => profile_at(node, graph).has_isbn())
 }
 
-fn are_two_books(a: Node, b: Node, graph: MatchGraph) -> Bool {
+fn tell_apart(a: Node, b: Node, graph: MatchGraph) -> Bool {
+  claim result == are_two_books(min(graph.id(a), graph.id(b)), max(graph.id(a), graph.id(b)), graph)
+
   (first, second) = if graph.id(a) < graph.id(b) { (a, b) } else { (b, a) }
   matching.tell_apart(profile_at(first, graph), profile_at(second, graph))
 }
 
 fn pair_of(a: Node, b: Node, graph: MatchGraph) -> RecordPair {
   RecordPair { first: min(graph.id(a), graph.id(b)), second: max(graph.id(a), graph.id(b)) }
+}
+
+fn nodes_of(members: [Text], graph: MatchGraph) -> List<Node> {
+  claim regrouping.are_ids_of(members, result, graph)
+  claim every node in result { node < graph.size() and members.has(graph.id(node)) }
+  claim every id in members { regrouping.is_among(id, result, graph) }
+
+  members.map(member => node_of(member, graph))
 }
 
 pub fn node_of(member: Str, graph: MatchGraph) -> Node {

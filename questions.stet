@@ -29,6 +29,8 @@ pub data Question {
 
 // Returns the whole catalog's questions, in order.
 pub fn all(directory: Directory, graph: MatchGraph, rulings: Rulings) -> List<Question> {
+  proved require directory.is_sound(graph, rulings)
+
   var found = List<Question>()
   for group in directory.groups(graph) {
     found.append(within(group, graph))
@@ -47,6 +49,8 @@ pub fn about(
   graph: MatchGraph,
   rulings: Rulings,
 ) -> List<Question> {
+  proved require group.members.strictly_sorted((a, b) => a < b)
+
   in_order(
     within(group, graph) + splits(group, other => other != group.id, directory, graph, rulings)
   )
@@ -71,6 +75,8 @@ fn ask(kind: QuestionKind, pair: Compared, first_group: Str, second_group: Str) 
 
 // Returns the questions about two of the group's members.
 fn within(group: Group, graph: MatchGraph) -> List<Question> {
+  proved require group.members.strictly_sorted((a, b) => a < b)
+
   var found = weak_links(group)
   if first_clash(group, graph) is some(pair) {
     compared =
@@ -82,10 +88,11 @@ fn within(group: Group, graph: MatchGraph) -> List<Question> {
 }
 
 fn first_clash(group: Group, graph: MatchGraph) -> RecordPair? {
+  proved require group.members.strictly_sorted((a, b) => a < b)
+
   var first: RecordPair? = none
   for piece in evidence.pieces(group) {
-    first =
-      pairs.earlier(first, pairs.first_clash(piece.map(id => pairs.node_of(id, graph)), graph))
+    first = pairs.earlier(first, pairs.first_clash(piece, graph))
   }
 
   first

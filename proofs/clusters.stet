@@ -84,3 +84,30 @@ proof fn listings_agree(a: Catalog, a_groups: [Group], b: Catalog, b_groups: [Gr
   // The same goes for the other list.
   listing_is_strictly_sorted(b, b_groups)
 }
+
+proof fn explanation_is_of_groups(
+  a: Catalog,
+  b: Catalog,
+  explanation: Explanation,
+  first: Text,
+  ours: Group,
+  second: Text,
+  theirs: Group,
+) {
+  require a.has_same_facts_as(b) and b.is_explained_by(explanation, first, second)
+  require a.has_group(ours) and ours.members.has(first)
+  require a.has_group(theirs) and theirs.members.has(second)
+  claim explanation.fits(first, ours, second, theirs, b.graph, b.rulings)
+
+  prove every group: Group {
+    if b.has_group(group) and group.members.has(first) { group == ours }
+  } by {
+    groups_agree(a, ours, b, group, first)
+  }
+
+  prove every group: Group {
+    if b.has_group(group) and group.members.has(second) { group == theirs }
+  } by {
+    groups_agree(a, theirs, b, group, second)
+  }
+}

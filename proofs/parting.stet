@@ -133,3 +133,26 @@ spec fn Rulings.is_against(self, ruling: Ruling, record: Str, others: Set<Text>)
     and ((ruling.first == record and others.has(ruling.second))
       or (ruling.second == record and others.has(ruling.first)))
 }
+
+pub proof fn same_rulings_imply_the_same(ours: Rulings, theirs: Rulings) {
+  require every a: Text {
+    every b: Text { ours.verdict_on(a, b) == theirs.verdict_on(a, b) }
+  }
+
+  claim every a: Text {
+    every b: Text {
+      every verdict: Verdict { ours.imply(a, b, verdict) == theirs.imply(a, b, verdict) }
+    }
+  }
+
+  prove every a: Text {
+    every b: Text {
+      every chain: Chain {
+        ours.has_chain(chain.rulings, a, b) == theirs.has_chain(chain.rulings, a, b)
+      }
+    }
+  } by {
+    chain_is_kept(ours, theirs, chain.rulings, a, b)
+    chain_is_kept(theirs, ours, chain.rulings, a, b)
+  }
+}
