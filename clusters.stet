@@ -2,6 +2,7 @@
 
 part laws, proofs/clusters, proofs/evidence
 
+import ./evidence { are_linked, linked_by_position, names_links }
 import ./explanations { Explanation }
 import ./groups { Directory, Group, Link, Trace }
 import ./linking { Edge }

@@ -1,8 +1,24 @@
 // Follows the links of one group's evidence. Each of them joined two groups, so there's only one
 // way from a record to another.
 
+part proofs/positions
+
 import ./groups { Group, Link }
 import ./linking { Edge }
+
+// Whether some of the evidence leads from one record to the other.
+pub spec fn are_linked(evidence: [Link], a: Str, b: Str) -> Bool {
+  last = evidence.last() else return a == b
+  rest = evidence[..evidence.size - 1]
+  are_linked(rest, a, b)
+    or (are_linked(rest, a, last.first) and are_linked(rest, last.second, b))
+    or (are_linked(rest, a, last.second) and are_linked(rest, last.first, b))
+}
+
+// The evidence that leads from one record to the other includes no ruling.
+pub spec fn are_linked_by_matches(evidence: [Link], a: Str, b: Str) -> Bool {
+  are_linked(evidence.filter(link => link.basis is :matched(_)), a, b)
+}
 
 // Each link starts where the one before it ends, whichever of its records is written first.
 pub spec fn lead(links: [Link], from: Str, to: Str) -> Bool {
@@ -80,6 +96,14 @@ fn links_by_record(links: [Link]) -> Map<Text, List<Size>> {
 pub fn pieces(group: Group) -> List<List<Text>> {
   proved require group.members.strictly_sorted((a, b) => a < b)
   claim every piece in result { piece.strictly_sorted((a, b) => a < b) }
+  claim every a: Text {
+    every b: Text {
+      (any piece in result { piece.has(a) and piece.has(b) })
+        == (group.members.has(a)
+          and group.members.has(b)
+          and are_linked_by_matches(group.evidence, a, b))
+    }
+  }
 
   members = Set.of(group.members)
   matches = group.evidence.filter(link => link.basis is :matched(_))
@@ -90,7 +114,22 @@ pub fn pieces(group: Group) -> List<List<Text>> {
   })
 
   labels = linking.labels_for(edges, members.size)
-  group.members.group_by(member => labels[position_of(member, members)]).values()
+  prove members.keys() == group.members
+  proof linked_by_position(matches, edges, group.members)
+  var by_label = Map<Size, List<Text>>()
+  for at, member in group.members {
+    invariant every label, piece in by_label {
+      piece.strictly_sorted((a, b) => a < b) and every id: Text {
+        piece.has(id) == any done in 0..at { group.members[done] == id and labels[done] == label }
+      }
+    }
+
+    invariant every done in 0..at { by_label.has(labels[done]) }
+
+    by_label.get_or_insert(labels[at], []).push(member)
+  }
+
+  by_label.values()
 }
 
 fn position_of(member: Str, members: Set<Text>) -> Size {

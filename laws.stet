@@ -135,15 +135,6 @@ pub proof fn evidence_is_true(catalog: Catalog, group: Group, link: Link) {
   }
 }
 
-// Whether some of the evidence leads from one record to the other.
-pub spec fn are_linked(evidence: [Link], a: Str, b: Str) -> Bool {
-  last = evidence.last() else return a == b
-  rest = evidence[..evidence.size - 1]
-  are_linked(rest, a, b)
-    or (are_linked(rest, a, last.first) and are_linked(rest, last.second, b))
-    or (are_linked(rest, a, last.second) and are_linked(rest, last.first, b))
-}
-
 // Both records are loaded, and they're plainly two books.
 pub spec fn Catalog.has_two_books(self, a: Str, b: Str) -> Bool {
   @profile_of(a) is some(first)

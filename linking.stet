@@ -133,10 +133,16 @@ pub fn link(profiles: [read Profile?], take edges: List<Edge>, apart: [Pair]) ->
 
 // Labels the records so that two have the same label exactly when the links connect them.
 pub fn labels_for(links: [Edge], count: Size) -> List<Size> {
+  claim result.size == count and are_labels_of(links, result)
+
   var groups = Partition(count)
-  for edge in links {
+  for at, edge in links {
+    invariant groups.labels.size == count and are_labels_of(links[..at], groups.labels)
+
+    spec before = groups.labels
     (kept, absorbed) = groups.larger_first(groups.labels[edge.first], groups.labels[edge.second])
     if kept != absorbed { groups.merge(kept, absorbed) }
+    proof merge_follows_link(links[..at], edge, before, groups.labels, kept, absorbed)
   }
 
   groups.labels

@@ -58,6 +58,10 @@ pub spec fn are_two_books(a: Profile, b: Profile) -> Bool {
     and (any number in b.numbers { number.kind is :isbn and not a.numbers.has(number) })
 }
 
+pub spec fn are_two_volumes(a: Profile, b: Profile) -> Bool {
+  titles.give_other_volumes(a.title, b.title)
+}
+
 pub fn tell_apart(a: Profile, b: Profile) -> Bool {
   claim result == are_two_books(a, b)
 

@@ -46,6 +46,17 @@ pub spec fn are_two_books(first: Str, second: Str, graph: MatchGraph) -> Bool {
     and matching.are_two_books(a, b)
 }
 
+pub spec fn are_two_volumes(first: Str, second: Str, graph: MatchGraph) -> Bool {
+  first < second
+    and graph.profile_of(first) is some(a)
+    and graph.profile_of(second) is some(b)
+    and matching.are_two_volumes(a, b)
+}
+
+pub spec fn clash(first: Str, second: Str, graph: MatchGraph) -> Bool {
+  are_two_books(first, second, graph) or are_two_volumes(first, second, graph)
+}
+
 // One of the records is ours, and the other is theirs.
 pub spec fn straddle(a: Text, b: Text, ours: [Text], theirs: [Text]) -> Bool {
   (ours.has(a) and theirs.has(b)) or (theirs.has(a) and ours.has(b))
@@ -110,6 +121,8 @@ pub spec fn are_first_two_books(
 pub fn compare(a: Node, b: Node, graph: MatchGraph) -> Compared {
   claim result.first == min(graph.id(a), graph.id(b))
     and result.second == max(graph.id(a), graph.id(b))
+  claim (result.comparison.title is :other_volume)
+    == are_two_volumes(result.first, result.second, graph)
   claim if a != b {
     agree_as(result.first, result.second, result.comparison, graph)
   }
@@ -205,7 +218,9 @@ pub fn first_two_books(ours: [Text], theirs: [Text], graph: MatchGraph) -> Recor
   proved require theirs.strictly_sorted((a, b) => a < b)
   claim are_first_two_books(result, ours, theirs, graph)
 
-  (nodes, others) = (with_isbn(ours, graph), with_isbn(theirs, graph))
+  // No other records can be plainly two books, and a group may have thousands of others.
+  nodes = nodes_where(profile => profile.has_isbn(), ours, graph)
+  others = nodes_where(profile => profile.has_isbn(), theirs, graph)
   var first: RecordPair? = none
   for at, node in nodes {
     invariant if first is some(pair) {
@@ -239,16 +254,29 @@ pub fn first_two_books(ours: [Text], theirs: [Text], graph: MatchGraph) -> Recor
 // volume numbers. The records have to be in order.
 pub fn first_clash(ids: [Text], graph: MatchGraph) -> RecordPair? {
   proved require ids.strictly_sorted((a, b) => a < b)
+  claim is_first(result, (a, b) => ids.has(a) and ids.has(b) and clash(a, b, graph))
 
   earlier(first_two_books(ids, ids, graph), first_two_volumes(ids, graph))
 }
 
 // If any two volume numbers differ, the first differs from one of them.
 fn first_two_volumes(ids: [Text], graph: MatchGraph) -> RecordPair? {
-  numbered = nodes_of(ids, graph).filter(node => profile_at(node, graph).has_volume())
+  proved require ids.strictly_sorted((a, b) => a < b)
+  claim is_first(result, (a, b) => ids.has(a) and ids.has(b) and are_two_volumes(a, b, graph))
+
+  numbered = nodes_where(profile => profile.has_volume(), ids, graph)
   first = try numbered.first()
   other =
     try numbered.first_where(each => compare(first, each, graph).comparison.title is :other_volume)
+  prove every id in ids {
+    if graph.profile_of(id) is some(profile) and profile.has_volume() { graph.id(first) <= id }
+  }
+
+  prove are_two_volumes(graph.id(first), graph.id(other), graph)
+  prove every id in ids {
+    if are_two_volumes(graph.id(first), id, graph) { graph.id(other) <= id }
+  }
+
   pair_of(first, other, graph)
 }
 
@@ -257,18 +285,36 @@ pub fn earlier(take a: RecordPair?, take b: RecordPair?) -> RecordPair? {
   if a is some(ours) and b is some(theirs) and theirs < ours { b } else { a else b }
 }
 
-// No other records can be plainly two books, and a group may have thousands of others.
-fn with_isbn(ids: [Text], graph: MatchGraph) -> List<Node> {
-  claim every node in result { node < graph.size() and ids.has(graph.id(node)) }
-  claim every id in ids {
-    if graph.profile_of(id) is some(profile) and profile.has_isbn() {
-      regrouping.is_among(id, result, graph)
-    }
-  }
-
+fn nodes_where(is_kept: pure fn(Profile) -> Bool, ids: [Text], graph: MatchGraph) -> List<Node> {
+  claim are_kept(result, is_kept, ids, graph)
   claim if ids.strictly_sorted((a, b) => a < b) { regrouping.are_in_order(result, graph) }
 
-  nodes_of(ids, graph).filter(node => profile_at(node, graph).has_isbn())
+  var kept = List<Node>()
+  for at, id in ids {
+    invariant are_kept(kept, is_kept, ids[..at], graph)
+    invariant if ids.strictly_sorted((a, b) => a < b) { regrouping.are_in_order(kept, graph) }
+
+    node = node_of(id, graph)
+    if is_kept(profile_at(node, graph)) { kept.push(node) }
+  }
+
+  kept
+}
+
+spec fn are_kept(
+  nodes: [Node],
+  is_kept: fn(Profile) -> Bool,
+  ids: [Text],
+  graph: MatchGraph,
+) -> Bool {
+  (every node in nodes {
+    graph.profile(node) is some(profile) and is_kept(profile) and ids.has(graph.id(node))
+  })
+    and every id in ids {
+      if graph.profile_of(id) is some(profile) and is_kept(profile) {
+        regrouping.is_among(id, nodes, graph)
+      }
+    }
 }
 
 fn tell_apart(a: Node, b: Node, graph: MatchGraph) -> Bool {

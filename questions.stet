@@ -27,6 +27,15 @@ pub data Question {
   comparison: Comparison,
 }
 
+pub spec fn is_first_clash(found: RecordPair?, group: Group, graph: MatchGraph) -> Bool {
+  pairs.is_first(found, (a, b) => {
+    group.members.has(a)
+      and group.members.has(b)
+      and pairs.clash(a, b, graph)
+      and evidence.are_linked_by_matches(group.evidence, a, b)
+  })
+}
+
 // Returns the whole catalog's questions, in order.
 pub fn all(directory: Directory, graph: MatchGraph, rulings: Rulings) -> List<Question> {
   proved require directory.is_sound(graph, rulings)
@@ -89,9 +98,17 @@ fn within(group: Group, graph: MatchGraph) -> List<Question> {
 
 fn first_clash(group: Group, graph: MatchGraph) -> RecordPair? {
   proved require group.members.strictly_sorted((a, b) => a < b)
+  claim is_first_clash(result, group, graph)
 
+  pieces = evidence.pieces(group)
   var first: RecordPair? = none
-  for piece in evidence.pieces(group) {
+  for at, piece in pieces {
+    invariant pairs.is_first(
+      first,
+      (a, b) => pairs.clash(a, b, graph)
+        and any done in pieces[..at] { done.has(a) and done.has(b) },
+    )
+
     first = pairs.earlier(first, pairs.first_clash(piece, graph))
   }
 

@@ -26,6 +26,10 @@ pub type Title {
   volumes: List<Text>,
 }
 
+pub spec fn give_other_volumes(a: Title, b: Title) -> Bool {
+  a.has_volume() and b.has_volume() and a.volumes != b.volumes
+}
+
 pub fn Title.new(written: Str) -> Title {
   (before, after) = cut_at_subtitle(written)
   (main, subtitle) = (significant_words(before), significant_words(after))
@@ -39,6 +43,8 @@ pub fn Title.new(written: Str) -> Title {
 }
 
 pub fn compare(a: Title, b: Title) -> TitleAgreement {
+  claim (result is :other_volume) == give_other_volumes(a, b)
+
   // `Profile.keys` relies on these.
   claim if result is :same { a.joined == b.joined }
   claim if result is :subtitle_omitted { a.main == b.joined or b.main == a.joined }
@@ -53,7 +59,7 @@ pub fn compare(a: Title, b: Title) -> TitleAgreement {
   if differ_by_typo(a.spaced, b.spaced) { :typo } else { :different }
 }
 
-pub fn Title.has_volume(self) -> Bool { not @volumes.is_empty() }
+pub fn Title.has_volume(self) -> Bool { not @joined.is_empty() and not @volumes.is_empty() }
 
 const letter_classes = 3
 
