@@ -115,6 +115,10 @@ pub spec fn Catalog.is_explained_by(
   }
 }
 
+pub spec fn Catalog.asks(self, question: Question) -> Bool {
+  question.is_due(@directory, @graph, @rulings)
+}
+
 pub spec fn Catalog.knows(self, group: Str) -> Bool { @directory.members_of(group) is not none }
 
 pub spec fn Catalog.had_member(self, group: Str, record: Str) -> Bool {
@@ -258,12 +262,26 @@ export fn Catalog.explain(self, first: Str, second: Str) -> Explanation fails Pr
 }
 
 // Returns what librarians should rule on, by kind and then by pair.
-export fn Catalog.questions(self) -> List<Question> { questions.all(@directory, @graph, @rulings) }
+export fn Catalog.questions(self) -> List<Question> {
+  claim every question: Question { result.has(question) == @asks(question) }
+  claim questions.are_in_order(result)
+
+  questions.all(@directory, @graph, @rulings)
+}
 
 // Returns those of the questions that name a member of a loaded record's group.
 export fn Catalog.questions_for(self, record: Str) -> List<Question> fails Problem {
+  claim succeeds == @has_record(record)
+  claim if succeeds {
+    questions.are_in_order(result) and every question: Question {
+      result.has(question)
+        == (@asks(question)
+          and (@group_id_of(record) == question.first_group
+            or @group_id_of(record) == question.second_group))
+    }
+  }
+
   group = @group_of(record) else fail :unknown_record(record)
-  proof members_are_strictly_sorted(self, group)
   questions.about(group, @directory, @graph, @rulings)
 }
 

@@ -277,7 +277,11 @@ pub fn Directory.group_of(self, node: Node, graph: MatchGraph) -> Group? {
 }
 
 // Returns the id of a record's group, without copying the group.
-pub fn Directory.current_id(self, node: Node) -> Str? { @by_id.key_at(try @positions.get(node)) }
+pub fn Directory.current_id(self, node: Node) -> Str? {
+  claim result == @id_of(node)
+
+  @by_id.key_at(try @positions.get(node))
+}
 
 // Returns none for an id that no group is known to have had.
 pub fn Directory.trace(self, id: Str, graph: MatchGraph) -> Trace? {

@@ -169,19 +169,40 @@ pub fn MatchGraph.matches(self, node: Node) -> [Match] { @entries.value_at(node)
 // Returns each record that shares a number with this one, whether or not they match, and each that
 // agrees with it in title, an author and year. It may return others too, and some more than once.
 pub fn MatchGraph.lookalikes(self, node: Node) -> List<Node> {
-  profile = @loaded_profile(node) else return []
-  var found = List<Node>()
-  for key in profile.number_keys() {
-    if @by_key.get(key) is some(nodes) { found.extend(nodes) }
-  }
-
-  for each in @matches(node) {
-    if each.comparison.numbers is not :shared and each.comparison.describes_one_book() {
-      found.push(each.other)
+  claim every other: Node {
+    if @profile(node) is some(ours)
+        and @profile(other) is some(theirs)
+        and matching.share_a_number(ours, theirs) {
+      result.has(other)
     }
   }
 
-  found
+  claim every other: Node {
+    every comparison: Comparison {
+      if @has_match(node, other, comparison)
+          and comparison.numbers is not :shared
+          and comparison.describes_one_book() {
+        result.has(other)
+      }
+    }
+  }
+
+  profile = @loaded_profile(node) else return []
+  keys = profile.number_keys()
+  var found = List<Node>()
+  for at, key in keys {
+    invariant every other: Node {
+      every done in keys[..at] {
+        if is_under(@by_key, done, other) { found.has(other) }
+      }
+    }
+
+    if @by_key.get(key) is some(nodes) { found.extend(nodes) }
+  }
+
+  unnumbered = @matches(node)
+    .filter(each => each.comparison.numbers is not :shared and each.comparison.describes_one_book())
+  found + unnumbered.map(each => each.other)
 }
 
 // Adds records, or replaces those that have their ids. Returns them, and those that the ones they

@@ -62,6 +62,10 @@ pub spec fn are_two_volumes(a: Profile, b: Profile) -> Bool {
   titles.give_other_volumes(a.title, b.title)
 }
 
+pub spec fn share_a_number(a: Profile, b: Profile) -> Bool {
+  any number in a.numbers { b.numbers.has(number) }
+}
+
 pub fn tell_apart(a: Profile, b: Profile) -> Bool {
   claim result == are_two_books(a, b)
 
@@ -73,7 +77,7 @@ pub fn compare(a: Profile, b: Profile) -> Comparison {
 
   // Two books never match, whatever they have in common. For any other pair, a shared number
   // counts.
-  claim if are_two_books(a, b) { not result.is_likely() }
+  claim if are_two_books(a, b) { not result.is_likely() and result.numbers is not :shared }
   claim if not are_two_books(a, b) {
     (result.numbers is :shared) == any number in a.numbers { b.numbers.has(number) }
   }
@@ -106,7 +110,7 @@ pub fn compare(a: Profile, b: Profile) -> Comparison {
 
 pub spec fn compares_as(a: Profile, b: Profile, comparison: Comparison) -> Bool {
   opaque
-  compare(a, b) == comparison
+  compare(a, b) returns _ and compare(a, b) == comparison
 }
 
 // The two are a likely match, and agree in this way.
@@ -168,12 +172,26 @@ pub proof fn plain_matches_are_sought(a: Profile, b: Profile, comparison: Compar
   claim find_each_other(a, b)
 }
 
+pub proof fn comparison_shows(a: Profile, b: Profile, comparison: Comparison) {
+  require compares_as(a, b, comparison)
+  claim (comparison.title is :other_volume) == are_two_volumes(a, b)
+  claim (comparison.numbers is :shared) == (share_a_number(a, b) and not are_two_books(a, b))
+  claim if are_two_books(a, b) { comparison.title is not :same }
+  claim if comparison.describes_one_book() and a.has_plain_keys() and b.has_plain_keys() {
+    is_match(a, b, comparison) and find_each_other(a, b)
+  }
+
+  if comparison.describes_one_book() and a.has_plain_keys() and b.has_plain_keys() {
+    plain_matches_are_sought(a, b, comparison)
+  }
+}
+
 // Of two records that are a likely match, each seeks one of the other's keys. So only such records
 // need to be compared.
 pub fn Profile.keys(self) -> List<SearchKey> {
   claim @is_keyed_by(key => result.has(key))
 
-  var keys = Set.of(@number_keys())
+  var keys = Set.of(@numbers.map(number_key))
   for at, author in @authors {
     invariant every number in @numbers { keys.has(number_key(number)) }
     invariant every done in @authors[..at] { @is_keyed_with(done.key(), key => keys.has(key)) }
@@ -196,7 +214,15 @@ fn Profile.keys_with(self, author: Str) -> List<SearchKey> {
   keys + @title.outlines().map(outline => SearchKey.mutual(dated_hash(author, outline, year)))
 }
 
-pub fn Profile.number_keys(self) -> List<SearchKey> { @numbers.map(number_key) }
+pub fn Profile.number_keys(self) -> List<SearchKey> {
+  claim every other: Profile {
+    if other.has_plain_keys() and share_a_number(self, other) {
+      any key in result { other.has_key(key) }
+    }
+  }
+
+  @numbers.map(number_key)
+}
 
 fn number_key(number: StandardNumber) -> SearchKey { :mutual(fnv.hash_64(number.text)) }
 

@@ -57,6 +57,17 @@ pub spec fn clash(first: Str, second: Str, graph: MatchGraph) -> Bool {
   are_two_books(first, second, graph) or are_two_volumes(first, second, graph)
 }
 
+// They don't clash, and they either share a number or agree in title, an author and year.
+pub spec fn look_alike(first: Str, second: Str, comparison: Comparison, graph: MatchGraph) -> Bool {
+  opaque
+  agree_as(first, second, comparison, graph)
+    and not clash(first, second, graph)
+    and graph.profile_of(first) is some(a)
+    and graph.profile_of(second) is some(b)
+    and (matching.share_a_number(a, b)
+      or (comparison.title is :same and comparison.authors is :shared and comparison.year is :same))
+}
+
 // One of the records is ours, and the other is theirs.
 pub spec fn straddle(a: Text, b: Text, ours: [Text], theirs: [Text]) -> Bool {
   (ours.has(a) and theirs.has(b)) or (theirs.has(a) and ours.has(b))
@@ -191,7 +202,7 @@ pub fn strongest_match(ours: [Text], theirs: [Text], graph: MatchGraph) -> Compa
   strongest
 }
 
-spec fn beats(best: Compared?, a: Str, b: Str, comparison: Comparison) -> Bool {
+pub spec fn beats(best: Compared?, a: Str, b: Str, comparison: Comparison) -> Bool {
   best is some(pair)
     and (-pair.comparison.strength(), pair.first, pair.second)
       <= (-comparison.strength(), min(a, b), max(a, b))

@@ -1,7 +1,9 @@
 // Finds the pairs of records that a librarian should rule on. Nothing here is stored.
 
+part asking, proofs/splits
+
 import ./evidence
-import ./groups { Directory, Group }
+import ./groups { Directory, Group, Link }
 import ./matches { MatchGraph, Node }
 import ./matching { Comparison }
 import ./pairs { Compared, RecordPair }
@@ -27,25 +29,34 @@ pub data Question {
   comparison: Comparison,
 }
 
-pub spec fn is_first_clash(found: RecordPair?, group: Group, graph: MatchGraph) -> Bool {
-  pairs.is_first(found, (a, b) => {
-    group.members.has(a)
-      and group.members.has(b)
-      and pairs.clash(a, b, graph)
-      and evidence.are_linked_by_matches(group.evidence, a, b)
-  })
-}
-
 // Returns the whole catalog's questions, in order.
 pub fn all(directory: Directory, graph: MatchGraph, rulings: Rulings) -> List<Question> {
   proved require directory.is_sound(graph, rulings)
+  claim every question: Question {
+    result.has(question) == question.is_due(directory, graph, rulings)
+  }
 
+  claim are_in_order(result)
+
+  listed = directory.groups(graph)
   var found = List<Question>()
-  for group in directory.groups(graph) {
+  for at, group in listed {
+    invariant every question: Question {
+      found.has(question)
+        == any done in listed[..at] { question.is_found_from(done, directory, graph, rulings) }
+    }
+
+    proof group_is_as_listed(group, directory, graph, rulings)
     found.append(within(group, graph))
 
     // A split could be found from either of its groups, and is wanted once.
     found.append(splits(group, other => other > group.id, directory, graph, rulings))
+  }
+
+  prove every question: Question {
+    found.has(question) == question.is_due(directory, graph, rulings)
+  } by {
+    each_is_found_from_a_group(question, listed, directory, graph, rulings)
   }
 
   in_order(found)
@@ -58,14 +69,25 @@ pub fn about(
   graph: MatchGraph,
   rulings: Rulings,
 ) -> List<Question> {
-  proved require group.members.strictly_sorted((a, b) => a < b)
+  proved require directory.is_sound(graph, rulings) and directory.has_group(group, graph)
+  claim every question: Question {
+    result.has(question)
+      == (question.is_due(directory, graph, rulings)
+        and (question.first_group == group.id or question.second_group == group.id))
+  }
 
+  claim are_in_order(result)
+
+  proof group_is_as_listed(group, directory, graph, rulings)
   in_order(
     within(group, graph) + splits(group, other => other != group.id, directory, graph, rulings)
   )
 }
 
 fn in_order(take found: List<Question>) -> List<Question> {
+  claim are_in_order(result)
+    and every question: Question { result.has(question) == (old found).has(question) }
+
   found.sort_by(question => (Int(question.kind), question.first[..], question.second[..]))
   found
 }
@@ -85,6 +107,7 @@ fn ask(kind: QuestionKind, pair: Compared, first_group: Str, second_group: Str) 
 // Returns the questions about two of the group's members.
 fn within(group: Group, graph: MatchGraph) -> List<Question> {
   proved require group.members.strictly_sorted((a, b) => a < b)
+  claim every question: Question { result.has(question) == question.is_within(group, graph) }
 
   var found = weak_links(group)
   if first_clash(group, graph) is some(pair) {
@@ -116,8 +139,16 @@ fn first_clash(group: Group, graph: MatchGraph) -> RecordPair? {
 }
 
 fn weak_links(group: Group) -> List<Question> {
+  claim every question: Question {
+    result.has(question) == question.is_weak_link(group.evidence, group.id)
+  }
+
   var found = List<Question>()
-  for link in group.evidence {
+  for at, link in group.evidence {
+    invariant every question: Question {
+      found.has(question) == question.is_weak_link(group.evidence[..at], group.id)
+    }
+
     if link.basis is :matched(comparison) and is_weak(comparison) {
       found.push(ask(:weak_link, Compared(link.first, link.second, comparison), group.id, group.id))
     }
@@ -139,12 +170,37 @@ fn splits(
   graph: MatchGraph,
   rulings: Rulings,
 ) -> List<Question> {
+  proved require has_just_its_members(group, directory, graph) and not is_wanted(group.id)
+  claim every question: Question {
+    result.has(question)
+      == (question.is_split(directory, graph, rulings)
+        and question.group_across_from(group.id) is some(other)
+        and is_wanted(other))
+  }
+
   best = best_by_group(group, is_wanted, directory, graph)
+  prove every question: Question {
+    if question.is_split(directory, graph, rulings)
+        and question.group_across_from(group.id) is some(other)
+        and is_wanted(other) {
+      best.has(other)
+    }
+  }
+
   if best.is_empty() { return [] }
 
   parted = parted_from(group, directory, graph, rulings)
   var found = List<Question>()
   for other, pair in best {
+    invariant every question: Question {
+      found.has(question)
+        == (question.is_split(directory, graph, rulings)
+          and question.group_across_from(group.id) is some(done)
+          and best.has(done)
+          and not _rest.has(done))
+    }
+
+    proof entry_decides_split(best, other, pair, group, is_wanted, directory, graph, rulings)
     if parted.has(other) { continue }
     (first, second) = (pairs.node_of(pair.first, graph), pairs.node_of(pair.second, graph))
     found.push(ask(:split, pair, group_of(first, directory), group_of(second, directory)))
@@ -160,11 +216,33 @@ fn best_by_group(
   directory: Directory,
   graph: MatchGraph,
 ) -> Map<Text, Compared> {
+  proved require has_just_its_members(group, directory, graph) and not is_wanted(group.id)
+  claim could_all_split(result, group.id, is_wanted, directory, graph)
+  claim every member in group.members {
+    every id: Text { covers(result, member, id, is_wanted, directory, graph) }
+  }
+
   var best = Map<Text, Compared>()
-  for member in group.members {
+  for at, member in group.members {
+    invariant could_all_split(best, group.id, is_wanted, directory, graph)
+    invariant every done in group.members[..at] {
+      every id: Text { covers(best, done, id, is_wanted, directory, graph) }
+    }
+
     node = pairs.node_of(member, graph)
-    for other in wanted_lookalikes(node, is_wanted, directory, graph) {
+    others = wanted_lookalikes(node, is_wanted, directory, graph)
+    for step, other in others {
+      invariant could_all_split(best, group.id, is_wanted, directory, graph)
+      invariant every done in group.members[..at] {
+        every id: Text { covers(best, done, id, is_wanted, directory, graph) }
+      }
+
+      invariant every done in others[..step] {
+        done < graph.size() and covers(best, member, graph.id(done), is_wanted, directory, graph)
+      }
+
       pair = pairs.compare(node, other, graph)
+      proof comparison_decides(pair.first, pair.second, pair.comparison, graph)
       if not suggests_duplicate(pair.comparison) { continue }
 
       theirs = group_of(other, directory)
@@ -182,7 +260,29 @@ fn wanted_lookalikes(
   directory: Directory,
   graph: MatchGraph,
 ) -> List<Node> {
-  var others = graph.lookalikes(node).filter(other => is_wanted(group_of(other, directory)))
+  claim every other in result { directory.id_of(other) is some(id) and is_wanted(id) }
+  claim every id: Text {
+    every comparison: Comparison {
+      if pairs.look_alike(min(graph.id(node), id), max(graph.id(node), id), comparison, graph)
+          and directory.group_id_of(id, graph) is some(theirs)
+          and is_wanted(theirs) {
+        graph.find(id) is some(other) and result.has(other)
+      }
+    }
+  }
+
+  alike = graph.lookalikes(node)
+  prove every id: Text {
+    every comparison: Comparison {
+      if pairs.look_alike(min(graph.id(node), id), max(graph.id(node), id), comparison, graph) {
+        graph.find(id) is some(other) and alike.has(other)
+      }
+    }
+  } by {
+    if graph.find(id) is some(other) { lookalikes_are_listed(node, other, comparison, graph) }
+  }
+
+  var others = alike.filter(other => is_wanted(group_of(other, directory)))
   others.sort()
   others.dedup()
   others
@@ -202,9 +302,25 @@ fn parted_from(
   graph: MatchGraph,
   rulings: Rulings,
 ) -> Set<Text> {
+  proved require has_just_its_members(group, directory, graph)
+  claim every other: Text {
+    result.has(other) == are_parted(group.id, other, directory, graph, rulings)
+  }
+
+  opposed = rulings.opposed_to(group.members).into_list()
   var parted = Set<Text>()
-  for record in rulings.opposed_to(group.members) {
-    if graph.loaded_node(record) is some(node) { parted.add(group_of(node, directory)) }
+  for at, record in opposed {
+    invariant every other: Text {
+      parted.has(other) == any done in opposed[..at] { directory.group_id_of(done, graph) == other }
+    }
+
+    if graph.find(record) is some(node) and directory.current_id(node) is some(id) {
+      parted.add(id)
+    }
+  }
+
+  prove every id: Text {
+    opposed.has(id) == rulings.reach(group.members, id, :different)
   }
 
   parted
