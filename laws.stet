@@ -241,6 +241,25 @@ pub proof fn same_facts_give_same_explanation(
   }
 }
 
+// Rule 12, for questions. `questions` and `questions_for` claim that they list these, in order.
+pub proof fn same_facts_give_same_questions(
+  a: Catalog,
+  b: Catalog,
+  ours: List<Group>,
+  theirs: List<Group>,
+  question: Question,
+) {
+  require a.has_same_facts_as(b) and a.groups() == ours and b.groups() == theirs
+  claim a.asks(question) == b.asks(question)
+
+  listings_agree(a, ours, b, theirs)
+  listing_gives_groups(a, ours)
+  listing_gives_groups(b, theirs)
+  questions.same_groups_raise_the_same(
+    question, a.directory, a.graph, a.rulings, b.directory, b.graph, b.rulings,
+  )
+}
+
 // Rule 13.
 pub proof fn explanation_is_true(
   catalog: Catalog,

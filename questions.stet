@@ -7,7 +7,8 @@ import ./groups { Directory, Group, Link }
 import ./matches { MatchGraph, Node }
 import ./matching { Comparison }
 import ./pairs { Compared, RecordPair }
-import ./rulings { Rulings }
+import ./regrouping
+import ./rulings { Rulings, same_rulings_imply_the_same }
 
 // Questions are listed in this order.
 pub type QuestionKind =

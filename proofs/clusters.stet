@@ -111,3 +111,32 @@ proof fn explanation_is_of_groups(
     groups_agree(a, theirs, b, group, second)
   }
 }
+
+proof fn listing_gives_groups(catalog: Catalog, listed: [Group]) {
+  require catalog.has_just(listed)
+  claim every group: Group { catalog.has_group(group) == listed.has(group) }
+  claim every record: Text {
+    every id: Text {
+      (catalog.group_id_of(record) == id)
+        == any group in listed { group.id == id and group.members.has(record) }
+    }
+  }
+
+  prove every group: Group {
+    if catalog.has_group(group) { listed.has(group) }
+  } by {
+    group_is_listed(catalog, group, catalog, listed)
+  }
+
+  prove every group in listed {
+    every record: Text {
+      group.members.has(record) == (catalog.group_id_of(record) == group.id)
+    }
+  } by {
+    members_are_its_records(catalog, group, record)
+  }
+
+  prove every record: Text {
+    if catalog.group_id_of(record) is not none { catalog.has_record(record) }
+  }
+}

@@ -228,3 +228,36 @@ proof fn entry_decides_split(
     }
   }
 }
+
+pub proof fn same_groups_raise_the_same(
+  question: Question,
+  a: Directory,
+  a_graph: MatchGraph,
+  a_rulings: Rulings,
+  b: Directory,
+  b_graph: MatchGraph,
+  b_rulings: Rulings,
+) {
+  require regrouping.have_same_facts(a_graph, a_rulings, b_graph, b_rulings)
+  require every group: Group { a.has_group(group, a_graph) == b.has_group(group, b_graph) }
+  require every id: Text { a.group_id_of(id, a_graph) == b.group_id_of(id, b_graph) }
+  claim question.is_due(a, a_graph, a_rulings) == question.is_due(b, b_graph, b_rulings)
+
+  same_rulings_imply_the_same(a_rulings, b_rulings)
+  prove every x: Text {
+    every y: Text { pairs.clash(x, y, a_graph) == pairs.clash(x, y, b_graph) }
+  }
+
+  prove every x: Text {
+    every y: Text {
+      every each: Comparison {
+        pairs.look_alike(x, y, each, a_graph) == pairs.look_alike(x, y, each, b_graph)
+      }
+    }
+  }
+
+  prove question.is_split(a, a_graph, a_rulings) == question.is_split(b, b_graph, b_rulings)
+  prove every group: Group {
+    question.is_within(group, a_graph) == question.is_within(group, b_graph)
+  }
+}
