@@ -2,13 +2,14 @@
 
 part laws, proofs/clusters, proofs/evidence
 
-import ./evidence { are_linked, linked_by_position, names_links }
+import ./evidence { are_linked, are_linked_by_matches, linked_by_position, names_links }
 import ./explanations { Explanation }
 import ./groups { Directory, Group, Link, Trace }
 import ./linking { Edge }
 import ./matches { MatchGraph, Node }
 import ./matching { Comparison, Profile, Record }
 import ./numbers { StandardNumber }
+import ./pairs
 import ./questions { Question }
 import ./regrouping { Derivation }
 import ./rulings { Conflict, Ruling, Rulings, Verdict }

@@ -9,13 +9,14 @@ part proofs/derivation
 part proofs/locality
 part proofs/regrouping
 part proofs/routes
+part proofs/ties
 part proofs/uniqueness
 part soundness
 
 import ./linking { Basis, Edge, Linking, Pair }
 import ./matches { MatchGraph, Node }
 import ./matching { Comparison, Profile }
-import ./rulings { Rulings, Verdict, labels_honor_chains }
+import ./rulings { Rulings, Verdict, imply_directly, labels_honor_chains, sameness_stays_inside }
 
 // A group, before it has an identifier.
 pub data Cluster {

@@ -140,3 +140,43 @@ proof fn listing_gives_groups(catalog: Catalog, listed: [Group]) {
     if catalog.group_id_of(record) is not none { catalog.has_record(record) }
   }
 }
+
+// The two are loaded, the lower id is first, and no chain of rulings gives a verdict on them.
+spec fn Catalog.leaves_open(self, a: Text, b: Text) -> Bool {
+  a < b
+    and @has_record(a)
+    and @has_record(b)
+    and not @rulings.imply(a, b, :same)
+    and not @rulings.imply(a, b, :different)
+}
+
+proof fn split_is_open(catalog: Catalog, question: Question) {
+  require question.is_split(catalog.directory, catalog.graph, catalog.rulings)
+  claim catalog.leaves_open(question.first, question.second)
+
+  prove pairs.agree_as(question.first, question.second, question.comparison, catalog.graph)
+
+  if catalog.graph.find(question.first) is some(node) {
+    prove catalog.directory.is_sound_at(node, catalog.graph, catalog.rulings)
+  }
+}
+
+proof fn question_within_is_open(catalog: Catalog, group: Group, question: Question) {
+  require catalog.has_group(group) and question.is_within(group, catalog.graph)
+  claim catalog.leaves_open(question.first, question.second)
+
+  evidence.each_link_links(group.evidence.filter(link => link.basis is :matched(_)))
+  if question.kind is :weak_link
+      and group.evidence.first_where(link => question.is_about(link)) is some(link) {
+    match_is_between_members(catalog, group, link)
+    prove group.evidence.filter(each => each.basis is :matched(_)).has(link)
+  }
+
+  prove group.members.has(question.first) and group.members.has(question.second)
+  members_are_its_records(catalog, group, question.first)
+  members_are_its_records(catalog, group, question.second)
+  matches_link_no_ties(catalog, group, question.first, question.second)
+  if catalog.rulings.imply(question.first, question.second, :different) {
+    rulings_are_honored(catalog, group, question.first, question.second, :different)
+  }
+}

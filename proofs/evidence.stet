@@ -35,3 +35,103 @@ proof fn derived_evidence_leaves_books_apart(
     }
   }
 }
+
+proof fn derived_matches_link_no_ties(
+  derivation: Derivation,
+  catalog: Catalog,
+  group: Group,
+  a: Text,
+  b: Text,
+) {
+  spec cluster = catalog.directory.cluster_for(group)
+
+  require group.shows(cluster, catalog.graph) and not cluster.members.is_empty()
+  require derivation.fits(catalog.graph, catalog.rulings)
+    and derivation.gives(cluster, catalog.graph)
+  require a != b and are_linked_by_matches(group.evidence, a, b)
+
+  claim not catalog.rulings.imply(a, b, :same)
+
+  spec ids = derivation.ids
+  unfold derivation.gives(cluster, catalog.graph)
+  if ids.find(group.members[0]) is some(root) {
+    spec links = derivation.links_around(root)
+    regrouping.derived_books_stay_apart(derivation, root, catalog.graph, catalog.rulings)
+    prove names_links(group.evidence, links, ids)
+    evidence.matches_keep_their_names(group.evidence, links, ids)
+    linked_by_position(
+      group.evidence.filter(link => link.basis is :matched(_)),
+      linking.matches_among(links),
+      ids,
+    )
+    if ids.find(a) is some(first) and ids.find(b) is some(second) {
+      regrouping.matched_are_not_tied(
+        derivation, root, first, second, catalog.graph, catalog.rulings,
+      )
+    }
+  }
+}
+
+proof fn matches_link_no_ties(catalog: Catalog, group: Group, a: Text, b: Text) {
+  require catalog.has_group(group) and a != b and are_linked_by_matches(group.evidence, a, b)
+  claim not catalog.rulings.imply(a, b, :same)
+
+  groups.group_is_sound(catalog.directory, group, catalog.graph, catalog.rulings)
+  spec cluster = catalog.directory.cluster_for(group)
+  prove every derivation: Derivation {
+    if derivation.fits(catalog.graph, catalog.rulings)
+        and derivation.gives(cluster, catalog.graph) {
+      not catalog.rulings.imply(a, b, :same)
+    }
+  } by {
+    derived_matches_link_no_ties(derivation, catalog, group, a, b)
+  }
+}
+
+proof fn derived_link_is_between_members(
+  derivation: Derivation,
+  catalog: Catalog,
+  group: Group,
+  at: Size,
+) {
+  spec cluster = catalog.directory.cluster_for(group)
+
+  require group.shows(cluster, catalog.graph) and not cluster.members.is_empty()
+  require derivation.gives(cluster, catalog.graph) and at < group.evidence.size
+  require catalog.has_record(group.evidence[at].first)
+    and catalog.has_record(group.evidence[at].second)
+
+  claim group.members.has(group.evidence[at].first) and group.members.has(group.evidence[at].second)
+
+  spec ids = derivation.ids
+  unfold derivation.gives(cluster, catalog.graph)
+  if ids.find(group.members[0]) is some(root) {
+    spec links = derivation.links_around(root)
+    prove names_links(group.evidence, links, ids)
+    prove derivation.links.has(links[at])
+      and linking.connects(derivation.links, root, links[at].first)
+    linking.links_connect_their_ends(derivation.links)
+    linking.connects_in_turn(derivation.links)
+    prove linking.connects(derivation.links, root, links[at].second)
+  }
+}
+
+proof fn match_is_between_members(catalog: Catalog, group: Group, link: Link) {
+  require catalog.has_group(group) and group.evidence.has(link) and link.basis is :matched(_)
+  claim link.first != link.second
+    and group.members.has(link.first)
+    and group.members.has(link.second)
+
+  groups.group_is_sound(catalog.directory, group, catalog.graph, catalog.rulings)
+  evidence_is_true(catalog, group, link)
+  spec cluster = catalog.directory.cluster_for(group)
+  if group.evidence.find(link) is some(at) {
+    prove every derivation: Derivation {
+      if derivation.gives(cluster, catalog.graph) {
+        group.members.has(link.first) and group.members.has(link.second)
+      }
+    } by {
+      derived_link_is_between_members(derivation, catalog, group, at)
+    }
+  }
+}

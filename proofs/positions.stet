@@ -29,3 +29,25 @@ pub proof fn linked_by_position(evidence: [Link], links: [Edge], ids: [Text]) {
     linked_by_position(evidence[..evidence.size - 1], links[..links.size - 1], ids)
   }
 }
+
+pub proof fn matches_keep_their_names(evidence: [Link], links: [Edge], ids: [Text]) {
+  require names_links(evidence, links, ids)
+  claim names_links(
+    evidence.filter(link => link.basis is :matched(_)),
+    linking.matches_among(links),
+    ids,
+  )
+
+  if not links.is_empty() {
+    matches_keep_their_names(evidence[..evidence.size - 1], links[..links.size - 1], ids)
+  }
+}
+
+pub proof fn each_link_links(evidence: [Link]) {
+  claim every a: Text { are_linked(evidence, a, a) }
+  claim every link in evidence {
+    are_linked(evidence, link.first, link.second) and are_linked(evidence, link.second, link.first)
+  }
+
+  if not evidence.is_empty() { each_link_links(evidence[..evidence.size - 1]) }
+}
