@@ -65,6 +65,7 @@ pub data SavedGroup { id: Text, members: List<Text> }
 // The records and rulings that have been passed in, and the groups that they make.
 pub type Catalog { graph: MatchGraph, rulings: Rulings, directory: Directory }
   claim @rulings.are_consistent() and @directory.is_sound(@graph, @rulings)
+  claim not @has_record("")
   claim every method except [rule, withdraw] { identical(@rulings, old @rulings) }
   claim every method except [put, remove] { @graph.follows(old @graph, []) }
   claim every method { @keeps_ids_of(old self) }
@@ -118,6 +119,16 @@ pub spec fn Catalog.is_explained_by(
 
 pub spec fn Catalog.asks(self, question: Question) -> Bool {
   question.is_due(@directory, @graph, @rulings)
+}
+
+// The ruling answers one of the questions, with its records in either order.
+pub spec fn Catalog.asks_for(self, ruling: Ruling) -> Bool {
+  opaque
+  any question: Question {
+    @asks(question)
+      and question.first == min(ruling.first, ruling.second)
+      and question.second == max(ruling.first, ruling.second)
+  }
 }
 
 pub spec fn Catalog.knows(self, group: Str) -> Bool { @directory.members_of(group) is not none }
@@ -194,7 +205,9 @@ export fn Catalog.rule(edit self, ruling: Ruling) -> Changes fails Problem {
   }
 
   claim @rulings.agree_except_on(old @rulings, ruling.first, ruling.second)
+  claim if (old self).asks_for(ruling) { succeeds }
 
+  proof answer_is_allowed(self, ruling)
   if ruling.first.is_empty() or ruling.second.is_empty() { fail :empty_id }
   if ruling.first == ruling.second { fail :self_ruling(ruling.first) }
   @rulings.add(ruling) catch conflict { fail :conflict(conflict) }
@@ -300,7 +313,7 @@ export fn Catalog.remember(edit self, saved: [SavedGroup]) fails Problem {
   }
 
   for at, group in saved {
-    invariant @directory.is_sound(@graph, @rulings)
+    invariant @directory.is_sound(@graph, @rulings) and not @has_record("")
     invariant @directory.keeps_history(old @directory) and @graph.follows(old @graph, [])
     invariant every done in saved[..at] { done.is_in(@directory, @graph) }
 

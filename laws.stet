@@ -210,35 +210,15 @@ pub proof fn trace_says_where_members_are(
   }
 }
 
-// Rule 11. `rule` claims that it only refuses two records if a chain of rulings contradicts it.
-pub proof fn question_is_open(
-  catalog: Catalog,
-  question: Question,
-  verdict: Verdict,
-  chain: List<Ruling>,
-) {
+// Rule 11. `rule` claims that it accepts either answer.
+pub proof fn ruled_pair_is_not_asked(catalog: Catalog, question: Question) {
   require catalog.asks(question)
   claim question.first < question.second
     and catalog.has_record(question.first)
     and catalog.has_record(question.second)
-  claim not catalog.rulings.contradict(
-    Ruling { first: question.first, second: question.second, verdict },
-    chain,
-  )
   claim catalog.rulings.verdict_on(question.first, question.second) is none
 
-  if question.is_split(catalog.directory, catalog.graph, catalog.rulings) {
-    split_is_open(catalog, question)
-  }
-
-  prove every group: Group {
-    if catalog.has_group(group) and question.is_within(group, catalog.graph) {
-      catalog.leaves_open(question.first, question.second)
-    }
-  } by {
-    question_within_is_open(catalog, group, question)
-  }
-
+  question_is_open(catalog, question)
   if catalog.rulings.verdict_on(question.first, question.second) is some(given) {
     rulings.imply_directly(catalog.rulings, question.first, question.second, given)
   }

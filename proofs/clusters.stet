@@ -180,3 +180,35 @@ proof fn question_within_is_open(catalog: Catalog, group: Group, question: Quest
     rulings_are_honored(catalog, group, question.first, question.second, :different)
   }
 }
+
+proof fn question_is_open(catalog: Catalog, question: Question) {
+  require catalog.asks(question)
+  claim catalog.leaves_open(question.first, question.second)
+
+  if question.is_split(catalog.directory, catalog.graph, catalog.rulings) {
+    split_is_open(catalog, question)
+  }
+
+  prove every group: Group {
+    if catalog.has_group(group) and question.is_within(group, catalog.graph) {
+      catalog.leaves_open(question.first, question.second)
+    }
+  } by {
+    question_within_is_open(catalog, group, question)
+  }
+}
+
+proof fn answer_is_allowed(catalog: Catalog, ruling: Ruling) {
+  claim if catalog.asks_for(ruling) {
+    ruling.first != ""
+      and ruling.second != ""
+      and ruling.first != ruling.second
+      and not catalog.rulings.imply(ruling.first, ruling.second, ruling.verdict.opposite())
+  }
+
+  prove every question: Question {
+    if catalog.asks(question) { catalog.leaves_open(question.first, question.second) }
+  } by {
+    question_is_open(catalog, question)
+  }
+}
