@@ -139,10 +139,8 @@ pub fn labels_for(links: [Edge], count: Size) -> List<Size> {
   for at, edge in links {
     invariant groups.labels.size == count and are_labels_of(links[..at], groups.labels)
 
-    spec before = groups.labels
     (kept, absorbed) = groups.larger_first(groups.labels[edge.first], groups.labels[edge.second])
     if kept != absorbed { groups.merge(kept, absorbed) }
-    proof merge_follows_link(links[..at], edge, before, groups.labels, kept, absorbed)
   }
 
   groups.labels

@@ -180,10 +180,6 @@ pub proof fn comparison_shows(a: Profile, b: Profile, comparison: Comparison) {
   claim if comparison.describes_one_book() and a.has_plain_keys() and b.has_plain_keys() {
     is_match(a, b, comparison) and find_each_other(a, b)
   }
-
-  if comparison.describes_one_book() and a.has_plain_keys() and b.has_plain_keys() {
-    plain_matches_are_sought(a, b, comparison)
-  }
 }
 
 // Of two records that are a likely match, each seeks one of the other's keys. So only such records

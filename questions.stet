@@ -145,11 +145,7 @@ fn weak_links(group: Group) -> List<Question> {
   }
 
   var found = List<Question>()
-  for at, link in group.evidence {
-    invariant every question: Question {
-      found.has(question) == question.is_weak_link(group.evidence[..at], group.id)
-    }
-
+  for link in group.evidence {
     if link.basis is :matched(comparison) and is_weak(comparison) {
       found.push(ask(:weak_link, Compared(link.first, link.second, comparison), group.id, group.id))
     }

@@ -127,18 +127,6 @@ proof fn listing_gives_groups(catalog: Catalog, listed: [Group]) {
   } by {
     group_is_listed(catalog, group, catalog, listed)
   }
-
-  prove every group in listed {
-    every record: Text {
-      group.members.has(record) == (catalog.group_id_of(record) == group.id)
-    }
-  } by {
-    members_are_its_records(catalog, group, record)
-  }
-
-  prove every record: Text {
-    if catalog.group_id_of(record) is not none { catalog.has_record(record) }
-  }
 }
 
 // The two are loaded, the lower id is first, and no chain of rulings gives a verdict on them.
@@ -172,7 +160,6 @@ proof fn question_within_is_open(catalog: Catalog, group: Group, question: Quest
     prove group.evidence.filter(each => each.basis is :matched(_)).has(link)
   }
 
-  prove group.members.has(question.first) and group.members.has(question.second)
   members_are_its_records(catalog, group, question.first)
   members_are_its_records(catalog, group, question.second)
   matches_link_no_ties(catalog, group, question.first, question.second)

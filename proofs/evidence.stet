@@ -56,7 +56,6 @@ proof fn derived_matches_link_no_ties(
   unfold derivation.gives(cluster, catalog.graph)
   if ids.find(group.members[0]) is some(root) {
     spec links = derivation.links_around(root)
-    regrouping.derived_books_stay_apart(derivation, root, catalog.graph, catalog.rulings)
     prove names_links(group.evidence, links, ids)
     evidence.matches_keep_their_names(group.evidence, links, ids)
     linked_by_position(
@@ -104,14 +103,12 @@ proof fn derived_link_is_between_members(
   claim group.members.has(group.evidence[at].first) and group.members.has(group.evidence[at].second)
 
   spec ids = derivation.ids
-  unfold derivation.gives(cluster, catalog.graph)
   if ids.find(group.members[0]) is some(root) {
     spec links = derivation.links_around(root)
     prove names_links(group.evidence, links, ids)
     prove derivation.links.has(links[at])
       and linking.connects(derivation.links, root, links[at].first)
     linking.links_connect_their_ends(derivation.links)
-    linking.connects_in_turn(derivation.links)
     prove linking.connects(derivation.links, root, links[at].second)
   }
 }

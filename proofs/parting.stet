@@ -153,6 +153,5 @@ pub proof fn same_rulings_imply_the_same(ours: Rulings, theirs: Rulings) {
     }
   } by {
     chain_is_kept(ours, theirs, chain.rulings, a, b)
-    chain_is_kept(theirs, ours, chain.rulings, a, b)
   }
 }

@@ -66,16 +66,12 @@ proof fn ruling_can_join(
   claim connects(rulings_among(links), edge.first, edge.second)
     or can_join(links, edge, profiles, apart)
 
-  prove rulings_among(links) == links
   prove every pair in apart {
     not (connects(links, edge.first, pair.first) and connects(links, edge.second, pair.second))
       and not (connects(links, edge.first, pair.second)
         and connects(links, edge.second, pair.first))
   } by {
     connected_agree(links, edge.first, pair.first, side)
-    connected_agree(links, edge.first, pair.second, side)
-    connected_agree(links, edge.second, pair.first, side)
-    connected_agree(links, edge.second, pair.second, side)
   }
 }
 

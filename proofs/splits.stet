@@ -40,10 +40,6 @@ proof fn comparison_decides(first: Text, second: Text, comparison: Comparison, g
     pairs.look_alike(first, second, each, graph)
       == (each == comparison and suggests_duplicate(comparison))
   }
-
-  if graph.profile_of(first) is some(a) and graph.profile_of(second) is some(b) {
-    matching.comparison_shows(a, b, comparison)
-  }
 }
 
 proof fn lookalikes_are_listed(node: Node, other: Node, comparison: Comparison, graph: MatchGraph) {

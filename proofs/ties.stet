@@ -43,7 +43,6 @@ proof fn ruled_are_linked(
   claim linking.connects(linking.rulings_among(derivation.links), a, b)
 
   spec record = derivation.ids[a]
-  imply_directly(rulings, record, derivation.ids[b], :same)
   tied_are_one_book(derivation, record, graph, rulings)
   linking.ruling_is_linked(
     derivation.links,
