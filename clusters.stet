@@ -212,6 +212,7 @@ export fn Catalog.rule(edit self, ruling: Ruling) -> Changes fails Problem {
   if ruling.first == ruling.second { fail :self_ruling(ruling.first) }
   @rulings.add(ruling) catch conflict { fail :conflict(conflict) }
   changed = @graph.nodes_for([ruling.first, ruling.second])
+  proof matches.record_is_kept(old @graph, @graph, "")  // Without this, the proof is unsteady.
   proof groups.change_stays_near(@directory, old @graph, old @rulings, @graph, @rulings, changed)
   regroup(edit @directory, changed, @graph, @rulings)
 }
@@ -225,6 +226,7 @@ export fn Catalog.withdraw(edit self, first: Str, second: Str) -> Changes fails 
 
   if not @rulings.withdraw(first, second) { fail :unknown_ruling }
   changed = @graph.nodes_for([first, second])
+  proof matches.record_is_kept(old @graph, @graph, "")  // Without this, the proof is unsteady.
   proof groups.change_stays_near(@directory, old @graph, old @rulings, @graph, @rulings, changed)
   regroup(edit @directory, changed, @graph, @rulings)
 }

@@ -140,3 +140,8 @@ pub proof fn follow_in_turn(
   require every node in earlier + later { all.has(node) }
   claim third.follows(first, all)
 }
+
+pub proof fn record_is_kept(earlier: MatchGraph, graph: MatchGraph, id: Text) {
+  require graph.follows(earlier, [])
+  claim (graph.loaded_node(id) is none) == (earlier.loaded_node(id) is none)
+}
