@@ -1,6 +1,6 @@
 // Finds the pairs of records that a librarian should rule on. Nothing here is stored.
 
-part asking, proofs/splits
+part asking, proofs/questions
 
 import ./evidence
 import ./groups { Directory, Group, Link }

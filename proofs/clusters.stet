@@ -1,5 +1,5 @@
-// Why a saved group that's been remembered stays traceable, and why two catalogs with the same
-// records and rulings list the same groups.
+// Why a saved group that's been remembered stays traceable, why two catalogs with the same records
+// and rulings list the same groups, and why either answer to a question is allowed.
 
 part of clusters
 

@@ -1,4 +1,4 @@
-// Why the search for splits finds the best pair for each two groups.
+// Why the questions that are found are the ones that are due, and depend only on the facts.
 
 part of questions
 
