@@ -1,7 +1,7 @@
 # Notes
 
 ## Open questions
-None.
+- Should a number that many unrelated groups share raise one question, and not one for each two of them? The rule for splits asks about each two, so 2,000 records with one wrong OCLC number make two million questions. The program follows the rule, with no limit.
 
 ## Rules that must always hold
 1. Two records that were ruled different never share a group, even through a chain of other matches.

@@ -108,7 +108,7 @@ Both follow from the records and rulings as they are now, so the service stores 
 - A wrong ruling. It also hides any split between the groups that it parts, and any clash whose evidence leads through it.
 
 ## What's proved
-These hold of the Stet library after any series of calls that return. The claims are in [clusters.stet](clusters.stet) and [laws.stet](laws.stet), apart from those on matching. [derivation.stet](derivation.stet) and [choosing.stet](choosing.stet) spell out the rule for linking.
+These hold of the Stet library after any series of calls that return. The claims are in [clusters.stet](clusters.stet) and [laws.stet](laws.stet), apart from those on matching. [derivation.stet](derivation.stet) and [choosing.stet](choosing.stet) spell out the rule for linking, and [explanations.stet](explanations.stet), [asking.stet](asking.stet) and [picking.stet](picking.stet) those for explanations and questions.
 
 - **Two records that were ruled different never share a group, and two that were ruled the same always do.** That holds of every group that a call returns, and for what follows from a chain of rulings, even through absent records.
 - **The same records and rulings give the same groups, IDs and evidence,** whatever order they came in and whatever was corrected on the way. `Groups` and `GroupOf` return equal answers for any two such catalogs.
@@ -126,15 +126,19 @@ These hold of the Stet library after any series of calls that return. The claims
 - **Two records whose titles differ never match directly if each has an ISBN that the other lacks.** For any other pair, a shared number counts. Reading the numbers and deciding that the titles differ are only tested.
 - **A match with no shared number is never the link that brings two such records together,** however long the chain between them in a group's evidence. This too takes the reading of titles and numbers as given.
 - **A name that counts whole agrees with an equal one, and with no other.** Deciding which names count whole, and reading their words, are only tested.
+- **Either answer to a listed question is accepted,** and no pair is asked about while a ruling on it stands.
+- **The questions listed are just those that "Explanations and questions" describes, in that order,** for the catalog and for one group. That none is listed twice is only tested.
+- **An explanation gives the earliest finding that applies, with the ruling, pair and match that are described there.** Each link, match and ruling in it is true of the catalog now. Links lead from the first record to the second through their group's evidence, and that they make no detour is only tested. This and the rule above take the reading of titles and numbers as given, and this one counts only the likely matches that are found.
+- **The same records and rulings give the same questions and explanations,** whatever order they came in. The Stet calls that ask can only read the catalog, and refuse only a record that isn't loaded or is given twice.
 
 ## What's only tested
-- The parts that are named above. After each generated correction, on up to forty IDs, rules.tests compares the catalog with a slow model that starts from nothing. The model shares no code with the library, and its scores are written out by hand. Each run also restarts from the stored records, rulings and groups in a random order, and traces every ID that was ever given out. Small catalogs are loaded in every order.
+- The parts that are named above. After each generated correction, on up to forty IDs, rules.tests compares the catalog, its questions and some of its explanations with a slow model that starts from nothing. The model shares no code with the library, and its scores are written out by hand. Each run also restarts from the stored records, rulings and groups in a random order, and traces every ID that was ever given out. Small catalogs are loaded in every order.
 - The hash that makes a group's ID from its members, and which saved groups `Remember` accepts.
-- The work that loading and replacing take.
+- The work that loading, replacing, asking and explaining take.
 - The Go package, including its use by forty goroutines at once.
 - Matching is tested on made-up records, and not on a real catalog.
 
-Indexes and arithmetic are checked at run time. So is it that no two groups have the same hash, that linking is able to join all that were ruled the same, and that matches and rulings connect at most 250 million records. If a bug trips one of those checks, or memory runs out, the call returns `ErrStopped`. If it was changing the catalog, that has to be loaded again.
+Indexes and arithmetic are checked at run time. So is it that no two groups have the same hash, that linking is able to join all that were ruled the same, that an explanation finds its way through the evidence, and that matches and rulings connect at most 250 million records. If a bug trips one of those checks, or memory runs out, the call returns `ErrStopped`. If it was changing the catalog, that has to be loaded again.
 
 ## Size
 On one core, a million records from forty libraries load in about 17 s, and a ruling on a group of forty takes 0.1 ms. That test's memory peaks at about 2.2 GB, including Go's copies. To measure it, run `go test -v -records 1000000` in hosts/go.
@@ -142,3 +146,7 @@ On one core, a million records from forty libraries load in about 17 s, and a ru
 A call's work grows with the square of the number of records that all match each other: among 5,000 records of one book, a ruling takes 2 s. So send records in batches, and after a restart send the rulings first. A thousand records of one book load in 0.2 s together, and in 27 s one at a time.
 
 Records are also compared pair by pair if they share a number, or a title and an author's last name. Ten thousand annual reports whose authors all end in "Company" load in 3 s. And before a match with no shared number joins two groups, their records that have ISBNs are compared pair by pair. Two groups of a thousand that share a bare title load in about 1 s.
+
+Listing that million's 250,000 questions takes about 2 s. On a group of forty, its questions or an explanation take about 0.1 ms. For two groups of a thousand that all match each other, they take under 0.2 s, and the questions of 5,000 records of one book take up to 1 s.
+
+Listing compares the records in different groups that share a number again, so a catalog that's all sets of twenty volumes lists about as slowly as it loads. And each two groups that share a number can be a split: 2,000 unrelated records with one wrong OCLC number make two million questions, in about 4 s, until their numbers are corrected.
