@@ -1,7 +1,7 @@
 # Notes
 
 ## Open questions
-- Should a number that many unrelated groups share raise one question, and not one for each two of them? The rule for splits asks about each two, so 2,000 records with one wrong OCLC number make two million questions. The program follows the rule, with no limit.
+- Should a volume number after the slash keep two records apart? "Works / Ann Lee. Vol. 1" and "Works / Ann Lee. Vol. 2" agree once their statements are left out, so they're linked, even if each has its own ISBN, and no question finds it. The program follows the rule to take whichever reading gives more points. Keeping them apart would also part "Works, vol. 2 / V. I. Lenin" from "Works, vol. 2", since "V. I." reads as volume 1.
 
 ## Rules that must always hold
 1. Two records that were ruled different never share a group, even through a chain of other matches.
@@ -17,6 +17,8 @@
 11. Either answer to a listed question is accepted, and that pair isn't asked about again while the ruling stands.
 12. The same records and rulings give the same questions and explanations in any order, and asking changes nothing.
 13. An explanation shows only links, matches and rulings that are true of the catalog now.
+14. Two titles that agree or nearly agree when their slashes and equals signs are taken as punctuation still do one or the other.
+15. A slash or an equals sign without a space on each side is only punctuation, so two titles with no other kind compare as if the rules for them weren't there.
 
 ## Other rules
 - A book is an edition. Without a shared standard number, records whose years are two or more apart stay apart. A hardback and a paperback with the same title, author and year are one book, though their ISBNs differ, unless a record of one and a record of the other are plainly two books.
@@ -32,15 +34,18 @@
 - A group's evidence has only the links that joined it, and not every match within it. It may include a ruling that names an absent record.
 - A malformed standard number, such as an ISBN with a wrong check digit, is reported and ignored, and its record is still loaded. So is a placeholder: an ISBN of one repeated digit, in either spelling, or another number that's all zeros. ISSNs aren't taken, since a whole series shares one.
 - Titles are compared without case, accents, punctuation, spacing, "the", or a leading "a" or "an". Other languages' articles count as words.
-- A subtitle starts at the first `:`, `;`, `(` or `[`, apart from a bracket that opens the title. If there's none, it starts at `, or,`. It can be left out unless its own words include a digit or a volume number, so "Henry V : three essays" nearly agrees with "Henry V". A whole title is still read across the mark: "vol. [2]" is volume 2, and "V : three" is volume 3.
+- A subtitle starts at the first `:`, `;`, `(` or `[`, apart from a bracket that opens the title. If there's none, it starts at `, or,`, and failing that at the first ` = `. An earlier kind of mark counts even with no words after it, so "Emma = Ema :" doesn't nearly agree with "Emma". A subtitle can be left out unless its own words include a digit or a volume number, so "Henry V : three essays" nearly agrees with "Henry V". A whole title is still read across the mark: "vol. [2]" is volume 2, and "V : three" is volume 3.
+- Titles are compared as written, and with both statements of responsibility left out, and the reading with more points counts. One title as written is never compared with the other's shortened form, so "Either / or / Kierkegaard" isn't "Either/or". A statement stays if there's no word before it but "the".
+- The spaces around a slash or an equals sign are plain ones. A tab or a no-break space doesn't count.
 - A typo is one letter added or dropped, or two swapped, in one word of five letters or more. A replaced letter isn't one, because of pairs such as Microeconomics and Macroeconomics. Numbers, whether in digits, English or Roman numerals, and words in scripts other than Latin, Greek and Cyrillic have no typos.
 - A volume number follows "volume", "part", "book", "number", "tomo", "том", "Teil" or another of the words that titles.stet lists, or is an ordinal before one, as in "second part". It's read in digits, in English up to ninety-nine, and in Roman numerals up to CCCXCIX. "Vol. 1-2" is volume 1. A Roman numeral alone isn't a volume number, so "Rocky" nearly agrees with "Rocky: II".
-- Two records whose titles give different volume numbers never match each other. Both can match a record that has the set's ISBN and gives no volume number, and it then takes a ruling to part them.
+- Two titles give different volume numbers only if they do so both as written and without their statements. Such records never match each other. Both can match a record that has the set's ISBN and gives no volume number, and it then takes a ruling to part them.
 - A name that counts whole loses every "author" and "issuing body" at its end, as in "…, author, issuing body". It keeps any other role, date or "et al." In it, "&" is "and", and "+" and "#" are letters. Other punctuation parts its words, so "N.Y." is "N. Y.", and "Co-op" is "Co op" but not "Coop".
 - After a parenthesis, the dates, honorifics and roles are the common English ones that authors.stet lists, such as "b. 1892", "Prof." and "ed." Any other word makes the name count whole. A bare number is taken for a year, and "101st" isn't.
 - Only Jr., Sr., Dr., Sir, author, editor, translator and illustrator are left out of a person's name.
 - Other authors agree if their last names are equal and their given names or initials fit. "Et al." and "and others" end a name, in any case or punctuation. Alone they count as no author, as do "Anonymous", "Various authors", "N/A" and the others that authors.stet lists.
 - The links in an explanation come in order from the first record given to the second, but each is written as it is in the group's evidence, with its lower ID first. A ruling in an explanation has its lower ID first too, however it was made.
 - An explanation of an ID that isn't loaded is refused for that reason, even if the ID is given twice.
+- A split is asked about for each two groups, with no limit, however many groups share one number.
 - A split is the best of the pairs that could be one. A pair with more points that clashes, or that only nearly agrees, doesn't hide it.
 - A missing title or year neither differs nor nearly agrees, so it never makes a link weak. Nor do authors or ISBNs that differ.
