@@ -13,6 +13,7 @@ pub table SampleTitle | text: Str {
   shouted             | "HOBBIT /"
   subtitled           | "Hobbit: there and back again"
   other_subtitle      | "A hobbit (the play)"
+  translated          | "The Hobbit = Der kleine Hobbit"
   swapped             | "The Ohbbit"
   shortened           | "Hobit"
   replaced            | "The Habbit"
@@ -27,6 +28,7 @@ pub table SampleTitle | text: Str {
 table two_titles(a: SampleTitle, b: SampleTitle) -> TitleAgreement {
   :plain                             | :shouted                      => :same
   :plain or :shouted                 | :subtitled or :other_subtitle => :subtitle_omitted
+  :plain or :shouted                 | :translated                   => :subtitle_omitted
   :plain or :shouted                 | :swapped or :shortened        => :typo
   :volume_one                        | :volume_one_spelled           => :same
   :volume_one or :volume_one_spelled | :volume_two                   => :other_volume

@@ -91,8 +91,13 @@ fn without_subtitle(main: [Text], subtitle: [Text]) -> Text? {
 // A title that a cataloger supplied starts with a bracket, which isn't a subtitle's.
 fn cut_at_subtitle(written: Str) -> (Str, Str) {
   title = written[written.skip(0, openings)..]
-  end = title.find_in(subtitle_marks) else title.lower_ascii().find_bytes(", or,") else title.size
-  (title[..end], title[end..])
+  if (title.find_in(subtitle_marks) else title.lower_ascii().find_bytes(", or,")) is some(end) {
+    return (title[..end], title[end..])
+  }
+
+  // A translated title is a subtitle only where there's no other.
+  (main, translated) = written.cut_text(" = ")
+  (main, translated else "")
 }
 
 fn significant_words(written: Str) -> List<Text> {

@@ -158,6 +158,7 @@ table Gap     | text: Str {
   parenthesis | " ("
   bracket     | " ["
   closed      | "] "
+  equals      | " = "
 }
 
 // Puts one of the gaps, in turn, before each word.
@@ -309,7 +310,7 @@ const numbered_subtitles: List<Text> = [
 ]
 
 test "whether a subtitle may be left out depends on its own words alone" {
-  mark = each(" :", ";", " (", " [", ", or,")
+  mark = each(" :", ";", " (", " [", ", or,", " =")
   for main in main_titles {
     for subtitle in plain_subtitles {
       expect agreement(main, "{main}{mark} {subtitle}") == :subtitle_omitted
@@ -366,13 +367,41 @@ fn expect_no_word_is_cut(written: Str) {
 }
 
 test "a title has the same words whole as it has in its two parts" (main: Text, subtitle: Text) {
-  for mark in ["", ":", ";", "(", "[", ", or,"] { expect_no_word_is_cut("{main}{mark}{subtitle}") }
+  for mark in ["", ":", ";", "(", "[", ", or,", " = "] {
+    expect_no_word_is_cut("{main}{mark}{subtitle}")
+  }
 }
 
 // A part that's all ASCII is split in a faster way than the whole title would be.
 test "no character beside a subtitle's mark changes a title's words" {
   for code in 0..0x3000 {
     c = Char.of(u32(code)) else panic("the surrogates come later")
-    for written in ["a{c}b{c}:é", "é:{c}a{c}b", "[{c}Σ({c}Σ"] { expect_no_word_is_cut(written) }
+    for written in ["a{c}b{c}:é", "é:{c}a{c}b", "[{c}Σ({c}Σ", "a{c} = {c}é"] {
+      expect_no_word_is_cut(written)
+    }
   }
+}
+
+test "a translated title is a subtitle, and doesn't stand for the book" {
+  both = "Le petit prince = The little prince"
+  expect agreement(each(both, "[{both}]", "{both} = Der Prinz"), "Le petit prince")
+    == :subtitle_omitted
+  expect agreement(both, "Le petit prince : the little prince") == :same
+  expect agreement(both, each("The little prince", "Le petit prince = Der Prinz")) == :different
+  expect agreement(each(" = Emma = Ema", "The = Emma = Ema"), "Emma") == :different
+}
+
+test "an equals sign starts no subtitle in a title that has another, before or after it" {
+  mark = each(" :", ";", " (", " [", ", or,")
+  expect agreement("Emma = Ema{mark} a story", "Emma = Ema") == :subtitle_omitted
+  expect agreement("Emma{mark} a story = Ema", "Emma") == :subtitle_omitted
+  for rest in [" a story", " vol. 2", ""] {
+    expect agreement("Emma = Ema{mark}{rest}", "Emma") == :different
+  }
+}
+
+test "an equals sign without a space on each side is only punctuation" {
+  sign = each("=", " =", "= ", " == ", "\t=\t", "\u{a0}= ")
+  expect agreement("Emma{sign}Ema", "Emma") == :different
+  expect agreement("Emma{sign}Ema = Emmy", "Emma, Ema") == :subtitle_omitted
 }
