@@ -4,7 +4,7 @@
 import fnv
 import ./authors { Author }
 import ./numbers { StandardNumber }
-import ./titles { Title, TitleAgreement }
+import ./titles { Reading, Title, TitleAgreement }
 
 // One library's description of a book.
 pub data Record {
@@ -87,9 +87,14 @@ pub fn compare(a: Profile, b: Profile) -> Comparison {
     any number in a.numbers { b.numbers.has(number) }
   }
 
-  claim if result.title is :same { a.title.joined == b.title.joined }
+  claim if result.title is :same {
+    a.title.written.joined == b.title.written.joined
+      or a.title.bare().joined == b.title.bare().joined
+  }
+
   claim if result.title is :subtitle_omitted {
-    a.title.main == b.title.joined or b.title.main == a.title.joined
+    one_lacks_subtitle(a.title.written, b.title.written)
+      or one_lacks_subtitle(a.title.bare(), b.title.bare())
   }
 
   claim if result.year is :same { a.year is not none and a.year == b.year }
@@ -106,6 +111,10 @@ pub fn compare(a: Profile, b: Profile) -> Comparison {
     authors: compare_authors(a.authors, b.authors),
     year: compare_years(a.year, b.year),
   }
+}
+
+pub spec fn one_lacks_subtitle(a: Reading, b: Reading) -> Bool {
+  a.main == b.joined or b.main == a.joined
 }
 
 pub spec fn compares_as(a: Profile, b: Profile, comparison: Comparison) -> Bool {
@@ -146,17 +155,26 @@ pub spec fn find_each_other(a: Profile, b: Profile) -> Bool {
   any key: SearchKey { a.has_key(key) and b.has_key(key.sought()) }
 }
 
-// The keys are at least those of its numbers, and those of its title with each author.
+// The keys are at least those of its numbers, and those of its title's readings with each author.
 pub spec fn Profile.is_keyed_by(self, is_key: fn(SearchKey) -> Bool) -> Bool {
   (every number in @numbers { is_key(number_key(number)) })
     and every author in @authors { @is_keyed_with(author.key(), is_key) }
 }
 
 pub spec fn Profile.is_keyed_with(self, author: Str, is_key: fn(SearchKey) -> Bool) -> Bool {
-  is_key(title_key(author, @title.joined))
+  @is_keyed_as(@title.written, author, is_key) and @is_keyed_as(@title.bare(), author, is_key)
+}
+
+pub spec fn Profile.is_keyed_as(
+  self,
+  title: Reading,
+  author: Str,
+  is_key: fn(SearchKey) -> Bool,
+) -> Bool {
+  is_key(title_key(author, title.joined))
     and if @year is some(year) {
-      is_key(:whole_title(dated_hash(author, @title.joined, year)))
-        and if @title.main is some(main) { is_key(:main_title(dated_hash(author, main, year))) }
+      is_key(:whole_title(dated_hash(author, title.joined, year)))
+        and if title.main is some(main) { is_key(:main_title(dated_hash(author, main, year))) }
     }
 }
 
@@ -192,22 +210,23 @@ pub fn Profile.keys(self) -> List<SearchKey> {
     invariant every number in @numbers { keys.has(number_key(number)) }
     invariant every done in @authors[..at] { @is_keyed_with(done.key(), key => keys.has(key)) }
 
-    keys.extend(@keys_with(author.key()))
+    keys.extend(@keys_with(@title.written, author.key()))
+    if @title.shortened is not none { keys.extend(@keys_with(@title.bare(), author.key())) }
   }
 
   keys.into_list()
 }
 
-fn Profile.keys_with(self, author: Str) -> List<SearchKey> {
-  claim @is_keyed_with(author, key => result.has(key))
+fn Profile.keys_with(self, title: Reading, author: Str) -> List<SearchKey> {
+  claim @is_keyed_as(title, author, key => result.has(key))
 
-  var keys: List<SearchKey> = [title_key(author, @title.joined)]
+  var keys: List<SearchKey> = [title_key(author, title.joined)]
 
   // Titles that only nearly agree need the same year too.
   year = @year else return keys
-  keys.push(:whole_title(dated_hash(author, @title.joined, year)))
-  if @title.main is some(main) { keys.push(:main_title(dated_hash(author, main, year))) }
-  keys + @title.outlines().map(outline => SearchKey.mutual(dated_hash(author, outline, year)))
+  keys.push(:whole_title(dated_hash(author, title.joined, year)))
+  if title.main is some(main) { keys.push(:main_title(dated_hash(author, main, year))) }
+  keys + title.outlines().map(outline => SearchKey.mutual(dated_hash(author, outline, year)))
 }
 
 pub fn Profile.number_keys(self) -> List<SearchKey> {

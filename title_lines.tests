@@ -1,7 +1,8 @@
 // Catalogs whose libraries send the whole title line, with a slash or an equals sign in it.
 
-import ./cases { book, catalog_of }
+import ./cases { book, catalog_of, isbn }
 import ./clusters { Catalog }
+import ./matching { Record }
 
 // Gives each link of the evidence, with its points and how its titles agree.
 fn links(catalog: Catalog) -> List<Text> {
@@ -30,4 +31,62 @@ test "a translated title is a subtitle only in a title that has no other" {
   }
 
   expect_no_match(two_titles("E = mc2", "E"), "a", "b", "30 different")
+}
+
+test "a book's records are one group, with or without their statements" {
+  catalog = catalog_of([
+    book("a", "Emma / Ann Lee."),
+    book("b", "Emma"),
+    book("c", "EMMA / by Ann Lee ; with an introduction by Bo Chan."),
+    book("d", "Persuasion / Ann Lee."),
+  ])
+  expect catalog.groups().map(group => group.members.join(" ")) == ["a b c", "d"]
+  expect links(catalog) == ["a b 80 same", "a c 80 same"] and asked(catalog).is_empty()
+  expect_no_match(catalog, "a", "d", "30 different")
+}
+
+test "a statement doesn't weaken a link through a shared number" {
+  numbers = [isbn("9780141439587")]
+  catalog = catalog_of([book("a", "Emma / Ann Lee.", numbers), book("b", "Emma", numbers)])
+  expect links(catalog) == ["a b 130 same"] and asked(catalog).is_empty()
+}
+
+test "titles that nearly agree without their statements are a weak link" {
+  (a, b, expected) = each(
+    ("The hobbit / by Ann Lee", "The hobbbit / Ann Lee.", "a b 65 typo"),
+    ("Emma : a novel / Ann Lee.", "Emma", "a b 70 subtitle_omitted"),
+  )
+  catalog = two_titles(a, b)
+  expect links(catalog) == [expected] and asked(catalog) == ["weak_link a b"]
+}
+
+test "a slash may be part of the title" {
+  expect links(two_titles("Either / or", "Either/or")) == ["a b 80 same"]
+  expect_no_match(two_titles("Emma/Ann Lee", "Emma"), "a", "b", "30 different")
+  expect_no_match(two_titles(" / Emma", "Persuasion"), "a", "b", "30 different")
+}
+
+test "a statement never supplies an author" {
+  credited = book("a", "Emma / Ann Lee.")
+  var catalog = catalog_of([Record { ..credited, authors: [] }, book("b", "Emma")])
+  expect_no_match(catalog, "a", "b", "55 same")
+  expect catalog.explain("a", "b").comparison.authors is :unknown
+
+  _ = catalog.put([Record { ..credited, authors: ["Ann Lee"] }])
+  expect links(catalog) == ["a b 80 same"]
+}
+
+test "a title line may have both a translated title and a statement" {
+  catalog = catalog_of([
+    book("a", "Le petit prince"),
+    book("b", "Le petit prince = The little prince"),
+    book("c", "Le petit prince = The little prince / Ann Lee ; translated by Bo Chan."),
+    book("d", "The little prince"),
+  ])
+  expect catalog.groups().map(group => group.members.join(" ")) == ["a b c", "d"]
+  expect links(catalog) == ["b c 80 same", "a b 70 subtitle_omitted"]
+  expect asked(catalog) == ["weak_link a b"]
+
+  explanation = catalog.explain("a", "c")
+  expect explanation.points == 70 and explanation.reason is :together(_)
 }

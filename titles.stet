@@ -3,6 +3,7 @@
 import ./numerals
 import ./words
 
+// These are in order of their points, with the most first.
 pub type TitleAgreement =
   | same
   // One title is the other without its subtitle.
@@ -16,6 +17,13 @@ pub type TitleAgreement =
   | other_volume
 
 pub type Title {
+  pub readonly written: Reading,
+  // The title without its statement of responsibility, if it has one that may be left out.
+  pub readonly shortened: Box<Reading>?,
+}
+
+// A title, or the part before its statement, in the form in which it's compared.
+pub type Reading {
   // The words, with a space between each two.
   spaced: Text,
   // The words with nothing between them, so that "data base" equals "database".
@@ -26,15 +34,47 @@ pub type Title {
   volumes: List<Text>,
 }
 
+// They do so both as written and without their statements.
 pub spec fn give_other_volumes(a: Title, b: Title) -> Bool {
-  a.has_volume() and b.has_volume() and a.volumes != b.volumes
+  a.has_volume()
+    and b.has_volume()
+    and a.written.volumes != b.written.volumes
+    and a.bare().volumes != b.bare().volumes
 }
 
 pub fn Title.new(written: Str) -> Title {
+  Title { written: Reading(written), shortened: without_statement(written) }
+}
+
+// The title with its statement left out, or as written if there's none to leave out.
+pub fn Title.bare(self) -> read Reading {
+  if @shortened is some(reading) { reading.value } else { @written }
+}
+
+pub fn Title.has_volume(self) -> Bool { @written.has_volume() and @bare().has_volume() }
+
+// Compares the titles as written and without their statements, and returns the closer agreement.
+pub fn compare(a: Title, b: Title) -> TitleAgreement {
+  claim (result is :other_volume) == give_other_volumes(a, b)
+
+  as_written = compare_readings(a.written, b.written)
+  if a.shortened is none and b.shortened is none { return as_written }
+  bare = compare_readings(a.bare(), b.bare())
+  if Int(bare) < Int(as_written) { bare } else { as_written }
+}
+
+fn without_statement(written: Str) -> Box<Reading>? {
+  (before, statement) = written.cut_text(" / ")
+  if statement is none { return none }
+  reading = Reading(before)
+  if reading.joined.is_empty() { none } else { Box.of(reading) }
+}
+
+fn Reading.new(written: Str) -> Reading {
   (before, after) = cut_at_subtitle(written)
   (main, subtitle) = (significant_words(before), significant_words(after))
   all = title_words(main + subtitle)
-  Title {
+  Reading {
     spaced: all.join(" "),
     joined: all.join(""),
     main: without_subtitle(main, subtitle),
@@ -42,8 +82,8 @@ pub fn Title.new(written: Str) -> Title {
   }
 }
 
-pub fn compare(a: Title, b: Title) -> TitleAgreement {
-  claim (result is :other_volume) == give_other_volumes(a, b)
+pub fn compare_readings(a: Reading, b: Reading) -> TitleAgreement {
+  claim (result is :other_volume) == (a.has_volume() and b.has_volume() and a.volumes != b.volumes)
 
   // `Profile.keys` relies on these.
   claim if result is :same { a.joined == b.joined }
@@ -59,13 +99,13 @@ pub fn compare(a: Title, b: Title) -> TitleAgreement {
   if differ_by_typo(a.spaced, b.spaced) { :typo } else { :different }
 }
 
-pub fn Title.has_volume(self) -> Bool { not @joined.is_empty() and not @volumes.is_empty() }
+fn Reading.has_volume(self) -> Bool { not @joined.is_empty() and not @volumes.is_empty() }
 
 const letter_classes = 3
 
 // Two titles that differ by a typo have one of these in common, and others seldom do. Each outline
 // leaves out a third of the alphabet, and so the one without the mistyped letter is unchanged.
-pub fn Title.outlines(self) -> List<Text> {
+pub fn Reading.outlines(self) -> List<Text> {
   List.filled_by(letter_classes, class => {
     var outline = ""
     for c in @joined.chars {

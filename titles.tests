@@ -57,14 +57,14 @@ test "a title that's just the letter A keeps it" { expect agreement("A", "a.") =
 test "any two titles can be compared" (a: Text, b: Text) { _ = agreement(a, b) }
 
 fn share_an_outline(a: Str, b: Str) -> Bool {
-  Set.of(Title(a).outlines()).has_any(Set.of(Title(b).outlines()))
+  Set.of(Reading(a).outlines()).has_any(Set.of(Reading(b).outlines()))
 }
 
 test "a title of any length shares an outline with each typo of it, and starts a longer form" {
   for size in 5..=36 {
     title = "bcdefghijklmnopqrstuvwxyzbdfhjlnprtv"[..size]
     expect agreement(title, "{title}: a tale") == :subtitle_omitted
-    expect Title("{title}: a tale").main == Title(title).joined
+    expect Reading("{title}: a tale").main == Reading(title).joined
 
     var variants = List<Text>()
     for at in 0..size { variants.push("{title[..at]}{title[at + 1..]}") }
@@ -404,4 +404,51 @@ test "an equals sign without a space on each side is only punctuation" {
   sign = each("=", " =", "= ", " == ", "\t=\t", "\u{a0}= ")
   expect agreement("Emma{sign}Ema", "Emma") == :different
   expect agreement("Emma{sign}Ema = Emmy", "Emma, Ema") == :subtitle_omitted
+}
+
+test "a statement starts at the first slash with a space on each side, and may be left out" {
+  statement = each(" / Ann Lee.", " / by Ann Lee ; with Bo Chan", " / Lee / Chan", " / ", " / / x")
+  other = each("", " / Bo Chan")
+  expect agreement("Emma{statement}", "Emma{other}") == :same
+  expect agreement("Either/or{statement}", "Either or{other}") == :same
+  expect agreement("The hobbbit{statement}", "The hobbit{other}") == :typo
+  expect agreement("Emma{statement}", "Persuasion{other}") == :different
+  expect agreement("Emma{statement}", "Ann Lee{other}") == :different
+  expect agreement("Emma{statement}", "") == :unknown
+}
+
+test "a slash without a space on each side is only punctuation" {
+  slash = each("/", " /", "/ ", " // ", "\t/\t", "\u{a0}/ ")
+  expect agreement("Emma{slash}Ann Lee", "Emma") == :different
+  expect agreement("Emma{slash}Ann Lee", "Emma / Ann Lee") == :same
+}
+
+test "a statement stays if no title comes before it" {
+  title = "{each("", " ", "?", "The", "[...]")} / Emma"
+  expect agreement(title, "Emma") == :same
+  expect agreement(title, each("Persuasion", " / Persuasion")) == :different
+  expect agreement("{title} / Ann Lee", "Emma") == :different
+}
+
+test "each reading finds its own subtitle" {
+  expect agreement("Emma : a novel / Ann Lee, 1950-", "Emma") == :subtitle_omitted
+  expect agreement("Emma = Ema / Ann Lee ; with Bo Chan", "Emma") == :subtitle_omitted
+  expect agreement("Either / or : a fragment", "Either/or") == :subtitle_omitted
+  expect agreement("Either / or = Enten-eller", "Either/or") == :subtitle_omitted
+}
+
+test "the reading with more points counts, and both titles are read in the same way" {
+  expect agreement("Emma : a novel / Ann Lee", "Emma / a novel, Ann Lee") == :same
+  expect agreement("Emma / Ann Lee : a novel", "Emma / Ann Lee") == :same
+  expect agreement("Emma : a / story", "Emma / a stroy") == :subtitle_omitted
+  expect agreement("Either / or / Kierkegaard", "Either/or") == :different
+}
+
+// "V. I." reads as volume 1.
+test "volume numbers differ only if they do in both readings" {
+  expect agreement("Works, vol. 1 / Ann Lee", "Works, vol. 2{each("", " / Ann Lee")}")
+    == :other_volume
+  expect agreement("Works, vol. 2 / V. I. Lenin", "Works, vol. 2") == :same
+  expect agreement("Works / V. I. Lenin", "Works, vol. 2") == :different
+  expect agreement("Works / Ann Lee. Vol. 1", "Works / Ann Lee. Vol. 2") == :same
 }
