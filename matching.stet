@@ -50,6 +50,8 @@ pub fn Profile.has_isbn(self) -> Bool { has_isbn(@numbers) }
 
 pub fn Profile.has_volume(self) -> Bool { @title.has_volume() }
 
+pub fn Profile.has_volumes_of(self, other: Profile) -> Bool { @title.has_volumes_of(other.title) }
+
 // They're plainly two books, such as two volumes of a set.
 pub spec fn are_two_books(a: Profile, b: Profile) -> Bool {
   opaque

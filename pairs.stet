@@ -144,25 +144,26 @@ pub fn first_clash(ids: [Text], graph: MatchGraph) -> RecordPair? {
   earlier(first_two_books(ids, ids, graph), first_two_volumes(ids, graph))
 }
 
-// If any two volume numbers differ, the first differs from one of them.
+// Only two of the records have to be compared with the rest.
 fn first_two_volumes(ids: [Text], graph: MatchGraph) -> RecordPair? {
   proved require ids.strictly_sorted((a, b) => a < b)
   claim is_first(result, (a, b) => ids.has(a) and ids.has(b) and are_two_volumes(a, b, graph))
 
   numbered = nodes_where(profile => profile.has_volume(), ids, graph)
   first = try numbered.first()
-  other =
-    try numbered.first_where(each => compare(first, each, graph).comparison.title is :other_volume)
-  prove every id in ids {
-    if graph.profile_of(id) is some(profile) and profile.has_volume() { graph.id(first) <= id }
+  if first_other_volume(first, numbered, graph) is some(other) {
+    return pair_of(first, other, graph)
   }
 
-  prove are_two_volumes(graph.id(first), graph.id(other), graph)
-  prove every id in ids {
-    if are_two_volumes(graph.id(first), id, graph) { graph.id(other) <= id }
-  }
+  // Each title now has the first one's numbers as written, without its statement, or both ways.
+  // Two of them clash just if one has them only in the first way, and the other only in the second.
+  ours = profile_at(first, graph)
+  second = try numbered.first_where(each => not profile_at(each, graph).has_volumes_of(ours))
+  pair_of(second, try first_other_volume(second, numbered, graph), graph)
+}
 
-  pair_of(first, other, graph)
+fn first_other_volume(node: Node, others: [Node], graph: MatchGraph) -> Node? {
+  others.first_where(each => compare(node, each, graph).comparison.title is :other_volume)
 }
 
 // Returns the first of two pairs, either of which may be missing.

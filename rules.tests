@@ -337,6 +337,19 @@ test "a librarian who answers at random is never refused or asked twice, and get
   }
 }
 
+// One number joins these records, and which of them clash depends on both readings of their titles.
+test "the rules hold among any four volumes of a set, with or without statements" {
+  titles: List<SampleTitle> = [:volume_one, :volume_two, :credited_part, :run_on_part]
+  var world = World {}, batch = Map<Text, Sample>()
+  batch["set"] = Sample { title: :plain, authors: [:surname], year: 1995, numbers: [:oclc] }
+  for id in ["a", "b", "c", "d"] {
+    batch[id] = Sample { ..batch["set"], title: titles[each(0..4)] }
+  }
+
+  world.store(world.put(batch))
+  world.expect_rules()
+}
+
 fn numbered_sample(edit rng: random.Rng) -> Sample {
   Sample {
     ..varied_sample(edit rng),

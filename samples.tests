@@ -8,37 +8,60 @@ import ./titles { TitleAgreement }
 
 pub type Id = a | b | c | d | e | f
 
-pub table SampleTitle | text: Str {
-  plain               | "The Hobbit"
-  shouted             | "HOBBIT /"
-  subtitled           | "Hobbit: there and back again"
-  other_subtitle      | "A hobbit (the play)"
-  translated          | "The Hobbit = Der kleine Hobbit"
-  swapped             | "The Ohbbit"
-  shortened           | "Hobit"
-  replaced            | "The Habbit"
-  volume_one          | "Hobbit, vol. 1"
-  volume_one_spelled  | "Hobbit: volume one"
-  volume_two          | "Hobbit, v. II"
-  unrelated           | "Emma"
-  missing             | ""
+pub table SampleTitle  | text: Str {
+  plain                | "The Hobbit"
+  shouted              | "HOBBIT /"
+  subtitled            | "Hobbit: there and back again"
+  other_subtitle       | "A hobbit (the play)"
+  translated           | "The Hobbit = Der kleine Hobbit"
+  swapped              | "The Ohbbit"
+  shortened            | "Hobit"
+  replaced             | "The Habbit"
+  volume_one           | "Hobbit, vol. 1"
+  volume_one_spelled   | "Hobbit: volume one"
+  volume_two           | "Hobbit, v. II"
+  unrelated            | "Emma"
+  missing              | ""
+  credited             | "The Hobbit / J.R.R. Tolkien."
+  run_on               | "Hobbit/J.R.R. Tolkien"
+  credited_typo        | "Hobit / by Tolkien"
+  credited_translation | "Hobbit = Der kleine Hobbit / Tolkien ; Walter Scherf"
+  credited_part        | "Hobbit, vol. 1 / Tolkien. Part 2"
+  run_on_part          | "Hobbit, vol. 1. Tolkien, part 2"
 }
 
-// `a` is listed before `b`.
+table without_statement(title: SampleTitle) -> SampleTitle {
+  :credited             => :plain
+  :credited_typo        => :shortened
+  :credited_translation => :translated
+  :credited_part        => :volume_one
+  else                  => title
+}
+
+// How two titles agree as they're written. `a` is listed before `b`.
 table two_titles(a: SampleTitle, b: SampleTitle) -> TitleAgreement {
-  :plain                             | :shouted                      => :same
-  :plain or :shouted                 | :subtitled or :other_subtitle => :subtitle_omitted
-  :plain or :shouted                 | :translated                   => :subtitle_omitted
-  :plain or :shouted                 | :swapped or :shortened        => :typo
-  :volume_one                        | :volume_one_spelled           => :same
-  :volume_one or :volume_one_spelled | :volume_two                   => :other_volume
-  _                                  | _                             => :different
+  :plain                             | :shouted                       => :same
+  :plain or :shouted                 | :subtitled or :other_subtitle  => :subtitle_omitted
+  :plain or :shouted                 | :translated                    => :subtitle_omitted
+  :plain or :shouted                 | :swapped or :shortened         => :typo
+  :volume_one                        | :volume_one_spelled            => :same
+  :volume_one or :volume_one_spelled | :volume_two                    => :other_volume
+  :volume_one or :volume_one_spelled | :credited_part or :run_on_part => :other_volume
+  :volume_two                        | :credited_part or :run_on_part => :other_volume
+  :credited                          | :run_on                        => :same
+  :credited_part                     | :run_on_part                   => :same
+  _                                  | _                              => :different
 }
 
-fn title_agreement(a: SampleTitle, b: SampleTitle) -> TitleAgreement {
+fn as_written(a: SampleTitle, b: SampleTitle) -> TitleAgreement {
   if a is :missing or b is :missing { return :unknown }
   if a == b { return :same }
   if Int(a) < Int(b) { two_titles(a, b) } else { two_titles(b, a) }
+}
+
+fn title_agreement(a: SampleTitle, b: SampleTitle) -> TitleAgreement {
+  (whole, bare) = (as_written(a, b), as_written(without_statement(a), without_statement(b)))
+  if title_points(bare) > title_points(whole) { bare } else { whole }
 }
 
 // `could_be` has a letter for each author that the name might stand for.
@@ -128,9 +151,11 @@ fn year_agreement(a: Sample, b: Sample) -> YearAgreement {
 // The points in README.md, with each field's agreements in the order of their cases.
 pub fn points(comparison: Comparison) -> Int {
   [50, 0, -15][Int(comparison.numbers)]
-    + [40, 30, 25, 0, -10, -50][Int(comparison.title)]
+    + title_points(comparison.title)
     + [25, 0, -20][Int(comparison.authors)]
     + [15, 5, 0, -20][Int(comparison.year)]
 }
+
+fn title_points(agreement: TitleAgreement) -> Int { [40, 30, 25, 0, -10, -50][Int(agreement)] }
 
 pub const likely_points = 65

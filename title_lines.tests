@@ -1,6 +1,6 @@
 // Catalogs whose libraries send the whole title line, with a slash or an equals sign in it.
 
-import ./cases { book, catalog_of, isbn }
+import ./cases { book, catalog_of, isbn, oclc }
 import ./clusters { Catalog }
 import ./matching { Record }
 
@@ -89,4 +89,16 @@ test "a title line may have both a translated title and a statement" {
 
   explanation = catalog.explain("a", "c")
   expect explanation.points == 70 and explanation.reason is :together(_)
+}
+
+// a and b are one title as written, and a and c are one without the statement.
+test "two volumes clash though the group's first volume clashes with neither" {
+  (b, c) = each(("b", "c"), ("c", "b"))
+  catalog = catalog_of([
+    book("a", "Works, vol. 1 / Ann Lee. Part 2", [oclc("42")]),
+    book("a2", "Works, vol. 1 / Ann Lee. Part 2", [oclc("42")]),
+    book(b, "Works, vol. 1. Ann Lee, part 2", [oclc("42")]),
+    book(c, "Works, vol. 1", [oclc("42")]),
+  ])
+  expect catalog.groups().size == 1 and asked(catalog) == ["clash b c"]
 }

@@ -53,6 +53,11 @@ pub fn Title.bare(self) -> read Reading {
 
 pub fn Title.has_volume(self) -> Bool { @written.has_volume() and @bare().has_volume() }
 
+// Whether the two give the same volume numbers, both as written and without their statements.
+pub fn Title.has_volumes_of(self, other: Title) -> Bool {
+  @written.volumes == other.written.volumes and @bare().volumes == other.bare().volumes
+}
+
 // Compares the titles as written and without their statements, and returns the closer agreement.
 pub fn compare(a: Title, b: Title) -> TitleAgreement {
   claim (result is :other_volume) == give_other_volumes(a, b)
