@@ -196,6 +196,9 @@ fn marker_first(title: [Text]) -> Volume? {
 }
 
 fn ordinal_first(title: [Text]) -> Volume? {
+  // Reading a numeral is slow, and one has at most two words.
+  if not title[1..].first_items(2).any(word => volume_marker(word) is not none) { return none }
+
   numeral = try numerals.read(title)
   rest = title[numeral.word_count..]
   marker = try volume_marker(try rest.first())
@@ -221,24 +224,25 @@ fn differ_by_typo(a: Str, b: Str) -> Bool {
   // A letter is at most two bytes, so most pairs are ruled out before they're split.
   if (a.size - b.size).abs() > 2 { return false }
 
-  (a_words, b_words) = (a.split(' ').list(), b.split(' ').list())
-  if a_words.size != b_words.size { return false }
-
-  var typos = 0
-  for at, word in a_words {
-    if word == b_words[at] { continue }
-    if not is_typo(word, b_words[at]) { return false }
+  var b_words = b.split(' '), typos = 0
+  for word in a.split(' ') {
+    other = b_words.next() else return false
+    if word == other { continue }
+    if not is_typo(word, other) { return false }
     typos += 1
   }
 
-  typos == 1
+  typos == 1 and b_words.next() is none
 }
 
 // A replaced letter isn't a typo here, since it too often makes another word, as it does in
 // Microeconomics and Macroeconomics. So does any change to a short word.
 fn is_typo(a: Str, b: Str) -> Bool {
-  if not may_be_mistyped(a) or not may_be_mistyped(b) { return false }
+  differ_by_one_edit(a, b) and may_be_mistyped(a) and may_be_mistyped(b)
+}
 
+// A letter is added or dropped, or two are swapped, and the longer word has five or more.
+fn differ_by_one_edit(a: Str, b: Str) -> Bool {
   var short = a.char_list(), long = b.char_list()
   if short.size > long.size { swap(edit short, edit long) }
   if long.size < 5 { return false }

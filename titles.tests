@@ -46,6 +46,7 @@ test "a small change that makes another title isn't a typo" {
   expect agreement("10000 years", "100000 years") == :different
   expect agreement("ノルウェイの森", each("ノルウェイの森上", "ノルウェイ森の")) == :different
   expect agreement("The colour of honour", "The color of honor") == :different
+  expect agreement("The hobbit", each("The hobit 2", "Hob it")) == :different
 }
 
 test "a title without words agrees with nothing" {

@@ -343,16 +343,46 @@ func TestTwoLargeGroupsMakeOneQuestion(t *testing.T) {
 
 // A bare title makes one huge group with few matches, whose members mustn't all be compared.
 func TestSeriesWithABareTitleIsAskedAboutAsFastAsItLoads(t *testing.T) {
-	for _, series := range []string{"Flood insurance study", "Flood insurance study, vol. 1"} {
-		records := []Record{byLee("bare", series, 2003)}
+	for _, series := range []struct{ title, statement string }{
+		{"Flood insurance study", ""},
+		{"Flood insurance study, vol. 1", ""},
+		{"Flood insurance study, vol. 1", " / V. C. Andrews"}, // As written, this adds a volume 100.
+	} {
+		records := []Record{byLee("bare", series.title, 2003)}
 		for i := range *recordCount / 4 {
-			records = append(records, byLee(fmt.Sprint(i), series+" : "+word(i), 2003))
+			records = append(records, byLee(fmt.Sprint(i), series.title+" : "+word(i)+series.statement, 2003))
 		}
 		catalog := catalogOf(t)
 		load := duration(func() { must(catalog.Put(records...)) })
-		expectWithin(t, series, load, func() {
+		expectWithin(t, series.title+series.statement, load, func() {
 			expectEqual(t, len(must(catalog.Questions())), len(records)-1)
 			expectEqual(t, len(must(catalog.Explain("0", "1")).Links), 2)
 		})
+	}
+}
+
+// withStatements gives each record a statement of responsibility, in one of a few libraries' ways.
+func withStatements(records []Record) []Record {
+	credited := slices.Clone(records)
+	for i := range credited {
+		statement := []string{"Renée %s.", "by R. %s", "by Renée %s ; with an introduction by Bo Chan."}[i%3]
+		title := strings.TrimSuffix(credited[i].Title, " /")
+		credited[i].Title = title + " / " + fmt.Sprintf(statement, word(len(title)))
+	}
+	return credited
+}
+
+func TestStatementsChangeNoGroupAndCostLittle(t *testing.T) {
+	records, _ := unionCatalog(*recordCount / 2)
+	credited := withStatements(records)
+	var plain, loaded Changes
+	usual := duration(func() { plain = must(catalogOf(t).Put(records...)) })
+	taken := duration(func() { loaded = must(catalogOf(t).Put(credited...)) })
+	expectEqual(t, loaded, plain)
+	t.Logf("load: %v, against %v", taken, usual)
+
+	// It should take at most about twice as long, and the rest is for a noisy machine.
+	if taken > 3*usual+time.Second {
+		t.Error("loading took too long")
 	}
 }
