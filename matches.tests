@@ -67,10 +67,17 @@ test "the keys find a match between a title of any length and one near it" (
   change: Edit,
 ) {
   var rng = random.new(seed)
+  (ours, theirs) = each(("", ""), ("", " / Jo Smith"), (" / by J. Smith", " / Jo Smith"))
   for size in 1..=40 {
     letters = List.filled_by(size, _ => [Letter.b, :b, :b, :o, :o, :o, :space][rng.below(7)])
-    first = Record { id: "a", title: title_of(letters), authors: ["Jo Smith"], year: 1995 }
-    second = Record { ..first, id: "b", title: edited(letters, change), authors: ["Smith, J."] }
+    first = Record { id: "a", title: title_of(letters) + ours, authors: ["Jo Smith"], year: 1995 }
+    second = Record {
+      ..first,
+      id: "b",
+      title: edited(letters, change) + theirs,
+      authors: ["Smith, J."],
+    }
+
     var graph = MatchGraph()
     for record in [first, second] { _ = graph.put_all([record]) }
     is_likely = matching.compare(Profile(first), Profile(second)).is_likely()

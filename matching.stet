@@ -76,6 +76,10 @@ pub fn tell_apart(a: Profile, b: Profile) -> Bool {
 
 pub fn compare(a: Profile, b: Profile) -> Comparison {
   claim result.title == titles.compare(a.title, b.title)
+  claim title_points(result.title) == max(
+    title_points(titles.compare_readings(a.title.written, b.title.written)),
+    title_points(titles.compare_readings(a.title.bare(), b.title.bare())),
+  )
 
   // Two books never match, whatever they have in common. For any other pair, a shared number
   // counts.

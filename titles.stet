@@ -43,6 +43,9 @@ pub spec fn give_other_volumes(a: Title, b: Title) -> Bool {
 }
 
 pub fn Title.new(written: Str) -> Title {
+  claim if not written.contains(" / ") { result.shortened is none }
+  claim not result.bare().joined.is_empty() or result.shortened is none
+
   Title { written: Reading(written), shortened: without_statement(written) }
 }
 
@@ -61,6 +64,15 @@ pub fn Title.has_volumes_of(self, other: Title) -> Bool {
 // Compares the titles as written and without their statements, and returns the closer agreement.
 pub fn compare(a: Title, b: Title) -> TitleAgreement {
   claim (result is :other_volume) == give_other_volumes(a, b)
+
+  // A statement never parts two titles, and where there's none they're just compared as written.
+  claim if compare_readings(a.written, b.written) is :same | :subtitle_omitted | :typo {
+    result is :same | :subtitle_omitted | :typo
+  }
+
+  claim if a.shortened is none and b.shortened is none {
+    result == compare_readings(a.written, b.written)
+  }
 
   as_written = compare_readings(a.written, b.written)
   if a.shortened is none and b.shortened is none { return as_written }

@@ -1,3 +1,5 @@
+import random
+
 // Compares two titles, and checks that their order doesn't matter.
 fn agreement(a: Str, b: Str) -> TitleAgreement {
   result = compare(Title(a), Title(b))
@@ -453,3 +455,40 @@ test "volume numbers differ only if they do in both readings" {
   expect agreement("Works / V. I. Lenin", "Works, vol. 2") == :different
   expect agreement("Works / Ann Lee. Vol. 1", "Works / Ann Lee. Vol. 2") == :same
 }
+
+const line_words: List<Text> = [
+  "Emma", "Emma", "Emmma", "the", "a", "Lee", "vol.", "2", "first", "é",
+]
+
+const line_gaps: List<Text> = [" ", " / ", " / ", " = ", " = ", "/", " =", " : ", " [", ", or, "]
+
+// Returns title lines that start alike, and so often agree.
+fn title_lines(edit rng: random.Rng) -> List<Text> {
+  var lines: List<Text> = ["", "Emma"]
+  for _ in 0..30 {
+    (gap, word) = (line_gaps[rng.below(line_gaps.size)], line_words[rng.below(line_words.size)])
+    lines.push("{lines[rng.below(lines.size)]}{gap}{word}")
+  }
+
+  lines
+}
+
+test "a slash or an equals sign never parts titles that agree, and without its spaces is a dash" {
+  var rng = random.new(each(0..40))
+  lines = title_lines(edit rng)
+  for a in lines {
+    for b in lines {
+      found = agreement(a, b)
+      dashed = agreement(with_dashes(a), with_dashes(b))
+      if dashed is :same | :subtitle_omitted | :typo {
+        expect found is :same | :subtitle_omitted | :typo
+      }
+
+      if [a, b].all(line => not line.contains(" / ") and not line.contains(" = ")) {
+        expect found == dashed
+      }
+    }
+  }
+}
+
+fn with_dashes(line: Str) -> Text { line.replace("/", "-").replace("=", "-") }
