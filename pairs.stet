@@ -151,18 +151,74 @@ fn first_two_volumes(ids: [Text], graph: MatchGraph) -> RecordPair? {
 
   numbered = nodes_where(profile => profile.has_volume(), ids, graph)
   first = try numbered.first()
+  prove every id in ids {
+    if graph.profile_of(id) is some(profile) and profile.has_volume() { graph.id(first) <= id }
+  }
+
   if first_other_volume(first, numbered, graph) is some(other) {
+    prove are_two_volumes(graph.id(first), graph.id(other), graph)
+    prove every id in ids {
+      if are_two_volumes(graph.id(first), id, graph) { graph.id(other) <= id }
+    }
+
     return pair_of(first, other, graph)
   }
 
   // Each title now has the first one's numbers as written, without its statement, or both ways.
   // Two of them clash just if one has them only in the first way, and the other only in the second.
   ours = profile_at(first, graph)
+  prove every id in ids {
+    if graph.profile_of(id) is some(profile) { not matching.are_two_volumes(ours, profile) }
+  }
+
   second = try numbered.first_where(each => not profile_at(each, graph).has_volumes_of(ours))
-  pair_of(second, try first_other_volume(second, numbered, graph), graph)
+  spec theirs = profile_at(second, graph)
+  prove not matching.are_two_volumes(ours, theirs)
+  prove every id in ids {
+    if graph.profile_of(id) is some(profile)
+        and profile.has_volume()
+        and not profile.has_volumes_of(ours) {
+      graph.id(second) <= id
+    }
+  }
+
+  prove every a in ids {
+    every b in ids {
+      if are_two_volumes(a, b, graph) {
+        graph.id(second) <= a
+          and (are_two_volumes(graph.id(second), a, graph)
+            or are_two_volumes(graph.id(second), b, graph))
+      }
+    }
+  }
+
+  other = try first_other_volume(second, numbered, graph)
+  prove are_two_volumes(graph.id(second), graph.id(other), graph)
+  prove every id in ids {
+    if are_two_volumes(graph.id(second), id, graph) { graph.id(other) <= id }
+  }
+
+  pair_of(second, other, graph)
 }
 
 fn first_other_volume(node: Node, others: [Node], graph: MatchGraph) -> Node? {
+  proved require node < graph.size() and regrouping.are_in_order(others, graph)
+  claim if result is some(other) {
+    others.has(other)
+      and are_two_volumes(
+        min(graph.id(node), graph.id(other)),
+        max(graph.id(node), graph.id(other)),
+        graph,
+      )
+  }
+
+  claim every id: Text {
+    if regrouping.is_among(id, others, graph)
+        and are_two_volumes(min(graph.id(node), id), max(graph.id(node), id), graph) {
+      result is some(other) and graph.id(other) <= id
+    }
+  }
+
   others.first_where(each => compare(node, each, graph).comparison.title is :other_volume)
 }
 
