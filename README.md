@@ -53,6 +53,12 @@ Two records are a likely match at 65 points or more.
 | An author | 25 | | 0 | -20 |
 | Year | 15 | 5 if one year apart | 0 | -20 |
 
+**After a slash.** A title's *statement of responsibility* starts at its first "/" that has a space on each side. Two titles are compared as written, and again with each one's statement left out, and whichever gives more points counts. So "Emma / Jane Austen." agrees with "Emma", and "Either / or" with "Either/or". Each reading finds its own subtitle. A statement stays if there would be no title without it, and it never supplies an author. Two titles *give different volume numbers* only if they do so in both readings.
+
+**After an equals sign.** In a title with no other subtitle, one starts at the first "=" that has a space on each side, and it's then like any other. So "Le petit prince = The little prince" nearly agrees with "Le petit prince". The words after it don't stand for the book by themselves, so it differs from "The little prince".
+
+A slash or an equals sign without a space on each side is only punctuation, so "Emma/Jane Austen" differs from "Emma".
+
 **Volumes of a set.** Two records whose titles differ aren't a match if each has a valid ISBN that the other lacks, whatever numbers they share. An ISBN's short and long spellings are one number. The rule doesn't apply to titles that agree, nearly agree or are missing. Two records that it covers are *plainly two books*, and a match with no shared number never brings them into one group. So a record with the set's bare title and no number joins one volume: the one that it matches most strongly, or the first by ID. The rule has these limits, each of which a ruling mends:
 - A record with the set's ISBN, LCCN or OCLC number, or with every volume's, can still chain the volumes into one group.
 - A bare title can still chain volumes that lack ISBNs.
@@ -70,6 +76,7 @@ A correction regroups only the records that it can reach through matches and rul
 **Other wrong merges** that take a ruling to part:
 - An agency's reports for two years running are one book, unless their titles give the years.
 - "Part B", "v2" and a bare "#2" aren't volume numbers, so such volumes can merge through their set's number.
+- Whatever follows a slash with its spaces may be left out, even if it's all that tells two books apart. So "Works / Ann Lee. Vol. 1" agrees with "Works / Ann Lee. Vol. 2", and "Either / or" with "Either".
 - Punctuation doesn't count in a title's numbers, so "Sonatas 1-2" is "Sonatas 12".
 - Dates, fuller names and numbers tell authors apart only in a name that counts whole. "Smith, John, 1900-1950" agrees with "Smith, John, 1960-", "Smith, J. (John)" with "Smith, J. (Jane)", and "101st Airborne Division" with "82nd Airborne Division".
 
@@ -77,6 +84,7 @@ A correction regroups only the records that it can reach through matches and rul
 - "N.Y." isn't "NY" in a name that counts whole.
 - Only the listed dates, honorifics and roles are left out of a name, so "John Smith, ed." and "Prof. John Smith" aren't "John Smith".
 - A number in a series is a volume number. So "Henry IV, part 1" never matches "Henry IV, part 1 (Arden Shakespeare, vol. 12)", even with one ISBN.
+- A title's own slash starts its statement if it has spaces, so "Either / or / Kierkegaard" isn't "Either/or".
 - "The A.B.C. murders" isn't "The ABC murders", since its A is taken for an article.
 
 ## Explanations and questions
@@ -100,10 +108,10 @@ Both follow from the records and rulings as they are now, so the service stores 
 `Questions` lists them by kind in that order, and then by pair. `QuestionsFor` lists those that name a member of a record's group, and refuses a record that isn't loaded. An answer can settle other questions or raise new ones, so list them again after each ruling.
 
 **Mistakes that no question finds.** A librarian still has to stumble on these:
-- A duplicate with no shared number and another title, such as a translated one, or "The ABC murders" beside "The A.B.C. murders".
+- A duplicate with no shared number and another title, such as a translated one by itself, or "The ABC murders" beside "The A.B.C. murders".
 - A duplicate with no shared number that stays apart, and whose title or year only nearly agrees, or whose authors or year are missing or differ. "John Smith, ed." beside "John Smith" is one.
 - A duplicate that clashes, even with a shared number. "Henry IV, part 1" and its Arden edition are one, and so are a hardback and a paperback whose only records have different subtitles.
-- A wrong merge of records that agree in title and an author, and whose years are the same or missing, such as two John Smiths' "Poems", or "Sonatas 1-2" and "Sonatas 12".
+- A wrong merge of records that agree in title and an author, and whose years are the same or missing, such as two John Smiths' "Poems", "Sonatas 1-2" and "Sonatas 12", or two volumes whose numbers come after the slash.
 - A wrong merge through a shared number, if the titles agree, nearly agree or are missing, and no two members clash.
 - A wrong ruling. It also hides any split between the groups that it parts, and any clash whose evidence leads through it.
 
@@ -123,6 +131,7 @@ These hold of the Stet library after any series of calls that return. The claims
 - **A group ID that was given out or remembered always stands for the same records.** `Trace` puts each of them in the group that it's in now, or among the removed, and lists no other record. The order of its lists, and that they repeat nothing, are only tested.
 - **Each group that a correction returns is current, and none that it calls retired is.** That it reports all that changed, and no more, is only tested.
 - **Two records match directly only if they share a number or an author,** and never if their titles give different volume numbers. They always match if the title, an author and the year agree. Reading volume numbers, and deciding whether titles, authors and years agree, are only tested.
+- **Two titles get the points of the better of their two readings.** So titles that agree or nearly agree as written still do one or the other, and two with no slash between spaces are compared just as written. Finding a title's statement and subtitle, and so the whole rule for equals signs, is only tested.
 - **Two records whose titles differ never match directly if each has an ISBN that the other lacks.** For any other pair, a shared number counts. Reading the numbers and deciding that the titles differ are only tested.
 - **A match with no shared number is never the link that brings two such records together,** however long the chain between them in a group's evidence. This too takes the reading of titles and numbers as given.
 - **A name that counts whole agrees with an equal one, and with no other.** Deciding which names count whole, and reading their words, are only tested.
@@ -143,10 +152,12 @@ Indexes and arithmetic are checked at run time. So is it that no two groups have
 ## Size
 On one core, a million records from forty libraries load in about 17 s, and a ruling on a group of forty takes 0.1 ms. That test's memory peaks at about 2.2 GB, including Go's copies. To measure it, run `go test -v -records 1000000` in hosts/go.
 
+A title with a statement is read twice, so that million takes about 1.6 times as long if every title has one. Other catalogs take up to about twice as long, and a little more if their statements are several times as long as their titles.
+
 A call's work grows with the square of the number of records that all match each other: among 5,000 records of one book, a ruling takes 2 s. So send records in batches, and after a restart send the rulings first. A thousand records of one book load in 0.2 s together, and in 27 s one at a time.
 
 Records are also compared pair by pair if they share a number, or a title and an author's last name. Ten thousand annual reports whose authors all end in "Company" load in 3 s. And before a match with no shared number joins two groups, their records that have ISBNs are compared pair by pair. Two groups of a thousand that share a bare title load in about 1 s.
 
 Listing that million's 250,000 questions takes about 2 s. On a group of forty, its questions or an explanation take about 0.1 ms. For two groups of a thousand that all match each other, they take under 0.2 s, and the questions of 5,000 records of one book take up to 1 s.
 
-Listing compares the records in different groups that share a number again, so a catalog that's all sets of twenty volumes lists about as slowly as it loads. And each two groups that share a number can be a split: 2,000 unrelated records with one wrong OCLC number make two million questions, in about 4 s, until their numbers are corrected.
+Listing compares the records in different groups that share a number again, so a catalog that's all sets of twenty volumes lists about as slowly as it loads. And each two groups that share a number can be a split, with no limit: 2,000 unrelated records with one wrong OCLC number make two million questions, in about 4 s, until their numbers are corrected.
