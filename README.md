@@ -116,29 +116,41 @@ Both follow from the records and rulings as they are now, so the service stores 
 - A wrong ruling. It also hides any split between the groups that it parts, and any clash whose evidence leads through it.
 
 ## What's proved
-These hold of the Stet library after any series of calls that return. The claims are in [clusters.stet](clusters.stet) and [laws.stet](laws.stet), apart from those on matching. [derivation.stet](derivation.stet) and [choosing.stet](choosing.stet) spell out the rule for linking, and [explanations.stet](explanations.stet), [asking.stet](asking.stet) and [picking.stet](picking.stet) those for explanations and questions.
+These hold of the Stet library after any series of calls that return.
 
-- **Two records that were ruled different never share a group, and two that were ruled the same always do.** That holds of every group that a call returns, and for what follows from a chain of rulings, even through absent records.
-- **The same records and rulings give the same groups, IDs and evidence,** whatever order they came in and whatever was corrected on the way. `Groups` and `GroupOf` return equal answers for any two such catalogs.
+**One gap is common to them all.** Reading a record's title, names and numbers is only tested. So is deciding whether two titles, authors or years agree, and so are the points. The proofs take those answers as given, so they don't show that a group is really one book. [REVIEWS.md](REVIEWS.md) has cases where it isn't.
+
+**Rulings and corrections**
+- **Two records that were ruled different never share a group, and two that were ruled the same always do.** That includes what follows from a chain of rulings, even through absent records.
 - **A ruling on two records is refused exactly when a chain of earlier rulings contradicts it,** and the conflict shown is such a chain. So the stored rulings never contradict each other. That the chain is a shortest one is only tested.
 - **Only `Rule` and `Withdraw` change the rulings,** and each changes just the one on the two records that it names.
 - **Only `Put` and `Remove` change the records.** Each changes all of those in its batch, and no others.
-- **A call that the Stet library refuses changes nothing.** It refuses a `Put` only for an empty ID or two different records with one ID, a `Remove` only for a record that isn't loaded, and a `Withdraw` only for a ruling that doesn't stand.
+- **A refused call changes nothing.** The Stet library refuses a `Put` only for an empty ID or two different records with one ID, a `Remove` only for a record that isn't loaded, and a `Withdraw` only for a ruling that doesn't stand.
+
+**Groups**
+- **The same records and rulings give the same groups, IDs and evidence,** whatever order they came in and whatever was corrected on the way.
 - **Every loaded record is in exactly one group,** which `GroupOf` returns and `Groups` lists once. A group's members are loaded records, in order and with none twice.
-- **A group's evidence connects all of its members, strongest first.** Each link is a ruling that stands, or a likely match between two records as they are now. The points that make up a match's strength are only tested.
-- **The matches that are found are linked as "Linking" says,** and none is passed over for another reason.
-- **Each likely match is found,** unless it has a typo in its title and no shared number. Finding those is only tested.
+- **A group's evidence connects all of its members, strongest first.** Each link is a ruling that stands, or a likely match between two records as they are now.
 - **A group ID that was given out or remembered always stands for the same records.** `Trace` puts each of them in the group that it's in now, or among the removed, and lists no other record. The order of its lists, and that they repeat nothing, are only tested.
-- **Each group that a correction returns is current, and none that it calls retired is.** That it reports all that changed, and no more, is only tested.
-- **Two records match directly only if they share a number or an author,** and never if their titles give different volume numbers. They always match if the title, an author and the year agree. Reading volume numbers, and deciding whether titles, authors and years agree, are only tested.
-- **Two titles get the points of the better of their two readings.** So titles that agree or nearly agree as written still do one or the other, and two with no slash between spaces are compared just as written. Finding a title's statement and subtitle, and so the whole rule for equals signs, is only tested.
-- **Two records whose titles differ never match directly if each has an ISBN that the other lacks.** For any other pair, a shared number counts. Reading the numbers and deciding that the titles differ are only tested.
-- **A match with no shared number is never the link that brings two such records together,** however long the chain between them in a group's evidence. This too takes the reading of titles and numbers as given.
-- **A name that counts whole agrees with an equal one, and with no other.** Deciding which names count whole, and reading their words, are only tested.
-- **Either answer to a listed question is accepted,** and no pair is asked about while a ruling on it stands.
+- **The groups that a correction returns are current, and those that it calls retired aren't.** That it reports all that changed, and no more, is only tested.
+
+**Matching and linking.** A rule on which two records match doesn't stop them from sharing a group through other records.
+- **Each likely match is found,** unless it has a typo in its title and no shared number. Finding those is only tested.
+- **The matches that are found are linked strongest first, and passed over for just the three reasons under "Linking".** That an undated record joins only one edition isn't proved, and doesn't always hold. Once a shared number has joined printings of 1990 and 2010, an undated record can bring in every edition between them.
+- **Two records match only if they share a number or an author,** and never if their titles give different volume numbers. Volume numbers that come only after " / " don't keep them apart.
+- **Two records always match if their titles, an author and their years agree.**
+- **Two records that are plainly two books never match.** For any other pair, a shared number counts.
+- **A match with no shared number never brings two such records into one group,** however long the chain between them.
+- **Two titles get the better of their points as written and their points without their statements.** So a statement never parts titles that agree or nearly agree as written, and two titles with no " / " are compared only as written. The rule for equals signs is only tested.
+- **A name that counts whole agrees with an equal one, and with no other.** That's proved of two names. Comparing two records' lists of authors is only tested.
+
+**Explanations and questions**
 - **The questions listed are just those that "Explanations and questions" describes, in that order,** for the catalog and for one group. That none is listed twice is only tested.
-- **An explanation gives the earliest finding that applies, with the ruling, pair and match that are described there.** Each link, match and ruling in it is true of the catalog now. Links lead from the first record to the second through their group's evidence, and that they make no detour is only tested. This and the rule above take the reading of titles and numbers as given, and this one counts only the likely matches that are found.
-- **The same records and rulings give the same questions and explanations,** whatever order they came in. The Stet calls that ask can only read the catalog, and refuse only a record that isn't loaded or is given twice.
+- **Either answer to a listed question is accepted, if the catalog hasn't changed since the listing.** No pair is asked about while a ruling on it stands.
+- **An explanation gives the earliest finding that applies, with the ruling, pair or match that belongs to it.** All that it shows is true of the catalog now, though it knows only of the likely matches that are found. Its links lead from the first record to the second through their group's evidence. That they make no detour is only tested.
+- **The same records and rulings give the same questions and explanations,** whatever order they came in. Asking changes nothing, and the Stet library refuses only a record that isn't loaded or is given twice.
+
+The claims are in [clusters.stet](clusters.stet) and [laws.stet](laws.stet), apart from those on matching, which are in [matching.stet](matching.stet), [titles.stet](titles.stet) and [authors.stet](authors.stet). [derivation.stet](derivation.stet) and [choosing.stet](choosing.stet) spell out the rule for linking, and [explanations.stet](explanations.stet), [asking.stet](asking.stet) and [picking.stet](picking.stet) those for explanations and questions.
 
 ## What's only tested
 - The parts that are named above. After each generated correction, on up to forty IDs, rules.tests compares the catalog, its questions and some of its explanations with a slow model that starts from nothing. The model shares no code with the library, and its scores are written out by hand. Each run also restarts from the stored records, rulings and groups in a random order, and traces every ID that was ever given out. Small catalogs are loaded in every order.
