@@ -43,3 +43,44 @@ Missed duplicates
 
 Speed
 - **Statements can cost more than the ticket's "about twice".** Ten thousand records titled "Annual report / X Company.", by 500 companies, load in about 4 s, or 8 s if the names are all of one length. Without the statements they take 2 s, and before that ticket they took 0.1 s with them. Twenty thousand of the slower kind take 33 s.
+
+## 2027-01-07, of ecf65bb
+This review looked where the last one didn't, through a Go module of its own. It tried about 190 pairs of titles, names and numbers: music, other scripts, dates and degrees in names, and ordinary words that look like volume numbers. It timed catalogs with many editions, long series, many ISBNs to a record and tens of thousands of rulings. It also opened 5,000 catalogs at once, closed one under 2,000 goroutines, reloaded 100,000 records twenty times, and ran the Go tests with the race detector and with cgo's full pointer checks. Nothing panicked, and memory leveled off.
+
+### Bugs, worst first
+In each, load two records of 1994 with no numbers, which are "Poems" by "Lee, Ann" unless it says otherwise. No question finds any of these.
+
+**1. Sharp and flat signs are ignored, so different works merge.** Give the two these titles:
+- "Prelude in C♯ minor" and "Prelude in C minor"
+- "Concerto in E♭ major" and "Concerto in E major"
+- "Programming in C♯" and "Programming in C"
+
+They should stay apart with titles that differ, as "Programming in C#" and "Programming in C" do. The sign isn't an accent or punctuation, and it's all that tells the two apart. Each pair is linked at 80, or at 65 if each record has its own ISBN. And "Programming in C♯" stays apart from "Programming in C#", at 30.
+
+**2. A date or a degree after a name in spoken order is read as its first name.**
+- "John Smith, b. 1950" is linked at 80 with "Barbara Smith", and "John Smith, M.D." with "Mary Smith". They should stay apart at 35, since NOTES.md says that given names have to fit. "John Smith, 1950-" and "Smith, John, b. 1950" do stay apart from "Smith, Barbara".
+- "Murasaki Shikibu, b. 978?" stays apart at 35 from "Murasaki Shikibu, 978?-" and from "Murasaki Shikibu". So does "Geoffrey Chaucer, d. 1400" from "Chaucer, Geoffrey, d. 1400", and "Marie de France, 12th century" from "Marie de France". They should be linked at 80, since README.md says that dates tell authors apart only in a name that counts whole.
+
+**3. A space or a hyphen can part two titles, even with one ISBN.** NOTES.md says that titles are compared without punctuation or spacing, so each of these pairs should agree.
+- "Yearbook 1994, vol. 2" and "Year book 1994, vol. 2", both with the ISBN 9780141439587, should be linked at 130, as they are without ", vol. 2". They stay apart at 40, as "other volume". So do "Workbook 2, part 1" and "Work book 2, part 1".
+- "The V-2 rocket" and "The V2 rocket" should be linked at 80, as "The B-2 bomber" and "The B2 bomber" are. They stay apart at 30. So do "Handbook II" and "Hand-book II".
+
+### For the owner to decide
+These follow the rules as written. Unless it says otherwise, the other fields agree, no number is shared, and no question finds the mistake.
+
+Wrong merges
+- **A shortened name chains different people.** "Poems" by "Smith, John" and by "Smith, Jane", each with its own ISBN, become one group once a record by "Smith, J." arrives. One by plain "Smith" brings in Mary's too. README.md's lists of mistakes don't have this.
+- **The last review's first bug needs no undated record.** Load an "Annual report" for each year from 1990 to 2000, and one more with the year 9999 that shares an OCLC number with 1994's. Then 1994 to 2000 are one group, with weak links to ask about. A correct ruling that joins a record with a mistyped year widens a group in the same way.
+- "Washington (State), Department of Ecology" agrees with "Washington (State), Department of Health", because of the comma.
+
+Missed duplicates
+- **Ordinary words count as volume numbers:** "no one", "no two", "book I" and the "V, 1413" of a king's dates. So "Gone : no one is safe" doesn't nearly agree with "Gone". Even with one ISBN, "No one is safe" is another volume than "No one is safe (Gone, book 2)", and "Henry V, 1413-1422" than "Henry V (1387-1422)".
+- Only ASCII marks divide a name or start a subtitle. So "محفوظ، نجيب" isn't "نجيب محفوظ", "村上，春樹" isn't "村上, 春樹", and "紅樓夢：小說" doesn't nearly agree with "紅樓夢".
+- MARC's invisible marks around a leading article, U+0098 and U+009C, count as letters, so "The Hobbit" with them differs from "The Hobbit".
+- "Thé" is taken for "the", so two records with that title have none, and stay apart at 40.
+- Authors: "Mao Zedong" and "Mao, Zedong"; "Tolkien JRR" and "Tolkien, J.R.R."; "DeLillo, Don" and "De Lillo, Don"; "García Márquez" and "García Márquez, Gabriel"; "Acme, Inc." and "Acme Inc."
+
+Speed
+- **Undated records tie a classic's editions together.** With 12,000 records of "Hamlet" in 300 editions, a tenth of them undated and unnumbered, every ruling, correction or removal takes about 2 s, and the load peaks at 1 GB. Reads wait meanwhile.
+- **A set whose records each list all of its ISBNs is slow to ask about.** With 20 volumes, 40 libraries and 100 ISBNs to a record, those 800 records load in 4 s, and `QuestionsFor` takes 7 s each time.
+- A series of 500 volumes in 40 libraries, all with one LCCN, loads in 13 s, and `Questions` takes 16 s to find none.
