@@ -1,4 +1,4 @@
-// Small catalogs with something to ask or explain, which the tests of both share.
+// Small catalogs with something to ask or explain, and short ways to write what comes of them.
 
 import ./clusters { Catalog }
 import ./matching { Record }
@@ -12,6 +12,10 @@ pub fn book(id: Str, title: Str, numbers: [StandardNumber] = [], year: i32? = 19
 pub fn isbn(text: Str) -> StandardNumber { StandardNumber { kind: :isbn, text } }
 
 pub fn oclc(text: Str) -> StandardNumber { StandardNumber { kind: :oclc, text } }
+
+pub const isbn_i = isbn("9780141439587")
+pub const isbn_j = isbn("9780199535521")
+pub const isbn_k = isbn("9780393972849")
 
 pub const rings: List<Record> = [
   book("a", "The lord of the rings : the two towers", [isbn("9780261102361")]),
@@ -58,4 +62,26 @@ pub fn catalog_of(records: [Record], ruled: [Ruling] = []) -> Catalog {
   _ = catalog.put(records)
   for ruling in ruled { _ = catalog.rule(ruling) }
   catalog
+}
+
+pub fn grouped(catalog: Catalog) -> List<Text> {
+  catalog.groups().map(group => group.members.join(" "))
+}
+
+// Gives each link of the evidence, with its points and how its titles agree.
+pub fn links(catalog: Catalog) -> List<Text> {
+  catalog.groups().flat_map(group => group.evidence).map(link => {
+    :matched(comparison) = link.basis else panic("there are no rulings")
+    "{link.first} {link.second} {link.strength} {comparison.title.name}"
+  })
+}
+
+pub fn asked(catalog: Catalog) -> List<Text> {
+  catalog.questions().map(each => "{each.kind.name} {each.first} {each.second}")
+}
+
+pub fn expect_no_match(catalog: Catalog, first: Str, second: Str, expected: Str) {
+  explanation = catalog.explain(first, second)
+  expect explanation.reason is :no_match
+  expect "{explanation.points} {explanation.comparison.title.name}" == expected
 }

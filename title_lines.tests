@@ -1,28 +1,10 @@
 // Catalogs whose libraries send the whole title line, with a slash or an equals sign in it.
 
-import ./cases { book, catalog_of, isbn, oclc }
+import ./cases { asked, book, catalog_of, expect_no_match, grouped, isbn, links, oclc }
 import ./clusters { Catalog }
 import ./matching { Record }
 
-// Gives each link of the evidence, with its points and how its titles agree.
-fn links(catalog: Catalog) -> List<Text> {
-  catalog.groups().flat_map(group => group.evidence).map(link => {
-    :matched(comparison) = link.basis else panic("there are no rulings")
-    "{link.first} {link.second} {link.strength} {comparison.title.name}"
-  })
-}
-
-fn asked(catalog: Catalog) -> List<Text> {
-  catalog.questions().map(each => "{each.kind.name} {each.first} {each.second}")
-}
-
 fn two_titles(a: Str, b: Str) -> Catalog { catalog_of([book("a", a), book("b", b)]) }
-
-fn expect_no_match(catalog: Catalog, first: Str, second: Str, expected: Str) {
-  explanation = catalog.explain(first, second)
-  expect explanation.reason is :no_match
-  expect "{explanation.points} {explanation.comparison.title.name}" == expected
-}
 
 test "a translated title is a subtitle only in a title that has no other" {
   both = "Le petit prince = The little prince"
@@ -40,7 +22,7 @@ test "a book's records are one group, with or without their statements" {
     book("c", "EMMA / by Ann Lee ; with an introduction by Bo Chan."),
     book("d", "Persuasion / Ann Lee."),
   ])
-  expect catalog.groups().map(group => group.members.join(" ")) == ["a b c", "d"]
+  expect grouped(catalog) == ["a b c", "d"]
   expect links(catalog) == ["a b 80 same", "a c 80 same"] and asked(catalog).is_empty()
   expect_no_match(catalog, "a", "d", "30 different")
 }
@@ -83,7 +65,7 @@ test "a title line may have both a translated title and a statement" {
     book("c", "Le petit prince = The little prince / Ann Lee ; translated by Bo Chan."),
     book("d", "The little prince"),
   ])
-  expect catalog.groups().map(group => group.members.join(" ")) == ["a b c", "d"]
+  expect grouped(catalog) == ["a b c", "d"]
   expect links(catalog) == ["b c 80 same", "a b 70 subtitle_omitted"]
   expect asked(catalog) == ["weak_link a b"]
 
