@@ -162,6 +162,30 @@ pub proof fn no_chain_joins_two_books(catalog: Catalog, group: Group, at: Size, 
   }
 }
 
+// The evidence links the record to one of this year, which may be the record itself.
+pub spec fn Catalog.links_to_year(self, evidence: [Link], record: Text, year: i32) -> Bool {
+  any id: Text {
+    are_linked(evidence, record, id) and @profile_of(id)?.year == year
+  }
+}
+
+// Rule 16. If a match with no shared number joins a group that has one year to a group that has
+// another, two or more apart, then one of those groups already had both.
+pub proof fn no_match_mixes_years(catalog: Catalog, group: Group, at: Size, x: i32, y: i32) {
+  require catalog.has_group(group) and (Int(x) - y >= 2 or Int(y) - x >= 2)
+  require at < group.evidence.size
+    and group.evidence[at].basis is :matched(comparison)
+    and comparison.numbers is not :shared
+
+  spec (earlier, link) = (group.evidence[..at], group.evidence[at])
+
+  require catalog.links_to_year(earlier, link.first, x)
+    and catalog.links_to_year(earlier, link.second, y)
+
+  claim catalog.links_to_year(earlier, link.first, y)
+    or catalog.links_to_year(earlier, link.second, x)
+}
+
 // Linking is offered each likely match, but for one that rests on a typo.
 pub proof fn plain_matches_are_found(
   catalog: Catalog,

@@ -114,8 +114,12 @@ fn Model.links(self) -> List<Link> {
   links
 }
 
+pub fn Model.years(self, ids: [Text]) -> List<Int> {
+  ids.filter_map(id => Int(try (try @records.get(id)).year))
+}
+
 fn Model.year_spread(self, ids: [Text]) -> Int {
-  years = ids.filter_map(id => (try @records.get(id)).year).sorted()
+  years = @years(ids).sorted()
   if years.is_empty() { 0 } else { years[years.size - 1] - years[0] }
 }
 

@@ -52,6 +52,7 @@ fn World.expect_rules(self) {
   @expect_evidence_connects()
   @expect_volumes_unlinked()
   @expect_volumes_unchained()
+  @expect_years_unmixed()
   @expect_ids_traceable()
 
   advisor = Advisor(@model)
@@ -207,17 +208,35 @@ fn World.expect_volumes_unlinked(self) {
   }
 }
 
-// Goes through the evidence in order, and looks at the records that each link brings together.
-fn World.expect_volumes_unchained(self) {
-  var together = Map<Text, List<Text>>()
+// Goes through the evidence in order, and returns the two groups that each match with no shared
+// number joined.
+fn World.joined_without_a_number(self) -> List<(List<Text>, List<Text>)> {
+  var together = Map<Text, List<Text>>(), joined = List<(List<Text>, List<Text>)>()
   for link in @stored.values().flat_map(group => group.evidence) {
     ours: List<Text> = together.get(link.first) else [link.first]
     theirs: List<Text> = together.get(link.second) else [link.second]
     if link.basis is :matched(comparison) and comparison.numbers is not :shared {
-      expect not @model.has_two_books(ours, theirs)
+      joined.push((ours, theirs))
     }
 
     for id in ours + theirs { together[id] = ours + theirs }
+  }
+
+  joined
+}
+
+fn World.expect_volumes_unchained(self) {
+  for (ours, theirs) in @joined_without_a_number() { expect not @model.has_two_books(ours, theirs) }
+}
+
+fn World.expect_years_unmixed(self) {
+  for (ours, theirs) in @joined_without_a_number() {
+    (our_years, their_years) = (@model.years(ours), @model.years(theirs))
+    for x in our_years {
+      for y in their_years {
+        expect (x - y).abs() < 2 or our_years.has(y) or their_years.has(x)
+      }
+    }
   }
 }
 
@@ -307,6 +326,16 @@ test "the rules hold among a set's volumes and their bare titles" {
   run(steps, edit rng)
 }
 
+// Numbers join printings that are years apart, and the undated records match them all.
+test "the rules hold among a book's editions" {
+  set_time_limit(120s)
+  var rng = random.new(each(0..100)), world = World {}
+  for _ in 0..20 {
+    world.store(world.put(Map.of_pairs([("{rng.below(10)}", edition_sample(edit rng))])))
+    world.expect_rules()
+  }
+}
+
 // These records are mostly joined by their numbers, so there are many clashes and splits.
 test "a librarian who answers at random is never refused or asked twice, and gets to the end" {
   set_time_limit(120s)
@@ -368,6 +397,15 @@ fn volume_sample(edit rng: random.Rng) -> Sample {
       pick([0, 0, 1, 1, 1, 2], edit rng),
       _ => pick(SampleNumber.all, edit rng),
     ),
+  }
+}
+
+fn edition_sample(edit rng: random.Rng) -> Sample {
+  Sample {
+    title: :plain,
+    authors: [:surname],
+    year: if rng.chance(0.2) { none } else { i32(1995 + rng.below(4)) },
+    numbers: List.filled_by(rng.below(2), _ => pick(SampleNumber.all, edit rng)),
   }
 }
 
