@@ -68,7 +68,7 @@ A slash or an equals sign without a space on each side is only punctuation, so "
 
 **Linking.** Rulings that two records are the same are linked first. Matches follow, strongest first, with ties settled by the records' IDs. A match is passed over for any of three reasons:
 - It would bring together two records that were ruled different.
-- It has no shared number, and the joined group's years would span more than one year and more than either group's did. So an undated record joins one edition, and doesn't merge them all.
+- It has no shared number, each group has a year that the other lacks, and together their years span more than one year. A missing year isn't a year. So an undated record joins one edition, and doesn't merge them all.
 - It has no shared number, and a record in one of the two groups and a record in the other are plainly two books.
 
 A correction regroups only the records that it can reach through matches and rulings.
@@ -81,6 +81,7 @@ A correction regroups only the records that it can reach through matches and rul
 - Dates, fuller names and numbers tell authors apart only in a name that counts whole. "Smith, John, 1900-1950" agrees with "Smith, John, 1960-", "Smith, J. (John)" with "Smith, J. (Jane)", and "101st Airborne Division" with "82nd Airborne Division".
 
 **Other missed duplicates** that take a ruling to join:
+- With no shared number, a record dated a year from one of a book's far-apart printings stays out. "Emma" of 2009 doesn't join the printings of 1990 and 2010 that an ISBN has joined.
 - "N.Y." isn't "NY" in a name that counts whole.
 - Only the listed dates, honorifics and roles are left out of a name, so "John Smith, ed." and "Prof. John Smith" aren't "John Smith".
 - A number in a series is a volume number. So "Henry IV, part 1" never matches "Henry IV, part 1 (Arden Shakespeare, vol. 12)", even with one ISBN.

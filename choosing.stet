@@ -64,34 +64,33 @@ pub spec fn would_join_books(links: [Edge], edge: Edge, profiles: [Profile?]) ->
   }
 }
 
-// It would join two records that are more than a year apart, and further apart than any two that
-// are already together on either side.
+// Each side has a year that the other lacks, and together their years span more than one year.
 spec fn would_spread_years(links: [Edge], edge: Edge, profiles: [Profile?]) -> Bool {
   opaque
-  any a in 0..profiles.size {
-    any b in 0..profiles.size {
-      connects(links, edge.first, a)
-        and connects(links, edge.second, b)
-        and years_between(a, b, profiles) > 1
-        and spans_less_than(years_between(a, b, profiles), links, edge.first, profiles)
-        and spans_less_than(years_between(a, b, profiles), links, edge.second, profiles)
-    }
-  }
-}
-
-spec fn spans_less_than(limit: Int, links: [Edge], record: Int, profiles: [Profile?]) -> Bool {
-  every a in 0..profiles.size {
-    every b in 0..profiles.size {
-      if connects(links, record, a) and connects(links, record, b) {
-        years_between(a, b, profiles) < limit
+  has_own_year(links, edge.first, edge.second, profiles)
+    and has_own_year(links, edge.second, edge.first, profiles)
+    and any early: i32 {
+      any late: i32 {
+        Int(late) - early > 1
+          and either_has_year(links, edge, early, profiles)
+          and either_has_year(links, edge, late, profiles)
       }
     }
+}
+
+spec fn has_own_year(links: [Edge], record: Int, other: Int, profiles: [Profile?]) -> Bool {
+  any year: i32 {
+    has_year(links, record, year, profiles) and not has_year(links, other, year, profiles)
   }
 }
 
-// This is 0 if either record has no year.
-spec fn years_between(a: Int, b: Int, profiles: [Profile?]) -> Int {
-  (some(some(first)), some(some(second))) = (profiles.get(a), profiles.get(b)) else return 0
-  (some(x), some(y)) = (first.year, second.year) else return 0
-  max(Int(x) - y, Int(y) - x)
+spec fn either_has_year(links: [Edge], edge: Edge, year: i32, profiles: [Profile?]) -> Bool {
+  has_year(links, edge.first, year, profiles) or has_year(links, edge.second, year, profiles)
+}
+
+// The record's group has a record of this year.
+pub spec fn has_year(links: [Edge], record: Int, year: i32, profiles: [Profile?]) -> Bool {
+  any member in 0..profiles.size {
+    connects(links, record, member) and profiles[member]?.year == year
+  }
 }

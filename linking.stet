@@ -5,6 +5,7 @@ part choosing, proofs/books, proofs/choosing, proofs/linking, proofs/ruled
 
 import ./matching { Comparison, Profile }
 import ./volumes { Volumes }
+import ./years { Years, are_spread }
 
 // Why two records belong together.
 pub type Basis = ruled_same | matched(Comparison)
@@ -76,8 +77,7 @@ pub fn link(profiles: [read Profile?], take edges: List<Edge>, apart: [Pair]) ->
   sort_strongest_first(edit edges, count)
 
   var groups = Partition(count), links = List<Edge>()
-  var avoided = opponents(count, apart), spans = profiles.map(profile => span_of(profile?.year))
-  var books = Volumes(profiles)
+  var avoided = opponents(count, apart), dates = Years(profiles), books = Volumes(profiles)
   for at, edge in edges {
     invariant every pair in apart { is_kept_apart(groups.labels, avoided, pair) }
     invariant every done in edges[..at] {
@@ -92,12 +92,12 @@ pub fn link(profiles: [read Profile?], take edges: List<Edge>, apart: [Pair]) ->
     }
 
     invariant avoids_only_opponents(avoided, groups.labels, apart)
-    invariant are_spans_of(spans, groups.labels, profiles)
+    invariant dates.fit(groups.labels, profiles)
     invariant identical(books.profiles, profiles) and books.fit(groups.labels)
     invariant are_taken_in_turn(links, edges, profiles, apart)
     invariant every done in edges[..at] { not is_open(links, done, profiles, apart) }
 
-    proof joins_by_labels(links, edge, groups.labels, avoided, spans, books, profiles, apart)
+    proof joins_by_labels(links, edge, groups.labels, avoided, dates, books, profiles, apart)
     (kept, absorbed) = groups.larger_first(groups.labels[edge.first], groups.labels[edge.second])
     if kept == absorbed { continue }
 
@@ -107,20 +107,20 @@ pub fn link(profiles: [read Profile?], take edges: List<Edge>, apart: [Pair]) ->
     }
 
     if is_circumstantial(edge.basis) {
-      if spreads_years(spans[kept], spans[absorbed]) or books.clash(kept, absorbed) { continue }
+      if dates.would_spread(kept, absorbed) or books.clash(kept, absorbed) { continue }
     }
 
     proof next_is_taken(links, edges, at, groups.labels, profiles, apart)
-    spec (before, avoided_before, spans_before) = (groups.labels, avoided, spans)
+    spec (before, avoided_before, dates_before) = (groups.labels, avoided, dates)
     groups.merge(kept, absorbed)
     proof merge_follows_link(links, edge, before, groups.labels, kept, absorbed)
     moved = replace(edit avoided[absorbed], [])
     avoided[kept].append(moved)
-    spans[kept] = joined(spans[kept], spans[absorbed])
+    dates.merge(kept, absorbed)
     spec books_before = books
     books.merge(kept, absorbed)
     proof merge_joins_volumes(books_before, books, before, groups.labels, kept, absorbed)
-    proof merge_joins_spans(spans_before, spans, before, groups.labels, kept, absorbed, profiles)
+    proof merge_joins_years(dates_before, dates, before, groups.labels, kept, absorbed, profiles)
     proof merge_joins_opponents(
       avoided_before, avoided, before, groups.labels, kept, absorbed, apart,
     )
@@ -208,27 +208,6 @@ fn is_ruled_out(labels: [Size], avoided: [List<Size>], a: Size, b: Size) -> Bool
 
 pub fn is_circumstantial(basis: Basis) -> Bool {
   basis is :matched(comparison) and comparison.numbers is not :shared
-}
-
-// The earliest and latest years in a group.
-data Span { from: i32, to: i32 }
-
-fn span_of(year: i32?) -> Span? { year.map(known => Span { from: known, to: known }) }
-
-fn joined(a: Span?, b: Span?) -> Span? {
-  first = a else return b
-  second = b else return a
-  Span { from: min(first.from, second.from), to: max(first.to, second.to) }
-}
-
-fn width(span: Span?) -> Int {
-  if span is some(years) { Int(years.to) - years.from } else { 0 }
-}
-
-// Without this test, one undated record would join every edition of a book, and each volume of a
-// yearbook would join the next.
-fn spreads_years(a: Span?, b: Span?) -> Bool {
-  width(joined(a, b)) > max(1, max(width(a), width(b)))
 }
 
 // Each group's label is the number of one of its members.

@@ -53,7 +53,14 @@ test "adjacent years don't chain" {
   expect leaders(link_years([1990, 1991, 1992, 1993], edges, [])) == [0, 0, 2, 2]
 }
 
-test "a number or a ruling joins distant years, and that group still takes in a year between" {
+test "a number or a ruling joins distant years, and that group then takes in only those years" {
   edges: List<Edge> = [edge(0, 1, each(by_number, :ruled_same)), edge(0, 2, by_title)]
-  expect leaders(link_years([1990, 1999, 1991], edges, [])) == [0, 0, 0]
+  expect leaders(link_years([1990, 1999, each(1990, 1999, none)], edges, [])) == [0, 0, 0]
+  expect leaders(link_years([1990, 1999, each(1989, 1991, 1998)], edges, [])) == [0, 0, 2]
+}
+
+test "a group doesn't take in the year between its two, and any two years can be compared" {
+  edges: List<Edge> = [edge(0, 1, by_number), edge(0, 2, by_title)]
+  expect leaders(link_years([1990, 1992, 1991], edges, [])) == [0, 0, 2]
+  expect leaders(link_years([i32.min_value(), none, i32.max_value()], edges, [])) == [0, 0, 2]
 }

@@ -65,11 +65,9 @@ pub fn Model.groupings(self) -> List<Grouping> {
     if a == b { continue }
 
     is_certain = link.basis is not :matched(comparison) or comparison.numbers is :shared
-    spread = @year_spread(a + b)
-    spreads = spread > 1 and spread > @year_spread(a) and spread > @year_spread(b)
     next = merged(parts, link.first, link.second)
     if breaks_a_ruling(next, @rulings) { continue }
-    if not is_certain and (spreads or @has_two_books(a, b)) { continue }
+    if not is_certain and (@spreads_years(a, b) or @has_two_books(a, b)) { continue }
 
     parts = next
     used.push(link)
@@ -118,9 +116,11 @@ pub fn Model.years(self, ids: [Text]) -> List<Int> {
   ids.filter_map(id => Int(try (try @records.get(id)).year))
 }
 
-fn Model.year_spread(self, ids: [Text]) -> Int {
-  years = @years(ids).sorted()
-  if years.is_empty() { 0 } else { years[years.size - 1] - years[0] }
+fn Model.spreads_years(self, ours: [Text], theirs: [Text]) -> Bool {
+  (a, b, all) = (@years(ours), @years(theirs), @years(ours + theirs).sorted())
+  a.any(year => not b.has(year))
+    and b.any(year => not a.has(year))
+    and all[all.size - 1] - all[0] > 1
 }
 
 // Whether one of our records and one of theirs are plainly two books.

@@ -24,29 +24,6 @@ spec fn avoids_only_opponents(avoided: [List<Size>], labels: [Size], apart: [Pai
   }
 }
 
-spec fn has_year(label: Int, year: i32, labels: [Size], profiles: [Profile?]) -> Bool {
-  any member in 0..min(labels.size, profiles.size) {
-    labels[member] == label and profiles[member]?.year == year
-  }
-}
-
-spec fn is_span_of(span: Span?, label: Int, labels: [Size], profiles: [Profile?]) -> Bool {
-  (every member in 0..min(labels.size, profiles.size) {
-    if labels[member] == label and profiles[member]?.year is some(year) {
-      span is some(known) and known.from <= year <= known.to
-    }
-  })
-    and if span is some(known) {
-      has_year(label, known.from, labels, profiles) and has_year(label, known.to, labels, profiles)
-    }
-}
-
-spec fn are_spans_of(spans: [Span?], labels: [Size], profiles: [Profile?]) -> Bool {
-  labels.size == profiles.size and spans.size == profiles.size and every label in labels {
-    label < spans.size and is_span_of(spans[label], label, labels, profiles)
-  }
-}
-
 spec fn is_merged(before: [Size], after: [Size], kept: Size, absorbed: Size) -> Bool {
   kept != absorbed
     and before.has(kept)
@@ -57,19 +34,18 @@ spec fn is_merged(before: [Size], after: [Size], kept: Size, absorbed: Size) -> 
     }
 }
 
-proof fn merge_joins_spans(
-  old_spans: [Span?],
-  spans: [Span?],
+proof fn merge_joins_years(
+  before: Years,
+  after: Years,
   old_labels: [Size],
   labels: [Size],
   kept: Size,
   absorbed: Size,
   profiles: [Profile?],
 ) {
-  require are_spans_of(old_spans, old_labels, profiles)
-    and is_merged(old_labels, labels, kept, absorbed)
-  require spans == old_spans.with_item_at(kept, joined(old_spans[kept], old_spans[absorbed]))
-  claim are_spans_of(spans, labels, profiles)
+  require before.fit(old_labels, profiles) and is_merged(old_labels, labels, kept, absorbed)
+  require after.merges(before, kept, absorbed)
+  claim after.fit(labels, profiles)
 }
 
 proof fn merge_joins_opponents(
@@ -94,19 +70,22 @@ proof fn merge_joins_opponents(
   claim avoids_only_opponents(avoided, labels, apart)
 }
 
-proof fn spans_show_spread(
+proof fn years_show_spread(
   links: [Edge],
   edge: Edge,
   labels: [Size],
-  a: Span?,
-  b: Span?,
+  dates: Years,
   profiles: [Profile?],
 ) {
-  require are_labels_of(links, labels) and labels.size == profiles.size
+  require are_labels_of(links, labels) and dates.fit(labels, profiles)
   require edge.first < labels.size and edge.second < labels.size
-  require is_span_of(a, labels[edge.first], labels, profiles)
-    and is_span_of(b, labels[edge.second], labels, profiles)
-  claim would_spread_years(links, edge, profiles) == spreads_years(a, b)
+
+  spec (a, b) = (dates.by_group[labels[edge.first]], dates.by_group[labels[edge.second]])
+  claim would_spread_years(links, edge, profiles) == are_spread(a, b)
+  claim would_spread_years(links, edge, profiles) == are_spread(b, a)
+
+  prove every year: i32 { a.has(year) == has_year(links, edge.first, year, profiles) }
+  prove every year: i32 { b.has(year) == has_year(links, edge.second, year, profiles) }
 }
 
 proof fn merge_joins_volumes(
@@ -147,25 +126,27 @@ proof fn joins_by_labels(
   edge: Edge,
   labels: [Size],
   avoided: [List<Size>],
-  spans: [Span?],
+  dates: Years,
   books: Volumes,
   profiles: [Profile?],
   apart: [Pair],
 ) {
   require are_labels_of(links, labels) and edge.first < labels.size and edge.second < labels.size
   require every pair in apart { is_kept_apart(labels, avoided, pair) }
-  require avoids_only_opponents(avoided, labels, apart) and are_spans_of(spans, labels, profiles)
+  require avoids_only_opponents(avoided, labels, apart) and dates.fit(labels, profiles)
   require identical(books.profiles, profiles) and books.fit(labels)
 
   spec (a, b) = (labels[edge.first], labels[edge.second])
   spec clash = volumes.have_two_books(a, b, books.with_isbn, profiles)
+  spec spread = are_spread(dates.by_group[a], dates.by_group[b])
+  claim spread == are_spread(dates.by_group[b], dates.by_group[a])
   claim clash == volumes.have_two_books(b, a, books.with_isbn, profiles)
   claim can_join(links, edge, profiles, apart)
     == (a != b
       and not are_apart(a, b, labels, apart)
-      and not (is_circumstantial(edge.basis) and (spreads_years(spans[a], spans[b]) or clash)))
+      and not (is_circumstantial(edge.basis) and (spread or clash)))
 
-  spans_show_spread(links, edge, labels, spans[a], spans[b], profiles)
+  years_show_spread(links, edge, labels, dates, profiles)
   volumes_show_clash(links, edge, labels, books, profiles)
 }
 

@@ -252,6 +252,24 @@ func TestTwoBooksWithOneBareTitleLoadAsFastAsOneBook(t *testing.T) {
 	}
 }
 
+// The two runs differ only in their last year, and their undated records match all of both.
+func TestTwoLongRunsOfYearsLoadAsFastAsOne(t *testing.T) {
+	runs := func(lastYear int32) (records []Record) {
+		for at := range 2000 {
+			run := Number{OCLC, fmt.Sprint(1 + at/1000)}
+			records = append(records,
+				byLee(fmt.Sprintf("undated%04d", at), "Annual report", 0, run),
+				byLee(fmt.Sprintf("%04d", at), "Annual report", int32(1000+at%1000), run))
+		}
+		records[len(records)-1].Year = lastYear
+		return records
+	}
+	usual := duration(func() { expectEqual(t, sizes(must(catalogOf(t).Put(runs(1999)...)).Groups), []int{4000}) })
+	expectWithin(t, "load", usual, func() {
+		expectEqual(t, sizes(must(catalogOf(t).Put(runs(2000)...)).Groups), []int{2000, 2000})
+	})
+}
+
 func sizes(groups []Group) (counts []int) {
 	for _, group := range groups {
 		counts = append(counts, len(group.Members))
