@@ -184,6 +184,17 @@ pub proof fn no_match_mixes_years(catalog: Catalog, group: Group, at: Size, x: i
 
   claim catalog.links_to_year(earlier, link.first, y)
     or catalog.links_to_year(earlier, link.second, x)
+
+  groups.group_is_sound(catalog.directory, group, catalog.graph, catalog.rulings)
+  spec cluster = catalog.directory.cluster_for(group)
+  prove every derivation: Derivation {
+    if derivation.fits(catalog.graph, catalog.rulings)
+        and derivation.gives(cluster, catalog.graph) {
+      not catalog.mixes_years(earlier, link, x, y)
+    }
+  } by {
+    derived_evidence_mixes_no_years(derivation, catalog, group, at, x, y)
+  }
 }
 
 // Linking is offered each likely match, but for one that rests on a typo.

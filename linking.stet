@@ -1,7 +1,7 @@
 // Joins records into groups, strongest link first, and never across a ruling that two differ.
 // Records are numbered from 0 here, and lower numbers win ties.
 
-part choosing, proofs/books, proofs/choosing, proofs/linking, proofs/ruled
+part choosing, proofs/books, proofs/choosing, proofs/linking, proofs/ruled, proofs/years
 
 import ./matching { Comparison, Profile }
 import ./volumes { Volumes }

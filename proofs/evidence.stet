@@ -36,6 +36,63 @@ proof fn derived_evidence_leaves_books_apart(
   }
 }
 
+spec fn Catalog.mixes_years(self, earlier: [Link], link: Link, x: i32, y: i32) -> Bool {
+  @links_to_year(earlier, link.first, x)
+    and @links_to_year(earlier, link.second, y)
+    and not @links_to_year(earlier, link.first, y)
+    and not @links_to_year(earlier, link.second, x)
+}
+
+proof fn years_by_position(
+  catalog: Catalog,
+  earlier: [Link],
+  links: [Edge],
+  ids: [Text],
+  profiles: [Profile?],
+  record: Size,
+) {
+  require names_links(earlier, links, ids) and ids.strictly_sorted((a, b) => a < b)
+  require record < ids.size and profiles.size == ids.size
+  require every at, id in ids { identical(profiles[at], catalog.profile_of(id)) }
+  claim every year: i32 {
+    catalog.links_to_year(earlier, ids[record], year)
+      == linking.has_year(links, record, year, profiles)
+  }
+
+  linked_by_position(earlier, links, ids)
+}
+
+proof fn derived_evidence_mixes_no_years(
+  derivation: Derivation,
+  catalog: Catalog,
+  group: Group,
+  at: Size,
+  x: i32,
+  y: i32,
+) {
+  spec cluster = catalog.directory.cluster_for(group)
+
+  require group.shows(cluster, catalog.graph) and not cluster.members.is_empty()
+  require derivation.fits(catalog.graph, catalog.rulings)
+    and derivation.gives(cluster, catalog.graph)
+  require at < group.evidence.size and linking.is_circumstantial(group.evidence[at].basis)
+  require (Int(x) - y).abs() > 1
+
+  claim not catalog.mixes_years(group.evidence[..at], group.evidence[at], x, y)
+
+  spec (ids, profiles) = (derivation.ids, derivation.profiles)
+  unfold derivation.gives(cluster, catalog.graph)
+  if ids.find(group.members[0]) is some(root) {
+    spec links = derivation.links_around(root)
+    prove names_links(group.evidence, links, ids)
+    linking.chosen_mix_no_years(
+      derivation.links, derivation.edges, profiles, derivation.apart, root, at, x, y,
+    )
+    years_by_position(catalog, group.evidence[..at], links[..at], ids, profiles, links[at].first)
+    years_by_position(catalog, group.evidence[..at], links[..at], ids, profiles, links[at].second)
+  }
+}
+
 proof fn derived_matches_link_no_ties(
   derivation: Derivation,
   catalog: Catalog,
