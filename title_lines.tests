@@ -1,6 +1,8 @@
 // Catalogs whose libraries send the whole title line, with a slash or an equals sign in it.
 
-import ./cases { asked, book, catalog_of, expect_no_match, grouped, isbn, links, oclc }
+import ./cases {
+  asked, book, catalog_of, expect_no_match, grouped, isbn, isbn_i, isbn_j, isbn_k, links, oclc,
+}
 import ./clusters { Catalog }
 import ./matching { Record }
 
@@ -83,4 +85,58 @@ test "two volumes clash though the group's first volume clashes with neither" {
     book(c, "Works, vol. 1", [oclc("42")]),
   ])
   expect catalog.groups().size == 1 and asked(catalog) == ["clash b c"]
+}
+
+test "volumes stay apart, on whichever side of the slash their numbers are" {
+  (a, b) = each(
+    ("Works / Ann Lee. Vol. 1", "Works / Ann Lee. Vol. 2"),
+    ("Works. Vol. 1", "Works / Ann Lee. Vol. 2"),
+    ("Works, vol. 1 / Ann Lee. Part 1", "Works, vol. 1 / Ann Lee. Part 2"),
+  )
+  (bare, numbered) =
+    (two_titles(a, b), catalog_of([book("a", a, [isbn_k]), book("b", b, [isbn_k])]))
+  expect_no_match(bare, "a", "b", "-10 other_volume")
+  expect_no_match(numbered, "a", "b", "40 other_volume")
+  expect asked(bare).is_empty() and asked(numbered).is_empty()
+}
+
+// "V. I." reads as volume 1.
+test "a volume is still itself when only one title gives more numbers after its slash" {
+  expect links(two_titles("Works, vol. 2 / V. I. Lenin", "Works, vol. 2")) == ["a b 80 same"]
+}
+
+test "volumes whose numbers follow the slash are a clash when a bare title chains them" {
+  catalog = catalog_of([
+    book("a", "Works / Ann Lee. Vol. 1"),
+    book("b", "Works / Ann Lee. Vol. 2"),
+    book("c", "Works"),
+  ])
+  expect links(catalog) == ["a c 80 same", "b c 80 same"] and asked(catalog) == ["clash a b"]
+}
+
+const poems = book("a", "Works / Ann Lee. The poems", [isbn_i])
+const plays = book("b", "Works / Ann Lee. The plays", [isbn_j])
+
+test "records with ISBNs of their own stay apart when each says something else after the slash" {
+  records: List<Record> = each(
+    [book("a", "HIV / AIDS in Africa", [isbn_i]), book("b", "HIV / TB coinfection", [isbn_j])],
+    [poems, plays],
+    [poems, plays].map(record => Record { ..record, numbers: record.numbers + [isbn_k] }),
+  )
+  catalog = catalog_of(records)
+  expect_no_match(catalog, "a", "b", "15 different")
+  expect asked(catalog).is_empty()
+}
+
+test "a bare title joins one of two books that differ after the slash, and the other is a split" {
+  catalog = catalog_of([poems, plays, book("c", "Works")])
+  expect grouped(catalog) == ["a c", "b"] and links(catalog) == ["a c 80 same"]
+  expect catalog.explain("a", "b").reason is :two_books(_)
+  expect asked(catalog) == ["split b c"] and catalog.questions()[0].points == 80
+}
+
+test "statements part no records if one only adds words, or one is missing, or there are no ISBNs" {
+  paperback = book("b", each("Emma / by Ann Lee", "Emma"), [isbn_j])
+  expect links(catalog_of([book("a", "Emma / Ann Lee.", [isbn_i]), paperback])) == ["a b 65 same"]
+  expect links(two_titles(poems.title, plays.title)) == ["a b 80 same"]
 }
