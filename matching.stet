@@ -55,7 +55,8 @@ pub fn Profile.has_volumes_of(self, other: Profile) -> Bool { @title.has_volumes
 // They're plainly two books, such as two volumes of a set.
 pub spec fn are_two_books(a: Profile, b: Profile) -> Bool {
   opaque
-  titles.compare(a.title, b.title) is :different | :other_volume
+  (titles.compare(a.title, b.title) is :different | :other_volume
+      or titles.have_other_statements(a.title, b.title))
     and (any number in a.numbers { number.kind is :isbn and not b.numbers.has(number) })
     and (any number in b.numbers { number.kind is :isbn and not a.numbers.has(number) })
 }

@@ -5,6 +5,7 @@ import ./cases {
 }
 import ./clusters { Catalog }
 import ./matching { Record }
+import ./numbers { StandardNumber }
 
 fn two_titles(a: Str, b: Str) -> Catalog { catalog_of([book("a", a), book("b", b)]) }
 
@@ -139,4 +140,35 @@ test "statements part no records if one only adds words, or one is missing, or t
   paperback = book("b", each("Emma / by Ann Lee", "Emma"), [isbn_j])
   expect links(catalog_of([book("a", "Emma / Ann Lee.", [isbn_i]), paperback])) == ["a b 65 same"]
   expect links(two_titles(poems.title, plays.title)) == ["a b 80 same"]
+}
+
+// Writes the line with a slash in each place that one could stand, and with none.
+fn with_each_slash(line: Str) -> List<Text> {
+  all = line.words().list()
+  List.filled_by(all.size, at => "{all[..at].join(" ")} / {all[at..].join(" ")}") + [copy line]
+}
+
+test "two volumes are never linked, wherever each has its slash and whatever numbers they have" {
+  line = each("Works N Ann Lee", "Works Ann Lee N", "N Works Lee", "Works part 3 Ann Lee N")
+  (first, second) = each(("vol. 1", "vol. 2"), ("first book", "book II"))
+  ours: List<StandardNumber> = each([], [isbn_i], [isbn_k])
+  theirs: List<StandardNumber> = each([], [isbn_k])
+  for a in with_each_slash(line.replace("N", first)) {
+    for b in with_each_slash(line.replace("N", second)) {
+      catalog = catalog_of([book("a", a, ours), book("b", b, theirs)])
+      expect links(catalog).is_empty() and asked(catalog).is_empty()
+      expect catalog.explain("a", "b").comparison.title is :other_volume
+    }
+  }
+}
+
+test "records with their own ISBNs and one other word are never linked, wherever their slashes are" {
+  line = each("Works N Ann Lee", "Works Ann Lee N", "N Works Lee")
+  shared: List<StandardNumber> = each([], [isbn_k], [oclc("42")])
+  for a in with_each_slash(line.replace("N", "poems")) {
+    for b in with_each_slash(line.replace("N", "plays")) {
+      catalog = catalog_of([book("a", a, shared + [isbn_i]), book("b", b, shared + [isbn_j])])
+      expect links(catalog).is_empty() and asked(catalog).is_empty()
+    }
+  }
 }

@@ -20,6 +20,8 @@ pub type Title {
   pub readonly written: Reading,
   // The title without its statement of responsibility, if it has one that may be left out.
   pub readonly shortened: Box<Reading>?,
+  // The words of its statement, if it has one.
+  statement: Set<Text>,
 }
 
 // A title, or the part before its statement, in the form in which it's compared.
@@ -34,19 +36,34 @@ pub type Reading {
   volumes: List<Text>,
 }
 
-// They do so both as written and without their statements.
+// They give different volume numbers as written, unless they give the same ones before their
+// statements and only one gives more.
 pub spec fn give_other_volumes(a: Title, b: Title) -> Bool {
-  a.has_volume()
-    and b.has_volume()
-    and a.written.volumes != b.written.volumes
-    and a.bare().volumes != b.bare().volumes
+  (ours, theirs) = (a.written.volumes, b.written.volumes)
+  before = a.bare().volumes
+  a.written.has_volume()
+    and b.written.has_volume()
+    and ours != theirs
+    and not (before == b.bare().volumes and (ours == before or theirs == before))
+}
+
+// They differ as written, and each has a statement with a word that the other's lacks.
+pub spec fn have_other_statements(a: Title, b: Title) -> Bool {
+  compare_readings(a.written, b.written) is :different | :other_volume
+    and (any word in a.statement { not b.statement.has(word) })
+    and (any word in b.statement { not a.statement.has(word) })
 }
 
 pub fn Title.new(written: Str) -> Title {
   claim if not written.contains(" / ") { result.shortened is none }
   claim not result.bare().joined.is_empty() or result.shortened is none
 
-  Title { written: Reading(written), shortened: without_statement(written) }
+  (before, after) = written.cut_text(" / ")
+  Title {
+    written: Reading(written),
+    shortened: if after is none { none } else { unless_wordless(Reading(before)) },
+    statement: Set.of(with_plain_volumes(significant_words(after else ""))),
+  }
 }
 
 // The title with its statement left out, or as written if there's none to leave out.
@@ -80,10 +97,7 @@ pub fn compare(a: Title, b: Title) -> TitleAgreement {
   if Int(bare) < Int(as_written) { bare } else { as_written }
 }
 
-fn without_statement(written: Str) -> Box<Reading>? {
-  (before, statement) = written.cut_text(" / ")
-  if statement is none { return none }
-  reading = Reading(before)
+fn unless_wordless(take reading: Reading) -> Box<Reading>? {
   if reading.joined.is_empty() { none } else { Box.of(reading) }
 }
 
@@ -165,6 +179,12 @@ fn significant_words(written: Str) -> List<Text> {
 
 // Spells each volume in one way, and leaves out a leading "a" or "an".
 fn title_words(all: [Text]) -> List<Text> {
+  var kept = with_plain_volumes(all)
+  if kept.size > 1 and kept[0] is "a" | "an" { _ = kept.remove(0) }
+  kept
+}
+
+fn with_plain_volumes(all: [Text]) -> List<Text> {
   var kept = List<Text>(), at = 0
   while at < all.size {
     if (marker_first(all[at..]) else ordinal_first(all[at..])) is some(volume) {
@@ -176,7 +196,6 @@ fn title_words(all: [Text]) -> List<Text> {
     }
   }
 
-  if kept.size > 1 and kept[0] is "a" | "an" { _ = kept.remove(0) }
   kept
 }
 
