@@ -1,7 +1,7 @@
 # Notes
 
 ## Open questions
-- Should a volume number after the slash keep two records apart? "Works / Ann Lee. Vol. 1" and "Works / Ann Lee. Vol. 2" agree once their statements are left out, so they're linked, even if each has its own ISBN, and no question finds it. The program follows the rule to take whichever reading gives more points. Keeping them apart would also part "Works, vol. 2 / V. I. Lenin" from "Works, vol. 2", since "V. I." reads as volume 1.
+None.
 
 ## Rules that must always hold
 1. Two records that were ruled different never share a group, even through a chain of other matches.
@@ -37,11 +37,12 @@
 - A malformed standard number, such as an ISBN with a wrong check digit, is reported and ignored, and its record is still loaded. So is a placeholder: an ISBN of one repeated digit, in either spelling, or another number that's all zeros. ISSNs aren't taken, since a whole series shares one.
 - Titles are compared without case, accents, punctuation, spacing, "the", or a leading "a" or "an". Other languages' articles count as words.
 - A subtitle starts at the first `:`, `;`, `(` or `[`, apart from a bracket that opens the title. If there's none, it starts at `, or,`, and failing that at the first ` = `. An earlier kind of mark counts even with no words after it, so "Emma = Ema :" doesn't nearly agree with "Emma". A subtitle can be left out unless its own words include a digit or a volume number, so "Henry V : three essays" nearly agrees with "Henry V". A whole title is still read across the mark: "vol. [2]" is volume 2, and "V : three" is volume 3.
-- Titles are compared as written, and with both statements of responsibility left out, and the reading with more points counts. One title as written is never compared with the other's shortened form, so "Either / or / Kierkegaard" isn't "Either/or". A statement stays if there's no word before it but "the".
+- Titles are compared as written, and with both statements of responsibility left out, and the reading with more points counts, apart from README.md's two exceptions. One title as written is never compared with the other's shortened form, so "Either / or / Kierkegaard" isn't "Either/or". A statement stays if there's no word before it but "the".
+- A statement's words are read as a title's are, in any order, so "the" isn't one and "Vol. II" is "Volume 2". A leading "A" is a word there. A statement that stays is still a statement.
 - The spaces around a slash or an equals sign are plain ones. A tab or a no-break space doesn't count.
 - A typo is one letter added or dropped, or two swapped, in one word of five letters or more. A replaced letter isn't one, because of pairs such as Microeconomics and Macroeconomics. Numbers, whether in digits, English or Roman numerals, and words in scripts other than Latin, Greek and Cyrillic have no typos.
 - A volume number follows "volume", "part", "book", "number", "tomo", "том", "Teil" or another of the words that titles.stet lists, or is an ordinal before one, as in "second part". It's read in digits, in English up to ninety-nine, and in Roman numerals up to CCCXCIX. "Vol. 1-2" is volume 1. A Roman numeral alone isn't a volume number, so "Rocky" nearly agrees with "Rocky: II".
-- Two titles give different volume numbers only if they do so both as written and without their statements. Such records never match each other. Both can match a record that has the set's ISBN and gives no volume number, and it then takes a ruling to part them.
+- Both of two other volumes can match a record that gives no volume number, by the set's ISBN or by their title before the slash, and it then takes a ruling to part them.
 - A name that counts whole loses every "author" and "issuing body" at its end, as in "…, author, issuing body". It keeps any other role, date or "et al." In it, "&" is "and", and "+" and "#" are letters. Other punctuation parts its words, so "N.Y." is "N. Y.", and "Co-op" is "Co op" but not "Coop".
 - After a parenthesis, the dates, honorifics and roles are the common English ones that authors.stet lists, such as "b. 1892", "Prof." and "ed." Any other word makes the name count whole. A bare number is taken for a year, and "101st" isn't.
 - Only Jr., Sr., Dr., Sir, author, editor, translator and illustrator are left out of a person's name.

@@ -53,7 +53,9 @@ Two records are a likely match at 65 points or more.
 | An author | 25 | | 0 | -20 |
 | Year | 15 | 5 if one year apart | 0 | -20 |
 
-**After a slash.** A title's *statement of responsibility* starts at its first "/" that has a space on each side. Two titles are compared as written, and again with each one's statement left out, and whichever gives more points counts. So "Emma / Jane Austen." agrees with "Emma", and "Either / or" with "Either/or". Each reading finds its own subtitle. A statement stays if there would be no title without it, and it never supplies an author. Two titles *give different volume numbers* only if they do so in both readings.
+**After a slash.** A title's *statement of responsibility* starts at its first "/" that has a space on each side. Two titles are compared as written, and again with each one's statement left out, and whichever gives more points counts. So "Emma / Jane Austen." agrees with "Emma", and "Either / or" with "Either/or". Each reading finds its own subtitle. A statement stays if there would be no title without it, and it never supplies an author. The better reading counts except in two cases:
+- Titles that give different volume numbers as written are *other volumes*, unless they give the same ones before their statements and only one gives more. So "Works / Ann Lee. Vol. 1" is another volume than "Works / Ann Lee. Vol. 2", while "Works, vol. 2 / V. I. Lenin" agrees with "Works, vol. 2".
+- Two records, each with an ISBN of its own, are plainly two books if their titles differ as written, and each has a statement with a word that the other's lacks. "HIV / AIDS in Africa" and "HIV / TB coinfection" are such titles. They then count as differing, unless they're other volumes.
 
 **After an equals sign.** In a title with no other subtitle, one starts at the first "=" that has a space on each side, and it's then like any other. So "Le petit prince = The little prince" nearly agrees with "Le petit prince". The words after it don't stand for the book by themselves, so it differs from "The little prince".
 
@@ -76,7 +78,7 @@ A correction regroups only the records that it can reach through matches and rul
 **Other wrong merges** that take a ruling to part:
 - An agency's reports for two years running are one book, unless their titles give the years.
 - "Part B", "v2" and a bare "#2" aren't volume numbers, so such volumes can merge through their set's number.
-- Whatever follows a slash with its spaces may be left out, even if it's all that tells two books apart. So "Works / Ann Lee. Vol. 1" agrees with "Works / Ann Lee. Vol. 2", and "Either / or" with "Either".
+- What follows a slash can still be lost, unless it gives another volume or each record has an ISBN of its own. So without ISBNs, "Works / Ann Lee. The poems" agrees with "Works / Ann Lee. The plays". Even with them it's lost if only one statement has a word of its own, so "Either / or" agrees with "Either".
 - Punctuation doesn't count in a title's numbers, so "Sonatas 1-2" is "Sonatas 12".
 - Dates, fuller names and numbers tell authors apart only in a name that counts whole. "Smith, John, 1900-1950" agrees with "Smith, John, 1960-", "Smith, J. (John)" with "Smith, J. (Jane)", and "101st Airborne Division" with "82nd Airborne Division".
 
@@ -85,6 +87,8 @@ A correction regroups only the records that it can reach through matches and rul
 - "N.Y." isn't "NY" in a name that counts whole.
 - Only the listed dates, honorifics and roles are left out of a name, so "John Smith, ed." and "Prof. John Smith" aren't "John Smith".
 - A number in a series is a volume number. So "Henry IV, part 1" never matches "Henry IV, part 1 (Arden Shakespeare, vol. 12)", even with one ISBN.
+- Differently worded statements can part a hardback from its paperback, as "Emma / Ann Lee" and "Emma / by A. Lee" do.
+- "V. I." reads as a volume, so "Works / V. I. Lenin" is another volume than "Works, vol. 2".
 - A title's own slash starts its statement if it has spaces, so "Either / or / Kierkegaard" isn't "Either/or".
 - "The A.B.C. murders" isn't "The ABC murders", since its A is taken for an article.
 
@@ -101,7 +105,7 @@ Both follow from the records and rulings as they are now, so the service stores 
 | `TwoBooks` | A record of one group and a record of the other are plainly two books. | The first such pair, and the strongest match between the groups, or the first of equals |
 | `Years` | Otherwise. | That strongest match |
 
-**A question** asks whether two loaded records are the same, and an ordinary ruling answers it. It gives its kind, the pair, their groups' IDs, their points and their comparison. Two records *clash* if they're plainly two books, or their titles give different volume numbers.
+**A question** asks whether two loaded records are the same, and an ordinary ruling answers it. It gives its kind, the pair, their groups' IDs, their points and their comparison. Two records *clash* if they're plainly two books, or their titles are other volumes.
 1. **Clash.** Two members of a group clash, and the evidence that leads from one to the other includes no ruling. The first such pair in each group is asked about.
 2. **Split.** Two records in different groups don't clash, and they either share a number or agree in title, an author and year. Nearly agreeing isn't enough. For any two groups, only the pair with the most points is asked about, or the first of equals, and none is if a ruling parts the groups.
 3. **Weak link.** A match in a group's evidence has titles that differ, or it has no shared number and its titles or its years only nearly agree. Each such link is asked about.
@@ -111,8 +115,8 @@ Both follow from the records and rulings as they are now, so the service stores 
 **Mistakes that no question finds.** A librarian still has to stumble on these:
 - A duplicate with no shared number and another title, such as a translated one by itself, or "The ABC murders" beside "The A.B.C. murders".
 - A duplicate with no shared number that stays apart, and whose title or year only nearly agrees, or whose authors or year are missing or differ. "John Smith, ed." beside "John Smith" is one.
-- A duplicate that clashes, even with a shared number. "Henry IV, part 1" and its Arden edition are one, and so are a hardback and a paperback whose only records have different subtitles.
-- A wrong merge of records that agree in title and an author, and whose years are the same or missing, such as two John Smiths' "Poems", "Sonatas 1-2" and "Sonatas 12", or two volumes whose numbers come after the slash.
+- A duplicate that clashes, even with a shared number. "Henry IV, part 1" and its Arden edition are one, and so are a hardback and a paperback whose only records have different subtitles or differently worded statements.
+- A wrong merge of records that agree in title and an author, and whose years are the same or missing, such as two John Smiths' "Poems", "Sonatas 1-2" and "Sonatas 12", or two books without ISBNs that differ only after the slash.
 - A wrong merge through a shared number, if the titles agree, nearly agree or are missing, and no two members clash.
 - A wrong ruling. It also hides any split between the groups that it parts, and any clash whose evidence leads through it.
 
@@ -138,11 +142,11 @@ These hold of the Stet library after any series of calls that return.
 **Matching and linking.** A rule on which two records match doesn't stop them from sharing a group through other records.
 - **Each likely match is found,** unless it has a typo in its title and no shared number. Finding those is only tested.
 - **The matches that are found are linked strongest first, and passed over for just the three reasons under "Linking".** That an undated record joins only one edition isn't proved, and doesn't always hold. Once a shared number has joined printings of 1990 and 2010, an undated record can bring in every edition between them.
-- **Two records match only if they share a number or an author,** and never if their titles give different volume numbers. Volume numbers that come only after " / " don't keep them apart.
+- **Two records match only if they share a number or an author,** and never if their titles are other volumes, on whichever side of a slash the numbers are.
 - **Two records always match if their titles, an author and their years agree.**
-- **Two records that are plainly two books never match.** For any other pair, a shared number counts.
+- **Two records that are plainly two books never match,** whether their titles or their statements tell them apart. For any other pair, a shared number counts.
 - **A match with no shared number never brings two such records into one group,** however long the chain between them.
-- **Two titles get the better of their points as written and their points without their statements.** So a statement never parts titles that agree or nearly agree as written, and two titles with no " / " are compared only as written. The rule for equals signs is only tested.
+- **Two titles get the better of their points as written and their points without their statements,** unless they're other volumes or plainly two books. So a statement never parts titles that agree or nearly agree as written, and two titles with no " / " are compared only as written. The rule for equals signs is only tested.
 - **A name that counts whole agrees with an equal one, and with no other.** That's proved of two names. Comparing two records' lists of authors is only tested.
 
 **Explanations and questions**

@@ -72,15 +72,20 @@ pub spec fn share_a_number(a: Profile, b: Profile) -> Bool {
 pub fn tell_apart(a: Profile, b: Profile) -> Bool {
   claim result == are_two_books(a, b)
 
-  are_other_volumes(a.numbers, b.numbers, titles.compare(a.title, b.title))
+  are_other_volumes(a.numbers, b.numbers, compare_titles(a, b))
 }
 
 pub fn compare(a: Profile, b: Profile) -> Comparison {
-  claim result.title == titles.compare(a.title, b.title)
-  claim title_points(result.title) == max(
-    title_points(titles.compare_readings(a.title.written, b.title.written)),
-    title_points(titles.compare_readings(a.title.bare(), b.title.bare())),
-  )
+  // The better reading of the titles counts, except for other volumes and two books.
+  claim (result.title is :other_volume) == are_two_volumes(a, b)
+  claim if are_two_books(a, b) { result.title is :different | :other_volume }
+  claim if not are_two_books(a, b) { result.title == titles.compare(a.title, b.title) }
+  claim if not are_two_volumes(a, b) and not are_two_books(a, b) {
+    title_points(result.title) == max(
+      title_points(titles.compare_readings(a.title.written, b.title.written)),
+      title_points(titles.compare_readings(a.title.bare(), b.title.bare())),
+    )
+  }
 
   // Two books never match, whatever they have in common. For any other pair, a shared number
   // counts.
@@ -111,7 +116,7 @@ pub fn compare(a: Profile, b: Profile) -> Comparison {
     }
   }
 
-  title = titles.compare(a.title, b.title)
+  title = compare_titles(a, b)
   Comparison {
     numbers: compare_numbers(a.numbers, b.numbers, title),
     title,
@@ -318,6 +323,19 @@ table year_points(agreement: YearAgreement) -> Int {
   :different => -20
 }
 
+// What follows a slash is usually a name, so it takes ISBNs to show that it tells two books apart.
+fn compare_titles(a: Profile, b: Profile) -> TitleAgreement {
+  title = titles.compare(a.title, b.title)
+  if title is :different | :other_volume { return title }
+
+  // The cheapest tests come first.
+  are_apart = a.title.has_statement()
+    and b.title.has_statement()
+    and have_own_isbns(a.numbers, b.numbers)
+    and titles.statements_differ(a.title, b.title)
+  if are_apart { :different } else { title }
+}
+
 // Only ISBNs can count against a match, since one book often has several numbers of the other
 // kinds.
 fn compare_numbers(a: [StandardNumber], b: [StandardNumber], title: TitleAgreement) -> Agreement {
@@ -328,10 +346,14 @@ fn compare_numbers(a: [StandardNumber], b: [StandardNumber], title: TitleAgreeme
 }
 
 fn are_other_volumes(a: [StandardNumber], b: [StandardNumber], title: TitleAgreement) -> Bool {
-  title is :different | :other_volume and has_own_isbn(a, b) and has_own_isbn(b, a)
+  title is :different | :other_volume and have_own_isbns(a, b)
 }
 
 fn has_isbn(list: [StandardNumber]) -> Bool { list.any(number => number.kind is :isbn) }
+
+fn have_own_isbns(a: [StandardNumber], b: [StandardNumber]) -> Bool {
+  has_own_isbn(a, b) and has_own_isbn(b, a)
+}
 
 fn has_own_isbn(list: [StandardNumber], other: [StandardNumber]) -> Bool {
   list.any(number => number.kind is :isbn and not other.has(number))

@@ -154,6 +154,16 @@ test "each two sample titles, authors and numbers agree as they did by hand" {
   }
 }
 
+test "each two sample titles agree as they did by hand when each has an ISBN of its own" {
+  shared: List<SampleNumber> = each([], [:set_isbn])
+  for ours in SampleTitle.all {
+    a = Sample { title: ours, authors: [:surname], year: 1995, numbers: shared + [:short_isbn] }
+    for theirs in SampleTitle.all {
+      expect_scored_by_hand(a, Sample { ..a, title: theirs, numbers: shared + [:other_isbn] })
+    }
+  }
+}
+
 test "each way of agreeing has the points in README.md" {
   found = Comparison {
     numbers: each(Agreement.all),

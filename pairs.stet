@@ -164,8 +164,9 @@ fn first_two_volumes(ids: [Text], graph: MatchGraph) -> RecordPair? {
     return pair_of(first, other, graph)
   }
 
-  // Each title now has the first one's numbers as written, without its statement, or both ways.
-  // Two of them clash just if one has them only in the first way, and the other only in the second.
+  // No title clashes with the first, and so none clashes with a title that has the first one's
+  // numbers in both readings. If any two of the rest clash, then the earliest of the rest clashes
+  // with one of the two.
   ours = profile_at(first, graph)
   prove every id in ids {
     if graph.profile_of(id) is some(profile) { not matching.are_two_volumes(ours, profile) }

@@ -368,11 +368,18 @@ test "a librarian who answers at random is never refused or asked twice, and get
 
 // One number joins these records, and which of them clash depends on both readings of their titles.
 test "the rules hold among any four volumes of a set, with or without statements" {
-  titles: List<SampleTitle> = [:volume_one, :volume_two, :credited_part, :run_on_part]
+  titles: List<SampleTitle> = [
+    :volume_one,
+    :volume_two,
+    :credited_part,
+    :run_on_part,
+    :credited_other_part,
+    :late_volume_one,
+  ]
   var world = World {}, batch = Map<Text, Sample>()
   batch["set"] = Sample { title: :plain, authors: [:surname], year: 1995, numbers: [:oclc] }
   for id in ["a", "b", "c", "d"] {
-    batch[id] = Sample { ..batch["set"], title: titles[each(0..4)] }
+    batch[id] = Sample { ..batch["set"], title: titles[each(0..titles.size)] }
   }
 
   world.store(world.put(batch))
@@ -388,7 +395,15 @@ fn numbered_sample(edit rng: random.Rng) -> Sample {
 }
 
 fn volume_sample(edit rng: random.Rng) -> Sample {
-  titles: List<SampleTitle> = [:plain, :subtitled, :other_subtitle, :swapped, :shortened]
+  titles: List<SampleTitle> = [
+    :plain,
+    :subtitled,
+    :other_subtitle,
+    :swapped,
+    :shortened,
+    :credited,
+    :credited_maps,
+  ]
   Sample {
     title: pick(if rng.chance(0.8) { titles[..] } else { SampleTitle.all[..] }, edit rng),
     authors: [pick(people, edit rng)],

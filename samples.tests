@@ -28,40 +28,86 @@ pub table SampleTitle  | text: Str {
   credited_translation | "Hobbit = Der kleine Hobbit / Tolkien ; Walter Scherf"
   credited_part        | "Hobbit, vol. 1 / Tolkien. Part 2"
   run_on_part          | "Hobbit, vol. 1. Tolkien, part 2"
+  credited_other_part  | "Hobbit, vol. 1 / by Tolkien. Part 3"
+  late_volume_one      | "Hobbit / Tolkien. Vol. 1"
+  late_volume_two      | "Hobbit / Tolkien. Vol. 2"
+  initialed_volume     | "Hobbit, vol. 1 / V. I. Tolkien"
+  credited_maps        | "Hobbit / Tolkien. The maps"
+  credited_surname     | "Hobbit / Tolkien"
 }
 
 table without_statement(title: SampleTitle) -> SampleTitle {
-  :credited             => :plain
-  :credited_typo        => :shortened
-  :credited_translation => :translated
-  :credited_part        => :volume_one
-  else                  => title
+  :credited or :credited_maps or :credited_surname => :plain
+  :late_volume_one or :late_volume_two => :plain
+  :credited_typo                       => :shortened
+  :credited_translation                => :translated
+  :credited_part or :credited_other_part or :initialed_volume => :volume_one
+  else                                 => title
 }
 
-// How two titles agree as they're written. `a` is listed before `b`.
+table statement_words(title: SampleTitle) -> Str {
+  :credited                             => "j r tolkien"
+  :credited_typo                        => "by tolkien"
+  :credited_translation                 => "tolkien walter scherf"
+  :credited_part                        => "tolkien part 2"
+  :credited_other_part                  => "by tolkien part 3"
+  :late_volume_one or :initialed_volume => "tolkien volume 1"
+  :late_volume_two                      => "tolkien volume 2"
+  :credited_maps                        => "tolkien maps"
+  :credited_surname                     => "tolkien"
+  else                                  => ""
+}
+
+// The volume numbers that a title gives as it's written.
+table volumes(title: SampleTitle) -> List<Int> {
+  :volume_one or :volume_one_spelled    => [1]
+  :late_volume_one or :initialed_volume => [1]
+  :volume_two or :late_volume_two       => [2]
+  :credited_part or :run_on_part        => [1, 2]
+  :credited_other_part                  => [1, 3]
+  else                                  => []
+}
+
+// How two titles agree as they're written, if they aren't other volumes. `a` is listed before `b`.
 table two_titles(a: SampleTitle, b: SampleTitle) -> TitleAgreement {
-  :plain                             | :shouted                       => :same
-  :plain or :shouted                 | :subtitled or :other_subtitle  => :subtitle_omitted
-  :plain or :shouted                 | :translated                    => :subtitle_omitted
-  :plain or :shouted                 | :swapped or :shortened         => :typo
-  :volume_one                        | :volume_one_spelled            => :same
-  :volume_one or :volume_one_spelled | :volume_two                    => :other_volume
-  :volume_one or :volume_one_spelled | :credited_part or :run_on_part => :other_volume
-  :volume_two                        | :credited_part or :run_on_part => :other_volume
-  :credited                          | :run_on                        => :same
-  :credited_part                     | :run_on_part                   => :same
-  _                                  | _                              => :different
+  :plain             | :shouted                      => :same
+  :plain or :shouted | :subtitled or :other_subtitle => :subtitle_omitted
+  :plain or :shouted | :translated                   => :subtitle_omitted
+  :plain or :shouted | :swapped or :shortened        => :typo
+  :volume_one        | :volume_one_spelled           => :same
+  :credited          | :run_on                       => :same
+  :credited_part     | :run_on_part                  => :same
+  _                  | _                             => :different
 }
 
 fn as_written(a: SampleTitle, b: SampleTitle) -> TitleAgreement {
   if a is :missing or b is :missing { return :unknown }
   if a == b { return :same }
+  if volumes(a).size > 0 and volumes(b).size > 0 and volumes(a) != volumes(b) {
+    return :other_volume
+  }
+
   if Int(a) < Int(b) { two_titles(a, b) } else { two_titles(b, a) }
 }
 
-fn title_agreement(a: SampleTitle, b: SampleTitle) -> TitleAgreement {
+fn better_reading(a: SampleTitle, b: SampleTitle) -> TitleAgreement {
   (whole, bare) = (as_written(a, b), as_written(without_statement(a), without_statement(b)))
   if title_points(bare) > title_points(whole) { bare } else { whole }
+}
+
+fn are_other_volumes(a: SampleTitle, b: SampleTitle) -> Bool {
+  start_alike = volumes(without_statement(a)) == volumes(without_statement(b))
+  giving_more = [a, b].count(title => volumes(title).size > volumes(without_statement(title)).size)
+  as_written(a, b) is :other_volume and not (start_alike and giving_more == 1)
+}
+
+fn has_own_word(title: SampleTitle, other: SampleTitle) -> Bool {
+  statement_words(title).words().any(word => not statement_words(other).words().has(word))
+}
+
+fn title_agreement(a: Sample, b: Sample) -> TitleAgreement {
+  if are_other_volumes(a.title, b.title) { return :other_volume }
+  if are_two_books(a, b) { :different } else { better_reading(a.title, b.title) }
 }
 
 // `could_be` has a letter for each author that the name might stand for.
@@ -111,15 +157,20 @@ pub fn Sample.record(self, id: Str) -> Record {
 pub fn agreement(a: Sample, b: Sample) -> Comparison {
   Comparison {
     numbers: number_agreement(a, b),
-    title: title_agreement(a.title, b.title),
+    title: title_agreement(a, b),
     authors: author_agreement(a, b),
     year: year_agreement(a, b),
   }
 }
 
-// Whether they have different titles, and each has an ISBN that the other lacks.
+// Whether they have different titles or statements, and each has an ISBN that the other lacks.
 pub fn are_two_books(a: Sample, b: Sample) -> Bool {
-  title_agreement(a.title, b.title) is :different | :other_volume
+  statements_differ = as_written(a.title, b.title) is :different | :other_volume
+    and has_own_word(a.title, b.title)
+    and has_own_word(b.title, a.title)
+  titles_differ =
+    are_other_volumes(a.title, b.title) or better_reading(a.title, b.title) is :different
+  (titles_differ or statements_differ)
     and not a.isbns().has_all(b.isbns())
     and not b.isbns().has_all(a.isbns())
 }

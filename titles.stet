@@ -19,9 +19,9 @@ pub type TitleAgreement =
 pub type Title {
   pub readonly written: Reading,
   // The title without its statement of responsibility, if it has one that may be left out.
-  pub readonly shortened: Box<Reading>?,
+  pub readonly shortened: Box<Reading>? = none,
   // The words of its statement, if it has one.
-  statement: Set<Text>,
+  statement: Set<Text> = Set(),
 }
 
 // A title, or the part before its statement, in the form in which it's compared.
@@ -55,14 +55,16 @@ pub spec fn have_other_statements(a: Title, b: Title) -> Bool {
 }
 
 pub fn Title.new(written: Str) -> Title {
-  claim if not written.contains(" / ") { result.shortened is none }
+  claim if not written.contains(" / ") { result.shortened is none and not result.has_statement() }
   claim not result.bare().joined.is_empty() or result.shortened is none
 
   (before, after) = written.cut_text(" / ")
+  statement = after else return Title { written: Reading(written) }
+  bare = Reading(before)
   Title {
     written: Reading(written),
-    shortened: if after is none { none } else { unless_wordless(Reading(before)) },
-    statement: Set.of(with_plain_volumes(significant_words(after else ""))),
+    shortened: if bare.joined.is_empty() { none } else { Box.of(bare) },
+    statement: Set.of(with_plain_volumes(significant_words(statement))),
   }
 }
 
@@ -71,14 +73,17 @@ pub fn Title.bare(self) -> read Reading {
   if @shortened is some(reading) { reading.value } else { @written }
 }
 
-pub fn Title.has_volume(self) -> Bool { @written.has_volume() and @bare().has_volume() }
+pub fn Title.has_statement(self) -> Bool { not @statement.is_empty() }
+
+pub fn Title.has_volume(self) -> Bool { @written.has_volume() }
 
 // Whether the two give the same volume numbers, both as written and without their statements.
 pub fn Title.has_volumes_of(self, other: Title) -> Bool {
   @written.volumes == other.written.volumes and @bare().volumes == other.bare().volumes
 }
 
-// Compares the titles as written and without their statements, and returns the closer agreement.
+// Compares the titles as written and without their statements, and returns the closer agreement
+// unless they're other volumes.
 pub fn compare(a: Title, b: Title) -> TitleAgreement {
   claim (result is :other_volume) == give_other_volumes(a, b)
 
@@ -93,12 +98,24 @@ pub fn compare(a: Title, b: Title) -> TitleAgreement {
 
   as_written = compare_readings(a.written, b.written)
   if a.shortened is none and b.shortened is none { return as_written }
+  if as_written is :other_volume and not only_one_adds_volumes(a, b) { return as_written }
   bare = compare_readings(a.bare(), b.bare())
   if Int(bare) < Int(as_written) { bare } else { as_written }
 }
 
-fn unless_wordless(take reading: Reading) -> Box<Reading>? {
-  if reading.joined.is_empty() { none } else { Box.of(reading) }
+// A name can read as a volume, as it does in "Works, vol. 2 / V. I. Lenin".
+fn only_one_adds_volumes(a: Title, b: Title) -> Bool {
+  a.bare().volumes == b.bare().volumes and a.adds_volumes() != b.adds_volumes()
+}
+
+fn Title.adds_volumes(self) -> Bool { @written.volumes != @bare().volumes }
+
+pub fn statements_differ(a: Title, b: Title) -> Bool {
+  claim result == have_other_statements(a, b)
+
+  not a.statement.has_all(b.statement)
+    and not b.statement.has_all(a.statement)
+    and compare_readings(a.written, b.written) is :different | :other_volume
 }
 
 fn Reading.new(written: Str) -> Reading {

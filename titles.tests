@@ -448,12 +448,31 @@ test "the reading with more points counts, and both titles are read in the same 
 }
 
 // "V. I." reads as volume 1.
-test "volume numbers differ only if they do in both readings" {
+test "volume numbers count as written, unless only one title adds to those that both start with" {
   expect agreement("Works, vol. 1 / Ann Lee", "Works, vol. 2{each("", " / Ann Lee")}")
     == :other_volume
   expect agreement("Works, vol. 2 / V. I. Lenin", "Works, vol. 2") == :same
-  expect agreement("Works / V. I. Lenin", "Works, vol. 2") == :different
-  expect agreement("Works / Ann Lee. Vol. 1", "Works / Ann Lee. Vol. 2") == :same
+  expect agreement("Works / V. I. Lenin", "Works, vol. 2") == :other_volume
+  expect agreement("Works / Ann Lee. Vol. 1", "Works / Ann Lee. Vol. 2") == :other_volume
+  expect agreement("Works, vol. 2 / V. I. Lenin", "Works, vol. 2 / Part 3") == :other_volume
+  expect agreement("Works / Ann Lee. Vol. 1", each("Works", "Works / Lee, v. I")) == :same
+}
+
+test "a statement's words are read as a title's are, but a leading A is an initial" {
+  for (a, b, expected) in [
+    ("Emma / A. Lee", "Emma / Bo Lee", true),
+    ("The / Emma", "Emma / Ann Lee", true),
+    ("Emma / ANN LÉE.", "Emma / by Lee, Ann", false),
+    ("Emma / the Lees", "Emma / by Lees", false),
+    ("Emma / Lee. Vol. II", "Emma / by Lee. Volume 2", false),
+    ("Emma / ", "Emma / Ann Lee", false),
+    // These agree or nearly agree as written.
+    ("Emma / Ann Lee", "Emma / Annl Ee", false),
+    ("Emma / Austen", "Emma / Austne", false),
+  ] {
+    expect statements_differ(Title(a), Title(b)) == expected
+    expect statements_differ(Title(b), Title(a)) == expected
+  }
 }
 
 const line_words: List<Text> = [
