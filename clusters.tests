@@ -344,6 +344,30 @@ test "a Jr. before the given name doesn't make one Smith agree with another" {
   expect names(catalog.groups()) == ["a", "b"]
 }
 
+test "a suffix, an honorific or a date doesn't make two people one author" {
+  (ours, theirs) = each(
+    ("Van Dyke, Jr., Henry", "Van Dyke, Jr., Paul"),
+    ("Smith, III, John", "Smith, III, Paul"),
+    ("Smith, Prof., John", "Smith, Prof., Mary"),
+    ("Smith (Jr.), John", "Smith, Mary"),
+    ("John Smith, b. 1950", "Barbara Smith"),
+    ("Smith, B. 1950-", "Smith, Carl"),
+  )
+  catalog = catalog_of([poems("a", [ours]), poems("b", [theirs])])
+  expect linked(catalog) == ["a", "b"] and catalog.explain("a", "b").points == 35
+}
+
+test "a suffix or a date doesn't part a person's books" {
+  (ours, theirs) = each(
+    ("Van Dyke, Jr., Henry", "Henry Van Dyke"),
+    ("Smith, III, John", "Smith, John"),
+    ("Geoffrey Chaucer, d. 1400", "Chaucer, Geoffrey, d. 1400"),
+    ("Marie de France, 12th century", "Marie de France"),
+    ("Van Dyke, M.D.", "Van Dyke, Mary D."),
+  )
+  expect linked(catalog_of([poems("a", [ours]), poems("b", [theirs])])) == ["ab 80"]
+}
+
 test "a placeholder for a number is reported, and joins no books" {
   number = each(
     StandardNumber { kind: :isbn, text: "9780000000002" },
