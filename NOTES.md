@@ -21,6 +21,7 @@ None.
 15. A slash or an equals sign without a space on each side is only punctuation, so two titles with no other kind compare as if the rules for them weren't there.
 16. A match with no shared number never brings together two years, two or more apart, that neither of its groups already had together.
 17. Other volumes, and records that are plainly two books, are never linked to each other except by a ruling, on whichever side of a slash they differ.
+18. Adding a suffix, an honorific or a date to a person's name, where README.md says that it's left out, never changes whom the name agrees with.
 
 ## Other rules
 - A book is an edition. Without a shared standard number, records whose years are two or more apart stay apart. A hardback and a paperback with the same title, author and year are one book, though their ISBNs differ, unless a record of one and a record of the other are plainly two books.

@@ -254,3 +254,86 @@ test "wherever an honorific or a role stands, the given name still counts" {
 }
 
 expect agree("John Smith, Jr., M.D.", "Smith, John")
+
+const family_names: List<Text> = ["Smith", "Van Dyke", "de la Mare", "Smith Jr.", "Толстой"]
+
+// Some of these look like a role or a date.
+const given_parts: List<Text> = [
+  "John", "J.", "M.D.", "Mary D.", "J. (John)", "Ed", "Al", "Ed 1950-", "B. 1950-", "Á. 1950-",
+  "A.D. 1950-", "August 1849-1912", "May B. 1950-", "Jan 1950-", "Sir John", "John et al.",
+]
+
+const suffixes: List<Text> = [
+  "Jr.", "Sr.", "II", "III", "IV", "Dr.", "Sir", "Prof.", "Rev.", "JR", "rev",
+]
+
+test "a name is the same with any suffixes or honorifics before its given names" {
+  suffix = suffixes[each(0..suffixes.size)]
+  between = each(
+    ", {suffix},",
+    " ({suffix}),",
+    ", ({suffix}),",
+    ",{suffix},",
+    ", {suffix}, Dr.,",
+    ", {suffix} Dr.,",
+    " ({suffix}), Rev.,",
+    ", {suffix}, b. 1950,",
+  )
+  for family in family_names {
+    for given in given_parts {
+      expect parse("{family}{between} {given}") == parse("{family}, {given}")
+      expect not agree("{family}{between} {given}", "{family}{between} Paul")
+    }
+  }
+}
+
+const dates: List<Text> = [
+  "1950-",
+  "1892-1973.",
+  "b. 1950",
+  "b.1950",
+  "[b. 978?]",
+  "d. 1400",
+  "Born 1950",
+  "DIED 1400",
+  "c. 1400",
+  "c1400",
+  "ca. 1340-ca. 1400",
+  "fl. 1380",
+  "active 1380s",
+  "approximately 1340-1400",
+  "12th century",
+  "12th/13th cent.",
+  "twelfth century",
+  "active early 12th century",
+  "384-322 B.C.",
+  "4 B.C.E.-65 C.E.",
+  "d. A.D. 79",
+  "b. 1564 or 1565",
+  "d. after 1400",
+  "1936 Jan. 5-",
+  "b. May 3, 1950",
+  "May 3, 1950",
+  "January 1950",
+  "b. 1340, d. 1400",
+  "d. 1400 et al.",
+]
+
+test "a name is the same with any date after a comma" {
+  date = dates[each(0..dates.size)]
+  spoken: List<Text> = [
+    "John Smith", "Marie de France", "Tolkien J.R.R.", "John Smith, Jr.", "John Smith, III",
+    "John Smith, M.D.", "John Smith (Jr.)", "Anonymous",
+  ]
+  for name in spoken + family_names {
+    expect parse("{name}, {date}") == parse(name)
+    expect parse("{name}, {date}, author") == parse(name)
+  }
+
+  for family in family_names {
+    for given in given_parts {
+      expect parse("{family}, {given}, {date}") == parse("{family}, {given}")
+      expect parse("{family}, {date}, {given}") == parse("{family}, {given}")
+    }
+  }
+}
