@@ -1,7 +1,8 @@
 # Notes
 
 ## Open questions
-None.
+- Should a role such as "ed." or "compiler" be left out of a name in spoken order? "John Smith, ed." isn't "John Smith", which is an accepted limit, and a date never changes whom a name agrees with. So "John Smith, 1950-, ed." isn't "John Smith" either. "Smith, John, 1950-, ed." is.
+- Should a suffix in parentheses be skipped when no comma follows it? "Smith (Jr.) John" and "Smith, (Jr.) John" count whole, so they aren't "John Smith". Skipping it there would make one author of "King (Jr.) High School" and "King (Sr.) High School", against rule 8.
 
 ## Rules that must always hold
 1. Two records that were ruled different never share a group, even through a chain of other matches.
@@ -46,7 +47,8 @@ None.
 - Both of two other volumes can match a record that gives no volume number, by the set's ISBN or by their title before the slash, and it then takes a ruling to part them.
 - A name that counts whole loses every "author" and "issuing body" at its end, as in "…, author, issuing body". It keeps any other role, date or "et al." In it, "&" is "and", and "+" and "#" are letters. Other punctuation parts its words, so "N.Y." is "N. Y.", and "Co-op" is "Co op" but not "Coop".
 - After a parenthesis, the dates, honorifics and roles are the common English ones that authors.stet lists, such as "b. 1892", "Prof." and "ed." Any other word makes the name count whole. A bare number is taken for a year, and "101st" isn't.
-- Only Jr., Sr., Dr., Sir, author, editor, translator and illustrator are left out of a person's name.
+- Jr., Sr., Dr., Sir, author, editor, translator and illustrator are left out of a person's name wherever they stand. II, III, IV, Prof. and Rev. are skipped only if given names follow, so "Henry, III" isn't "Henry, IV". Several in a row are all skipped, as in "Smith, Rev. Dr., John".
+- A date after a comma has a number or "century", and no other words but the common English ones that authors.stet lists. One that starts with a likely given name, as in "Strindberg, August 1849-1912", keeps that name. A date in parentheses still ends a person's name, so "Smith (1950-), John" agrees with any Smith.
 - Other authors agree if their last names are equal and their given names or initials fit. "Et al." and "and others" end a name, in any case or punctuation. Alone they count as no author, as do "Anonymous", "Various authors", "N/A" and the others that authors.stet lists.
 - The links in an explanation come in order from the first record given to the second, but each is written as it is in the group's evidence, with its lower ID first. A ruling in an explanation has its lower ID first too, however it was made.
 - An explanation of an ID that isn't loaded is refused for that reason, even if the ID is given twice.

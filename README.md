@@ -68,6 +68,8 @@ A slash or an equals sign without a space on each side is only punctuation, so "
 
 **Names of bodies.** A name counts whole when more of it follows a closing parenthesis with no comma between, as in "Washington (State). Department of Ecology". Dates, honorifics, roles and "et al." aren't more of a name. Such a name agrees only with another that counts whole and has the same words in the same order, including numbers and the words in parentheses. Case, accents and punctuation don't matter, "Dept." is "Department", and a closing "author" or "issuing body" is left out. Every other name is compared as a person's is, so "Ohio University" and "Ohio State University" still agree.
 
+**Names of people.** Jr., Sr., II, III, IV, Dr., Sir, Prof. and Rev. are skipped where they stand by themselves between the family name and the given names, in commas or parentheses. So "Van Dyke, Jr., Henry" and "Van Dyke (Jr.), Henry" are "Henry Van Dyke". A date after a comma is left out whole, with words such as "b.", "d." and "century". A capital letter before a year is still an initial, as in "Smith, B. 1950-".
+
 **Linking.** Rulings that two records are the same are linked first. Matches follow, strongest first, with ties settled by the records' IDs. A match is passed over for any of three reasons:
 - It would bring together two records that were ruled different.
 - It has no shared number, each group has a year that the other lacks, and together their years span more than one year. A missing year isn't a year. So an undated record joins one edition, and doesn't merge them all.
@@ -86,6 +88,7 @@ A correction regroups only the records that it can reach through matches and rul
 - With no shared number, a record dated a year from one of a book's far-apart printings stays out. "Emma" of 2009 doesn't join the printings of 1990 and 2010 that an ISBN has joined.
 - "N.Y." isn't "NY" in a name that counts whole.
 - Only the listed dates, honorifics and roles are left out of a name, so "John Smith, ed." and "Prof. John Smith" aren't "John Smith".
+- A degree reads as initials, since "John Smith, M.D." can't be told from "Van Dyke, M.D." So it isn't "John Smith", and it agrees with "Mary Smith".
 - A number in a series is a volume number. So "Henry IV, part 1" never matches "Henry IV, part 1 (Arden Shakespeare, vol. 12)", even with one ISBN.
 - Differently worded statements can part a hardback from its paperback, as "Emma / Ann Lee" and "Emma / by A. Lee" do.
 - "V. I." reads as a volume, so "Works / V. I. Lenin" is another volume than "Works, vol. 2".

@@ -1,5 +1,7 @@
 // Compares the names of authors, whether they're people or organizations.
 
+import unicode
+import ./numerals
 import ./words
 
 pub type Author =
@@ -101,11 +103,12 @@ fn whole_name(written: Str) -> Text {
 
 // Reads "J.R.R. Tolkien" or "Tolkien, John Ronald Reuel, 1892-1973".
 fn personal_name(written: Str) -> PersonalName? {
-  (family, rest) = written.cut('(').0.cut(',')
+  family = written.cut('(').0.cut(',').0
   family_words = name_words(family)
-  after_comma = rest else ""
-  given_part = if family_words.size == 1 { without_aside(after_comma) } else { after_comma }
-  var given = name_words(given_part.cut(',').0) + family_words
+
+  // "Homer, author" may go on to a given name, but "John Smith, author" is complete.
+  skips_roles = family_words.size == 1
+  var given = name_words(given_part(written[family.size..], skips_roles)) + family_words
   if names_nobody(given.join(" ")) { return none }
 
   // In "Tolkien J.R.R.", the initials come last with no comma to say so.
@@ -117,14 +120,73 @@ fn personal_name(written: Str) -> PersonalName? {
   PersonalName { last_name, given }
 }
 
-// Skips the "Jr.," of "Smith, Jr., John".
-fn without_aside(written: Str) -> Str {
-  (first, some(rest)) = written.cut(',') else return written
-  is_skipped = words.split(first) is [word]
-    and is_honorific_or_role(word)
-    and is_more_of_name(words.split(rest.cut(',').0))
-  if is_skipped { rest } else { written }
+// Finds the given names in what follows a family name, such as ", Jr., John" or "(Jr.), John". A
+// suffix is only skipped if they come after it, so "Henry, IV" isn't "Henry, III".
+fn given_part(rest: Str, skips_roles: Bool) -> Str {
+  var later = rest
+  while later.cut(',') is (part, some(next)) and is_skipped(part, skips_roles) { later = next }
+
+  (first, found) = (first_undated_part(rest.trim_prefix(",")), first_undated_part(later))
+  if found != first and has_given_name(found) { found } else { first }
 }
+
+fn first_undated_part(written: Str) -> Str {
+  written.cut('(').0.split(',').first_where(part => not is_date(part)) else ""
+}
+
+fn is_skipped(part: Str, skips_roles: Bool) -> Bool {
+  all = words.split(part)
+  if part.has('(') {
+    return part.count("(") == part.count(")") and all.all(is_suffix)
+  }
+
+  all.all(word => is_suffix(word) or (skips_roles and is_honorific_or_role(word))) or is_date(part)
+}
+
+// These are the suffixes and honorifics that may stand before the given names.
+fn is_suffix(word: Str) -> Bool {
+  word is "jr" | "sr" | "ii" | "iii" | "iv" | "dr" | "sir" | "prof" | "rev"
+}
+
+// Al and Ed are names, though "et al." and "ed." aren't.
+fn has_given_name(part: Str) -> Bool {
+  name_words(part)
+    .any(word => not is_aside(word) or word == "al" or (word == "ed" and starts_with_capital(part)))
+}
+
+// Whether a part between commas is just a date, such as "b. 1950" or "12th century".
+fn is_date(part: Str) -> Bool {
+  has_century = part.lower_ascii().contains("century")
+  (words.has_digit(part) or has_century)
+    and not starts_with_given_name(part)
+    and name_words(part).all(word => {
+      date_words.has(word)
+        or other_date_words.has(word)
+        or (has_century and numerals.read([word]) is not none)
+    })
+}
+
+// "B. 1950-" and "August 1849-1912" do, but "b. 1950" and "August 3" don't.
+fn starts_with_given_name(part: Str) -> Bool {
+  [word, next, ..] = words.split(part) else return false
+  if word.size == 1 {
+    return starts_with_capital(part) and not words.has_digit(word)
+  }
+
+  is_day = next.size <= 2 and words.has_digit(next)
+  word is "jan" | "mar" | "april" | "may" | "jun" | "june" | "august" | "ad" and not is_day
+}
+
+fn starts_with_capital(part: Str) -> Bool {
+  part.char_list().first_where(unicode.is_letter) is some(letter) and unicode.is_upper(letter)
+}
+
+// These aren't among `date_words`, since each of those stops some bodies' names from counting
+// whole.
+const other_date_words: List<Text> = words.split("""
+  approx about before after early mid late to and centuries e baptized bap
+  jan feb mar apr jun jul aug sep sept oct nov dec
+  """)
 
 // "No" is what's left of "No author".
 table names_nobody(name: Str) -> Bool {

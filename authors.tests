@@ -253,14 +253,39 @@ test "wherever an honorific or a role stands, the given name still counts" {
   }
 }
 
-expect agree("John Smith, Jr., M.D.", "Smith, John")
+test "a degree reads as initials, with or without a suffix before it" {
+  name = each("John Smith, M.D.", "John Smith, Jr., M.D.")
+  expect agree(name, "Mary Smith") and not agree(name, "Smith, John")
+}
+
+test "a suffix is skipped only before given names" {
+  expect not agree("Henry, III", each("Henry, IV", "Henry, IV, 1367-1413"))
+  ending = each(", Jr., ed.", " (Jr.), ed.", " (III)", " (Prof., Oxford, UK)", ", editor, Oxford")
+  expect parse("John Smith{ending}") == parse("John Smith")
+}
+
+test "a part with more than a date in it stays" {
+  expect not agree("Smith, 1950- John", "Smith, Mary")
+  expect not agree("Stanhope, 4th Earl of Chesterfield", "Stanhope, Hester")
+  expect parse("John Smith, b. 1950 (Akron, Ohio)") == parse("John Smith")
+}
+
+test "a role after a date is read as it is without the date" {
+  expect parse("John Smith, 1950-, ed.") == parse("John Smith, ed.")
+}
+
+test "a name that counts whole keeps its suffix" {
+  expect not agree("Vatican Council (II). Secretariat", "Vatican Council (III). Secretariat")
+  expect not agree("King (Jr.) High School", "King (Sr.) High School")
+}
 
 const family_names: List<Text> = ["Smith", "Van Dyke", "de la Mare", "Smith Jr.", "Толстой"]
 
 // Some of these look like a role or a date.
 const given_parts: List<Text> = [
   "John", "J.", "M.D.", "Mary D.", "J. (John)", "Ed", "Al", "Ed 1950-", "B. 1950-", "Á. 1950-",
-  "A.D. 1950-", "August 1849-1912", "May B. 1950-", "Jan 1950-", "Sir John", "John et al.",
+  "A.D. 1950-", "August 1849-1912", "May B. 1950-", "E. 1950-", "Jan 1950-", "Jun 1950-",
+  "Sir John", "John et al.",
 ]
 
 const suffixes: List<Text> = [
@@ -323,7 +348,7 @@ test "a name is the same with any date after a comma" {
   date = dates[each(0..dates.size)]
   spoken: List<Text> = [
     "John Smith", "Marie de France", "Tolkien J.R.R.", "John Smith, Jr.", "John Smith, III",
-    "John Smith, M.D.", "John Smith (Jr.)", "Anonymous",
+    "John Smith, M.D.", "John Smith, ed.", "John Smith (Jr.)", "Anonymous",
   ]
   for name in spoken + family_names {
     expect parse("{name}, {date}") == parse(name)
