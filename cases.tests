@@ -64,6 +64,8 @@ pub fn catalog_of(records: [Record], ruled: [Ruling] = []) -> Catalog {
   catalog
 }
 
+pub fn two_titles(a: Str, b: Str) -> Catalog { catalog_of([book("a", a), book("b", b)]) }
+
 pub fn grouped(catalog: Catalog) -> List<Text> {
   catalog.groups().map(group => group.members.join(" "))
 }

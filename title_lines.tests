@@ -2,12 +2,10 @@
 
 import ./cases {
   asked, book, catalog_of, expect_no_match, grouped, isbn, isbn_i, isbn_j, isbn_k, links, oclc,
+  two_titles,
 }
-import ./clusters { Catalog }
 import ./matching { Record }
 import ./numbers { StandardNumber }
-
-fn two_titles(a: Str, b: Str) -> Catalog { catalog_of([book("a", a), book("b", b)]) }
 
 test "a translated title is a subtitle only in a title that has no other" {
   both = "Le petit prince = The little prince"
