@@ -1,6 +1,7 @@
 // Catalogs whose titles have signs in them that aren't letters.
 
 import ./cases { expect_no_match, links, two_titles }
+import ./words
 
 test "a sharp or a flat tells two works apart" {
   (a, b) = each(
@@ -16,4 +17,27 @@ test "a sharp may be typed as # and a flat as b, but not as a word" {
 
   (sign, word) = each(("E♭", "E flat"), ("C♯", "C sharp"))
   expect_no_match(two_titles("Sonata in {sign}", "Sonata in {word}"), "a", "b", "30 different")
+}
+
+test "works in any two keys are linked just if the keys are the same" {
+  title = each("Sonata in K major", "Sonata (K)", "Sonate K-Dur / Ann Lée", "K")
+  var keys = List<(Text, Text)>()
+  for note in "ABCDEFG".chars {
+    for (sign, typed) in [("", ""), ("♯", "#"), ("#", "#"), ("♭", "b"), ("b", "b")] {
+      keys.push(("{note}{sign}", "{note}{typed}"))
+    }
+  }
+
+  for (ours, our_key) in keys {
+    for (theirs, their_key) in keys {
+      catalog = two_titles(title.replace("K", ours), title.replace("K", theirs))
+      expect (links(catalog) == ["a b 80 same"]) == (our_key == their_key)
+    }
+  }
+}
+
+test "a sharp or a flat is read as it's typed, in any text" (before: Text, after: Text) {
+  for (sign, typed) in [("♯", "#"), ("♭", "b")] {
+    expect words.split("{before}{sign}{after}") == words.split("{before}{typed}{after}")
+  }
 }
