@@ -5,7 +5,11 @@ import unicode
 
 // Returns the words in lower case, without accents or punctuation.
 pub fn split(text: Str) -> List<Text> {
-  folded = if text.is_ascii() { text.lower_ascii() } else { text_search.fold(unicode.nfkc(text)) }
+  folded = if text.is_ascii() {
+    text.lower_ascii()
+  } else {
+    text_search.fold(unicode.nfkc(with_plain_signs(text)))
+  }
 
   var words = List<Text>(), word = ""
   for c in folded.chars {
@@ -24,6 +28,19 @@ pub fn split(text: Str) -> List<Text> {
 }
 
 pub fn has_digit(word: Str) -> Bool { word.bytes.any(c => c.is_digit()) }
+
+fn with_plain_signs(text: Str) -> Text {
+  var plain = ""
+  for c in text.chars { plain.push_char(plain_sign(c)) }
+  plain
+}
+
+// A sharp or a flat may be all that tells two works apart.
+table plain_sign(c: Char) -> Char {
+  '♯'  => '#'
+  '♭'  => 'b'
+  else => c
+}
 
 // Apostrophes, and the primes and ties of romanized text, are left out without ending a word.
 fn is_silent(c: Char) -> Bool {
