@@ -41,3 +41,14 @@ test "a sharp or a flat is read as it's typed, in any text" (before: Text, after
     expect words.split("{before}{sign}{after}") == words.split("{before}{typed}{after}")
   }
 }
+
+test "a trademark sign hides no duplicate, but the letters TM aren't one" {
+  marked = "Java{each("™", "℠")} in a nutshell"
+  expect links(two_titles("Java in a nutshell", marked)) == ["a b 80 same"]
+  expect_no_match(
+    two_titles("Java™ in a nutshell", "JavaTM in a nutshell"),
+    "a",
+    "b",
+    "30 different",
+  )
+}
