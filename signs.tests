@@ -52,3 +52,10 @@ test "a trademark sign hides no duplicate, but the letters TM aren't one" {
     "30 different",
   )
 }
+
+// Titles and names are both read by `words.split`.
+test "each sign of ownership is punctuation, in any text" (before: Text, after: Text) {
+  for sign in "®©℗™℠".chars {
+    expect words.split("{before}{sign}{after}") == words.split("{before} {after}")
+  }
+}
