@@ -61,7 +61,7 @@ Two records are a likely match at 65 points or more.
 
 A slash or an equals sign without a space on each side is only punctuation, so "Emma/Jane Austen" differs from "Emma".
 
-**Signs.** "♯" is read as "#", and "♭" as "b", so "Prelude in C♯ minor" differs from "Prelude in C minor".
+**Signs.** "♯" is read as "#", and "♭" as "b", so "Prelude in C♯ minor" differs from "Prelude in C minor". "™" and "℠" are punctuation, as "®" is. All of this holds in names too.
 
 **Volumes of a set.** Two records whose titles differ aren't a match if each has a valid ISBN that the other lacks, whatever numbers they share. An ISBN's short and long spellings are one number. The rule doesn't apply to titles that agree, nearly agree or are missing. Two records that it covers are *plainly two books*, and a match with no shared number never brings them into one group. So a record with the set's bare title and no number joins one volume: the one that it matches most strongly, or the first by ID. The rule has these limits, each of which a ruling mends:
 - A record with the set's ISBN, LCCN or OCLC number, or with every volume's, can still chain the volumes into one group.
@@ -96,6 +96,7 @@ A correction regroups only the records that it can reach through matches and rul
 - "V. I." reads as a volume, so "Works / V. I. Lenin" is another volume than "Works, vol. 2".
 - A title's own slash starts its statement if it has spaces, so "Either / or / Kierkegaard" isn't "Either/or".
 - The words "sharp" and "flat" stay words, so "E flat" isn't "E♭".
+- "TM" isn't "™", so "JavaTM in a nutshell" isn't "Java™ in a nutshell".
 - "The A.B.C. murders" isn't "The ABC murders", since its A is taken for an article.
 
 ## Explanations and questions

@@ -35,11 +35,13 @@ fn with_plain_signs(text: Str) -> Text {
   plain
 }
 
-// A sharp or a flat may be all that tells two works apart.
+// A sharp or a flat may be all that tells two works apart. A trademark sign tells none apart, but
+// its normal form is the letters "TM".
 table plain_sign(c: Char) -> Char {
-  '♯'  => '#'
-  '♭'  => 'b'
-  else => c
+  '♯'        => '#'
+  '♭'        => 'b'
+  '™' or '℠' => ' '
+  else       => c
 }
 
 // Apostrophes, and the primes and ties of romanized text, are left out without ending a word.
