@@ -130,7 +130,7 @@ Both follow from the records and rulings as they are now, so the service stores 
 ## What's proved
 These hold of the Stet library after any series of calls that return.
 
-**One gap is common to them all.** Reading a record's title, names and numbers is only tested. So is deciding whether two titles, authors or years agree, and so are the points. The proofs take those answers as given, so they don't show that a group is really one book. [REVIEWS.md](REVIEWS.md) has cases where it isn't.
+**One gap is common to them all.** Reading a record's title, names and numbers is only tested, including its volume numbers, its statement's words, and what's left out of a person's name. So is deciding whether two titles, authors or years agree, and so are the points. The proofs take those answers as given, so they don't show that a group is really one book. [REVIEWS.md](REVIEWS.md) has cases where it isn't, some of which have since been mended.
 
 **Rulings and corrections**
 - **Two records that were ruled different never share a group, and two that were ruled the same always do.** That includes what follows from a chain of rulings, even through absent records.
@@ -148,7 +148,8 @@ These hold of the Stet library after any series of calls that return.
 
 **Matching and linking.** A rule on which two records match doesn't stop them from sharing a group through other records.
 - **Each likely match is found,** unless it has a typo in its title and no shared number. Finding those is only tested.
-- **The matches that are found are linked strongest first, and passed over for just the three reasons under "Linking".** That an undated record joins only one edition isn't proved, and doesn't always hold. Once a shared number has joined printings of 1990 and 2010, an undated record can bring in every edition between them.
+- **The matches that are found are linked strongest first, and passed over for just the three reasons under "Linking".**
+- **A match with no shared number never brings together two years, two or more apart, that neither of its groups already had together.**
 - **Two records match only if they share a number or an author,** and never if their titles are other volumes, on whichever side of a slash the numbers are.
 - **Two records always match if their titles, an author and their years agree.**
 - **Two records that are plainly two books never match,** whether their titles or their statements tell them apart. For any other pair, a shared number counts.
@@ -176,7 +177,7 @@ Indexes and arithmetic are checked at run time. So is it that no two groups have
 ## Size
 On one core, a million records from forty libraries load in about 17 s, and a ruling on a group of forty takes 0.1 ms. That test's memory peaks at about 2.2 GB, including Go's copies. To measure it, run `go test -v -records 1000000` in hosts/go.
 
-A title with a statement is read twice, so that million takes about 1.6 times as long if every title has one. Other catalogs take up to about twice as long, and a little more if their statements are several times as long as their titles.
+A title with a statement is read twice, and the statement by itself too, so that million takes about 1.9 times as long if every title has one. Other catalogs take up to about twice as long, and a little more if their statements are several times as long as their titles.
 
 A call's work grows with the square of the number of records that all match each other: among 5,000 records of one book, a ruling takes 2 s. So send records in batches, and after a restart send the rulings first. A thousand records of one book load in 0.2 s together, and in 27 s one at a time.
 
