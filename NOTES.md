@@ -1,57 +1,47 @@
 # Notes
 
-## Open questions
-- Should a role such as "ed." or "compiler" be left out of a name in spoken order? "John Smith, ed." isn't "John Smith", which is an accepted limit, and a date never changes whom a name agrees with. So "John Smith, 1950-, ed." isn't "John Smith" either. "Smith, John, 1950-, ed." is.
-- Should a suffix in parentheses be skipped when no comma follows it? "Smith (Jr.) John" and "Smith, (Jr.) John" count whole, so they aren't "John Smith". Skipping it there would make one author of "King (Jr.) High School" and "King (Sr.) High School", against rule 8.
-
 ## Rules that must always hold
 1. Two records that were ruled different never share a group, even through a chain of other matches.
 2. Two records that were ruled the same always share a group.
 3. A ruling is refused exactly when it contradicts earlier rulings. The refusal shows those rulings, and changes nothing.
-4. The same records and rulings give the same groups, identifiers and evidence, whatever order they came in and whatever was corrected on the way.
+4. The same records and rulings give the same groups, identifiers, evidence, questions and explanations, whatever order they came in and whatever was corrected on the way. Asking changes nothing.
 5. Every record is in exactly one group, and that group's evidence connects all of its members, strongest first.
 6. Every group identifier that was ever given out still says where each of its members is now.
-7. Two records with different titles, each with an ISBN of its own, are plainly two books, and are never linked to each other except by a ruling.
+7. Other volumes, and records that are plainly two books, are never linked to each other except by a ruling, on whichever side of a slash they differ.
 8. Two bodies whose names count whole, and differ in a word, never count as the same author.
 9. A match with no shared number never brings two records that are plainly two books into one group, however long the chain between them.
 10. A match is passed over only for one of the three reasons that README.md gives.
 11. Either answer to a listed question is accepted, and that pair isn't asked about again while the ruling stands.
-12. The same records and rulings give the same questions and explanations in any order, and asking changes nothing.
-13. An explanation shows only links, matches and rulings that are true of the catalog now.
-14. Two titles that agree or nearly agree when their slashes and equals signs are taken as punctuation still do one or the other.
-15. A slash or an equals sign without a space on each side is only punctuation, so two titles with no other kind compare as if the rules for them weren't there.
-16. A match with no shared number never brings together two years, two or more apart, that neither of its groups already had together.
-17. Other volumes, and records that are plainly two books, are never linked to each other except by a ruling, on whichever side of a slash they differ.
-18. Adding a suffix, an honorific or a date to a person's name, where README.md says that it's left out, never changes whom the name agrees with.
+12. An explanation shows only links, matches and rulings that are true of the catalog now.
+13. Two titles that agree or nearly agree when their slashes and equals signs are taken as punctuation still do one or the other.
+14. A slash or an equals sign without a space on each side is only punctuation.
+15. A match with no shared number never brings together two years, two or more apart, that neither of its groups already had together.
+16. Adding a suffix, an honorific or a date to a person's name, where README.md says that it's left out, never changes whom the name agrees with.
 
 ## Other rules
-- A book is an edition. Without a shared standard number, records whose years are two or more apart stay apart. A hardback and a paperback with the same title, author and year are one book, though their ISBNs differ, unless a record of one and a record of the other are plainly two books.
+- A book is an edition, and not a binding. So a hardback and a paperback with the same title, author and year are one book, though their ISBNs differ.
 - The points in README.md prefer a missed duplicate to a wrong merge.
-- An identifier names one exact set of records, so a group that gains or loses a record gets another. The old one can be traced.
+- A group that gains or loses a record gets another identifier. One that forms again with the same members has its old identifier, and is current again.
 - A ruling outlives its records, until it's withdrawn. It may also arrive before them. If A is ruled the same as B, and B as C, then A and C share a group even while B is absent.
 - A ruling that's repeated is accepted, and changes nothing. To reverse one, withdraw it first.
-- A ruling that names one record twice is refused. So is withdrawing a ruling that wasn't made, or removing a record that isn't loaded.
-- A batch is refused whole if it has an empty ID, two different records with one ID, or text that isn't UTF-8.
+- A ruling that names one record twice is refused.
+- A batch is refused whole if it has text that isn't UTF-8.
 - IDs are compared and ordered byte by byte. Two records from one library can match.
-- A group that forms again with the same members has its old identifier, and is current again.
 - `Remember` refuses a group whose members don't fit its identifier. It refuses in the same way one with no members, an empty ID among them, or one member twice.
 - A group's evidence has only the links that joined it, and not every match within it. It may include a ruling that names an absent record.
 - A malformed standard number, such as an ISBN with a wrong check digit, is reported and ignored, and its record is still loaded. So is a placeholder: an ISBN of one repeated digit, in either spelling, or another number that's all zeros. ISSNs aren't taken, since a whole series shares one.
-- Titles are compared without case, accents, punctuation, spacing, "the", or a leading "a" or "an". Other languages' articles count as words.
+- Titles are compared without case, accents, punctuation, spacing, "the", or a leading "a" or "an". Other languages' articles count as words. Spacing and punctuation do count where they make a volume number, as they do in "Year book 1994" and "V-2".
 - A subtitle starts at the first `:`, `;`, `(` or `[`, apart from a bracket that opens the title. If there's none, it starts at `, or,`, and failing that at the first ` = `. An earlier kind of mark counts even with no words after it, so "Emma = Ema :" doesn't nearly agree with "Emma". A subtitle can be left out unless its own words include a digit or a volume number, so "Henry V : three essays" nearly agrees with "Henry V". A whole title is still read across the mark: "vol. [2]" is volume 2, and "V : three" is volume 3.
-- Titles are compared as written, and with both statements of responsibility left out, and the reading with more points counts, apart from README.md's two exceptions. One title as written is never compared with the other's shortened form, so "Either / or / Kierkegaard" isn't "Either/or". A statement stays if there's no word before it but "the".
-- A statement's words are read as a title's are, in any order, so "the" isn't one and "Vol. II" is "Volume 2". A leading "A" is a word there. A statement that stays is still a statement.
+- One title as written is never compared with the other without its statement. A statement stays if there's no word before it but "the".
+- A statement's words are read as a title's are, in any order, so "the" isn't one and "Vol. II" is "Volume 2". A leading "A" is a word there. A statement that can't be left out still has its words compared.
 - The spaces around a slash or an equals sign are plain ones. A tab or a no-break space doesn't count.
 - A typo is one letter added or dropped, or two swapped, in one word of five letters or more. A replaced letter isn't one, because of pairs such as Microeconomics and Macroeconomics. Numbers, whether in digits, English or Roman numerals, and words in scripts other than Latin, Greek and Cyrillic have no typos.
 - A volume number follows "volume", "part", "book", "number", "tomo", "том", "Teil" or another of the words that titles.stet lists, or is an ordinal before one, as in "second part". It's read in digits, in English up to ninety-nine, and in Roman numerals up to CCCXCIX. "Vol. 1-2" is volume 1. A Roman numeral alone isn't a volume number, so "Rocky" nearly agrees with "Rocky: II".
-- Both of two other volumes can match a record that gives no volume number, by the set's ISBN or by their title before the slash, and it then takes a ruling to part them.
-- A name that counts whole loses every "author" and "issuing body" at its end, as in "…, author, issuing body". It keeps any other role, date or "et al." In it, "&" is "and", and "+" and "#" are letters. Other punctuation parts its words, so "N.Y." is "N. Y.", and "Co-op" is "Co op" but not "Coop".
+- A name that counts whole may lose several closing roles, as in "…, author, issuing body". In it, "&" is "and", and "+" and "#" are letters. Other punctuation parts its words, so "N.Y." is "N. Y.", and "Co-op" is "Co op" but not "Coop".
 - After a parenthesis, the dates, honorifics and roles are the common English ones that authors.stet lists, such as "b. 1892", "Prof." and "ed." Any other word makes the name count whole. A bare number is taken for a year, and "101st" isn't.
 - Jr., Sr., Dr., Sir, author, editor, translator and illustrator are left out of a person's name wherever they stand. II, III, IV, Prof. and Rev. are skipped only if given names follow, so "Henry, III" isn't "Henry, IV". Several in a row are all skipped, as in "Smith, Rev. Dr., John".
-- A date after a comma has a number or "century", and no other words but the common English ones that authors.stet lists. One that starts with a likely given name, as in "Strindberg, August 1849-1912", keeps that name. A date in parentheses still ends a person's name, so "Smith (1950-), John" agrees with any Smith.
+- A date after a comma has a number or "century", and no other words but the common English ones that authors.stet lists. One that starts with a likely given name, as in "Strindberg, August 1849-1912", keeps that name. A date in parentheses ends a person's name.
 - Other authors agree if their last names are equal and their given names or initials fit. "Et al." and "and others" end a name, in any case or punctuation. Alone they count as no author, as do "Anonymous", "Various authors", "N/A" and the others that authors.stet lists.
-- The links in an explanation come in order from the first record given to the second, but each is written as it is in the group's evidence, with its lower ID first. A ruling in an explanation has its lower ID first too, however it was made.
+- Each link or ruling in an explanation has its lower ID first, whichever way the links lead and however the ruling was made.
 - An explanation of an ID that isn't loaded is refused for that reason, even if the ID is given twice.
-- A split is asked about for each two groups, with no limit, however many groups share one number.
 - A split is the best of the pairs that could be one. A pair with more points that clashes, or that only nearly agrees, doesn't hide it.
-- A missing title or year neither differs nor nearly agrees, so it never makes a link weak. Nor do authors or ISBNs that differ.

@@ -81,6 +81,7 @@ A correction regroups only the records that it can reach through matches and rul
 
 **Other wrong merges** that take a ruling to part:
 - An agency's reports for two years running are one book, unless their titles give the years.
+- Two other volumes can both match a record that gives no volume number, by the set's ISBN or by their title before the slash.
 - "Part B", "v2" and a bare "#2" aren't volume numbers, so such volumes can merge through their set's number.
 - What follows a slash can still be lost, unless it gives another volume or each record has an ISBN of its own. So without ISBNs, "Works / Ann Lee. The poems" agrees with "Works / Ann Lee. The plays". Even with them it's lost if only one statement has a word of its own, so "Either / or" agrees with "Either".
 - Punctuation doesn't count in a title's numbers, so "Sonatas 1-2" is "Sonatas 12".
@@ -89,7 +90,8 @@ A correction regroups only the records that it can reach through matches and rul
 **Other missed duplicates** that take a ruling to join:
 - With no shared number, a record dated a year from one of a book's far-apart printings stays out. "Emma" of 2009 doesn't join the printings of 1990 and 2010 that an ISBN has joined.
 - "N.Y." isn't "NY" in a name that counts whole.
-- Only the listed dates, honorifics and roles are left out of a name, so "John Smith, ed." and "Prof. John Smith" aren't "John Smith".
+- Only the listed dates, honorifics and roles are left out of a name, so "John Smith, ed." and "Prof. John Smith" aren't "John Smith". Nor is "John Smith, 1950-, ed."
+- "Smith (Jr.) John" counts whole, as "King (Jr.) High School" has to, so it isn't "John Smith".
 - A degree reads as initials, since "John Smith, M.D." can't be told from "Van Dyke, M.D." So it isn't "John Smith", and it agrees with "Mary Smith".
 - A number in a series is a volume number. So "Henry IV, part 1" never matches "Henry IV, part 1 (Arden Shakespeare, vol. 12)", even with one ISBN.
 - Differently worded statements can part a hardback from its paperback, as "Emma / Ann Lee" and "Emma / by A. Lee" do.

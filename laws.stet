@@ -30,7 +30,7 @@ pub spec fn Catalog.has_same_facts_as(self, other: Catalog) -> Bool {
   }
 }
 
-// Rule 4. Two groups are equal only if their ids, their members and their evidence are.
+// Rule 4, for groups. Two are equal only if their ids, their members and their evidence are.
 pub proof fn same_facts_give_same_groups(
   a: Catalog,
   b: Catalog,
@@ -169,7 +169,7 @@ pub spec fn Catalog.links_to_year(self, evidence: [Link], record: Text, year: i3
   }
 }
 
-// Rule 16. If a match with no shared number joins a group that has one year to a group that has
+// Rule 15. If a match with no shared number joins a group that has one year to a group that has
 // another, two or more apart, then one of those groups already had both.
 pub proof fn no_match_mixes_years(catalog: Catalog, group: Group, at: Size, x: i32, y: i32) {
   require catalog.has_group(group) and (Int(x) - y >= 2 or Int(y) - x >= 2)
@@ -259,7 +259,7 @@ pub proof fn ruled_pair_is_not_asked(catalog: Catalog, question: Question) {
   }
 }
 
-// Rule 12, for explanations.
+// Rule 4, for explanations.
 pub proof fn same_facts_give_same_explanation(
   a: Catalog,
   b: Catalog,
@@ -290,7 +290,7 @@ pub proof fn same_facts_give_same_explanation(
   }
 }
 
-// Rule 12, for questions. `questions` and `questions_for` claim that they list these, in order.
+// Rule 4, for questions. `questions` and `questions_for` claim that they list these, in order.
 pub proof fn same_facts_give_same_questions(
   a: Catalog,
   b: Catalog,
@@ -309,7 +309,7 @@ pub proof fn same_facts_give_same_questions(
   )
 }
 
-// Rule 13.
+// Rule 12.
 pub proof fn explanation_is_true(
   catalog: Catalog,
   first: Text,
