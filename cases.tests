@@ -1,17 +1,28 @@
-// Small catalogs with something to ask or explain, and short ways to write what comes of them.
+// What the tests share: a few small catalogs, and short ways to write records, rulings and what
+// comes of them.
 
 import ./clusters { Catalog }
+import ./groups { Group }
 import ./matching { Record }
 import ./numbers { StandardNumber }
+import ./questions { Question }
 import ./rulings { Ruling }
 
-pub fn book(id: Str, title: Str, numbers: [StandardNumber] = [], year: i32? = 1994) -> Record {
-  Record { id, title, authors: ["Lee, Ann"], year, numbers }
+pub fn book(
+  id: Str,
+  title: Str,
+  numbers: [StandardNumber] = [],
+  year: i32? = 1994,
+  authors: [Text] = ["Lee, Ann"],
+) -> Record {
+  Record { id, title, authors, year, numbers }
 }
 
 pub fn isbn(text: Str) -> StandardNumber { StandardNumber { kind: :isbn, text } }
 
 pub fn oclc(text: Str) -> StandardNumber { StandardNumber { kind: :oclc, text } }
+
+pub fn lccn(text: Str) -> StandardNumber { StandardNumber { kind: :lccn, text } }
 
 pub const isbn_i = isbn("9780141439587")
 pub const isbn_j = isbn("9780199535521")
@@ -64,22 +75,42 @@ pub fn catalog_of(records: [Record], ruled: [Ruling] = []) -> Catalog {
   catalog
 }
 
-pub fn two_titles(a: Str, b: Str) -> Catalog { catalog_of([book("a", a), book("b", b)]) }
-
-pub fn grouped(catalog: Catalog) -> List<Text> {
-  catalog.groups().map(group => group.members.join(" "))
+// Records a and b, which differ only in their titles.
+pub fn two_titles(a: Str, b: Str, shared: [StandardNumber] = []) -> Catalog {
+  catalog_of([book("a", a, shared), book("b", b, shared)])
 }
 
-// Gives each link of the evidence, with its points and how its titles agree.
+// Records a and b, which differ only in their authors.
+pub fn two_authors(a: Str, b: Str) -> Catalog {
+  catalog_of([book("a", "Poems", authors: [a]), book("b", "Poems", authors: [b])])
+}
+
+// Gives each group's members, as in "a b".
+pub fn members(list: [Group]) -> List<Text> { list.map(group => group.members.join(" ")) }
+
+pub fn grouped(catalog: Catalog) -> List<Text> { members(catalog.groups()) }
+
+// Gives each link of the evidence, with its points and how its titles agree, as in "a b 80 same".
 pub fn links(catalog: Catalog) -> List<Text> {
   catalog.groups().flat_map(group => group.evidence).map(link => {
-    :matched(comparison) = link.basis else panic("there are no rulings")
-    "{link.first} {link.second} {link.strength} {comparison.title.name}"
+    basis = match link.basis {
+      :matched(comparison) => comparison.title.name
+      :ruled_same => "ruled"
+    }
+
+    "{link.first} {link.second} {link.strength} {basis}"
   })
 }
 
-pub fn asked(catalog: Catalog) -> List<Text> {
-  catalog.questions().map(each => "{each.kind.name} {each.first} {each.second}")
+// Gives each question with its points, as in "split a b 65".
+pub fn asked(catalog: Catalog) -> List<Text> { catalog.questions().map(summary) }
+
+pub fn asked_for(catalog: Catalog, record: Str) -> List<Text> {
+  catalog.questions_for(record).map(summary)
+}
+
+fn summary(question: Question) -> Text {
+  "{question.kind.name} {question.first} {question.second} {question.points}"
 }
 
 pub fn expect_no_match(catalog: Catalog, first: Str, second: Str, expected: Str) {

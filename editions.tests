@@ -36,12 +36,12 @@ test "a mistyped year doesn't merge the years that follow" {
     book("e", "Emma", year: 1997),
   ])
   expect grouped(catalog) == ["a b", "c d", "e"]
-  expect links(catalog) == ["a b 95 same", "c d 70 same"] and asked(catalog) == ["weak_link c d"]
+  expect links(catalog) == ["a b 95 same", "c d 70 same"] and asked(catalog) == ["weak_link c d 70"]
 }
 
 test "two editions that share only their first year are a split" {
   catalog =
     catalog_of(printings + [book("c", "Emma", [isbn_j], 1990), book("d", "Emma", [isbn_j], 1995)])
   expect grouped(catalog) == ["a b", "c d"]
-  expect asked(catalog) == ["split a c"] and catalog.questions()[0].points == 65
+  expect asked(catalog) == ["split a c 65"]
 }

@@ -1,14 +1,7 @@
 import random
-import ./cases { book, catalog_of, different, isbn, oclc, same }
+import ./cases { asked, asked_for, book, catalog_of, different, isbn, lccn, oclc, same }
 import ./clusters { Catalog }
 import ./matching { Record }
-import ./numbers { StandardNumber }
-
-fn described(list: [Question]) -> List<Text> {
-  list.map(each => "{each.kind.name} {each.first} {each.second} {each.points}")
-}
-
-fn asked(catalog: Catalog) -> List<Text> { described(catalog.questions()) }
 
 test "a bare title's link is asked about until it's ruled on, and again if that's withdrawn" {
   var catalog = catalog_of(cases.rings)
@@ -64,7 +57,7 @@ test "a shared number makes up for nearly agreeing, but not for titles that diff
 test "a record's questions are those of its whole group" {
   catalog = catalog_of(cases.reports + cases.rings, [same("a", "absent")])
   expect asked(catalog) == ["weak_link a c 70", "weak_link h i 70"]
-  expect described(catalog.questions_for("k")) == ["weak_link h i 70"]
+  expect asked_for(catalog, "k") == ["weak_link h i 70"]
   expect catalog.questions_for("b").is_empty()
 
   id = each("x", "absent", "")
@@ -143,9 +136,8 @@ test "records that clash, or whose numbers only look alike, aren't a split" {
   expect asked(catalog_of(volumes)).is_empty()
   expect asked(catalog_of(cases.works[1..])).is_empty()
 
-  lccn = StandardNumber { kind: :lccn, text: "79139101" }
-  expect asked(catalog_of([book("a", "Emma", [lccn]), book("b", "Dune", [oclc("79139101")])]))
-    .is_empty()
+  alike = [book("a", "Emma", [lccn("79139101")]), book("b", "Dune", [oclc("79139101")])]
+  expect asked(catalog_of(alike)).is_empty()
 }
 
 test "questions come by kind and then by pair, whatever order the records came in" {
@@ -163,7 +155,7 @@ test "questions come by kind and then by pair, whatever order the records came i
     "weak_link s v1 80",
     "weak_link s v2 80",
   ]
-  expect described(catalog.questions_for("g")) == ["split d e 65"]
+  expect asked_for(catalog, "g") == ["split d e 65"]
   expect catalog.questions_for("b").is_empty()
   expect catalog.questions_for("x") fails :unknown_record("x")
   expect catalog.explain("a", "a") fails :self_comparison("a")

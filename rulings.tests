@@ -1,6 +1,4 @@
-fn same(first: Str, second: Str) -> Ruling { Ruling { first, second, verdict: :same } }
-
-fn different(first: Str, second: Str) -> Ruling { Ruling { first, second, verdict: :different } }
+import ./cases { different, same }
 
 fn rulings_of(list: [Ruling]) -> Rulings {
   var rulings = Rulings()

@@ -1,7 +1,7 @@
 // Catalogs whose libraries send the whole title line, with a slash or an equals sign in it.
 
 import ./cases {
-  asked, book, catalog_of, expect_no_match, grouped, isbn, isbn_i, isbn_j, isbn_k, links, oclc,
+  asked, book, catalog_of, expect_no_match, grouped, isbn_i, isbn_j, isbn_k, links, oclc,
   two_titles,
 }
 import ./matching { Record }
@@ -10,7 +10,7 @@ import ./numbers { StandardNumber }
 test "a translated title is a subtitle only in a title that has no other" {
   both = "Le petit prince = The little prince"
   for catalog in [two_titles("Le petit prince", both), two_titles("{both} : a story", both)] {
-    expect links(catalog) == ["a b 70 subtitle_omitted"] and asked(catalog) == ["weak_link a b"]
+    expect links(catalog) == ["a b 70 subtitle_omitted"] and asked(catalog) == ["weak_link a b 70"]
   }
 
   expect_no_match(two_titles("E = mc2", "E"), "a", "b", "30 different")
@@ -29,18 +29,18 @@ test "a book's records are one group, with or without their statements" {
 }
 
 test "a statement doesn't weaken a link through a shared number" {
-  numbers = [isbn("9780141439587")]
-  catalog = catalog_of([book("a", "Emma / Ann Lee.", numbers), book("b", "Emma", numbers)])
+  catalog = two_titles("Emma / Ann Lee.", "Emma", [isbn_i])
   expect links(catalog) == ["a b 130 same"] and asked(catalog).is_empty()
 }
 
 test "titles that nearly agree without their statements are a weak link" {
-  (a, b, expected) = each(
-    ("The hobbit / by Ann Lee", "The hobbbit / Ann Lee.", "a b 65 typo"),
-    ("Emma : a novel / Ann Lee.", "Emma", "a b 70 subtitle_omitted"),
+  (a, b, points, agreement) = each(
+    ("The hobbit / by Ann Lee", "The hobbbit / Ann Lee.", 65, "typo"),
+    ("Emma : a novel / Ann Lee.", "Emma", 70, "subtitle_omitted"),
   )
   catalog = two_titles(a, b)
-  expect links(catalog) == [expected] and asked(catalog) == ["weak_link a b"]
+  expect links(catalog) == ["a b {points} {agreement}"]
+  expect asked(catalog) == ["weak_link a b {points}"]
 }
 
 test "a slash may be part of the title" {
@@ -68,7 +68,7 @@ test "a title line may have both a translated title and a statement" {
   ])
   expect grouped(catalog) == ["a b c", "d"]
   expect links(catalog) == ["b c 80 same", "a b 70 subtitle_omitted"]
-  expect asked(catalog) == ["weak_link a b"]
+  expect asked(catalog) == ["weak_link a b 70"]
 
   explanation = catalog.explain("a", "c")
   expect explanation.points == 70 and explanation.reason is :together(_)
@@ -83,7 +83,7 @@ test "two volumes clash though the group's first volume clashes with neither" {
     book(b, "Works, vol. 1. Ann Lee, part 2", [oclc("42")]),
     book(c, "Works, vol. 1", [oclc("42")]),
   ])
-  expect catalog.groups().size == 1 and asked(catalog) == ["clash b c"]
+  expect catalog.groups().size == 1 and asked(catalog) == ["clash b c 40"]
 }
 
 test "volumes stay apart, on whichever side of the slash their numbers are" {
@@ -92,8 +92,7 @@ test "volumes stay apart, on whichever side of the slash their numbers are" {
     ("Works. Vol. 1", "Works / Ann Lee. Vol. 2"),
     ("Works, vol. 1 / Ann Lee. Part 1", "Works, vol. 1 / Ann Lee. Part 2"),
   )
-  (bare, numbered) =
-    (two_titles(a, b), catalog_of([book("a", a, [isbn_k]), book("b", b, [isbn_k])]))
+  (bare, numbered) = (two_titles(a, b), two_titles(a, b, [isbn_k]))
   expect_no_match(bare, "a", "b", "-10 other_volume")
   expect_no_match(numbered, "a", "b", "40 other_volume")
   expect asked(bare).is_empty() and asked(numbered).is_empty()
@@ -110,7 +109,7 @@ test "volumes whose numbers follow the slash are a clash when a bare title chain
     book("b", "Works / Ann Lee. Vol. 2"),
     book("c", "Works"),
   ])
-  expect links(catalog) == ["a c 80 same", "b c 80 same"] and asked(catalog) == ["clash a b"]
+  expect links(catalog) == ["a c 80 same", "b c 80 same"] and asked(catalog) == ["clash a b -10"]
 }
 
 const poems = book("a", "Works / Ann Lee. The poems", [isbn_i])
@@ -131,7 +130,7 @@ test "a bare title joins one of two books that differ after the slash, and the o
   catalog = catalog_of([poems, plays, book("c", "Works")])
   expect grouped(catalog) == ["a c", "b"] and links(catalog) == ["a c 80 same"]
   expect catalog.explain("a", "b").reason is :two_books(_)
-  expect asked(catalog) == ["split b c"] and catalog.questions()[0].points == 80
+  expect asked(catalog) == ["split b c 80"]
 }
 
 test "statements part no records if one only adds words, or one is missing, or there are no ISBNs" {
