@@ -34,6 +34,12 @@ pub const rings: List<Record> = [
   book("c", "The lord of the rings"),
 ]
 
+// Each volume has the set's ISBN as well as its own.
+pub const boxed_set: List<Record> = [
+  book("a", "The two towers", [isbn("9780261102361"), isbn("9780261102385 (set)")]),
+  book("b", "The return of the king", [isbn("9780261102378"), isbn("9780261102385 (set)")]),
+]
+
 pub const works: List<Record> = [
   book("s", "Works", [oclc("42")]),
   book("v1", "Works, vol. 1", [oclc("42")]),

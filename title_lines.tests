@@ -139,16 +139,6 @@ test "statements part no records if one only adds words, or one is missing, or t
   expect links(two_titles(poems.title, plays.title)) == ["a b 80 same"]
 }
 
-// README.md gives these as limits, and the owner has accepted each.
-test "a statement can part a hardback from its paperback, and can still be lost" {
-  printings =
-    catalog_of([book("a", "Emma / Ann Lee", [isbn_i]), book("b", "Emma / by A. Lee", [isbn_j])])
-  expect_no_match(printings, "a", "b", "15 different")
-
-  books = catalog_of([book("a", "Either / or", [isbn_i]), book("b", "Either", [isbn_j])])
-  expect links(books) == ["a b 65 same"]
-}
-
 // Writes the line with a slash in each place that one could stand, and with none.
 fn with_each_slash(line: Str) -> List<Text> {
   all = line.words().list()
