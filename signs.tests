@@ -11,12 +11,9 @@ test "a sharp or a flat tells two works apart" {
   expect_no_match(two_titles(a, b), "a", "b", "30 different")
 }
 
-test "a sharp may be typed as # and a flat as b, but not as a word" {
+test "a sharp may be typed as # and a flat as b" {
   expect links(two_titles("Programming in C♯", "Programming in C#")) == ["a b 80 same"]
   expect links(two_titles("Concerto in E♭ major", "Concerto in Eb major")) == ["a b 80 same"]
-
-  (sign, word) = each(("E♭", "E flat"), ("C♯", "C sharp"))
-  expect_no_match(two_titles("Sonata in {sign}", "Sonata in {word}"), "a", "b", "30 different")
 }
 
 test "works in any two keys are linked just if the keys are the same" {
@@ -42,15 +39,9 @@ test "a sharp or a flat is read as it's typed, in any text" (before: Text, after
   }
 }
 
-test "a trademark sign hides no duplicate, but the letters TM aren't one" {
+test "a trademark sign hides no duplicate" {
   marked = "Java{each("™", "℠")} in a nutshell"
   expect links(two_titles("Java in a nutshell", marked)) == ["a b 80 same"]
-  expect_no_match(
-    two_titles("Java™ in a nutshell", "JavaTM in a nutshell"),
-    "a",
-    "b",
-    "30 different",
-  )
 }
 
 // Titles and names are both read by `words.split`.

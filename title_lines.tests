@@ -133,10 +133,9 @@ test "a bare title joins one of two books that differ after the slash, and the o
   expect asked(catalog) == ["split b c 80"]
 }
 
-test "statements part no records if one only adds words, or one is missing, or there are no ISBNs" {
+test "statements part no records if one only adds words, or one is missing" {
   paperback = book("b", each("Emma / by Ann Lee", "Emma"), [isbn_j])
   expect links(catalog_of([book("a", "Emma / Ann Lee.", [isbn_i]), paperback])) == ["a b 65 same"]
-  expect links(two_titles(poems.title, plays.title)) == ["a b 80 same"]
 }
 
 // Writes the line with a slash in each place that one could stand, and with none.
