@@ -1,7 +1,8 @@
-// Compares the names of authors, whether they're people or organizations.
+// Compares the names of authors, whether they're people or organizations. The words that are left
+// out of a name are listed in asides.stet and life_dates.stet.
 
-import unicode
-import ./numerals
+import ./asides { name_words }
+import ./life_dates
 import ./words
 
 pub type Author =
@@ -54,42 +55,14 @@ pub fn could_be_same(a: Author, b: Author) -> Bool {
 // "Washington (State). Department of Ecology".
 fn counts_whole(written: Str) -> Bool {
   rest = written.cut(')').1 else return false
-  rest.split(')').any(following => is_more_of_name(words.split(following.cut(',').0)))
+  rest.split(')').any(following => is_more_of_name(following.cut(',').0))
 }
 
 // Dates, honorifics, roles and "et al." aren't more of a name.
-fn is_more_of_name(following: [Text]) -> Bool {
-  // The B of "B. 1892" is in a date, and so is the 12th of "12th century". Alone, they aren't.
-  has_number = following.any(words.has_digit)
-  has_century = following.any(word => word is "century" | "cent")
-  following.any(word => {
-    is_in_date = if words.has_digit(word) {
-      is_year(word) or has_century
-    } else {
-      has_number and date_words.has(word)
-    }
-
-    not is_in_date and not is_aside(word)
-  })
+fn is_more_of_name(following: Str) -> Bool {
+  undated = life_dates.undated_after_parenthesis(words.split(following))
+  not undated.all(asides.is_left_out_after_parenthesis)
 }
-
-// This knows more honorifics and roles than `name_words` does, since any that it missed would make
-// a person's name count whole. Offices such as Governor and Printer are left out: they name bodies.
-fn is_aside(word: Str) -> Bool { is_honorific_or_role(word) or other_asides.has(word) }
-
-const other_asides: List<Text> = words.split("""
-  mr mrs ms miss prof professor rev dame lady lord saint esq phd
-  authors editors ed eds translators tr trans illustrators ill illus compiler compilers comp
-  joint contributor narrator photographer issuing body and others et al
-  """)
-
-const date_words: List<Text> = words.split("""
-  b born d died fl flourished active c ca circa approximately or a ad bc bce ce century cent
-  january february march april may june july august september october november december
-  """)
-
-// Reads "1892", "c1892" and "1890s".
-fn is_year(word: Str) -> Bool { word.trim_prefix("c").trim_suffix("s").to_u64() is not none }
 
 fn whole_name(written: Str) -> Text {
   var name =
@@ -120,73 +93,36 @@ fn personal_name(written: Str) -> PersonalName? {
   PersonalName { last_name, given }
 }
 
-// Finds the given names in what follows a family name, such as ", Jr., John" or "(Jr.), John". A
-// suffix is only skipped if they come after it, so "Henry, IV" isn't "Henry, III".
+// Finds the given names in what follows a family name, such as ", Jr., John" or "(Jr.), John".
 fn given_part(rest: Str, skips_roles: Bool) -> Str {
-  var later = rest
-  while later.cut(',') is (part, some(next)) and is_skipped(part, skips_roles) { later = next }
-
-  (first, found) = (first_undated_part(rest.trim_prefix(",")), first_undated_part(later))
-  if found != first and has_given_name(found) { found } else { first }
+  parts = rest.trim_prefix(",")
+  given_after_suffixes(parts, skips_roles) else first_undated_part(parts)
 }
 
-fn first_undated_part(written: Str) -> Str {
-  written.cut('(').0.split(',').first_where(part => not is_date(part)) else ""
+// Returns none unless the parts start with suffixes or dates, and given names come next. A suffix
+// is only skipped then, so "Henry, IV" isn't "Henry, III".
+fn given_after_suffixes(parts: Str, skips_roles: Bool) -> Str? {
+  var later = parts
+  while later.cut(',') is (part, some(next)) and is_skipped(part, skips_roles) { later = next }
+  if later.size == parts.size { return none }
+
+  found = first_undated_part(later)
+  if asides.has_given_name(found) { found } else { none }
+}
+
+fn first_undated_part(parts: Str) -> Str {
+  parts.cut('(').0.split(',').first_where(part => not life_dates.is_date(part)) else ""
 }
 
 fn is_skipped(part: Str, skips_roles: Bool) -> Bool {
-  all = words.split(part)
   if part.has('(') {
-    return part.count("(") == part.count(")") and all.all(is_suffix)
+    return part.count("(") == part.count(")") and words.split(part).all(asides.is_suffix)
   }
 
-  all.all(word => is_suffix(word) or (skips_roles and is_honorific_or_role(word))) or is_date(part)
+  life_dates.is_date(part) or words.split(part).all(word => {
+    asides.is_suffix(word) or (skips_roles and asides.is_left_out_anywhere(word))
+  })
 }
-
-// These are the suffixes and honorifics that may stand before the given names.
-fn is_suffix(word: Str) -> Bool {
-  word is "jr" | "sr" | "ii" | "iii" | "iv" | "dr" | "sir" | "prof" | "rev"
-}
-
-// Al and Ed are names, though "et al." and "ed." aren't.
-fn has_given_name(part: Str) -> Bool {
-  name_words(part)
-    .any(word => not is_aside(word) or word == "al" or (word == "ed" and starts_with_capital(part)))
-}
-
-// Whether a part between commas is just a date, such as "b. 1950" or "12th century".
-fn is_date(part: Str) -> Bool {
-  has_century = part.lower_ascii().contains("century")
-  (words.has_digit(part) or has_century)
-    and not starts_with_given_name(part)
-    and name_words(part).all(word => {
-      date_words.has(word)
-        or other_date_words.has(word)
-        or (has_century and numerals.read([word]) is not none)
-    })
-}
-
-// "B. 1950-" and "August 1849-1912" do, but "b. 1950" and "August 3" don't.
-fn starts_with_given_name(part: Str) -> Bool {
-  [word, next, ..] = words.split(part) else return false
-  if word.size == 1 {
-    return starts_with_capital(part) and not words.has_digit(word)
-  }
-
-  is_day = next.size <= 2 and words.has_digit(next)
-  word is "jan" | "mar" | "april" | "may" | "jun" | "june" | "august" | "ad" and not is_day
-}
-
-fn starts_with_capital(part: Str) -> Bool {
-  part.char_list().first_where(unicode.is_letter) is some(letter) and unicode.is_upper(letter)
-}
-
-// These aren't among `date_words`, since each of those stops some bodies' names from counting
-// whole.
-const other_date_words: List<Text> = words.split("""
-  approx about before after early mid late to and centuries e baptized bap
-  jan feb mar apr jun jul aug sep sept oct nov dec
-  """)
 
 // "No" is what's left of "No author".
 table names_nobody(name: Str) -> Bool {
@@ -195,26 +131,6 @@ table names_nobody(name: Str) -> Bool {
   "various" or "various authors" or "various artists" or "others" => true
   "no" or "none" or "ed" or "eds" or "editors" => true
   else                                         => false
-}
-
-// Leaves out dates, honorifics, roles and "et al."
-fn name_words(written: Str) -> List<Text> {
-  before_et_al(words.split(written))
-    .filter(word => not words.has_digit(word) and not is_honorific_or_role(word))
-}
-
-fn before_et_al(name: [Text]) -> [Text] {
-  for at in 0..name.size {
-    if name[at..] is ["et", "al" | "alii" | "alia", ..] | ["and", "others", ..] {
-      return name[..at]
-    }
-  }
-
-  name
-}
-
-fn is_honorific_or_role(word: Str) -> Bool {
-  word is "jr" | "sr" | "dr" | "sir" | "author" | "editor" | "translator" | "illustrator"
 }
 
 // Whether the two start with the same name, and the rest of `short` is in `long`, in order.

@@ -29,6 +29,11 @@ pub fn split(text: Str) -> List<Text> {
 
 pub fn has_digit(word: Str) -> Bool { word.bytes.any(c => c.is_digit()) }
 
+// Whether the first letter of the text, as it's written, is a capital.
+pub fn starts_with_capital(text: Str) -> Bool {
+  text.char_list().first_where(unicode.is_letter) is some(letter) and unicode.is_upper(letter)
+}
+
 fn with_plain_signs(text: Str) -> Text {
   var plain = ""
   for c in text.chars { plain.push_char(plain_sign(c)) }
