@@ -63,7 +63,7 @@ A slash or an equals sign without a space on each side is only punctuation, so "
 
 **Signs.** "♯" is read as "#", and "♭" as "b", so "Prelude in C♯ minor" differs from "Prelude in C minor". "™" and "℠" are punctuation, as "®" is. All of this holds in names too.
 
-**Volumes of a set.** Two records whose titles differ aren't a match if each has a valid ISBN that the other lacks, whatever numbers they share. An ISBN's short and long spellings are one number. The rule doesn't apply to titles that agree, nearly agree or are missing. Two records that it covers are *plainly two books*, and a match with no shared number never brings them into one group. So a record with the set's bare title and no number joins one volume: the one that it matches most strongly, or the first by ID. The rule has these limits, each of which a ruling mends:
+**Plainly two books.** Two records whose titles differ aren't a match if each has a valid ISBN that the other lacks, whatever numbers they share. An ISBN's short and long spellings are one number. The rule doesn't apply to titles that agree, nearly agree or are missing. Two records that it covers are *plainly two books*, and a match with no shared number never brings them into one group. So a record with the set's bare title and no number joins one volume: the one that it matches most strongly, or the first by ID. The rule has these limits, each of which a ruling mends:
 - A record with the set's ISBN, LCCN or OCLC number, or with every volume's, can still chain the volumes into one group.
 - A bare title can still chain volumes that lack ISBNs.
 - A hardback and a paperback may stay apart when some of their records' titles differ.

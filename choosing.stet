@@ -42,7 +42,8 @@ spec fn can_join(links: [Edge], edge: Edge, profiles: [Profile?], apart: [Pair])
     and not would_join_opponents(links, edge, apart)
     and (edge.basis is not :matched(comparison)
       or comparison.numbers is :shared
-      or not (would_spread_years(links, edge, profiles) or would_join_books(links, edge, profiles)))
+      or not (would_spread_years(links, edge, profiles)
+        or would_join_two_books(links, edge, profiles)))
 }
 
 spec fn would_join_opponents(links: [Edge], edge: Edge, apart: [Pair]) -> Bool {
@@ -53,13 +54,13 @@ spec fn would_join_opponents(links: [Edge], edge: Edge, apart: [Pair]) -> Bool {
 }
 
 // A record on one side and a record on the other are plainly two books.
-pub spec fn would_join_books(links: [Edge], edge: Edge, profiles: [Profile?]) -> Bool {
+pub spec fn would_join_two_books(links: [Edge], edge: Edge, profiles: [Profile?]) -> Bool {
   opaque
   any a in 0..profiles.size {
     any b in 0..profiles.size {
       connects(links, edge.first, a)
         and connects(links, edge.second, b)
-        and volumes.are_two_books(a, b, profiles)
+        and two_books.are_two_books(a, b, profiles)
     }
   }
 }

@@ -18,7 +18,7 @@ fn told(catalog: Catalog, first: Str, second: Str) -> Text {
   "{explanation.points}: {reason}"
 }
 
-test "two volumes are two books, until a ruling parts their groups" {
+test "a match is passed over for two books, until a ruling parts their groups" {
   var catalog = catalog_of(cases.rings)
   (first, second) = each(("a", "b"), ("b", "a"))
   expect told(catalog, first, second) == "15: two books a b, despite b c 70"

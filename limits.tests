@@ -19,7 +19,7 @@ fn expect_apart_unasked(catalog: Catalog, points_and_title: Str) {
 
 // Wrong merges
 
-test "a record with only the set's ISBN, or every volume's, chains them until a ruling" {
+test "a record with only the set's ISBN, or every volume's, chains two books until a ruling" {
   own_isbns = each(List<Text>(), ["9780261102361", "9780261102378"])
   set = book("s", "The lord of the rings", (own_isbns + ["9780261102385"]).map(isbn))
   var catalog = catalog_of(cases.boxed_set + [set])

@@ -4,7 +4,7 @@
 part choosing, proofs/books, proofs/choosing, proofs/linking, proofs/ruled, proofs/years
 
 import ./matching { Comparison, Profile }
-import ./volumes { Volumes }
+import ./two_books { Books }
 import ./years { Years, are_spread }
 
 // Why two records belong together.
@@ -77,7 +77,7 @@ pub fn link(profiles: [read Profile?], take edges: List<Edge>, apart: [Pair]) ->
   sort_strongest_first(edit edges, count)
 
   var groups = Partition(count), links = List<Edge>()
-  var avoided = opponents(count, apart), dates = Years(profiles), books = Volumes(profiles)
+  var avoided = opponents(count, apart), dates = Years(profiles), books = Books(profiles)
   for at, edge in edges {
     invariant every pair in apart { is_kept_apart(groups.labels, avoided, pair) }
     invariant every done in edges[..at] {
@@ -107,7 +107,9 @@ pub fn link(profiles: [read Profile?], take edges: List<Edge>, apart: [Pair]) ->
     }
 
     if is_circumstantial(edge.basis) {
-      if dates.would_spread(kept, absorbed) or books.clash(kept, absorbed) { continue }
+      if dates.would_spread(kept, absorbed) or books.would_join_two_books(kept, absorbed) {
+        continue
+      }
     }
 
     proof next_is_taken(links, edges, at, groups.labels, profiles, apart)
@@ -119,7 +121,7 @@ pub fn link(profiles: [read Profile?], take edges: List<Edge>, apart: [Pair]) ->
     dates.merge(kept, absorbed)
     spec books_before = books
     books.merge(kept, absorbed)
-    proof merge_joins_volumes(books_before, books, before, groups.labels, kept, absorbed)
+    proof merge_joins_books(books_before, books, before, groups.labels, kept, absorbed)
     proof merge_joins_years(dates_before, dates, before, groups.labels, kept, absorbed, profiles)
     proof merge_joins_opponents(
       avoided_before, avoided, before, groups.labels, kept, absorbed, apart,

@@ -61,26 +61,26 @@ pub spec fn are_two_books(a: Profile, b: Profile) -> Bool {
     and (any number in b.numbers { number.kind is :isbn and not a.numbers.has(number) })
 }
 
-pub spec fn are_two_volumes(a: Profile, b: Profile) -> Bool {
-  titles.give_other_volumes(a.title, b.title)
+pub spec fn are_other_volumes(a: Profile, b: Profile) -> Bool {
+  titles.are_other_volumes(a.title, b.title)
 }
 
 pub spec fn share_a_number(a: Profile, b: Profile) -> Bool {
   any number in a.numbers { b.numbers.has(number) }
 }
 
-pub fn tell_apart(a: Profile, b: Profile) -> Bool {
+pub fn detect_two_books(a: Profile, b: Profile) -> Bool {
   claim result == are_two_books(a, b)
 
-  are_other_volumes(a.numbers, b.numbers, compare_titles(a, b))
+  differ_with_own_isbns(a.numbers, b.numbers, compare_titles(a, b))
 }
 
 pub fn compare(a: Profile, b: Profile) -> Comparison {
   // The better reading of the titles counts, except for other volumes and two books.
-  claim (result.title is :other_volume) == are_two_volumes(a, b)
+  claim (result.title is :other_volume) == are_other_volumes(a, b)
   claim if are_two_books(a, b) { result.title is :different | :other_volume }
   claim if not are_two_books(a, b) { result.title == titles.compare(a.title, b.title) }
-  claim if not are_two_volumes(a, b) and not are_two_books(a, b) {
+  claim if not are_other_volumes(a, b) and not are_two_books(a, b) {
     title_points(result.title) == max(
       title_points(titles.compare_readings(a.title.written, b.title.written)),
       title_points(titles.compare_readings(a.title.bare(), b.title.bare())),
@@ -204,7 +204,7 @@ pub proof fn plain_matches_are_sought(a: Profile, b: Profile, comparison: Compar
 
 pub proof fn comparison_shows(a: Profile, b: Profile, comparison: Comparison) {
   require compares_as(a, b, comparison)
-  claim (comparison.title is :other_volume) == are_two_volumes(a, b)
+  claim (comparison.title is :other_volume) == are_other_volumes(a, b)
   claim (comparison.numbers is :shared) == (share_a_number(a, b) and not are_two_books(a, b))
   claim if are_two_books(a, b) { comparison.title is not :same }
   claim if comparison.describes_one_book() and a.has_plain_keys() and b.has_plain_keys() {
@@ -340,12 +340,12 @@ fn compare_titles(a: Profile, b: Profile) -> TitleAgreement {
 // kinds.
 fn compare_numbers(a: [StandardNumber], b: [StandardNumber], title: TitleAgreement) -> Agreement {
   // Any number that two such books share is their set's.
-  if are_other_volumes(a, b, title) { return :different }
+  if differ_with_own_isbns(a, b, title) { return :different }
   if a.any(number => b.has(number)) { return :shared }
   if has_isbn(a) and has_isbn(b) { :different } else { :unknown }
 }
 
-fn are_other_volumes(a: [StandardNumber], b: [StandardNumber], title: TitleAgreement) -> Bool {
+fn differ_with_own_isbns(a: [StandardNumber], b: [StandardNumber], title: TitleAgreement) -> Bool {
   title is :different | :other_volume and have_own_isbns(a, b)
 }
 

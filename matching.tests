@@ -51,7 +51,7 @@ test "different ISBNs match only if all else is the same" {
   expect not match_up(numbered, Record { ..hobbit, numbers: [hardback], year: 1996 })
 }
 
-test "the volumes of a set don't match, though they share its ISBN" {
+test "other volumes don't match, though they share their set's ISBN" {
   first = Record { ..numbered, title: "Letters, vol. 1" }
   expect not match_up(first, Record { ..numbered, title: "Letters, vol. 2" })
 }

@@ -2,7 +2,7 @@
 
 import ./cases { book, catalog_of, grouped, isbn, links, oclc, two_titles }
 
-test "two volumes that share the set's ISBN stay apart, however their numbers are written" {
+test "other volumes that share the set's ISBN stay apart, however their numbers are written" {
   (ours, theirs) = each(
     ("Works, vol. XL", "Works, vol. XLI"),
     ("Works, volume eleven", "Works, volume twelve"),

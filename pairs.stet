@@ -29,7 +29,7 @@ pub fn compare(a: Node, b: Node, graph: MatchGraph) -> Compared {
   claim result.first == min(graph.id(a), graph.id(b))
     and result.second == max(graph.id(a), graph.id(b))
   claim (result.comparison.title is :other_volume)
-    == are_two_volumes(result.first, result.second, graph)
+    == are_other_volumes(result.first, result.second, graph)
   claim if a != b {
     agree_as(result.first, result.second, result.comparison, graph)
   }
@@ -128,26 +128,26 @@ pub fn first_two_books(ours: [Text], theirs: [Text], graph: MatchGraph) -> Recor
     }
 
     // Their records are in order, so no later one makes a lower pair with this one.
-    other = others.first_where(each => tell_apart(node, each, graph)) else continue
+    other = others.first_where(each => detect_two_books(node, each, graph)) else continue
     first = earlier(first, pair_of(node, other, graph))
   }
 
   first
 }
 
-// Returns the first pair of the records that are plainly two books, or whose titles give different
-// volume numbers. The records have to be in order.
+// Returns the first pair of the records that are plainly two books or other volumes. The records
+// have to be in order.
 pub fn first_clash(ids: [Text], graph: MatchGraph) -> RecordPair? {
   proved require ids.strictly_sorted((a, b) => a < b)
   claim is_first(result, (a, b) => ids.has(a) and ids.has(b) and clash(a, b, graph))
 
-  earlier(first_two_books(ids, ids, graph), first_two_volumes(ids, graph))
+  earlier(first_two_books(ids, ids, graph), first_other_volumes(ids, graph))
 }
 
 // Only two of the records have to be compared with the rest.
-fn first_two_volumes(ids: [Text], graph: MatchGraph) -> RecordPair? {
+fn first_other_volumes(ids: [Text], graph: MatchGraph) -> RecordPair? {
   proved require ids.strictly_sorted((a, b) => a < b)
-  claim is_first(result, (a, b) => ids.has(a) and ids.has(b) and are_two_volumes(a, b, graph))
+  claim is_first(result, (a, b) => ids.has(a) and ids.has(b) and are_other_volumes(a, b, graph))
 
   numbered = nodes_where(profile => profile.has_volume(), ids, graph)
   first = try numbered.first()
@@ -155,26 +155,26 @@ fn first_two_volumes(ids: [Text], graph: MatchGraph) -> RecordPair? {
     if graph.profile_of(id) is some(profile) and profile.has_volume() { graph.id(first) <= id }
   }
 
-  if first_other_volume(first, numbered, graph) is some(other) {
-    prove are_two_volumes(graph.id(first), graph.id(other), graph)
+  if first_other_volume_than(first, numbered, graph) is some(other) {
+    prove are_other_volumes(graph.id(first), graph.id(other), graph)
     prove every id in ids {
-      if are_two_volumes(graph.id(first), id, graph) { graph.id(other) <= id }
+      if are_other_volumes(graph.id(first), id, graph) { graph.id(other) <= id }
     }
 
     return pair_of(first, other, graph)
   }
 
-  // No title clashes with the first, and so none clashes with a title that has the first one's
-  // numbers in both readings. If any two of the rest clash, then the earliest of the rest clashes
-  // with one of the two.
+  // No title is another volume than the first, or than a title that has the first one's numbers in
+  // both readings. If any two of the rest are other volumes, so are the earliest of the rest and
+  // one of the two.
   ours = profile_at(first, graph)
   prove every id in ids {
-    if graph.profile_of(id) is some(profile) { not matching.are_two_volumes(ours, profile) }
+    if graph.profile_of(id) is some(profile) { not matching.are_other_volumes(ours, profile) }
   }
 
   second = try numbered.first_where(each => not profile_at(each, graph).has_volumes_of(ours))
   spec theirs = profile_at(second, graph)
-  prove not matching.are_two_volumes(ours, theirs)
+  prove not matching.are_other_volumes(ours, theirs)
   prove every id in ids {
     if graph.profile_of(id) is some(profile)
         and profile.has_volume()
@@ -185,28 +185,28 @@ fn first_two_volumes(ids: [Text], graph: MatchGraph) -> RecordPair? {
 
   prove every a in ids {
     every b in ids {
-      if are_two_volumes(a, b, graph) {
+      if are_other_volumes(a, b, graph) {
         graph.id(second) <= a
-          and (are_two_volumes(graph.id(second), a, graph)
-            or are_two_volumes(graph.id(second), b, graph))
+          and (are_other_volumes(graph.id(second), a, graph)
+            or are_other_volumes(graph.id(second), b, graph))
       }
     }
   }
 
-  other = try first_other_volume(second, numbered, graph)
-  prove are_two_volumes(graph.id(second), graph.id(other), graph)
+  other = try first_other_volume_than(second, numbered, graph)
+  prove are_other_volumes(graph.id(second), graph.id(other), graph)
   prove every id in ids {
-    if are_two_volumes(graph.id(second), id, graph) { graph.id(other) <= id }
+    if are_other_volumes(graph.id(second), id, graph) { graph.id(other) <= id }
   }
 
   pair_of(second, other, graph)
 }
 
-fn first_other_volume(node: Node, others: [Node], graph: MatchGraph) -> Node? {
+fn first_other_volume_than(node: Node, others: [Node], graph: MatchGraph) -> Node? {
   proved require node < graph.size() and regrouping.are_in_order(others, graph)
   claim if result is some(other) {
     others.has(other)
-      and are_two_volumes(
+      and are_other_volumes(
         min(graph.id(node), graph.id(other)),
         max(graph.id(node), graph.id(other)),
         graph,
@@ -215,7 +215,7 @@ fn first_other_volume(node: Node, others: [Node], graph: MatchGraph) -> Node? {
 
   claim every id: Text {
     if regrouping.is_among(id, others, graph)
-        and are_two_volumes(min(graph.id(node), id), max(graph.id(node), id), graph) {
+        and are_other_volumes(min(graph.id(node), id), max(graph.id(node), id), graph) {
       result is some(other) and graph.id(other) <= id
     }
   }
@@ -244,11 +244,11 @@ fn nodes_where(is_kept: pure fn(Profile) -> Bool, ids: [Text], graph: MatchGraph
   kept
 }
 
-fn tell_apart(a: Node, b: Node, graph: MatchGraph) -> Bool {
+fn detect_two_books(a: Node, b: Node, graph: MatchGraph) -> Bool {
   claim result == are_two_books(min(graph.id(a), graph.id(b)), max(graph.id(a), graph.id(b)), graph)
 
   (first, second) = if graph.id(a) < graph.id(b) { (a, b) } else { (b, a) }
-  matching.tell_apart(profile_at(first, graph), profile_at(second, graph))
+  matching.detect_two_books(profile_at(first, graph), profile_at(second, graph))
 }
 
 fn pair_of(a: Node, b: Node, graph: MatchGraph) -> RecordPair {

@@ -26,15 +26,15 @@ pub spec fn are_two_books(first: Str, second: Str, graph: MatchGraph) -> Bool {
     and matching.are_two_books(a, b)
 }
 
-pub spec fn are_two_volumes(first: Str, second: Str, graph: MatchGraph) -> Bool {
+pub spec fn are_other_volumes(first: Str, second: Str, graph: MatchGraph) -> Bool {
   first < second
     and graph.profile_of(first) is some(a)
     and graph.profile_of(second) is some(b)
-    and matching.are_two_volumes(a, b)
+    and matching.are_other_volumes(a, b)
 }
 
 pub spec fn clash(first: Str, second: Str, graph: MatchGraph) -> Bool {
-  are_two_books(first, second, graph) or are_two_volumes(first, second, graph)
+  are_two_books(first, second, graph) or are_other_volumes(first, second, graph)
 }
 
 // They don't clash, and they either share a number or agree in title, an author and year.

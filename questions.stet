@@ -12,7 +12,7 @@ import ./rulings { Rulings, same_rulings_imply_the_same }
 
 // Questions are listed in this order.
 pub type QuestionKind =
-  // Two members of a group are plainly two books or two volumes, and no ruling joined them.
+  // Two members of a group are plainly two books or other volumes, and no ruling joined them.
   | clash
   // Two records in different groups share a number, or agree in title, an author and year.
   | split

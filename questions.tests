@@ -132,8 +132,8 @@ test "a split is the pair with the most points" {
 }
 
 test "records that clash, or whose numbers only look alike, aren't a split" {
-  volumes = cases.rings[..2].map(each => Record { ..each, numbers: each.numbers + [oclc("42")] })
-  expect asked(catalog_of(volumes)).is_empty()
+  books = cases.rings[..2].map(each => Record { ..each, numbers: each.numbers + [oclc("42")] })
+  expect asked(catalog_of(books)).is_empty()
   expect asked(catalog_of(cases.works[1..])).is_empty()
 
   alike = [book("a", "Emma", [lccn("79139101")]), book("b", "Dune", [oclc("79139101")])]

@@ -50,8 +50,8 @@ fn World.expect_rules(self) {
 
   @expect_rulings_honored()
   @expect_evidence_connects()
-  @expect_volumes_unlinked()
-  @expect_volumes_unchained()
+  @expect_two_books_unlinked()
+  @expect_two_books_unchained()
   @expect_years_unmixed()
   @expect_ids_traceable()
 
@@ -201,7 +201,7 @@ fn World.expect_evidence_connects(self) {
   }
 }
 
-fn World.expect_volumes_unlinked(self) {
+fn World.expect_two_books_unlinked(self) {
   for link in @stored.values().flat_map(group => group.evidence) {
     if link.basis is :ruled_same { continue }
     expect not samples.are_two_books(@model.records[link.first], @model.records[link.second])
@@ -225,7 +225,7 @@ fn World.joined_without_a_number(self) -> List<(List<Text>, List<Text>)> {
   joined
 }
 
-fn World.expect_volumes_unchained(self) {
+fn World.expect_two_books_unchained(self) {
   for (ours, theirs) in @joined_without_a_number() { expect not @model.has_two_books(ours, theirs) }
 }
 
@@ -311,14 +311,14 @@ test "the rules hold among forty records, in several neighborhoods" {
 }
 
 // Few of these records share a number, so it's mostly titles that would chain them.
-test "the rules hold among a set's volumes and their bare titles" {
+test "the rules hold among a set's books and their bare titles" {
   set_time_limit(120s)
   var rng = random.new(each(0..100))
   ids = List.filled_by(10, at => "{at}")
-  var steps: List<Step<Text>> = [:put(ids.map(id => (id, volume_sample(edit rng))))]
+  var steps: List<Step<Text>> = [:put(ids.map(id => (id, set_sample(edit rng))))]
   for _ in 0..20 {
     steps.push(match crowded_step(ids, edit rng) {
-      :put(batch) => :put(batch.map(((id, _)) => (id, volume_sample(edit rng))))
+      :put(batch) => :put(batch.map(((id, _)) => (id, set_sample(edit rng))))
       other => other
     })
   }
@@ -394,7 +394,7 @@ fn numbered_sample(edit rng: random.Rng) -> Sample {
   }
 }
 
-fn volume_sample(edit rng: random.Rng) -> Sample {
+fn set_sample(edit rng: random.Rng) -> Sample {
   titles: List<SampleTitle> = [
     :plain,
     :subtitled,

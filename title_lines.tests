@@ -75,7 +75,7 @@ test "a title line may have both a translated title and a statement" {
 }
 
 // a and b are one title as written, and a and c are one without the statement.
-test "two volumes clash though the group's first volume clashes with neither" {
+test "other volumes clash though the group's first volume clashes with neither" {
   (b, c) = each(("b", "c"), ("c", "b"))
   catalog = catalog_of([
     book("a", "Works, vol. 1 / Ann Lee. Part 2", [oclc("42")]),
@@ -86,7 +86,7 @@ test "two volumes clash though the group's first volume clashes with neither" {
   expect catalog.groups().size == 1 and asked(catalog) == ["clash b c 40"]
 }
 
-test "volumes stay apart, on whichever side of the slash their numbers are" {
+test "other volumes stay apart, on whichever side of the slash their numbers are" {
   (a, b) = each(
     ("Works / Ann Lee. Vol. 1", "Works / Ann Lee. Vol. 2"),
     ("Works. Vol. 1", "Works / Ann Lee. Vol. 2"),
@@ -103,7 +103,7 @@ test "a volume is still itself when only one title gives more numbers after its 
   expect links(two_titles("Works, vol. 2 / V. I. Lenin", "Works, vol. 2")) == ["a b 80 same"]
 }
 
-test "volumes whose numbers follow the slash are a clash when a bare title chains them" {
+test "other volumes whose numbers follow the slash are a clash when a bare title chains them" {
   catalog = catalog_of([
     book("a", "Works / Ann Lee. Vol. 1"),
     book("b", "Works / Ann Lee. Vol. 2"),
@@ -144,7 +144,7 @@ fn with_each_slash(line: Str) -> List<Text> {
   List.filled_by(all.size, at => "{all[..at].join(" ")} / {all[at..].join(" ")}") + [copy line]
 }
 
-test "two volumes are never linked, wherever each has its slash and whatever numbers they have" {
+test "other volumes are never linked, wherever each has its slash and whatever numbers they have" {
   line = each("Works N Ann Lee", "Works Ann Lee N", "N Works Lee", "Works part 3 Ann Lee N")
   (first, second) = each(("vol. 1", "vol. 2"), ("first book", "book II"))
   ours: List<StandardNumber> = each([], [isbn_i], [isbn_k])

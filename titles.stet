@@ -38,7 +38,7 @@ pub type Reading {
 
 // They give different volume numbers as written, unless they give the same ones before their
 // statements and only one gives more.
-pub spec fn give_other_volumes(a: Title, b: Title) -> Bool {
+pub spec fn are_other_volumes(a: Title, b: Title) -> Bool {
   (ours, theirs) = (a.written.volumes, b.written.volumes)
   before = a.bare().volumes
   a.written.has_volume()
@@ -85,7 +85,7 @@ pub fn Title.has_volumes_of(self, other: Title) -> Bool {
 // Compares the titles as written and without their statements, and returns the closer agreement
 // unless they're other volumes.
 pub fn compare(a: Title, b: Title) -> TitleAgreement {
-  claim (result is :other_volume) == give_other_volumes(a, b)
+  claim (result is :other_volume) == are_other_volumes(a, b)
 
   // A statement never parts two titles, and where there's none they're just compared as written.
   claim if compare_readings(a.written, b.written) is :same | :subtitle_omitted | :typo {

@@ -9,7 +9,7 @@ import ./matching { Record }
 const towers = cases.boxed_set[0]
 const king = cases.boxed_set[1]
 
-test "two volumes with ISBNs of their own stay apart, though they share the set's" {
+test "two books stay apart, though they share their set's ISBN" {
   expect grouped(catalog_of([towers, king])) == ["a", "b"]
 
   duplicate = book("e", "Two towers", [isbn("0261102362")], authors: ["A. Lee"])
@@ -17,7 +17,7 @@ test "two volumes with ISBNs of their own stay apart, though they share the set'
   expect grouped(catalog) == ["a e", "b"] and links(catalog) == ["a e 130 same"]
 }
 
-test "two volumes that share the set's title and LCCN are joined only by a ruling" {
+test "two books that share their set's title and LCCN are joined only by a ruling" {
   var catalog = catalog_of([towers, king].map(record => Record {
     ..record,
     title: "The lord of the rings : {record.title.lower_ascii()}",
@@ -29,7 +29,7 @@ test "two volumes that share the set's title and LCCN are joined only by a rulin
   expect members(catalog.withdraw("a", "b").groups) == ["a", "b"]
 }
 
-test "a malformed ISBN doesn't make a record another volume" {
+test "a malformed ISBN doesn't make two records two books" {
   retitled =
     book("f", "Lord of the rings, second part", [isbn("9780261102361"), isbn("9780261102379")])
   var catalog = Catalog()
@@ -38,7 +38,7 @@ test "a malformed ISBN doesn't make a record another volume" {
   expect members(changes.groups) == ["a f"] and links(catalog) == ["a f 80 different"]
 }
 
-test "a volume's own ISBN counts, though its note starts with a digit" {
+test "a book's own ISBN counts, though its note starts with a digit" {
   noted = book("a", towers.title, [isbn("9780261102361 1st ed."), isbn("9780261102385 (set)")])
   expect grouped(catalog_of([noted, king])) == ["a", "b"]
 }
@@ -50,7 +50,7 @@ test "records with one title match, though each has an ISBN of its own" {
 
 // A match with no shared number doesn't chain them.
 
-test "a title with no subtitle joins one volume, and doesn't chain them" {
+test "a title with no subtitle joins one of two books, and doesn't chain them" {
   var catalog = Catalog(), waiting = copy cases.rings
   while not waiting.is_empty() { _ = catalog.put([waiting.remove(each(0..waiting.size))]) }
   expect grouped(catalog) == ["a c", "b"] and links(catalog) == ["a c 70 subtitle_omitted"]
@@ -62,7 +62,7 @@ test "a title with no subtitle joins one volume, and doesn't chain them" {
   expect first.all(group => catalog.trace(group.id)?.is_current == true)
 }
 
-test "volumes stay apart, though the match that would chain them is between bare titles" {
+test "two books stay apart, though the match that would chain them is between bare titles" {
   bare = [
     book("d", "The lord of the rings", [isbn("9780261102361")]),
     book("e", "The lord of the rings", [isbn("9780261102378")]),
@@ -71,7 +71,7 @@ test "volumes stay apart, though the match that would chain them is between bare
   expect links(catalog) == ["a d 120 subtitle_omitted", "c d 80 same", "b e 120 subtitle_omitted"]
 }
 
-test "a ruling chooses a bare title's volume, or joins the volumes" {
+test "a ruling chooses which of two books a bare title joins, or joins the two" {
   var catalog = catalog_of(cases.rings)
   _ = catalog.rule(same("b", "c"))
   expect grouped(catalog) == ["a", "b c"] and links(catalog) == ["b c 131 ruled"]

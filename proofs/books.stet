@@ -6,7 +6,7 @@ pub spec fn keep_books_apart(links: [Edge], profiles: [Profile?]) -> Bool {
   last = links.last() else return true
   rest = links[..links.size - 1]
   keep_books_apart(rest, profiles)
-    and not (is_circumstantial(last.basis) and would_join_books(rest, last, profiles))
+    and not (is_circumstantial(last.basis) and would_join_two_books(rest, last, profiles))
 }
 
 proof fn connects_both_ways(links: [Edge]) {
@@ -63,7 +63,7 @@ pub proof fn link_leaves_books_apart(
   b: Size,
   profiles: [Profile?],
 ) {
-  require keep_books_apart(links, profiles) and volumes.are_two_books(a, b, profiles)
+  require keep_books_apart(links, profiles) and two_books.are_two_books(a, b, profiles)
   require at < links.size and is_circumstantial(links[at].basis)
   claim connects(links[..at + 1], a, b) == connects(links[..at], a, b)
 

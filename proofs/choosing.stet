@@ -88,9 +88,9 @@ proof fn years_show_spread(
   prove every year: i32 { b.has(year) == has_year(links, edge.second, year, profiles) }
 }
 
-proof fn merge_joins_volumes(
-  before: Volumes,
-  after: Volumes,
+proof fn merge_joins_books(
+  before: Books,
+  after: Books,
   old_labels: [Size],
   labels: [Size],
   kept: Size,
@@ -107,17 +107,17 @@ proof fn merge_joins_volumes(
   claim after.fit(labels)
 }
 
-proof fn volumes_show_clash(
+proof fn labels_show_two_books(
   links: [Edge],
   edge: Edge,
   labels: [Size],
-  books: Volumes,
+  books: Books,
   profiles: [Profile?],
 ) {
   require are_labels_of(links, labels) and edge.first < labels.size and edge.second < labels.size
   require identical(books.profiles, profiles) and books.fit(labels)
-  claim would_join_books(links, edge, profiles)
-    == volumes.have_two_books(labels[edge.first], labels[edge.second], books.with_isbn, profiles)
+  claim would_join_two_books(links, edge, profiles)
+    == two_books.have_two_books(labels[edge.first], labels[edge.second], books.with_isbn, profiles)
 }
 
 // What the loop keeps for each label is enough to tell whether an edge can join its groups.
@@ -127,7 +127,7 @@ proof fn joins_by_labels(
   labels: [Size],
   avoided: [List<Size>],
   dates: Years,
-  books: Volumes,
+  books: Books,
   profiles: [Profile?],
   apart: [Pair],
 ) {
@@ -137,17 +137,17 @@ proof fn joins_by_labels(
   require identical(books.profiles, profiles) and books.fit(labels)
 
   spec (a, b) = (labels[edge.first], labels[edge.second])
-  spec clash = volumes.have_two_books(a, b, books.with_isbn, profiles)
+  spec has_two_books = two_books.have_two_books(a, b, books.with_isbn, profiles)
   spec spread = are_spread(dates.by_group[a], dates.by_group[b])
   claim spread == are_spread(dates.by_group[b], dates.by_group[a])
-  claim clash == volumes.have_two_books(b, a, books.with_isbn, profiles)
+  claim has_two_books == two_books.have_two_books(b, a, books.with_isbn, profiles)
   claim can_join(links, edge, profiles, apart)
     == (a != b
       and not are_apart(a, b, labels, apart)
-      and not (is_circumstantial(edge.basis) and (spread or clash)))
+      and not (is_circumstantial(edge.basis) and (spread or has_two_books)))
 
   years_show_spread(links, edge, labels, dates, profiles)
-  volumes_show_clash(links, edge, labels, books, profiles)
+  labels_show_two_books(links, edge, labels, books, profiles)
 }
 
 spec fn are_apart(a: Size, b: Size, labels: [Size], apart: [Pair]) -> Bool {

@@ -107,7 +107,7 @@ type Question struct {
 type QuestionKind string
 
 const (
-	Clash    QuestionKind = "clash"     // Matches alone joined two books or two volumes.
+	Clash    QuestionKind = "clash"     // Matches alone joined two books or other volumes.
 	Split    QuestionKind = "split"     // Two groups look like one book.
 	WeakLink QuestionKind = "weak link" // A match in a group's evidence rests on little.
 )

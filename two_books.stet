@@ -3,16 +3,16 @@
 
 import ./matching { Profile }
 
-pub type Volumes {
+pub type Books {
   // None stands for a record that isn't loaded.
   pub readonly profiles: [read Profile?],
   // For each group, its records that have an ISBN. No others can be plainly two books.
   pub readonly with_isbn: List<List<Size>>,
-  // The groups that were found to have two books. Every record of one may match every record of the
-  // other, and without this each of those matches would compare them all again.
-  clashes: Set<(Size, Size)>,
+  // The pairs of groups that were found to have two books. Every record of one may match every
+  // record of the other, and without this each of those matches would compare them all again.
+  with_two_books: Set<(Size, Size)>,
 }
-  claim every (a, b) in @clashes { have_two_books(a, b, @with_isbn, @profiles) }
+  claim every (a, b) in @with_two_books { have_two_books(a, b, @with_isbn, @profiles) }
 
 pub spec fn have_two_books(a: Size, b: Size, lists: [List<Size>], profiles: [Profile?]) -> Bool {
   a < lists.size and b < lists.size and any ours in lists[a] {
@@ -21,7 +21,7 @@ pub spec fn have_two_books(a: Size, b: Size, lists: [List<Size>], profiles: [Pro
 }
 
 // It has the groups that these labels give.
-pub spec fn Volumes.fit(self, labels: [Size]) -> Bool {
+pub spec fn Books.fit(self, labels: [Size]) -> Bool {
   labels.size == @profiles.size
     and @with_isbn.size == labels.size
     and every record, label in labels {
@@ -34,7 +34,7 @@ pub spec fn Volumes.fit(self, labels: [Size]) -> Bool {
 }
 
 // Each record starts in a group of its own.
-pub fn Volumes.new(profiles: [read Profile?]) -> Volumes {
+pub fn Books.new(profiles: [read Profile?]) -> Books {
   claim identical(result.profiles, profiles)
   claim every labels: List<Size> {
     if labels.size == profiles.size and (every record, label in labels { label == record }) {
@@ -46,22 +46,23 @@ pub fn Volumes.new(profiles: [read Profile?]) -> Volumes {
     if profiles[at] is some(profile) and profile.has_isbn() { [at] } else { List<Size>() }
   })
 
-  Volumes { profiles, with_isbn, clashes: Set() }
+  Books { profiles, with_isbn, with_two_books: Set() }
 }
 
-pub fn Volumes.clash(edit self, a: Size, b: Size) -> Bool {
+pub fn Books.would_join_two_books(edit self, a: Size, b: Size) -> Bool {
   claim result == have_two_books(a, b, @with_isbn, @profiles)
   claim identical(@with_isbn, old @with_isbn) and identical(@profiles, old @profiles)
 
-  if @clashes.has((a, b)) { return true }
-  found =
-    @with_isbn[a].any(ours => @with_isbn[b].any(theirs => tell_apart(ours, theirs, @profiles)))
-  if found { @clashes.add((a, b)) }
+  if @with_two_books.has((a, b)) { return true }
+  found = @with_isbn[a].any(
+    ours => @with_isbn[b].any(theirs => detect_two_books(ours, theirs, @profiles))
+  )
+  if found { @with_two_books.add((a, b)) }
   found
 }
 
-// A group only grows, so a clash that was found still holds.
-pub fn Volumes.merge(edit self, kept: Size, absorbed: Size) {
+// A group only grows, so two books that were found are still there.
+pub fn Books.merge(edit self, kept: Size, absorbed: Size) {
   claim identical(@profiles, old @profiles) and @with_isbn.size == old @with_isbn.size
   claim every label, listed in old @with_isbn {
     @with_isbn[label] == if label == kept { listed + (old @with_isbn)[absorbed] } else { listed }
@@ -77,10 +78,10 @@ pub spec fn are_two_books(a: Int, b: Int, profiles: [Profile?]) -> Bool {
     and matching.are_two_books(first, second)
 }
 
-fn tell_apart(a: Size, b: Size, profiles: [read Profile?]) -> Bool {
+fn detect_two_books(a: Size, b: Size, profiles: [read Profile?]) -> Bool {
   claim result == are_two_books(a, b, profiles)
 
   profiles[min(a, b)] is some(first)
     and profiles[max(a, b)] is some(second)
-    and matching.tell_apart(first, second)
+    and matching.detect_two_books(first, second)
 }
