@@ -72,7 +72,19 @@ pub spec fn share_a_number(a: Profile, b: Profile) -> Bool {
 pub fn detect_two_books(a: Profile, b: Profile) -> Bool {
   claim result == are_two_books(a, b)
 
-  differ_with_own_isbns(a.numbers, b.numbers, compare_titles(a, b))
+  detect_two_books_by(titles.compare(a.title, b.title), a, b)
+}
+
+// `title` is how their titles agree. What follows a slash is usually a name, so statements only
+// tell records apart here, where each has an ISBN of its own.
+fn detect_two_books_by(title: TitleAgreement, a: Profile, b: Profile) -> Bool {
+  if title is :different | :other_volume { return have_own_isbns(a.numbers, b.numbers) }
+
+  // The cheapest tests come first.
+  a.title.has_statement()
+    and b.title.has_statement()
+    and have_own_isbns(a.numbers, b.numbers)
+    and titles.statements_differ(a.title, b.title)
 }
 
 pub fn compare(a: Profile, b: Profile) -> Comparison {
@@ -81,9 +93,9 @@ pub fn compare(a: Profile, b: Profile) -> Comparison {
   claim if are_two_books(a, b) { result.title is :different | :other_volume }
   claim if not are_two_books(a, b) { result.title == titles.compare(a.title, b.title) }
   claim if not are_other_volumes(a, b) and not are_two_books(a, b) {
-    title_points(result.title) == max(
-      title_points(titles.compare_readings(a.title.written, b.title.written)),
-      title_points(titles.compare_readings(a.title.bare(), b.title.bare())),
+    result.title.points == max(
+      titles.compare_readings(a.title.written, b.title.written).points,
+      titles.compare_readings(a.title.bare(), b.title.bare()).points,
     )
   }
 
@@ -116,10 +128,12 @@ pub fn compare(a: Profile, b: Profile) -> Comparison {
     }
   }
 
-  title = compare_titles(a, b)
+  title = titles.compare(a.title, b.title)
+  is_two_books = detect_two_books_by(title, a, b)
   Comparison {
-    numbers: compare_numbers(a.numbers, b.numbers, title),
-    title,
+    // Any number that two books share is their set's.
+    numbers: if is_two_books { :different } else { compare_numbers(a.numbers, b.numbers) },
+    title: if is_two_books and title is not :other_volume { :different } else { title },
     authors: compare_authors(a.authors, b.authors),
     year: compare_years(a.year, b.year),
   }
@@ -267,7 +281,7 @@ const likely_strength = 65
 pub fn Comparison.strength(self) -> Int {
   claim result <= max_strength
 
-  number_points(@numbers) + title_points(@title) + author_points(@authors) + year_points(@year)
+  number_points(@numbers) + @title.points + author_points(@authors) + year_points(@year)
 }
 
 pub fn Comparison.is_likely(self) -> Bool {
@@ -295,19 +309,11 @@ pub fn Comparison.describes_one_book(self) -> Bool {
   @title is :same and @authors is :shared and @year is :same
 }
 
+// A title's points are a column of `TitleAgreement`.
 table number_points(agreement: Agreement) -> Int {
   :shared    => 50
   :unknown   => 0
   :different => -15
-}
-
-table title_points(agreement: TitleAgreement) -> Int {
-  :same             => 40
-  :subtitle_omitted => 30
-  :typo             => 25
-  :unknown          => 0
-  :different        => -10
-  :other_volume     => -50
 }
 
 table author_points(agreement: Agreement) -> Int {
@@ -323,30 +329,11 @@ table year_points(agreement: YearAgreement) -> Int {
   :different => -20
 }
 
-// What follows a slash is usually a name, so it takes ISBNs to show that it tells two books apart.
-fn compare_titles(a: Profile, b: Profile) -> TitleAgreement {
-  title = titles.compare(a.title, b.title)
-  if title is :different | :other_volume { return title }
-
-  // The cheapest tests come first.
-  are_apart = a.title.has_statement()
-    and b.title.has_statement()
-    and have_own_isbns(a.numbers, b.numbers)
-    and titles.statements_differ(a.title, b.title)
-  if are_apart { :different } else { title }
-}
-
 // Only ISBNs can count against a match, since one book often has several numbers of the other
 // kinds.
-fn compare_numbers(a: [StandardNumber], b: [StandardNumber], title: TitleAgreement) -> Agreement {
-  // Any number that two such books share is their set's.
-  if differ_with_own_isbns(a, b, title) { return :different }
+fn compare_numbers(a: [StandardNumber], b: [StandardNumber]) -> Agreement {
   if a.any(number => b.has(number)) { return :shared }
   if has_isbn(a) and has_isbn(b) { :different } else { :unknown }
-}
-
-fn differ_with_own_isbns(a: [StandardNumber], b: [StandardNumber], title: TitleAgreement) -> Bool {
-  title is :different | :other_volume and have_own_isbns(a, b)
 }
 
 fn has_isbn(list: [StandardNumber]) -> Bool { list.any(number => number.kind is :isbn) }

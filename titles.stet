@@ -3,18 +3,19 @@
 import ./numerals
 import ./words
 
-// These are in order of their points, with the most first.
-pub type TitleAgreement =
-  | same
+// The points rank the agreements: `compare` goes by them to choose between two readings.
+pub table TitleAgreement | points: Int {
+  same                   | 40
   // One title is the other without its subtitle.
-  | subtitle_omitted
+  subtitle_omitted       | 30
   // One word has a letter added or dropped, or two letters swapped.
-  | typo
+  typo                   | 25
   // At least one of the titles has no words.
-  | unknown
-  | different
+  unknown                | 0
+  different              | -10
   // They name different volumes or parts.
-  | other_volume
+  other_volume           | -50
+}
 
 pub type Title {
   pub readonly written: Reading,
@@ -82,8 +83,8 @@ pub fn Title.has_volumes_of(self, other: Title) -> Bool {
   @written.volumes == other.written.volumes and @bare().volumes == other.bare().volumes
 }
 
-// Compares the titles as written and without their statements, and returns the closer agreement
-// unless they're other volumes.
+// Compares the titles as written and without their statements, and returns the agreement with more
+// points unless they're other volumes.
 pub fn compare(a: Title, b: Title) -> TitleAgreement {
   claim (result is :other_volume) == are_other_volumes(a, b)
 
@@ -100,7 +101,7 @@ pub fn compare(a: Title, b: Title) -> TitleAgreement {
   if a.shortened is none and b.shortened is none { return as_written }
   if as_written is :other_volume and not only_one_adds_volumes(a, b) { return as_written }
   bare = compare_readings(a.bare(), b.bare())
-  if Int(bare) < Int(as_written) { bare } else { as_written }
+  if bare.points > as_written.points { bare } else { as_written }
 }
 
 // A name can read as a volume, as it does in "Works, vol. 2 / V. I. Lenin".
