@@ -40,7 +40,7 @@ pub fn Author.key(self) -> Str {
 pub fn could_be_same(a: Author, b: Author) -> Bool {
   claim if a is :whole(_) or b is :whole(_) { result == (a == b) }
 
-  // `Profile.keys` relies on this to find every match.
+  // The search keys rely on this to find every match.
   claim if result { a.key() == b.key() }
 
   match (a, b) {

@@ -13,6 +13,7 @@ import ./pairs
 import ./questions { Question }
 import ./regrouping { Derivation }
 import ./rulings { Conflict, Ruling, Rulings, Verdict }
+import ./search_keys
 
 // Why a call was refused. A call that's refused changes nothing.
 pub type Problem =

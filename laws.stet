@@ -213,7 +213,7 @@ pub proof fn plain_matches_are_found(
   require comparison.numbers is :shared or comparison.title is not :typo
   claim regrouping.supports(:matched(comparison), a, b, catalog.graph, catalog.rulings)
 
-  matching.plain_matches_are_sought(first, second, comparison)
+  search_keys.plain_matches_are_sought(first, second, comparison)
 }
 
 // Rule 6. A group's id is known once it's given out, and every method claims `keeps_ids_of`.

@@ -2,7 +2,8 @@
 
 part proofs/matches
 
-import ./matching { Comparison, Profile, Record, SearchKey }
+import ./matching { Comparison, Profile, Record }
+import ./search_keys { SearchKey, find_each_other, has_key, has_plain_keys }
 
 // A record's number. An id keeps its number for good, even while no record has that id.
 pub type Node = u32
@@ -26,11 +27,11 @@ pub type MatchGraph {
     }
   }
   claim every node: Node {
-    if @profile(node) is some(profile) { profile.has_plain_keys() }
+    if @profile(node) is some(profile) { has_plain_keys(profile) }
   }
   claim every key: SearchKey {
     every node: Node {
-      is_under(@by_key, key, node) == (@profile(node) is some(profile) and profile.has_key(key))
+      is_under(@by_key, key, node) == (@profile(node) is some(profile) and has_key(profile, key))
     }
   }
 
@@ -60,7 +61,7 @@ pub spec fn are_matched(
   b: Profile,
   comparison: Comparison,
 ) -> Bool {
-  matching.find_each_other(a, b)
+  find_each_other(a, b)
     and ((a_id < b_id and matching.is_match(a, b, comparison))
       or (b_id < a_id and matching.is_match(b, a, comparison)))
 }
@@ -188,7 +189,8 @@ pub fn MatchGraph.lookalikes(self, node: Node) -> List<Node> {
   }
 
   profile = @loaded_profile(node) else return []
-  keys = profile.number_keys()
+  keys = search_keys.number_keys(profile)
+  proof search_keys.shared_numbers_are_sought(profile, keys)
   var found = List<Node>()
   for at, key in keys {
     invariant every other: Node {
@@ -254,7 +256,7 @@ fn MatchGraph.insert(edit self, node: Node, take profile: Profile) {
   prove every other: Node {
     other == node
       or candidates.has(other)
-        == ((old self).profile(other) is some(theirs) and matching.find_each_other(profile, theirs))
+        == ((old self).profile(other) is some(theirs) and find_each_other(profile, theirs))
   }
 
   for at, other in candidates {
@@ -267,7 +269,7 @@ fn MatchGraph.insert(edit self, node: Node, take profile: Profile) {
       and before.value_at(other).profile is some(theirs)
       and identical(theirs, other_profile)
     proof ids_differ(@entries, node, other)
-    prove matching.find_each_other(profile, other_profile)
+    prove find_each_other(profile, other_profile)
     prove every each: Comparison {
       is_match_with(node, profile, before, other, each)
         == (each == comparison and comparison.is_likely())
@@ -303,8 +305,8 @@ fn keys_of(nodes: [Node], entries: Map<Text, Entry>) -> List<SearchKey> {
     invariant every done in nodes[..at] { has_keys_of(done, entries, keys.keys()) }
 
     profile = entries.value_at(node).profile else continue
-    own = profile.keys()
-    prove every key: SearchKey { profile.has_key(key) == own.has(key) }
+    own = search_keys.keys_for(profile)
+    prove every key: SearchKey { has_key(profile, key) == own.has(key) }
     keys.extend(own)
   }
 
@@ -348,7 +350,7 @@ fn add_match(edit entries: Map<Text, Entry>, first: Node, second: Node, comparis
 
 // The record with the lower id goes first, so the answer can't depend on which was loaded first.
 fn compare(a_id: Str, a: Profile, b_id: Str, b: Profile) -> Comparison {
-  claim if a_id != b_id and matching.find_each_other(a, b) {
+  claim if a_id != b_id and find_each_other(a, b) {
     every each: Comparison {
       are_matched(a_id, a, b_id, b, each) == (each == result and result.is_likely())
     }
@@ -359,16 +361,16 @@ fn compare(a_id: Str, a: Profile, b_id: Str, b: Profile) -> Comparison {
 
 // Returns the records that were already under a key that the profile seeks, in order.
 fn add_keys(edit by_key: Map<SearchKey, List<Node>>, profile: Profile, node: Node) -> List<Node> {
-  claim have_node_under(by_key, old by_key, key => profile.has_key(key), node)
-  claim profile.has_plain_keys()
+  claim have_node_under(by_key, old by_key, key => has_key(profile, key), node)
+  claim has_plain_keys(profile)
   claim every other: Node {
     result.has(other) == any key: SearchKey {
-      profile.has_key(key) and is_under(old by_key, key.sought(), other)
+      has_key(profile, key) and is_under(old by_key, key.sought(), other)
     }
   }
 
-  keys = profile.keys()
-  prove every key: SearchKey { profile.has_key(key) == keys.has(key) }
+  keys = search_keys.keys_for(profile)
+  prove every key: SearchKey { has_key(profile, key) == keys.has(key) }
   var candidates = List<Node>()
   for at, key in keys {
     invariant every other: Node {

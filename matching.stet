@@ -1,10 +1,10 @@
 // Decides whether two records are a likely match, and how strong a one. The answer depends on those
-// two records alone, so nothing else that's loaded can change it.
+// two records alone, so nothing else that's loaded can change it. search_keys.stet finds the
+// records that are worth comparing.
 
-import fnv
 import ./authors { Author }
 import ./numbers { StandardNumber }
-import ./titles { Reading, Title, TitleAgreement }
+import ./titles { Title, TitleAgreement }
 
 // One library's description of a book.
 pub data Record {
@@ -31,10 +31,10 @@ pub data Comparison {
 
 // A record in the form in which it's compared.
 pub type Profile {
-  title: Title,
-  authors: List<Author>,
+  pub readonly title: Title,
+  pub readonly authors: List<Author>,
   pub readonly year: i32?,
-  numbers: List<StandardNumber>,
+  pub readonly numbers: List<StandardNumber>,
 }
 
 pub fn Profile.new(record: Record) -> Profile {
@@ -69,24 +69,6 @@ pub spec fn share_a_number(a: Profile, b: Profile) -> Bool {
   any number in a.numbers { b.numbers.has(number) }
 }
 
-pub fn detect_two_books(a: Profile, b: Profile) -> Bool {
-  claim result == are_two_books(a, b)
-
-  detect_two_books_by(titles.compare(a.title, b.title), a, b)
-}
-
-// `title` is how their titles agree. What follows a slash is usually a name, so statements only
-// tell records apart here, where each has an ISBN of its own.
-fn detect_two_books_by(title: TitleAgreement, a: Profile, b: Profile) -> Bool {
-  if title is :different | :other_volume { return have_own_isbns(a.numbers, b.numbers) }
-
-  // The cheapest tests come first.
-  a.title.has_statement()
-    and b.title.has_statement()
-    and have_own_isbns(a.numbers, b.numbers)
-    and titles.statements_differ(a.title, b.title)
-}
-
 pub fn compare(a: Profile, b: Profile) -> Comparison {
   // The better reading of the titles counts, except for other volumes and two books.
   claim (result.title is :other_volume) == are_other_volumes(a, b)
@@ -106,28 +88,6 @@ pub fn compare(a: Profile, b: Profile) -> Comparison {
     (result.numbers is :shared) == any number in a.numbers { b.numbers.has(number) }
   }
 
-  // `Profile.keys` relies on these.
-  claim if result.numbers is :shared {
-    any number in a.numbers { b.numbers.has(number) }
-  }
-
-  claim if result.title is :same {
-    a.title.written.joined == b.title.written.joined
-      or a.title.bare().joined == b.title.bare().joined
-  }
-
-  claim if result.title is :subtitle_omitted {
-    one_lacks_subtitle(a.title.written, b.title.written)
-      or one_lacks_subtitle(a.title.bare(), b.title.bare())
-  }
-
-  claim if result.year is :same { a.year is not none and a.year == b.year }
-  claim if result.authors is :shared {
-    any ours in a.authors {
-      any theirs in b.authors { ours.key() == theirs.key() }
-    }
-  }
-
   title = titles.compare(a.title, b.title)
   is_two_books = detect_two_books_by(title, a, b)
   Comparison {
@@ -139,140 +99,54 @@ pub fn compare(a: Profile, b: Profile) -> Comparison {
   }
 }
 
-pub spec fn one_lacks_subtitle(a: Reading, b: Reading) -> Bool {
-  a.main == b.joined or b.main == a.joined
+// Only ISBNs can count against a match, since one book often has several numbers of the other
+// kinds.
+fn compare_numbers(a: [StandardNumber], b: [StandardNumber]) -> Agreement {
+  if a.any(number => b.has(number)) { return :shared }
+  if has_isbn(a) and has_isbn(b) { :different } else { :unknown }
 }
 
-pub spec fn compares_as(a: Profile, b: Profile, comparison: Comparison) -> Bool {
-  opaque
-  compare(a, b) returns _ and compare(a, b) == comparison
+fn has_isbn(list: [StandardNumber]) -> Bool { list.any(number => number.kind is :isbn) }
+
+fn compare_authors(a: [Author], b: [Author]) -> Agreement {
+  if a.is_empty() or b.is_empty() { return :unknown }
+  if a.any(x => b.any(y => authors.could_be_same(x, y))) { :shared } else { :different }
 }
 
-// The two are a likely match, and agree in this way.
-pub spec fn is_match(a: Profile, b: Profile, comparison: Comparison) -> Bool {
-  opaque
-  compare(a, b) == comparison and comparison.is_likely()
-}
-
-// A hash that a record is filed under. One that collides only costs a comparison.
-pub type SearchKey =
-  | mutual(u64)
-  // A title without its subtitle. It seeks whole titles, since two subtitles never stand in for
-  // each other, and a series may have thousands.
-  | main_title(u64)
-  | whole_title(u64)
-
-// The key that a match would be filed under.
-pub fn SearchKey.sought(self) -> SearchKey {
-  match self {
-    :mutual(hash) => :mutual(hash)
-    :main_title(hash) => :whole_title(hash)
-    :whole_title(hash) => :main_title(hash)
+fn compare_years(a: i32?, b: i32?) -> YearAgreement {
+  first = a else return :unknown
+  second = b else return :unknown
+  match (Int(first) - Int(second)).abs() {
+    0 => :same
+    1 => :adjacent
+    else => :different
   }
 }
 
-pub spec fn Profile.has_key(self, key: SearchKey) -> Bool {
-  opaque
-  @keys().has(key)
+pub fn detect_two_books(a: Profile, b: Profile) -> Bool {
+  claim result == are_two_books(a, b)
+
+  detect_two_books_by(titles.compare(a.title, b.title), a, b)
 }
 
-// Each of the two is filed under a key that the other seeks.
-pub spec fn find_each_other(a: Profile, b: Profile) -> Bool {
-  any key: SearchKey { a.has_key(key) and b.has_key(key.sought()) }
+// `title` is how their titles agree. What follows a slash is usually a name, so statements only
+// tell records apart here, where each has an ISBN of its own.
+fn detect_two_books_by(title: TitleAgreement, a: Profile, b: Profile) -> Bool {
+  if title is :different | :other_volume { return have_own_isbns(a.numbers, b.numbers) }
+
+  // The cheapest tests come first.
+  a.title.has_statement()
+    and b.title.has_statement()
+    and have_own_isbns(a.numbers, b.numbers)
+    and titles.statements_differ(a.title, b.title)
 }
 
-// The keys are at least those of its numbers, and those of its title's readings with each author.
-pub spec fn Profile.is_keyed_by(self, is_key: fn(SearchKey) -> Bool) -> Bool {
-  (every number in @numbers { is_key(number_key(number)) })
-    and every author in @authors { @is_keyed_with(author.key(), is_key) }
+fn have_own_isbns(a: [StandardNumber], b: [StandardNumber]) -> Bool {
+  has_own_isbn(a, b) and has_own_isbn(b, a)
 }
 
-pub spec fn Profile.is_keyed_with(self, author: Str, is_key: fn(SearchKey) -> Bool) -> Bool {
-  @is_keyed_as(@title.written, author, is_key) and @is_keyed_as(@title.bare(), author, is_key)
-}
-
-pub spec fn Profile.is_keyed_as(
-  self,
-  title: Reading,
-  author: Str,
-  is_key: fn(SearchKey) -> Bool,
-) -> Bool {
-  is_key(title_key(author, title.joined))
-    and if @year is some(year) {
-      is_key(:whole_title(dated_hash(author, title.joined, year)))
-        and if title.main is some(main) { is_key(:main_title(dated_hash(author, main, year))) }
-    }
-}
-
-pub spec fn Profile.has_plain_keys(self) -> Bool {
-  opaque
-  @is_keyed_by(key => @has_key(key))
-}
-
-pub proof fn plain_matches_are_sought(a: Profile, b: Profile, comparison: Comparison) {
-  require a.has_plain_keys() and b.has_plain_keys()
-  require compare(a, b) == comparison and comparison.is_likely()
-  require comparison.numbers is :shared or comparison.title is not :typo
-  claim find_each_other(a, b)
-}
-
-pub proof fn comparison_shows(a: Profile, b: Profile, comparison: Comparison) {
-  require compares_as(a, b, comparison)
-  claim (comparison.title is :other_volume) == are_other_volumes(a, b)
-  claim (comparison.numbers is :shared) == (share_a_number(a, b) and not are_two_books(a, b))
-  claim if are_two_books(a, b) { comparison.title is not :same }
-  claim if comparison.describes_one_book() and a.has_plain_keys() and b.has_plain_keys() {
-    is_match(a, b, comparison) and find_each_other(a, b)
-  }
-}
-
-// Of two records that are a likely match, each seeks one of the other's keys. So only such records
-// need to be compared.
-pub fn Profile.keys(self) -> List<SearchKey> {
-  claim @is_keyed_by(key => result.has(key))
-
-  var keys = Set.of(@numbers.map(number_key))
-  for at, author in @authors {
-    invariant every number in @numbers { keys.has(number_key(number)) }
-    invariant every done in @authors[..at] { @is_keyed_with(done.key(), key => keys.has(key)) }
-
-    keys.extend(@keys_with(@title.written, author.key()))
-    if @title.shortened is not none { keys.extend(@keys_with(@title.bare(), author.key())) }
-  }
-
-  keys.into_list()
-}
-
-fn Profile.keys_with(self, title: Reading, author: Str) -> List<SearchKey> {
-  claim @is_keyed_as(title, author, key => result.has(key))
-
-  var keys: List<SearchKey> = [title_key(author, title.joined)]
-
-  // Titles that only nearly agree need the same year too.
-  year = @year else return keys
-  keys.push(:whole_title(dated_hash(author, title.joined, year)))
-  if title.main is some(main) { keys.push(:main_title(dated_hash(author, main, year))) }
-  keys + title.outlines().map(outline => SearchKey.mutual(dated_hash(author, outline, year)))
-}
-
-pub fn Profile.number_keys(self) -> List<SearchKey> {
-  claim every other: Profile {
-    if other.has_plain_keys() and share_a_number(self, other) {
-      any key in result { other.has_key(key) }
-    }
-  }
-
-  @numbers.map(number_key)
-}
-
-fn number_key(number: StandardNumber) -> SearchKey { :mutual(fnv.hash_64(number.text)) }
-
-fn title_key(author: Str, title: Str) -> SearchKey { :mutual(title_hash(author, title)) }
-
-fn title_hash(author: Str, title: Str) -> u64 { fnv.hash_64(title, fnv.hash_64(author)) }
-
-fn dated_hash(author: Str, title: Str, year: i32) -> u64 {
-  fnv.hash_64(u32.wrap(year).be_bytes(), title_hash(author, title))
+fn has_own_isbn(list: [StandardNumber], other: [StandardNumber]) -> Bool {
+  list.any(number => number.kind is :isbn and not other.has(number))
 }
 
 pub const max_strength = 130
@@ -294,7 +168,7 @@ pub fn Comparison.is_likely(self) -> Bool {
   claim if result and @title is :unknown | :different { @authors is :shared or @year is :same }
   claim if @title is :other_volume { not result }
 
-  // `Profile.keys` relies on this, and on the first two claims, to find every match.
+  // The search keys rely on this, and on the first two claims, to find every match.
   claim if result and @numbers is not :shared and @title is not :same { @year is :same }
 
   // The plainest duplicates are never missed.
@@ -329,34 +203,20 @@ table year_points(agreement: YearAgreement) -> Int {
   :different => -20
 }
 
-// Only ISBNs can count against a match, since one book often has several numbers of the other
-// kinds.
-fn compare_numbers(a: [StandardNumber], b: [StandardNumber]) -> Agreement {
-  if a.any(number => b.has(number)) { return :shared }
-  if has_isbn(a) and has_isbn(b) { :different } else { :unknown }
+pub spec fn compares_as(a: Profile, b: Profile, comparison: Comparison) -> Bool {
+  opaque
+  compare(a, b) returns _ and compare(a, b) == comparison
 }
 
-fn has_isbn(list: [StandardNumber]) -> Bool { list.any(number => number.kind is :isbn) }
-
-fn have_own_isbns(a: [StandardNumber], b: [StandardNumber]) -> Bool {
-  has_own_isbn(a, b) and has_own_isbn(b, a)
+// The two are a likely match, and agree in this way.
+pub spec fn is_match(a: Profile, b: Profile, comparison: Comparison) -> Bool {
+  opaque
+  compare(a, b) == comparison and comparison.is_likely()
 }
 
-fn has_own_isbn(list: [StandardNumber], other: [StandardNumber]) -> Bool {
-  list.any(number => number.kind is :isbn and not other.has(number))
-}
-
-fn compare_authors(a: [Author], b: [Author]) -> Agreement {
-  if a.is_empty() or b.is_empty() { return :unknown }
-  if a.any(x => b.any(y => authors.could_be_same(x, y))) { :shared } else { :different }
-}
-
-fn compare_years(a: i32?, b: i32?) -> YearAgreement {
-  first = a else return :unknown
-  second = b else return :unknown
-  match (Int(first) - Int(second)).abs() {
-    0 => :same
-    1 => :adjacent
-    else => :different
-  }
+pub proof fn comparison_shows(a: Profile, b: Profile, comparison: Comparison) {
+  require compares_as(a, b, comparison)
+  claim (comparison.title is :other_volume) == are_other_volumes(a, b)
+  claim (comparison.numbers is :shared) == (share_a_number(a, b) and not are_two_books(a, b))
+  claim if are_two_books(a, b) { comparison.title is not :same }
 }

@@ -9,6 +9,7 @@ import ./matching { Comparison }
 import ./pairs { Compared, RecordPair }
 import ./regrouping
 import ./rulings { Rulings, same_rulings_imply_the_same }
+import ./search_keys
 
 // Questions are listed in this order.
 pub type QuestionKind =

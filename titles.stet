@@ -134,7 +134,7 @@ fn Reading.new(written: Str) -> Reading {
 pub fn compare_readings(a: Reading, b: Reading) -> TitleAgreement {
   claim (result is :other_volume) == (a.has_volume() and b.has_volume() and a.volumes != b.volumes)
 
-  // `Profile.keys` relies on these.
+  // The search keys rely on these.
   claim if result is :same { a.joined == b.joined }
   claim if result is :subtitle_omitted { a.main == b.joined or b.main == a.joined }
 

@@ -62,7 +62,7 @@ spec fn has_keys_of(node: Node, entries: Map<Text, Entry>, listed: [SearchKey]) 
   node < entries.size
     and if entries.value_at(node).profile is some(profile) {
       every key: SearchKey {
-        if profile.has_key(key) { listed.has(key) }
+        if has_key(profile, key) { listed.has(key) }
       }
     }
 }

@@ -60,8 +60,10 @@ proof fn lookalikes_are_listed(node: Node, other: Node, comparison: Comparison, 
   if graph.profile(node) is some(a) and graph.profile(other) is some(b) {
     if graph.id(node) < graph.id(other) {
       matching.comparison_shows(a, b, comparison)
+      search_keys.one_book_is_sought(a, b, comparison)
     } else {
       matching.comparison_shows(b, a, comparison)
+      search_keys.one_book_is_sought(b, a, comparison)
     }
   }
 }
