@@ -27,8 +27,7 @@ pub spec fn Question.is_within(self, group: Group, graph: MatchGraph) -> Bool {
 }
 
 pub spec fn Question.is_about(self, link: Link) -> Bool {
-  @first == min(link.first, link.second)
-    and @second == max(link.first, link.second)
+  RecordPair { first: @first, second: @second } == pairs.ordered(link.first, link.second)
     and link.basis == :matched(@comparison)
     and (@comparison.title is :different
       or (@comparison.numbers is not :shared

@@ -125,10 +125,9 @@ pub spec fn Catalog.asks(self, question: Question) -> Bool {
 // The ruling answers one of the questions, with its records in either order.
 pub spec fn Catalog.asks_for(self, ruling: Ruling) -> Bool {
   opaque
+  pair = pairs.ordered(ruling.first, ruling.second)
   any question: Question {
-    @asks(question)
-      and question.first == min(ruling.first, ruling.second)
-      and question.second == max(ruling.first, ruling.second)
+    @asks(question) and question.first == pair.first and question.second == pair.second
   }
 }
 

@@ -38,7 +38,8 @@ pub spec fn Explanation.fits(
   graph: MatchGraph,
   rulings: Rulings,
 ) -> Bool {
-  pairs.agree_as(min(first, second), max(first, second), @comparison, graph)
+  pair = pairs.ordered(first, second)
+  pairs.agree_as(pair.first, pair.second, @comparison, graph)
     and @points == @comparison.strength()
     and if ours.id == theirs.id {
       @reason is :together(links)

@@ -3,6 +3,7 @@
 part proofs/matches
 
 import ./matching { Comparison, Profile, Record }
+import ./ordering { lower_id_first }
 import ./search_keys { SearchKey, find_each_other, has_key, has_plain_keys }
 
 // A record's number. An id keeps its number for good, even while no record has that id.
@@ -348,7 +349,6 @@ fn add_match(edit entries: Map<Text, Entry>, first: Node, second: Node, comparis
   entries.value_at(second).matches.push(Match { other: first, comparison })
 }
 
-// The record with the lower id goes first, so the answer can't depend on which was loaded first.
 fn compare(a_id: Str, a: Profile, b_id: Str, b: Profile) -> Comparison {
   claim if a_id != b_id and find_each_other(a, b) {
     every each: Comparison {
@@ -356,7 +356,8 @@ fn compare(a_id: Str, a: Profile, b_id: Str, b: Profile) -> Comparison {
     }
   }
 
-  if a_id < b_id { matching.compare(a, b) } else { matching.compare(b, a) }
+  (first, second) = lower_id_first<Str, read Profile>(a_id, a, b_id, b)
+  matching.compare(first, second)
 }
 
 // Returns the records that were already under a key that the profile seeks, in order.

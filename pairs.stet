@@ -4,6 +4,7 @@ part picking, proofs/pairs
 
 import ./matches { Match, MatchGraph, Node }
 import ./matching { Comparison, Profile }
+import ./ordering { lower_first, lower_id_first }
 import ./regrouping
 
 // Two records, with the lower id first. The first of several pairs is the lowest.
@@ -15,7 +16,8 @@ pub RecordPair is Ordered
 pub data Compared { first: Str, second: Str, comparison: Comparison }
 
 pub fn Compared.new(a: Str, b: Str, comparison: Comparison) -> Compared {
-  Compared { first: min(a, b), second: max(a, b), comparison }
+  (first, second) = lower_first(a, b)
+  Compared { first, second, comparison }
 }
 
 // It has more points, or it's the first of equals.
@@ -24,17 +26,15 @@ pub fn Compared.outranks(self, other: Compared) -> Bool {
     < (-other.comparison.strength(), other.first, other.second)
 }
 
-// The lower id goes first, as it does in a match.
 pub fn compare(a: Node, b: Node, graph: MatchGraph) -> Compared {
-  claim result.first == min(graph.id(a), graph.id(b))
-    and result.second == max(graph.id(a), graph.id(b))
+  claim RecordPair { first: result.first, second: result.second } == pair_at(a, b, graph)
   claim (result.comparison.title is :other_volume)
     == are_other_volumes(result.first, result.second, graph)
   claim if a != b {
     agree_as(result.first, result.second, result.comparison, graph)
   }
 
-  (first, second) = if graph.id(a) < graph.id(b) { (a, b) } else { (b, a) }
+  (first, second) = in_order(a, b, graph)
   comparison = matching.compare(profile_at(first, graph), profile_at(second, graph))
   Compared { first: graph.id(first), second: graph.id(second), comparison }
 }
@@ -114,17 +114,7 @@ pub fn first_two_books(ours: [Text], theirs: [Text], graph: MatchGraph) -> Recor
     }
 
     invariant every done in nodes[..at] {
-      every other in others {
-        if are_two_books(
-          min(graph.id(done), graph.id(other)),
-          max(graph.id(done), graph.id(other)),
-          graph,
-        ) {
-          first is some(pair)
-            and (pair.first, pair.second)
-              <= (min(graph.id(done), graph.id(other)), max(graph.id(done), graph.id(other)))
-        }
-      }
+      every other in others { allows_for(first, pair_at(done, other, graph), graph) }
     }
 
     // Their records are in order, so no later one makes a lower pair with this one.
@@ -151,76 +141,23 @@ fn first_other_volumes(ids: [Text], graph: MatchGraph) -> RecordPair? {
 
   numbered = nodes_where(profile => profile.has_volume(), ids, graph)
   first = try numbered.first()
-  prove every id in ids {
-    if graph.profile_of(id) is some(profile) and profile.has_volume() { graph.id(first) <= id }
-  }
+  if first_other_volumes_with(first, numbered, graph) is some(pair) { return pair }
 
-  if first_other_volume_than(first, numbered, graph) is some(other) {
-    prove are_other_volumes(graph.id(first), graph.id(other), graph)
-    prove every id in ids {
-      if are_other_volumes(graph.id(first), id, graph) { graph.id(other) <= id }
-    }
-
-    return pair_of(first, other, graph)
-  }
-
-  // No title is another volume than the first, or than a title that has the first one's numbers in
-  // both readings. If any two of the rest are other volumes, so are the earliest of the rest and
-  // one of the two.
+  // No title is another volume than the first, or than any that has the first one's numbers.
   ours = profile_at(first, graph)
-  prove every id in ids {
-    if graph.profile_of(id) is some(profile) { not matching.are_other_volumes(ours, profile) }
-  }
-
   second = try numbered.first_where(each => not profile_at(each, graph).has_volumes_of(ours))
-  spec theirs = profile_at(second, graph)
-  prove not matching.are_other_volumes(ours, theirs)
-  prove every id in ids {
-    if graph.profile_of(id) is some(profile)
-        and profile.has_volume()
-        and not profile.has_volumes_of(ours) {
-      graph.id(second) <= id
-    }
-  }
-
-  prove every a in ids {
-    every b in ids {
-      if are_other_volumes(a, b, graph) {
-        graph.id(second) <= a
-          and (are_other_volumes(graph.id(second), a, graph)
-            or are_other_volumes(graph.id(second), b, graph))
-      }
-    }
-  }
-
-  other = try first_other_volume_than(second, numbered, graph)
-  prove are_other_volumes(graph.id(second), graph.id(other), graph)
-  prove every id in ids {
-    if are_other_volumes(graph.id(second), id, graph) { graph.id(other) <= id }
-  }
-
-  pair_of(second, other, graph)
+  proof second_is_enough(first, second, ids, graph)
+  first_other_volumes_with(second, numbered, graph)
 }
 
-fn first_other_volume_than(node: Node, others: [Node], graph: MatchGraph) -> Node? {
+// Returns the first pair of other volumes that the record makes with one of the others.
+fn first_other_volumes_with(node: Node, others: [Node], graph: MatchGraph) -> RecordPair? {
   proved require node < graph.size() and regrouping.are_in_order(others, graph)
-  claim if result is some(other) {
-    others.has(other)
-      and are_other_volumes(
-        min(graph.id(node), graph.id(other)),
-        max(graph.id(node), graph.id(other)),
-        graph,
-      )
-  }
+  claim are_first_other_volumes_with(result, node, others, graph)
 
-  claim every id: Text {
-    if regrouping.is_among(id, others, graph)
-        and are_other_volumes(min(graph.id(node), id), max(graph.id(node), id), graph) {
-      result is some(other) and graph.id(other) <= id
-    }
-  }
-
-  others.first_where(each => compare(node, each, graph).comparison.title is :other_volume)
+  other =
+    try others.first_where(each => compare(node, each, graph).comparison.title is :other_volume)
+  pair_of(node, other, graph)
 }
 
 // Returns the first of two pairs, either of which may be missing.
@@ -245,14 +182,19 @@ fn nodes_where(is_kept: pure fn(Profile) -> Bool, ids: [Text], graph: MatchGraph
 }
 
 fn detect_two_books(a: Node, b: Node, graph: MatchGraph) -> Bool {
-  claim result == are_two_books(min(graph.id(a), graph.id(b)), max(graph.id(a), graph.id(b)), graph)
+  claim result == pair_at(a, b, graph).is_two_books(graph)
 
-  (first, second) = if graph.id(a) < graph.id(b) { (a, b) } else { (b, a) }
+  (first, second) = in_order(a, b, graph)
   matching.detect_two_books(profile_at(first, graph), profile_at(second, graph))
 }
 
 fn pair_of(a: Node, b: Node, graph: MatchGraph) -> RecordPair {
-  RecordPair { first: min(graph.id(a), graph.id(b)), second: max(graph.id(a), graph.id(b)) }
+  (first, second) = lower_first(graph.id(a), graph.id(b))
+  RecordPair { first, second }
+}
+
+fn in_order(a: Node, b: Node, graph: MatchGraph) -> (Node, Node) {
+  lower_id_first(graph.id(a), a, graph.id(b), b)
 }
 
 fn nodes_of(members: [Text], graph: MatchGraph) -> List<Node> {

@@ -2,6 +2,12 @@
 
 part of pairs
 
+// The two ids as a pair. The claims take its order from here, and not from the code's
+// `lower_first`.
+pub spec fn ordered(a: Text, b: Text) -> RecordPair {
+  RecordPair { first: min(a, b), second: max(a, b) }
+}
+
 // Both records are loaded, the lower id is first, and they agree in this way.
 pub spec fn agree_as(first: Str, second: Str, comparison: Comparison, graph: MatchGraph) -> Bool {
   first < second
@@ -46,6 +52,17 @@ pub spec fn look_alike(first: Str, second: Str, comparison: Comparison, graph: M
     and graph.profile_of(second) is some(b)
     and (matching.share_a_number(a, b)
       or (comparison.title is :same and comparison.authors is :shared and comparison.year is :same))
+}
+
+// The same, of two ids that may be given in either order.
+pub spec fn look_alike_either_way(
+  a: Text,
+  b: Text,
+  comparison: Comparison,
+  graph: MatchGraph,
+) -> Bool {
+  pair = ordered(a, b)
+  look_alike(pair.first, pair.second, comparison, graph)
 }
 
 // One of the records is ours, and the other is theirs.

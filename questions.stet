@@ -261,7 +261,7 @@ fn wanted_lookalikes(
   claim every other in result { directory.id_of(other) is some(id) and is_wanted(id) }
   claim every id: Text {
     every comparison: Comparison {
-      if pairs.look_alike(min(graph.id(node), id), max(graph.id(node), id), comparison, graph)
+      if pairs.look_alike_either_way(graph.id(node), id, comparison, graph)
           and directory.group_id_of(id, graph) is some(theirs)
           and is_wanted(theirs) {
         graph.find(id) is some(other) and result.has(other)
@@ -272,7 +272,7 @@ fn wanted_lookalikes(
   alike = graph.lookalikes(node)
   prove every id: Text {
     every comparison: Comparison {
-      if pairs.look_alike(min(graph.id(node), id), max(graph.id(node), id), comparison, graph) {
+      if pairs.look_alike_either_way(graph.id(node), id, comparison, graph) {
         graph.find(id) is some(other) and alike.has(other)
       }
     }

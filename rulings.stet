@@ -2,6 +2,8 @@
 
 part proofs/rulings, proofs/consistency, proofs/chains, proofs/parting
 
+import ./ordering { lower_first }
+
 pub type Verdict = same | different
 
 pub spec fn Verdict.opposite(self) -> Verdict {
@@ -189,10 +191,9 @@ pub fn Rulings.first_parting(self, ours: [Text], theirs: [Text]) -> Ruling? {
 fn Rulings.against(self, record: Str, others: Set<Text>) -> List<Ruling> {
   claim every ruling: Ruling { result.has(ruling) == @is_against(ruling, record, others) }
 
-  @ruled(:different, record).filter(other => others.has(other)).map(other => Ruling {
-    first: min(record, other),
-    second: max(record, other),
-    verdict: :different,
+  @ruled(:different, record).filter(other => others.has(other)).map(other => {
+    (first, second) = lower_first(record, other[..])
+    Ruling { first, second, verdict: :different }
   })
 }
 

@@ -2,6 +2,7 @@
 // Records and groups are numbered as they are in linking.
 
 import ./matching { Profile }
+import ./ordering { lower_first }
 
 pub type Books {
   // None stands for a record that isn't loaded.
@@ -81,7 +82,8 @@ pub spec fn are_two_books(a: Int, b: Int, profiles: [Profile?]) -> Bool {
 fn detect_two_books(a: Size, b: Size, profiles: [read Profile?]) -> Bool {
   claim result == are_two_books(a, b, profiles)
 
-  profiles[min(a, b)] is some(first)
-    and profiles[max(a, b)] is some(second)
+  (lower, higher) = lower_first(a, b)
+  profiles[lower] is some(first)
+    and profiles[higher] is some(second)
     and matching.detect_two_books(first, second)
 }

@@ -26,7 +26,7 @@ spec fn covers(
   graph: MatchGraph,
 ) -> Bool {
   every comparison: Comparison {
-    if pairs.look_alike(min(ours, other), max(ours, other), comparison, graph)
+    if pairs.look_alike_either_way(ours, other, comparison, graph)
         and directory.group_id_of(other, graph) is some(theirs)
         and is_wanted(theirs) {
       pairs.beats(best.get(theirs), ours, other, comparison)
@@ -44,12 +44,7 @@ proof fn comparison_decides(first: Text, second: Text, comparison: Comparison, g
 
 proof fn lookalikes_are_listed(node: Node, other: Node, comparison: Comparison, graph: MatchGraph) {
   require node < graph.size() and other < graph.size()
-  require pairs.look_alike(
-    min(graph.id(node), graph.id(other)),
-    max(graph.id(node), graph.id(other)),
-    comparison,
-    graph,
-  )
+  require pairs.look_alike_either_way(graph.id(node), graph.id(other), comparison, graph)
   claim graph.profile(node) is some(ours)
     and graph.profile(other) is some(theirs)
     and (matching.share_a_number(ours, theirs)
