@@ -130,8 +130,9 @@ pub fn detect_two_books(a: Profile, b: Profile) -> Bool {
 }
 
 // `title` is how their titles agree. What follows a slash is usually a name, so statements only
-// tell records apart here, where each has an ISBN of its own.
-fn detect_two_books_by(title: TitleAgreement, a: Profile, b: Profile) -> Bool {
+// tell records apart here, where each has an ISBN of its own. A call of its own would slow
+// `compare`.
+inline fn detect_two_books_by(title: TitleAgreement, a: Profile, b: Profile) -> Bool {
   if title is :different | :other_volume { return have_own_isbns(a.numbers, b.numbers) }
 
   // The cheapest tests come first.
