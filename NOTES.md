@@ -40,7 +40,7 @@
 - A name that counts whole may lose several closing roles, as in "…, author, issuing body". In it, "&" is "and", and "+" and "#" are letters. Other punctuation parts its words, so "N.Y." is "N. Y.", and "Co-op" is "Co op" but not "Coop".
 - After a parenthesis, the dates, honorifics and roles are the common English ones that life_dates.stet and asides.stet list, such as "b. 1892", "Prof." and "ed." Any other word makes the name count whole. A bare number is taken for a year, and "101st" isn't.
 - Jr., Sr., Dr., Sir, author, editor, translator and illustrator are left out of a person's name wherever they stand. II, III, IV, Prof. and Rev. are skipped only if given names follow, so "Henry, III" isn't "Henry, IV". Several in a row are all skipped, as in "Smith, Rev. Dr., John".
-- A date after a comma has a number or "century", and no other words but the common English ones that life_dates.stet lists. One that starts with a likely given name, as in "Strindberg, August 1849-1912", keeps that name. A date in parentheses ends a person's name.
+- A date after a comma has a number or "century", and no other words but the common English ones that life_dates.stet lists. One that starts with a likely given name, as in "Strindberg, August 1849-1912", keeps that name.
 - Other authors agree if their last names are equal and their given names or initials fit. "Et al." and "and others" end a name, in any case or punctuation. Alone they count as no author, as do "Anonymous", "Various authors", "N/A" and the others that authors.stet lists.
 - Each link or ruling in an explanation has its lower ID first, whichever way the links lead and however the ruling was made.
 - An explanation of an ID that isn't loaded is refused for that reason, even if the ID is given twice.

@@ -1,5 +1,5 @@
-// The limits that README.md gives, in its order, and whether a question finds each. The owner has
-// accepted them all.
+// The limits that README.md gives, and whether a question finds each. The owner has accepted them
+// all. questions.tests has those on wrong rulings and on numbers that are wrongly shared.
 
 import ./cases {
   asked, book, catalog_of, different, expect_no_match, grouped, isbn, isbn_i, isbn_j, links,
@@ -39,11 +39,21 @@ test "a bare title still chains volumes through the set's ISBN, or if they have 
   expect asked(catalog) == ["weak_link a c 70", "weak_link b c 70"]
 }
 
+test "a record with no volume number chains other volumes through their set's number" {
+  catalog = catalog_of(cases.works)
+  expect catalog.groups().size == 1 and asked(catalog)[0] == "clash v1 v2 40"
+}
+
 test "volumes with no volume numbers that are read merge through their set's number" {
   (ours, theirs) =
     each(("Works, part A", "Works, part B"), ("Works v1", "Works v2"), ("Works #1", "Works #2"))
   catalog = two_titles(ours, theirs, [oclc("42")])
   expect grouped(catalog) == ["a b"] and asked(catalog) == ["weak_link a b 80"]
+}
+
+test "the reports for two years running are one book" {
+  catalog = catalog_of(cases.reports[..2])
+  expect links(catalog) == ["h i 70 same"] and asked(catalog) == ["weak_link h i 70"]
 }
 
 test "what follows a slash can be lost" {
@@ -178,4 +188,15 @@ test "a nine-digit number isn't an ISBN" {
     catalog.put([book("a", "Emma", [number]), book("b", "Persuasion", [isbn("0261102214")])])
   expect changes.ignored_numbers == [IgnoredNumber { record: "a", number }]
   expect_apart_unasked(catalog, "30 different")
+}
+
+test "no question finds a duplicate with no shared number whose other fields fall short" {
+  (other, expected) = each(
+    (book("b", ""), "40 unknown"),
+    (book("b", "Hobbit", authors: []), "55 same"),
+    (book("b", "Hobbit", year: 1996), "45 same"),
+    (book("b", "Hobbit : a tale", year: none), "55 subtitle_omitted"),
+    (book("b", "Hobbit : a tale", year: 1995), "60 subtitle_omitted"),
+  )
+  expect_apart_unasked(catalog_of([book("a", "Hobbit"), other]), expected)
 }
