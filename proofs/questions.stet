@@ -52,6 +52,7 @@ proof fn lookalikes_are_listed(node: Node, other: Node, comparison: Comparison, 
         and comparison.numbers is not :shared
         and comparison.describes_one_book()))
 
+  // The same two facts give this, whichever record was compared first.
   if graph.profile(node) is some(a) and graph.profile(other) is some(b) {
     if graph.id(node) < graph.id(other) {
       matching.comparison_shows(a, b, comparison)

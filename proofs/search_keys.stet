@@ -40,12 +40,13 @@ pub proof fn shared_numbers_are_sought(profile: Profile, keys: List<SearchKey>) 
   }
 }
 
-spec fn one_lacks_subtitle(a: Reading, b: Reading) -> Bool {
+pub spec fn one_lacks_subtitle(a: Reading, b: Reading) -> Bool {
   a.main == b.joined or b.main == a.joined
 }
 
-// Where two records agree, they have in common what the keys are made from.
-proof fn agreement_is_in_the_keys(a: Profile, b: Profile, comparison: Comparison) {
+// Where two records agree, they have in common what the keys are made from. The proofs below
+// can do without this, but it says why they hold, and what the keys need of `matching.compare`.
+pub proof fn agreement_is_in_the_keys(a: Profile, b: Profile, comparison: Comparison) {
   require matching.compare(a, b) == comparison
   claim if comparison.numbers is :shared {
     any number in a.numbers { b.numbers.has(number) }
